@@ -1,0 +1,35 @@
+fn divided(source: Str, starts: [Size]) -> Document? {
+  Document.of(source, starts.map(start => Clause { start }))
+}
+
+test "a clause runs to the start of the next, and is quoted as it was written" {
+  document = divided("One  is\nwrapped. Two.\n", [0, 17]) else panic("that's a division")
+  expect document.quote(0) == "One  is\nwrapped."
+  expect document.wording(0) == "One is wrapped."
+  expect document.quote(1) == "Two."
+}
+
+test "the wording leaves out the marker" {
+  document = Document.of("(a)\u{a0}a plan", [Clause { start: 0, marker: "(a)" }])
+  expect document?.wording(0) == "a plan"
+}
+
+test "clauses that would lose, repeat or split text are refused" {
+  expect divided("abc", []) is none
+  expect divided("abc", [1]) is none
+  expect divided("abc", [0, 2, 1]) is none
+  expect divided("abc", [0, 3]) is none
+  expect divided("é", [0, 1]) is none
+}
+
+test "a clause can't refer to one that isn't there" {
+  expect Document.of("abc", [Clause { start: 0, lead_ins: [0] }]) is none
+  citations = [Citation { label: "Section 2", targets: [1] }]
+  expect Document.of("abc", [Clause { start: 0, citations }]) is none
+}
+
+expect Place { path: ["4", "2", "(b)"], heading: "Limits" }.title() == "4.2(b) Limits"
+expect Place { path: ["Attachment B", "1"] }.title() == "Attachment B, 1"
+expect Place { path: ["(a)"], heading: "Scope" }.title() == "Scope (a)"
+expect Place { heading: "Scope" }.title() == "Scope"
+expect Place {}.title() == "Opening text"
