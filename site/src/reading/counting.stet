@@ -1,0 +1,45 @@
+// The ways that a document counts: 1, 2, 3, or a, b, c, or i, ii, iii, in either case.
+
+pub type Series = arabic | lower_letter | upper_letter | lower_roman | upper_roman
+
+const roman_units: List<Text> = ["", "i", "ii", "iii", "iv", "v", "vi", "vii", "viii", "ix"]
+
+fn roman_position(label: Str) -> Int? {
+  var rest = label, tens = 0
+  while rest.strip_prefix("x") is some(shorter) {
+    rest = shorter
+    tens += 1
+  }
+
+  try roman_units.find_where(it => it == rest) + tens * 10
+}
+
+fn Series.position(self, label: Str) -> Int? {
+  first = try label.get(0)
+  match self {
+    :arabic if label.size <= 3 => label.parse_digits(10)
+    :lower_letter if label.size == 1 and first is 'a'..='z' => Int(first - 'a') + 1
+    :upper_letter if label.size == 1 and first is 'A'..='Z' => Int(first - 'A') + 1
+    :lower_roman => roman_position(label)
+    :upper_roman if label == label.upper_ascii() => roman_position(label.lower_ascii())
+    else => none
+  }
+}
+
+// The likeliest series for a label. By itself, "i" is more often the first than the ninth.
+pub fn series_of(label: Str) -> Series? {
+  fitting = Series.all.filter(series => series.position(label) is not none)
+  try fitting.min_by(series => series.position(label) else 0)
+}
+
+pub fn starts_series(label: Str) -> Bool { Series.all.any(it => it.position(label) == 1) }
+
+pub fn follows(label: Str, previous: Str) -> Bool {
+  Series.all.any(it => it.position(previous) is some(before) and it.position(label) == before + 1)
+}
+
+expect follows("10", "9") and follows("b", "a") and follows("X", "IX") and follows("xi", "x")
+expect follows("i", "h") and follows("ii", "i") and follows("j", "i")
+expect not follows("c", "a") and not follows("B", "a")
+expect series_of("i") == :lower_roman and series_of("C") == :upper_letter
+expect series_of("2027") is none and series_of("of") is none and series_of("") is none

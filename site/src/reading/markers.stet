@@ -1,0 +1,133 @@
+// Reads the number, letter or bullet at the start of a line.
+import unicode
+import ./counting { series_of }
+import ./words { starts_in_lower_case }
+
+// "(a)", "a)", "a.", or a number with nothing after it.
+pub type Form = brackets | bracket | point | bare
+
+pub data Counter { label: Text, form: Form }
+
+pub type Kind =
+  | part(Text)           // "Attachment B", which numbers its own sections afresh.
+  | section(List<Text>)  // "4.2" or "Section 4".
+  | counter(Counter)     // This may begin a section or a list item.
+  | bullet(Text)
+  | hashes  // A heading in Markdown.
+
+// `size` counts the bytes that the marker takes.
+pub data Marker { kind: Kind, size: Size }
+
+pub const part_words: List<Text> = ["attachment", "appendix", "annex", "exhibit", "schedule"]
+pub const section_words: List<Text> = ["section", "article", "part", "chapter", "clause"]
+
+// The last two are what Word's bullets become when they're copied.
+const bullets: List<Text> = [
+  "•",
+  "·",
+  "●",
+  "○",
+  "◦",
+  "▪",
+  "■",
+  "□",
+  "☐",
+  "‣",
+  "➢",
+  "✓",
+  "-",
+  "–",
+  "—",
+  "*",
+  "o",
+  "\u{f0b7}",
+  "\u{f0a7}",
+]
+
+pub fn marker_of(line: Str) -> Marker? {
+  (first, rest) = first_word(line)
+  if first.is_empty() { return none }
+  if first.bytes.all(byte => byte == '#') { return markdown_heading(line, first.size) }
+  if bullets.any(it => it == first) { return Marker { kind: :bullet(first), size: first.size } }
+  if first.starts_with("•") { return Marker { kind: :bullet("•"), size: "•".size } }
+  if named_marker(line) is some(marker) { return marker }
+  if counter_of(first) is some(counter) {
+    if counter.form == :bare and not starts_with_capital(rest) { return none }
+    return Marker { kind: :counter(counter), size: first.size }
+  }
+
+  // "2.5 million" is a quantity, but a third level, as in "2.5.1 provide", can only be a section.
+  path = try path_of(first.trim_suffix("."))
+  if path.size < 2 or (path.size == 2 and is_quantity(rest)) { return none }
+  Marker { kind: :section(path), size: first.size }
+}
+
+const units: List<Text> = [
+  "million", "billion", "percent", "fte", "ftes", "am", "pm", "a.m.", "p.m.",
+]
+
+fn is_quantity(rest: Str) -> Bool { units.has(first_word(rest).0.lower_ascii()) }
+
+// Returns the first word, and what follows the spaces after it.
+fn first_word(line: Str) -> (Str, Str) {
+  (word, rest) = unicode.split_prefix_where(line, char => not is_space(char))
+  (word, unicode.split_prefix_where(rest, is_space).1)
+}
+
+pub fn is_space(char: Char) -> Bool {
+  char.is_space() or char is '\u{a0}' | '\u{2000}'..='\u{200a}' | '\u{202f}' | '\u{feff}'
+}
+
+fn starts_with_capital(text: Str) -> Bool { text.get(0) is some('A'..='Z') }
+
+fn markdown_heading(line: Str, hash_count: Size) -> Marker {
+  rest = first_word(line).1
+  inner = if rest.starts_with("#") { none } else { marker_of(rest) }
+  size = line.size - rest.size + (inner?.size else 0)
+  match inner?.kind {
+    some(:counter(counter)) => Marker { kind: :section([counter.label]), size }
+    some(:section(path)) => Marker { kind: :section(path), size }
+    some(:part(name)) => Marker { kind: :part(name), size }
+    else => Marker { kind: :hashes, size: hash_count }
+  }
+}
+
+// Reads "Section 4" or "Attachment B", unless a sentence goes on from it.
+fn named_marker(line: Str) -> Marker? {
+  (word, after_word) = first_word(line)
+  (number, rest) = first_word(after_word)
+  if not starts_with_capital(word) or starts_in_lower_case(rest) { return none }
+  path = try path_of(number.trim_suffix(".").trim_suffix(":"))
+  size = line.size - after_word.size + number.size
+  keyword = word.lower_ascii()
+  if section_words.has(keyword) { return Marker { kind: :section(path), size } }
+  if not part_words.has(keyword) { return none }
+  Marker { kind: :part(part_name(keyword, path.join("."))), size }
+}
+
+pub fn part_name(keyword: Str, number: Str) -> Text {
+  "{keyword[..1].upper_ascii()}{keyword[1..]} {number}"
+}
+
+pub fn counter_of(word: Str) -> Counter? {
+  counter = if word.strip_suffix(")") is some(open) {
+    form: Form = if open.starts_with("(") { :brackets } else { :bracket }
+    Counter { label: open.trim_prefix("("), form }
+  } else if word.strip_suffix(".") is some(label) {
+    Counter { label, form: :point }
+  } else {
+    Counter { label: word, form: :bare }
+  }
+
+  series = try series_of(counter.label)
+  if counter.form == :bare and series != :arabic { return none }
+  counter
+}
+
+// Reads a section's number, such as "4.2", "L.4" or "II.A".
+pub fn path_of(number: Str) -> List<Text>? {
+  path = number.split('.').list().map(part => Text(part))
+  is_numbered = path.all(part => series_of(part) is some(:arabic | :upper_letter | :upper_roman))
+  is_initials = path.size > 1 and path.all(part => series_of(part) == :upper_letter)
+  if is_numbered and not is_initials { path } else { none }
+}
