@@ -1,0 +1,36 @@
+fn texts(source: Str) -> List<Text> { blocks_of(source).map(block => block.text) }
+
+test "lines that a PDF wrapped are one block" {
+  wrapped =
+    "The consultant shall deliver the draft report to the Harbor\nAuthority, and then\nwait."
+  expect texts("1.1 Scope\n{wrapped}\nIt ends here.") == ["1.1 Scope", wrapped, "It ends here."]
+}
+
+test "a number that wraps to the start of a line isn't a marker" {
+  expect texts("Whoever signs the offer shall follow the steps in Section\n4.2 Signing.").size == 1
+  expect texts("Send three\n(3) copies.").size == 1
+  expect texts("1. A price for all of the work that is described in this section\n2. A plan").size
+    == 2
+  expect texts("Send:\n(1) a schedule\n(2) a plan").size == 3
+}
+
+test "a bullet on a line of its own joins its text" {
+  expect texts("Send:\r\n•\r\nA plan\r\n•\r\nA price") == ["Send:", "•\r\nA plan", "•\r\nA price"]
+}
+
+test "an indented sentence stays with its item" {
+  expect texts("(a) A plan.\n    Sign it.\nThat's all.")
+    == ["(a) A plan.\n    Sign it.", "That's all."]
+}
+
+test "a page number doesn't cut a sentence in two" {
+  source = "Bids must not\n\nRFP 12 Page 3 of 9\n\nexceed ten pages."
+  expect texts(source) == [source]
+  expect blocks_of("Sign it.\nPage 3\nSend it.").map(it => it.is_page_mark) == [false, true, false]
+}
+
+test "short lines under a colon stay apart" {
+  expect texts("Send:\na plan\na price") == ["Send:", "a plan", "a price"]
+}
+
+expect texts(" \n\n") == []
