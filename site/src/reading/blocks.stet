@@ -30,7 +30,7 @@ pub fn Block.counter(self) -> Counter? {
 pub fn Block.body(self) -> Str { unicode.trim(@text[@marker_size()..]) }
 
 pub fn Block.ends_in_colon(self) -> Bool {
-  [":", ":-", ":–", "—"].any(ending => @text.ends_with(ending))
+  [":", ":-", ":–", "—"].any(ending => @body().ends_with(ending))
 }
 
 pub fn blocks_of(source: Str) -> List<Block> {

@@ -1,0 +1,135 @@
+// Finds the lists that aren't laid out as lists: those that run on inside a paragraph, and those
+// that lost their bullets when they were copied. Each of their items becomes a block with a marker.
+import unicode
+import ./blocks { Block, ends_in_join, ends_in_stop, expects_brackets }
+import ./counting { follows, starts_series }
+import ./markers { Counter, Marker, counter_of }
+import ./sentences { later_sentences }
+import ./words { starts_in_lower_case }
+
+const no_bullet = Marker { kind: :bullet(""), size: 0 }
+
+// A sentence that's longer than this, and stands apart, is taken for a paragraph and not an item.
+const longest_bare_item = 160
+
+// Where an item begins, as an offset in its block.
+data Cut { at: Size, marker: Marker }
+
+pub fn with_hidden_lists(blocks: [Block]) -> List<Block> {
+  var found = List<Block>(), last_label = ""
+  for index, block in blocks {
+    if block.counter() is some(counter) { last_label = counter.label }
+    var cuts = lettered_cuts(block, edit last_label, blocks.get(index + 1)?.counter())
+    if cuts.is_empty() { cuts = semicolon_cuts(block) }
+    found.append(cut_up(block, cuts))
+  }
+
+  for index in 1..found.size {
+    if is_bare_item(found[index], found[index - 1]) { found[index].marker = no_bullet }
+  }
+
+  found
+}
+
+// Finds the items of "shall send (a) a plan and (b) a price". A list may carry on from an earlier
+// block or into the next one, since a line can wrap anywhere.
+fn lettered_cuts(block: Block, edit last_label: Text, next_counter: Counter?) -> List<Cut> {
+  labels = bracketed_labels(block)
+  var cuts = List<Cut>(), open: List<Text> = [last_label]
+  for index, (at, label) in labels {
+    before = block.text[..at].trim_end()
+    has_second = labels[index + 1..].any(later => follows(later.1, label))
+      or (next_counter is some(next) and follows(next.label, label))
+    carries_on = open.any(earlier => follows(label, earlier))
+      and (not cuts.is_empty() or ends_in_separator(before))
+    if not (carries_on or (starts_series(label) and has_second)) { continue }
+    kind: markers.Kind = :counter(Counter { label, form: :brackets })
+    cuts.push(Cut { at, marker: Marker { kind, size: label.size + 2 } })
+    open.push(label)
+    last_label = label
+  }
+
+  cuts
+}
+
+fn ends_in_separator(text: Str) -> Bool {
+  [";", ",", ".", " and", " or"].any(ending => text.ends_with(ending))
+}
+
+// The labels in brackets that stand by themselves, and aren't references such as "(a) and (b)".
+fn bracketed_labels(block: Block) -> List<(Size, Text)> {
+  var labels = List<(Size, Text)>()
+  for at in block.marker_size() + 1..block.text.size {
+    if block.text[at] != '(' or not block.text[at - 1].is_space() { continue }
+    (word, rest) = unicode.split_prefix_where(block.text[at..], char => not markers.is_space(char))
+    counter = counter_of(word) else continue
+    if counter.form != :brackets or expects_brackets(block.text[..at], counter.label) { continue }
+    if rest.is_empty() or reference_tails.any(it => rest.trim_start().starts_with(it)) { continue }
+    labels.push((at, counter.label))
+  }
+
+  labels
+}
+
+const reference_tails: List<Text> = ["and (", "or (", "to (", "through (", "above", "below", "of "]
+
+// Finds the items of "shall include: a plan; a schedule; and a price."
+fn semicolon_cuts(block: Block) -> List<Cut> {
+  colon = block.text.bytes.find_bytes(": ") else return []
+  end = later_sentences(block.text).first_where(it => it > colon + 2) else block.text.size
+  var cuts: List<Cut> = [Cut { at: colon + 2, marker: no_bullet }]
+  for at in colon + 2..end {
+    if block.text[at] != ';' { continue }
+    rest = block.text[at + 1..end].trim_start()
+    item = rest.strip_prefix("and ") else rest.strip_prefix("or ") else rest
+    if item.trim() is "" | "and" | "or" { continue }
+    cuts.push(Cut { at: end - item.size, marker: no_bullet })
+  }
+
+  if cuts.size > 1 { cuts } else { [] }
+}
+
+fn cut_up(block: Block, cuts: [Cut]) -> List<Block> {
+  first = cuts.first() else return [block]
+  var pieces: List<Block> = [Block { ..block, text: block.text[..first.at].trim_end() }]
+  for index, cut in cuts {
+    rest = block.text[cut.at..]
+    size = if cuts.get(index + 1) is some(next) {
+      next.at - cut.at
+    } else {
+      later_sentences(rest).first() else rest.size
+    }
+
+    pieces.push(piece(block, cut.at, size, cut.marker))
+
+    // The list ends with its sentence, and the paragraph goes on.
+    if index == cuts.size - 1 and size < rest.size {
+      pieces.push(piece(block, cut.at + size, rest.size - size, none))
+    }
+  }
+
+  pieces.filter(it => not it.text.is_empty())
+}
+
+fn piece(block: Block, at: Size, size: Size, marker: Marker?) -> Block {
+  text = block.text[at..at + size].trim_end()
+  Block { start: block.start + at, text, marker, indent: block.indent, is_inline: true }
+}
+
+// Whether a block with no bullet is an item all the same. A list of attachments is one too, though
+// its lines look like their headings.
+fn is_bare_item(block: Block, previous: Block) -> Bool {
+  if block.is_page_mark or block.is_inline { return false }
+  if block.marker is some(marker) and marker.kind is not :part(_) { return false }
+  if previous.ends_in_colon() { return true }
+  if previous.marker != no_bullet or previous.is_inline { return false }
+  if ends_in_join(previous.text) or starts_in_lower_case(block.text) { return true }
+  if block.ends_in_colon() or ends_in_stop(block.text) != ends_in_stop(previous.text) {
+    return false
+  }
+
+  not block.follows_blank
+    or (previous.follows_blank
+      and block.text.size <= longest_bare_item
+      and block.text != block.text.upper_ascii())
+}

@@ -1,0 +1,42 @@
+import ./blocks { blocks_of }
+
+// Each block's text, with a star before those that have a marker.
+fn outline(source: Str) -> List<Text> {
+  with_hidden_lists(blocks_of(source))
+    .map(it => if it.marker is none { it.text } else { "*{it.text}" })
+}
+
+test "a lettered list inside a sentence is cut into its items" {
+  expect outline("Send (a) a plan, (b) two (2) prices and (c) a map. Then wait.")
+    == ["Send", "*(a) a plan,", "*(b) two (2) prices and", "*(c) a map.", "Then wait."]
+}
+
+test "such a list may wrap so that one of its letters begins a line" {
+  expect outline("Send (a) a plan;\n(b) a price; and (c) a map.")
+    == ["Send", "*(a) a plan;", "*(b) a price; and", "*(c) a map."]
+}
+
+test "counts and references aren't lists" {
+  source = each(
+    "Send one (1) original and two (2) copies.",
+    "Follow paragraphs (a) and (b) closely.",
+    "Meet both (a) and (b) above.",
+    "See 4.2(a) and 4.2(b) first.",
+    "Note: bids close at 2:00.",
+  )
+  expect outline(source) == [source]
+}
+
+test "semicolons after a colon divide a list" {
+  expect outline("Send: a plan; a price; and a map. Then wait; or call.")
+    == ["Send:", "*a plan;", "*a price; and", "*a map.", "Then wait; or call."]
+}
+
+test "lines under a colon are items, until the list plainly ends" {
+  expect outline("Send:\nA plan\nA price\nWe will read them.")
+    == ["Send:", "*A plan", "*A price", "We will read them."]
+  expect outline("You must:\n\nHold a license.\n\nCarry insurance.\n\nFEES\n\nNone.")
+    == ["You must:", "*Hold a license.", "*Carry insurance.", "FEES", "None."]
+  expect outline("You must:\nHold a license.\nCarry insurance.\n\nWe may check.")
+    == ["You must:", "*Hold a license.", "*Carry insurance.", "We may check."]
+}
