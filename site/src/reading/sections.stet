@@ -1,0 +1,100 @@
+// Follows a document's numbering, to say which section each line is in.
+import ../rules/document { Place }
+import ./counting { follows, series_of, starts_series }
+
+// `lead_ins` introduce the subsections, where those are the items of a list. A level `is_counted`
+// if a lone number such as "3." can carry it on, which the 2 of "4.2" can't.
+data Level { label: Text, title: Text = "", is_counted: Bool = true, lead_ins: List<Size> = [] }
+
+pub type Sections {
+  part: Level? = none,
+  levels: List<Level> = [],
+  // A heading with no number, which stands until the next heading.
+  subheading: Text? = none,
+}
+
+pub fn Sections.new() -> Sections { Sections {} }
+
+pub fn Sections.place(self) -> Place {
+  var levels = copy @levels
+  if @part is some(part) { levels.insert(0, part) }
+  title = levels.last_where(level => not level.title.is_empty())?.title else ""
+  Place { path: levels.map(level => level.label), heading: @subheading else title }
+}
+
+pub fn Sections.enter_part(edit self, name: Str) { self = Sections { part: Level { label: name } } }
+
+// Enters a section that gives its whole number, such as "4.2".
+pub fn Sections.enter(edit self, number: [Text]) {
+  // "4.0" is how some documents write section 4.
+  path = if number is [_, "0"] { number[..1] } else { number }
+  shared = @levels.map(level => level.label).common_prefix(path[..path.size - 1]).size
+  @levels.truncate(shared)
+  for label in path[shared..] {
+    @levels.push(Level { label, is_counted: @levels.is_empty() })
+  }
+}
+
+// Enters a section that gives only its own number or letter, as "B." does under "II.".
+pub fn Sections.count(edit self, label: Str) {
+  depth = @level_before(label)
+    else if starts_series(label) {
+      @levels.size
+    } else {
+      @levels.find_where(level => series_of(level.label) == series_of(label)) else 0
+    }
+
+  @levels.truncate(depth)
+  @levels.push(Level { label })
+}
+
+fn Sections.level_before(self, label: Str) -> Size? {
+  try @levels.find_last_where(level => level.is_counted and follows(label, level.label))
+}
+
+pub fn Sections.expects(self, label: Str) -> Bool { @level_before(label) is not none }
+
+pub fn Sections.is_empty(self) -> Bool { @levels.is_empty() }
+
+// Gives a title to the section that was just entered.
+pub fn Sections.name(edit self, title: Str) {
+  @subheading = none
+  if edit @levels.last() is some(level) {
+    level.title = title
+  } else if edit @part is some(part) {
+    part.title = title
+  }
+}
+
+pub fn Sections.set_subheading(edit self, title: Str) { @subheading = title }
+
+// Makes the section that was just entered, and those that follow beside it, the items of a list.
+pub fn Sections.introduce(edit self, lead_ins: [Size]) {
+  if @levels.size >= 2 { @levels[@levels.size - 2].lead_ins = lead_ins }
+}
+
+// The clauses that introduce the current section, if it's an item of a list.
+pub fn Sections.lead_ins(self) -> List<Size> {
+  if @levels.size >= 2 { @levels[@levels.size - 2].lead_ins } else { [] }
+}
+
+test "a section with no title takes the title of the one that it's in" {
+  var sections = Sections()
+  sections.enter(["4", "0"])
+  sections.name("Format")
+  sections.enter(["4", "1"])
+  sections.name("Limits")
+  sections.enter(["4", "2"])
+  expect sections.place().title() == "4.2 Format"
+  sections.count("5")
+  expect sections.place().title() == "5"
+}
+
+test "letters nest under numerals, and an attachment starts afresh" {
+  var sections = Sections()
+  for label in ["I", "A", "B", "II", "A"] { sections.count(label) }
+  expect sections.place().number() == "II.A"
+  sections.enter_part("Attachment B")
+  sections.count("1")
+  expect sections.place().number() == "Attachment B, 1"
+}

@@ -1,0 +1,55 @@
+// Tells a title from a sentence. A heading isn't queued, so any doubt goes to the sentence.
+import unicode
+import ../rules/document { on_one_line }
+import ./blocks { ends_in_join }
+import ./cues { cue_of, starts_with_command }
+import ./words { has_digit, has_phrase, starts_in_lower_case, words_of }
+
+const longest_title = 10
+
+const verbs: List<Text> = ["shall", "must", "should", "will", "may", "cannot", "is", "are", "do"]
+
+pub fn is_title(text: Str) -> Bool {
+  words = words_of(text)
+  if words.size > longest_title or has_phrase(words, verbs) { return false }
+  if starts_in_lower_case(text) or ends_in_join(text) { return false }
+  if text.bytes.last() is some('.' | '?' | '!' | ',') { return false }
+  if has_digit(text) and cue_of(text) is not none { return false }
+  not starts_with_command(words) or words.size <= 2
+}
+
+pub fn is_in_capitals(text: Str) -> Bool {
+  text == text.upper_ascii() and text != text.lower_ascii()
+}
+
+// Whether a line with no number stands out enough to be a heading.
+pub fn is_unnumbered_title(text: Str, follows_blank: Bool) -> Bool {
+  if not is_title(text) or text.has('\t') or text.has(':') or text.has('\n') { return false }
+  if words_of(text).is_empty() or has_digit(text) { return false }
+  is_capitalized = unicode.words(text).all(word => word.size <= 3 or not starts_in_lower_case(word))
+  follows_blank or is_capitalized
+}
+
+// Whether a paragraph's first sentence is only its title, as in "Page limits. The proposal…".
+pub fn is_run_in_title(sentence: Str) -> Bool {
+  title = sentence.trim().trim_suffix(".")
+  words_of(title).size <= 4 and is_title(title) and cue_of(title) is not some(:mandatory)
+}
+
+// Whether a line is from a table of contents, as in "Scope ........ 4".
+pub fn is_contents_line(text: Str) -> Bool {
+  (before, page) = unicode.split_suffix_where(text, unicode.is_digit)
+  (title, leader) = unicode.split_suffix_where(before, char => char is '.' | '…' | ' ' | '\t')
+  not page.is_empty() and (leader.has('\t') or leader.size > 3) and is_title(title)
+}
+
+// A title without the punctuation that sets it off from its number and its text.
+pub fn bare_title(text: Str) -> Text {
+  on_one_line(unicode.trim_where(text, char => char is ' ' | '\n' | '-' | '–' | '—' | ':' | '.'))
+}
+
+expect is_title("Page limits") and is_title("Mandatory Requirements") and is_title("Phase 1")
+expect not is_title("Bids must be signed") and not is_title("Describe your approach")
+expect not is_title("Maximum 5 pages") and not is_title("a staffing plan")
+expect is_contents_line("Scope ...... 4") and not is_contents_line("Phase 1")
+expect bare_title("– Price form.") == "Price form"
