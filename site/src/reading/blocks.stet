@@ -2,6 +2,7 @@
 // breaks its lines in the middle of sentences, so a new line isn't always a new block.
 import unicode
 import ./counting { follows }
+import ./cues { cue_of }
 import ./markers { Counter, Marker, is_space, marker_of, part_words, section_words }
 import ./sentences { ends_in_abbreviation }
 import ./words { spelled_number, starts_in_lower_case, words_of }
@@ -82,7 +83,7 @@ fn lines_of(source: Str) -> List<Block> {
 fn is_page_number(line: Str) -> Bool {
   if line.size > 80 or line.ends_with(".") { return false }
   match words_of(line).map(word => if word.text.to_int() is none { word.text } else { "#" }) {
-    ["page", "#"] | [.., "page", "#", "of", "#"] => true
+    ["page", "#"] | [.., "page", "#", "of", "#"] => cue_of(line) is none
     ["#"] => line.starts_with("-") and line.ends_with("-")
     else => false
   }

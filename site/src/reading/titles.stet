@@ -7,11 +7,13 @@ import ./words { has_digit, has_phrase, starts_in_lower_case, words_of }
 
 const longest_title = 10
 
-const verbs: List<Text> = ["shall", "must", "should", "will", "may", "cannot", "is", "are", "do"]
+const sentence_words: List<Text> = [
+  "shall", "must", "should", "will", "may", "cannot", "is", "are", "do",
+]
 
 pub fn is_title(text: Str) -> Bool {
   words = words_of(text)
-  if words.size > longest_title or has_phrase(words, verbs) { return false }
+  if words.size > longest_title or has_phrase(words, sentence_words) { return false }
   if starts_in_lower_case(text) or ends_in_join(text) { return false }
   if text.bytes.last() is some('.' | '?' | '!' | ',') { return false }
   if has_digit(text) and cue_of(text) is not none { return false }
@@ -33,7 +35,11 @@ pub fn is_unnumbered_title(text: Str, follows_blank: Bool) -> Bool {
 // Whether a paragraph's first sentence is only its title, as in "Page limits. The proposal…".
 pub fn is_run_in_title(sentence: Str) -> Bool {
   title = sentence.trim().trim_suffix(".")
-  words_of(title).size <= 4 and is_title(title) and cue_of(title) is not some(:mandatory)
+  words = words_of(title)
+  words.size <= 4
+    and not has_phrase(words, ["we", "you", "it", "they"])
+    and is_title(title)
+    and cue_of(title) is none
 }
 
 // Whether a line is from a table of contents, as in "Scope ........ 4".

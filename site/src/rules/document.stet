@@ -3,8 +3,12 @@
 // a poor guess at the divisions can't lose a word.
 import unicode
 
-// A page mark is a line such as "Page 3 of 40", which a copy from a PDF leaves in the text.
-pub type Role = heading | sentence | item | page_mark
+pub type Role =
+  | heading
+  | sentence
+  | item
+  | lead_in    // A few words that do nothing but introduce a list, such as "Bids must include:".
+  | page_mark  // A line such as "Page 3 of 40", or one from the table of contents.
 
 // What a clause's own words suggest that it is.
 pub type Cue = mandatory | scored | expected
