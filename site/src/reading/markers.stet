@@ -22,33 +22,16 @@ pub const part_words: List<Text> = ["attachment", "appendix", "annex", "exhibit"
 pub const section_words: List<Text> = ["section", "article", "part", "chapter", "clause"]
 
 // The last two are what Word's bullets become when they're copied.
-const bullets: List<Text> = [
-  "•",
-  "·",
-  "●",
-  "○",
-  "◦",
-  "▪",
-  "■",
-  "□",
-  "☐",
-  "‣",
-  "➢",
-  "✓",
-  "-",
-  "–",
-  "—",
-  "*",
-  "o",
-  "\u{f0b7}",
-  "\u{f0a7}",
-]
+const bullets = "•·●○◦▪■□☐‣➢✓-–—*o\u{f0b7}\u{f0a7}"
 
 pub fn marker_of(line: Str) -> Marker? {
   (first, rest) = first_word(line)
   if first.is_empty() { return none }
   if first.bytes.all(byte => byte == '#') { return markdown_heading(line, first.size) }
-  if bullets.any(it => it == first) { return Marker { kind: :bullet(first), size: first.size } }
+  if first.char_count() == 1 and bullets.contains(first) {
+    return Marker { kind: :bullet(first), size: first.size }
+  }
+
   if first.starts_with("•") { return Marker { kind: :bullet("•"), size: "•".size } }
   if named_marker(line) is some(marker) { return marker }
   if counter_of(first) is some(counter) {
@@ -66,7 +49,7 @@ const units: List<Text> = [
   "million", "billion", "percent", "fte", "ftes", "am", "pm", "a.m.", "p.m.",
 ]
 
-fn is_quantity(rest: Str) -> Bool { units.has(first_word(rest).0.lower_ascii()) }
+pub fn is_quantity(rest: Str) -> Bool { units.has(first_word(rest).0.lower_ascii()) }
 
 // Returns the first word, and what follows the spaces after it.
 fn first_word(line: Str) -> (Str, Str) {

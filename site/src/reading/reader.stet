@@ -2,6 +2,7 @@
 // what it proposes.
 import ../rules/document { Document }
 import ./blocks { blocks_of }
+import ./citations { with_citations }
 import ./lists { with_hidden_lists }
 import ./outline { clauses_of }
 
@@ -13,5 +14,6 @@ pub fn read_request(source: Str) -> Document? {
 
   // Any blank lines at the top belong to the first clause.
   (try clauses.first()).start = 0
-  Document.of(source, clauses) else panic("the clauses don't divide the source")
+  divided = Document.of(source, clauses) else panic("the clauses don't divide the source")
+  Document.of(source, with_citations(divided)) else panic("a citation is outside the document")
 }

@@ -1,0 +1,64 @@
+import ./reader { read_request }
+
+const request = """
+  1. Work
+  1.1 Mow.
+  1.2 Tasks:
+  (a) weed;
+  (b) water.
+  1.3 Rake the leaves.
+  1.10 Sweep the yard.
+  2. Fees
+  None apply.
+  Attachment A – Prices
+  1. Rates
+  Hourly.
+  Attachment B – Terms
+  1. Notice
+  """
+
+// What a sentence at the end of the request cites, each as "label: first words of its targets".
+fn cited(sentence: Str, at_top: Bool = false) -> List<Text> {
+  source = if at_top { "{sentence}\n\n{request}" } else { "{request}\n{sentence}" }
+  document = read_request(source) else panic("there's text")
+  document.clauses[if at_top { 0 } else { document.size() - 1 }].citations.map(citation => {
+    firsts = citation.targets.map(it => Text(document.wording(it).trim_prefix("– ").first_chars(3)))
+    "{citation.label}: {firsts.join(" ")}"
+  })
+}
+
+expect cited("See Section 1.2.") == ["Section 1.2: Tas wee wat"]
+expect cited("See §1.2(b).") == ["Section 1.2(b): wat"]
+expect cited("Do as in 1.3, for 1.1 million or at 7.5 each.") == ["Section 1.3: Rak"]
+expect cited("Use Attachment A.") == ["Attachment A: Pri Rat Hou"]
+
+test "section 1.1 doesn't take in section 1.10" {
+  expect cited("See\nsection 1.1.") == ["Section 1.1: Mow"]
+}
+
+test "several sections can be cited together" {
+  expect cited("See Sections 1.1, 1.3 and 1.10.")
+    == ["Section 1.1: Mow", "Section 1.3: Rak", "Section 1.10: Swe"]
+  expect cited("See Sections 1.1 through 1.3.") == ["Section 1.1 to 1.3: Mow Tas wee wat Rak"]
+  expect cited("Follow Section 1.1 and 2 other rules.") == ["Section 1.1: Mow"]
+}
+
+test "an attachment has sections of its own" {
+  expect cited("See Section 1 of Attachment A.", at_top: true)[0] == "Section 1: Rat Hou"
+  expect cited("See Section 2.") == ["Section 2: Fee Non"]
+}
+
+test "a letter is looked for in the same section" {
+  expect cited("(a) Tidy.\n(b) Repeat paragraph (a).") == ["Paragraph (a): Tid"]
+}
+
+test "a section that isn't there is kept as missing, unless it's in some other document" {
+  expect cited("Sign Attachment D.") == ["Attachment D: "]
+  expect cited("Meet Section 508 of the Rehabilitation Act.") == []
+  expect cited("The schedule is tight, and this section is short.") == []
+}
+
+test "a clause that cites its own section cites the rest of it" {
+  expect cited("Give a week. Obey all of Attachment B.") == ["Attachment B: Ter Not Giv"]
+  expect cited("We schedule 3 meetings.") == []
+}
