@@ -104,8 +104,8 @@ fn is_bare_number(words: [Word], at: Size) -> Bool {
     and not is_quantity(word_at(words, at + 1))
 }
 
-const joins: List<Text> = [", and ", ", or ", ", ", " and ", " or "]
 const range_joins: List<Text> = [" through ", " to ", "–", "-", " – "]
+const joins: List<Text> = range_joins + [", and ", ", or ", ", ", " and ", " or "]
 
 // Reads the numbers of "Sections 4.1, 4.3 and 5".
 fn references_at(text: Str, from: Size, keyword: Str) -> List<Reference> {
@@ -113,7 +113,7 @@ fn references_at(text: Str, from: Size, keyword: Str) -> List<Reference> {
   var references: List<Reference> = [reference_at(text, start, keyword) else return []]
   loop {
     last = references[references.size - 1]
-    join = (joins + range_joins).first_where(it => text[last.to..].starts_with(it)) else break
+    join = joins.first_where(it => text[last.to..].starts_with(it)) else break
     next = reference_at(text, last.to + join.size, keyword) else break
     if not is_like(next, last, text) { break }
     references.push(next)

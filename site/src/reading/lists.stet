@@ -111,7 +111,7 @@ fn cut_up(block: Block, cuts: [Cut]) -> List<Block> {
   pieces.filter(it => not it.text.is_empty())
 }
 
-fn piece(block: Block, at: Size, size: Size, marker: Marker?) -> Block {
+fn piece(block: Block, at: Size, size: Size, take marker: Marker?) -> Block {
   text = block.text[at..at + size].trim_end()
   Block { start: block.start + at, text, marker, indent: block.indent, is_inline: true }
 }

@@ -33,7 +33,7 @@ pub fn clauses_of(blocks: [Block]) -> List<Clause> {
 }
 
 fn Outline.add(edit self, block: Block, next: read Block?) {
-  kind = block.marker?.kind
+  kind = copy block.marker?.kind
   is_section = match kind {
     some(:part(_) | :section(_) | :hashes) => true
     some(:counter(counter)) => @begins_section(counter, block, next)

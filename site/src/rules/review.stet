@@ -1,0 +1,134 @@
+// A document with the coordinator's marks on it, and the queue and the sweep that follow from them.
+import ./document { Document }
+import ./marks { Mark, Verdict, has_original, without_orphans }
+
+pub type Review { pub readonly document: Frozen<Document>, pub readonly marks: List<Mark> }
+  claim @marks.size == @document.clauses.size
+  // Calling a clause a repeat never takes its obligation off the checklist.
+  claim every mark in @marks { has_original(mark, @marks) }
+
+pub fn Review.new(take document: Document) -> Review {
+  marks = List.filled(document.size(), Mark {})
+  Review { document: Frozen.of(document), marks }
+}
+
+pub fn Review.size(self) -> Size { @marks.size }
+
+pub fn Review.is_queued(self, index: Size) -> Bool {
+  (clause, mark) = (@document.clauses[index], @marks[index])
+  mark.verdict is not none
+    or mark.reopening is not none
+    or mark.is_raised
+    or (clause.cue is not none and clause.role is :sentence | :item)
+    or clause.lead_ins.any(lead_in => @binds_its_items(lead_in))
+}
+
+fn Review.binds_its_items(self, lead_in: Size) -> Bool {
+  @document.clauses[lead_in].cue is not none or @marks[lead_in].is_obligation()
+}
+
+// Whether it's waiting for a verdict.
+pub fn Review.is_open(self, index: Size) -> Bool {
+  @is_queued(index) and @marks[index].verdict is none
+}
+
+// The clauses that have a verdict or need one, in the document's order.
+pub fn Review.queue(self) -> List<Size> {
+  // Each item under a mandatory lead-in is queued, whether the words or the coordinator made it so.
+  claim every index, clause in @document.clauses {
+    every lead_in in clause.lead_ins {
+      if @document.clauses[lead_in].cue == :mandatory or @marks[lead_in].verdict == :mandatory {
+        result.has(index)
+      }
+    }
+  }
+
+  claim every index in 0..@size() { result.has(index) == @is_queued(index) }
+  claim every at in 1..result.size { result[at - 1] < result[at] }
+
+  @clauses_where(is_queued: true)
+}
+
+// The rest of the document, for the final sweep.
+pub fn Review.unflagged(self) -> List<Size> {
+  claim every index in 0..@size() { result.has(index) != @queue().has(index) }
+
+  @clauses_where(is_queued: false)
+}
+
+fn Review.clauses_where(self, is_queued: Bool) -> List<Size> {
+  var found = List<Size>()
+  for index in 0..@size() {
+    if @is_queued(index) == is_queued { found.push(index) }
+  }
+
+  found
+}
+
+// The next clause that's waiting for a verdict, going round to the top if need be.
+pub fn Review.next_open(self, after: Size) -> Size? {
+  claim if result is some(index) {
+    @is_open(index)
+  } else {
+    every index in 0..@size() { not @is_open(index) }
+  }
+
+  open = @queue().filter(index => @is_open(index))
+  open.first_where(index => index > after) else try open.first()
+}
+
+// Returns false for a repeat of anything but another clause that's mandatory or scored.
+pub fn Review.decide(edit self, index: Size, verdict: Verdict) -> Bool {
+  claim result
+    == (verdict is not :repeat(_)
+      or (verdict is :repeat(original)
+        and original != index
+        and original < old @size()
+        and (old @marks)[original].is_obligation()))
+  claim if result { @marks[index].verdict == verdict } else { identical(self, old self) }
+
+  // No other mark changes, except that a repeat of this clause may go back in the queue.
+  claim every other, mark in old @marks {
+    other == index
+      or identical(@marks[other], mark)
+      or (mark.verdict == :repeat(index) and @is_open(other))
+  }
+
+  if verdict is :repeat(original) {
+    if original == index or original >= @size() or not @marks[original].is_obligation() {
+      return false
+    }
+  }
+
+  var marks = @marks
+  marks[index].verdict = verdict
+  marks[index].reopening = none
+  @marks = without_orphans(marks)
+  true
+}
+
+pub fn Review.assign(edit self, index: Size, owner: Str) { @marks[index].owner = owner }
+
+pub fn Review.ask(edit self, index: Size, question: Str) { @marks[index].question = question }
+
+pub fn Review.set_done(edit self, index: Size, is_done: Bool) { @marks[index].is_done = is_done }
+
+pub fn Review.set_swept(edit self, index: Size, is_swept: Bool) {
+  @marks[index].is_swept = is_swept
+}
+
+pub fn Review.set_raised(edit self, index: Size, is_raised: Bool) {
+  claim if is_raised { @is_queued(index) }
+
+  @marks[index].is_raised = is_raised
+}
+
+// Everyone who owns a clause, in the order that they first appear.
+pub fn Review.owners(self) -> List<Text> {
+  var owners = List<Text>()
+  for mark in @marks {
+    if not mark.owner.is_empty() { owners.push_unique(mark.owner) }
+  }
+
+  owners
+}
