@@ -1,0 +1,87 @@
+// Guesses which clause of the old document each clause of the new one came from. A wrong guess may
+// reopen a clause needlessly, but can't keep a stale verdict, since amendment.stet checks each.
+import diff
+import ./basis { wordings }
+import ./document { Document }
+import ./likeness { Terms }
+
+// How far a reworded clause is looked for from where its neighbors put it.
+const reach = 40
+
+const least_likeness = 45
+
+// Standing at the same number counts for this much likeness.
+const same_place_bonus = 30
+
+type Pairing { origins: List<Size?>, is_taken: List<Bool> }
+
+fn Pairing.pair(edit self, before: Size, after: Size) {
+  if @is_taken[before] or @origins[after] is not none { return }
+  @origins[after] = before
+  @is_taken[before] = true
+}
+
+// For each new clause, the old one that it came from. No old clause is given twice.
+pub fn origins_of(before: Document, after: Document) -> List<Size?> {
+  var pairing = Pairing {
+    origins: List.filled(after.size(), none),
+    is_taken: List.filled(before.size(), false),
+  }
+
+  // The same words can stand in several places, so their surroundings are tried first.
+  (old_keys, new_keys) = (in_context(before), in_context(after))
+  for change in diff.items(old_keys, new_keys) {
+    if change is :same(from, to) { pairing.pair(from, to) }
+  }
+
+  pairing.pair_equal(old_keys, new_keys)
+  pairing.pair_equal(by_wording(before), by_wording(after))
+  pairing.pair_alike(before, after)
+  pairing.origins
+}
+
+fn by_wording(document: Document) -> List<Text> {
+  List.filled_by(document.size(), index => document.wording(index))
+}
+
+fn in_context(document: Document) -> List<Text> {
+  List.filled_by(document.size(), index => {
+    clause = document.clauses[index]
+    "{clause.place.heading}\n{wordings(document, clause.lead_ins + [index]).join("\n")}"
+  })
+}
+
+fn Pairing.pair_equal(edit self, old_keys: [Text], new_keys: [Text]) {
+  var spare = Map<Text, List<Size>>()
+  for from, key in reverse old_keys {
+    if not @is_taken[from] { spare.get_or_insert(key, []).push(from) }
+  }
+
+  for to, key in new_keys {
+    if @origins[to] is none and edit spare.get(key) is some(same) and same.pop() is some(from) {
+      @pair(from, to)
+    }
+  }
+}
+
+fn Pairing.pair_alike(edit self, before: Document, after: Document) {
+  old_terms = List.filled_by(before.size(), from => {
+    Terms(if @is_taken[from] { "" } else { before.wording(from) })
+  })
+
+  var candidates = List<(Int, Size, Size)>(), expected = 0
+  for to, clause in after.clauses {
+    expected = (@origins[to] else expected) + 1
+    if @origins[to] is not none { continue }
+    terms = Terms(after.wording(to))
+    for from in max(expected - reach, 0)..min(expected + reach, before.size()) {
+      old_clause = before.clauses[from]
+      if @is_taken[from] or (old_clause.role == :heading) != (clause.role == :heading) { continue }
+      bonus = if old_clause.place.path == clause.place.path { same_place_bonus } else { 0 }
+      score = terms.likeness(old_terms[from]) + bonus
+      if score >= least_likeness { candidates.push((score, from, to)) }
+    }
+  }
+
+  for (_, from, to) in candidates.sorted_by(candidate => -candidate.0) { @pair(from, to) }
+}
