@@ -8,7 +8,13 @@ pub type Review { pub readonly document: Frozen<Document>, pub readonly marks: L
   claim every mark in @marks { has_original(mark, @marks) }
 
 pub fn Review.new(take document: Document) -> Review {
-  marks = List.filled(document.size(), Mark {})
+  Review.with_marks(document, List.filled(document.size(), Mark {}))
+}
+
+pub fn Review.with_marks(take document: Document, take marks: List<Mark>) -> Review {
+  proved require marks.size == document.clauses.size
+  proved require every mark in marks { has_original(mark, marks) }
+
   Review { document: Frozen.of(document), marks }
 }
 

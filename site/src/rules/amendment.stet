@@ -1,0 +1,85 @@
+// Carries the coordinator's marks over to an amended document.
+import ./basis { Basis, basis_of }
+import ./document { Document }
+import ./marks { Cause, Mark, without_orphans }
+import ./review { Review }
+
+// `origins` says which old clause each new one came from. The claims hold however badly it guesses.
+pub fn amend(before: Review, after: Document, origins: [Size?], number: Int) -> Review {
+  require origins.size == after.clauses.size
+  claim result.document.value == after
+
+  // No verdict outlives a change to the words that it rests on.
+  claim every index, mark in result.marks {
+    if mark.verdict is some(verdict) {
+      origins[index] is some(origin)
+        and basis_of(before.document, origin) == basis_of(after, index)
+        and before.marks[origin].verdict?.kind() == verdict.kind()
+    }
+  }
+
+  // A sentence or an item is queued if it's new, is reworded, or cites something that has changed.
+  claim every index, clause in after.clauses {
+    if clause.role is :sentence | :item {
+      match origins[index] {
+        none => result.is_open(index)
+        some(origin) => if is_reworded(basis_of(before.document, origin), basis_of(after, index)) {
+          result.is_open(index)
+        }
+      }
+    }
+  }
+
+  // No work is lost without cause, and a clause that had a verdict never drops out of the queue.
+  claim every index, mark in result.marks {
+    if origins[index] is some(origin) {
+      earlier = before.marks[origin]
+      is_untouched = basis_of(before.document, origin) == basis_of(after, index)
+      mark.owner == earlier.owner
+        and mark.question == earlier.question
+        and (earlier.verdict is none or result.is_queued(index))
+        and (if is_untouched and earlier.verdict is not some(:repeat(_)) { mark == earlier })
+    }
+  }
+
+  marks = List.filled_by(after.size(), index => carry(before, after, origins, index, number))
+  Review.with_marks(after, without_orphans(marks))
+}
+
+fn is_reworded(before: Basis, after: Basis) -> Bool {
+  before.wording != after.wording
+    or before.lead_ins != after.lead_ins
+    or before.cited != after.cited
+}
+
+fn carry(before: Review, after: Document, origins: [Size?], index: Size, number: Int) -> Mark {
+  is_text = after.clauses[index].role is :sentence | :item
+  origin = origins[index] else {
+    return if is_text { Mark {}.reopened(:added(number)) } else { Mark {} }
+  }
+
+  mark = before.marks[origin]
+  (was, now) = (basis_of(before.document, origin), basis_of(after, index))
+  if was == now { return with_original_moved(mark, origins) }
+
+  // A new heading alone doesn't make an obligation of text that nobody thought was one.
+  if mark.verdict is none and mark.reopening is none and not (is_text and is_reworded(was, now)) {
+    return Mark { ..mark, is_swept: false }
+  }
+
+  mark.reopened(cause_for(mark, was, number))
+}
+
+// If she has yet to look at an earlier amendment, she's shown all that's changed since her verdict.
+fn cause_for(mark: Mark, was: Basis, number: Int) -> Cause {
+  match mark.reopening?.cause {
+    some(:amended(_, earliest)) => :amended(number, earliest)
+    else => :amended(number, was)
+  }
+}
+
+fn with_original_moved(mark: Mark, origins: [Size?]) -> Mark {
+  some(:repeat(original)) = mark.verdict else return mark
+  moved = origins.find(original) else return mark.reopened(:original_changed)
+  Mark { ..mark, verdict: :repeat(moved) }
+}

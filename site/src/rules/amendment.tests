@@ -1,0 +1,84 @@
+import ../reading/reader { read }
+import ./matching { origins_of }
+import ./review { decide, find, open_wordings, review_of }
+
+const request = """
+  1. Format
+  1.1 Bids must fit in 30 pages.
+  1.2 Bids must be signed.
+  1.3 Bids shall include:
+  (a) a plan;
+  (b) a price.
+  2. Delivery
+  2.1 Copies must follow Section 1.1.
+  2.2 Prices under Section 1.3(b) must be firm.
+  2.3 Sign your bid.
+  2.4 We have a harbor.
+  """
+
+// Every clause in the queue is mandatory, but for the repeat in 2.3.
+fn finished() -> Review {
+  var review = review_of(request)
+  for index in review.queue() { expect review.decide(index, :mandatory) }
+  decide(edit review, "Sign your", :repeat(find(review, "Bids must be signed")))
+  review
+}
+
+fn amended(review: Review, from: Str, to: Str) -> Review {
+  after = read(review.document.source.replace(from, to))
+  amend(review, after, origins_of(review.document, after), 1)
+}
+
+fn reopened_by(from: Str, to: Str) -> List<Text> { open_wordings(amended(finished(), from, to)) }
+
+test "a changed clause is reopened, with the one that cites it and no others" {
+  expect reopened_by("30 pages", "25 pages")
+    == ["Bids must fit in 25 pages.", "Copies must follow Section 1.1."]
+}
+
+test "a changed lead-in reopens its items, and what cites one of them" {
+  expect reopened_by("shall include", "may include")
+    == ["a plan;", "a price.", "Prices under Section 1.3(b) must be firm."]
+}
+
+test "new line breaks and new numbers reopen nothing" {
+  expect reopened_by("must fit in", "must\r\nfit   in") == []
+  expect reopened_by("2.3 Sign", "2.7 Sign") == []
+}
+
+test "a reference is reopened if its number has come to mean another clause" {
+  expect reopened_by("(b) a price.", "(b) a map;\n(c) a price.")
+    == ["a map;", "Prices under Section 1.3(b) must be firm."]
+}
+
+test "a reference is reopened if what it cites is removed" {
+  expect reopened_by("1.1 Bids must fit in 30 pages.\n", "") == ["Copies must follow Section 1.1."]
+}
+
+test "a repeat is reopened if its original changes or goes, and otherwise follows it" {
+  expect reopened_by("be signed", "be signed in ink")
+    == ["Bids must be signed in ink.", "Sign your bid."]
+  expect reopened_by("1.2 Bids must be signed.\n", "") == ["Sign your bid."]
+  moved = amended(finished(), "1. Format", "Welcome.\n\n1. Format")
+  expect moved.marks[find(moved, "Sign your")].verdict == :repeat(find(moved, "Bids must be sig"))
+}
+
+test "unflagged text is queued once it's reworded, but not for a new heading" {
+  expect reopened_by("a harbor", "a deep harbor") == ["We have a deep harbor."]
+  expect reopened_by("2. Delivery", "2. Sending") == [
+    "Copies must follow Section 1.1.",
+    "Prices under Section 1.3(b) must be firm.",
+    "Sign your bid.",
+  ]
+}
+
+test "two amendments in a row show the wording that the verdict was given for" {
+  var review = finished()
+  index = find(review, "Bids must fit")
+  review.assign(index, "Ana")
+  review.set_done(index, true)
+  mark = amended(amended(review, "30 pages", "25 pages"), "25 pages", "20 pages").marks[index]
+  expect mark.owner == "Ana" and not mark.is_done and mark.latest_kind() == :mandatory
+  expect mark.reopening?.cause is some(:amended(_, before))
+    and before.wording == "Bids must fit in 30 pages."
+}
