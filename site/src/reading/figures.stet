@@ -1,0 +1,133 @@
+// Finds the page limits and the dates in a document.
+import ../rules/document { Document }
+import ./dates { Day, date_at, is_day_first_at, time_at }
+import ./topics { event_in, first_subject, last_subject, whole_proposal }
+import ./words { Match, Word, spelled_number, word_at, words_of }
+
+pub type Value = pages(Int) | date(Day)
+
+// `from` and `to` are bytes of the clause's quote. The topic is none if it couldn't be guessed.
+pub data Figure { clause: Size, topic: Text?, value: Value, from: Size, to: Size }
+
+// A clause's quote and words, and the words of its lead-ins and its heading, nearest first.
+data Setting { clause: Size, quote: Str, words: List<Word>, context: List<List<Word>> }
+
+pub fn figures_in(document: Document) -> List<Figure> {
+  is_day_first = writes_day_first(document.source)
+  var figures = List<Figure>()
+  for index, clause in document.clauses {
+    if clause.role == :page_mark { continue }
+    quote = document.quote(index)
+    context = clause.lead_ins.reversed().map(it => words_of(document.wording(it)))
+    setting = Setting {
+      clause: index,
+      quote,
+      words: words_of(quote).filter(word => word.from >= clause.marker.size),
+      context: context + [words_of(clause.place.heading)],
+    }
+
+    figures.append(setting.page_limits())
+    figures.append(setting.dates(is_day_first))
+  }
+
+  figures
+}
+
+// Whether most of the dates that name their month are written as "5 March" is.
+fn writes_day_first(source: Str) -> Bool {
+  words = words_of(source)
+  orders = List.filled_by(words.size, at => is_day_first_at(source, words, at))
+  orders.count(it => it == true) > orders.count(it => it == false)
+}
+
+fn Setting.figure(self, take topic: Text?, value: Value, found: Match) -> Figure {
+  (from, to) = (@words[found.first].from, @words[found.end - 1].to)
+  Figure { clause: @clause, topic, value, from, to }
+}
+
+fn Setting.page_limits(self) -> List<Figure> {
+  var figures = List<Figure>(), done: Size = 0
+  for at in 0..@words.size {
+    (count, found) = page_count_at(@words, at) else continue
+    if found.first < done or word_at(@words, found.first - 1) == "least" { continue }
+
+    // The subject follows in "a two-page summary", and otherwise it's likelier to come first.
+    after = @words[found.end..]
+    topic = (if word_at(@words, at) == "page" { first_subject(after.first_items(2)) } else { none })
+      else last_subject(@words[done..found.first])
+      else first_subject(after)
+      else @context.filter_map(words => last_subject(words)).first()
+    figures.push(@figure(topic, :pages(count), found))
+    done = found.end
+  }
+
+  figures
+}
+
+const page_adjectives: List<Text> = [
+  "single", "double", "sided", "spaced", "numbered", "printed", "typed", "total", "a4", "of",
+]
+
+// Reads "thirty (30) single-sided pages" back from its last word, or "page limit is 30" onward.
+fn page_count_at(words: [Word], at: Size) -> (Int, Match)? {
+  if word_at(words, at) is not "page" | "pages" | "sides" { return none }
+  var last = at - 1
+  while page_adjectives.has(word_at(words, last)) { last -= 1 }
+  if number_ending_at(words, last) is some((count, first)) {
+    return (count, Match { first, end: at + 1 })
+  }
+
+  if word_at(words, at + 1) != "limit" or word_at(words, at + 4) is "page" | "pages" { return none }
+  if word_at(words, at + 2) is not "is" | "of" { return none }
+  (try word_at(words, at + 3).parse_digits(10), Match { first: at, end: at + 4 })
+}
+
+// Reads "25", "twenty-five" or "twenty-five (25)", and returns where it begins too.
+fn number_ending_at(words: [Word], last: Int) -> (Int, Size)? {
+  word = word_at(words, last)
+  count = word.parse_digits(10) else try spelled_number(word)
+  var first = last
+  while spelled_number(word_at(words, first - 1)) is not none { first -= 1 }
+  if word.parse_digits(10) is not none or first == last { return (count, first) }
+  larger = try spelled_number(word_at(words, last - 1))
+  (if count == 100 { larger * 100 } else if larger >= 20 { larger + count } else { count }, first)
+}
+
+fn Setting.dates(self, is_day_first: Bool) -> List<Figure> {
+  var found = List<(Day, Match)>()
+  for at in 0..@words.size {
+    if at < (found.last()?.1.end else 0) { continue }
+    if date_at(@quote, @words, at, is_day_first) is some(date) { found.push(date) }
+  }
+
+  List.filled_by(found.size, index => {
+    (day, span) = found[index]
+    before = @words[(found.get(index - 1)?.1.end else 0)..span.first]
+    topic = if found.size == 1 { @date_topic() } else { topic_in(before) }
+
+    // With several dates in a clause, there's no telling which of them a time goes with.
+    (minute, time) =
+      (if found.size == 1 { @time() } else { none }) else return @figure(topic, :date(day), span)
+
+    both = Match { first: min(span.first, time.first), end: max(span.end, time.end) }
+    @figure(topic, :date(Day { ..day, minute }), both)
+  })
+}
+
+fn Setting.date_topic(self) -> Text? {
+  topic_in(@words) else try @context.filter_map(words => topic_in(words)).first()
+}
+
+fn topic_in(words: [Word]) -> Text? {
+  if event_in(words) is some(event) { return event }
+  subject = try first_subject(words)
+  if subject == whole_proposal { none } else { subject }
+}
+
+fn Setting.time(self) -> (Int, Match)? {
+  for at in 0..@words.size {
+    if time_at(@words, at) is some(time) { return time }
+  }
+
+  none
+}
