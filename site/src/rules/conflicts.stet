@@ -1,0 +1,107 @@
+// Pairs the page limits and the dates that disagree.
+import ../reading/figures { Figure, Value }
+import ../reading/topics { technical_proposal, whole_proposal }
+import ./document { Document, on_one_line }
+
+// What the coordinator means to do about a pair.
+pub type Ruling = ask | first_governs | second_governs | no_conflict
+
+// The id is made of the pair's wording. So a ruling outlasts an amendment only if both clauses do.
+pub data Conflict { key id: Text, topic: Text, first: Figure, second: Figure }
+
+fn differs(a: Int?, b: Int?) -> Bool { a is not none and b is not none and a != b }
+
+// A date that leaves out its year or its time agrees with any.
+fn values_differ(a: Value, b: Value) -> Bool {
+  match (a, b) {
+    (:pages(first), :pages(second)) => first != second
+    (:date(first), :date(second)) => first.month != second.month
+      or first.day != second.day
+      or differs(first.year, second.year)
+      or differs(first.minute, second.minute)
+    else => false
+  }
+}
+
+// A limit on "the proposal" often means the technical one, and can't be less than one on any part.
+fn undercuts(whole: Figure, part: Figure) -> Bool {
+  (:pages(whole_limit), :pages(part_limit)) = (whole.value, part.value) else return false
+  whole.topic == whole_proposal
+    and part.topic is some(topic)
+    and (whole_limit < part_limit or (topic == technical_proposal and whole_limit != part_limit))
+}
+
+fn disagree(a: Figure, b: Figure) -> Bool {
+  if a.clause == b.clause { return false }
+  (a.topic is not none and a.topic == b.topic and values_differ(a.value, b.value))
+    or undercuts(a, b)
+    or undercuts(b, a)
+}
+
+// The positions of each two figures that disagree.
+fn pairs_among(figures: [Figure]) -> List<(Size, Size)> {
+  claim every second in 0..figures.size {
+    every first in 0..second {
+      (a, b) = (figures[first], figures[second])
+      if a.clause != b.clause
+          and a.topic is not none
+          and a.topic == b.topic
+          and values_differ(a.value, b.value) {
+        result.has((first, second))
+      }
+    }
+  }
+
+  // She's never asked to choose between two statements of the same figure.
+  claim every (first, second) in result {
+    first < second < figures.size and figures[first].value != figures[second].value
+  }
+
+  var pairs = List<(Size, Size)>()
+  for second in 0..figures.size {
+    for first in 0..second {
+      if disagree(figures[first], figures[second]) { pairs.push((first, second)) }
+    }
+  }
+
+  pairs
+}
+
+pub fn conflicts_among(document: Document, figures: [Figure]) -> List<Conflict> {
+  var conflicts = List<Conflict>(), seen = Map<Text, Int>()
+  for (first_at, second_at) in pairs_among(figures) {
+    (first, second) = (figures[first_at], figures[second_at])
+    topic = first.topic else panic("a figure with no topic was paired")
+    wording = "{topic}\n{describe(document, first)}\n{describe(document, second)}"
+
+    // A document may say the same thing twice, and each of its pairs needs a ruling.
+    edit count = seen.get_or_insert(wording, 0)
+    count += 1
+    conflicts.push(Conflict { id: "{wording}\n{count}", topic, first, second })
+  }
+
+  conflicts
+}
+
+fn describe(document: Document, figure: Figure) -> Text {
+  "{figure_text(document, figure)}: {document.wording(figure.clause)}"
+}
+
+// The figure in the client's own words, such as "thirty (30) pages".
+pub fn figure_text(document: Document, figure: Figure) -> Text {
+  on_one_line(document.quote(figure.clause)[figure.from..figure.to])
+}
+
+// What a figure is for, as in "page limit for the technical proposal".
+pub fn subject_of(figure: Figure) -> Text {
+  match (figure.value, figure.topic) {
+    (:pages(_), some(topic)) => "page limit for the {topic}"
+    (:pages(_), none) => "page limit"
+    (:date(_), some(topic)) => topic
+    (:date(_), none) => "date"
+  }
+}
+
+pub fn Conflict.involves(self, clause: Size) -> Bool {
+  @first.clause == clause or @second.clause == clause
+}

@@ -1,0 +1,39 @@
+import ../reading/figures { figures_in }
+import ../reading/reader { read }
+
+fn conflicts(source: Str) -> List<Conflict> {
+  document = read(source)
+  conflicts_among(document, figures_in(document))
+}
+
+fn pairs(source: Str) -> List<Text> {
+  document = read(source)
+  conflicts(source).map(conflict => {
+    "{figure_text(document, conflict.first)} / {figure_text(document, conflict.second)}"
+  })
+}
+
+test "limits on the same thing are paired, and limits on different things aren't" {
+  source = """
+    The technical proposal must fit 30 pages. The price proposal must fit 5 pages.
+    The Technical Volume is limited to twenty-five pages. The technical response has 30 pages.
+    """
+  expect pairs(source) == ["30 pages / twenty-five pages", "twenty-five pages / 30 pages"]
+}
+
+test "a part can't be allowed more pages than the whole" {
+  expect pairs("Bids must fit 20 pages. The work plan must fit 25 pages.").size == 1
+  expect pairs("Bids must fit 20 pages. The work plan must fit 5 pages.") == []
+}
+
+test "dates are compared by the day that they mean, and by the time if both give one" {
+  expect pairs("Bids are due March 5, 2027. Proposals must arrive by 5 March at 2 pm.") == []
+  expect pairs("Bids are due March 5, 2027. Bids close March 5, 2028.").size == 1
+  expect pairs("Bids are due March 5 at 4 pm. Bids close March 5 at noon.").size == 1
+  expect pairs("Bids are due March 5. Questions are due March 1.") == []
+}
+
+test "two pairs with the same words have different ids" {
+  found = conflicts("Bids must fit 9 pages. Bids must fit 8 pages. Bids must fit 8 pages.")
+  expect found.size == 2 and found[0].id != found[1].id
+}
