@@ -95,7 +95,8 @@ fn Outline.add_section(edit self, block: Block, kind: Kind) {
 
   lead_ins = @sections.lead_ins()
   first_sentence = body[..later_sentences(body).first() else body.size]
-  is_heading = titles.is_title(body) or titles.is_run_in_title(first_sentence)
+  is_heading = titles.is_title(body)
+    or (first_sentence.size < body.size and titles.is_run_in_title(first_sentence))
   if is_heading { @sections.name(titles.bare_title(first_sentence)) }
   if lead_ins.is_empty() {
     @add_sentences(block, :sentence, @sections.place(), [], has_title: is_heading)

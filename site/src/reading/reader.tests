@@ -25,6 +25,11 @@ test "each sentence is a clause, in the section that it stands in" {
     ]
 }
 
+test "a short sentence isn't taken for a title" {
+  expect shape("1.1 Parking costs more.\n1.2 Wear a hat. It rains.")
+    == ["1.1 | Parking costs more.", "1.2 | Wear a hat.", "1.2 | It rains."]
+}
+
 test "items are joined to their lead-ins, at every level" {
   expect shape("1 Work\nYou must send:\n(a) a plan for:\n(i) May;\n(ii) June;\n(b) a price.") == [
     "1 Work | You must send:",

@@ -37,7 +37,7 @@ pub fn is_run_in_title(sentence: Str) -> Bool {
   title = sentence.trim().trim_suffix(".")
   words = words_of(title)
   words.size <= 4
-    and not has_phrase(words, ["we", "you", "it", "they"])
+    and not has_phrase(words, ["we", "you", "it", "they", "a", "an", "the"])
     and is_title(title)
     and cue_of(title) is none
 }

@@ -1,0 +1,24 @@
+// All that's kept about one request for proposals.
+import ./amendment { amend }
+import ./changes { Amendment, changes_between }
+import ./conflicts { Ruling }
+import ./document { Document }
+import ./matching { origins_of }
+import ./review { Review }
+
+// `rulings` are kept by the id of their conflict.
+pub data Bid {
+  name: Text,
+  review: Review,
+  rulings: Map<Text, Ruling> = Map(),
+  amendments: List<Amendment> = [],
+}
+
+// The bid as it would be with the amended document in place of the current one.
+pub fn Bid.amended(self, document: Document) -> Bid {
+  number = @amendments.size + 1
+  origins = origins_of(@review.document, document)
+  review = amend(@review, document, origins, number)
+  amendment = Amendment { number, changes: changes_between(@review, review, origins) }
+  Bid { ..self, review, amendments: @amendments + [amendment] }
+}
