@@ -1,4 +1,5 @@
 // All that's kept about one request for proposals.
+import json { Json }
 import ./amendment { amend }
 import ./changes { Amendment, changes_between }
 import ./conflicts { Ruling }
@@ -13,6 +14,8 @@ pub data Bid {
   rulings: Map<Text, Ruling> = Map(),
   amendments: List<Amendment> = [],
 }
+
+pub Bid is Json
 
 // The bid as it would be with the amended document in place of the current one.
 pub fn Bid.amended(self, document: Document) -> Bid {

@@ -1,6 +1,7 @@
 // A client's request, divided into clauses. A clause holds no text of its own, only where it starts
 // in the source, and it runs to the start of the next. So a quote can't drift from the source, and
 // a poor guess at the divisions can't lose a word.
+import json { Json }
 import unicode
 
 pub type Role =
@@ -35,6 +36,8 @@ pub data Clause {
 
 pub type Document { pub readonly source: Text, pub readonly clauses: List<Clause> }
   claim is_division(@source, @clauses)
+
+pub Document is Json
 
 fn is_division(source: Str, clauses: [Clause]) -> Bool {
   if clauses.is_empty() or clauses[0].start != 0 { return false }

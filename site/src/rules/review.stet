@@ -1,4 +1,5 @@
 // A document with the coordinator's marks on it, and the queue and the sweep that follow from them.
+import json { Json }
 import ./document { Document }
 import ./marks { Mark, Verdict, has_original, without_orphans }
 
@@ -6,6 +7,8 @@ pub type Review { pub readonly document: Frozen<Document>, pub readonly marks: L
   claim @marks.size == @document.clauses.size
   // Calling a clause a repeat never takes its obligation off the checklist.
   claim every mark in @marks { has_original(mark, @marks) }
+
+pub Review is Json
 
 pub fn Review.new(take document: Document) -> Review {
   Review.with_marks(document, List.filled(document.size(), Mark {}))

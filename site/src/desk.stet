@@ -1,0 +1,77 @@
+// The page's state: the saved bids, the one that's open, and the clause that's in hand. Every
+// change to a bid goes through `change`, which saves it and lets it be undone.
+import page
+import router
+import storage
+import extra/undo
+import ./rules/bid { Bid }
+import ./rules/marks { Verdict }
+
+live saved = storage.records<Bid>("bids", on.outside_change: forget_history())
+
+pub live is_loading = @saved.is_loading
+pub live bids = @saved.all
+pub live bid_id = router.query("bid") else ""
+pub live bid: Bid? = @saved.all.get(@bid_id)
+
+// The clause that she went to. Until she goes to one, it's the first that needs a verdict.
+var chosen: Size? = none
+
+pub live current: Size? = clause_in_hand(@bid, @chosen)
+
+fn clause_in_hand(open: read Bid?, chosen: Size?) -> Size? {
+  review = (try open).review
+  if chosen is some(index) and index < review.size() { return index }
+  try review.queue().first_where(index => review.is_open(index))
+}
+
+pub fn choose(index: Size?) { @chosen = index }
+
+pub fn add(take bid: Bid) {
+  id = page.uuid()
+  @saved.set(id, bid)
+  router.push("?bid={id}")
+}
+
+pub fn remove(id: Str) { @saved.remove(id) }
+
+// Undo brings back the clause that she was on, along with the bid.
+data Step { bid: Bid, clause: Size? }
+
+var history = undo.History<Step>.new(max_steps: 100)
+
+pub live can_undo = @history.can_undo()
+pub live can_redo = @history.can_redo()
+
+fn forget_history() { @history.clear() }
+
+task start_afresh {
+  restart on @bid_id
+
+  forget_history()
+  @chosen = none
+}
+
+fn change(make_change: fn(edit Bid)) {
+  before = Step { bid: copy (@bid else return), clause: @current }
+  @saved.change(@bid_id, make_change)
+  if @bid != before.bid { @history.record(before) }
+}
+
+pub fn undo() { travel(is_forward: false) }
+
+pub fn redo() { travel(is_forward: true) }
+
+fn travel(is_forward: Bool) {
+  var step = Step { bid: @bid else return, clause: @current }
+  has_moved = if is_forward { @history.redo(edit step) } else { @history.undo(edit step) }
+  if not has_moved { return }
+  @chosen = step.clause
+  @saved.set(@bid_id, step.bid)
+}
+
+// Gives a clause its verdict, and goes on to the next that needs one.
+pub fn decide(index: Size, verdict: Verdict) {
+  change(bid => _ = bid.review.decide(index, verdict))
+  @chosen = @bid?.review.next_open(index)
+}

@@ -1,0 +1,26 @@
+// An invented request, with the usual traps in it, for trying the page.
+import ../reading/reader { read_request }
+import ../rules/bid { Bid }
+import ../rules/review { Review }
+
+pub const request: Str = embed "request.txt"
+
+// The first page has been worked through, so that there's something for an amendment to reopen.
+const head_start: List<(Text, Text)> = [
+  ("Questions must be sent", "Priya"),
+  ("Bidders must attend", "Tomás"),
+  ("Proposals are due", "Priya"),
+  ("Bidders shall not contact", "Ines"),
+]
+
+pub fn sample_bid() -> Bid {
+  var review = Review(read_request(request) else panic("the sample has text"))
+  for index in 0..review.size() {
+    wording = review.document.wording(index)
+    (_, owner) = head_start.first_where(((start, _)) => wording.starts_with(start)) else continue
+    _ = review.decide(index, :mandatory)
+    review.assign(index, owner)
+  }
+
+  Bid { name: "Tern Bay fare study (sample)", review }
+}
