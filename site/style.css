@@ -10,7 +10,9 @@
   --highlighter: light-dark(#ffe98a, #5e4f0e);
 }
 
-body { background: var(--desk); }
+html, body { background: var(--desk); }
+.shell > header { background: var(--card); }
+.shell { background: none; }
 
 /* Each verdict has a highlighter's color: a wash to go behind text, and an ink to write in. */
 [data-state] { --wash: transparent; --ink: var(--muted-foreground); --solid: var(--ink); }
@@ -47,3 +49,16 @@ mark { border-radius: 0.15em; background: var(--highlighter); color: inherit; }
   font: 1.05rem/1.5 var(--font-serif);
   field-sizing: fixed;
 }
+
+/* A line of advice about a clause, with an icon before it and perhaps a button after. */
+.note {
+  display: flex;
+  gap: 0.6rem;
+  align-items: center;
+  margin: 0;
+  padding: 0.55rem 1rem;
+  border-radius: var(--radius);
+  background: var(--wash, var(--secondary));
+}
+.note > span { flex: 1; }
+.note > svg { flex: none; color: var(--ink, var(--muted-foreground)); }

@@ -1,17 +1,89 @@
 // Is This a Requirement: a queue that walks a proposal team through a client's request.
+import icons { Icon }
 import widgets/dialog
 import widgets/toasts
 import widgets/tooltips
-import ./desk
+import ./commands
+import ./desk { Screen }
+import ./rules/bid { Bid }
+import ./screens/queue { Queue }
 import ./screens/start { Start }
 
 view Page() {
-  if desk.bid is some(bid) {
-    <main class="flow"><h1>{bid.name}</h1></main>
-  } else if not desk.is_loading {
-    <Start/>
+  <div on.keydown={commands.press(event)}>
+    if desk.bid is some(bid) {
+      <Workspace key={desk.bid_id} bid={bid}/>
+    } else if not desk.is_loading {
+      <Start/>
+    }
+    <dialog.ConfirmDialog/>
+    <toasts.ToastList/>
+    <tooltips.Tooltips/>
+  </div>
+}
+
+view Workspace(bid: Bid) {
+  <title>"{desk.screen.label} · {bid.name}"</title>
+  <div class="shell">
+    <header>
+      <a class="brand" href="?" aria-label="All bids" data-tip="All bids">
+        <Icon name={icons.highlighter}/>
+        <span>{bid.name}</span>
+      </a>
+      <nav>
+        for screen in Screen.all { <ScreenLink bid={bid} screen={screen}/> }
+      </nav>
+      <Tools/>
+    </header>
+    match desk.screen {
+      :queue => <Queue bid={bid}/>
+    }
+  </div>
+}
+
+view ScreenLink(bid: Bid, screen: Screen) {
+  count = match screen {
+    :queue => bid.review.queue().count(index => bid.review.is_open(index))
   }
-  <dialog.ConfirmDialog/>
-  <toasts.ToastList/>
-  <tooltips.Tooltips/>
+
+  <a
+    href="?bid={desk.bid_id}&screen={screen.name}"
+    aria-label={screen.label}
+    aria-current={if desk.screen == screen { "page" }}
+  >
+    <Icon name={icon_for(screen)}/>
+    {screen.label}
+    if count > 0 {
+      <span class="count" data-screen={screen.name}>{count}</span>
+    }
+  </a>
+}
+
+fn icon_for(screen: Screen) -> icons.Drawing {
+  match screen {
+    :queue => icons.layers
+  }
+}
+
+view Tools() {
+  <div class="row tools">
+    <button
+      class="ghost icon"
+      aria-label="Undo"
+      data-tip="Undo"
+      disabled={not desk.can_undo}
+      on.click={desk.undo()}
+    >
+      <Icon name={icons.undo_2}/>
+    </button>
+    <button
+      class="ghost icon"
+      aria-label="Redo"
+      data-tip="Redo"
+      disabled={not desk.can_redo}
+      on.click={desk.redo()}
+    >
+      <Icon name={icons.redo_2}/>
+    </button>
+  </div>
 }

@@ -7,12 +7,17 @@ import extra/undo
 import ./rules/bid { Bid }
 import ./rules/marks { Verdict }
 
+pub table Screen | label: Str {
+  queue          | "Queue"
+}
+
 live saved = storage.records<Bid>("bids", on.outside_change: forget_history())
 
 pub live is_loading = @saved.is_loading
 pub live bids = @saved.all
 pub live bid_id = router.query("bid") else ""
 pub live bid: Bid? = @saved.all.get(@bid_id)
+pub live screen = Screen.from_name(router.query("screen") else "") else :queue
 
 // The clause that she went to. Until she goes to one, it's the first that needs a verdict.
 var chosen: Size? = none
@@ -26,6 +31,17 @@ fn clause_in_hand(open: read Bid?, chosen: Size?) -> Size? {
 }
 
 pub fn choose(index: Size?) { @chosen = index }
+
+// Goes to the next or the previous clause in the queue, whether or not it has a verdict.
+pub fn step(is_forward: Bool) {
+  queue = (@bid else return).review.queue()
+  here = @current
+  @chosen = if is_forward {
+    queue.first_where(index => here is some(at) and index > at) else (queue.first() else return)
+  } else {
+    queue.last_where(index => here is some(at) and index < at) else (queue.last() else return)
+  }
+}
 
 pub fn add(take bid: Bid) {
   id = page.uuid()

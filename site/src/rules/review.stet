@@ -32,7 +32,7 @@ pub fn Review.is_queued(self, index: Size) -> Bool {
     or clause.lead_ins.any(lead_in => @binds_its_items(lead_in))
 }
 
-fn Review.binds_its_items(self, lead_in: Size) -> Bool {
+pub fn Review.binds_its_items(self, lead_in: Size) -> Bool {
   @document.clauses[lead_in].cue is not none or @marks[lead_in].is_obligation()
 }
 

@@ -1,0 +1,20 @@
+.brand { min-width: 0; max-width: 17rem; font-family: var(--font-serif); font-size: 1.05rem; }
+.brand span { overflow: hidden; text-overflow: ellipsis; white-space: nowrap; }
+.tools { --gap: 0; flex-wrap: nowrap; }
+
+.count {
+  min-width: 1.3rem;
+  padding-inline: 0.35rem;
+  border-radius: 1rem;
+  background: var(--secondary);
+  color: var(--foreground);
+  font-size: 0.72rem;
+  font-weight: 600;
+  line-height: 1.2rem;
+  text-align: center;
+}
+
+/* These count work that's still to do. */
+.count:is([data-screen="queue"], [data-screen="conflicts"], [data-screen="sweep"]) {
+  background: var(--highlighter);
+}

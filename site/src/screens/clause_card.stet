@@ -1,0 +1,63 @@
+// One clause, with all that's needed to judge it: its lead-ins, and the clauses that it cites.
+import icons { Icon }
+import ../rules/basis { citations_for }
+import ../rules/document { Citation, Document }
+import ../rules/review { Review }
+import ./quote { Passage, WithCues }
+
+pub view ClauseCard(review: Review, index: Size) {
+  document = review.document
+
+  <article class="stack" aria-label="Clause">
+    <div class="paper">
+      for depth, lead_in in document.clauses[index].lead_ins key lead_in {
+        <p class="lead-in" class.nested={depth > 0} style.margin-left="{depth * 20}px">
+          <WithCues document={document} index={lead_in}/>
+        </p>
+      }
+      depth = document.clauses[index].lead_ins.size
+      <blockquote class.nested={depth > 0} style.margin-left="{depth * 20}px">
+        <WithCues document={document} index={index}/>
+      </blockquote>
+    </div>
+    <p class="why muted">{why_queued(review, index)}</p>
+    for at, citation in citations_for(document, index) key at {
+      <Cited document={document} citation={citation}/>
+    }
+  </article>
+}
+
+fn why_queued(review: Review, index: Size) -> Text {
+  (clause, mark) = (review.document.clauses[index], review.marks[index])
+  if not review.is_queued(index) {
+    return "This isn't in the queue. Give it a verdict if it belongs there."
+  }
+
+  if mark.reopening is not none { return "It's in the queue because something has changed." }
+  if clause.role == :item and clause.lead_ins.any(lead_in => review.binds_its_items(lead_in)) {
+    return "Each item under this lead-in gets a verdict of its own."
+  }
+
+  match clause.cue {
+    some(:mandatory) => "The wording sounds mandatory."
+    some(:scored) => "The wording sounds like something that's scored."
+    some(:expected) => "The wording suggests that the client expects it."
+    none => "You added this to the queue."
+  }
+}
+
+view Cited(document: Document, citation: Citation) {
+  if citation.targets.is_empty() {
+    <p class="note missing">
+      <Icon name={icons.file_question_mark}/>
+      <span>"It refers to {citation.label}, which isn't in the pasted text."</span>
+    </p>
+  } else {
+    <section class="cited">
+      <h3><Icon name={icons.link_2}/>"Refers to {citation.label}"</h3>
+      <div class="scroller" tabindex="0" role="group" aria-label={citation.label}>
+        <Passage document={document} clauses={citation.targets}/>
+      </div>
+    </section>
+  }
+}

@@ -1,0 +1,82 @@
+import test_tabs { BrowserTab, css, open_tab, role }
+import ../app { begin }
+
+with test_tabs
+
+const request = """
+  4. Format
+  4.1 Bids shall include:
+  (a) a plan for:
+      (i) summer;
+  (b) a price, as in Section 4.2 and Attachment C.
+  4.2 Prices
+  Prices are scored. We like boats.
+  """
+
+pub fn clause(tab: BrowserTab) -> Text { tab.texts(css("article blockquote")).join("") }
+
+test "each item comes up by itself, under its lead-ins" {
+  tab = begin(request)
+  expect clause(tab) == "(a) a plan for:"
+  expect tab.texts(css(".lead-in")) == ["4.1 Bids shall include:"]
+  expect tab.texts(css("article mark")) == ["shall"]
+  tab.click("Background")
+  expect clause(tab) == "(i) summer;" and tab.is_visible("4.1(a)(i) Format")
+  expect tab.texts(css(".lead-in")) == ["4.1 Bids shall include:", "(a) a plan for:"]
+}
+
+test "a clause comes with what it cites, or says that that's missing" {
+  tab = begin(request)
+  tab.press("j")
+  tab.press("j")
+  expect tab.texts(css(".cited p")) == ["4.2 Prices", "Prices are scored.", "We like boats."]
+  expect tab.is_visible("It refers to Attachment C, which isn't in the pasted text.")
+}
+
+test "verdicts are counted and drawn, and last through a reload" {
+  tab = begin(request)
+  for key in ["m", "m", "s"] { tab.press(key) }
+  tab.reload()
+  expect tab.texts(css(".tally > *"))
+    == ["3 of 4 decided", "2 mandatory", "1 scored", "0 background", "0 repeat"]
+  states = [1, 2, 3, 4].map(n => tab.attribute(css(".ticks i:nth-child({n})"), "data-state"))
+  expect states == ["mandatory", "mandatory", "scored", "open"]
+  expect tab.texts(css(".count[data-screen=queue]")) == ["1"]
+  tab.press("b")
+  expect tab.is_visible("The queue is clear")
+}
+
+test "a skipped clause comes round again" {
+  tab = begin(request)
+  tab.click("Next clause")
+  for _ in 0..3 { tab.press("m") }
+  expect clause(tab) == "(a) a plan for:"
+}
+
+test "undo goes back to the clause, and redo goes on" {
+  tab = begin(request)
+  tab.press("s")
+  tab.click("Undo")
+  expect clause(tab) == "(a) a plan for:" and tab.is_visible("0 of 4 decided")
+  expect tab.is_disabled("Undo")
+  tab.click("Redo")
+  expect clause(tab) == "(i) summer;" and tab.is_visible("1 of 4 decided")
+}
+
+test "a double click or a held key gives only one verdict" {
+  tab = begin(request)
+  tab.double_click("Mandatory")
+  tab.key_down("b")
+  tab.key_repeat("b")
+  tab.key_up("b")
+  expect tab.is_visible("2 of 4 decided")
+}
+
+test "two tabs work on one bid, and neither can undo the other's verdict" {
+  first = begin(request)
+  second = open_tab(first.address())
+  first.press("m")
+  second.press("s")
+  expect first.is_visible("2 of 4 decided") and first.is_disabled("Undo")
+  expect second.is_visible("1 mandatory") and second.is_visible("1 scored")
+}
