@@ -1,5 +1,7 @@
 .queue { height: calc(100dvh - var(--look-bars)); }
 
+.source-sheet { height: 75dvh; padding: 0; }
+
 .work { display: flex; flex-direction: column; height: 100%; container-type: inline-size; }
 .work > * { padding-inline: max(1rem, 4cqi, (100% - 48rem) / 2); }
 
@@ -15,6 +17,7 @@ header { padding-top: 1.1rem; }
 
 .reading { flex: 1; min-height: 0; padding-block: 0.9rem 1.25rem; overflow: auto; }
 .position { --gap: 0.4rem; flex-wrap: nowrap; margin-bottom: 0.5rem; }
+.position > div { flex: 1; }
 .position h2 { margin: 0; font: 600 1rem var(--font-sans); }
 
 footer { display: grid; gap: 0.75rem; padding-block: 0.9rem 1.1rem; border-top: 1px solid var(--border); }

@@ -1,5 +1,7 @@
 // The queue: one clause at a time, and a verdict for each.
 import icons { Icon }
+import extra/panes { Pane, Panes }
+import widgets/dialog
 import widgets/shortcuts { KeyCaps }
 import ../desk
 import ../rules/bid { Bid }
@@ -7,10 +9,48 @@ import ../rules/marks { Kind }
 import ../rules/review { Review }
 import ./clause_card { ClauseCard }
 import ./quote { state_of }
+import ./source_pane { SourcePane }
+
+const layout = [
+  Pane { label: "Queue", least: 440 },
+  Pane { label: "Request", size: 520, least: 280 },
+]
+
+fn has_room_for_panes() -> Bool { Window.matches_media("(min-width: 900px)") }
+
+var is_wide = has_room_for_panes()
+
+// On a narrow screen, the request is in a sheet.
+var shows_source = false
+
+task follow_width {
+  loop {
+    await Window.wait_for(["resize"])
+    @is_wide = has_room_for_panes()
+  }
+}
 
 pub view Queue(bid: Bid) {
   <main class="queue">
-    <Work review={bid.review}/>
+    if @is_wide {
+      <Panes panes={layout}>
+        view pane(index) {
+          if index == 0 { <Work review={bid.review}/> } else { <SourcePane review={bid.review}/> }
+        }
+      </Panes>
+    } else {
+      <Work review={bid.review}/>
+      if @shows_source {
+        <dialog.Sheet
+          side={:bottom}
+          class="source-sheet"
+          aria-label="The request"
+          on.close={@shows_source = false}
+        >
+          <SourcePane review={bid.review} on.choose={@shows_source = false}/>
+        </dialog.Sheet>
+      }
+    }
   </main>
 }
 
@@ -54,18 +94,25 @@ view Progress(review: Review) {
 
 view Position(review: Review, index: Size) {
   <div class="row position">
-    <h2>{review.document.clauses[index].place.title()}</h2>
-    if review.marks[index].verdict is some(verdict) {
-      <span class="badge" data-state={verdict.kind().name}>
-        if verdict is :repeat(original) {
-          "Repeat of {review.document.clauses[original].place.label()}"
-        } else {
-          {verdict.kind().label}
-        }
-      </span>
+    <div class="row">
+      <h2>{review.document.clauses[index].place.title()}</h2>
+      if review.marks[index].verdict is some(verdict) {
+        <span class="badge" data-state={verdict.kind().name}>
+          if verdict is :repeat(original) {
+            "Repeat of {review.document.clauses[original].place.label()}"
+          } else {
+            {verdict.kind().label}
+          }
+        </span>
+      }
+    </div>
+    if not @is_wide {
+      <button class="ghost icon" aria-label="Show in the request" on.click={@shows_source = true}>
+        <Icon name={icons.file_text}/>
+      </button>
     }
     <button
-      class="ghost icon end"
+      class="ghost icon"
       aria-label="Previous clause"
       data-tip="Previous"
       data-tip-keys="K"

@@ -80,3 +80,23 @@ test "two tabs work on one bid, and neither can undo the other's verdict" {
   expect first.is_visible("2 of 4 decided") and first.is_disabled("Undo")
   expect second.is_visible("1 mandatory") and second.is_visible("1 scored")
 }
+
+test "the request is highlighted by verdict, and any sentence in it can be given one" {
+  tab = begin(request)
+  tab.press("s")
+  tab.click(css(".source span", text: "We like boats."))
+  expect clause(tab) == "We like boats."
+  tab.press("m")
+  expect tab.texts(css(".source [data-state=mandatory]")) == ["We like boats."]
+  expect tab.texts(css(".source [data-state=scored]")) == ["(a) a plan for:"]
+  expect tab.texts(css(".source [aria-current=true]")) == ["(i) summer;"]
+  expect tab.is_visible("2 of 5 decided")
+}
+
+test "on a phone, the request opens in a sheet" {
+  tab = begin(request)
+  tab.resize(390, 800)
+  tab.click("Show in the request")
+  tab.click(css(".source span", text: "We like boats."))
+  expect clause(tab) == "We like boats." and tab.count(css("dialog")) == 0
+}

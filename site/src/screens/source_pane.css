@@ -1,0 +1,26 @@
+.source {
+  height: 100%;
+  padding: 1.25rem max(1.5rem, (100% - 42rem) / 2) 3rem;
+  overflow: auto;
+  border-radius: 0;
+  box-shadow: none;
+  font-size: 1rem;
+  line-height: 1.6;
+}
+
+p { margin-block: 0; padding-block: 0.2rem; }
+p[data-role="heading"] { padding-top: 0.9rem; }
+p[data-role="page_mark"] { color: var(--muted-foreground); font-size: 0.8rem; }
+.heading { font-weight: 700; }
+
+span {
+  padding: 0.1em 0.15em;
+  border-radius: 2px;
+  background: var(--wash);
+  box-decoration-break: clone;
+  -webkit-box-decoration-break: clone;
+  cursor: pointer;
+}
+
+span:hover { box-shadow: 0 1px 0 var(--input); }
+span[aria-current="true"] { box-shadow: 0 0 0 2px var(--foreground); }
