@@ -11,7 +11,7 @@
 }
 
 html, body { background: var(--desk); }
-.shell > header { background: var(--card); }
+.shell > header { padding-inline: 1rem; background: var(--card); }
 .shell { background: none; }
 
 /* Each verdict has a highlighter's color: a wash to go behind text, and an ink to write in. */

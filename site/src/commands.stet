@@ -2,9 +2,10 @@
 import widgets/shortcuts { Command }
 import ./desk
 import ./rules/marks { Kind }
+import ./screens/owner
 import ./screens/queue
 
-pub type Action = give(Kind) | next | previous | undo | redo
+pub type Action = give(Kind) | assign(Text) | new_owner | next | previous | undo | redo
 
 pub live commands: List<Command<Action>> = if desk.bid is none {
   []
@@ -24,7 +25,14 @@ fn queue_commands() -> List<Command<Action>> {
     Command { id: Action.give(kind), label: kind.label, keys: queue.key_for(kind) }
   })
 
-  verdicts + [
+  team = desk.team.first_items(owner.most_shortcuts)
+  owners = List.filled_by(team.size, at => {
+    keys = shortcuts.Keys.of("{at + 1}") else panic("a digit is a key")
+    Command { id: Action.assign(team[at]), label: "Give it to {team[at]}", keys }
+  })
+
+  verdicts + owners + [
+    Command { id: Action.new_owner, label: "Give it to someone new", keys: "o" },
     Command { id: Action.next, label: "Next clause", keys: "j" },
     Command { id: Action.previous, label: "Previous clause", keys: "k" },
   ]
@@ -37,6 +45,8 @@ pub fn press(event: KeyEvent) {
   match action {
     // A key that's held down mustn't judge a run of clauses unread.
     :give(kind) => if not event.repeat { queue.give(kind) }
+    :assign(name) => owner.toggle_owner(desk.current else return, name)
+    :new_owner => Window.focus("new-owner")
     :next => desk.step(is_forward: true)
     :previous => desk.step(is_forward: false)
     :undo => desk.undo()

@@ -3,6 +3,7 @@
 import page
 import router
 import storage
+import text_search
 import extra/undo
 import ./rules/bid { Bid }
 import ./rules/marks { Verdict }
@@ -18,6 +19,8 @@ pub live bids = @saved.all
 pub live bid_id = router.query("bid") else ""
 pub live bid: Bid? = @saved.all.get(@bid_id)
 pub live screen = Screen.from_name(router.query("screen") else "") else :queue
+
+pub live team: List<Text> = @bid?.review.owners() else []
 
 // The clause that she went to. Until she goes to one, it's the first that needs a verdict.
 var chosen: Size? = none
@@ -90,4 +93,11 @@ fn travel(is_forward: Bool) {
 pub fn decide(index: Size, verdict: Verdict) {
   change(bid => _ = bid.review.decide(index, verdict))
   @chosen = @bid?.review.next_open(index)
+}
+
+// "ana" and "Ana " are taken for the Ana who's on the team already.
+pub fn assign(index: Size, name: Str) {
+  known = @team.first_where(member => text_search.equals_no_case(member, name.trim()))
+  owner = Text(known else name.trim())
+  change(bid => bid.review.assign(index, owner))
 }

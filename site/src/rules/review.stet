@@ -132,12 +132,12 @@ pub fn Review.set_raised(edit self, index: Size, is_raised: Bool) {
   @marks[index].is_raised = is_raised
 }
 
-// Everyone who owns a clause, in the order that they first appear.
+// Everyone who owns a clause, in alphabetical order.
 pub fn Review.owners(self) -> List<Text> {
   var owners = List<Text>()
   for mark in @marks {
     if not mark.owner.is_empty() { owners.push_unique(mark.owner) }
   }
 
-  owners
+  owners.sorted()
 }

@@ -28,4 +28,4 @@ blockquote {
 
 .cited { padding: 0.75rem 1rem; border: 1px solid var(--border); border-radius: var(--radius); background: var(--card); }
 .cited h3 { display: flex; gap: 0.4rem; align-items: center; margin: 0 0 0.4rem; color: var(--primary-text); font: 600 0.85rem var(--font-sans); }
-.scroller { max-height: 12rem; overflow: auto; }
+.scroller { max-height: 16rem; overflow: auto; }

@@ -4,6 +4,7 @@ import ../rules/basis { citations_for }
 import ../rules/document { Citation, Document }
 import ../rules/review { Review }
 import ./quote { Passage, WithCues }
+import ./repeat { RepeatHint }
 
 pub view ClauseCard(review: Review, index: Size) {
   document = review.document
@@ -21,6 +22,7 @@ pub view ClauseCard(review: Review, index: Size) {
       </blockquote>
     </div>
     <p class="why muted">{why_queued(review, index)}</p>
+    <RepeatHint review={review} index={index}/>
     for at, citation in citations_for(document, index) key at {
       <Cited document={document} citation={citation}/>
     }

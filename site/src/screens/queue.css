@@ -2,7 +2,7 @@
 
 .source-sheet { height: 75dvh; padding: 0; }
 
-.work { display: flex; flex-direction: column; height: 100%; container-type: inline-size; }
+.work { display: flex; flex-direction: column; height: 100%; container-type: inline-size; outline: none; }
 .work > * { padding-inline: max(1rem, 4cqi, (100% - 48rem) / 2); }
 
 header { padding-top: 1.1rem; }

@@ -8,7 +8,9 @@ import ../rules/bid { Bid }
 import ../rules/marks { Kind }
 import ../rules/review { Review }
 import ./clause_card { ClauseCard }
+import ./owner { OwnerPicker }
 import ./quote { state_of }
+import ./repeat { RepeatPicker }
 import ./source_pane { SourcePane }
 
 const layout = [
@@ -23,6 +25,8 @@ var is_wide = has_room_for_panes()
 // On a narrow screen, the request is in a sheet.
 var shows_source = false
 
+var is_picking_original = false
+
 task follow_width {
   loop {
     await Window.wait_for(["resize"])
@@ -31,6 +35,9 @@ task follow_width {
 }
 
 pub view Queue(bid: Bid) {
+  // Back may have left the screen while one of these was open.
+  task close_dialogs { (@is_picking_original, @shows_source) = (false, false) }
+
   <main class="queue">
     if @is_wide {
       <Panes panes={layout}>
@@ -55,14 +62,20 @@ pub view Queue(bid: Bid) {
 }
 
 view Work(review: Review) {
-  <section class="work" aria-label="Queue">
+  <section id="work" class="work" aria-label="Queue" tabindex="-1">
     <Progress review={review}/>
     if desk.current is some(index) {
       <div class="reading" key={index}>
         <Position review={review} index={index}/>
         <ClauseCard review={review} index={index}/>
       </div>
-      <footer><Verdicts review={review} index={index}/></footer>
+      <footer>
+        <OwnerPicker key={index} index={index} owner={review.marks[index].owner}/>
+        <Verdicts review={review} index={index}/>
+      </footer>
+      if @is_picking_original {
+        <RepeatPicker review={review} index={index} on.close={@is_picking_original = false}/>
+      }
     } else {
       <Cleared review={review}/>
     }
@@ -145,12 +158,17 @@ pub fn give(kind: Kind) {
     :mandatory => desk.decide(index, :mandatory)
     :scored => desk.decide(index, :scored)
     :background => desk.decide(index, :background)
-    :repeat => {}
+    :repeat => @is_picking_original = true
   }
 }
 
 view Verdicts(review: Review, index: Size) {
-  <div class="verdicts" role="group" aria-label="Verdict">
+  <div
+    class="verdicts"
+    role="group"
+    aria-label="Verdict"
+    on.keydown.enter={if event.repeat { event.prevent_default() }}
+  >
     for kind in Kind.all {
       // The second half of a double click would judge a clause that she hasn't seen.
       <button

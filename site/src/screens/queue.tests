@@ -100,3 +100,24 @@ test "on a phone, the request opens in a sheet" {
   tab.click(css(".source span", text: "We like boats."))
   expect clause(tab) == "We like boats." and tab.count(css("dialog")) == 0
 }
+
+test "a new owner is kept if she goes straight to a verdict, and then has a key" {
+  tab = begin(request)
+  tab.type("New owner", "Sam")
+  tab.click("Mandatory")
+  expect tab.attribute("Sam", "aria-pressed") == "false" and tab.value("New owner") == ""
+  tab.press("1")
+  expect tab.attribute("Sam", "aria-pressed") == "true"
+  tab.press("k")
+  expect tab.attribute("Sam", "aria-pressed") == "true"
+  tab.click("Sam")
+  expect tab.attribute("Sam", "aria-pressed") == "false"
+}
+
+test "a name's letters aren't verdicts, and its case doesn't make a second person" {
+  tab = begin(request)
+  tab.press("o")
+  for key in ["S", "a", "m", "enter", "j", "o", "s", "a", "m", "enter"] { tab.press(key) }
+  expect tab.count(css(".owners button")) == 1 and tab.attribute("Sam", "aria-pressed") == "true"
+  expect tab.is_visible("0 of 4 decided")
+}

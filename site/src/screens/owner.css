@@ -1,0 +1,8 @@
+.owners { display: flex; flex-wrap: wrap; gap: 0.4rem; align-items: center; }
+.owners > span { margin-right: 0.2rem; }
+
+button { padding-inline: 0.25rem 0.75rem; border-radius: 2rem; background: var(--card); }
+button :global(.avatar) { width: 1.5rem; height: 1.5rem; font-size: 0.65rem; }
+button[aria-pressed="true"] { border-color: var(--primary); background: var(--primary); color: var(--primary-foreground); }
+
+input { width: 8.5rem; border-style: dashed; border-radius: 2rem; background: none; }
