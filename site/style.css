@@ -62,3 +62,5 @@ mark { border-radius: 0.15em; background: var(--highlighter); color: inherit; }
 }
 .note > span { flex: 1; }
 .note > svg { flex: none; color: var(--ink, var(--muted-foreground)); }
+
+.clause-link { font: 600 0.85rem var(--font-sans); }

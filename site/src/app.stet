@@ -5,7 +5,10 @@ import widgets/toasts
 import widgets/tooltips
 import ./commands
 import ./desk { Screen }
+import ./findings
 import ./rules/bid { Bid }
+import ./screens/conflict_pairs { Conflicts }
+import ./screens/links { address }
 import ./screens/queue { Queue }
 import ./screens/start { Start }
 
@@ -37,6 +40,7 @@ view Workspace(bid: Bid) {
     </header>
     match desk.screen {
       :queue => <Queue bid={bid}/>
+      :conflicts => <Conflicts bid={bid}/>
     }
   </div>
 }
@@ -44,10 +48,11 @@ view Workspace(bid: Bid) {
 view ScreenLink(bid: Bid, screen: Screen) {
   count = match screen {
     :queue => bid.review.queue().count(index => bid.review.is_open(index))
+    :conflicts => findings.unsettled
   }
 
   <a
-    href="?bid={desk.bid_id}&screen={screen.name}"
+    href={address(screen)}
     aria-label={screen.label}
     aria-current={if desk.screen == screen { "page" }}
   >
@@ -62,6 +67,7 @@ view ScreenLink(bid: Bid, screen: Screen) {
 fn icon_for(screen: Screen) -> icons.Drawing {
   match screen {
     :queue => icons.layers
+    :conflicts => icons.equal_not
   }
 }
 

@@ -6,10 +6,12 @@ import storage
 import text_search
 import extra/undo
 import ./rules/bid { Bid }
+import ./rules/conflicts { Ruling }
 import ./rules/marks { Verdict }
 
 pub table Screen | label: Str {
   queue          | "Queue"
+  conflicts | "Conflicts"
 }
 
 live saved = storage.records<Bid>("bids", on.outside_change: forget_history())
@@ -100,4 +102,10 @@ pub fn assign(index: Size, name: Str) {
   known = @team.first_where(member => text_search.equals_no_case(member, name.trim()))
   owner = Text(known else name.trim())
   change(bid => bid.review.assign(index, owner))
+}
+
+pub fn rule(conflict_id: Str, ruling: Ruling?) {
+  change(bid => {
+    if ruling is some(made) { bid.rulings[conflict_id] = made } else { _ = bid.rulings.swap_remove(conflict_id) }
+  })
 }

@@ -115,6 +115,12 @@ pub fn Place.label(self) -> Text {
   if number.is_empty() { heading } else { "{heading} {number}" }
 }
 
+// The place as a sentence would name it, such as "Section 4.2" or "Attachment B".
+pub fn Place.name(self) -> Text {
+  is_numbered = @path.first() is some(first) and not first.has(' ') and not first.starts_with("(")
+  if is_numbered { "Section {@label()}" } else { @label() }
+}
+
 // The number and the heading together, such as "4.2(b) Page limits".
 pub fn Place.title(self) -> Text {
   claim not result.is_empty()

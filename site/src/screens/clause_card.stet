@@ -1,13 +1,15 @@
 // One clause, with all that's needed to judge it: its lead-ins, and the clauses that it cites.
 import icons { Icon }
 import ../rules/basis { citations_for }
+import ../rules/bid { Bid }
 import ../rules/document { Citation, Document }
 import ../rules/review { Review }
+import ./conflict_pairs { ConflictNotes }
 import ./quote { Passage, WithCues }
 import ./repeat { RepeatHint }
 
-pub view ClauseCard(review: Review, index: Size) {
-  document = review.document
+pub view ClauseCard(bid: Bid, index: Size) {
+  (review, document) = (bid.review, bid.review.document)
 
   <article class="stack" aria-label="Clause">
     <div class="paper">
@@ -22,6 +24,7 @@ pub view ClauseCard(review: Review, index: Size) {
       </blockquote>
     </div>
     <p class="why muted">{why_queued(review, index)}</p>
+    <ConflictNotes bid={bid} index={index}/>
     <RepeatHint review={review} index={index}/>
     for at, citation in citations_for(document, index) key at {
       <Cited document={document} citation={citation}/>

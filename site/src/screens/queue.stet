@@ -42,11 +42,11 @@ pub view Queue(bid: Bid) {
     if @is_wide {
       <Panes panes={layout}>
         view pane(index) {
-          if index == 0 { <Work review={bid.review}/> } else { <SourcePane review={bid.review}/> }
+          if index == 0 { <Work bid={bid}/> } else { <SourcePane review={bid.review}/> }
         }
       </Panes>
     } else {
-      <Work review={bid.review}/>
+      <Work bid={bid}/>
       if @shows_source {
         <dialog.Sheet
           side={:bottom}
@@ -61,13 +61,14 @@ pub view Queue(bid: Bid) {
   </main>
 }
 
-view Work(review: Review) {
+view Work(bid: Bid) {
+  review = bid.review
   <section id="work" class="work" aria-label="Queue" tabindex="-1">
     <Progress review={review}/>
     if desk.current is some(index) {
       <div class="reading" key={index}>
         <Position review={review} index={index}/>
-        <ClauseCard review={review} index={index}/>
+        <ClauseCard bid={bid} index={index}/>
       </div>
       <footer>
         <OwnerPicker key={index} index={index} owner={review.marks[index].owner}/>

@@ -61,6 +61,9 @@ pub view RepeatHint(review: Review, index: Size) {
 
   original = likely_original(review, findings.terms, index) else return
 
+  // Two clauses that differ only in a figure are alike, but neither can stand for the other.
+  if findings.conflicts.any(it => it.involves(index) and it.involves(original)) { return }
+
   <p class="note" data-state="repeat">
     <Icon name={icons.copy_icon}/>
     <span>

@@ -1,0 +1,19 @@
+.pair { --gap: 0.75rem; margin-bottom: 1rem; }
+.pair h2 { display: flex; gap: 0.6rem; align-items: center; margin: 0; }
+
+.sides { display: grid; grid-template-columns: 1fr auto 1fr; gap: 0.75rem; }
+.versus { place-self: center; color: var(--destructive); font-size: 1.75rem; line-height: 1; }
+.side { padding: 1rem 1.25rem; }
+.side p { margin: 0.35rem 0 0; }
+.overruled p { color: var(--muted-foreground); }
+.overruled :global(mark) { background: none; text-decoration: line-through; }
+
+.pair button { height: auto; min-height: 2.25rem; background: var(--card); white-space: normal; }
+.pair button[aria-pressed="true"] { background: var(--primary); color: var(--primary-foreground); }
+
+.figures li { display: grid; grid-template-columns: 1fr 1fr 1fr; gap: 0.1rem 1rem; }
+.figures b { font-size: 1rem; }
+
+@media (width < 44rem) {
+  .sides, .figures li { grid-template-columns: 1fr; }
+}

@@ -1,0 +1,126 @@
+// The page limits and dates that disagree, side by side.
+import icons { Icon }
+import ../desk
+import ../findings
+import ../reading/figures { Figure }
+import ../rules/bid { Bid }
+import ../rules/conflicts { Conflict, Ruling, figure_text, subject_of }
+import ../rules/document { Document }
+import ./links { ClauseLink, address }
+import ./quote { Marked, Span }
+
+pub view Conflicts(bid: Bid) {
+  <main class="flow">
+    <header>
+      <hgroup>
+        <h1>"Conflicts"</h1>
+        <p>
+          "Where the request gives two page limits, or two dates, for what seems to be one thing."
+        </p>
+      </hgroup>
+    </header>
+    if findings.conflicts.is_empty() {
+      <p class="empty">"No page limits or dates were found to disagree."</p>
+    }
+    for conflict in findings.conflicts {
+      <Pair
+        document={bid.review.document}
+        conflict={conflict}
+        ruling={bid.rulings.get(conflict.id)}
+      />
+    }
+    if not findings.figures.is_empty() { <AllFigures document={bid.review.document}/> }
+  </main>
+}
+
+fn capitalized(text: Str) -> Text {
+  "{text.first_bytes(1).upper_ascii()}{text[text.first_bytes(1).size..]}"
+}
+
+view Pair(document: Document, conflict: Conflict, ruling: Ruling?) {
+  <article class="pair stack" aria-label={subject_of(conflict.first)}>
+    <h2>
+      {capitalized(subject_of(conflict.first))}
+      if ruling is none { <span class="badge" data-state="open">"To settle"</span> }
+    </h2>
+    <div class="sides">
+      <Side document={document} figure={conflict.first} is_overruled={ruling == :second_governs}/>
+      <span class="versus" aria-hidden="true">"≠"</span>
+      <Side document={document} figure={conflict.second} is_overruled={ruling == :first_governs}/>
+    </div>
+    <div class="row" role="group" aria-label="Ruling">
+      for choice in Ruling.all {
+        <button
+          aria-pressed={ruling == choice}
+          on.click={desk.rule(conflict.id, if ruling == choice { none } else { choice })}
+        >
+          {ruling_label(document, conflict, choice)}
+        </button>
+      }
+    </div>
+  </article>
+}
+
+pub fn ruling_label(document: Document, conflict: Conflict, ruling: Ruling) -> Text {
+  match ruling {
+    :ask => "Ask the client"
+    :first_governs => "Work to {figure_text(document, conflict.first)}"
+    :second_governs => "Work to {figure_text(document, conflict.second)}"
+    :no_conflict => "Not a conflict"
+  }
+}
+
+view Side(document: Document, figure: Figure, is_overruled: Bool) {
+  <div class="side paper" class.overruled={is_overruled}>
+    <ClauseLink document={document} index={figure.clause}/>
+    for lead_in in document.clauses[figure.clause].lead_ins key lead_in {
+      <p class="muted">{document.quote(lead_in)}</p>
+    }
+    <p>
+      <Marked
+        text={document.quote(figure.clause)}
+        spans={[Span { from: figure.from, to: figure.to }]}
+      />
+    </p>
+  </div>
+}
+
+view AllFigures(document: Document) {
+  <section>
+    <h2>"Every limit and date that was found"</h2>
+    <p class="muted">
+      "What each one is for is a guess, so look down the list for a clash that the page has missed."
+    </p>
+    <ul class="list figures">
+      for position, figure in findings.figures.sorted_by(it => subject_of(it)) key position {
+        <li>
+          <span>{capitalized(subject_of(figure))}</span>
+          <b class="quote">{figure_text(document, figure)}</b>
+          <ClauseLink document={document} index={figure.clause}/>
+        </li>
+      }
+    </ul>
+  </section>
+}
+
+// Tells someone who's looking at a clause that another disagrees with it.
+pub view ConflictNotes(bid: Bid, index: Size) {
+  document = bid.review.document
+
+  for conflict in findings.conflicts if conflict.involves(index) {
+    ruling = bid.rulings.get(conflict.id)
+    if ruling == :no_conflict { continue }
+    other = if conflict.first.clause == index { conflict.second } else { conflict.first }
+    <p class="note" data-state="open">
+      <Icon name={icons.triangle_alert}/>
+      <span>
+        "{document.clauses[other.clause].place.name()} says "
+        <q class="quote">{figure_text(document, other)}</q>
+        "."
+      </span>
+      <a href={address(:conflicts)}>
+        {if ruling is some(made) { ruling_label(document, conflict, made) } else { "Settle it" }}
+      </a>
+    </p>
+  }
+}

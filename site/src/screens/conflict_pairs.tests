@@ -1,0 +1,47 @@
+import test_tabs { css }
+import ../app { begin }
+import ./queue { clause }
+
+with test_tabs
+
+const request = """
+  1.1 Bids must fit in thirty (30) pages.
+  1.2 Questions are due May 1.
+  1.3 The work plan must fit in 5 pages.
+  1.4 Bids must fit in 25 pages.
+  """
+
+test "two limits on one thing come up as a pair, beside every figure that was found" {
+  tab = begin(request)
+  expect tab.has_text(css(".note"), "Section 1.4 says")
+    and tab.texts(css(".note q")) == ["25 pages"]
+  expect tab.texts(css(".count[data-screen=conflicts]")) == ["1"]
+  tab.click("Settle it")
+  expect tab.texts(css(".pair mark")) == ["thirty (30) pages", "25 pages"]
+  expect tab.texts(css(".pair a")) == ["1.1", "1.4"]
+  expect tab.texts(css(".figures b")) == ["May 1", "thirty (30) pages", "25 pages", "5 pages"]
+  tab.click(css(".pair a", text: "1.4"))
+  expect clause(tab) == "1.4 Bids must fit in 25 pages."
+}
+
+test "a ruling strikes out the other figure, and can be taken back" {
+  tab = begin(request)
+  tab.click("Conflicts")
+  tab.click("Work to 25 pages")
+  expect tab.texts(css(".overruled mark")) == ["thirty (30) pages"]
+  expect tab.count(css(".count[data-screen=conflicts]")) == 0
+  tab.click("Work to 25 pages")
+  expect tab.is_visible("To settle") and tab.count(css(".overruled")) == 0
+}
+
+test "a clause that conflicts with another isn't offered as its repeat" {
+  tab = begin(request)
+  for key in ["m", "b", "b"] { tab.press(key) }
+  expect clause(tab) == "1.4 Bids must fit in 25 pages." and not tab.is_visible("It's a repeat")
+}
+
+test "with no conflicts, the screen says so" {
+  tab = begin("Sign it.")
+  tab.click("Conflicts")
+  expect tab.is_visible("No page limits or dates were found to disagree.")
+}
