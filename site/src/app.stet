@@ -7,7 +7,9 @@ import ./commands
 import ./desk { Screen }
 import ./findings
 import ./rules/bid { Bid }
+import ./rules/sweep { unswept_count }
 import ./screens/conflict_pairs { Conflicts }
+import ./screens/final_sweep { Sweep }
 import ./screens/links { address }
 import ./screens/queue { Queue }
 import ./screens/start { Start }
@@ -41,6 +43,7 @@ view Workspace(bid: Bid) {
     match desk.screen {
       :queue => <Queue bid={bid}/>
       :conflicts => <Conflicts bid={bid}/>
+      :sweep => <Sweep review={bid.review}/>
     }
   </div>
 }
@@ -49,6 +52,7 @@ view ScreenLink(bid: Bid, screen: Screen) {
   count = match screen {
     :queue => bid.review.queue().count(index => bid.review.is_open(index))
     :conflicts => findings.unsettled
+    :sweep => unswept_count(bid.review)
   }
 
   <a
@@ -68,6 +72,7 @@ fn icon_for(screen: Screen) -> icons.Drawing {
   match screen {
     :queue => icons.layers
     :conflicts => icons.equal_not
+    :sweep => icons.scan_search
   }
 }
 

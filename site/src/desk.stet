@@ -11,7 +11,8 @@ import ./rules/marks { Verdict }
 
 pub table Screen | label: Str {
   queue          | "Queue"
-  conflicts | "Conflicts"
+  conflicts      | "Conflicts"
+  sweep          | "Sweep"
 }
 
 live saved = storage.records<Bid>("bids", on.outside_change: forget_history())
@@ -106,6 +107,18 @@ pub fn assign(index: Size, name: Str) {
 
 pub fn rule(conflict_id: Str, ruling: Ruling?) {
   change(bid => {
-    if ruling is some(made) { bid.rulings[conflict_id] = made } else { _ = bid.rulings.swap_remove(conflict_id) }
+    if ruling is some(made) {
+      bid.rulings[conflict_id] = made
+    } else {
+      _ = bid.rulings.swap_remove(conflict_id)
+    }
   })
+}
+
+pub fn set_raised(index: Size, is_raised: Bool) {
+  change(bid => bid.review.set_raised(index, is_raised))
+}
+
+pub fn set_swept(clauses: [Size], is_swept: Bool) {
+  change(bid => for index in clauses { bid.review.set_swept(index, is_swept) })
 }

@@ -63,6 +63,7 @@ pub view Queue(bid: Bid) {
 
 view Work(bid: Bid) {
   review = bid.review
+
   <section id="work" class="work" aria-label="Queue" tabindex="-1">
     <Progress review={review}/>
     if desk.current is some(index) {

@@ -53,7 +53,10 @@ pub view SourcePane(review: Review, on.choose) {
             data-state={state_of(review, index)}
             class.heading={review.document.clauses[index].role == :heading}
             aria-current={desk.current == index}
+            role="button"
+            tabindex="0"
             on.click={choose(index)}
+            on.keydown.enter={choose(index)}
           >
             {review.document.quote(index)}
           </span>

@@ -1,0 +1,54 @@
+// The final sweep through the text that nothing flagged.
+import ./review { Review }
+
+// A long section is read in parts, so that she can stop between them.
+const longest_stretch = 15
+
+// The clauses to read under one heading. `id` is the first of them.
+pub data Stretch { key id: Size, title: Text, clauses: List<Size> }
+
+// Whether a clause is text that the queue never shows. One that she has queued from the sweep stays
+// in it until it has a verdict, so that she can change her mind.
+fn is_for_sweep(review: Review, index: Size) -> Bool {
+  (clause, mark) = (review.document.clauses[index], review.marks[index])
+  is_shown_anyway =
+    clause.role is :heading | :page_mark or (clause.role == :lead_in and clause.cue is not none)
+  if review.is_queued(index) {
+    mark.is_raised and mark.verdict is none and mark.reopening is none
+  } else {
+    not is_shown_anyway
+  }
+}
+
+pub fn stretches(review: Review) -> List<Stretch> {
+  // Every sentence and every item is in the queue or in the sweep.
+  claim every index, clause in review.document.clauses {
+    if clause.role is :sentence | :item and not review.is_queued(index) {
+      result.any(stretch => stretch.clauses.has(index))
+    }
+  }
+
+  var found = List<Stretch>(), heading = ""
+  for index, clause in review.document.clauses {
+    if not is_for_sweep(review, index) { continue }
+    if clause.place.heading == heading
+        and edit found.last() is some(stretch)
+        and stretch.clauses.size < longest_stretch {
+      stretch.clauses.push(index)
+    } else {
+      found.push(Stretch { id: index, title: clause.place.title(), clauses: [index] })
+      heading = clause.place.heading
+    }
+  }
+
+  found
+}
+
+pub fn unswept_count(review: Review) -> Int {
+  review.unflagged()
+    .count(index => is_for_sweep(review, index) and not review.marks[index].is_swept)
+}
+
+pub fn Stretch.is_swept(self, review: Review) -> Bool {
+  @clauses.all(index => review.marks[index].is_swept)
+}
