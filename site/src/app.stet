@@ -7,10 +7,12 @@ import ./commands
 import ./desk { Screen }
 import ./findings
 import ./rules/bid { Bid }
+import ./rules/questions { questions }
 import ./rules/sweep { unswept_count }
 import ./screens/conflict_pairs { Conflicts }
 import ./screens/final_sweep { Sweep }
 import ./screens/links { address }
+import ./screens/question_list { Questions }
 import ./screens/queue { Queue }
 import ./screens/start { Start }
 
@@ -44,6 +46,7 @@ view Workspace(bid: Bid) {
       :queue => <Queue bid={bid}/>
       :conflicts => <Conflicts bid={bid}/>
       :sweep => <Sweep review={bid.review}/>
+      :questions => <Questions bid={bid}/>
     }
   </div>
 }
@@ -53,6 +56,7 @@ view ScreenLink(bid: Bid, screen: Screen) {
     :queue => bid.review.queue().count(index => bid.review.is_open(index))
     :conflicts => findings.unsettled
     :sweep => unswept_count(bid.review)
+    :questions => questions(bid, findings.conflicts).size
   }
 
   <a
@@ -73,6 +77,7 @@ fn icon_for(screen: Screen) -> icons.Drawing {
     :queue => icons.layers
     :conflicts => icons.equal_not
     :sweep => icons.scan_search
+    :questions => icons.message_circle_question_mark
   }
 }
 

@@ -5,7 +5,7 @@ import ./rules/marks { Kind }
 import ./screens/owner
 import ./screens/queue
 
-pub type Action = give(Kind) | assign(Text) | new_owner | next | previous | undo | redo
+pub type Action = give(Kind) | assign(Text) | new_owner | ask | next | previous | undo | redo
 
 pub live commands: List<Command<Action>> = if desk.bid is none {
   []
@@ -33,6 +33,7 @@ fn queue_commands() -> List<Command<Action>> {
 
   verdicts + owners + [
     Command { id: Action.new_owner, label: "Give it to someone new", keys: "o" },
+    Command { id: Action.ask, label: "Write a question", keys: "q" },
     Command { id: Action.next, label: "Next clause", keys: "j" },
     Command { id: Action.previous, label: "Previous clause", keys: "k" },
   ]
@@ -47,6 +48,7 @@ pub fn press(event: KeyEvent) {
     :give(kind) => if not event.repeat { queue.give(kind) }
     :assign(name) => owner.toggle_owner(desk.current else return, name)
     :new_owner => Window.focus("new-owner")
+    :ask => Window.focus("question")
     :next => desk.step(is_forward: true)
     :previous => desk.step(is_forward: false)
     :undo => desk.undo()

@@ -13,6 +13,7 @@ pub table Screen | label: Str {
   queue          | "Queue"
   conflicts      | "Conflicts"
   sweep          | "Sweep"
+  questions      | "Questions"
 }
 
 live saved = storage.records<Bid>("bids", on.outside_change: forget_history())
@@ -65,7 +66,10 @@ var history = undo.History<Step>.new(max_steps: 100)
 pub live can_undo = @history.can_undo()
 pub live can_redo = @history.can_redo()
 
-fn forget_history() { @history.clear() }
+fn forget_history() {
+  @history.clear()
+  @typing_at = none
+}
 
 task start_afresh {
   restart on @bid_id
@@ -74,7 +78,11 @@ task start_afresh {
   @chosen = none
 }
 
+// The clause whose question was the last thing to change.
+var typing_at: Size? = none
+
 fn change(make_change: fn(edit Bid)) {
+  @typing_at = none
   before = Step { bid: copy (@bid else return), clause: @current }
   @saved.change(@bid_id, make_change)
   if @bid != before.bid { @history.record(before) }
@@ -88,7 +96,7 @@ fn travel(is_forward: Bool) {
   var step = Step { bid: @bid else return, clause: @current }
   has_moved = if is_forward { @history.redo(edit step) } else { @history.undo(edit step) }
   if not has_moved { return }
-  @chosen = step.clause
+  (@chosen, @typing_at) = (step.clause, none)
   @saved.set(@bid_id, step.bid)
 }
 
@@ -121,4 +129,16 @@ pub fn set_raised(index: Size, is_raised: Bool) {
 
 pub fn set_swept(clauses: [Size], is_swept: Bool) {
   change(bid => for index in clauses { bid.review.set_swept(index, is_swept) })
+}
+
+pub fn ask(index: Size, question: Str) { change(bid => bid.review.ask(index, question)) }
+
+// Each key is saved, but a run of them is one step to undo.
+pub fn type_question(index: Size, question: Str) {
+  if @typing_at == index {
+    @saved.change(@bid_id, bid => bid.review.ask(index, question))
+  } else {
+    ask(index, question)
+    @typing_at = index
+  }
 }

@@ -2,7 +2,7 @@
 // breaks its lines in the middle of sentences, so a new line isn't always a new block.
 import unicode
 import ./counting { follows }
-import ./cues { cue_of }
+import ./cues { signals_in }
 import ./markers { Counter, Marker, is_space, marker_of, part_words, section_words }
 import ./sentences { ends_in_abbreviation }
 import ./words { spelled_number, starts_in_lower_case, words_of }
@@ -83,7 +83,7 @@ fn lines_of(source: Str) -> List<Block> {
 fn is_page_number(line: Str) -> Bool {
   if line.size > 80 or line.ends_with(".") { return false }
   match words_of(line).map(word => if word.text.to_int() is none { word.text } else { "#" }) {
-    ["page", "#"] | [.., "page", "#", "of", "#"] => cue_of(line) is none
+    ["page", "#"] | [.., "page", "#", "of", "#"] => signals_in(line).is_empty()
     ["#"] => line.starts_with("-") and line.ends_with("-")
     else => false
   }

@@ -1,6 +1,8 @@
 // Finds the words that make a clause a likely obligation. The lists lean toward flagging too much,
 // since a false alarm costs one key and a miss can cost the bid.
 import ../rules/document { Cue }
+import ./dates { date_at }
+import ./page_counts { page_count_at }
 import ./words { Match, Word, match_at, word_at, words_of }
 
 const mandatory_phrases: List<Text> = [
@@ -76,5 +78,17 @@ pub fn cue_of(text: Str) -> Cue? {
     if signals.any(signal => signal.cue == cue) { return cue }
   }
 
-  if text.trim_end().ends_with("?") { :expected } else { none }
+  if text.trim_end().ends_with("?") or has_figure(text) { :expected } else { none }
+}
+
+// A row of a timetable, or of a table of page limits, has no verb to give it away.
+fn has_figure(text: Str) -> Bool {
+  words = words_of(text)
+  for at in 0..words.size {
+    if date_at(text, words, at, false) is not none or page_count_at(words, at) is not none {
+      return true
+    }
+  }
+
+  false
 }

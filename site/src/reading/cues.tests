@@ -7,6 +7,7 @@ expect cue_of("For each project, provide a contact.") == :mandatory
 expect cue_of("Experience is worth 20 points.") == :scored
 expect cue_of("Firms should be local.") == :expected
 expect cue_of("How will you manage risk?") == :expected
+expect cue_of("Bids close May 3.") == :expected and cue_of("Work plan\t5 pages") == :expected
 
 test "the strongest cue wins, wherever it stands" {
   expect cue_of("Plans should be brief, are scored, and must be signed.") == :mandatory

@@ -5,6 +5,7 @@ import ../rules/bid { Bid }
 import ../rules/document { Citation, Document }
 import ../rules/review { Review }
 import ./conflict_pairs { ConflictNotes }
+import ./question_list { MissingReference, QuestionField }
 import ./quote { Passage, WithCues }
 import ./repeat { RepeatHint }
 
@@ -26,9 +27,13 @@ pub view ClauseCard(bid: Bid, index: Size) {
     <p class="why muted">{why_queued(review, index)}</p>
     <ConflictNotes bid={bid} index={index}/>
     <RepeatHint review={review} index={index}/>
-    for at, citation in citations_for(document, index) key at {
-      <Cited document={document} citation={citation}/>
+    for citing in document.clauses[index].lead_ins + [index] {
+      <MissingReference review={review} index={citing}/>
     }
+    for at, citation in citations_for(document, index) key at {
+      if not citation.targets.is_empty() { <Cited document={document} citation={citation}/> }
+    }
+    <QuestionField index={index} question={review.marks[index].question}/>
   </article>
 }
 
@@ -46,23 +51,16 @@ fn why_queued(review: Review, index: Size) -> Text {
   match clause.cue {
     some(:mandatory) => "The wording sounds mandatory."
     some(:scored) => "The wording sounds like something that's scored."
-    some(:expected) => "The wording suggests that the client expects it."
+    some(:expected) => "It isn't worded as a rule, but the client may expect it."
     none => "You added this to the queue."
   }
 }
 
 view Cited(document: Document, citation: Citation) {
-  if citation.targets.is_empty() {
-    <p class="note missing">
-      <Icon name={icons.file_question_mark}/>
-      <span>"It refers to {citation.label}, which isn't in the pasted text."</span>
-    </p>
-  } else {
-    <section class="cited">
-      <h3><Icon name={icons.link_2}/>"Refers to {citation.label}"</h3>
-      <div class="scroller" tabindex="0" role="group" aria-label={citation.label}>
-        <Passage document={document} clauses={citation.targets}/>
-      </div>
-    </section>
-  }
+  <section class="cited">
+    <h3><Icon name={icons.link_2}/>"Refers to {citation.label}"</h3>
+    <div class="scroller" tabindex="0" role="group" aria-label={citation.label}>
+      <Passage document={document} clauses={citation.targets}/>
+    </div>
+  </section>
 }

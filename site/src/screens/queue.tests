@@ -30,7 +30,9 @@ test "a clause comes with what it cites, or says that that's missing" {
   tab.press("j")
   tab.press("j")
   expect tab.texts(css(".cited p")) == ["4.2 Prices", "Prices are scored.", "We like boats."]
-  expect tab.is_visible("It refers to Attachment C, which isn't in the pasted text.")
+  expect tab.is_visible(
+    "Section 4.1(b) refers to Attachment C, which the pasted text doesn't have."
+  )
 }
 
 test "verdicts are counted and drawn, and last through a reload" {
