@@ -7,8 +7,10 @@ import ./commands
 import ./desk { Screen }
 import ./findings
 import ./rules/bid { Bid }
+import ./rules/checklist { checklist }
 import ./rules/questions { questions }
 import ./rules/sweep { unswept_count }
+import ./screens/compliance { Checklist }
 import ./screens/conflict_pairs { Conflicts }
 import ./screens/final_sweep { Sweep }
 import ./screens/links { address }
@@ -46,6 +48,7 @@ view Workspace(bid: Bid) {
       :queue => <Queue bid={bid}/>
       :conflicts => <Conflicts bid={bid}/>
       :sweep => <Sweep review={bid.review}/>
+      :checklist => <Checklist bid={bid}/>
       :questions => <Questions bid={bid}/>
     }
   </div>
@@ -53,9 +56,10 @@ view Workspace(bid: Bid) {
 
 view ScreenLink(bid: Bid, screen: Screen) {
   count = match screen {
-    :queue => bid.review.queue().count(index => bid.review.is_open(index))
+    :queue => bid.review.open_count()
     :conflicts => findings.unsettled
     :sweep => unswept_count(bid.review)
+    :checklist => checklist(bid.review).size
     :questions => questions(bid, findings.conflicts).size
   }
 
@@ -77,6 +81,7 @@ fn icon_for(screen: Screen) -> icons.Drawing {
     :queue => icons.layers
     :conflicts => icons.equal_not
     :sweep => icons.scan_search
+    :checklist => icons.list_checks
     :questions => icons.message_circle_question_mark
   }
 }

@@ -13,6 +13,7 @@ pub table Screen | label: Str {
   queue          | "Queue"
   conflicts      | "Conflicts"
   sweep          | "Sweep"
+  checklist | "Checklist"
   questions      | "Questions"
 }
 
@@ -130,6 +131,8 @@ pub fn set_raised(index: Size, is_raised: Bool) {
 pub fn set_swept(clauses: [Size], is_swept: Bool) {
   change(bid => for index in clauses { bid.review.set_swept(index, is_swept) })
 }
+
+pub fn set_done(index: Size, is_done: Bool) { change(bid => bid.review.set_done(index, is_done)) }
 
 pub fn ask(index: Size, question: Str) { change(bid => bid.review.ask(index, question)) }
 

@@ -105,3 +105,16 @@ pub fn subject_of(figure: Figure) -> Text {
 pub fn Conflict.involves(self, clause: Size) -> Bool {
   @first.clause == clause or @second.clause == clause
 }
+
+pub fn Conflict.other_than(self, clause: Size) -> Figure {
+  if @first.clause == clause { @second } else { @first }
+}
+
+pub fn ruling_label(document: Document, conflict: Conflict, ruling: Ruling) -> Text {
+  match ruling {
+    :ask => "Ask the client"
+    :first_governs => "Work to {figure_text(document, conflict.first)}"
+    :second_governs => "Work to {figure_text(document, conflict.second)}"
+    :no_conflict => "Not a conflict"
+  }
+}

@@ -41,6 +41,8 @@ pub fn Review.is_open(self, index: Size) -> Bool {
   @is_queued(index) and @marks[index].verdict is none
 }
 
+pub fn Review.open_count(self) -> Int { @queue().count(index => @is_open(index)) }
+
 // The clauses that have a verdict or need one, in the document's order.
 pub fn Review.queue(self) -> List<Size> {
   // Each item under a mandatory lead-in is queued, whether the words or the coordinator made it so.

@@ -4,7 +4,7 @@ import ../desk
 import ../findings
 import ../reading/figures { Figure }
 import ../rules/bid { Bid }
-import ../rules/conflicts { Conflict, Ruling, figure_text, subject_of }
+import ../rules/conflicts { Conflict, Ruling, figure_text, ruling_label, subject_of }
 import ../rules/document { Document }
 import ./links { ClauseLink, address }
 import ./quote { Marked, Span }
@@ -61,15 +61,6 @@ view Pair(document: Document, conflict: Conflict, ruling: Ruling?) {
   </article>
 }
 
-pub fn ruling_label(document: Document, conflict: Conflict, ruling: Ruling) -> Text {
-  match ruling {
-    :ask => "Ask the client"
-    :first_governs => "Work to {figure_text(document, conflict.first)}"
-    :second_governs => "Work to {figure_text(document, conflict.second)}"
-    :no_conflict => "Not a conflict"
-  }
-}
-
 view Side(document: Document, figure: Figure, is_overruled: Bool) {
   <div class="side paper" class.overruled={is_overruled}>
     <ClauseLink document={document} index={figure.clause}/>
@@ -110,7 +101,7 @@ pub view ConflictNotes(bid: Bid, index: Size) {
   for conflict in findings.conflicts if conflict.involves(index) {
     ruling = bid.rulings.get(conflict.id)
     if ruling == :no_conflict { continue }
-    other = if conflict.first.clause == index { conflict.second } else { conflict.first }
+    other = conflict.other_than(index)
     <p class="note" data-state="open">
       <Icon name={icons.triangle_alert}/>
       <span>

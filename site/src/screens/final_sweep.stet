@@ -37,7 +37,7 @@ pub view Sweep(review: Review) {
     <div>
       for stretch in @all { <StretchCard review={review} stretch={stretch}/> }
     </div>
-    open = review.queue().count(index => review.is_open(index))
+    open = review.open_count()
     if open > 0 {
       <p>
         <a href={address(:queue)}>

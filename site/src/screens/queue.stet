@@ -8,6 +8,8 @@ import ../rules/bid { Bid }
 import ../rules/marks { Kind }
 import ../rules/review { Review }
 import ./clause_card { ClauseCard }
+import ./links { address }
+import ./loose_ends { LooseEnds }
 import ./owner { OwnerPicker }
 import ./quote { state_of }
 import ./repeat { RepeatPicker }
@@ -194,5 +196,7 @@ view Cleared(review: Review) {
     } else {
       <h2>"The queue is clear"</h2>
     }
+    <LooseEnds review={review}/>
+    <a class="button primary" href={address(:checklist)}>"See the checklist"</a>
   </div>
 }

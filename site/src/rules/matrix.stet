@@ -1,0 +1,66 @@
+// The checklist as rows of plain text, for the table and for a spreadsheet.
+import csv
+import fields
+import ./bid { Bid }
+import ./checklist { Entry, checklist }
+import ./conflicts { Conflict, figure_text, ruling_label }
+
+pub data Row {
+  clause: Size,
+  section: Text,
+  lead_in: Text,
+  quote: Text,
+  kind: Text,
+  owner: Text,
+  status: Text,
+  notes: List<Text>,
+}
+
+pub Row is fields.Fields
+
+pub const no_owner = "No owner"
+
+pub fn rows(bid: Bid, conflicts: [Conflict]) -> List<Row> {
+  // The rows say just what the checklist does.
+  claim result.map(row => (row.clause, row.section, row.quote))
+    == checklist(bid.review).map(entry => (entry.clause, entry.section, entry.quote))
+
+  checklist(bid.review).map(entry => Row {
+    clause: entry.clause,
+    section: entry.section,
+    lead_in: entry.lead_ins.join(" … "),
+    quote: entry.quote,
+    kind: entry.kind.label,
+    owner: if entry.owner.is_empty() { no_owner } else { entry.owner },
+    status: if entry.is_reopened { "Reopened" } else if entry.is_done { "Met" } else { "To do" },
+    notes: notes_on(entry, bid, conflicts),
+  })
+}
+
+fn notes_on(entry: Entry, bid: Bid, conflicts: [Conflict]) -> List<Text> {
+  document = bid.review.document
+  var notes = List<Text>()
+  for conflict in conflicts {
+    ruling = bid.rulings.get(conflict.id)
+    if not conflict.involves(entry.clause) or ruling == :no_conflict { continue }
+    other = conflict.other_than(entry.clause)
+    outcome = if ruling is some(made) { ruling_label(document, conflict, made) } else { "Not settled" }
+    place = document.clauses[other.clause].place.name()
+    notes.push("{place} says “{figure_text(document, other)}”. {outcome}.")
+  }
+
+  if not entry.repeats.is_empty() { notes.push("Repeated in {entry.repeats.join(", ")}.") }
+  notes
+}
+
+pub fn as_csv(listed: [Row]) -> Text {
+  var writer = csv.Writer.for_people(',', [:words])
+  writer.write_row(["Section", "Lead-in", "Requirement", "Verdict", "Owner", "Status", "Notes"])
+  for row in listed {
+    notes = row.notes.join(" ")
+    writer.write_row([row.section, row.lead_in, row.quote, row.kind, row.owner, row.status, notes])
+  }
+
+  // Without this mark, Excel misreads accents.
+  "\u{feff}{writer.take_text()}"
+}

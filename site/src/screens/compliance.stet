@@ -1,0 +1,97 @@
+// The compliance checklist.
+import browser
+import icons { Icon }
+import extra/data_table { DataTable }
+import ../desk
+import ../findings
+import ../rules/bid { Bid }
+import ../rules/matrix { Row, as_csv, no_owner, rows }
+import ../rules/review { Review }
+import ./links { ClauseLink }
+import ./loose_ends { LooseEnds }
+
+// The sections are sorted by their clauses' positions, since 4.10 comes after 4.9.
+const columns = [
+  data_table.column("clause", "Section", width: 190, also_shows: ["section"]),
+  data_table.column("quote", "Requirement", sortable: false, also_shows: ["lead_in"]),
+  data_table.column("kind", "Verdict", filter: true, width: 130),
+  data_table.column("owner", "Owner", filter: true, width: 160),
+  data_table.column("status", "Status", filter: true, width: 130),
+]
+
+pub view Checklist(bid: Bid) {
+  live listed = rows(bid, findings.conflicts)
+  live table = data_table.table(@listed, row => "{row.clause}", columns, is_paged: false)
+
+  <main class="flow">
+    <header>
+      <hgroup>
+        <h1>"Compliance checklist"</h1>
+        <p role="status">{summary(@listed)}</p>
+      </hgroup>
+      if not @listed.is_empty() {
+        <div class="row actions">
+          <button on.click={Window.print()}><Icon name={icons.printer}/>"Print"</button>
+          <button
+            class="primary"
+            on.click={Files.download(File([as_csv(@listed)], "{bid.name} checklist.csv"))}
+          >
+            <Icon name={icons.download}/>
+            "Download for Excel"
+          </button>
+        </div>
+      }
+    </header>
+    <LooseEnds review={bid.review}/>
+    if @listed.is_empty() {
+      <p class="empty">"Each clause that you mark mandatory or scored is listed here."</p>
+    } else {
+      <DataTable table={@table} label="Checklist" class="checklist">
+        view cell(row, field) { <Cell review={bid.review} row={row} field={field}/> }
+      </DataTable>
+    }
+  </main>
+}
+
+fn summary(listed: [Row]) -> Text {
+  met = listed.count(row => row.status == "Met")
+  unowned = listed.count(row => row.owner == no_owner)
+  "{listed.size.with_noun("requirement", "requirements")}, {met} met, {unowned} with no owner"
+}
+
+view Cell(review: Review, row: Row, field: Str) {
+  mark = review.marks.get(row.clause) else return
+  label = review.document.clauses[row.clause].place.label()
+
+  match field {
+    "clause" => <ClauseLink document={review.document} index={row.clause}/>
+    "quote" => <div class="requirement">
+      if not row.lead_in.is_empty() { <p class="quote muted">{row.lead_in}</p> }
+      <p class="quote exact">{row.quote}</p>
+      for at, note in row.notes key at { <small>{note}</small> }
+    </div>
+    "kind" => <span class="badge" data-state={mark.latest_kind()?.name}>{row.kind}</span>
+    "owner" => <select
+      aria-label="Owner of {label}"
+      class.unowned={mark.owner.is_empty()}
+      value={mark.owner}
+      on.change={desk.assign(row.clause, value)}
+    >
+      <option value="">{no_owner}</option>
+      for name in desk.team { <option value={name}>{name}</option> }
+    </select>
+    else => if mark.verdict is none {
+      <span class="badge" data-state="open">{row.status}</span>
+    } else {
+      <label>
+        <input
+          type="checkbox"
+          aria-label="Met {label}"
+          checked={mark.is_done}
+          on.change={desk.set_done(row.clause, checked)}
+        />
+        {row.status}
+      </label>
+    }
+  }
+}
