@@ -10,6 +10,7 @@ import ./rules/bid { Bid }
 import ./rules/checklist { checklist }
 import ./rules/questions { questions }
 import ./rules/sweep { unswept_count }
+import ./screens/amendments { Amendments }
 import ./screens/compliance { Checklist }
 import ./screens/conflict_pairs { Conflicts }
 import ./screens/final_sweep { Sweep }
@@ -50,6 +51,7 @@ view Workspace(bid: Bid) {
       :sweep => <Sweep review={bid.review}/>
       :checklist => <Checklist bid={bid}/>
       :questions => <Questions bid={bid}/>
+      :amendments => <Amendments bid={bid}/>
     }
   </div>
 }
@@ -61,6 +63,7 @@ view ScreenLink(bid: Bid, screen: Screen) {
     :sweep => unswept_count(bid.review)
     :checklist => checklist(bid.review).size
     :questions => questions(bid, findings.conflicts).size
+    :amendments => bid.amendments.size
   }
 
   <a
@@ -83,6 +86,7 @@ fn icon_for(screen: Screen) -> icons.Drawing {
     :sweep => icons.scan_search
     :checklist => icons.list_checks
     :questions => icons.message_circle_question_mark
+    :amendments => icons.file_diff
   }
 }
 

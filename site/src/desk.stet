@@ -7,6 +7,7 @@ import text_search
 import extra/undo
 import ./rules/bid { Bid }
 import ./rules/conflicts { Ruling }
+import ./rules/document { Document }
 import ./rules/marks { Verdict }
 
 pub table Screen | label: Str {
@@ -15,6 +16,7 @@ pub table Screen | label: Str {
   sweep          | "Sweep"
   checklist | "Checklist"
   questions      | "Questions"
+  amendments | "Amendments"
 }
 
 live saved = storage.records<Bid>("bids", on.outside_change: forget_history())
@@ -144,4 +146,9 @@ pub fn type_question(index: Size, question: Str) {
     ask(index, question)
     @typing_at = index
   }
+}
+
+pub fn amend(document: Document) {
+  change(bid => bid = bid.amended(document))
+  @chosen = none
 }

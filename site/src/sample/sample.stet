@@ -24,3 +24,22 @@ pub fn sample_bid() -> Bid {
 
   Bid { name: "Tern Bay fare study (sample)", review }
 }
+
+// The client moves the deadline in one place and forgets the other, as clients do.
+const amendment: List<(Text, Text)> = [
+  ("2:00 p.m. on March 5, 2027", "2:00 p.m. on March 12, 2027"),
+  ("Bidders must attend the site visit on February 5, 2027, aboard the 7:40 sailing to Skerry.\n", ""),
+  ("thirty (30) pages", "twenty-five (25) pages"),
+  ("(ii) freight customers;", "(ii) freight customers;\n    (iii) school pupils;"),
+]
+
+// The sample's text with its amendment made, or none for any other text.
+pub fn amended(source: Str) -> Text? {
+  var text = Text(source)
+  for (before, after) in amendment {
+    if not text.contains(before) { return none }
+    text = text.replace(before, after)
+  }
+
+  text
+}

@@ -4,6 +4,7 @@ import ../rules/basis { citations_for }
 import ../rules/bid { Bid }
 import ../rules/document { Citation, Document }
 import ../rules/review { Review }
+import ./change_list { Reopened }
 import ./conflict_pairs { ConflictNotes }
 import ./question_list { MissingReference, QuestionField }
 import ./quote { Passage, WithCues }
@@ -24,7 +25,11 @@ pub view ClauseCard(bid: Bid, index: Size) {
         <WithCues document={document} index={index}/>
       </blockquote>
     </div>
-    <p class="why muted">{why_queued(review, index)}</p>
+    if review.marks[index].reopening is none {
+      <p class="why muted">{why_queued(review, index)}</p>
+    } else {
+      <Reopened review={review} index={index}/>
+    }
     <ConflictNotes bid={bid} index={index}/>
     <RepeatHint review={review} index={index}/>
     for citing in document.clauses[index].lead_ins + [index] {
@@ -38,12 +43,11 @@ pub view ClauseCard(bid: Bid, index: Size) {
 }
 
 fn why_queued(review: Review, index: Size) -> Text {
-  (clause, mark) = (review.document.clauses[index], review.marks[index])
+  clause = review.document.clauses[index]
   if not review.is_queued(index) {
     return "This isn't in the queue. Give it a verdict if it belongs there."
   }
 
-  if mark.reopening is not none { return "It's in the queue because something has changed." }
   if clause.role == :item and clause.lead_ins.any(lead_in => review.binds_its_items(lead_in)) {
     return "Each item under this lead-in gets a verdict of its own."
   }
@@ -52,7 +56,8 @@ fn why_queued(review: Review, index: Size) -> Text {
     some(:mandatory) => "The wording sounds mandatory."
     some(:scored) => "The wording sounds like something that's scored."
     some(:expected) => "It isn't worded as a rule, but the client may expect it."
-    none => "You added this to the queue."
+    none if review.marks[index].is_raised => "You added this to the queue."
+    none => "Its wording wasn't flagged, but it has a verdict."
   }
 }
 

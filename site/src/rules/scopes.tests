@@ -1,0 +1,19 @@
+import ../reading/reader { read }
+
+test "a section takes in its subsections and its lists, and nothing after them" {
+  document = read("1. Work\n1.1 You must:\n(a) mow.\n1.2 Rake it.\n\n2. Fees\nNone.\n")
+  found = scopes(document)
+  expect found.map(it => Text(it.text(document))) == [
+    "1. Work\n1.1 You must:\n(a) mow.\n1.2 Rake it.",
+    "1.1 You must:\n(a) mow.",
+    "1.2 Rake it.",
+    "2. Fees\nNone.",
+  ]
+  expect found[1].replaced(document, "1.1 Rest.\n")
+    == "1. Work\n1.1 Rest.\n1.2 Rake it.\n\n2. Fees\nNone.\n"
+}
+
+test "headings with no numbers are sections too" {
+  document = read("WORK\nMow it.\n\nFEES\nNone.")
+  expect scopes(document).map(it => Text(it.text(document))) == ["WORK\nMow it.", "FEES\nNone."]
+}

@@ -1,0 +1,93 @@
+import test_tabs { BrowserTab, css, role }
+import ../app { begin }
+import ./queue { clause }
+
+with test_tabs
+
+const request = """
+  1.1 Bids must fit 30 pages.
+  1.2 Copies must follow Section 1.1.
+  1.3 Sign in ink.
+  1.4 Attach a map.
+  """
+
+fn decided() -> BrowserTab {
+  tab = begin(request)
+  tab.type("New owner", "Ana")
+  tab.click("Mandatory")
+  for key in ["s", "m", "m"] { tab.press(key) }
+  tab.click("Amendments")
+  tab
+}
+
+fn propose(tab: BrowserTab, text: Str) {
+  tab.type("The amended text", text)
+  tab.click("See what changes")
+}
+
+test "an amendment is previewed, and then reopens the changed clause and the one that cites it" {
+  tab = decided()
+  propose(tab, request.replace("30", "25").replace("Attach a map", "Parking costs more"))
+  expect tab.texts(css(".stats dd")) == ["2", "1", "1", "1"]
+  expect tab.texts(css(".effect")) == ["Reworded", "Cites a changed clause", "New", "Removed"]
+  expect tab.texts(css(".change .badge")) == ["Was mandatory · Ana", "Was scored", "Was mandatory"]
+  tab.click("Apply it")
+  expect clause(tab) == "1.1 Bids must fit 25 pages." and tab.is_visible("1 of 4 decided")
+  expect tab.is_visible("Reopened by amendment 1. You had marked it mandatory.")
+  expect tab.has_text(css(".reopened del"), "30") and tab.has_text(css(".reopened ins"), "25")
+  expect tab.attribute("Ana", "aria-pressed") == "true"
+  tab.press("m")
+  expect tab.texts(css(".difference h4")) == ["What it cites"]
+  tab.click("Checklist")
+  expect tab.texts(css(".exact"))
+    == ["1.1 Bids must fit 25 pages.", "1.2 Copies must follow Section 1.1.", "1.3 Sign in ink."]
+  expect tab.texts(css("tbody [data-state=open]")) == ["Reopened"]
+}
+
+test "one section can be amended by itself, and the amendment can be undone" {
+  tab = decided()
+  tab.type("What did the client change?", "1.3")
+  expect tab.value("The amended text") == "1.3 Sign in ink."
+  propose(tab, "1.3 Sign in blue ink.")
+  tab.click("Apply it")
+  expect clause(tab) == "1.3 Sign in blue ink." and tab.is_visible("3 of 4 decided")
+  tab.click("Undo")
+  expect tab.is_visible("4 of 4 decided") and tab.is_visible("1.3 Sign in ink.")
+}
+
+test "a draft lasts while she looks elsewhere, and isn't replaced without asking" {
+  tab = decided()
+  tab.type("The amended text", "Half done")
+  tab.click("Checklist")
+  tab.click("Amendments")
+  tab.type("What did the client change?", "1.3")
+  tab.click("Cancel")
+  expect tab.value("The amended text") == "Half done"
+    and tab.value("What did the client change?") == ""
+}
+
+test "no text, the same text, or a notice in place of the whole request gets a warning" {
+  tab = decided()
+  propose(tab, "")
+  expect tab.is_visible("Paste the amended text first.")
+  propose(tab, request)
+  expect tab.is_visible("That's the same as the current text.")
+  propose(tab, "Amendment 1: the deadline is extended.")
+  expect tab.has_text(css(".alert"), "This would remove most of the request.")
+  tab.click("Back to the text")
+  tab.click("Queue")
+  expect tab.is_visible("4 of 4 decided")
+}
+
+test "a ruling on a conflict lasts until an amendment changes one of its clauses" {
+  tab = begin("{request}\n1.5 Bids must fit 20 pages.")
+  tab.click("Conflicts")
+  tab.click("Work to 20 pages")
+  for (from, to, unsettled) in [("in ink", "in pen", 0), ("fit 30", "fit 40", 1)] {
+    tab.click("Amendments")
+    tab.click("Edit the current text")
+    propose(tab, tab.value("The amended text").replace(from, to))
+    tab.click("Apply it")
+    expect tab.count(css(".count[data-screen=conflicts]")) == unsettled
+  }
+}

@@ -1,0 +1,85 @@
+// What an amendment changed, word by word.
+import extra/diff_view
+import extra/prose_diff
+import icons { Icon }
+import ../rules/basis { Basis, basis_of }
+import ../rules/changes { Amendment, Change }
+import ../rules/review { Review }
+
+view Redline(before: Str, after: Str) {
+  <diff_view.Prose class="quote redline" before={paragraphs(before)} after={paragraphs(after)}/>
+}
+
+fn paragraphs(text: Str) -> List<prose_diff.Paragraph> {
+  if text.is_empty() { [] } else { prose_diff.from_text(text) }
+}
+
+pub view ChangeList(amendment: Amendment) {
+  <dl class="stats">
+    <div><dt>"Verdicts reopened"</dt><dd>{amendment.reopened_count()}</dd></div>
+    <div><dt>"Reworded"</dt><dd>{amendment.count(:reworded)}</dd></div>
+    <div><dt>"New"</dt><dd>{amendment.count(:added)}</dd></div>
+    <div><dt>"Removed"</dt><dd>{amendment.count(:removed)}</dd></div>
+  </dl>
+  if amendment.changes.is_empty() {
+    <p class="muted">"Only the layout or the numbering differs, so every verdict stands."</p>
+  } else {
+    <ul class="changes paper">
+      for at, change in amendment.changes key at row_height 90 { <ChangeRow change={change}/> }
+    </ul>
+  }
+}
+
+view ChangeRow(change: Change) {
+  <li class="change">
+    <div class="row">
+      <b>{change.section}</b>
+      <span class="effect muted">{change.effect.label}</span>
+      if change.was is some(kind) {
+        owner = if change.owner.is_empty() { "" } else { " · {change.owner}" }
+        <span class="badge end" data-state={kind.name}>"Was {kind.name}{owner}"</span>
+      }
+    </div>
+    if change.before == change.after {
+      <p>{change.after}</p>
+    } else {
+      <Redline before={change.before} after={change.after}/>
+    }
+    if not change.question.is_blank() { <small>"Your question was: {change.question}"</small> }
+  </li>
+}
+
+// Tells someone who's looking at a clause why it's back in the queue.
+pub view Reopened(review: Review, index: Size) {
+  reopening = review.marks[index].reopening else return
+  was = if reopening.was is some(kind) { " You had marked it {kind.name}." } else { "" }
+  <section class="reopened" data-state="open">
+    <h3>
+      <Icon name={icons.history}/>
+      match reopening.cause {
+        :added(number) => "New in amendment {number}."
+        :amended(number, _) => "Reopened by amendment {number}.{was}"
+        :original_changed => "Reopened, because the clause that it repeated has changed or left the checklist."
+      }
+    </h3>
+    if reopening.cause is :amended(_, before) {
+      <Differences before={before} after={basis_of(review.document, index)}/>
+    }
+  </section>
+}
+
+view Differences(before: Basis, after: Basis) {
+  <Difference label="Its wording" before={[before.wording]} after={[after.wording]}/>
+  <Difference label="Its lead-in" before={before.lead_ins} after={after.lead_ins}/>
+  <Difference label="What it cites" before={before.cited} after={after.cited}/>
+  <Difference label="Its heading" before={[before.heading]} after={[after.heading]}/>
+  if before == after { <p>"It was changed and then changed back."</p> }
+}
+
+view Difference(label: Str, before: [Text], after: [Text]) {
+  if before == after { return }
+  <div class="difference">
+    <h4>{label}</h4>
+    <Redline before={before.join("\n")} after={after.join("\n")}/>
+  </div>
+}
