@@ -55,12 +55,25 @@ mark { border-radius: 0.15em; background: var(--highlighter); color: inherit; }
   display: flex;
   gap: 0.6rem;
   align-items: center;
-  margin: 0;
+  max-width: none;
   padding: 0.55rem 1rem;
   border-radius: var(--radius);
   background: var(--wash, var(--secondary));
 }
 .note > span { flex: 1; }
+.note > button { flex: none; background: var(--card); }
+.note q { font-size: 1.1em; }
 .note > svg { flex: none; color: var(--ink, var(--muted-foreground)); }
 
 .clause-link { font: 600 0.85rem var(--font-sans); }
+
+/* A table lies on the desk as a sheet of its own. */
+.sheet-table {
+  --background: var(--card);
+  --row-background: var(--card);
+  margin-inline: 0;
+  padding-inline: 1.25rem;
+  border-radius: 4px;
+  background: var(--card);
+  box-shadow: 0 0 0 1px var(--border);
+}

@@ -14,9 +14,9 @@ pub table Screen | label: Str {
   queue          | "Queue"
   conflicts      | "Conflicts"
   sweep          | "Sweep"
-  checklist | "Checklist"
+  checklist      | "Checklist"
   questions      | "Questions"
-  amendments | "Amendments"
+  amendments     | "Amendments"
 }
 
 live saved = storage.records<Bid>("bids", on.outside_change: forget_history())

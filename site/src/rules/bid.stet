@@ -18,10 +18,12 @@ pub data Bid {
 pub Bid is Json
 
 // The bid as it would be with the amended document in place of the current one.
-pub fn Bid.amended(self, document: Document) -> Bid {
+pub fn Bid.amended(take self, document: Document) -> Bid {
   number = @amendments.size + 1
   origins = origins_of(@review.document, document)
   review = amend(@review, document, origins, number)
   amendment = Amendment { number, changes: changes_between(@review, review, origins) }
-  Bid { ..self, review, amendments: @amendments + [amendment] }
+  @review = review
+  @amendments.push(amendment)
+  self
 }

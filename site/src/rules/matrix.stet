@@ -7,6 +7,8 @@ import ./conflicts { Conflict, figure_text, ruling_label }
 
 pub data Row {
   clause: Size,
+  // The sections sort by this, which puts them as they are in the document.
+  order: Text,
   section: Text,
   lead_in: Text,
   quote: Text,
@@ -27,6 +29,7 @@ pub fn rows(bid: Bid, conflicts: [Conflict]) -> List<Row> {
 
   checklist(bid.review).map(entry => Row {
     clause: entry.clause,
+    order: entry.clause.zero_pad(7),
     section: entry.section,
     lead_in: entry.lead_ins.join(" … "),
     quote: entry.quote,
@@ -44,7 +47,12 @@ fn notes_on(entry: Entry, bid: Bid, conflicts: [Conflict]) -> List<Text> {
     ruling = bid.rulings.get(conflict.id)
     if not conflict.involves(entry.clause) or ruling == :no_conflict { continue }
     other = conflict.other_than(entry.clause)
-    outcome = if ruling is some(made) { ruling_label(document, conflict, made) } else { "Not settled" }
+    outcome = if ruling is some(made) {
+      ruling_label(document, conflict, made)
+    } else {
+      "Not settled"
+    }
+
     place = document.clauses[other.clause].place.name()
     notes.push("{place} says “{figure_text(document, other)}”. {outcome}.")
   }

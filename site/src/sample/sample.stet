@@ -28,7 +28,10 @@ pub fn sample_bid() -> Bid {
 // The client moves the deadline in one place and forgets the other, as clients do.
 const amendment: List<(Text, Text)> = [
   ("2:00 p.m. on March 5, 2027", "2:00 p.m. on March 12, 2027"),
-  ("Bidders must attend the site visit on February 5, 2027, aboard the 7:40 sailing to Skerry.\n", ""),
+  (
+    "Bidders must attend the site visit on February 5, 2027, aboard the 7:40 sailing to Skerry.\n",
+    "",
+  ),
   ("thirty (30) pages", "twenty-five (25) pages"),
   ("(ii) freight customers;", "(ii) freight customers;\n    (iii) school pupils;"),
 ]

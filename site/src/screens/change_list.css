@@ -10,3 +10,7 @@
 .difference h4 { margin: 0; color: var(--muted-foreground); font: 600 0.75rem var(--font-sans); }
 
 .redline { font-size: 1.05rem; }
+
+/* The label beside each change says what the comparison's own count and notes would. */
+.redline :global(.prose-toolbar), .redline :global(.prose-note) { display: none; }
+.redline :global(.prose-row) { margin: 0; padding: 0; background: none; }

@@ -1,7 +1,7 @@
 // What an amendment changed, word by word.
+import icons { Icon }
 import extra/diff_view
 import extra/prose_diff
-import icons { Icon }
 import ../rules/basis { Basis, basis_of }
 import ../rules/changes { Amendment, Change }
 import ../rules/review { Review }
@@ -53,6 +53,7 @@ view ChangeRow(change: Change) {
 pub view Reopened(review: Review, index: Size) {
   reopening = review.marks[index].reopening else return
   was = if reopening.was is some(kind) { " You had marked it {kind.name}." } else { "" }
+
   <section class="reopened" data-state="open">
     <h3>
       <Icon name={icons.history}/>

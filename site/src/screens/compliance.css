@@ -1,6 +1,5 @@
 main { max-width: 80rem; }
 
-main :global(.checklist) { background: var(--card); }
 main :global(.checklist td) { padding-block: 0.7rem; vertical-align: baseline; white-space: normal; }
 
 .requirement { display: grid; gap: 0.1rem; white-space: normal; }
@@ -8,7 +7,7 @@ main :global(.checklist td) { padding-block: 0.7rem; vertical-align: baseline; w
 .requirement .exact { font-size: 1.05rem; }
 .requirement small { color: var(--warning); }
 
-select { width: 100%; }
+select { width: 100%; border-color: var(--border); }
 .unowned { border-style: dashed; color: var(--muted-foreground); }
 
 @media print {

@@ -10,10 +10,9 @@ import ../rules/review { Review }
 import ./links { ClauseLink }
 import ./loose_ends { LooseEnds }
 
-// The sections are sorted by their clauses' positions, since 4.10 comes after 4.9.
 const columns = [
-  data_table.column("clause", "Section", width: 190, also_shows: ["section"]),
-  data_table.column("quote", "Requirement", sortable: false, also_shows: ["lead_in"]),
+  data_table.column("order", "Section", width: 190, searchable: false),
+  data_table.column("quote", "Requirement", sortable: false, also_shows: ["lead_in", "section"]),
   data_table.column("kind", "Verdict", filter: true, width: 130),
   data_table.column("owner", "Owner", filter: true, width: 160),
   data_table.column("status", "Status", filter: true, width: 130),
@@ -46,7 +45,7 @@ pub view Checklist(bid: Bid) {
     if @listed.is_empty() {
       <p class="empty">"Each clause that you mark mandatory or scored is listed here."</p>
     } else {
-      <DataTable table={@table} label="Checklist" class="checklist">
+      <DataTable table={@table} label="Checklist" class="checklist sheet-table">
         view cell(row, field) { <Cell review={bid.review} row={row} field={field}/> }
       </DataTable>
     }
@@ -64,7 +63,7 @@ view Cell(review: Review, row: Row, field: Str) {
   label = review.document.clauses[row.clause].place.label()
 
   match field {
-    "clause" => <ClauseLink document={review.document} index={row.clause}/>
+    "order" => <ClauseLink document={review.document} index={row.clause}/>
     "quote" => <div class="requirement">
       if not row.lead_in.is_empty() { <p class="quote muted">{row.lead_in}</p> }
       <p class="quote exact">{row.quote}</p>

@@ -1,4 +1,4 @@
-.pair { --gap: 0.75rem; margin-bottom: 1rem; }
+.pair { --gap: 0.75rem; padding-bottom: 1.5rem; }
 .pair h2 { display: flex; gap: 0.6rem; align-items: center; margin: 0; }
 
 .sides { display: grid; grid-template-columns: 1fr auto 1fr; gap: 0.75rem; }
@@ -11,9 +11,6 @@
 .pair button { height: auto; min-height: 2.25rem; background: var(--card); white-space: normal; }
 .pair button[aria-pressed="true"] { background: var(--primary); color: var(--primary-foreground); }
 
-.figures li { display: grid; grid-template-columns: 1fr 1fr 1fr; gap: 0.1rem 1rem; }
-.figures b { font-size: 1rem; }
-
 @media (width < 44rem) {
-  .sides, .figures li { grid-template-columns: 1fr; }
+  .sides { grid-template-columns: 1fr; }
 }

@@ -1,5 +1,7 @@
 // The page limits and dates that disagree, side by side.
+import fields
 import icons { Icon }
+import extra/data_table
 import ../desk
 import ../findings
 import ../reading/figures { Figure }
@@ -76,21 +78,44 @@ view Side(document: Document, figure: Figure, is_overruled: Bool) {
   </div>
 }
 
+data FigureRow { position: Size, subject: Text, figure: Text, clause: Size }
+FigureRow is fields.Fields
+
+const columns = [
+  data_table.column("subject", "For", sortable: false),
+  data_table.column("figure", "It says", sortable: false),
+  data_table.column("section", "In", has_data: false),
+]
+
+fn figure_rows(document: Document, figures: [Figure]) -> List<FigureRow> {
+  rows = List.filled_by(figures.size, position => FigureRow {
+    position,
+    subject: capitalized(subject_of(figures[position])),
+    figure: figure_text(document, figures[position]),
+    clause: figures[position].clause,
+  })
+
+  rows.sorted_by(row => row.subject)
+}
+
 view AllFigures(document: Document) {
+  live rows = figure_rows(document, findings.figures)
+  live table = data_table.table(@rows, row => "{row.position}", columns, is_paged: false)
+
   <section>
     <h2>"Every limit and date that was found"</h2>
     <p class="muted">
-      "What each one is for is a guess, so look down the list for a clash that the page has missed."
+      "The page can only guess what each is for, so look for a clash that it has missed."
     </p>
-    <ul class="list figures">
-      for position, figure in findings.figures.sorted_by(it => subject_of(it)) key position {
-        <li>
-          <span>{capitalized(subject_of(figure))}</span>
-          <b class="quote">{figure_text(document, figure)}</b>
-          <ClauseLink document={document} index={figure.clause}/>
-        </li>
+    <data_table.Table table={@table} label="Limits and dates" class="figures sheet-table">
+      view cell(row, field) {
+        match field {
+          "subject" => "{row.subject}"
+          "figure" => <b class="quote">{row.figure}</b>
+          else => <ClauseLink document={document} index={row.clause}/>
+        }
       }
-    </ul>
+    </data_table.Table>
   </section>
 }
 

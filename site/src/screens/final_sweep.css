@@ -10,7 +10,7 @@ li span { background: var(--wash); }
 li button { flex: none; font-family: var(--font-sans); }
 li:hover button { color: var(--foreground); }
 
-label { margin-top: 0.5rem; padding-top: 0.7rem; border-top: 1px solid var(--border); font: 0.875rem var(--font-sans); }
+label { max-width: none; margin-top: 0.5rem; padding-top: 0.7rem; border-top: 1px solid var(--border); font-family: var(--font-sans); font-size: 0.875rem; }
 
 .swept { background: none; box-shadow: 0 0 0 1px var(--border); color: var(--muted-foreground); }
 

@@ -35,7 +35,7 @@ pub view Sweep(review: Review) {
       <p class="empty">"Every sentence is in the queue already."</p>
     }
     <div>
-      for stretch in @all { <StretchCard review={review} stretch={stretch}/> }
+      for stretch in @all row_height 180 { <StretchCard review={review} stretch={stretch}/> }
     </div>
     open = review.open_count()
     if open > 0 {

@@ -8,6 +8,7 @@ import ./links { address }
 pub view LooseEnds(review: Review) {
   open = review.open_count()
   unswept = unswept_count(review)
+
   if open + findings.unsettled + unswept == 0 {
     <p class="note all-done">
       <Icon name={icons.circle_check}/>
@@ -17,9 +18,13 @@ pub view LooseEnds(review: Review) {
     <p class="note loose-ends" data-state="open">
       <Icon name={icons.hourglass}/>
       <b>"Still to do:"</b>
-      if open > 0 { <a href={address(:queue)}>"Decide {open.with_noun("clause", "clauses")}"</a> }
+      if open > 0 {
+        <a href={address(:queue)}>"Decide {open.with_noun("clause", "clauses")}"</a>
+      }
       if findings.unsettled > 0 {
-        <a href={address(:conflicts)}>"Settle {findings.unsettled.with_noun("conflict", "conflicts")}"</a>
+        <a href={address(:conflicts)}>
+          "Settle {findings.unsettled.with_noun("conflict", "conflicts")}"
+        </a>
       }
       if unswept > 0 {
         <a href={address(:sweep)}>"Sweep {unswept.with_noun("sentence", "sentences")}"</a>
