@@ -1,6 +1,5 @@
 .brand { min-width: 0; max-width: 17rem; font-family: var(--font-serif); font-size: 1.05rem; }
 .brand span { overflow: hidden; text-overflow: ellipsis; white-space: nowrap; }
-.tools { --gap: 0; flex-wrap: nowrap; }
 
 .count {
   min-width: 1.3rem;

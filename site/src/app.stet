@@ -18,6 +18,7 @@ import ./screens/links { address }
 import ./screens/question_list { Questions }
 import ./screens/queue { Queue }
 import ./screens/start { Start }
+import ./screens/tools { Tools }
 
 view Page() {
   <div on.keydown={commands.press(event)}>
@@ -43,7 +44,7 @@ view Workspace(bid: Bid) {
       <nav>
         for screen in Screen.all { <ScreenLink bid={bid} screen={screen}/> }
       </nav>
-      <Tools/>
+      <Tools bid={bid}/>
     </header>
     match desk.screen {
       :queue => <Queue bid={bid}/>
@@ -88,27 +89,4 @@ fn icon_for(screen: Screen) -> icons.Drawing {
     :questions => icons.message_circle_question_mark
     :amendments => icons.file_diff
   }
-}
-
-view Tools() {
-  <div class="row tools">
-    <button
-      class="ghost icon"
-      aria-label="Undo"
-      data-tip="Undo"
-      disabled={not desk.can_undo}
-      on.click={desk.undo()}
-    >
-      <Icon name={icons.undo_2}/>
-    </button>
-    <button
-      class="ghost icon"
-      aria-label="Redo"
-      data-tip="Redo"
-      disabled={not desk.can_redo}
-      on.click={desk.redo()}
-    >
-      <Icon name={icons.redo_2}/>
-    </button>
-  </div>
 }

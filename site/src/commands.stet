@@ -5,7 +5,7 @@ import ./rules/marks { Kind }
 import ./screens/owner
 import ./screens/queue
 
-pub type Action = give(Kind) | assign(Text) | new_owner | ask | next | previous | undo | redo
+pub type Action = give(Kind) | assign(Text) | new_owner | ask | next | previous | undo | redo | help
 
 pub live commands: List<Command<Action>> = if desk.bid is none {
   []
@@ -18,6 +18,7 @@ pub live commands: List<Command<Action>> = if desk.bid is none {
 const general_commands: List<Command<Action>> = [
   Command { id: Action.undo, label: "Undo", keys: "mod+z" },
   Command { id: Action.redo, label: "Redo", keys: "mod+shift+z" },
+  Command { id: Action.help, label: "Show these shortcuts", keys: "?" },
 ]
 
 fn queue_commands() -> List<Command<Action>> {
@@ -39,6 +40,10 @@ fn queue_commands() -> List<Command<Action>> {
   ]
 }
 
+pub var shows_help = false
+
+pub fn show_help(is_shown: Bool) { @shows_help = is_shown }
+
 var listener = shortcuts.Listener()
 
 pub fn press(event: KeyEvent) {
@@ -53,5 +58,6 @@ pub fn press(event: KeyEvent) {
     :previous => desk.step(is_forward: false)
     :undo => desk.undo()
     :redo => desk.redo()
+    :help => show_help(true)
   }
 }

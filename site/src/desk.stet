@@ -22,6 +22,7 @@ pub table Screen | label: Str {
 live saved = storage.records<Bid>("bids", on.outside_change: forget_history())
 
 pub live is_loading = @saved.is_loading
+pub live is_incomplete = @saved.is_unavailable or not @saved.unreadable.is_empty()
 pub live bids = @saved.all
 pub live bid_id = router.query("bid") else ""
 pub live bid: Bid? = @saved.all.get(@bid_id)

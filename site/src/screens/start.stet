@@ -1,7 +1,10 @@
 // The first screen: paste a request, try the sample, or go back to a saved bid.
 import icons { Icon }
+import json
 import unicode
+import uploads
 import widgets/dialog
+import widgets/toasts
 import ../desk
 import ../reading/reader { read_request }
 import ../rules/bid { Bid }
@@ -31,8 +34,11 @@ pub view Start() {
         "That bid isn't in this browser. Bids stay on the device where they were pasted."
       </p>
     }
+    if desk.is_incomplete {
+      <p class="alert warning" role="alert">"Some of what's saved in this browser couldn't be read."</p>
+    }
     if not desk.bids.is_empty() { <SavedBids/> }
-    <NewBid/>
+    <div class="stack"><NewBid/><SavedCopy/></div>
   </main>
 }
 
@@ -89,8 +95,31 @@ view NewBid() {
     if @is_missing_text and read_request(@text) is none {
       <p class="danger" role="alert">"Paste the request's text first."</p>
     }
-    <p class="muted">"Nothing is sent anywhere. Your work is saved in this browser."</p>
   </form>
+}
+
+view SavedCopy() {
+  action open(file: File) {
+    skip if running
+
+    if await Files.read_text(file) is some(text) and json.try_decode<Bid>(text) is some(bid) {
+      desk.add(bid)
+    } else {
+      toasts.show("That file isn't a bid that this page saved, or it's damaged.", kind: :error)
+    }
+  }
+
+  <p class="saved-copy muted">
+    "Nothing is sent anywhere. Your work is saved in this browser. "
+    <uploads.FileButton
+      class="link"
+      accept=".json"
+      multiple={false}
+      on.files={if value.first() is some(file) { open(file) }}
+    >
+      "Open a saved copy"
+    </uploads.FileButton>
+  </p>
 }
 
 view SavedBids() {

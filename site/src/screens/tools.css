@@ -1,0 +1,1 @@
+.tools { --gap: 0; flex-wrap: nowrap; }

@@ -1,0 +1,40 @@
+import test_tabs { css, open_tab, role }
+import ../app { begin }
+
+with test_tabs
+
+fn saved_copy() -> Text {
+  tab = begin("Sign it. Send it. Bids must be blue.")
+  tab.type("New owner", "Ana")
+  tab.click("Mandatory")
+  tab.click("More")
+  tab.click("Save a copy to a file")
+  tab.downloads()[0].text()
+}
+
+test "a saved copy opens in another browser, with its verdicts and owners" {
+  text = saved_copy()
+  other = open_tab("/", browser: "colleague")
+  other.add_file("Ferries.json", "application/json", text.bytes)
+  other.type(css(".saved-copy input"), "Ferries.json")
+  expect other.is_visible("1 of 3 decided") and other.count(role(:button, "Ana")) == 1
+}
+
+test "a copy that breaks the rules is refused" {
+  text = saved_copy()
+  broken = text.replace(`"verdict":"mandatory"`, `"verdict":{"repeat":1}`)
+  expect broken != text
+  other = open_tab("/", browser: "colleague")
+  other.add_file("Ferries.json", "application/json", broken.bytes)
+  other.type(css(".saved-copy input"), "Ferries.json")
+  expect other.has_text(css(".toast"), "isn't a bid that this page saved")
+}
+
+test "the help sheet lists the keys, which do nothing while it's open" {
+  tab = begin("Sign it.")
+  tab.press("?")
+  expect tab.has_text(role(:dialog), "Mandatory")
+  tab.press("m")
+  tab.click("Close")
+  expect tab.is_visible("0 of 1 decided")
+}
