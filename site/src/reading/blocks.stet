@@ -3,6 +3,7 @@
 import unicode
 import ./counting { follows }
 import ./cues { signals_in }
+import ./dates { months }
 import ./markers { Counter, Marker, is_space, marker_of, part_words, section_words }
 import ./sentences { ends_in_abbreviation }
 import ./words { spelled_number, starts_in_lower_case, words_of }
@@ -152,9 +153,10 @@ const leading_words: List<Text> = [
   "a", "at", "by", "for", "in", "of", "on", "per", "see", "than", "the", "to", "under", "with",
 ]
 
-// Whether a line ends in a word that no heading or item would end in.
+// Whether a line ends in a word that calls for more, as "by", "Section" and "March" do.
 fn leads_on(line: Str) -> Bool {
   word = last_word(line)
+  if months.has(word) { return true }
   (leading_words.has(word) and line.ends_with(word))
     or section_words.has(word.trim_suffix("s"))
     or (part_words.has(word) and word != "schedule")

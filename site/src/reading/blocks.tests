@@ -8,6 +8,8 @@ test "lines that a PDF wrapped are one block" {
 
 test "a number that wraps to the start of a line isn't a marker" {
   expect texts("Whoever signs the offer shall follow the steps in Section\n4.2 Signing.").size == 1
+  expect texts("Every bid has to reach the office, by hand, no later than March\n10. Hurry.").size
+    == 1
   expect texts("Send three\n(3) copies.").size == 1
   expect texts("1. A price for all of the work that is described in this section\n2. A plan").size
     == 2

@@ -5,7 +5,7 @@ import ./words { Match, Word, gap_at, word_at }
 // `minute` counts from midnight.
 pub data Day { year: Int?, month: Int, day: Int, minute: Int? = none }
 
-const months: List<Text> = [
+pub const months: List<Text> = [
   "january", "february", "march", "april", "may", "june", "july", "august", "september", "october",
   "november", "december",
 ]

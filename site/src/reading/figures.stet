@@ -11,7 +11,13 @@ pub type Value = pages(Int) | date(Day)
 pub data Figure { clause: Size, topic: Text?, value: Value, from: Size, to: Size }
 
 // A clause's quote and words, and the words of its lead-ins and its heading, nearest first.
-data Setting { clause: Size, quote: Str, words: List<Word>, context: List<List<Word>> }
+data Setting {
+  clause: Size,
+  quote: Str,
+  words: List<Word>,
+  context: List<List<Word>>,
+  sentence_before: List<Word>,
+}
 
 pub fn figures_in(document: Document) -> List<Figure> {
   is_day_first = writes_day_first(document.source)
@@ -25,6 +31,11 @@ pub fn figures_in(document: Document) -> List<Figure> {
       quote,
       words: words_of(quote).filter(word => word.from >= clause.marker.size),
       context: context + [words_of(clause.place.heading)],
+      sentence_before: if clause.is_first or index == 0 {
+        []
+      } else {
+        words_of(document.wording(index - 1))
+      },
     }
 
     figures.append(setting.page_limits())
@@ -57,6 +68,7 @@ fn Setting.page_limits(self) -> List<Figure> {
     topic = (if word_at(@words, at) == "page" { first_subject(after.first_items(2)) } else { none })
       else last_subject(@words[done..found.first])
       else first_subject(after)
+      else first_subject(@sentence_before)
       else @context.filter_map(words => last_subject(words)).first()
     figures.push(@figure(topic, :pages(count), found))
     done = found.end

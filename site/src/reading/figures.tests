@@ -24,6 +24,8 @@ test "a page limit is for the thing that's named nearest to it" {
     == ["technical proposal: 30 pages"]
   expect found("The proposal needs a two-page executive summary and a plan of 9 pages.")
     == ["executive summary: two-page", "plan: 9 pages"]
+  expect found("Bids need:\n(a) A cover letter from an officer. It must fit one page.")
+    == ["cover letter: one page"]
   expect found("1. Price Proposal\nIt must fit 5 pages.") == ["cost proposal: 5 pages"]
 }
 

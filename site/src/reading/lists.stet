@@ -3,9 +3,11 @@
 import unicode
 import ./blocks { Block, ends_in_join, ends_in_stop, expects_brackets }
 import ./counting { follows, starts_series }
+import ./cues { cue_of }
 import ./markers { Counter, Marker, counter_of }
 import ./sentences { later_sentences }
-import ./words { starts_in_lower_case }
+import ./titles { is_in_capitals, is_title }
+import ./words { has_digit, starts_in_lower_case }
 
 const no_bullet = Marker { kind: :bullet(""), size: 0 }
 
@@ -122,7 +124,11 @@ fn is_bare_item(block: Block, previous: Block) -> Bool {
   if block.is_page_mark or block.is_inline { return false }
   if block.marker is some(marker) and marker.kind is not :part(_) { return false }
   if previous.ends_in_colon() { return true }
-  if previous.marker != no_bullet or previous.is_inline { return false }
+  if previous.is_inline { return false }
+  if previous.marker != no_bullet {
+    return block.marker is none and heads_a_list(previous.body(), block.text)
+  }
+
   if ends_in_join(previous.text) or starts_in_lower_case(block.text) { return true }
   if block.ends_in_colon() or ends_in_stop(block.text) != ends_in_stop(previous.text) {
     return false
@@ -131,5 +137,14 @@ fn is_bare_item(block: Block, previous: Block) -> Bool {
   not block.follows_blank
     or (previous.follows_blank
       and block.text.size <= longest_bare_item
-      and block.text != block.text.upper_ascii())
+      and not is_in_capitals(block.text))
+}
+
+// Under "Required forms", a line such as "Tax certificate" is an item, and not another heading.
+fn heads_a_list(heading: Str, line: Str) -> Bool {
+  is_title(heading)
+    and not has_digit(heading)
+    and cue_of(heading) is not none
+    and is_title(line)
+    and not is_in_capitals(line)
 }

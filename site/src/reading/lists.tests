@@ -40,3 +40,9 @@ test "lines under a colon are items, until the list plainly ends" {
   expect outline("You must:\nHold a license.\nCarry insurance.\n\nWe may check.")
     == ["You must:", "*Hold a license.", "*Carry insurance.", "We may check."]
 }
+
+test "short lines under a heading that sounds binding are items" {
+  expect outline("Required Forms\nTax Certificate\nBank Letter\nWe check them.")
+    == ["Required Forms", "*Tax Certificate", "*Bank Letter", "We check them."]
+  expect outline("Our Town\nIts History") == ["Our Town", "Its History"]
+}

@@ -1,4 +1,5 @@
 // The final sweep through the text that nothing flagged.
+import ./document { Document }
 import ./review { Review }
 
 // A long section is read in parts, so that she can stop between them.
@@ -11,13 +12,24 @@ pub data Stretch { key id: Size, title: Text, clauses: List<Size> }
 // in it until it has a verdict, so that she can change her mind.
 fn is_for_sweep(review: Review, index: Size) -> Bool {
   (clause, mark) = (review.document.clauses[index], review.marks[index])
-  is_shown_anyway =
-    clause.role is :heading | :page_mark or (clause.role == :lead_in and clause.cue is not none)
   if review.is_queued(index) {
-    mark.is_raised and mark.verdict is none and mark.reopening is none
-  } else {
-    not is_shown_anyway
+    return mark.is_raised and mark.verdict is none and mark.reopening is none
   }
+
+  match clause.role {
+    :sentence | :item => true
+    :lead_in => clause.cue is none
+    :heading => heads_nothing(review.document, index)
+    :page_mark => false
+  }
+}
+
+// A heading with nothing under it may really be an obligation, such as "4.3 No Late Bids".
+fn heads_nothing(document: Document, index: Size) -> Bool {
+  next = document.clauses.get(index + 1) else return true
+  path = document.clauses[index].place.path
+  next.role == :heading
+    and not (next.place.path.size > path.size and next.place.path.starts_with(path))
 }
 
 pub fn stretches(review: Review) -> List<Stretch> {

@@ -24,7 +24,7 @@ pub view Conflicts(bid: Bid) {
     if findings.conflicts.is_empty() {
       <p class="empty">"No page limits or dates were found to disagree."</p>
     }
-    for conflict in findings.conflicts {
+    for conflict in findings.conflicts row_height 230 {
       <Pair
         document={bid.review.document}
         conflict={conflict}

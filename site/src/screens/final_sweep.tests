@@ -36,3 +36,9 @@ test "a sentence that's found in the sweep joins the queue, unless she takes it 
   tab.click("1 clause is waiting in the queue.")
   expect clause(tab) == "A stapled bid is void." and tab.is_visible("You added this to the queue.")
 }
+
+test "a heading with nothing under it is swept, in case it's an obligation" {
+  tab = begin("4. Rules\n4.1 No Late Bids\n4.2 Signing\nSign in ink.")
+  tab.click("Sweep")
+  expect tab.texts(css("li p")) == ["4.1 No Late Bids"]
+}

@@ -35,7 +35,9 @@ pub view Start() {
       </p>
     }
     if desk.is_incomplete {
-      <p class="alert warning" role="alert">"Some of what's saved in this browser couldn't be read."</p>
+      <p class="alert warning" role="alert">
+        "Some of what's saved in this browser couldn't be read."
+      </p>
     }
     if not desk.bids.is_empty() { <SavedBids/> }
     <div class="stack"><NewBid/><SavedCopy/></div>
