@@ -6,7 +6,7 @@
   --font-serif: Charter, "Iowan Old Style", "Sitka Text", Cambria, Georgia, "Liberation Serif", serif;
   --font-heading: var(--font-serif);
   --radius: 8px;
-  --desk: light-dark(#f6f3ec, #171614);
+  --desk: light-dark(#f6f3ec, #0f0e0d);
   --highlighter: light-dark(#ffe98a, #5e4f0e);
 }
 

@@ -1,4 +1,5 @@
 import test_tabs { BrowserTab, css, open_tab, role }
+import ./desk { Screen }
 
 with test_tabs
 
@@ -38,4 +39,42 @@ test "a text file can be opened, and a PDF is turned away with advice" {
 
 test "a link to a bid that isn't here says so" {
   expect open_tab("/?bid=gone").has_text(css(".alert"), "isn't in this browser")
+}
+
+fn counts(tab: BrowserTab) -> List<Text> {
+  Screen.all.map(screen => tab.texts(css(".count[data-screen={screen.name}]")).join(""))
+}
+
+test "the sample has two conflicts, and its amendment mends one and reopens the deadline" {
+  tab = open_tab("/")
+  tab.click("Try it on a sample")
+  expect counts(tab) == ["28", "2", "12", "4", "", ""]
+  tab.click("Amendments")
+  tab.click("Use the sample's amendment")
+  tab.click("See what changes")
+  tab.click("Apply it")
+
+  // The deadline and a new item join the queue, and the site visit leaves the checklist.
+  expect counts(tab) == ["30", "1", "12", "3", "", "1"]
+}
+
+test "every screen fits a phone" {
+  set_time_limit(2m)
+  tab = open_tab("/")
+  tab.resize(360, 740)
+  expect not tab.overflows_horizontally(css("html"))
+  tab.click("Try it on a sample")
+  for screen in Screen.all {
+    tab.click(screen.label)
+    expect not tab.overflows_horizontally(css("html"))
+    box = tab.bounding_box(role(:link, screen.label))
+    expect box.x >= 0.0 and box.x + box.width <= 360.0
+  }
+}
+
+test "no run of clicks and keys breaks the page" {
+  set_time_limit(3m)
+  tab = open_tab("/")
+  tab.click("Try it on a sample")
+  tab.run_random_steps(80)
 }

@@ -41,6 +41,9 @@ fn clause_in_hand(open: read Bid?, chosen: Size?) -> Size? {
   try review.queue().first_where(index => review.is_open(index))
 }
 
+// The clause that she has just given a verdict, and left.
+pub var last_decided: Size? = none
+
 pub fn choose(index: Size?) { @chosen = index }
 
 // Goes to the next or the previous clause in the queue, whether or not it has a verdict.
@@ -72,7 +75,7 @@ pub live can_redo = @history.can_redo()
 
 fn forget_history() {
   @history.clear()
-  @typing_at = none
+  (@typing_at, @last_decided) = (none, none)
 }
 
 task start_afresh {
@@ -100,14 +103,14 @@ fn travel(is_forward: Bool) {
   var step = Step { bid: @bid else return, clause: @current }
   has_moved = if is_forward { @history.redo(edit step) } else { @history.undo(edit step) }
   if not has_moved { return }
-  (@chosen, @typing_at) = (step.clause, none)
+  (@chosen, @typing_at, @last_decided) = (step.clause, none, none)
   @saved.set(@bid_id, step.bid)
 }
 
 // Gives a clause its verdict, and goes on to the next that needs one.
 pub fn decide(index: Size, verdict: Verdict) {
   change(bid => _ = bid.review.decide(index, verdict))
-  @chosen = @bid?.review.next_open(index)
+  (@chosen, @last_decided) = (@bid?.review.next_open(index), index)
 }
 
 // "ana" and "Ana " are taken for the Ana who's on the team already.
@@ -151,5 +154,5 @@ pub fn type_question(index: Size, question: Str) {
 
 pub fn amend(document: Document) {
   change(bid => bid = bid.amended(document))
-  @chosen = none
+  (@chosen, @last_decided) = (none, none)
 }

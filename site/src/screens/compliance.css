@@ -1,6 +1,6 @@
 main { max-width: 80rem; }
 
-main :global(.checklist td) { padding-block: 0.7rem; vertical-align: baseline; white-space: normal; }
+main :global(.checklist td) { vertical-align: baseline; white-space: normal; }
 
 .requirement { display: grid; gap: 0.1rem; white-space: normal; }
 .requirement p { margin: 0; font-size: 0.92rem; }
@@ -9,6 +9,10 @@ main :global(.checklist td) { padding-block: 0.7rem; vertical-align: baseline; w
 
 select { width: 100%; border-color: var(--border); }
 .unowned { border-style: dashed; color: var(--muted-foreground); }
+
+@media (width >= 48rem) {
+  main :global(.checklist td) { padding-block: 0.7rem; }
+}
 
 @media print {
   .actions { display: none; }

@@ -8,7 +8,7 @@
 .overruled p { color: var(--muted-foreground); }
 .overruled :global(mark) { background: none; text-decoration: line-through; }
 
-.pair button { height: auto; min-height: 2.25rem; background: var(--card); white-space: normal; }
+.pair button { height: auto; min-height: 2.25rem; border: 1px solid var(--border); background: var(--card); white-space: normal; }
 .pair button[aria-pressed="true"] { background: var(--primary); color: var(--primary-foreground); }
 
 @media (width < 44rem) {

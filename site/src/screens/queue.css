@@ -20,6 +20,9 @@ header { padding-top: 1.1rem; }
 .position > div { flex: 1; }
 .position h2 { margin: 0; font: 600 1rem var(--font-sans); }
 
+.last { display: flex; flex-wrap: wrap; gap: 0 0.5rem; max-width: none; margin: 0; padding-block: 0.4rem; font-size: 0.85rem; }
+.last button { font-size: inherit; }
+
 footer { display: grid; gap: 0.75rem; padding-block: 0.9rem 1.1rem; border-top: 1px solid var(--border); }
 .verdicts { display: grid; grid-template-columns: repeat(4, 1fr); gap: 0.5rem; }
 .verdicts button {
@@ -34,8 +37,9 @@ footer { display: grid; gap: 0.75rem; padding-block: 0.9rem 1.1rem; border-top: 
 .verdicts button[aria-pressed="true"] { box-shadow: inset 0 0 0 2px var(--ink); }
 
 @container (width < 34rem) {
+  .tally { gap: 0 0.5rem; font-size: 0.7rem; }
   .verdicts { gap: 0.3rem; }
-  .verdicts button { padding-inline: 0; font-size: 0.85rem; }
+  .verdicts button { padding-inline: 0; font-size: 0.8rem; }
   .verdicts :global(kbd) { display: none; }
 }
 

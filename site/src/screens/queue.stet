@@ -17,7 +17,7 @@ import ./source_pane { SourcePane }
 
 const layout = [
   Pane { label: "Queue", least: 440 },
-  Pane { label: "Request", size: 520, least: 280 },
+  Pane { label: "Request", size: 480, least: 280 },
 ]
 
 fn has_room_for_panes() -> Bool { Window.matches_media("(min-width: 900px)") }
@@ -73,6 +73,7 @@ view Work(bid: Bid) {
         <Position review={review} index={index}/>
         <ClauseCard bid={bid} index={index}/>
       </div>
+      <LastVerdict review={review}/>
       <footer>
         <OwnerPicker key={index} index={index} owner={review.marks[index].owner}/>
         <Verdicts review={review} index={index}/>
@@ -147,6 +148,28 @@ view Position(review: Review, index: Size) {
       <Icon name={icons.chevron_right}/>
     </button>
   </div>
+}
+
+// A verdict moves the queue on at once, so this says what it did, and leads back.
+view LastVerdict(review: Review) {
+  index = desk.last_decided else return
+  mark = review.marks.get(index) else return
+  kind = mark.verdict?.kind() else return
+
+  if desk.current == index { return }
+
+  owner = if not mark.owner.is_empty() {
+    ", for {mark.owner}"
+  } else if mark.is_obligation() {
+    ", with no owner"
+  } else {
+    ""
+  }
+
+  <p class="last muted">
+    <span>"You marked {review.document.clauses[index].place.label()} {kind.name}{owner}."</span>
+    <button class="link" on.click={desk.choose(index)}>"Go back to it"</button>
+  </p>
 }
 
 pub table key_for(kind: Kind) -> shortcuts.Keys {

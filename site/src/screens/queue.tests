@@ -123,3 +123,13 @@ test "a name's letters aren't verdicts, and its case doesn't make a second perso
   expect tab.count(css(".owners button")) == 1 and tab.attribute("Sam", "aria-pressed") == "true"
   expect tab.is_visible("0 of 4 decided")
 }
+
+test "after a verdict, she can go back and give the clause an owner" {
+  tab = begin(request)
+  tab.press("m")
+  expect tab.is_visible("You marked 4.1(a) mandatory, with no owner.")
+  tab.click("Go back to it")
+  tab.type("New owner", "Sam")
+  tab.click("Next clause")
+  expect tab.is_visible("You marked 4.1(a) mandatory, for Sam.")
+}
