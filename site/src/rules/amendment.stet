@@ -23,8 +23,12 @@ pub fn amend(before: Review, after: Document, origins: [Size?], number: Int) -> 
     if clause.role is :sentence | :item {
       match origins[index] {
         none => result.is_open(index)
-        some(origin) => if is_reworded(basis_of(before.document, origin), basis_of(after, index)) {
+        some(origin) => {
+          (was, now) = (basis_of(before.document, origin), basis_of(after, index))
           result.is_open(index)
+            or (was.wording == now.wording
+              and was.lead_ins == now.lead_ins
+              and was.cited == now.cited)
         }
       }
     }

@@ -82,3 +82,9 @@ test "two amendments in a row show the wording that the verdict was given for" {
   expect mark.reopening?.cause is some(:amended(_, before))
     and before.wording == "Bids must fit in 30 pages."
 }
+
+test "a list that she made binding stays queued while its lead-in is reopened" {
+  var review = review_of("1. Maps\nWe read:\n(a) charts.")
+  decide(edit review, "We read", :mandatory)
+  expect open_wordings(amended(review, "1. Maps", "1. Plans")) == ["We read:", "charts."]
+}

@@ -5,6 +5,13 @@ import ./document { Citation, Document }
 pub data Basis { heading: Text, lead_ins: List<Text>, wording: Text, cited: List<Text> }
 
 pub fn basis_of(document: Document, index: Size) -> Basis {
+  spec own = document.clauses[index]
+  claim result.wording == document.wording(index)
+  claim every lead_in in own.lead_ins { result.lead_ins.has(document.wording(lead_in)) }
+  claim every citation in own.citations {
+    every target in citation.targets { result.cited.has(document.wording(target)) }
+  }
+
   clause = document.clauses[index]
   Basis {
     heading: clause.place.heading,

@@ -28,6 +28,13 @@ pub data Change {
 pub data Amendment { number: Int, changes: List<Change> }
 
 pub fn changes_between(before: Review, after: Review, origins: [Size?]) -> List<Change> {
+  // An obligation never vanishes without a word.
+  claim every from, mark in before.marks {
+    if mark.is_obligation() and not origins.has(from) {
+      result.any(it => it.effect == :removed and it.before == before.document.wording(from))
+    }
+  }
+
   var changes = List<Change>()
   for index, origin in origins {
     if change_to(before, after, origin, index) is some(change) { changes.push(change) }
@@ -68,11 +75,6 @@ fn change_to(before: Review, after: Review, origin: Size?, index: Size) -> Chang
 }
 
 fn removals(before: Review, origins: [Size?]) -> List<Change> {
-  // An obligation never vanishes without a word.
-  claim every from, mark in before.marks {
-    if mark.is_obligation() and not origins.has(from) { result.has(removal(before, from)) }
-  }
-
   kept = Set.of(origins)
   var changes = List<Change>()
   for from, mark in before.marks {

@@ -35,7 +35,7 @@ pub view Amendments(bid: Bid) {
       <hgroup>
         <h1>"Amendments"</h1>
         <p>
-          "Changed clauses go back in the queue, with those that cite them. Every other verdict stands."
+          "Changed clauses go back in the queue, with those that cite them or depend on them."
         </p>
       </hgroup>
     </header>
