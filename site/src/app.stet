@@ -1,5 +1,6 @@
 // Is This a Requirement: a queue that walks a proposal team through a client's request.
 import icons { Icon }
+import site
 import widgets/dialog
 import widgets/toasts
 import widgets/tooltips
@@ -19,6 +20,9 @@ import ./screens/question_list { Questions }
 import ./screens/queue { Queue }
 import ./screens/start { Start }
 import ./screens/tools { Tools }
+
+// The site can be served from any folder.
+const config = site.Config { base: "./" }
 
 view Page() {
   <div on.keydown={commands.press(event)}>

@@ -33,7 +33,8 @@ pub fn Review.is_queued(self, index: Size) -> Bool {
 }
 
 pub fn Review.binds_its_items(self, lead_in: Size) -> Bool {
-  @document.clauses[lead_in].cue is not none or @marks[lead_in].latest_kind() is some(:mandatory | :scored)
+  @document.clauses[lead_in].cue is not none
+    or @marks[lead_in].latest_kind() is some(:mandatory | :scored)
 }
 
 // Whether it's waiting for a verdict.
@@ -57,6 +58,7 @@ pub fn Review.queue(self) -> List<Size> {
   claim every index, clause in @document.clauses {
     if clause.cue is not none and clause.role is :sentence | :item { result.has(index) }
   }
+
   claim every index in 0..@size() { result.has(index) == @is_queued(index) }
   claim every at in 1..result.size { result[at - 1] < result[at] }
 

@@ -34,9 +34,7 @@ pub view Amendments(bid: Bid) {
     <header>
       <hgroup>
         <h1>"Amendments"</h1>
-        <p>
-          "Changed clauses go back in the queue, with those that cite them or depend on them."
-        </p>
+        <p>"Changed clauses go back in the queue, with those that cite them or depend on them."</p>
       </hgroup>
     </header>
     if @proposed is some(document) {

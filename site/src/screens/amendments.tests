@@ -91,3 +91,13 @@ test "a ruling on a conflict lasts until an amendment changes one of its clauses
     expect tab.count(css(".count[data-screen=conflicts]")) == unsettled
   }
 }
+
+test "the record of an amendment counts each kind of change" {
+  tab = decided()
+  added = "\n1.5 Parking is free.\n1.6 Lunch is not.\n1.7 We open early."
+  propose(tab, request.replace("30", "25") + added)
+  tab.click("Apply it")
+  tab.click("Amendments")
+  expect tab.is_visible("Amendment 1") and tab.texts(css(".stats dd")) == ["2", "1", "3", "0"]
+  expect tab.value("The amended text") == ""
+}

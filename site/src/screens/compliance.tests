@@ -1,5 +1,5 @@
 import csv
-import test_tabs { BrowserTab, css }
+import test_tabs { BrowserTab, css, wait }
 import ../app { begin }
 
 with test_tabs
@@ -75,4 +75,16 @@ test "before any verdict, the checklist is empty and says why" {
   tab = begin(request)
   tab.click("Checklist")
   expect tab.is_visible("Decide 6 clauses") and not tab.is_visible("Download for Excel")
+}
+
+test "sections sort as the document has them, and a search doesn't shorten the download" {
+  tab = decided()
+  tab.click(css("th button", text: "Section"))
+  expect tab.texts(css("tbody a"))
+    == ["4.1(a) Format", "4.1(b) Format", "4.9 Format", "4.10 Format"]
+  tab.type(css("input[type=search]"), "map")
+  wait(1s)
+  expect tab.texts(css(".exact")) == ["(b) a map."]
+  tab.click("Download for Excel")
+  expect csv.rows(tab.downloads()[0].text(), ',').size == 5
 }

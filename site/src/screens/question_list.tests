@@ -56,3 +56,15 @@ test "a half-written question outlasts a reload, and is undone in one step" {
   tab.reload()
   expect tab.value("Question for the client") == "map" and tab.is_visible("0 of 4 decided")
 }
+
+test "dropping one of her questions keeps the others, which can be downloaded" {
+  tab = begin(request)
+  tab.type("Question for the client", "Which scale?")
+  tab.click("Next clause")
+  tab.type("Question for the client", "Which form?")
+  tab.click("Questions")
+  tab.click("Drop question 1")
+  tab.click("Download")
+  expect tab.downloads()[0].text().lines()
+    == ["1. Which form?", "   Section 1.1(b): “1.1 Bids shall include: … (b) the form in Annex C.”"]
+}
