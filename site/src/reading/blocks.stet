@@ -95,7 +95,7 @@ fn is_split_by_page_mark(blocks: [Block], line: Block) -> Bool {
   last.is_page_mark
     and line.marker is none
     and starts_in_lower_case(line.text)
-    and not ends_in_stop(before.text)
+    and not (before.is_page_mark or before.ends_in_colon() or ends_in_stop(before.text))
 }
 
 // `is_listing` says that the block may be an item of a list that has no bullets.

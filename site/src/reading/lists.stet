@@ -27,7 +27,8 @@ pub fn with_hidden_lists(blocks: [Block]) -> List<Block> {
   }
 
   for index in 1..found.size {
-    if is_bare_item(found[index], found[index - 1]) { found[index].marker = no_bullet }
+    previous = found[..index].find_last_where(block => not block.is_page_mark) else continue
+    if is_bare_item(found[index], found[previous]) { found[index].marker = no_bullet }
   }
 
   found

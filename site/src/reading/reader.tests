@@ -95,6 +95,12 @@ test "only a lead-in that says nothing else is a bare one" {
   expect read("Bids must be signed.\n- A plan").clauses[0].role == :sentence
 }
 
+test "page numbers neither swallow a sentence nor part a list from its lead-in" {
+  expect shape("Page 1 of 2\nPage 1 of 2\nsee that bids shall be signed.")
+    == ["Opening text | see that bids shall be signed."]
+  expect shape("Send:\nPage 1 of 2\na plan").last() == "Opening text | Send: > a plan"
+}
+
 // A footer can land on the end of a line of text.
 expect read("Bids shall Page 1 of 2").clauses[0].cue == :mandatory
 

@@ -1,4 +1,8 @@
-import ../reading/reader { read }
+import ../reading/figures { figures_in }
+import ../reading/reader { Scrap, read, text_from }
+import ./conflicts { conflicts_among }
+import ./matrix { rows }
+import ./scopes { scopes }
 import ./review { decide, find, review_of }
 
 test "an amendment's record has each change, and the verdicts that it took away" {
@@ -18,4 +22,18 @@ test "an amendment's record has each change, and the verdicts that it took away"
 test "the same document again changes nothing" {
   review = review_of("1.1 Send 9 copies.\n1.2 Follow Section 1.1.")
   expect Bid { name: "Ferries", review }.amended(review.document).amendments[0].changes == []
+}
+
+test "any request can be decided, amended and listed" (first: List<Scrap>, second: List<Scrap>) {
+  var review = review_of("{text_from(first)} Bids must fit 9 pages by May 1.")
+  for index in review.queue() { expect review.decide(index, :mandatory) }
+  bid = Bid { name: "Ferries", review }
+  expect bid.amended(review.document).review.open_count() == 0
+
+  document = read("{text_from(second)} Bids must fit 8 pages by May 2. {text_from(first)}")
+  for row in rows(bid.amended(document), conflicts_among(document, figures_in(document))) {
+    expect document.source.contains(row.quote)
+  }
+
+  for scope in scopes(document) { expect not scope.text(document).is_blank() }
 }
