@@ -78,3 +78,14 @@ test "no run of clicks and keys breaks the page" {
   tab.click("Try it on a sample")
   tab.run_random_steps(80)
 }
+
+test "a request of a hundred pages can be worked on" {
+  set_time_limit(3m)
+  sections = List.filled_by(2000, n => {
+    "{n / 20 + 1}.{n % 20 + 1} Crew {n} shall wash the deck before it sails. The harbor is busy in the mornings, and quiet for the rest of the day."
+  })
+
+  tab = begin(sections.join("\n"))
+  tab.press("m")
+  expect counts(tab) == ["1999", "", "2000", "1", "", ""]
+}

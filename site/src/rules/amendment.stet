@@ -41,6 +41,7 @@ pub fn amend(before: Review, after: Document, origins: [Size?], number: Int) -> 
       is_untouched = basis_of(before.document, origin) == basis_of(after, index)
       mark.owner == earlier.owner
         and mark.question == earlier.question
+        and mark.latest_kind() == earlier.latest_kind()
         and (earlier.verdict is none or result.is_queued(index))
         and (if is_untouched and earlier.verdict is not some(:repeat(_)) { mark == earlier })
     }

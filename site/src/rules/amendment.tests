@@ -88,3 +88,9 @@ test "a list that she made binding stays queued while its lead-in is reopened" {
   decide(edit review, "We read", :mandatory)
   expect open_wordings(amended(review, "1. Maps", "1. Plans")) == ["We read:", "charts."]
 }
+
+test "an item is reopened if what its lead-in cites has changed" {
+  var review = review_of("1.1 We use ink.\n1.2 As Section 1.1 says, sign:\n(a) the form.")
+  decide(edit review, "the form", :mandatory)
+  expect open_wordings(amended(review, "ink", "pencil")).has("the form.")
+}

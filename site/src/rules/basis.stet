@@ -6,7 +6,7 @@ pub data Basis { heading: Text, lead_ins: List<Text>, wording: Text, cited: List
 
 pub fn basis_of(document: Document, index: Size) -> Basis {
   spec own = document.clauses[index]
-  claim result.wording == document.wording(index)
+  claim result.wording == document.wording(index) and result.heading == own.place.heading
   claim every lead_in in own.lead_ins { result.lead_ins.has(document.wording(lead_in)) }
   claim every citation in own.citations {
     every target in citation.targets { result.cited.has(document.wording(target)) }
