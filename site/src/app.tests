@@ -6,7 +6,7 @@ with test_tabs
 // Opens the page and pastes a request into it.
 pub fn begin(request: Str) -> BrowserTab {
   tab = open_tab("/")
-  tab.type("The client's request", request)
+  tab.paste("The client's request", request)
   tab.type("Name of the bid", "Ferries")
   tab.click("Find the obligations")
   tab
