@@ -21,6 +21,15 @@ pub fn open_wordings(review: Review) -> List<Text> {
   review.queue().filter(index => review.is_open(index)).map(index => review.document.wording(index))
 }
 
+// Each queued clause, as "section | lead-in > wording".
+pub fn queue_lines(review: Review) -> List<Text> {
+  review.queue().map(index => {
+    clause = review.document.clauses[index]
+    chain = (clause.lead_ins + [index]).map(it => review.document.wording(it))
+    "{clause.place.title()} | {chain.join(" > ")}"
+  })
+}
+
 const request = """
   1. Format
   Bids must be signed. We like paper.
