@@ -1,8 +1,11 @@
+import unicode/wrapping
+import ../rules/basis { basis_of }
 import ../rules/bid { Bid }
 import ../rules/conflicts { conflicts_among, figure_text }
 import ../rules/matrix { rows }
 import ../rules/review { open_wordings, queue_lines, review_of }
 import ../rules/sweep { swept_quotes }
+import ../sample/sample
 import ./figures { figures_in }
 import ./reader { read }
 
@@ -91,4 +94,114 @@ test "a page number isn't a page limit" {
   expect figures.map(it => "{it.topic else "?"}: {figure_text(document, it)}")
     == ["technical proposal: 25 pages", "technical proposal: 25 pages"]
   expect conflicts_among(document, figures) == []
+}
+
+// The lines of a page break, with # for the page's number, and those of them that need reading.
+table Style    | text: Str                                      | running: List<Text> {
+  number       | "Page # of 12"                                 | []
+  dashes       | "- # -"                                        | []
+  header_below | "Page # of 12\nCity of Alder Creek"            | ["City of Alder Creek"]
+  footer_above | "Bids must be in by May 9.\r\n\r\nPage #"      | ["Bids must be in by May 9."]
+  shared_line  | "No faxes Page # of 12"                        | ["No faxes"]
+  several      | "7.1 Roads\nPage #\n\n\u{c}3 May 2027\nForms:" | ["7.1 Roads", "3 May 2027", "Forms:"]
+}
+
+// The lines, with a page break above each of the chosen ones, and at both ends of the request.
+fn paginated(lines: [Text], chosen: [Int], style: Style, margin: Str = "") -> Text {
+  var text = ""
+  for at in 0..=lines.size {
+    if at == 0 or at == lines.size or chosen.has(at) {
+      text.add("{margin}{style.text.replace("#", "{at + 1}")}\n{margin}")
+    }
+
+    if at < lines.size { text.add("{lines[at]}\n") }
+  }
+
+  text
+}
+
+// All that the page makes of a request: its clauses, its queue, its figures and its conflicts.
+fn findings(source: Str, style: Style) -> List<Text> {
+  review = review_of(source)
+  document = review.document
+  var found = queue_lines(review)
+  for index, clause in document.clauses {
+    basis = basis_of(document, index)
+    if clause.role == :page_mark or style.running.has(basis.wording) { continue }
+    found.push("{clause.place.title()} | {clause.role.name} | {basis.wording}")
+    found.append(basis.lead_ins + clause.citations.map(it => it.label) + basis.cited)
+  }
+
+  figures = figures_in(document)
+  found
+    + figures.map(it => "{it.topic else "?"}: {figure_text(document, it)}")
+    + conflicts_among(document, figures).map(it => it.id)
+}
+
+fn expect_no_difference(plain: Str, broken: Str, style: Style) {
+  expect findings(broken, style) == findings(plain, style)
+  swept = swept_quotes(review_of(broken))
+  expect style.running.all(line => swept.has(line))
+  for (before, after) in [(plain, broken), (broken, plain)] {
+    bid = met(before).amended(read(after))
+    expect bid.review.open_count() == 0 and statuses(bid) == statuses(met(before))
+    expect bid.amendments[0].changes == []
+  }
+}
+
+const stock_lines: List<Text> = [
+  "4.1 Format",
+  "4.2 Content",
+  "FEES",
+  "Required Forms",
+  "Each proposal must include:",
+  "1. Work",
+  "(a) A cover letter",
+  "(b) A work plan, as in Sections 4.1 to 4.2.",
+  "• A map",
+  "• a chart",
+  "•",
+  "The technical proposal, with all of its charts and tables, must not exceed 25",
+  "pages.",
+  "The Consultant shall deliver the final report, with its appendices, to the Harbor",
+  "Authority by 2 p.m. on March",
+  "5, 2027.",
+  "Bids are due 3/6/2027.",
+  "It must fit 9 pages.",
+  "Whoever signs the offer shall follow all of the steps that are in Section",
+  "4.2 or (b) and",
+  "Tax Certificate",
+  "    We like boats.",
+  "Send (a) a plan;",
+  "Attachment A",
+  "Résumés",
+]
+
+type StockLine = Int where 0 <= it < 25
+
+test "any request reads the same wherever its pages break" (
+  picks: List<(StockLine, Bool)>,
+  style: Style,
+) {
+  // A line that came twice could be a running header itself.
+  var lines: List<Text> = ["Bids must be signed."], chosen = List<Int>()
+  for (pick, begins_page) in picks {
+    if begins_page { chosen.push(lines.size) }
+    lines.push_unique(stock_lines[pick])
+  }
+
+  expect_no_difference(lines.join("\n"), paginated(lines, chosen, style), style)
+}
+
+test "the sample reads the same wherever its pages break, with or without margins" {
+  set_time_limit(2m)
+  (style, margin) = each((Style.header_below, ""), (Style.several, "\n"))
+  lines = sample.request.lines().flat_map(line => {
+    if line.is_blank() { [""] } else { wrapping.at_spaces(line, 68.0, word => F64(word.size)) }
+  })
+
+  lines_a_page = 11
+  first = each(0..lines_a_page)
+  chosen = List.filled_by(lines.size / lines_a_page + 1, page => first + page * lines_a_page)
+  expect_no_difference(lines.join("\n"), paginated(lines, chosen, style, margin: margin), style)
 }
