@@ -27,11 +27,21 @@ Dividing a request into sentences, lists and sections is guesswork. The proofs h
 | Every checklist entry quotes the source exactly and gives its section. | An entry's quote and lead-ins are each an unbroken piece of the pasted text, and it names the section that its clause was read to be in. Every clause that's marked mandatory or scored has an entry, even while it's reopened. | That the section was read rightly. The table and the download. |
 | Each item under a mandatory lead-in is queued separately. | A clause is in the queue, once, if any of its lead-ins was read as mandatory or has been marked so. | Finding the items, their lead-ins and the mandatory words. |
 | An amendment reopens changed clauses and those that cite them. | A verdict stands only if the clause's wording, lead-ins, heading and cited text are all as they were. A sentence or an item that's new, reworded, or cites changed text is queued. A matched clause keeps its owner and question, and if nothing about it changed, its verdict, unless it's a repeat. A mandatory or scored clause with no match is reported as removed. | Finding citations, matching old clauses to new, and leaving numbers and line breaks out of the comparison. |
+| Page breaks change nothing about what's queued, paired or reopened. | Each header or footer that was found is in the queue or in the sweep. | Finding page breaks, and that a request reads the same without them. Tests draw requests and break them at random. |
 | Unflagged text stays available for a final sweep. | Every byte of the source is in a clause, which is checked each time that a request is read or loaded. Every sentence and item is in the queue or in the sweep. | Telling sentences from headings, page numbers and bare lead-ins. Those are always in the request beside the queue, and a heading with nothing under it is swept too. |
 | Conflicting page limits or dates come up as pairs. | Two figures in different clauses are paired if they were read as being for the same thing and as differing. Equal figures never are. | Finding the figures, guessing what each is for, and comparing dates. The Conflicts screen lists them all, to check by eye. |
 | A repeat can't hide an obligation. | A repeat always names a clause that's mandatory or scored. | |
 
 No proof covers what the page draws or saves. Page tests read back the screens and the downloads. Printing isn't tested.
+
+## Page breaks
+
+A page break is a page number, with any lines that stand beside the page number, above or below it, on two or more pages. A request is read as if its page breaks weren't there. A quote is still what you pasted, so it may have one inside it. Each running header or footer comes up once, at the end of the sweep, under "Page header or footer". It's queued only if you queue it.
+
+- A page number is a line that's "Page 3" or "- 3 -", or a short one that ends in "Page 3 of 40" and doesn't sound like an obligation. Its other words are a footer. A bare "3" isn't a page number.
+- A header has to read the same each time, apart from spacing. One that's beside only one page number is ordinary text. So is one that changes on every page, and the copy at the top of a first page that has no number above it. If an amendment leaves a header on just one page, it becomes ordinary text, and may reopen what's around it.
+- A line of the request's own that happens to stand beside two page numbers is taken for a header, unless it's a lone bullet or letter. Look for it in the sweep.
+- Blank lines around a page break may be the edge of the page or the end of a paragraph. They don't end a sentence that's plainly unfinished. If they're on both sides of the break, they don't end a list either, so the line after a list may be queued as one more item.
 
 ## Choices where the brief was silent
 

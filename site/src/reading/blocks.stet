@@ -2,11 +2,11 @@
 // breaks its lines in the middle of sentences, so a new line isn't always a new block.
 import unicode
 import ./counting { follows }
-import ./cues { signals_in }
 import ./dates { months }
 import ./markers { Counter, Marker, is_space, marker_of, part_words, section_words }
 import ./sentences { ends_in_abbreviation }
-import ./words { spelled_number, starts_in_lower_case, words_of }
+import ./titles { is_in_capitals, is_title }
+import ./words { spelled_number, starts_in_lower_case }
 
 // A line that's at least this long may have been broken only because it reached the margin.
 const full_line = 55
@@ -18,7 +18,6 @@ pub data Block {
   marker: Marker? = none,
   indent: Size = 0,
   follows_blank: Bool = false,
-  is_page_mark: Bool = false,
   // Whether it was cut from the middle of a paragraph.
   is_inline: Bool = false,
 }
@@ -31,45 +30,52 @@ pub fn Block.counter(self) -> Counter? {
 
 pub fn Block.body(self) -> Str { unicode.trim(@text[@marker_size()..]) }
 
+fn Block.is_marked_item(self) -> Bool { @marker?.kind is some(:bullet(_) | :counter(_)) }
+
+pub fn Block.is_lone_marker(self) -> Bool { @is_marked_item() and @body().is_empty() }
+
 pub fn Block.ends_in_colon(self) -> Bool {
   [":", ":-", ":–", "—"].any(ending => @body().ends_with(ending))
 }
 
-pub fn blocks_of(source: Str) -> List<Block> {
-  var blocks = List<Block>(), is_listing = false
-  for line in lines_of(source) {
-    if is_split_by_page_mark(blocks, line) {
-      blocks.pop()
-    } else if not (blocks.last() is some(last) and continues(last, line, is_listing)) {
+// Which sides of a page break have blank lines.
+pub type Margins = neither | one | both
+
+// `margins` has those of each page break that was taken out, by where the next line begins.
+pub fn blocks_of(source: Str, margins: Map<Size, Margins> = Map()) -> List<Block> {
+  var blocks = List<Block>(), lines = lines_of(source), is_listing = false
+  for edit line in lines {
+    if margins.get(line.start - line.indent) is some(sides) and blocks.last() is some(last) {
+      line.follows_blank = parts_blocks(sides, last, line, is_listing)
+    }
+
+    if blocks.last() is some(last) and continues(last, line, is_listing) {
+      edit block = blocks[blocks.size - 1]
+      block.text.add(source[block.start + block.text.size..line.start + line.text.size])
+    } else {
       is_listing = line.marker is none
         and blocks.last() is some(before)
         and (before.ends_in_colon() or (is_listing and not line.follows_blank))
       blocks.push(line)
-      continue
     }
-
-    edit block = blocks[blocks.size - 1]
-    block.text.add(source[block.start + block.text.size..line.start + line.text.size])
   }
 
   blocks
 }
 
 // Makes a block of each line that isn't blank.
-fn lines_of(source: Str) -> List<Block> {
+pub fn lines_of(source: Str) -> List<Block> {
   var lines = List<Block>(), start: Size = 0, follows_blank = true
   for line in source.split_inclusive('\n') {
     (indent, rest) = unicode.split_prefix_where(line, is_space)
     text = unicode.split_suffix_where(rest, is_space).0
     if not text.is_empty() {
-      is_page_mark = is_page_number(text)
       lines.push(Block {
         start: start + indent.size,
         text,
-        marker: if is_page_mark { none } else { marker_of(text) },
+        marker: marker_of(text),
         indent: indent.size,
         follows_blank,
-        is_page_mark,
       })
     }
 
@@ -80,31 +86,32 @@ fn lines_of(source: Str) -> List<Block> {
   lines
 }
 
-// Whether a line is "Page 3" or "- 3 -", or ends in "Page 3 of 40".
-fn is_page_number(line: Str) -> Bool {
-  if line.size > 80 or line.ends_with(".") { return false }
-  match words_of(line).map(word => if word.text.to_int() is none { word.text } else { "#" }) {
-    ["page", "#"] | [.., "page", "#", "of", "#"] => signals_in(line).is_empty()
-    ["#"] => line.starts_with("-") and line.ends_with("-")
-    else => false
+// Whether the blank lines beside a page break part two blocks, or are only the edge of the page.
+// The edge is likelier if they're on both sides.
+fn parts_blocks(sides: Margins, block: Block, line: Block, is_listing: Bool) -> Bool {
+  if sides == :neither { return false }
+
+  // Only an item begins in lower case after a blank line, so this list has one between its items.
+  if block.follows_blank and starts_in_lower_case(block.text) { return true }
+  if not continues(block, line, is_listing) {
+    return sides == :one or not is_in_close_list(block, line, is_listing)
   }
+
+  is_cut_short = starts_in_lower_case(line.text) or leads_on(block.text)
+  may_lack_stop = is_listing or block.is_marked_item() or is_title(block.body())
+  sides == :one and may_lack_stop and not is_cut_short
 }
 
-fn is_split_by_page_mark(blocks: [Block], line: Block) -> Bool {
-  [.., before, last] = blocks else return false
-  last.is_page_mark
-    and line.marker is none
-    and starts_in_lower_case(line.text)
-    and not (before.is_page_mark or before.ends_in_colon() or ends_in_stop(before.text))
+// Whether a block and a line look like two items of a list that has no blank lines in it.
+fn is_in_close_list(block: Block, line: Block, is_listing: Bool) -> Bool {
+  not (block.follows_blank or block.ends_in_colon() or is_in_capitals(line.text))
+    and (block.marker is none) == (line.marker is none)
+    and (is_listing or not ends_in_stop(block.text))
 }
 
 // `is_listing` says that the block may be an item of a list that has no bullets.
 fn continues(block: Block, line: Block, is_listing: Bool) -> Bool {
-  if block.is_page_mark or line.is_page_mark { return false }
-  if block.marker?.kind is some(:bullet(_) | :counter(_)) and block.body().is_empty() {
-    return line.marker is none
-  }
-
+  if block.is_lone_marker() { return line.marker is none }
   if line.follows_blank or block.ends_in_colon() { return false }
   (above, below) = block.text.cut_last('\n')
   last_line = below else above

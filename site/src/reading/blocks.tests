@@ -25,12 +25,6 @@ test "an indented sentence stays with its item" {
     == ["(a) A plan.\n    Sign it.", "That's all."]
 }
 
-test "a page number doesn't cut a sentence in two" {
-  source = "Bids must not\n\nRFP 12 Page 3 of 9\n\nexceed ten pages."
-  expect texts(source) == [source]
-  expect blocks_of("Sign it.\nPage 3\nSend it.").map(it => it.is_page_mark) == [false, true, false]
-}
-
 test "short lines under a colon stay apart" {
   expect texts("Send:\na plan\na price") == ["Send:", "a plan", "a price"]
 }

@@ -20,7 +20,7 @@ pub fn with_citations(document: Document) -> List<Clause> {
   index = index_of(document.clauses)
   var clauses = document.clauses
   for at, edit clause in clauses {
-    if clause.role is :heading | :page_mark { continue }
+    if clause.role == :heading or clause.is_page_furniture() { continue }
     for citation in citations_in(document.wording(at), clause.place.path, index) {
       // A clause may cite the section that it's in, but there's no need to show it itself.
       targets = citation.targets.filter(target => target != at)

@@ -20,11 +20,11 @@ data Setting {
 }
 
 pub fn figures_in(document: Document) -> List<Figure> {
-  is_day_first = writes_day_first(document.source)
+  is_day_first = writes_day_first(document)
   var figures = List<Figure>()
   for index, clause in document.clauses {
-    if clause.role == :page_mark { continue }
-    quote = document.quote(index)
+    if clause.is_page_furniture() { continue }
+    quote = document.unbroken_quote(index)
     context = clause.lead_ins.reversed().map(it => words_of(document.wording(it)))
     setting = Setting {
       clause: index,
@@ -46,9 +46,15 @@ pub fn figures_in(document: Document) -> List<Figure> {
 }
 
 // Whether most of the dates that name their month are written as "5 March" is.
-fn writes_day_first(source: Str) -> Bool {
-  words = words_of(source)
-  orders = List.filled_by(words.size, at => is_day_first_at(source, words, at))
+fn writes_day_first(document: Document) -> Bool {
+  var orders = List<Bool?>()
+  for index, clause in document.clauses {
+    if clause.role == :running_line { continue }
+    quote = document.unbroken_quote(index)
+    words = words_of(quote)
+    for at in 0..words.size { orders.push(is_day_first_at(quote, words, at)) }
+  }
+
   orders.count(it => it == true) > orders.count(it => it == false)
 }
 

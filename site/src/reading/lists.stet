@@ -27,8 +27,7 @@ pub fn with_hidden_lists(blocks: [Block]) -> List<Block> {
   }
 
   for index in 1..found.size {
-    previous = found[..index].find_last_where(block => not block.is_page_mark) else continue
-    if is_bare_item(found[index], found[previous]) { found[index].marker = no_bullet }
+    if is_bare_item(found[index], found[index - 1]) { found[index].marker = no_bullet }
   }
 
   found
@@ -122,7 +121,7 @@ fn piece(block: Block, at: Size, size: Size, take marker: Marker?) -> Block {
 // Whether a block with no bullet is an item all the same. A list of attachments is one too, though
 // its lines look like their headings.
 fn is_bare_item(block: Block, previous: Block) -> Bool {
-  if block.is_page_mark or block.is_inline { return false }
+  if block.is_inline { return false }
   if block.marker is some(marker) and marker.kind is not :part(_) { return false }
   if previous.ends_in_colon() { return true }
   if previous.is_inline { return false }

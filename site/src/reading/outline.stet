@@ -19,7 +19,7 @@ type Outline {
   clauses: List<Clause> = [],
   sections: Sections = Sections(),
   lists: List<OpenList> = [],
-  // The latest block that wasn't a page mark, and the last clause that it made.
+  // The latest block that wasn't from a table of contents, and the last clause that it made.
   previous: Block = Block { start: 0, text: "" },
   last: Size? = none,
   // The lead-ins that a list would have if it began now.
@@ -40,7 +40,7 @@ fn Outline.add(edit self, block: Block, next: read Block?) {
     else => false
   }
 
-  if block.is_page_mark or (is_section and titles.is_contents_line(block.body())) {
+  if is_section and titles.is_contents_line(block.body()) {
     place = @sections.place()
     @clauses.push(Clause { start: block.start, role: :page_mark, place, is_first: true })
     return

@@ -96,6 +96,66 @@ test "a page number isn't a page limit" {
   expect conflicts_among(document, figures) == []
 }
 
+fn quotes(source: Str) -> List<Text> {
+  document = read(source)
+  List.filled_by(document.size(), index => Text(document.quote(index)))
+}
+
+test "a page number doesn't cut a sentence in two" {
+  source = "Bids must not\n\nRFP 12 Page 3 of 9\n\nexceed ten pages."
+  expect quotes(source) == [source, "RFP 12"]
+  expect quotes("Sign it.\nPage 3\nSend it.") == ["Sign it.", "Send it."]
+}
+
+test "a line is a running one only if it's beside the numbers of two pages" {
+  expect quotes("Sign it.\nPage 1\nSeal it.\nPage 2\nSend it.")
+    == ["Sign it.", "Seal it.", "Send it."]
+  expect quotes("Sign it.\nPage 1\nDRAFT\nSeal it.\nDRAFT\nPage 2")
+    == ["Sign it.", "Seal it.", "DRAFT"]
+  expect quotes("Send:\nPage 1\n•\nA plan\nPage 2\n•\nA map") == ["Send:", "•\nA plan", "•\nA map"]
+}
+
+expect quotes("Page 1\nDRAFT\nPage 2\nDRAFT").last() == "DRAFT"
+
+test "blank lines around a page break end no sentence or list, and still set off a heading" {
+  (above, below) = each(
+    ("The Consultant shall deliver the final report to the Harbor\n", "Authority."),
+    ("(a) A copy of the final report, as it was sent to the Harbor\n", "Authority."),
+    ("Bids shall include:\nA plan\n", "A price\nA map"),
+    ("Required Forms\nTax Certificate\n", "Bank Letter"),
+    ("You must:\nHold a license.\n", "Carry insurance."),
+    ("You must:\n\nHold a license.\n\n", "Carry insurance.\n\nPay tax."),
+    ("You must send:\n\na plan\n\na price\n\n", "a map"),
+    ("Bids must be sealed.\n\n", "Late bids\nThey must go back."),
+    ("Bids shall include:\nA plan\n\n", "FEES\nThey must be paid."),
+  )
+  expect findings("{above.trim()}\n\nPage 3\n\n{below}", :number)
+    == findings(above + below, :number)
+}
+
+test "a blank line on one side of a page break counts, unless it's in the middle of a sentence" {
+  page_break = each("\n\nPage 3\n", "\nPage 3\n\n")
+  (above, gap, below) = each(
+    ("You must:\nHold a license.", "\n\n", "We may check."),
+    ("• A copy of the final report, which has to be printed and bound", "\n\n", "We pay for it."),
+    ("The Consultant shall deliver the final report to the Harbor", "\n", "Authority."),
+    ("• A copy for the", "\n", "City Clerk."),
+  )
+  expect findings("{above}{page_break}{below}", :number) == findings("{above}{gap}{below}", :number)
+}
+
+test "a footer keeps its verdict when it moves, and is unread again when it's reworded" {
+  footer = "Page 1\nNo faxes\n"
+  var bid = met("1. Work\nMow it.\n{footer}2. Fees\nNone.\n{footer}")
+  index = bid.review.size() - 1
+  bid.review.set_swept(index, true)
+  expect not amended(bid, "faxes", "emails").review.marks[index].is_swept
+  expect bid.review.decide(index, :mandatory)
+  expect statuses(bid.amended(read("1. Work\nMow it.\n2. Fees\n{footer}None.\n{footer}")))
+    == ["To do"]
+  expect statuses(amended(bid, "faxes", "faxes or emails")) == ["Reopened"]
+}
+
 // The lines of a page break, with # for the page's number, and those of them that need reading.
 table Style    | text: Str                                      | running: List<Text> {
   number       | "Page # of 12"                                 | []

@@ -117,14 +117,35 @@ pub type Scrap = Int where 0 <= it < 39
 
 pub fn text_from(picks: [Scrap]) -> Text { picks.map(pick => scraps[pick]).join("") }
 
+fn plain_words(text: Str) -> Text { words.words_of(text).map(word => word.text).join(" ") }
+
+// Text that isn't quoted where it stands is a page number, or is quoted once as a running line.
+fn expect_only_page_breaks(document: Document, text: Str) {
+  running = document.clauses.filter_map(it => plain_words(document.source[it.start..try it.end]))
+  for line in text.lines() {
+    expect words.words_of(line)
+        .all(word => word.text is "page" | "of" or word.text.to_int() is not none)
+      or running.any(it => plain_words(line).starts_with(it))
+  }
+}
+
 test "any text is read whole, with a clause for each 'shall'" (picks: List<Scrap>) {
   source = "{text_from(picks)} Bids shall be signed."
   document = read(source)
-  quotes = List.filled_by(document.size(), index => Text(document.quote(index)))
-  expect quotes.join("").words().list().map(it => Text(it)).join("")
-    == source.words().list().map(it => Text(it)).join("")
+  var done: Size = 0
   for index, clause in document.clauses {
-    if not words.words_of(quotes[index]).any(word => word.text == "shall") { continue }
+    if clause.role == :running_line { continue }
+    expect clause.start == done
+    done = document.end(index)
+    quoted = document.quoted(index)
+    expect_only_page_breaks(document, source[clause.start..quoted.from])
+    expect_only_page_breaks(document, source[quoted.to..document.end(index)])
+  }
+
+  expect done == source.size
+  for index, clause in document.clauses {
+    if clause.role == :running_line { continue }
+    if not words.words_of(document.wording(index)).any(word => word.text == "shall") { continue }
     expect clause.cue == :mandatory and clause.role is not :heading
   }
 }

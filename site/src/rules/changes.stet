@@ -45,7 +45,8 @@ pub fn changes_between(before: Review, after: Review, origins: [Size?]) -> List<
 
 fn change_to(before: Review, after: Review, origin: Size?, index: Size) -> Change? {
   clause = after.document.clauses[index]
-  if clause.role == :page_mark { return none }
+  had_verdict = origin is some(earlier) and before.marks[earlier].verdict is not none
+  if clause.is_page_furniture() and not had_verdict { return none }
   (section, now) = (clause.place.title(), basis_of(after.document, index))
   from = origin else return Change { effect: :added, section, after: now.wording }
   (mark, was) = (before.marks[from], basis_of(before.document, from))
@@ -78,7 +79,7 @@ fn removals(before: Review, origins: [Size?]) -> List<Change> {
   kept = Set.of(origins)
   var changes = List<Change>()
   for from, mark in before.marks {
-    is_noise = before.document.clauses[from].role == :page_mark and mark.verdict is none
+    is_noise = before.document.clauses[from].is_page_furniture() and mark.verdict is none
     if not kept.has(from) and not is_noise { changes.push(removal(before, from)) }
   }
 

@@ -89,7 +89,7 @@ fn describe(document: Document, figure: Figure) -> Text {
 
 // The figure in the client's own words, such as "thirty (30) pages".
 pub fn figure_text(document: Document, figure: Figure) -> Text {
-  on_one_line(document.quote(figure.clause)[figure.from..figure.to])
+  on_one_line(document.unbroken_quote(figure.clause)[figure.from..figure.to])
 }
 
 // What a figure is for, as in "page limit for the technical proposal".

@@ -1,6 +1,7 @@
 // A client's request, divided into clauses. A clause holds no text of its own, only where it starts
 // in the source, and it runs to the start of the next. So a quote can't drift from the source, and
-// a poor guess at the divisions can't lose a word.
+// a poor guess at the divisions can't lose a word. After those clauses comes one for each running
+// header or footer, which may stand in the middle of a sentence, and so says where it ends.
 import json { Json }
 import unicode
 
@@ -8,8 +9,12 @@ pub type Role =
   | heading
   | sentence
   | item
-  | lead_in    // A few words that do nothing but introduce a list, such as "Bids must include:".
-  | page_mark  // A line such as "Page 3 of 40", or one from the table of contents.
+  | lead_in       // A few words that do nothing but introduce a list, such as "Bids must include:".
+  | page_mark     // A line from the table of contents, or a page number that's in no other clause.
+  | running_line  // A header or a footer.
+
+// Bytes of a text, from `from` up to, but not including, `to`.
+pub data Span { from: Size, to: Size }
 
 // What a clause's own words suggest that it is.
 pub type Cue = mandatory | scored | expected
@@ -22,6 +27,10 @@ pub data Citation { label: Text, targets: List<Size> }
 
 pub data Clause {
   start: Size,
+  // Only a running line has one.
+  end: Size? = none,
+  // The page breaks in it or at its ends, which are no part of its wording.
+  page_breaks: List<Span> = [],
   role: Role = :sentence,
   place: Place = Place {},
   // The number, letter or bullet that it begins with, as that was written.
@@ -34,21 +43,43 @@ pub data Clause {
   citations: List<Citation> = [],
 }
 
+pub fn Clause.is_page_furniture(self) -> Bool { @role is :page_mark | :running_line }
+
 pub type Document { pub readonly source: Text, pub readonly clauses: List<Clause> }
   claim is_division(@source, @clauses)
 
 pub Document is Json
 
 fn is_division(source: Str, clauses: [Clause]) -> Bool {
-  if clauses.is_empty() or clauses[0].start != 0 { return false }
+  if clauses.is_empty() or clauses[0].start != 0 or clauses[0].end is not none { return false }
   for index, clause in clauses {
     if clause.start >= source.size or not source.is_boundary(clause.start) { return false }
-    if index > 0 and clause.start <= clauses[index - 1].start { return false }
+    if clause.end is some(end) {
+      if end <= clause.start or end > source.size or not source.is_boundary(end) { return false }
+    } else if index > 0 {
+      before = clauses[index - 1]
+      if before.end is not none or clause.start <= before.start { return false }
+    }
+
+    span = span_of(source, clauses, index)
+    if clause.page_breaks.any(it => not is_part(it, span, source)) { return false }
     if clause.lead_ins.any(lead_in => lead_in >= index) { return false }
     if clause.citations.any(it => it.targets.any(target => target >= clauses.size)) { return false }
   }
 
   true
+}
+
+fn is_part(part: Span, whole: Span, source: Str) -> Bool {
+  whole.from <= part.from <= part.to <= whole.to
+    and source.is_boundary(part.from)
+    and source.is_boundary(part.to)
+}
+
+pub fn span_of(source: Str, clauses: [Clause], index: Size) -> Span {
+  is_last = index + 1 == clauses.size or clauses[index + 1].end is not none
+  to = clauses[index].end else if is_last { source.size } else { clauses[index + 1].start }
+  Span { from: clauses[index].start, to }
 }
 
 // Returns none unless the clauses divide the whole source, in order, and refer only to each other.
@@ -61,24 +92,45 @@ pub fn Document.of(take source: Text, take clauses: List<Clause>) -> Document? {
 
 pub fn Document.size(self) -> Size { @clauses.size }
 
-pub fn Document.end(self, index: Size) -> Size {
-  if index + 1 < @clauses.size { @clauses[index + 1].start } else { @source.size }
+pub fn Document.end(self, index: Size) -> Size { span_of(@source, @clauses, index).to }
+
+// The whole clause, with a space for each byte of a page break.
+fn Document.blanked(self, index: Size) -> Text {
+  clause = @clauses[index]
+  whole = @source[clause.start..@end(index)]
+  if clause.page_breaks.is_empty() { return whole }
+  var bytes = Text(whole).into_bytes()
+  for it in clause.page_breaks {
+    bytes[it.from - clause.start..it.to - clause.start].fill(' ')
+  }
+
+  bytes.utf8() else panic("a page break splits a character")
 }
 
-// The clause just as the client wrote it, without the white space at its ends.
+// Where the clause's own words are, without the white space and the page breaks at its ends.
+pub fn Document.quoted(self, index: Size) -> Span {
+  text = @blanked(index)
+  from = @clauses[index].start + text.size - text.trim_start().size
+  Span { from, to: from + text.trim().size }
+}
+
+// The clause just as the client wrote it, with any page break that interrupts it.
 pub fn Document.quote(self, index: Size) -> Str {
   claim @source.contains(result)
 
-  start = @clauses[index].start
-  whole = @source[start..@end(index)]
-  quote = whole.trim()
-  prove appears_at(@source, quote, start + spaces_from(whole, 0))
+  span = @quoted(index)
+  quote = @source[span.from..span.to]
+  prove appears_at(@source, quote, span.from)
   quote
 }
 
-// The clause without its marker or its line breaks, neither of which changes what it asks for.
+// The quote with its page breaks blanked out. What's found in it is at the same bytes of the quote.
+pub fn Document.unbroken_quote(self, index: Size) -> Text { @blanked(index).trim() }
+
+// The clause without its marker, its line breaks or its page breaks, none of which changes what it
+// asks for.
 pub fn Document.wording(self, index: Size) -> Text {
-  on_one_line(unicode.trim(@quote(index)).trim_prefix(@clauses[index].marker))
+  on_one_line(unicode.trim(@blanked(index)).trim_prefix(@clauses[index].marker))
 }
 
 pub fn on_one_line(text: Str) -> Text { unicode.words(text).map(word => Text(word)).join(" ") }
@@ -89,6 +141,19 @@ pub proof fn nothing_is_left_out(document: Document, at: Size) {
   claim any index in 0..document.size() {
     document.clauses[index].start <= at < document.end(index)
   }
+
+  is_reached_from(document, 0, at)
+}
+
+// Goes on from clause to clause, and never needs a running line.
+proof fn is_reached_from(document: Document, first: Size, at: Size) {
+  require first < document.size() and document.clauses[first].end is none
+  require document.clauses[first].start <= at < document.source.size
+  claim any index in 0..document.size() {
+    document.clauses[index].start <= at < document.end(index)
+  }
+
+  if document.end(first) <= at { is_reached_from(document, first + 1, at) }
 }
 
 // Writes a path as a reader would, such as "4.2(b)" or "Attachment B, 1".

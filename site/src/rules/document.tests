@@ -22,6 +22,15 @@ test "clauses that would lose, repeat or split text are refused" {
   expect divided("é", [0, 1]) is none
 }
 
+test "a page break or a running line can't lie outside its text" {
+  expect Document.of("abc", [Clause { start: 0, page_breaks: [Span { from: 1, to: 4 }] }]) is none
+  expect Document.of("éa", [Clause { start: 0, page_breaks: [Span { from: 1, to: 2 }] }]) is none
+  expect Document.of("abc", [Clause { start: 0, end: 1 }]) is none
+  expect Document.of("abc", [Clause { start: 0 }, Clause { start: 1, end: 4 }]) is none
+  expect Document.of("abc", [Clause { start: 0 }, Clause { start: 1, end: 2 }, Clause { start: 2 }])
+    is none
+}
+
 test "a clause can't refer to one that isn't there" {
   expect Document.of("abc", [Clause { start: 0, lead_ins: [0] }]) is none
   citations = [Citation { label: "Section 2", targets: [1] }]

@@ -77,6 +77,7 @@ fn Pairing.pair_alike(edit self, before: Document, after: Document) {
     for from in max(expected - reach, 0)..min(expected + reach, before.size()) {
       old_clause = before.clauses[from]
       if @is_taken[from] or (old_clause.role == :heading) != (clause.role == :heading) { continue }
+      if old_clause.is_page_furniture() != clause.is_page_furniture() { continue }
       bonus = if old_clause.place.path == clause.place.path { same_place_bonus } else { 0 }
       score = terms.likeness(old_terms[from]) + bonus
       if score >= least_likeness { candidates.push((score, from, to)) }

@@ -32,6 +32,7 @@ fn begins_section(document: Document, index: Size) -> Bool {
 
 fn is_inside(document: Document, index: Size, first: Size) -> Bool {
   (clause, opening) = (document.clauses[index], document.clauses[first])
+  if clause.role == :running_line { return false }
 
   // A heading with no number reaches only as far as the next heading.
   if opening.marker.is_empty() or opening.place.path.is_empty() { return clause.role != :heading }

@@ -17,3 +17,8 @@ test "headings with no numbers are sections too" {
   document = read("WORK\nMow it.\n\nFEES\nNone.")
   expect scopes(document).map(it => Text(it.text(document))) == ["WORK\nMow it.", "FEES\nNone."]
 }
+
+test "the last section runs to the end, and not to a header that's before it" {
+  document = read("Page 1\nDraft\nMow it.\nPage 2\nDraft\n\nFEES\nNone.")
+  expect scopes(document).map(it => Text(it.text(document))) == ["FEES\nNone."]
+}

@@ -17,7 +17,7 @@ fn is_for_sweep(review: Review, index: Size) -> Bool {
   }
 
   match clause.role {
-    :sentence | :item => true
+    :sentence | :item | :running_line => true
     :lead_in => clause.cue is none
     :heading => heads_nothing(review.document, index)
     :page_mark => false
@@ -27,15 +27,16 @@ fn is_for_sweep(review: Review, index: Size) -> Bool {
 // A heading with nothing under it may really be an obligation, such as "4.3 No Late Bids".
 fn heads_nothing(document: Document, index: Size) -> Bool {
   next = document.clauses.get(index + 1) else return true
+  if next.role == :running_line { return true }
   path = document.clauses[index].place.path
   next.role == :heading
     and not (next.place.path.size > path.size and next.place.path.starts_with(path))
 }
 
 pub fn stretches(review: Review) -> List<Stretch> {
-  // Every sentence and every item is in the queue or in the sweep.
+  // Every sentence, item, header and footer is in the queue or in the sweep.
   claim every index, clause in review.document.clauses {
-    if clause.role is :sentence | :item and not review.is_queued(index) {
+    if clause.role is :sentence | :item | :running_line and not review.is_queued(index) {
       result.any(stretch => stretch.clauses.has(index))
     }
   }

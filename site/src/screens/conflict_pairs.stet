@@ -7,9 +7,9 @@ import ../findings
 import ../reading/figures { Figure }
 import ../rules/bid { Bid }
 import ../rules/conflicts { Conflict, Ruling, figure_text, ruling_label, subject_of }
-import ../rules/document { Document }
+import ../rules/document { Document, Span }
 import ./links { ClauseLink, address }
-import ./quote { Marked, Span }
+import ./quote { Marked }
 
 pub view Conflicts(bid: Bid) {
   <main class="flow">

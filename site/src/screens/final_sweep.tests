@@ -42,3 +42,26 @@ test "a heading with nothing under it is swept, in case it's an obligation" {
   tab.click("Sweep")
   expect tab.texts(css("li p")) == ["4.1 No Late Bids"]
 }
+
+test "a running header is swept once, even from inside sentences, and can go on the checklist" {
+  tab = begin("""
+    Bids must go to the
+    Page 1 of 3
+    No faxes
+    City Clerk, and the
+    Page 2 of 3
+    No faxes
+    Mayor.
+    """)
+  expect clause(tab)
+    == "Bids must go to the Page 1 of 3 No faxes City Clerk, and the Page 2 of 3 No faxes Mayor."
+  tab.press("b")
+  tab.click("Sweep")
+  expect tab.texts(css("li p")) == ["No faxes"]
+  tab.click("Queue it")
+  tab.click("1 clause is waiting in the queue.")
+  tab.press("m")
+  tab.click("Checklist")
+  expect tab.texts(css(".exact")) == ["No faxes"]
+  expect tab.texts(css("tbody a")) == ["Page header or footer"]
+}

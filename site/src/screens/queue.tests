@@ -133,3 +133,10 @@ test "after a verdict, she can go back and give the clause an owner" {
   tab.click("Next clause")
   expect tab.is_visible("You marked 4.1(a) mandatory, for Sam.")
 }
+
+test "page breaks show in the request, where a header can be taken in hand" {
+  tab = begin("Page 1\nNo faxes\nSign it.\nPage 2\nNo faxes\nSeal it.")
+  expect tab.texts(css("#source small")) == ["Page 1", "No faxes", "Page 2", "No faxes"]
+  tab.click(css("#source small:last-child span"))
+  expect clause(tab) == "No faxes"
+}

@@ -1,10 +1,8 @@
 // The client's words, drawn with the parts that matter marked.
 import ../reading/cues { signals_in }
 import ../rules/basis { with_lead_ins }
-import ../rules/document { Document }
+import ../rules/document { Document, Span }
 import ../rules/review { Review }
-
-pub data Span { from: Size, to: Size }
 
 // The spans have to be in order, and not overlap.
 pub view Marked(text: Str, spans: [Span]) {
@@ -24,10 +22,10 @@ pub view WithCues(document: Document, index: Size) {
     ""
   }
 
-  body = quote[marker.size..]
+  signals = signals_in(document.unbroken_quote(index)[marker.size..])
 
   <span class="muted">{marker}</span>
-  <Marked text={body} spans={signals_in(body).map(it => Span { from: it.from, to: it.to })}/>
+  <Marked text={quote[marker.size..]} spans={signals.map(it => Span { from: it.from, to: it.to })}/>
 }
 
 // Several clauses, laid out as they are in the document.

@@ -10,7 +10,8 @@
 
 p { margin-block: 0; padding-block: 0.2rem; }
 p[data-role="heading"] { padding-top: 0.9rem; }
-p[data-role="page_mark"] { color: var(--muted-foreground); font-size: 0.8rem; }
+p[data-role="page_mark"], small { color: var(--muted-foreground); font-size: 0.8rem; }
+small { display: block; padding-top: 0.4rem; }
 .heading { font-weight: 700; }
 
 span {

@@ -1,6 +1,6 @@
 // The whole request, highlighted by verdict. A click on any sentence takes it in hand.
 import ../desk
-import ../rules/document { Document }
+import ../rules/document { Document, on_one_line }
 import ../rules/review { Review }
 import ./quote { state_of }
 
@@ -10,6 +10,7 @@ data Paragraph { key first: Size, end: Size }
 fn paragraphs_of(document: Document) -> List<Paragraph> {
   var paragraphs = List<Paragraph>()
   for index, clause in document.clauses {
+    if clause.role == :running_line { break }
     if not clause.is_first and edit paragraphs.last() is some(last) {
       last.end = index + 1
     } else {
@@ -34,7 +35,9 @@ pub view SourcePane(review: Review, on.choose) {
 
     index = desk.current else return
     if @clicked.take() == index { return }
-    paragraph = @paragraphs.last_where(it => it.first <= index) else return
+    clauses = review.document.clauses
+    start = clauses.get(index)?.start else return
+    paragraph = @paragraphs.last_where(it => clauses[it.first].start <= start) else return
     Window.scroll_to_row("source", "{paragraph.first}", -headroom)
   }
 
@@ -49,20 +52,64 @@ pub view SourcePane(review: Review, on.choose) {
       opening = review.document.clauses[paragraph.first]
       <p data-role={opening.role.name} style.margin-left="{opening.lead_ins.size * 18}px">
         for index in paragraph.first..paragraph.end {
-          <span
-            data-state={state_of(review, index)}
-            class.heading={review.document.clauses[index].role == :heading}
-            aria-current={desk.current == index}
-            role="button"
-            tabindex="0"
-            on.click={choose(index)}
-            on.keydown.enter={choose(index)}
-          >
-            {review.document.quote(index)}
-          </span>
+          document = review.document
+          quoted = document.quoted(index)
+          <PageBreak
+            review={review}
+            text={document.source[document.clauses[index].start..quoted.from]}
+            on.choose={choose(value)}
+          />
+          <Choice
+            review={review}
+            index={index}
+            text={document.quote(index)}
+            on.choose={choose(index)}
+          />
           " "
+          <PageBreak
+            review={review}
+            text={document.source[quoted.to..document.end(index)]}
+            on.choose={choose(value)}
+          />
         }
       </p>
     }
   </section>
+}
+
+view Choice(review: Review, index: Size, text: Str, on.choose) {
+  <span
+    data-state={state_of(review, index)}
+    class.heading={review.document.clauses[index].role == :heading}
+    aria-current={desk.current == index}
+    role="button"
+    tabindex="0"
+    on.click={on.choose()}
+    on.keydown.enter={on.choose()}
+  >
+    {text}
+  </span>
+}
+
+// What lies between two quotes. A header or a footer is the same clause on every page.
+view PageBreak(review: Review, text: Str, on.choose: Size) {
+  for at, line in text.lines() key at {
+    if on_one_line(line).is_empty() { continue }
+    <small>
+      if running_line_for(review.document, line) is some(index) {
+        <Choice review={review} index={index} text={line} on.choose={on.choose(index)}/>
+      } else {
+        {line}
+      }
+    </small>
+  }
+}
+
+// The line may go on with a page number, so this takes the longest that it begins with.
+fn running_line_for(document: Document, line: Str) -> Size? {
+  first = document.clauses.partition_point(clause => clause.end is none)
+  try List
+    .filled_by(document.size() - first, at => first + at)
+    .filter(index => on_one_line(line).starts_with(document.wording(index)))
+    .max_by(index => document.wording(index).size)
 }

@@ -1,0 +1,143 @@
+// Finds a request's page breaks, so that it can be read as if it had none. A page break is a page
+// number, with the lines that stand beside the page number on two or more pages.
+import unicode
+import ../rules/document { Clause, Place, Span, on_one_line }
+import ./blocks { Block, Margins, lines_of }
+import ./cues { signals_in }
+import ./words { words_of }
+
+// A running line is on many pages, so it's in none of their sections.
+pub const running_place = Place { heading: "Page header or footer" }
+
+// The span takes in the blank lines around the break.
+data PageBreak { span: Span, margins: Margins }
+
+// `running_lines` has a clause for each header or footer, where it first appears.
+pub type Pages { breaks: List<PageBreak> = [], pub readonly running_lines: List<Clause> = [] }
+
+pub fn pages_of(source: Str) -> Pages {
+  lines = lines_of(source)
+  is_in_break = lines_in_breaks(lines)
+  var pages = Pages {}, seen = Set<Text>(), first: Size = 0
+  for at, line in lines {
+    if not is_in_break[at] {
+      first = at + 1
+      continue
+    }
+
+    text = without_page_number(line.text)
+    if not words_of(text).is_empty() and not seen.has(on_one_line(text)) {
+      seen.add(on_one_line(text))
+      (start, end) = (line.start, line.start + text.size)
+      pages.running_lines.push(Clause { start, end, role: :running_line, place: running_place })
+    }
+
+    if is_in_break.get(at + 1) != true { pages.breaks.push(page_break(source, lines, first, at)) }
+  }
+
+  pages
+}
+
+// Whether a line is "Page 3" or "- 3 -", or ends in "Page 3 of 40".
+fn is_page_number(line: Str) -> Bool {
+  if line.size > 80 or line.ends_with(".") { return false }
+  match words_of(line).map(word => if word.text.to_int() is none { word.text } else { "#" }) {
+    ["page", "#"] | [.., "page", "#", "of", "#"] => signals_in(line).is_empty()
+    ["#"] => line.starts_with("-") and line.ends_with("-")
+    else => false
+  }
+}
+
+// A footer may share its line with the page number, as in "No faxes | Page 3 of 40".
+fn without_page_number(line: Str) -> Str {
+  if not is_page_number(line) { return line }
+  number = words_of(line).last_where(word => word.text == "page")?.from else 0
+  unicode.trim(line[..number])
+}
+
+// The next line out from the page number on line `page`. `step` is -1 above it, and 1 below.
+data Edge { page: Size, at: Int, step: Int }
+
+// Grows each break outward from its page number, for as long as it meets lines that another has
+// met.
+fn lines_in_breaks(lines: [Block]) -> List<Bool> {
+  var is_in_break = lines.map(line => is_page_number(line.text)), edges = List<Edge>()
+  for page, is_number in is_in_break {
+    if not is_number { continue }
+    for step in [-1, 1] { edges.push(Edge { page, at: page + step, step }) }
+  }
+
+  var first_met = Map<Text, Edge>(), running = Set<Text>()
+  loop {
+    // A PDF often gives each bullet a line of its own, so many pages can begin with one.
+    edges.retain(edge => is_in_break.get(edge.at) == false and not lines[edge.at].is_lone_marker())
+    texts = edges.map(edge => on_one_line(lines[edge.at].text))
+    for index, edge in edges {
+      first = first_met.get_or_insert(texts[index], edge)
+      if first.page != edge.page and first.at != edge.at { running.add(texts[index]) }
+    }
+
+    if not texts.any(text => running.has(text)) { return is_in_break }
+    for index, edit edge in edges {
+      if not running.has(texts[index]) { continue }
+      is_in_break[edge.at] = true
+      edge.at += edge.step
+    }
+  }
+}
+
+// The break that's made of the lines from `first` to `last`.
+fn page_break(source: Str, lines: [Block], first: Size, last: Size) -> PageBreak {
+  var span = Span { from: 0, to: source.size }
+  if lines.get(first - 1) is some(above) {
+    span.from = above.start + source[above.start..].cut('\n').0.size + 1
+  }
+
+  below = lines.get(last + 1) else return PageBreak { span, margins: :neither }
+
+  // A form feed ends the page, and doesn't indent the line.
+  span.to = below.start - source[below.start - below.indent..below.start].trim_prefix("\u{c}").size
+  margins: Margins = match (lines[first].follows_blank, below.follows_blank) {
+    (true, true) => :both
+    (false, false) => :neither
+    else => :one
+  }
+
+  PageBreak { span, margins }
+}
+
+// The source without its page breaks, and the margins of each, by where it was in that text.
+pub fn Pages.unbroken(self, source: Str) -> (Text, Map<Size, Margins>) {
+  var text = "", margins = Map<Size, Margins>(), from: Size = 0
+  for it in @breaks {
+    text.add(source[from..it.span.from])
+    margins[text.size] = it.margins
+    from = it.span.to
+  }
+
+  text.add(source[from..])
+  (text, margins)
+}
+
+// Moves clauses from their places in the unbroken text to their places in the source.
+pub fn Pages.move_to_source(self, edit clauses: [Clause]) {
+  var passed: Size = 0, shift: Size = 0
+  for edit clause in clauses {
+    while @breaks.get(passed) is some(next) and next.span.from <= clause.start + shift {
+      shift += next.span.to - next.span.from
+      passed += 1
+    }
+
+    clause.start += shift
+  }
+}
+
+// The parts of a span of the source that are page breaks.
+pub fn Pages.breaks_in(self, span: Span) -> List<Span> {
+  first = @breaks.partition_point(it => it.span.to <= span.from)
+  end = @breaks.partition_point(it => it.span.from < span.to)
+  @breaks[first..end].map(it => Span {
+    from: max(it.span.from, span.from),
+    to: min(it.span.to, span.to),
+  })
+}
