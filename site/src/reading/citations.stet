@@ -23,7 +23,9 @@ pub fn with_citations(document: Document) -> List<Clause> {
     if clause.role == :heading or clause.is_page_furniture() { continue }
     for citation in citations_in(document.wording(at), clause.place.path, index) {
       // A clause may cite the section that it's in, but there's no need to show it itself.
-      targets = citation.targets.filter(target => target != at)
+      targets = citation.targets.filter(
+        target => target != at and not document.clauses[target].is_page_furniture()
+      )
       if citation.targets != [at] { clause.citations.push(Citation { ..citation, targets }) }
     }
   }

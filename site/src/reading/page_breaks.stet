@@ -141,3 +141,11 @@ pub fn Pages.breaks_in(self, span: Span) -> List<Span> {
     to: min(it.span.to, span.to),
   })
 }
+
+// Whether a span of the source has a page break and nothing else.
+pub fn Pages.covers(self, source: Str, span: Span) -> Bool {
+  [only] = @breaks_in(span) else return false
+  source[span.from..only.from].is_blank() and source[only.to..span.to].is_blank()
+}
+
+pub fn Pages.is_empty(self) -> Bool { @breaks.is_empty() }

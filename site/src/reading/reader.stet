@@ -5,7 +5,7 @@ import ./blocks { blocks_of }
 import ./citations { with_citations }
 import ./lists { with_hidden_lists }
 import ./outline { clauses_of }
-import ./page_breaks { Pages, pages_of }
+import ./page_breaks { Pages, pages_of, running_place }
 
 // Returns none if there's no text.
 pub fn read_request(source: Str) -> Document? {
@@ -17,22 +17,49 @@ pub fn read_request(source: Str) -> Document? {
   pages.move_to_source(edit clauses)
 
   // There may be nothing but page breaks.
-  if clauses.is_empty() and text != source { clauses.push(Clause { start: 0, role: :page_mark }) }
+  if clauses.is_empty() and not pages.is_empty() {
+    clauses.push(Clause { start: 0, role: :page_mark })
+  }
 
   // Any blank lines at the top belong to the first clause.
   (try clauses.first()).start = 0
   document_of(source, clauses + pages.running_lines, pages)
 }
 
+// The same clauses, with the page breaks taken out of their wording, sections and citations.
+// Returns none if there are none to take out.
+pub fn with_page_breaks_found(document: Document) -> Document? {
+  claim if result is some(found) {
+    found.source == document.source and found.size() == document.size()
+  }
+
+  if document.clauses.any(clause => not clause.page_breaks.is_empty()) { return none }
+  (source, pages) = (document.source, pages_of(document.source))
+  if pages.is_empty() { return none }
+  fresh = (try read_request(source)).clauses
+  var clauses = copy document.clauses
+  for index, edit clause in clauses {
+    clause.citations.clear()
+    if pages.covers(source, span_of(source, document.clauses, index)) {
+      (clause.role, clause.place) = (:page_mark, running_place)
+    } else {
+      start = clause.start
+      clause.place =
+        fresh[fresh.partition_point(it => it.end is none and it.start <= start) - 1].place
+    }
+  }
+
+  document_of(source, clauses, pages)
+}
+
 fn document_of(source: Str, take clauses: List<Clause>, pages: Pages) -> Document {
-  claim result.source == source
+  claim result.source == source and result.size() == old clauses.size
 
   for index in 0..clauses.size {
     span = span_of(source, clauses, index)
-    breaks = pages.breaks_in(span)
 
     // A clause that's wholly in a page break is a line of it, and keeps its words.
-    if breaks != [span] { clauses[index].page_breaks = breaks }
+    if not pages.covers(source, span) { clauses[index].page_breaks = pages.breaks_in(span) }
   }
 
   divided = Document.of(source, clauses) else panic("the clauses don't divide the source")

@@ -4,6 +4,7 @@ import ./amendment { amend }
 import ./changes { Amendment, changes_between }
 import ./conflicts { Ruling }
 import ./document { Document }
+import ./earlier_bids { up_to_date }
 import ./matching { origins_of }
 import ./review { Review }
 
@@ -19,6 +20,7 @@ pub Bid is Json
 
 // The bid as it would be with the amended document in place of the current one.
 pub fn Bid.amended(take self, document: Document) -> Bid {
+  self = up_to_date(self)
   number = @amendments.size + 1
   origins = origins_of(@review.document, document)
   review = amend(@review, document, origins, number)

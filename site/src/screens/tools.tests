@@ -1,5 +1,6 @@
 import test_tabs { css, open_tab, role }
 import ../app { begin }
+import ../rules/earlier_bids { earlier_bid }
 
 with test_tabs
 
@@ -18,6 +19,17 @@ test "a saved copy opens in another browser, with its verdicts and owners" {
   other.add_file("Ferries.json", "application/json", text.bytes)
   other.type(css(".saved-copy input"), "Ferries.json")
   expect other.is_visible("1 of 3 decided") and other.count(role(:button, "Ana")) == 1
+}
+
+test "a bid that an earlier version saved opens with its verdicts, owners and questions" {
+  tab = open_tab("/")
+  tab.add_file("Alder Creek.json", "application/json", earlier_bid.bytes)
+  tab.type(css(".saved-copy input"), "Alder Creek.json")
+  tab.reload()
+  expect tab.is_visible("5 of 5 decided")
+  expect tab.texts(css(".count[data-screen=questions]")) == ["2"]
+  tab.click("Checklist")
+  expect tab.is_visible("5 requirements, 5 met, 4 with no owner")
 }
 
 test "a copy that breaks the rules is refused" {
