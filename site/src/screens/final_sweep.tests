@@ -65,3 +65,57 @@ test "a running header is swept once, even from inside sentences, and can go on 
   expect tab.texts(css(".exact")) == ["No faxes"]
   expect tab.texts(css("tbody a")) == ["Page header or footer"]
 }
+
+const with_headings = """
+  4.3 Submittal
+  Proposals must be sealed.
+
+  NO FAXED OR EMAILED PROPOSALS
+
+  Proposals must be signed.
+
+  4.5 Bond
+  4.5.1 Bid bond required with every proposal
+  4.5.2 The bond must name the City.
+  """
+
+test "an obligation that looks like a heading can be queued from the sweep, and is then listed" {
+  lines: List<Text> = [
+    "NO FAXED OR EMAILED PROPOSALS",
+    "4.5.1 Bid bond required with every proposal",
+  ]
+  tab = begin(with_headings)
+  for _ in 0..3 { tab.press("b") }
+  tab.click("Sweep")
+  expect lines.all(line => tab.texts(css("li p")).has(line))
+  for line in lines { tab.click(in_row(line, "Queue it")) }
+  tab.click("2 clauses are waiting in the queue.")
+  for _ in lines { tab.press("m") }
+  tab.click("Checklist")
+  expect tab.texts(css(".exact")) == lines
+  expect tab.texts(css("tbody a"))
+    == ["4.3 NO FAXED OR EMAILED PROPOSALS", "4.5.1 Bid bond required with every proposal"]
+}
+
+test "the page doesn't say that all has been read while a heading is unread or newly reworded" {
+  all_done = "Every sentence has been decided or read, and every conflict has a ruling."
+  tab = begin(with_headings)
+  for _ in 0..3 { tab.press("m") }
+  expect not tab.is_visible(all_done)
+  tab.click("Sweep")
+  tab.click(css("article input"))
+  expect tab.is_visible("All read")
+  tab.click("Checklist")
+  expect tab.is_visible(all_done)
+  tab.click("Amendments")
+  tab.paste(
+    "The amended text",
+    with_headings.replace("bond required", "bond of ten percent required"),
+  )
+  tab.click("See what changes")
+  tab.click("Apply it")
+  expect not tab.is_visible(all_done)
+  tab.click("Sweep 1 sentence")
+  expect tab.texts(css("article:not(.swept) li p"))
+    .has("4.5.1 Bid bond of ten percent required with every proposal")
+}
