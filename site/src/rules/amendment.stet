@@ -34,6 +34,15 @@ pub fn amend(before: Review, after: Document, origins: [Size?], number: Int) -> 
     }
   }
 
+  // Whatever is new or reworded is unread, even a heading.
+  claim every index, mark in result.marks {
+    if mark.is_swept {
+      origins[index] is some(origin)
+        and before.marks[origin].is_swept
+        and before.document.wording(origin) == after.wording(index)
+    }
+  }
+
   // No work is lost without cause, and a clause that had a verdict never drops out of the queue.
   claim every index, mark in result.marks {
     if origins[index] is some(origin) {

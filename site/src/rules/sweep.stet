@@ -33,10 +33,24 @@ fn heads_nothing(document: Document, index: Size) -> Bool {
     and not (next.place.path.size > path.size and next.place.path.starts_with(path))
 }
 
+// Whether a clause comes before her in the queue, by itself or above an item that it leads in to.
+spec fn is_shown_in_queue(review: Review, index: Size) -> Bool {
+  review.is_queued(index) or any item, clause in review.document.clauses {
+    clause.lead_ins.has(index) and review.is_queued(item)
+  }
+}
+
 pub fn stretches(review: Review) -> List<Stretch> {
-  // Every sentence, item, header and footer is in the queue or in the sweep.
+  // Apart from page numbers and the contents page, everything is in the queue or in the sweep.
   claim every index, clause in review.document.clauses {
-    if clause.role is :sentence | :item | :running_line and not review.is_queued(index) {
+    clause.role == :page_mark
+      or is_shown_in_queue(review, index)
+      or result.any(stretch => stretch.clauses.has(index))
+  }
+
+  // Only a bare lead-in is left to be read above its items.
+  claim every index, clause in review.document.clauses {
+    if clause.role is not :lead_in | :page_mark and not review.is_queued(index) {
       result.any(stretch => stretch.clauses.has(index))
     }
   }
@@ -58,6 +72,13 @@ pub fn stretches(review: Review) -> List<Stretch> {
 }
 
 pub fn unswept_count(review: Review) -> Int {
+  // The page doesn't say that all has been read while anything is unread.
+  claim every index, clause in review.document.clauses {
+    if result == 0 and clause.role is not :lead_in | :page_mark {
+      review.is_queued(index) or review.marks[index].is_swept
+    }
+  }
+
   review.unflagged()
     .count(index => is_for_sweep(review, index) and not review.marks[index].is_swept)
 }
