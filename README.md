@@ -14,7 +14,7 @@ Paste a request, or press **Try it on a sample**.
 
 1. **Queue.** Each likely obligation comes up with its lead-in and any clause that it cites. Pick an owner, and mark it mandatory, scored, background or a repeat (M, S, B or R, and `?` lists the keys). Click any sentence in the request beside it to judge that one.
 2. **Conflicts.** Page limits or dates that disagree come up in pairs. Work to one, ask the client, or dismiss the pair.
-3. **Sweep.** Read what wasn't flagged, and queue anything that was missed. The sample hides three obligations there.
+3. **Sweep.** Read what wasn't flagged, and queue anything that was missed. Headings are there too, since one may be an obligation, and are ticked off with the text beside them. The sample hides three obligations there.
 4. **Checklist** and **Questions.** Filter, tick, print or download the one, and copy or download the other.
 5. **Amendments.** Paste the reissued request, or edit one section. You see what it will reopen before you apply it.
 
@@ -28,7 +28,7 @@ Dividing a request into sentences, lists and sections is guesswork. The proofs h
 | Each item under a mandatory lead-in is queued separately. | A clause is in the queue, once, if any of its lead-ins was read as mandatory or has been marked so. | Finding the items, their lead-ins and the mandatory words. |
 | An amendment reopens changed clauses and those that cite them. | A verdict stands only if the clause's wording, lead-ins, heading and cited text are all as they were. A sentence or an item that's new, reworded, or cites changed text is queued. A matched clause keeps its owner and question, and if nothing about it changed, its verdict, unless it's a repeat. A mandatory or scored clause with no match is reported as removed. | Finding citations, matching old clauses to new, and leaving numbers and line breaks out of the comparison. |
 | Page breaks change nothing about what's queued, paired or reopened. | Each header or footer that was found is in the queue or in the sweep. | Finding page breaks, and that a request reads the same without them. Tests draw requests and break them at random. |
-| Unflagged text stays available for a final sweep. | Every byte of the source is in a clause, which is checked each time that a request is read or loaded. Every sentence and item is in the queue or in the sweep. | Telling sentences from headings, page numbers and bare lead-ins. Those are always in the request beside the queue, and a heading with nothing under it is swept too. |
+| Unflagged text stays available for a final sweep. | Every byte of the source is in a clause, which is checked each time that a request is read or loaded. Every sentence, item, heading, header and footer is in the queue or in the sweep, and the count of what's unread isn't zero while one of them is unread. A bare lead-in is in the sweep, or above an item that's queued. Whatever an amendment adds or rewords is unread. | Telling page numbers and the contents page from the rest. They alone are left out, and are always in the request beside the queue. That a heading needs no tick of its own. |
 | Conflicting page limits or dates come up as pairs. | Two figures in different clauses are paired if they were read as being for the same thing and as differing. Equal figures never are. | Finding the figures, guessing what each is for, and comparing dates. The Conflicts screen lists them all, to check by eye. |
 | A repeat can't hide an obligation. | A repeat always names a clause that's mandatory or scored. | |
 
@@ -49,6 +49,7 @@ A page break is a page number, with any lines that stand beside the page number,
 - Renumbering or rewrapping a clause doesn't reopen it. A change to its lead-in or its heading does, and so does a change to the clause that it repeats.
 - Citations are followed for one step. If A cites B and B cites C, a change to C reopens B, and not A.
 - A short lead-in such as "Bids shall include:" is shown with each of its items, and isn't queued by itself.
+- A numbered line that ends in a number is taken for part of the contents page only if dots lead to the number, or the request has such a heading.
 - Reopening a clause clears its "Met" tick. A ruling on a conflict, with the question that it raised, lapses if either clause is reworded.
 - An amendment is given as the new text. A notice such as "delete 4.2 and insert…" isn't interpreted, so make its changes in the section.
 - It reads English plain text. Copy the text out of a PDF or a Word file. A table's cells are read as lines.

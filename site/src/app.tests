@@ -48,14 +48,14 @@ fn counts(tab: BrowserTab) -> List<Text> {
 test "the sample has two conflicts, and its amendment mends one and reopens the deadline" {
   tab = open_tab("/")
   tab.click("Try it on a sample")
-  expect counts(tab) == ["28", "2", "12", "4", "", ""]
+  expect counts(tab) == ["28", "2", "35", "4", "", ""]
   tab.click("Amendments")
   tab.click("Use the sample's amendment")
   tab.click("See what changes")
   tab.click("Apply it")
 
   // The deadline and a new item join the queue, and the site visit leaves the checklist.
-  expect counts(tab) == ["30", "1", "12", "3", "", "1"]
+  expect counts(tab) == ["30", "1", "35", "3", "", "1"]
 }
 
 test "every screen fits a phone" {

@@ -1,4 +1,5 @@
 // Turns blocks into clauses, giving each its section, and joining each list item to its lead-ins.
+import unicode
 import ../rules/document { Clause, Place, Role }
 import ./blocks { Block, ends_in_stop }
 import ./counting { follows, series_of, starts_series }
@@ -24,11 +25,20 @@ type Outline {
   last: Size? = none,
   // The lead-ins that a list would have if it began now.
   introduction: List<Size> = [],
+  // The clauses that may be from the table of contents or from some other table, and their titles.
+  rows: List<(Size, Text)> = [],
 }
 
 pub fn clauses_of(blocks: [Block]) -> List<Clause> {
   var outline = Outline {}
   for index, block in blocks { outline.add(block, blocks.get(index + 1)) }
+
+  // "4.2 Copies   10" is from the table of contents only if there's such a heading.
+  headings = Set.of(outline.clauses.map(clause => unicode.lower(clause.place.heading)))
+  for (index, title) in outline.rows {
+    if not headings.has(unicode.lower(title)) { outline.clauses[index].role = :sentence }
+  }
+
   outline.clauses
 }
 
@@ -41,6 +51,7 @@ fn Outline.add(edit self, block: Block, next: read Block?) {
   }
 
   if is_section and titles.is_contents_line(block.body()) {
+    if titles.row_title(block.body()) is some(title) { @rows.push((@clauses.size, title)) }
     place = @sections.place()
     @clauses.push(Clause { start: block.start, role: :page_mark, place, is_first: true })
     return

@@ -44,9 +44,24 @@ pub fn is_run_in_title(sentence: Str) -> Bool {
 
 // Whether a line is from a table of contents, as in "Scope ........ 4".
 pub fn is_contents_line(text: Str) -> Bool {
+  (title, leader, page) = contents_parts(text)
+  not page.is_empty() and (leader.has('\t') or leader.size > 3) and is_title(title)
+}
+
+fn contents_parts(text: Str) -> (Str, Str, Str) {
   (before, page) = unicode.split_suffix_where(text, unicode.is_digit)
   (title, leader) = unicode.split_suffix_where(before, char => char is '.' | '…' | ' ' | '\t')
-  not page.is_empty() and (leader.has('\t') or leader.size > 3) and is_title(title)
+  (title, leader, page)
+}
+
+// The title of such a line, if it has no dots to tell it from the row of any other table.
+pub fn row_title(text: Str) -> Text? {
+  (title, leader, _) = contents_parts(text)
+  if leader.contains("..") or leader.contains("…") or leader.contains(". .") {
+    none
+  } else {
+    bare_title(title)
+  }
 }
 
 // A title without the punctuation that sets it off from its number and its text.

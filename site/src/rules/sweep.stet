@@ -1,11 +1,10 @@
 // The final sweep through the text that nothing flagged.
-import ./document { Document }
 import ./review { Review }
 
 // A long section is read in parts, so that she can stop between them.
 const longest_stretch = 15
 
-// The clauses to read under one heading. `id` is the first of them.
+// The clauses to read under one heading, with the headings beside them. `id` is the first of them.
 pub data Stretch { key id: Size, title: Text, clauses: List<Size> }
 
 // Whether a clause is text that the queue never shows. One that she has queued from the sweep stays
@@ -17,20 +16,16 @@ fn is_for_sweep(review: Review, index: Size) -> Bool {
   }
 
   match clause.role {
-    :sentence | :item | :running_line => true
-    :lead_in => clause.cue is none
-    :heading => heads_nothing(review.document, index)
+    // A heading may really be an obligation, such as "4.3 No Late Bids".
+    :sentence | :item | :heading | :running_line => true
+    :lead_in => clause.cue is none or not has_queued_item(review, index)
     :page_mark => false
   }
 }
 
-// A heading with nothing under it may really be an obligation, such as "4.3 No Late Bids".
-fn heads_nothing(document: Document, index: Size) -> Bool {
-  next = document.clauses.get(index + 1) else return true
-  if next.role == :running_line { return true }
-  path = document.clauses[index].place.path
-  next.role == :heading
-    and not (next.place.path.size > path.size and next.place.path.starts_with(path))
+fn has_queued_item(review: Review, lead_in: Size) -> Bool {
+  next = review.document.clauses.get(lead_in + 1) else return false
+  next.lead_ins.has(lead_in) and review.is_queued(lead_in + 1)
 }
 
 // Whether a clause comes before her in the queue, by itself or above an item that it leads in to.
@@ -55,20 +50,35 @@ pub fn stretches(review: Review) -> List<Stretch> {
     }
   }
 
-  var found = List<Stretch>(), heading = ""
+  // A heading needs no tick of its own. It goes with the next text, or else with the last.
+  last_text = last_text_for_sweep(review)
+  var found = List<Stretch>(), heading = "", text_count = 0
   for index, clause in review.document.clauses {
     if not is_for_sweep(review, index) { continue }
-    if clause.place.heading == heading
-        and edit found.last() is some(stretch)
-        and stretch.clauses.size < longest_stretch {
+    joins_last = (clause.place.heading == heading and text_count < longest_stretch)
+      or (text_count == 0 and clause.role != :running_line)
+      or (clause.role == :heading and index > last_text)
+    if joins_last and edit found.last() is some(stretch) {
       stretch.clauses.push(index)
+      if text_count == 0 and clause.role != :heading { stretch.title = clause.place.title() }
     } else {
       found.push(Stretch { id: index, title: clause.place.title(), clauses: [index] })
-      heading = clause.place.heading
+      text_count = 0
     }
+
+    heading = clause.place.heading
+    if clause.role != :heading { text_count += 1 }
   }
 
   found
+}
+
+fn last_text_for_sweep(review: Review) -> Int {
+  for index, clause in reverse review.document.clauses {
+    if clause.role is not :heading | :running_line and is_for_sweep(review, index) { return index }
+  }
+
+  -1
 }
 
 pub fn unswept_count(review: Review) -> Int {

@@ -1,3 +1,4 @@
+import ./basis { wordings }
 import ./review { review_of }
 
 pub fn swept_quotes(review: Review) -> List<Text> {
@@ -12,4 +13,18 @@ test "a lead-in with no list under it is swept" {
 test "a table's row that looks like a line of the contents page is swept" {
   source = "1.1 Work\t2\n1.2 Fees ..... 3\n\n1.1 WORK\n1.1.1 Bound copies\t10\n1.1.2 Sign it."
   expect swept_quotes(review_of(source)) == ["1.1 WORK", "1.1.1 Bound copies\t10"]
+}
+
+fn cards(source: Str) -> List<Text> {
+  review = review_of(source)
+  stretches(review).map(it => "{it.title}: {wordings(review.document, it.clauses).join(" / ")}")
+}
+
+test "a heading goes with the next text, or else with the last, and has no tick of its own" {
+  expect cards("1. Work\nSign it.\n2. Fees\nNone.\n3. Law\nOurs.\n4. End\nSend it.")
+    == ["2 Fees: Work / Fees / None.", "3 Law: Law / Ours. / End"]
+  expect cards("1. Work\n{"We mow. ".repeat(longest_stretch)}\n2. End").size == 1
+  expect cards("1. Work\n{"We mow. ".repeat(longest_stretch + 1)}").size == 2
+  expect cards("1.1 Work\nPage 1\nDraft\n1.2 Fees\nPage 2\nDraft")
+    == ["1.1 Work: Work / Fees", "Page header or footer: Draft"]
 }

@@ -61,7 +61,7 @@ test "the download quotes the source to the byte, with the owners and ticks from
 
 test "the checklist says what's still to do, until nothing is" {
   tab = decided()
-  expect tab.texts(css(".loose-ends a")) == ["Settle 1 conflict", "Sweep 1 sentence"]
+  expect tab.texts(css(".loose-ends a")) == ["Settle 1 conflict", "Sweep 2 sentences"]
   tab.click("Settle 1 conflict")
   tab.click("Work to 8 pages")
   tab.click("Sweep")

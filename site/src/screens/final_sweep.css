@@ -7,6 +7,7 @@ ul { margin: 0; padding: 0; list-style: none; }
 li { display: flex; gap: 1rem; align-items: baseline; margin: 0; padding-block: 0.25rem; }
 li p { flex: 1; margin-block: 0; }
 li span { background: var(--wash); }
+.heading { font-weight: 700; }
 li button { flex: none; font-family: var(--font-sans); }
 li:hover button { color: var(--foreground); }
 

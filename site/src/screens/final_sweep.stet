@@ -73,7 +73,9 @@ view Sentence(review: Review, index: Size) {
 
   <li data-state={if is_raised { "open" } else { "unflagged" }}>
     <p style.margin-left="{review.document.clauses[index].lead_ins.size}em">
-      <span>{review.document.quote(index)}</span>
+      <span class.heading={review.document.clauses[index].role == :heading}>
+        {review.document.quote(index)}
+      </span>
     </p>
     <button
       class="small ghost"

@@ -17,11 +17,18 @@ const request = """
 test "the sweep has just the text that isn't queued, and keeps it after it's been read" {
   tab = begin(request)
   tab.click("Sweep")
-  unflagged: List<Text> = ["We like boats.", "A stapled bid is void.", "It's free."]
-  expect tab.texts(css("li p")) == unflagged and tab.is_visible("3 sentences to read")
+  unflagged: List<Text> = [
+    "1. Format",
+    "We like boats.",
+    "A stapled bid is void.",
+    "2. Fees",
+    "3. Parking",
+    "It's free.",
+  ]
+  expect tab.texts(css("li p")) == unflagged and tab.is_visible("6 sentences to read")
   expect tab.texts(css("article h2")) == ["1 Format", "3 Parking"]
   tab.click("Read 1 Format")
-  expect tab.is_visible("1 sentence to read")
+  expect tab.is_visible("3 sentences to read")
   tab.click("Read 3 Parking")
   expect tab.is_visible("All read") and tab.texts(css("li p")) == unflagged
 }
@@ -40,7 +47,7 @@ test "a sentence that's found in the sweep joins the queue, unless she takes it 
 test "a heading with nothing under it is swept, in case it's an obligation" {
   tab = begin("4. Rules\n4.1 No Late Bids\n4.2 Signing\nSign in ink.")
   tab.click("Sweep")
-  expect tab.texts(css("li p")) == ["4.1 No Late Bids"]
+  expect tab.texts(css("li p")) == ["4. Rules", "4.1 No Late Bids", "4.2 Signing"]
 }
 
 test "a running header is swept once, even from inside sentences, and can go on the checklist" {
