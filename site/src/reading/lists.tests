@@ -1,3 +1,5 @@
+import ../rules/document { on_one_line }
+import ../rules/review { open_wordings, queue_lines, review_of }
 import ./blocks { blocks_of }
 
 // Each block's text, with a star before those that have a marker.
@@ -45,4 +47,35 @@ test "short lines under a heading that sounds binding are items" {
   expect outline("Required Forms\nTax Certificate\nBank Letter\nWe check them.")
     == ["Required Forms", "*Tax Certificate", "*Bank Letter", "We check them."]
   expect outline("Our Town\nIts History") == ["Our Town", "Its History"]
+}
+
+test "long items that have lost their bullets are queued one by one" {
+  review = review_of("""
+    4.2 Content
+    Each proposal must include:
+    A cover letter signed by an officer who can bind the firm
+    Three references from public clients of a similar size
+    A certificate of insurance, in the amounts that are set by the
+    City Attorney
+    A completed fee form
+    """)
+  expect queue_lines(review)
+    == [
+      "A cover letter signed by an officer who can bind the firm",
+      "Three references from public clients of a similar size",
+      "A certificate of insurance, in the amounts that are set by the City Attorney",
+      "A completed fee form",
+    ].map(item => "4.2 Content | Each proposal must include: > {item}")
+}
+
+test "a timetable's long rows are queued one by one, with or without a lead-in" {
+  opening = each("These dates must be met:", "2.1 Timetable")
+  rows: List<Text> = [
+    "Written questions to the Purchasing Division   February 1, 2027",
+    "Site visit   5 February",
+    "Proposals to the office of the City Clerk   February 19, 2027, 3:00 p.m.",
+    "Interviews with the three firms that score highest   March 2, 2027",
+    "Award   March 9, 2027",
+  ]
+  expect open_wordings(review_of("{opening}\n{rows.join("\n")}")) == rows.map(it => on_one_line(it))
 }
