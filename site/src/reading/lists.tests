@@ -79,3 +79,39 @@ test "a timetable's long rows are queued one by one, with or without a lead-in" 
   ]
   expect open_wordings(review_of("{opening}\n{rows.join("\n")}")) == rows.map(it => on_one_line(it))
 }
+
+const beginnings: List<Text> = [
+  "A map",
+  "Évaluation notes",
+  "A cover letter signed by an officer who can bind the firm",
+  "Three references from public clients of a similar size, in Plan A",
+  "A sample of a report that was finished on or before 5 March",
+]
+
+// The ways that an item can go on to another line.
+const wraps: List<Text> = [
+  " for the\nCity Attorney",
+  " and\nForm W",
+  ",\nSigned",
+  " or\r\nTwo copies",
+  " from\nOregon",
+  ", which has to be bound in one volume and printed double\nsided",
+]
+
+type Beginning = Int where 0 <= it < 5
+type Wrap = Int where 0 <= it < 6
+
+test "any list with no bullets has one card for each item, however long" (
+  picks: List<(Beginning, List<Wrap>)>,
+) {
+  opening = each("Bids must include:\nTax Form", "Required Forms\nTax Form", "Bids must include:")
+  ending = if opening.has('\n') { "" } else { each("", ".", ";") }
+  items = picks.map(((beginning, wrapped)) => {
+    "{beginnings[beginning]}{wrapped.map(it => wraps[it]).join("")}{ending}"
+  })
+
+  review = review_of("{opening}\n{items.join("\n")}\n4.3 Price\nWe pay.")
+  cards = review.queue().filter(index => not review.document.clauses[index].lead_ins.is_empty())
+  expect cards.map(index => Text(review.document.quote(index)))
+    == opening.lines()[1..].map(it => Text(it)) + items
+}
