@@ -49,6 +49,7 @@ A page break is a page number, with any lines that stand beside the page number,
 - Renumbering or rewrapping a clause doesn't reopen it. A change to its lead-in or its heading does, and so does a change to the clause that it repeats.
 - Citations are followed for one step. If A cites B and B cites C, a change to C reopens B, and not A.
 - A short lead-in such as "Bids shall include:" is shown with each of its items, and isn't queued by itself.
+- In a list that has lost its bullets, a line that begins with a capital begins a new item, unless the line above breaks off on a comma or on a word such as "the", "of" or "and". A line that ends in "; and" hasn't broken off. So an item that wraps in the middle of a name comes up as two cards. A timetable is such a list, and needs no lead-in if two of its rows have dates.
 - A numbered line that ends in a number is taken for part of the contents page only if dots lead to the number, or the request has such a heading.
 - Reopening a clause clears its "Met" tick. A ruling on a conflict, with the question that it raised, lapses if either clause is reworded.
 - An amendment is given as the new text. A notice such as "delete 4.2 and insert…" isn't interpreted, so make its changes in the section.

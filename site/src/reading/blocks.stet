@@ -4,9 +4,10 @@ import unicode
 import ./counting { follows }
 import ./dates { months }
 import ./markers { Counter, Marker, is_space, marker_of, part_words, section_words }
+import ./rows { breaks_off }
 import ./sentences { ends_in_abbreviation }
-import ./titles { is_in_capitals, is_title }
-import ./words { spelled_number, starts_in_lower_case }
+import ./titles { heads_a_list, is_in_capitals, is_title }
+import ./words { spelled_number, starts_in_lower_case, starts_in_upper_case }
 
 // A line that's at least this long may have been broken only because it reached the margin.
 const full_line = 55
@@ -38,29 +39,37 @@ pub fn Block.ends_in_colon(self) -> Bool {
   [":", ":-", ":–", "—"].any(ending => @body().ends_with(ending))
 }
 
+// Whether a block may be an item of a list that has no bullets, and what began that list.
+type Listing = no | after_colon | after_heading
+
 // Which sides of a page break have blank lines.
 pub type Margins = neither | one | both
 
 // `margins` has those of each page break that was taken out, by where the next line begins.
 pub fn blocks_of(source: Str, margins: Map<Size, Margins> = Map()) -> List<Block> {
-  var blocks = List<Block>(), lines = lines_of(source), is_listing = false
+  var blocks = List<Block>(), lines = lines_of(source), listing = Listing.no
   for edit line in lines {
     if margins.get(line.start - line.indent) is some(sides) and blocks.last() is some(last) {
-      line.follows_blank = parts_blocks(sides, last, line, is_listing)
+      line.follows_blank = parts_blocks(sides, last, line, listing)
     }
 
-    if blocks.last() is some(last) and continues(last, line, is_listing) {
+    if blocks.last() is some(last) and continues(last, line, listing) {
       edit block = blocks[blocks.size - 1]
       block.text.add(source[block.start + block.text.size..line.start + line.text.size])
     } else {
-      is_listing = line.marker is none
-        and blocks.last() is some(before)
-        and (before.ends_in_colon() or (is_listing and not line.follows_blank))
+      listing = if blocks.last() is some(before) { listing_at(line, before, listing) } else { :no }
       blocks.push(line)
     }
   }
 
   blocks
+}
+
+fn listing_at(line: Block, before: Block, listing: Listing) -> Listing {
+  if line.marker is not none { return :no }
+  if before.ends_in_colon() { return :after_colon }
+  if listing != :no and not line.follows_blank { return listing }
+  if heads_a_list(before.body(), line.text) { :after_heading } else { :no }
 }
 
 // Makes a block of each line that isn't blank.
@@ -88,39 +97,44 @@ pub fn lines_of(source: Str) -> List<Block> {
 
 // Whether the blank lines beside a page break part two blocks, or are only the edge of the page.
 // The edge is likelier if they're on both sides.
-fn parts_blocks(sides: Margins, block: Block, line: Block, is_listing: Bool) -> Bool {
+fn parts_blocks(sides: Margins, block: Block, line: Block, listing: Listing) -> Bool {
   if sides == :neither { return false }
 
   // Only an item begins in lower case after a blank line, so this list has one between its items.
   if block.follows_blank and starts_in_lower_case(block.text) { return true }
-  if not continues(block, line, is_listing) {
-    return sides == :one or not is_in_close_list(block, line, is_listing)
+  if not continues(block, line, listing) {
+    return sides == :one or not is_in_close_list(block, line, listing)
   }
 
-  is_cut_short = starts_in_lower_case(line.text) or leads_on(block.text)
-  may_lack_stop = is_listing or block.is_marked_item() or is_title(block.body())
+  is_cut_short = starts_in_lower_case(line.text) or leads_on(block.text) or breaks_off(block.text)
+  may_lack_stop = listing != :no or block.is_marked_item() or is_title(block.body())
   sides == :one and may_lack_stop and not is_cut_short
 }
 
 // Whether a block and a line look like two items of a list that has no blank lines in it.
-fn is_in_close_list(block: Block, line: Block, is_listing: Bool) -> Bool {
+fn is_in_close_list(block: Block, line: Block, listing: Listing) -> Bool {
   not (block.follows_blank or block.ends_in_colon() or is_in_capitals(line.text))
     and (block.marker is none) == (line.marker is none)
-    and (is_listing or not ends_in_stop(block.text))
+    and (listing != :no or not ends_in_stop(block.text))
 }
 
-// `is_listing` says that the block may be an item of a list that has no bullets.
-fn continues(block: Block, line: Block, is_listing: Bool) -> Bool {
+// This may run long items together, and lists.stet parts them once it's sure of the list.
+fn continues(block: Block, line: Block, listing: Listing) -> Bool {
   if block.is_lone_marker() { return line.marker is none }
   if line.follows_blank or block.ends_in_colon() { return false }
   (above, below) = block.text.cut_last('\n')
   last_line = below else above
+  has_capital = starts_in_upper_case(line.text) and not line.is_marked_item()
+  if listing != :no and has_capital and breaks_off(last_line) { return true }
   if line.marker is some(marker) { return is_wrapped_marker(block, last_line, marker) }
   if ends_in_stop(last_line) and not ends_in_abbreviation(last_line) {
     return block.marker is not none and line.indent > block.indent
   }
 
-  if is_listing and (last_line.size < full_line or ends_in_join(last_line)) { return false }
+  if listing == :after_colon and (last_line.size < full_line or ends_in_join(last_line)) {
+    return false
+  }
+
   if starts_in_lower_case(line.text) or leads_on(last_line) { return true }
   last_line.size >= full_line and not last_line.has('\t') and last_line != last_line.upper_ascii()
 }
@@ -141,6 +155,7 @@ fn is_wrapped_marker(block: Block, last_line: Str, marker: Marker) -> Bool {
     :bullet(_) | :hashes => false
     :counter(counter) if counter.form == :brackets => expects_brackets(last_line, counter.label)
     :counter(counter) if block.counter() is some(own) and follows(counter.label, own.label) => false
+    :section(_) | :part(_) if months.has(last_word(last_line)) => false
     else => last_line.size >= full_line and leads_on(last_line)
   }
 }

@@ -16,6 +16,10 @@ test "a number that wraps to the start of a line isn't a marker" {
   expect texts("Send:\n(1) a schedule\n(2) a plan").size == 3
 }
 
+test "a line that ends in a month doesn't take in the next section" {
+  expect texts("A sample of a report that was finished on or before 5 March\n4.3 Price").size == 2
+}
+
 test "a bullet on a line of its own joins its text" {
   expect texts("Send:\r\n•\r\nA plan\r\n•\r\nA price") == ["Send:", "•\r\nA plan", "•\r\nA price"]
 }

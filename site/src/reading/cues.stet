@@ -82,7 +82,7 @@ pub fn cue_of(text: Str) -> Cue? {
 }
 
 // A row of a timetable, or of a table of page limits, has no verb to give it away.
-fn has_figure(text: Str) -> Bool {
+pub fn has_figure(text: Str) -> Bool {
   words = words_of(text)
   for at in 0..words.size {
     if date_at(text, words, at, false) is not none or page_count_at(words, at) is not none {

@@ -3,11 +3,11 @@
 import unicode
 import ./blocks { Block, ends_in_join, ends_in_stop, expects_brackets }
 import ./counting { follows, starts_series }
-import ./cues { cue_of }
 import ./markers { Counter, Marker, counter_of }
-import ./sentences { later_sentences }
-import ./titles { is_in_capitals, is_title }
-import ./words { has_digit, starts_in_lower_case }
+import ./rows { is_timetable, rows_of }
+import ./sentences { ends_in_abbreviation, later_sentences }
+import ./titles { heads_a_list, is_in_capitals, is_sentence }
+import ./words { starts_in_lower_case }
 
 const no_bullet = Marker { kind: :bullet(""), size: 0 }
 
@@ -26,11 +26,60 @@ pub fn with_hidden_lists(blocks: [Block]) -> List<Block> {
     found.append(cut_up(block, cuts))
   }
 
-  for index in 1..found.size {
-    if is_bare_item(found[index], found[index - 1]) { found[index].marker = no_bullet }
+  with_bare_items(found)
+}
+
+// Long items look like wrapped lines, so one block may hold several.
+fn with_bare_items(blocks: [Block]) -> List<Block> {
+  var found = List<Block>(), is_in_list = false
+  for block in blocks {
+    var rows = rows_of(block)
+    if not block.is_inline {
+      is_in_list = found.last() is some(previous) and has_bare_items(block, rows, previous)
+    }
+
+    if is_in_list {
+      count = if is_after_list(rows, found[found.size - 1]) { rows.size - 1 } else { rows.size }
+      for edit row in rows[..count] {
+        if not row.is_inline { row.marker = no_bullet }
+      }
+    }
+
+    if is_in_list or is_timetable(rows, found.last()) {
+      found.append(rows)
+    } else {
+      found.push(block)
+    }
   }
 
   found
+}
+
+fn has_bare_items(block: Block, rows: [Block], previous: Block) -> Bool {
+  if is_bare_item(block, previous) { return true }
+  if rows.size == 1 or not is_bare_item(rows[0], previous) { return false }
+
+  // A paragraph that comes after the list may wrap before a capital too.
+  not ends_sentence(block)
+    or (previous.marker == no_bullet
+      and not block.follows_blank
+      and (is_sentence(previous.text) or not is_sentence(rows[0].text)))
+}
+
+// Whether the last row is a sentence that has run into a list whose items have no full stops.
+fn is_after_list(rows: [Block], previous: Block) -> Bool {
+  [_, .., last] = rows else return false
+  has_no_stops = if previous.marker == no_bullet {
+    not ends_in_stop(previous.text)
+  } else {
+    rows.size > 2
+  }
+
+  has_no_stops and ends_sentence(last) and is_sentence(last.text)
+}
+
+fn ends_sentence(block: Block) -> Bool {
+  block.ends_in_colon() or (ends_in_stop(block.text) and not ends_in_abbreviation(block.text))
 }
 
 // Finds the items of "shall send (a) a plan and (b) a price". A list may carry on from an earlier
@@ -130,21 +179,14 @@ fn is_bare_item(block: Block, previous: Block) -> Bool {
   }
 
   if ends_in_join(previous.text) or starts_in_lower_case(block.text) { return true }
-  if block.ends_in_colon() or ends_in_stop(block.text) != ends_in_stop(previous.text) {
-    return false
-  }
+  if block.ends_in_colon() { return false }
+
+  // The point of "3 p.m." may or may not be a full stop.
+  is_unclear = ends_in_abbreviation(block.text) or ends_in_abbreviation(previous.text)
+  if ends_in_stop(block.text) != ends_in_stop(previous.text) and not is_unclear { return false }
 
   not block.follows_blank
     or (previous.follows_blank
       and block.text.size <= longest_bare_item
       and not is_in_capitals(block.text))
-}
-
-// Under "Required forms", a line such as "Tax certificate" is an item, and not another heading.
-fn heads_a_list(heading: Str, line: Str) -> Bool {
-  is_title(heading)
-    and not has_digit(heading)
-    and cue_of(heading) is not none
-    and is_title(line)
-    and not is_in_capitals(line)
 }

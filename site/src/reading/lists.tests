@@ -80,6 +80,29 @@ test "a timetable's long rows are queued one by one, with or without a lead-in" 
   expect open_wordings(review_of("{opening}\n{rows.join("\n")}")) == rows.map(it => on_one_line(it))
 }
 
+const long_item = "A cover letter signed by an officer who can bind the firm"
+
+test "a paragraph after such a list isn't an item, and isn't cut at its capitals" {
+  paragraph = "The City will send each bid that it gets to the Evaluation\nCommittee."
+  expect outline("Send:\nA plan\n{paragraph}") == ["Send:", "*A plan", paragraph]
+  expect outline("Send:\nA plan\n{long_item}\nWe will read them.")
+    == ["Send:", "*A plan", "*{long_item}", "We will read them."]
+  expect outline("Send:\nA plan\n{long_item}\nA map.")
+    == ["Send:", "*A plan", "*{long_item}", "*A map."]
+}
+
+test "a paragraph with two dates isn't a timetable" {
+  source = "Bids are due on February 19, 2027 at the office of the City\nClerk, and open on March 1 at 2 p.m."
+  expect outline(source) == [source]
+}
+
+expect outline("Send:\nA plan; and\nA map") == ["Send:", "*A plan; and", "*A map"]
+
+test "an item that has a list of its own doesn't take in the next" {
+  expect outline("Send:\nRésumés for (a) the project manager and (b) the lead engineer\nA map")
+    == ["Send:", "*Résumés for", "*(a) the project manager and", "*(b) the lead engineer", "*A map"]
+}
+
 const beginnings: List<Text> = [
   "A map",
   "Évaluation notes",

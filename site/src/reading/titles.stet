@@ -20,6 +20,25 @@ pub fn is_title(text: Str) -> Bool {
   not starts_with_command(words) or words.size <= 2
 }
 
+// Whether a text has a main verb, as "Bids must be signed" has and "Bids that are signed" hasn't.
+pub fn is_sentence(text: Str) -> Bool {
+  for word in words_of(text) {
+    if word.text is "that" | "which" | "who" | "how" { return false }
+    if sentence_words.has(word.text) { return true }
+  }
+
+  false
+}
+
+// Under "Required forms", a line such as "Tax certificate" is an item, and not another heading.
+pub fn heads_a_list(heading: Str, line: Str) -> Bool {
+  is_title(heading)
+    and not has_digit(heading)
+    and cue_of(heading) is not none
+    and is_title(line)
+    and not is_in_capitals(line)
+}
+
 pub fn is_in_capitals(text: Str) -> Bool {
   text == text.upper_ascii() and text != text.lower_ascii()
 }

@@ -94,6 +94,11 @@ pub fn starts_in_lower_case(text: Str) -> Bool {
   false
 }
 
+pub fn starts_in_upper_case(text: Str) -> Bool {
+  for char in text.chars { return unicode.is_upper(char) }
+  false
+}
+
 expect words_of("See §L.4.2(b), Résumés.").map(word => word.text)
   == ["see", "l.4.2", "b", "résumés"]
 

@@ -1,0 +1,68 @@
+// Where one item ends and the next begins, in a list that has no bullets or in a timetable. A line
+// that begins with a capital begins a new one, unless the line above breaks off.
+import unicode
+import ./blocks { Block, ends_in_stop, lines_of }
+import ./cues { has_figure }
+import ./sentences { ends_in_abbreviation, later_sentences }
+import ./titles { is_sentence }
+import ./words { has_digit, starts_in_upper_case }
+
+const unfinished_words: List<Text> = [
+  "a", "about", "against", "among", "an", "and", "any", "as", "at", "between", "by", "each",
+  "every", "for", "from", "in", "including", "into", "its", "nor", "of", "on", "or", "our", "per",
+  "see", "than", "that", "the", "their", "to", "under", "upon", "via", "which", "whose", "with",
+  "within", "without", "your",
+]
+
+// Whether a line ends on a comma, or on a word that can't end an item. "; and" does end one.
+pub fn breaks_off(line: Str) -> Bool {
+  (before, word) =
+    unicode.split_suffix_where(line, char => unicode.is_letter(char) or char is '-' | '/')
+  if before.trim_end().ends_with(";") { return false }
+  line.ends_with(",") or line.ends_with(" &") or unfinished_words.has(word.trim_prefix("and/"))
+}
+
+// Cuts a block into the rows that it would have if it were a list.
+pub fn rows_of(block: Block) -> List<Block> {
+  lines = lines_of(block.text)
+  var rows = List<Block>(), from: Size = 0
+  for at, line in lines {
+    if lines.get(at + 1) is some(next)
+        and (breaks_off(line.text) or not starts_in_upper_case(next.text)) {
+      continue
+    }
+
+    rows.push(Block {
+      start: block.start + from,
+      text: block.text[from..line.start + line.text.size],
+      marker: if from == 0 { block.marker } else { none },
+      indent: block.indent,
+      follows_blank: block.follows_blank,
+      is_inline: block.is_inline and from == 0,
+    })
+
+    from = lines.get(at + 1)?.start else block.text.size
+  }
+
+  rows
+}
+
+// A timetable needs no lead-in. It shows by having two rows or more with a date and no full stop.
+pub fn is_timetable(rows: [Block], previous: read Block?) -> Bool {
+  if rows.size < 2 or rows[0].marker is not none { return false }
+  follows_row = not rows[0].follows_blank and previous is some(above) and is_dated_row(above.text)
+  rows.count(row => is_dated_row(row.text)) >= if follows_row { 1 } else { 2 }
+}
+
+fn is_dated_row(text: Str) -> Bool {
+  if ends_in_stop(text) and not ends_in_abbreviation(text) { return false }
+
+  // The first line of a wrapped sentence may have a date too, but seldom ends on it.
+  ends_in_figure = has_digit(text.last_bytes(" 3:00 p.m.".size))
+  later_sentences(text).is_empty()
+    and (ends_in_figure or not is_sentence(text))
+    and has_figure(text)
+}
+
+expect breaks_off("A map of") and breaks_off("A map,") and breaks_off("A map and/or")
+expect not breaks_off("A map; and") and not breaks_off("Plan A") and not breaks_off("A sign-in")
