@@ -37,3 +37,16 @@ test "two pairs with the same words have different ids" {
   found = conflicts("Bids must fit 9 pages. Bids must fit 8 pages. Bids must fit 8 pages.")
   expect found.size == 2 and found[0].id != found[1].id
 }
+
+test "a deadline that doesn't name the proposal is paired with one that does" {
+  source = """
+    2.1 Proposals are due by 3:00 PM on February 19, 2027.
+    4.3 Submit one original to the City Clerk no later than 2:00 PM on February 19, 2027.
+    4.4 Offers must be received by February 17, 2027.
+    7.1 Invoices must be submitted by June 30, 2027.
+    """
+  expect pairs(source) == [
+    "3:00 PM on February 19, 2027 / 2:00 PM on February 19, 2027",
+    "3:00 PM on February 19, 2027 / February 17, 2027",
+  ]
+}
