@@ -1,3 +1,5 @@
+import time
+import ../reading/dates { months }
 import ../reading/figures { figures_in }
 import ../reading/reader { read }
 
@@ -49,4 +51,42 @@ test "a deadline that doesn't name the proposal is paired with one that does" {
     "3:00 PM on February 19, 2027 / 2:00 PM on February 19, 2027",
     "3:00 PM on February 19, 2027 / February 17, 2027",
   ]
+}
+
+// What a clause says before its date, and whether that's a deadline for nobody knows what.
+table Saying | text: Str                                    | is_stray: Bool {
+  due        | "The original is due on"                     | true
+  submit     | "Submit two copies by"                       | true
+  submitted  | "Copies must be submitted by"                | true
+  received   | "Offers must be received by"                 | true
+  listed     | "These must be received:\n(a) two copies by" | true
+  closed     | "The office is shut on"                      | false
+  repairs    | "Due to repairs, the office is shut on"      | false
+  questions  | "Questions are due by"                       | false
+}
+
+type Days = Int where -20 <= it <= 20
+type DayOfCycle = Int where 0 <= it < 4 * 365
+type Hour = Int where 2 <= it <= 3
+
+fn written(date: time.Date, hour: Hour?, has_year: Bool) -> Text {
+  month = months[date.month - 1]
+  year = if has_year { ", {date.year}" } else { "" }
+  time_of_day = if hour is some(it) { " at {it}:00 PM" } else { "" }
+  "{month[..1].upper_ascii()}{month[1..]} {date.day}{year}{time_of_day}"
+}
+
+test "a stray deadline is paired just when it's off the proposal's by 14 days or less" (
+  start: DayOfCycle,
+  apart: Days,
+  hours: (Hour?, Hour?),
+) {
+  (saying, has_year) = (each(0..Saying.all.size), each(true, false))
+  date = time.Date.of(2026, 12, 25)?.plus_days(start) else panic("that's a date")
+  other = date.plus_days(apart) else panic("that's a date")
+  deadline = "2.1 Proposals are due by {written(date, hours.0, true)}."
+  stray = "2.2 {Saying.all[saying].text} {written(other, hours.1, has_year)}."
+  is_off = apart != 0 or (hours is (some(first), some(second)) and first != second)
+  count = if Saying.all[saying].is_stray and is_off and apart.abs() <= 14 { 1 } else { 0 }
+  expect pairs("{deadline}\n{stray}").size == count and pairs("{stray}\n{deadline}").size == count
 }
