@@ -29,7 +29,7 @@ Dividing a request into sentences, lists and sections is guesswork. The proofs h
 | An amendment reopens changed clauses and those that cite them. | A verdict stands only if the clause's wording, lead-ins, heading and cited text are all as they were. A sentence or an item that's new, reworded, or cites changed text is queued. A matched clause keeps its owner and question, and if nothing about it changed, its verdict, unless it's a repeat. A mandatory or scored clause with no match is reported as removed. | Finding citations, matching old clauses to new, and leaving numbers and line breaks out of the comparison. |
 | Page breaks change nothing about what's queued, paired or reopened. | Each header or footer that was found is in the queue or in the sweep. | Finding page breaks, and that a request reads the same without them. Tests draw requests and break them at random. |
 | Unflagged text stays available for a final sweep. | Every byte of the source is in a clause, which is checked each time that a request is read or loaded. Every sentence, item, heading, header and footer is in the queue or in the sweep, and the count of what's unread isn't zero while one of them is unread. A bare lead-in is in the sweep, or above an item that's queued. Whatever an amendment adds or rewords is unread. | Telling page numbers and the contents page from the rest. They alone are left out, and are always in the request beside the queue. That a heading needs no tick of its own. |
-| Conflicting page limits or dates come up as pairs. | Two figures in different clauses are paired if they were read as being for the same thing and as differing. Equal figures never are. | Finding the figures, guessing what each is for, and comparing dates. The Conflicts screen lists them all, to check by eye. |
+| Conflicting page limits or dates come up as pairs. | Two figures in different clauses are paired if they were read as being for the same thing and as differing, or as a proposal deadline and something unnamed that's due near it. Equal figures never are. | Finding the figures, guessing what each is for and whether it's due, and comparing dates, which includes counting the 14 days. The Conflicts screen lists them all, to check by eye. |
 | A repeat can't hide an obligation. | A repeat always names a clause that's mandatory or scored. | |
 
 No proof covers what the page draws or saves. Page tests read back the screens and the downloads. Printing isn't tested.
@@ -50,6 +50,7 @@ A page break is a page number, with any lines that stand beside the page number,
 - Citations are followed for one step. If A cites B and B cites C, a change to C reopens B, and not A.
 - A short lead-in such as "Bids shall include:" is shown with each of its items, and isn't queued by itself.
 - In a list that has lost its bullets, a line that begins with a capital begins a new item, unless the line above breaks off on a comma or on a word such as "the", "of" or "and". A line that ends in "; and" hasn't broken off. So an item that wraps in the middle of a name comes up as two cards. A timetable is such a list, and needs no lead-in if two of its rows have dates.
+- Where a clause or its lead-in says that something is due, submitted or received, and the page can't tell what its date is for, that date is paired with each proposal deadline that differs from it by 14 days or less, including by the time of day alone. Days are counted on the calendar, and a date with no year is put in the nearest. As with every pair, the two have to be in different clauses.
 - A numbered line that ends in a number is taken for part of the contents page only if dots lead to the number, or the request has such a heading.
 - Reopening a clause clears its "Met" tick. A ruling on a conflict, with the question that it raised, lapses if either clause is reworded.
 - An amendment is given as the new text. A notice such as "delete 4.2 and insert…" isn't interpreted, so make its changes in the section.

@@ -10,6 +10,23 @@ pub const months: List<Text> = [
   "november", "december",
 ]
 
+// Whether two dates are at most so many days apart. One with no year is put in the nearest.
+pub fn are_within(days: Int, a: Day, b: Day) -> Bool {
+  // If neither has a year, a common one puts them closest.
+  year = a.year else b.year else 2027
+  [year - 1, year, year + 1].any(guess => {
+    (first, second) = if a.year is none { (guess, year) } else { (year, guess) }
+    a.number_in(a.year else first) is some(from)
+      and b.number_in(b.year else second) is some(to)
+      and (from - to).abs() <= days
+  })
+}
+
+// February 29 is counted as March 1 in a year that hasn't one.
+fn Day.number_in(self, year: Int) -> Int? {
+  (try time.Date.of(year, @month, 1)).day_number() + @day - 1
+}
+
 // The capital tells May from "Section 5 may change".
 fn month_at(text: Str, words: [Word], at: Int) -> Int? {
   word = try words.get(at)

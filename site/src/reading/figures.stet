@@ -2,13 +2,14 @@
 import ../rules/document { Document }
 import ./dates { Day, date_at, is_day_first_at, time_at }
 import ./page_counts { page_count_at }
-import ./topics { event_in, first_subject, last_subject, whole_proposal }
+import ./topics { event_in, first_subject, last_subject, says_due, whole_proposal }
 import ./words { Match, Word, word_at, words_of }
 
 pub type Value = pages(Int) | date(Day)
 
 // `from` and `to` are bytes of the clause's quote. The topic is none if it couldn't be guessed.
-pub data Figure { clause: Size, topic: Text?, value: Value, from: Size, to: Size }
+// It `is_due` if its clause, or a lead-in, says that something is due, submitted or received.
+pub data Figure { clause: Size, topic: Text?, value: Value, is_due: Bool, from: Size, to: Size }
 
 // A clause's quote and words, and the words of its lead-ins and its heading, nearest first.
 data Setting {
@@ -60,7 +61,9 @@ fn writes_day_first(document: Document) -> Bool {
 
 fn Setting.figure(self, take topic: Text?, value: Value, found: Match) -> Figure {
   (from, to) = (@words[found.first].from, @words[found.end - 1].to)
-  Figure { clause: @clause, topic, value, from, to }
+  lead_ins = @context[..@context.size - 1]
+  is_due = says_due(@words) or lead_ins.any(words => says_due(words))
+  Figure { clause: @clause, topic, value, is_due, from, to }
 }
 
 fn Setting.page_limits(self) -> List<Figure> {

@@ -78,7 +78,7 @@ pub fn last_subject(words: [Word]) -> Text? {
 
 data Event { topic: Text, phrases: List<Text> }
 
-const proposal_deadline = "proposal deadline"
+pub const proposal_deadline = "proposal deadline"
 
 const events: List<Event> = [
   Event { topic: "date for answers", phrases: ["answers", "responses to questions"] },
@@ -103,6 +103,21 @@ const due_words: List<Text> = [
   "due", "deadline", "received", "receipt", "submit", "submitted", "delivered", "arrive", "reach",
   "later", "close", "by", "accepted", "uploaded",
 ]
+
+const handing_in_words: List<Text> = [
+  "deadline", "submit", "submits", "submitted", "submitting", "submission", "submissions",
+  "submittal", "submittals", "receive", "receives", "received", "receipt",
+]
+
+// Whether some words say that something is due, submitted or received. "Due to rain" doesn't.
+pub fn says_due(words: [Word]) -> Bool {
+  for at, word in words {
+    next = word_at(words, at + 1)
+    if word.text == "due" and next != "diligence" and not (at == 0 and next == "to") { return true }
+  }
+
+  has_phrase(words, handing_in_words)
+}
 
 // What some words say will happen. The first thing that they name is usually their subject.
 pub fn event_in(words: [Word]) -> Text? {

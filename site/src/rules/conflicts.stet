@@ -1,7 +1,10 @@
 // Pairs the page limits and the dates that disagree.
+import ../reading/dates { are_within }
 import ../reading/figures { Figure, Value }
-import ../reading/topics { technical_proposal, whole_proposal }
+import ../reading/topics { proposal_deadline, technical_proposal, whole_proposal }
 import ./document { Document, on_one_line }
+
+const nearby_days = 14
 
 // What the coordinator means to do about a pair.
 pub type Ruling = ask | first_governs | second_governs | no_conflict
@@ -31,11 +34,26 @@ fn undercuts(whole: Figure, part: Figure) -> Bool {
     and (whole_limit < part_limit or (topic == technical_proposal and whole_limit != part_limit))
 }
 
+fn is_near_miss(a: Value, b: Value) -> Bool {
+  (:date(first), :date(second)) = (a, b) else return false
+  values_differ(a, b) and are_within(nearby_days, first, second)
+}
+
+// Something that's due close to the proposal's deadline, and isn't named, may well be the proposal.
+fn strays_from(deadline: Figure, other: Figure) -> Bool {
+  deadline.topic == proposal_deadline
+    and other.topic is none
+    and other.is_due
+    and is_near_miss(deadline.value, other.value)
+}
+
 fn disagree(a: Figure, b: Figure) -> Bool {
   if a.clause == b.clause { return false }
   (a.topic is not none and a.topic == b.topic and values_differ(a.value, b.value))
     or undercuts(a, b)
     or undercuts(b, a)
+    or strays_from(a, b)
+    or strays_from(b, a)
 }
 
 // The positions of each two figures that disagree.
@@ -52,6 +70,19 @@ fn pairs_among(figures: [Figure]) -> List<(Size, Size)> {
     }
   }
 
+  // A date that's due for no known thing is paired with each proposal deadline that's near it.
+  claim every i, deadline in figures {
+    every j, other in figures {
+      if deadline.clause != other.clause
+          and deadline.topic == proposal_deadline
+          and other.topic is none
+          and other.is_due
+          and is_near_miss(deadline.value, other.value) {
+        if i < j { result.has((i, j)) } else { result.has((j, i)) }
+      }
+    }
+  }
+
   // She's never asked to choose between two statements of the same figure.
   claim every (first, second) in result {
     first < second < figures.size and figures[first].value != figures[second].value
@@ -59,7 +90,19 @@ fn pairs_among(figures: [Figure]) -> List<(Size, Size)> {
 
   var pairs = List<(Size, Size)>()
   for second in 0..figures.size {
+    invariant every later in 0..second {
+      every earlier in 0..later {
+        if disagree(figures[earlier], figures[later]) { pairs.has((earlier, later)) }
+      }
+    }
+
     for first in 0..second {
+      invariant every later in 0..=second {
+        every earlier in 0..(if later == second { first } else { later }) {
+          if disagree(figures[earlier], figures[later]) { pairs.has((earlier, later)) }
+        }
+      }
+
       if disagree(figures[first], figures[second]) { pairs.push((first, second)) }
     }
   }
@@ -71,7 +114,7 @@ pub fn conflicts_among(document: Document, figures: [Figure]) -> List<Conflict> 
   var conflicts = List<Conflict>(), seen = Map<Text, Int>()
   for (first_at, second_at) in pairs_among(figures) {
     (first, second) = (figures[first_at], figures[second_at])
-    topic = first.topic else panic("a figure with no topic was paired")
+    topic = first.topic else second.topic else panic("two figures with no topic were paired")
     wording = "{topic}\n{describe(document, first)}\n{describe(document, second)}"
 
     // A document may say the same thing twice, and each of its pairs needs a ruling.
@@ -100,6 +143,10 @@ pub fn subject_of(figure: Figure) -> Text {
     (:date(_), some(topic)) => topic
     (:date(_), none) => "date"
   }
+}
+
+pub fn Conflict.subject(self) -> Text {
+  subject_of(if @first.topic is none { @second } else { @first })
 }
 
 pub fn Conflict.involves(self, clause: Size) -> Bool {

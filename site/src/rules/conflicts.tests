@@ -90,3 +90,10 @@ test "a stray deadline is paired just when it's off the proposal's by 14 days or
   count = if Saying.all[saying].is_stray and is_off and apart.abs() <= 14 { 1 } else { 0 }
   expect pairs("{deadline}\n{stray}").size == count and pairs("{stray}\n{deadline}").size == count
 }
+
+test "deadlines with no years are compared across New Year, and one that's a year out isn't paired" {
+  expect pairs("Bids are due January 3. Submit copies by December 28.").size == 1
+  expect pairs("Bids are due March 1, 2027. Submit copies by February 29.").size == 1
+  expect pairs("Bids are due March 1, 2027. Submit copies by March 1, 2028.") == []
+  expect pairs("Submit copies by March 1. Submit forms by March 2.") == []
+}

@@ -40,9 +40,9 @@ fn capitalized(text: Str) -> Text {
 }
 
 view Pair(document: Document, conflict: Conflict, ruling: Ruling?) {
-  <article class="pair stack" aria-label={subject_of(conflict.first)}>
+  <article class="pair stack" aria-label={conflict.subject()}>
     <h2>
-      {capitalized(subject_of(conflict.first))}
+      {capitalized(conflict.subject())}
       if ruling is none { <span class="badge" data-state="open">"To settle"</span> }
     </h2>
     <div class="sides">

@@ -45,3 +45,14 @@ test "with no conflicts, the screen says so" {
   tab.click("Conflicts")
   expect tab.is_visible("No page limits or dates were found to disagree.")
 }
+
+test "a deadline that doesn't name the proposal comes up with the proposal's, and can be asked about" {
+  tab = begin("1.1 Offers must be received by May 1.\n1.2 Proposals are due May 3.")
+  tab.click("Conflicts")
+  expect tab.has_text(css(".pair h2"), "Proposal deadline")
+  expect tab.texts(css(".pair mark")) == ["May 1", "May 3"]
+  tab.click("Ask the client")
+  tab.click("Questions")
+  expect tab.screen()
+    .contains("Section 1.1 gives “May 1”, but Section 1.2 gives “May 3” for the proposal deadline.")
+}
