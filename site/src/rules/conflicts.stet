@@ -90,12 +90,6 @@ fn pairs_among(figures: [Figure]) -> List<(Size, Size)> {
 
   var pairs = List<(Size, Size)>()
   for second in 0..figures.size {
-    invariant every later in 0..second {
-      every earlier in 0..later {
-        if disagree(figures[earlier], figures[later]) { pairs.has((earlier, later)) }
-      }
-    }
-
     for first in 0..second {
       invariant every later in 0..=second {
         every earlier in 0..(if later == second { first } else { later }) {
