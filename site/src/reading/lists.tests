@@ -138,3 +138,13 @@ test "any list with no bullets has one card for each item, however long" (
   expect cards.map(index => Text(review.document.quote(index)))
     == opening.lines()[1..].map(it => Text(it)) + items
 }
+
+test "a stray full stop doesn't end such a list, though a sentence or a heading does" {
+  expect outline("Send:\nA plan\nProof of insurance.")
+    == ["Send:", "*A plan", "*Proof of insurance."]
+  expect outline("Send:\nA plan.\nProof of insurance")
+    == ["Send:", "*A plan.", "*Proof of insurance"]
+  after = each("The City reads them.", "Late bids will fail.", "Staff read them. It takes a day.")
+  expect outline("Send:\nA plan\n{after}") == ["Send:", "*A plan", after]
+  expect outline("Send:\nA plan.\nOur Town") == ["Send:", "*A plan.", "Our Town"]
+}
