@@ -6,8 +6,8 @@ import ./counting { follows, starts_series }
 import ./markers { Counter, Marker, counter_of }
 import ./rows { is_timetable, rows_of }
 import ./sentences { ends_in_abbreviation, later_sentences }
-import ./titles { heads_a_list, is_in_capitals, is_sentence }
-import ./words { starts_in_lower_case }
+import ./titles { heads_a_list, is_in_capitals, is_sentence, is_unnumbered_title }
+import ./words { starts_in_lower_case, word_at, words_of }
 
 const no_bullet = Marker { kind: :bullet(""), size: 0 }
 
@@ -183,10 +183,23 @@ fn is_bare_item(block: Block, previous: Block) -> Bool {
 
   // The point of "3 p.m." may or may not be a full stop.
   is_unclear = ends_in_abbreviation(block.text) or ends_in_abbreviation(previous.text)
-  if ends_in_stop(block.text) != ends_in_stop(previous.text) and not is_unclear { return false }
+  if ends_in_stop(block.text) != ends_in_stop(previous.text) and not is_unclear {
+    return not block.follows_blank and is_phrase(block.text)
+  }
 
   not block.follows_blank
     or (previous.follows_blank
       and block.text.size <= longest_bare_item
       and not is_in_capitals(block.text))
+}
+
+const subjects: List<Text> = [
+  "all", "each", "if", "it", "our", "the", "there", "these", "they", "this", "we", "you",
+]
+
+// Whether a text looks like the name of a thing, and not like a sentence or a heading.
+fn is_phrase(text: Str) -> Bool {
+  later_sentences(text).is_empty()
+    and not (is_sentence(text) or subjects.has(word_at(words_of(text), 0)))
+    and not is_unnumbered_title(text, false)
 }
