@@ -1,7 +1,7 @@
 main { max-width: 58rem; }
 
 article { margin-bottom: 1rem; padding: 1.1rem 1.5rem 0.9rem; }
-h2 { margin: 0 0 0.3rem; font: 700 1.06rem var(--font-serif); }
+h2 { margin: 0 0 0.3rem; color: var(--muted-foreground); font: 600 0.8rem var(--font-sans); }
 ul { margin: 0; padding: 0; list-style: none; }
 
 li { display: flex; gap: 1rem; align-items: baseline; margin: 0; padding-block: 0.25rem; }
