@@ -27,8 +27,8 @@ Dividing a request into sentences, lists and sections is guesswork. The proofs h
 | Every checklist entry quotes the source exactly and gives its section. | An entry's quote and lead-ins are each an unbroken piece of the pasted text, and it names the section that its clause was read to be in. Every clause that's marked mandatory or scored has an entry, even while it's reopened. | That the section was read rightly. The table and the download. |
 | Each item under a mandatory lead-in is queued separately. | A clause is in the queue, once, if any of its lead-ins was read as mandatory or has been marked so. | Finding the items, their lead-ins and the mandatory words. |
 | An amendment reopens changed clauses and those that cite them. | A verdict stands only if the clause's wording, lead-ins, heading and cited text are all as they were. A sentence or an item that's new, reworded, or cites changed text is queued. A matched clause keeps its owner and question, and if nothing about it changed, its verdict, unless it's a repeat. A mandatory or scored clause with no match is reported as removed. | Finding citations, matching old clauses to new, and leaving numbers, line breaks and page breaks out of the comparison. |
-| Page breaks change nothing about what's queued, paired or reopened. | Each header or footer that was found is in the queue or in the sweep. | Finding page breaks, and that a request reads the same without them. Tests draw requests and break them at random. |
-| Unflagged text stays available for a final sweep. | Every byte of the source is in a clause or its page breaks, which is checked each time that a request is read or loaded. Every sentence, item, heading, header and footer is in the queue or in the sweep, and the count of what's unread isn't zero while one of them is unread. A bare lead-in is in the sweep, or above an item that's queued. Whatever an amendment adds or rewords is unread. | Telling page numbers and the contents page from the rest. They alone are left out, and are always in the request beside the queue. That a heading needs no tick of its own. |
+| Page breaks change nothing about what's queued, paired or reopened. | Each header or footer that was found is in the queue or in the sweep. | Finding page breaks, and that a request reads the same without them. Tests draw requests and break them at random. Taking them out of a bid that an earlier version saved, before it's amended. |
+| Unflagged text stays available for a final sweep. | Every byte of the source is in a clause or its page breaks, which is checked each time that a request is read or loaded. Every sentence, item, heading, header and footer is in the queue or in the sweep, and the count of what's unread isn't zero while one that isn't queued is unread. A bare lead-in is in the sweep, or above an item that's queued. Whatever an amendment adds or rewords is unread. | Telling page numbers and the contents page from the rest. They alone are left out, and are always in the request beside the queue. That a heading needs no tick of its own. |
 | Conflicting page limits or dates come up as pairs. | Two figures in different clauses are paired if they were read as being for the same thing and as differing, or as a proposal deadline and something unnamed that's due near it. Equal figures never are. | Finding the figures, guessing what each is for and whether it's due, and comparing dates, which includes counting the 14 days. The Conflicts screen lists them all, to check by eye. |
 | A repeat can't hide an obligation. | A repeat always names a clause that's mandatory or scored. | |
 
