@@ -3,7 +3,7 @@ import ./words
 pub fn read(source: Str) -> Document { read_request(source) else panic("there's no text") }
 
 // Each clause but the headings, as "section | lead-in > wording".
-fn shape(source: Str) -> List<Text> {
+pub fn shape(source: Str) -> List<Text> {
   document = read(source)
   var lines = List<Text>()
   for index, clause in document.clauses {

@@ -1,0 +1,110 @@
+import ../rules/review { queue_lines, review_of }
+import ../rules/sweep { swept_quotes }
+import ./reader { shape }
+
+// The queue's lines for the clauses that begin with a number, a letter or a bullet.
+fn queued_items(source: Str) -> List<Text> {
+  review = review_of(source)
+  lines = queue_lines(review)
+  var items = List<Text>()
+  for at, index in review.queue() {
+    if not review.document.clauses[index].marker.is_empty() { items.push(lines[at]) }
+  }
+
+  items
+}
+
+const services = """
+  2. Scope
+  The Consultant shall provide the following services:
+
+  • Stakeholder engagement
+
+  Twelve interviews, held in person.
+
+  • Community survey
+
+  A survey in English and Spanish.
+
+  • Final plan
+
+  Twenty bound copies.
+
+  3. Background
+  The County has nine departments.
+  """
+
+test "bullets go on past the paragraphs between them" {
+  expect queued_items(services)
+    == ["Stakeholder engagement", "Community survey", "Final plan"].map(item => {
+      "2 Scope | The Consultant shall provide the following services: > {item}"
+    })
+}
+
+fn submission(markers: [Text], stray: Str) -> Text {
+  """
+    4. Submission
+    Each proposal must be accompanied by:
+    {markers[0]} The signed addenda.
+    {markers[1]} The affidavit.
+
+    {stray}
+
+    {markers[2]} A completed W-9.
+    {markers[3]} Proof of insurance.
+
+    The County thanks all who reply.
+    """
+}
+
+const accompanied = "Each proposal must be accompanied by:"
+
+test "bullets go on past a line that's only a number, which is swept" {
+  review = review_of(submission(["•", "•", "•", "•"], "7"))
+  expect queue_lines(review)
+    == ["The signed addenda.", "The affidavit.", "A completed W-9.", "Proof of insurance."].map(
+      item => "4 Submission | {accompanied} > {item}"
+    )
+  expect swept_quotes(review) == ["4. Submission", "7", "The County thanks all who reply."]
+}
+
+test "letters go on past a line that looks like a heading" {
+  source = submission(["(a)", "(b)", "(c)", "(d)"], "7\nCity of Alder Creek")
+  expect queued_items(source) == [
+    "4(a) Submission | {accompanied} > The signed addenda.",
+    "4(b) Submission | {accompanied} > The affidavit.",
+    "4(c) Submission | {accompanied} > A completed W-9.",
+    "4(d) Submission | {accompanied} > Proof of insurance.",
+  ]
+  expect swept_quotes(review_of(source))
+    == ["4. Submission", "7", "City of Alder Creek", "The County thanks all who reply."]
+}
+
+const cut_item = """
+  4.2 Content
+  Each proposal must include:
+  • A cover letter that is addressed to the City's Project
+  Page 3 of 9
+
+  Manager and signed by an officer.
+  • A work plan.
+  • A fee form.
+
+  The City already holds:
+
+  • A staff survey.
+  • A map of its offices.
+  """
+
+test "bullets go on past the end of an item that a page cut off, but not past a new lead-in" {
+  expect queued_items(cut_item)
+    == [
+      "A cover letter that is addressed to the City's Project",
+      "A work plan.",
+      "A fee form.",
+    ].map(item => "4.2 Content | Each proposal must include: > {item}")
+  expect shape(cut_item).last_items(2) == [
+    "4.2 Content | The City already holds: > A staff survey.",
+    "4.2 Content | The City already holds: > A map of its offices.",
+  ]
+}
