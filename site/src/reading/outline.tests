@@ -108,3 +108,60 @@ test "bullets go on past the end of an item that a page cut off, but not past a 
     "4.2 Content | The City already holds: > A map of its offices.",
   ]
 }
+
+// The ways to mark a list, with # for each item's label.
+table Marking | pattern: Str | labels: List<Text> {
+  dots        | "•"          | []
+  dashes      | "-"          | []
+  letters     | "(#)"        | ["a", "b", "c", "d", "e", "f"]
+  capitals    | "#."         | ["A", "B", "C", "D", "E", "F"]
+  numerals    | "#)"         | ["i", "ii", "iii", "iv", "v", "vi"]
+  numbers     | "#."         | ["1", "2", "3", "4", "5", "6"]
+}
+
+const longest_list = 6
+
+fn Marking.marker(self, at: Size) -> Text { @pattern.replace("#", @labels.get(at) else "") }
+
+fn Marking.suffix(self, at: Size) -> Text {
+  if @labels.is_empty() { "" } else { "({@labels[at]})" }
+}
+
+// What may stand between two items. A heading or a new lead-in ends a list of bullets.
+table Stray    | text: Str                               | ends_bullets: Bool {
+  paragraph    | "Twelve interviews, held in person."    | false
+  obligation   | "It must be signed. We thank you."      | false
+  number       | "7"                                     | false
+  run_on_list  | "It covers (a) the north and (b) the south." | false
+  inner_dashes | "It covers:\n* the north\n* the south." | false
+  indented     | "It covers:\n    (1) north;\n    (2) south." | false
+  header       | "City of Alder Creek"                   | true
+  markdown     | "## More forms"                         | true
+  other_list   | "The City holds:\n(1) a survey;\n(2) a census." | true
+}
+
+type Chapter = Int where 1 <= it <= longest_list
+
+test "each item of any list is queued with its lead-in, whatever stands between" (
+  marking: Marking,
+  strays: List<List<Stray>>,
+  chapter: Chapter,
+  is_spaced: Bool,
+  is_titled: Bool,
+) {
+  // A list's number may be the one that the next section has.
+  (number, next) = each(("{chapter}", "{chapter + 1}."), ("{chapter}.1", "{chapter}.2"))
+  var lines: List<Text> = ["Section {number} Scope", "Bids must include:"], expected = List<Text>()
+  for at, before in [[]] + strays.first_items(longest_list - 1) {
+    fitting = before.first_items(3).filter(it => not (it.ends_bullets and marking.labels == []))
+    item = if is_titled { "Work Plan" } else { "A plan of the work." }
+    lines.append(fitting.map(it => Text(it.text)) + ["{marking.marker(at)} {item}"])
+    expected.push("{number}{marking.suffix(at)} Scope | Bids must include: > {item}")
+  }
+
+  lines.push("{next} Fees\nWe pay.")
+  source = lines.join(if is_spaced { "\n\n" } else { "\n" })
+  expect queued_items(source).filter(it => it.ends_with("Plan") or it.ends_with("work."))
+    == expected
+  expect shape(source).last() == "{next.trim_suffix(".")} Fees | We pay."
+}
