@@ -34,6 +34,16 @@ Dividing a request into sentences, lists and sections is guesswork. The proofs h
 
 No proof covers what the page draws or saves. Page tests read back the screens and the downloads. Printing isn't tested.
 
+## Lists
+
+**Until the next numbered section, a list goes on at its next letter or number, whatever stands between.** A list of bullets goes on at its next bullet of the same kind, unless a heading or a new lead-in stands between.
+
+- A short line with no full stop looks like a heading if it has capitals or follows a blank line, and so it ends a list of bullets.
+- The lead-in of an inner list doesn't end them, if that list is indented, runs on in its sentence, or has other bullets inside a list that's queued.
+- Where going on would leave an item out of the queue, flagged words just above it are its lead-in instead. Above a bullet, any such sentence will do. Above a letter or a number, it has to be a lead-in or a heading.
+- In section 2, a "3. Final plan" that stands apart may be the next item or the next section. It's an item if "3." or a 2.4 comes later, or if "4." is the next line. Otherwise it's the section.
+- Paragraphs that are numbered straight through a request, with no lead-in, keep to their own headings.
+
 ## Page breaks
 
 A page break is a page number, with any lines that stand beside the page number, above or below it, on two or more pages. A request is read as if its page breaks weren't there. A quote is still what you pasted, so it may have one inside it. Each running header or footer comes up once, at the end of the sweep, under "Page header or footer". It's queued only if you queue it.

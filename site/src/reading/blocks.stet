@@ -31,9 +31,13 @@ pub fn Block.counter(self) -> Counter? {
 
 pub fn Block.body(self) -> Str { unicode.trim(@text[@marker_size()..]) }
 
-fn Block.is_marked_item(self) -> Bool { @marker?.kind is some(:bullet(_) | :counter(_)) }
+pub fn Block.is_marked_item(self) -> Bool { @marker?.kind is some(:bullet(_) | :counter(_)) }
 
 pub fn Block.is_lone_marker(self) -> Bool { @is_marked_item() and @body().is_empty() }
+
+pub fn Block.is_lone_number(self) -> Bool {
+  @marker is none and not @is_inline and @text.bytes.all(byte => byte.is_digit())
+}
 
 pub fn Block.ends_in_colon(self) -> Bool {
   [":", ":-", ":–", "—"].any(ending => @body().ends_with(ending))

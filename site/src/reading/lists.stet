@@ -32,9 +32,11 @@ pub fn with_hidden_lists(blocks: [Block]) -> List<Block> {
 // Long items look like wrapped lines, so one block may hold several.
 fn with_bare_items(blocks: [Block]) -> List<Block> {
   var found = List<Block>(), is_in_list = false
-  for block in blocks {
+  for index, block in blocks {
     var rows = rows_of(block)
-    if not block.is_inline {
+    if block.is_lone_number() and blocks.get(index + 1)?.is_marked_item() == true {
+      is_in_list = false
+    } else if not block.is_inline {
       is_in_list = found.last() is some(previous) and has_bare_items(block, rows, previous)
     }
 

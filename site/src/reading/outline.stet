@@ -5,6 +5,7 @@ import ./blocks { Block, ends_in_stop }
 import ./counting { follows, series_of, starts_series }
 import ./cues { cue_of }
 import ./markers { Counter, Kind }
+import ./open_lists { OpenList, list_before }
 import ./sections { Sections }
 import ./sentences { later_sentences }
 import ./titles
@@ -12,9 +13,6 @@ import ./words { has_digit, starts_in_lower_case, words_of }
 
 // A lead-in with more words than this may hold an obligation of its own.
 const longest_bare_lead_in = 10
-
-// A list that later items may join. `kind` is the marker of its latest item.
-data OpenList { kind: Kind, indent: Size, lead_ins: List<Size>, place: Place }
 
 type Outline {
   clauses: List<Clause> = [],
@@ -31,7 +29,7 @@ type Outline {
 
 pub fn clauses_of(blocks: [Block]) -> List<Clause> {
   var outline = Outline {}
-  for index, block in blocks { outline.add(block, blocks.get(index + 1)) }
+  for index, block in blocks { outline.add(block, blocks[index + 1..]) }
 
   // "4.2 Copies   10" is from the table of contents only if there's such a heading.
   headings = Set.of(outline.clauses.map(clause => unicode.lower(clause.place.heading)))
@@ -42,11 +40,17 @@ pub fn clauses_of(blocks: [Block]) -> List<Clause> {
   outline.clauses
 }
 
-fn Outline.add(edit self, block: Block, next: read Block?) {
+fn Outline.add(edit self, block: Block, later: [Block]) {
+  // It may be a page's number, so what comes next is read as if it weren't there.
+  if block.is_lone_number() {
+    @clauses.push(Clause { start: block.start, place: @sections.place(), is_first: true })
+    return
+  }
+
   kind = copy block.marker?.kind
   is_section = match kind {
     some(:part(_) | :section(_) | :hashes) => true
-    some(:counter(counter)) => @begins_section(counter, block, next)
+    some(:counter(counter)) => @begins_section(counter, block, later)
     else => false
   }
 
@@ -59,18 +63,20 @@ fn Outline.add(edit self, block: Block, next: read Block?) {
 
   match kind {
     some(marker) if is_section => @add_section(block, marker)
-    some(:counter(counter)) if counter.form == :bare => @add_prose(Block { ..block, marker: none })
+    some(:counter(counter)) if counter.form == :bare =>
+      @add_prose(Block { ..block, marker: none }, later)
     some(marker) => @add_item(block, marker)
-    none => @add_prose(block)
+    none => @add_prose(block, later)
   }
 
   @previous = block
 }
 
 // "3." may begin a section or an item, so this goes by what's around it.
-fn Outline.begins_section(self, counter: Counter, block: Block, next: read Block?) -> Bool {
+fn Outline.begins_section(self, counter: Counter, block: Block, later: [Block]) -> Bool {
   if counter.form is :brackets | :bracket or starts_in_lower_case(counter.label) { return false }
   label = counter.label
+  next: read Block? = later.first()
   is_expected = @sections.expects(label)
   is_titled = titles.is_title(block.body()) or titles.is_contents_line(block.body())
   if counter.form == :bare {
@@ -82,10 +88,34 @@ fn Outline.begins_section(self, counter: Counter, block: Block, next: read Block
   if next?.marker?.kind is some(:section([first, "1"])) and first == label { return true }
   if starts_series(label) and @previous.ends_in_colon() { return false }
   is_in_run =
-    next?.counter() is some(later) and later.form == :point and follows(later.label, label)
-  if @list_before(counter) is none { return is_expected or (is_titled and not is_in_run) }
+    next?.counter() is some(after) and after.form == :point and follows(after.label, label)
+  if list_before(@lists, counter, block) is none {
+    return is_expected or (is_titled and not is_in_run)
+  }
+
   stands_apart = block.follows_blank or titles.is_in_capitals(block.body()) or not @follows_item()
-  is_expected and is_titled and stands_apart and not is_in_run
+  is_expected and is_titled and stands_apart and not is_in_run and not @is_too_soon(label, later)
+}
+
+// Whether the section with this number can't begin yet, because the number comes again or the
+// current section has more subsections. A list that counts afresh on the way shows nothing.
+fn Outline.is_too_soon(self, label: Str, later: [Block]) -> Bool {
+  var other_list = ""
+  for block in later {
+    match block.marker?.kind {
+      some(:part(_)) => return false
+      some(:section([number])) => return number == label and @sections.expects_at_top(label)
+      some(:section(path)) => return follows(label, path[0])
+      some(:counter(it)) if it.form == :point and series_of(it.label) == series_of(label) => {
+        is_other = starts_series(it.label) or follows(it.label, other_list)
+        if it.label == label and not is_other { return true }
+        other_list = if is_other { it.label } else { "" }
+      }
+      else => {}
+    }
+  }
+
+  false
 }
 
 fn Outline.follows_item(self) -> Bool { @last is some(last) and @clauses[last].role == :item }
@@ -118,13 +148,19 @@ fn Outline.add_section(edit self, block: Block, kind: Kind) {
 
 fn Outline.add_subheading(edit self, block: Block) {
   is_heading = titles.is_title(block.body())
-  @lists.clear()
+  for edit list in @lists {
+    list.is_past_heading = true
+    if list.kind is :bullet(_) or list.is_paragraphs { list.is_over = true }
+  }
+
   @sections.set_subheading(titles.bare_title(block.body()))
   @add_sentences(block, :sentence, @sections.place(), [], has_title: is_heading)
 }
 
-fn Outline.add_prose(edit self, block: Block) {
-  if not block.is_inline and titles.is_unnumbered_title(block.text, block.follows_blank) {
+fn Outline.add_prose(edit self, block: Block, later: [Block]) {
+  // The words before a list that runs on are the start of a sentence, however short they are.
+  is_whole = not block.is_inline and later.first()?.is_inline != true
+  if is_whole and titles.is_unnumbered_title(block.text, block.follows_blank) {
     return @add_subheading(block)
   }
 
@@ -134,23 +170,56 @@ fn Outline.add_prose(edit self, block: Block) {
 fn Outline.add_item(edit self, block: Block, kind: Kind) {
   if @list_for(block, kind) is some(depth) {
     @lists.truncate(depth + 1)
-    @lists[depth].kind = kind
   } else {
     @open_list(block, kind)
   }
 
-  list = @lists[@lists.size - 1]
+  edit list = @lists[@lists.size - 1]
+  (list.kind, list.is_past_heading) = (kind, false)
+  list.has_full_stop = block.is_inline and ends_in_stop(block.text)
+  @sections.set_subheading(list.subheading)
   var place = copy list.place
   if kind is :counter(counter) { place.path.push("({counter.label})") }
   @add_sentences(block, :item, place, copy list.lead_ins)
 }
 
 fn Outline.open_list(edit self, block: Block, kind: Kind) {
-  // A lettered list can be taken up again after a paragraph, but bullets can't be told apart.
-  if not @follows_item() { @lists.retain(list => list.kind is :counter(_)) }
+  for depth in 0..@lists.size {
+    if @ends_bullets(@lists[depth], block, kind) { @lists[depth].is_over = true }
+  }
+
   place = if @last is some(last) { copy @clauses[last].place } else { Place {} }
   lead_ins = @introduce()
-  @lists.push(OpenList { kind, indent: block.indent, lead_ins, place })
+  is_paragraphs = kind is :counter(Counter { label, form: :point })
+    and series_of(label) == :arabic
+    and not (@previous.ends_in_colon() or (label == "1" and @are_flagged(lead_ins)))
+  subheading = @sections.subheading
+  @lists.push(OpenList { kind, indent: block.indent, lead_ins, place, subheading, is_paragraphs })
+}
+
+// Whether a list of bullets is ended by the one that this item begins, and doesn't just hold it.
+fn Outline.ends_bullets(self, list: OpenList, block: Block, kind: Kind) -> Bool {
+  if list.kind is not :bullet(_) or block.is_inline or @follows_item() { return false }
+  if list.kind == :bullet("") { return true }
+  is_inner = block.indent >= list.indent + 2
+    or (kind is :bullet(bullet)
+      and bullet != ""
+      and kind != list.kind
+      and @are_flagged(list.lead_ins))
+  not is_inner and @has_new_lead_in(list)
+}
+
+fn Outline.are_flagged(self, clauses: [Size]) -> Bool {
+  clauses.any(index => @clauses[index].cue is not none)
+}
+
+// Whether the text just above would queue an item that this list's lead-in wouldn't.
+fn Outline.outweighs(self, list: OpenList) -> Bool {
+  not @follows_item() and @are_flagged(@introduction) and not @are_flagged(list.lead_ins)
+}
+
+fn Outline.has_new_lead_in(self, bullets: OpenList) -> Bool {
+  @outweighs(bullets) or (@previous.ends_in_colon() and not @follows_item())
 }
 
 // Returns the lead-ins for a list that begins now, and notes if the last says nothing by itself.
@@ -167,27 +236,24 @@ fn Outline.list_for(self, block: Block, kind: Kind) -> Size? {
   is_introduced = @previous.ends_in_colon()
   if kind is :counter(counter) {
     if starts_series(counter.label) and is_introduced { return none }
-    if @list_before(counter) is some(depth) { return depth }
+    if list_before(@lists, counter, block) is some(depth) {
+      is_heading = @clauses[try @last].role == :heading
+      return if (is_introduced or is_heading) and @outweighs(@lists[depth]) { none } else { depth }
+    }
+
+    // A letter may have been skipped.
     if starts_series(counter.label) { return none }
     return try @lists.find_last_where(list => {
-      list.kind is :counter(other) and series_of(other.label) == series_of(counter.label)
+      list.kind is :counter(other)
+        and series_of(other.label) == series_of(counter.label)
+        and not list.is_past_heading
     })
   }
 
   has_cue = @clauses[try @last].cue is not none
-  if @follows_item() {
-    if is_introduced and (has_cue or kind == :bullet("")) { return none }
-  } else if is_introduced or has_cue or @previous.follows_blank {
-    return none
-  }
-
-  try @lists.find_last_where(list => list.kind == kind and (list.indent - block.indent).abs() < 2)
-}
-
-fn Outline.list_before(self, counter: Counter) -> Size? {
-  try @lists.find_last_where(list => {
-    list.kind is :counter(last) and last.form == counter.form and follows(counter.label, last.label)
-  })
+  if is_introduced and (has_cue or kind == :bullet("")) { return none }
+  depth = try @lists.find_last_where(list => list.kind == kind and list.is_level_with(block))
+  if @lists[depth].is_over or @has_new_lead_in(@lists[depth]) { none } else { depth }
 }
 
 // Makes a clause of each sentence, so that no obligation can hide behind another.

@@ -159,9 +159,57 @@ test "each item of any list is queued with its lead-in, whatever stands between"
     expected.push("{number}{marking.suffix(at)} Scope | Bids must include: > {item}")
   }
 
-  lines.push("{next} Fees\nWe pay.")
+  // After item 6, nothing but the word would show that "7." is a section.
+  keyword = if marking == :numbers and next == "{expected.size + 1}." { "Section " } else { "" }
+  lines.push("{keyword}{next} Fees\nWe pay.")
   source = lines.join(if is_spaced { "\n\n" } else { "\n" })
   expect queued_items(source).filter(it => it.ends_with("Plan") or it.ends_with("work."))
     == expected
   expect shape(source).last() == "{next.trim_suffix(".")} Fees | We pay."
+}
+
+fn last_lead_ins(source: Str) -> Text { shape(source).last()?.cut('|').1?.trim() else "" }
+
+test "a heading or a new lead-in ends a list of bullets" {
+  opening = "Bids must include:\n• A plan\n\n"
+  expect last_lead_ins("{opening}OUR FILES\n• A map") == "OUR FILES > A map"
+  expect last_lead_ins("{opening}We hold:\n1. Maps\n• Roads") == "We hold: > Maps > Roads"
+}
+
+test "flagged words above an item take over from a lead-in that wouldn't queue it" {
+  (first, lead_in, second) = each(
+    ("•", "Bidders must send these.", "•"),
+    ("(a)", "Bidders must send:", "(b)"),
+    ("(a)", "REQUIRED FORMS", "(b)"),
+  )
+  expect last_lead_ins("We hold:\n{first} A map\n\n{lead_in}\n{second} A bond")
+    == "{lead_in} > A bond"
+}
+
+test "a number between a lead-in and its list is neither" {
+  review = review_of("1. Work\nBids must include:\n\n7\n\nA. Cover Letter\nB. References")
+  expect queue_lines(review) == [
+    "1(A) Work | Bids must include: > Cover Letter",
+    "1(B) Work | Bids must include: > References",
+  ]
+  expect swept_quotes(review).has("7")
+}
+
+test "a numbered section ends a list" {
+  expect shape("1.1 Bids must include:\n(a) a plan.\n1.2 We hold these.\n(b) a map.").last()
+    == "1.2(b) | We hold these. > a map."
+}
+
+test "paragraphs that are numbered straight through keep to their own headings" {
+  expect shape("Welcome\n1. We sail.\n\nRequirements\n2. We row.\n\nFees\n3. We pay.") == [
+    "Welcome (1) | Welcome > We sail.",
+    "Requirements (2) | Requirements > We row.",
+    "Fees (3) | Fees > We pay.",
+  ]
+}
+
+test "a later section or list with the same number doesn't make an item of a section" {
+  later = each("Section 2 Law", "Send:\n1. A map\n2. A bond")
+  expect shape("Section 1 Terms\n1. Work\nSend:\n1. A plan\n\n2. Fees\nWe pay.\n{later}")
+    .has("1.2 Fees | We pay.")
 }

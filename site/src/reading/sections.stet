@@ -10,7 +10,7 @@ pub type Sections {
   part: Level? = none,
   levels: List<Level> = [],
   // A heading with no number, which stands until the next heading.
-  subheading: Text? = none,
+  pub readonly subheading: Text? = none,
 }
 
 pub fn Sections.new() -> Sections { Sections {} }
@@ -54,6 +54,8 @@ fn Sections.level_before(self, label: Str) -> Size? {
 
 pub fn Sections.expects(self, label: Str) -> Bool { @level_before(label) is not none }
 
+pub fn Sections.expects_at_top(self, label: Str) -> Bool { @level_before(label) == 0 }
+
 pub fn Sections.is_empty(self) -> Bool { @levels.is_empty() }
 
 // Gives a title to the section that was just entered.
@@ -66,7 +68,7 @@ pub fn Sections.name(edit self, title: Str) {
   }
 }
 
-pub fn Sections.set_subheading(edit self, title: Str) { @subheading = title }
+pub fn Sections.set_subheading(edit self, take title: Text?) { @subheading = title }
 
 // Makes the section that was just entered, and those that follow beside it, the items of a list.
 pub fn Sections.introduce(edit self, lead_ins: [Size]) {
