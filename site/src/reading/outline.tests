@@ -213,3 +213,22 @@ test "a later section or list with the same number doesn't make an item of a sec
   expect shape("Section 1 Terms\n1. Work\nSend:\n1. A plan\n\n2. Fees\nWe pay.\n{later}")
     .has("1.2 Fees | We pay.")
 }
+
+const sections_below = """
+  SECTION III. PROPOSAL CONTENT
+  Proposals must include each of the sections below.
+  A. Letter of Transmittal
+  A letter signed by an officer.
+  B. References
+  Three public clients, with telephone numbers.
+  SECTION IV. AWARD
+  The Board meets monthly.
+  """
+
+test "a lead-in that ends in a full stop has items, though they look like headings" {
+  lead_in = "Proposals must include each of the sections below."
+  expect queued_items(sections_below) == [
+    "III(A) PROPOSAL CONTENT | {lead_in} > Letter of Transmittal",
+    "III(B) PROPOSAL CONTENT | {lead_in} > References",
+  ]
+}
