@@ -232,3 +232,63 @@ test "a lead-in that ends in a full stop has items, though they look like headin
     "III(B) PROPOSAL CONTENT | {lead_in} > References",
   ]
 }
+
+table Pointer | words: Str {
+  following   | "Bids must include the following"
+  as_follows  | "Bids shall be laid out as follows"
+  below       | "Each bid must have every one of the parts below, in order and with a tab for each"
+  after_more  | "We thank you. Submit the following"
+}
+
+// The first two markers of a series, and the heading that it's under.
+table Series     | heading: Str           | first: Str | second: Str {
+  capitals       | "SECTION III. CONTENT" | "A."       | "B."
+  numbers        | "4.2 Content"          | "1."       | "2."
+  numerals       | "Attachment A"         | "I."       | "II."
+  letters        | "1. Content"           | "(a)"      | "(b)"
+  subsections    | "4.2 Content"          | "4.2.1"    | "4.2.2"
+  after_numeral  | "SECTION III. CONTENT" | "3.1"      | "3.2"
+  dotted_letters | "SECTION III. CONTENT" | "III.A"    | "III.B"
+  unnumbered     | "CONTENT"              | "1."       | "2."
+  no_heading     | ""                     | "A."       | "B."
+}
+
+test "a mandatory sentence that points to any series is read as if it ended in a colon" (
+  pointer: Pointer,
+  series: Series,
+  is_spaced: Bool,
+  between: Stray?,
+) {
+  stray = between?.text else ""
+  lines = [
+    series.heading,
+    "{pointer.words}#",
+    "{series.first} Letter",
+    stray,
+    "{series.second} Map",
+  ]
+  source = lines.filter(it => it != "").join(if is_spaced { "\n\n" } else { "\n" })
+  queue = queue_lines(review_of(source.replace("#\n", ".\n")))
+  with_colon = queue_lines(review_of(source.replace("#\n", ":\n")))
+  expect queue == with_colon.map(
+    it => it.replace("{pointer.words.last_bytes(9)}:", "{pointer.words.last_bytes(9)}.")
+  )
+  for item in ["Letter", "Map"] {
+    expect queue.any(it => it.ends_with("{pointer.words.last_bytes(9)}. > {item}"))
+  }
+}
+
+test "other sentences lead in to no headings, and none leads in to the next section" {
+  (above, heading) = each(
+    ("4. Work\nWe describe it below.", "A."),
+    ("4. Work\nBids must be signed.", "A."),
+    ("4. Work\nBids must follow the rules below.\nWe thank you.", "A."),
+    ("4. Work\nBids must follow the rules below.", "5."),
+    ("3.4 Work\nBids must follow the rules below.", "4.1"),
+    ("G. Tax\nNone.\nH. Work\nBids must follow the rules below.", "I."),
+    ("Bids must follow the rules below.", "1."),
+  )
+  document = review_of("{above}\n{heading} Fees\nWe pay.").document
+  expect document.clauses.all(clause => clause.lead_ins.is_empty() and clause.role != :lead_in)
+  expect document.clauses.last()?.place.heading == "Fees"
+}
