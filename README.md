@@ -44,6 +44,12 @@ No proof covers what the page draws or saves. Page tests read back the screens a
 - In section 2, a "3. Final plan" that stands apart may be the next item or the next section. It's an item if "3." or a 2.4 comes later, or if "4." is the next line. Otherwise it's the section.
 - Paragraphs that are numbered straight through a request, with no lead-in, keep to their own headings.
 
+**A sentence that sounds mandatory and says "the following", "as follows" or "below" is a lead-in,** as if it ended in a colon, when the next line is the first of a lettered or numbered series inside the same section. That may be "A.", "1." or "(a)", or 4.2.1 in section 4.2.
+
+- "Should" doesn't sound mandatory, so after it lines that look like headings are still sections, and are swept.
+- Before the request's first heading, "1." and "I." begin its sections.
+- Above a bullet, such a sentence is a new lead-in too, and has a card of its own.
+
 ## Page breaks
 
 A page break is a page number, with any lines that stand beside the page number, above or below it, on two or more pages. A request is read as if its page breaks weren't there. A quote is still what you pasted, so it may have one inside it. Each running header or footer comes up once, at the end of the sweep, under "Page header or footer". It's queued only if you queue it.

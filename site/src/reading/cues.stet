@@ -3,7 +3,7 @@
 import ../rules/document { Cue }
 import ./dates { date_at }
 import ./page_counts { page_count_at }
-import ./words { Match, Word, match_at, word_at, words_of }
+import ./words { Match, Word, has_phrase, match_at, word_at, words_of }
 
 const mandatory_phrases: List<Text> = [
   "shall not", "shall", "must not", "must", "may not", "may only", "cannot", "required", "requires",
@@ -79,6 +79,13 @@ pub fn cue_of(text: Str) -> Cue? {
   }
 
   if text.trim_end().ends_with("?") or has_figure(text) { :expected } else { none }
+}
+
+const pointing_phrases: List<Text> = ["the following", "as follows", "below"]
+
+// Whether a sentence makes what comes after it mandatory, though it may end in a full stop.
+pub fn points_ahead(sentence: Str) -> Bool {
+  has_phrase(words_of(sentence), pointing_phrases) and cue_of(sentence) == :mandatory
 }
 
 // A row of a timetable, or of a table of page limits, has no verb to give it away.

@@ -3,7 +3,7 @@ import unicode
 import ../rules/document { Clause, Place, Role }
 import ./blocks { Block, ends_in_stop }
 import ./counting { follows, series_of, starts_series }
-import ./cues { cue_of }
+import ./cues { cue_of, points_ahead }
 import ./markers { Counter, Kind }
 import ./open_lists { OpenList, list_before }
 import ./sections { Sections }
@@ -23,6 +23,8 @@ type Outline {
   last: Size? = none,
   // The lead-ins that a list would have if it began now.
   introduction: List<Size> = [],
+  // Whether one of those, in the latest block, is like "Bids must include the following."
+  points_ahead: Bool = false,
   // The clauses that may be from the table of contents or from some other table, and their titles.
   rows: List<(Size, Text)> = [],
 }
@@ -86,7 +88,7 @@ fn Outline.begins_section(self, counter: Counter, block: Block, later: [Block]) 
   }
 
   if next?.marker?.kind is some(:section([first, "1"])) and first == label { return true }
-  if starts_series(label) and @previous.ends_in_colon() { return false }
+  if starts_series(label) and (@previous.ends_in_colon() or @points_to(label)) { return false }
   is_in_run =
     next?.counter() is some(after) and after.form == :point and follows(after.label, label)
   if list_before(@lists, counter, block) is none {
@@ -95,6 +97,13 @@ fn Outline.begins_section(self, counter: Counter, block: Block, later: [Block]) 
 
   stands_apart = block.follows_blank or titles.is_in_capitals(block.body()) or not @follows_item()
   is_expected and is_titled and stands_apart and not is_in_run and not @is_too_soon(label, later)
+}
+
+// Whether the sentence above leads in to the series that this label begins. "I." may be the section
+// after H, and a "1." that comes before any heading is the request's first.
+fn Outline.points_to(self, label: Str) -> Bool {
+  is_first_section = @sections.place() == Place {} and label is "1" | "I"
+  @points_ahead and not is_first_section and not @sections.expects(label)
 }
 
 // Whether the section with this number can't begin yet, because the number comes again or the
@@ -121,6 +130,7 @@ fn Outline.is_too_soon(self, label: Str, later: [Block]) -> Bool {
 fn Outline.follows_item(self) -> Bool { @last is some(last) and @clauses[last].role == :item }
 
 fn Outline.add_section(edit self, block: Block, kind: Kind) {
+  before = copy @sections
   match kind {
     :part(name) => @sections.enter_part(name)
     :section(path) => @sections.enter(path)
@@ -130,8 +140,10 @@ fn Outline.add_section(edit self, block: Block, kind: Kind) {
 
   @lists.clear()
   body = block.body()
-  if @previous.ends_in_colon() and @sections.place().path.last() == "1" {
-    @sections.introduce(@introduce())
+  has_colon = @previous.ends_in_colon()
+  if (has_colon and @sections.place().path.last() == "1")
+      or ((has_colon or @points_ahead) and @sections.is_first_inside(before)) {
+    @sections.introduce(@introduce(is_series: true))
   }
 
   lead_ins = @sections.lead_ins()
@@ -189,10 +201,10 @@ fn Outline.open_list(edit self, block: Block, kind: Kind) {
   }
 
   place = if @last is some(last) { copy @clauses[last].place } else { Place {} }
-  lead_ins = @introduce()
+  lead_ins = @introduce(is_series: kind is :counter(first) and starts_series(first.label))
   is_paragraphs = kind is :counter(Counter { label, form: :point })
     and series_of(label) == :arabic
-    and not (@previous.ends_in_colon() or (label == "1" and @are_flagged(lead_ins)))
+    and not (@follows_lead_in() or (label == "1" and @are_flagged(lead_ins)))
   subheading = @sections.subheading
   @lists.push(OpenList { kind, indent: block.indent, lead_ins, place, subheading, is_paragraphs })
 }
@@ -219,15 +231,19 @@ fn Outline.outweighs(self, list: OpenList) -> Bool {
 }
 
 fn Outline.has_new_lead_in(self, bullets: OpenList) -> Bool {
-  @outweighs(bullets) or (@previous.ends_in_colon() and not @follows_item())
+  @outweighs(bullets) or (@follows_lead_in() and not @follows_item())
 }
 
+fn Outline.follows_lead_in(self) -> Bool { @previous.ends_in_colon() or @points_ahead }
+
 // Returns the lead-ins for a list that begins now, and notes if the last says nothing by itself.
-fn Outline.introduce(edit self) -> List<Size> {
+// The list `is_series` if it begins with the first of some letters or numbers.
+fn Outline.introduce(edit self, is_series: Bool) -> List<Size> {
   edit clause = @clauses[@last else return []]
   text = @previous.text[max(clause.start - @previous.start, @previous.marker_size())..]
   is_bare = words_of(text).size <= longest_bare_lead_in and not has_digit(text)
-  if clause.role == :sentence and is_bare and not ends_in_stop(text) { clause.role = :lead_in }
+  is_open = not ends_in_stop(text) or (is_series and points_ahead(text))
+  if clause.role == :sentence and is_bare and is_open { clause.role = :lead_in }
   @introduction
 }
 
@@ -237,8 +253,8 @@ fn Outline.list_for(self, block: Block, kind: Kind) -> Size? {
   if kind is :counter(counter) {
     if starts_series(counter.label) and is_introduced { return none }
     if list_before(@lists, counter, block) is some(depth) {
-      is_heading = @clauses[try @last].role == :heading
-      return if (is_introduced or is_heading) and @outweighs(@lists[depth]) { none } else { depth }
+      may_lead_in = @follows_lead_in() or @clauses[try @last].role == :heading
+      return if may_lead_in and @outweighs(@lists[depth]) { none } else { depth }
     }
 
     // A letter may have been skipped.
@@ -275,15 +291,21 @@ fn Outline.add_sentences(
   }
 
   first = @clauses.size
+  var pointing: Size? = none
   for index in 0..bounds.size - 1 {
-    is_first = index == 0
+    (is_first, sentence) = (index == 0, body[bounds[index]..bounds[index + 1]])
+    cue = cue_of(sentence)
+    if cue is not none and not block.ends_in_colon() and points_ahead(sentence) {
+      pointing = @clauses.size
+    }
+
     @clauses.push(Clause {
       start: if is_first { block.start } else { block.start + body_start + bounds[index] },
       role: if is_first and has_title { :heading } else { role },
       place,
       marker: if is_first { block.text[..body_start] } else { "" },
       is_first: is_first and not block.is_inline,
-      cue: cue_of(body[bounds[index]..bounds[index + 1]]),
+      cue,
       lead_ins,
     })
   }
@@ -291,6 +313,7 @@ fn Outline.add_sentences(
   // In "You must send these forms. They are:", the first sentence is a lead-in too.
   last = @clauses.size - 1
   with_cue = first + (@clauses[first..].find_last_where(it => it.cue is not none) else last - first)
-  @introduction = lead_ins + if with_cue < last { [with_cue, last] } else { [last] }
-  @last = last
+  @introduction = lead_ins
+  for index in [pointing else with_cue, with_cue, last] { @introduction.push_unique(index) }
+  (@last, @points_ahead) = (last, pointing is not none)
 }

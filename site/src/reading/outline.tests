@@ -292,3 +292,16 @@ test "other sentences lead in to no headings, and none leads in to the next sect
   expect document.clauses.all(clause => clause.lead_ins.is_empty() and clause.role != :lead_in)
   expect document.clauses.last()?.place.heading == "Fees"
 }
+
+test "such a sentence is still a lead-in if its paragraph goes on" {
+  expect last_lead_ins("4. Work\nSend the following. Each must be new.\nA. Plan")
+    == "Send the following. > Each must be new. > Plan"
+}
+
+test "such a sentence begins a new list of bullets, and keeps its card" {
+  expect queue_lines(review_of("1. Work\nSend:\n• A plan\n\nSign the following.\n• A bond")) == [
+    "1 Work | Send: > A plan",
+    "1 Work | Sign the following.",
+    "1 Work | Sign the following. > A bond",
+  ]
+}

@@ -1,6 +1,6 @@
 // Follows a document's numbering, to say which section each line is in.
 import ../rules/document { Place }
-import ./counting { follows, series_of, starts_series }
+import ./counting { count_alike, follows, series_of, starts_series }
 
 // `lead_ins` introduce the subsections, where those are the items of a list. A level `is_counted`
 // if a lone number such as "3." can carry it on, which the 2 of "4.2" can't.
@@ -57,6 +57,19 @@ pub fn Sections.expects(self, label: Str) -> Bool { @level_before(label) is not 
 pub fn Sections.expects_at_top(self, label: Str) -> Bool { @level_before(label) == 0 }
 
 pub fn Sections.is_empty(self) -> Bool { @levels.is_empty() }
+
+// Whether the section that was just entered is the first of those inside the one before it.
+pub fn Sections.is_first_inside(self, before: Sections) -> Bool {
+  [.., _, last] = @levels else return false
+  if not starts_series(last.label) { return false }
+  if before.levels.is_empty() { return before.part is not none }
+  if before.levels.size != @levels.size - 1 { return false }
+  for depth, level in before.levels {
+    if not count_alike(level.label, @levels[depth].label) { return false }
+  }
+
+  true
+}
 
 // Gives a title to the section that was just entered.
 pub fn Sections.name(edit self, title: Str) {
