@@ -14,7 +14,7 @@ fn queued_items(source: Str) -> List<Text> {
   items
 }
 
-const services = """
+pub const services = """
   2. Scope
   The Consultant shall provide the following services:
 
@@ -80,7 +80,7 @@ test "letters go on past a line that looks like a heading" {
     == ["4. Submission", "7", "City of Alder Creek", "The County thanks all who reply."]
 }
 
-const cut_item = """
+pub const cut_item = """
   4.2 Content
   Each proposal must include:
   • A cover letter that is addressed to the City's Project
@@ -110,7 +110,7 @@ test "bullets go on past the end of an item that a page cut off, but not past a 
 }
 
 // The ways to mark a list, with # for each item's label.
-table Marking | pattern: Str | labels: List<Text> {
+pub table Marking | pattern: Str | labels: List<Text> {
   dots        | "•"          | []
   dashes      | "-"          | []
   letters     | "(#)"        | ["a", "b", "c", "d", "e", "f"]
@@ -121,9 +121,9 @@ table Marking | pattern: Str | labels: List<Text> {
 
 const longest_list = 6
 
-fn Marking.marker(self, at: Size) -> Text { @pattern.replace("#", @labels.get(at) else "") }
+pub fn Marking.marker(self, at: Size) -> Text { @pattern.replace("#", @labels.get(at) else "") }
 
-fn Marking.suffix(self, at: Size) -> Text {
+pub fn Marking.suffix(self, at: Size) -> Text {
   if @labels.is_empty() { "" } else { "({@labels[at]})" }
 }
 
@@ -214,7 +214,7 @@ test "a later section or list with the same number doesn't make an item of a sec
     .has("1.2 Fees | We pay.")
 }
 
-const sections_below = """
+pub const sections_below = """
   SECTION III. PROPOSAL CONTENT
   Proposals must include each of the sections below.
   A. Letter of Transmittal

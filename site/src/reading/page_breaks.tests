@@ -10,7 +10,7 @@ import ./figures { figures_in }
 import ./reader { read }
 
 // A bid in which all that's queued is mandatory, and has been met.
-fn met(source: Str) -> Bid {
+pub fn met(source: Str) -> Bid {
   var review = review_of(source)
   for index in review.queue() {
     expect review.decide(index, :mandatory)
@@ -20,11 +20,11 @@ fn met(source: Str) -> Bid {
   Bid { name: "Ferries", review }
 }
 
-fn amended(bid: Bid, from: Str, to: Str) -> Bid {
+pub fn amended(bid: Bid, from: Str, to: Str) -> Bid {
   bid.amended(read(bid.review.document.source.replace(from, to)))
 }
 
-fn statuses(bid: Bid) -> List<Text> { rows(bid, []).map(row => row.status) }
+pub fn statuses(bid: Bid) -> List<Text> { rows(bid, []).map(row => row.status) }
 
 test "a list carries on past a running header, which is swept" {
   page_break = each("Page # of 12\nCity of Alder Creek", "City of Alder Creek\nPage # of 12")
