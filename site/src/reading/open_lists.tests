@@ -1,7 +1,7 @@
 import ../rules/checklist { checklist }
 import ../rules/review { queue_lines, review_of }
 import ../rules/sweep { swept_quotes }
-import ./outline { cut_item, sections_below, services }
+import ./outline { Marking, cut_item, sections_below, services }
 import ./page_breaks { amended, met, statuses }
 
 test "the sentence under each bullet is queued with the lead-in and the bullet" {
@@ -59,4 +59,52 @@ test "what's under an item is on the checklist, and is reopened with it or by it
   expect statuses(amended(bid, "Three", "Five")) == ["Met", "Met", "Met", "Reopened", "Met"]
   expect statuses(amended(bid, "B. References", "B. Local References"))
     == ["Met", "Met", "Reopened", "Reopened", "Met"]
+}
+
+// What may be written under an item, and the cards that it should get below the item's own.
+table Note   | text: Str                         | cards: List<Text> {
+  nothing    | ""                                | []
+  number     | "7"                               | []
+  sentence   | "Twelve copies, all bound."       | ["Twelve copies, all bound."]
+  sentences  | "It must be new. We keep it."     | ["It must be new.", "We keep it."]
+  indented   | "    Twelve copies, all bound."   | ["Twelve copies, all bound."]
+  paragraphs | "We read it.\n\n8\n\nWe keep it." | ["We read it.", "We keep it."]
+  inner_list | "It has:\n* a map;\n* a key."     | ["It has:", "It has: > a map;", "It has: > a key."]
+}
+
+const item_names: List<Text> = ["Work Plan", "Cover letter.", "A map of the bay.", "Fee Form"]
+
+test "in any list, just the text that's under an item has it as a lead-in, and is reopened with it" (
+  marking: Marking,
+  first_note: Note,
+  other_notes: List<Note>,
+  is_spaced: Bool,
+  ends_at_heading: Bool,
+) {
+  notes = [first_note] + other_notes.first_items(item_names.size - 1)
+  var lines: List<Text> = ["9.1 Scope", "Bids must include:"], expected = List<Text>()
+  for at, note in notes {
+    name = item_names[at]
+    lines.append(["{marking.marker(at)} {name}", note.text])
+    card = "9.1{marking.suffix(at)} Scope | Bids must include: > {name}"
+    expected.push(card)
+
+    // A line that's indented straight below a full stop goes on with the item, as it always has.
+    goes_on = note == :indented and name.ends_with(".") and not is_spaced
+    if at + 1 < notes.size or goes_on or (at > 0 and notes[at - 1].cards != []) {
+      expected.append(note.cards.map(it => "{card} > {it}"))
+    }
+  }
+
+  lines.append([if ends_at_heading { "OUR TOWN" } else { "9.2 Our town" }, "It's small."])
+  bid = met(lines.filter(it => it != "").join(if is_spaced { "\n\n" } else { "\n" }))
+  queue = queue_lines(bid.review)
+  expect queue.filter(it => it.contains("Bids must include:")) == expected
+  expect not queue.any(it => it.ends_with("7") or it.ends_with("8") or it.ends_with("small."))
+  for (words, reworded) in [
+    ("Work Plan", "Work Plan Outline"), ("must include", "must all include"),
+  ] {
+    expect statuses(amended(bid, words, reworded))
+      == queue.map(it => Text(if it.contains(words) { "Reopened" } else { "Met" }))
+  }
 }
