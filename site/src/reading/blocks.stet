@@ -5,7 +5,7 @@ import ./counting { follows }
 import ./dates { months }
 import ./markers { Counter, Marker, is_space, marker_of, part_words, section_words }
 import ./rows { breaks_off }
-import ./sentences { ends_in_abbreviation }
+import ./sentences { ends_in_abbreviation, later_sentences }
 import ./titles { heads_a_list, is_in_capitals, is_title }
 import ./words { spelled_number, starts_in_lower_case, starts_in_upper_case }
 
@@ -41,6 +41,20 @@ pub fn Block.is_lone_number(self) -> Bool {
 
 pub fn Block.ends_in_colon(self) -> Bool {
   [":", ":-", ":–", "—"].any(ending => @body().ends_with(ending))
+}
+
+// Parts an item from the text that's indented under it. That begins with a sentence on a new line,
+// below one that's too short to have wrapped.
+pub fn Block.without_indented_text(self) -> (Block, Block?) {
+  for offset in later_sentences(@text[@marker_size()..]) {
+    at = @marker_size() + offset
+    own = @text[..at].trim_end()
+    if @text[own.size..at].has('\n') and (own.cut_last('\n').1 else own).trim().size < full_line {
+      return (Block { ..self, text: own }, Block { start: @start + at, text: @text[at..] })
+    }
+  }
+
+  (self, none)
 }
 
 // Whether a block may be an item of a list that has no bullets, and what began that list.

@@ -35,7 +35,9 @@ pub fn series_of(label: Str) -> Series? {
 pub fn starts_series(label: Str) -> Bool { Series.all.any(it => it.position(label) == 1) }
 
 // Whether two labels count as far, as "III" and "3" do.
-pub fn count_alike(a: Str, b: Str) -> Bool { series_of(a)?.position(a) == series_of(b)?.position(b) }
+pub fn count_alike(a: Str, b: Str) -> Bool {
+  series_of(a)?.position(a) == series_of(b)?.position(b)
+}
 
 pub fn follows(label: Str, previous: Str) -> Bool {
   Series.all.any(it => it.position(previous) is some(before) and it.position(label) == before + 1)

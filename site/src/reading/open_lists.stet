@@ -1,5 +1,6 @@
-// The lists that have begun in a section, which later items may join.
-import ../rules/document { Place }
+// The lists that have begun in a section, which later items may join. What's written under an item
+// is read as ordinary text, and is put under the item once its list goes on or closes.
+import ../rules/document { Clause, Place }
 import ./blocks { Block }
 import ./counting { follows }
 import ./markers { Counter, Kind }
@@ -10,14 +11,24 @@ pub data OpenList {
   indent: Size,
   lead_ins: List<Size>,
   place: Place,
-  // The heading with no number that the list is under.
-  subheading: Text?,
+  // The heading with no number that its latest item is under.
+  subheading: Text? = none,
   // Whether it's only paragraphs that are numbered straight through the request.
-  is_paragraphs: Bool,
+  is_paragraphs: Bool = false,
+  // The latest item's own clauses, and whether the item before it had text under it.
+  item: List<Size> = [],
+  had_text: Bool = false,
   // Whether it ran on inside a sentence, which has ended.
   has_full_stop: Bool = false,
   is_past_heading: Bool = false,
   is_over: Bool = false,
+}
+
+// Whether its items are numbered paragraphs, such as 3.1.1, that this section is among or inside.
+pub fn OpenList.holds(self, section: Place) -> Bool {
+  @kind is :section(_)
+    and section.path.size > @place.path.size
+    and section.path.starts_with(@place.path)
 }
 
 pub fn OpenList.is_level_with(self, block: Block) -> Bool { (@indent - block.indent).abs() < 2 }
@@ -36,4 +47,50 @@ pub fn list_before(lists: [OpenList], counter: Counter, block: Block) -> Size? {
   })
 
   likeliest else try lists.find_last_where(list => list.expects(counter))
+}
+
+fn OpenList.item_end(self) -> Size { @item[@item.size - 1] + 1 }
+
+// Another item has come, so all that has been read since the latest is under that one.
+pub fn OpenList.go_on(edit self, edit clauses: [Clause]) {
+  @had_text = clauses[@item_end()..].any(clause => {
+    clause.is_first and clause.role != :page_mark and (clause.role != :item or clause.marker == "")
+  })
+
+  @is_past_heading = false
+  @put_under_item(edit clauses, clauses.size)
+}
+
+// Text after the last item is under it only if the item before had some too.
+pub fn OpenList.close(self, edit clauses: [Clause]) {
+  if not @had_text { return }
+  after = clauses[@item_end()..]
+  size = after.find_where(it => it.role == :heading or it.marker.starts_with("#")) else after.size
+  @put_under_item(edit clauses, @item_end() + size)
+}
+
+fn OpenList.put_under_item(self, edit clauses: [Clause], end: Size) {
+  item = copy clauses[@item[0]]
+  (section, labels) = section_and_labels(item.place)
+  for edit clause in clauses[@item_end()..end] {
+    // An inner list that the item itself leads in to is under it already.
+    if clause.lead_ins.any(lead_in => @item.has(lead_in)) { continue }
+
+    // A numbered paragraph may have subsections, which keep their own headings.
+    (own_section, own_labels) = section_and_labels(clause.place)
+    if own_section == section {
+      clause.place.heading = item.place.heading
+      if clause.role == :heading { clause.role = :sentence }
+    }
+
+    if clause.role == :page_mark { continue }
+    clause.place.path = own_section + labels + own_labels
+    clause.lead_ins = item.lead_ins + @item + clause.lead_ins
+  }
+}
+
+// Parts 4.2(b)(i) into 4.2 and (b)(i).
+fn section_and_labels(place: Place) -> (List<Text>, List<Text>) {
+  size = place.path.find_where(it => it.starts_with("(")) else place.path.size
+  (place.path[..size], place.path[size..])
 }

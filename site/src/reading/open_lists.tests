@@ -3,6 +3,7 @@ import ../rules/review { queue_lines, review_of }
 import ../rules/sweep { swept_quotes }
 import ./outline { Marking, cut_item, sections_below, services }
 import ./page_breaks { amended, met, statuses }
+import ./reader { shape }
 
 test "the sentence under each bullet is queued with the lead-in and the bullet" {
   review = review_of(services)
@@ -107,4 +108,41 @@ test "in any list, just the text that's under an item has it as a lead-in, and i
     expect statuses(amended(bid, words, reworded))
       == queue.map(it => Text(if it.contains(words) { "Reopened" } else { "Met" }))
   }
+}
+
+test "text after an inner list is under its last item, or else under the outer one" {
+  opening = "1. Work\nSend:\n(a) a plan for:\n(i) May;\n"
+  ending = "(ii) June.\nWe read it.\n(b) a price.\n\nFEES\nWe pay."
+  expect shape("{opening}{ending}").has("1(a) Work | Send: > a plan for: > We read it.")
+  expect shape("{opening}We sail then.\n{ending}").last_items(3) == [
+    "1(a)(ii) Work | Send: > a plan for: > June. > We read it.",
+    "1(b) Work | Send: > a price.",
+    "1 FEES | We pay.",
+  ]
+}
+
+test "an inner list's items aren't text, and its letters go after the item's" {
+  expect shape("1. Work\nSend:\n(a) a plan for:\n(i) May;\n(b) a price.\nWe pay.").last()
+    == "1 Work | We pay."
+  expect shape("1. Work\nSend:\nA. Plan\nIt covers:\n(i) May.\nB. Price")
+    .has("1(A)(i) Work | Send: > Plan > It covers: > May.")
+}
+
+test "numbered paragraphs that are items have text under them too" {
+  source = "3.1 You must send:\n3.1.1 Plan\nTwo copies.\n3.1.2 Map\nOne copy.\n3.2 Fees\nWe pay."
+  expect queue_lines(review_of(source)) == [
+    "3.1.1 Plan | You must send: > Plan",
+    "3.1.1 Plan | You must send: > Plan > Two copies.",
+    "3.1.2 Map | You must send: > Map",
+    "3.1.2 Map | You must send: > Map > One copy.",
+  ]
+}
+
+test "text under an item is reopened by any of the item's sentences, and reopens what cites the item" {
+  bid = met(
+    "1. Work\nSend:\n(a) A plan. We read it.\nTwo copies.\n(b) A map.\n2. Fees\nPrice item 1(a), please."
+  )
+  expect statuses(amended(bid, "We read", "We all read"))
+    == ["Met", "Reopened", "Reopened", "Met", "Reopened"]
+  expect statuses(amended(bid, "Two", "Ten")) == ["Met", "Met", "Reopened", "Met", "Reopened"]
 }

@@ -27,11 +27,15 @@ type Outline {
   points_ahead: Bool = false,
   // The clauses that may be from the table of contents or from some other table, and their titles.
   rows: List<(Size, Text)> = [],
+  // The lines that are only a number. They pass for page marks until the lists have closed.
+  numbers: List<Size> = [],
 }
 
 pub fn clauses_of(blocks: [Block]) -> List<Clause> {
   var outline = Outline {}
   for index, block in blocks { outline.add(block, blocks[index + 1..]) }
+  outline.close_lists(0)
+  for index in outline.numbers { outline.clauses[index].role = :sentence }
 
   // "4.2 Copies   10" is from the table of contents only if there's such a heading.
   headings = Set.of(outline.clauses.map(clause => unicode.lower(clause.place.heading)))
@@ -45,8 +49,8 @@ pub fn clauses_of(blocks: [Block]) -> List<Clause> {
 fn Outline.add(edit self, block: Block, later: [Block]) {
   // It may be a page's number, so what comes next is read as if it weren't there.
   if block.is_lone_number() {
-    @clauses.push(Clause { start: block.start, place: @sections.place(), is_first: true })
-    return
+    @numbers.push(@clauses.size)
+    return @add_page_mark(block)
   }
 
   kind = copy block.marker?.kind
@@ -58,9 +62,7 @@ fn Outline.add(edit self, block: Block, later: [Block]) {
 
   if is_section and titles.is_contents_line(block.body()) {
     if titles.row_title(block.body()) is some(title) { @rows.push((@clauses.size, title)) }
-    place = @sections.place()
-    @clauses.push(Clause { start: block.start, role: :page_mark, place, is_first: true })
-    return
+    return @add_page_mark(block)
   }
 
   match kind {
@@ -72,6 +74,11 @@ fn Outline.add(edit self, block: Block, later: [Block]) {
   }
 
   @previous = block
+}
+
+fn Outline.add_page_mark(edit self, block: Block) {
+  place = @sections.place()
+  @clauses.push(Clause { start: block.start, role: :page_mark, place, is_first: true })
 }
 
 // "3." may begin a section or an item, so this goes by what's around it.
@@ -138,15 +145,23 @@ fn Outline.add_section(edit self, block: Block, kind: Kind) {
     else => return @add_subheading(block)
   }
 
-  @lists.clear()
+  section = @sections.place()
+  @close_lists(@lists.find_where(list => not list.holds(section)) else @lists.size)
   body = block.body()
   has_colon = @previous.ends_in_colon()
-  if (has_colon and @sections.place().path.last() == "1")
+  if (has_colon and section.path.last() == "1")
       or ((has_colon or @points_ahead) and @sections.is_first_inside(before)) {
     @sections.introduce(@introduce(is_series: true))
   }
 
   lead_ins = @sections.lead_ins()
+  if @lists.last()?.lead_ins == lead_ins {
+    @go_on(@lists.size - 1)
+  } else if not lead_ins.is_empty() {
+    place = Place { path: section.path[..section.path.size - 1] }
+    @lists.push(OpenList { kind: :section(section.path), indent: block.indent, lead_ins, place })
+  }
+
   first_sentence = body[..later_sentences(body).first() else body.size]
   is_heading = titles.is_title(body)
     or (first_sentence.size < body.size and titles.is_run_in_title(first_sentence))
@@ -154,7 +169,7 @@ fn Outline.add_section(edit self, block: Block, kind: Kind) {
   if lead_ins.is_empty() {
     @add_sentences(block, :sentence, @sections.place(), [], has_title: is_heading)
   } else {
-    @add_sentences(block, :item, @sections.place(), lead_ins)
+    @add_to_last_list(block, @sections.place())
   }
 }
 
@@ -180,19 +195,36 @@ fn Outline.add_prose(edit self, block: Block, later: [Block]) {
 }
 
 fn Outline.add_item(edit self, block: Block, kind: Kind) {
-  if @list_for(block, kind) is some(depth) {
-    @lists.truncate(depth + 1)
-  } else {
-    @open_list(block, kind)
-  }
-
+  if @list_for(block, kind) is some(depth) { @go_on(depth) } else { @open_list(block, kind) }
   edit list = @lists[@lists.size - 1]
-  (list.kind, list.is_past_heading) = (kind, false)
+  list.kind = kind
   list.has_full_stop = block.is_inline and ends_in_stop(block.text)
-  @sections.set_subheading(list.subheading)
   var place = copy list.place
   if kind is :counter(counter) { place.path.push("({counter.label})") }
-  @add_sentences(block, :item, place, copy list.lead_ins)
+  @add_to_last_list(block, place)
+}
+
+fn Outline.add_to_last_list(edit self, block: Block, place: Place) {
+  (depth, first) = (@lists.size - 1, @clauses.size)
+  (own, indented) = block.without_indented_text()
+  lead_ins = copy @lists[depth].lead_ins
+  @add_sentences(own, :item, place, lead_ins)
+  item: List<Size> = List.filled_by(@clauses.size - first, offset => first + offset)
+  if indented is some(text) { @add_sentences(text, :item, place, lead_ins + item) }
+  (@lists[depth].item, @lists[depth].subheading) = (item, @sections.subheading)
+}
+
+fn Outline.go_on(edit self, depth: Size) {
+  @close_lists(depth + 1)
+  @lists[depth].go_on(edit @clauses)
+
+  // What looked like a heading was only text under the last item.
+  @sections.set_subheading(@lists[depth].subheading)
+}
+
+// Closes the lists from this depth on, innermost first.
+fn Outline.close_lists(edit self, depth: Size) {
+  while @lists.size > depth and @lists.pop() is some(list) { list.close(edit @clauses) }
 }
 
 fn Outline.open_list(edit self, block: Block, kind: Kind) {
@@ -205,8 +237,7 @@ fn Outline.open_list(edit self, block: Block, kind: Kind) {
   is_paragraphs = kind is :counter(Counter { label, form: :point })
     and series_of(label) == :arabic
     and not (@follows_lead_in() or (label == "1" and @are_flagged(lead_ins)))
-  subheading = @sections.subheading
-  @lists.push(OpenList { kind, indent: block.indent, lead_ins, place, subheading, is_paragraphs })
+  @lists.push(OpenList { kind, indent: block.indent, lead_ins, place, is_paragraphs })
 }
 
 // Whether a list of bullets is ended by the one that this item begins, and doesn't just hold it.

@@ -76,8 +76,10 @@ test "letters go on past a line that looks like a heading" {
     "4(c) Submission | {accompanied} > A completed W-9.",
     "4(d) Submission | {accompanied} > Proof of insurance.",
   ]
-  expect swept_quotes(review_of(source))
-    == ["4. Submission", "7", "City of Alder Creek", "The County thanks all who reply."]
+  review = review_of(source)
+  expect queue_lines(review)
+    .has("4(b) Submission | {accompanied} > The affidavit. > City of Alder Creek")
+  expect swept_quotes(review) == ["4. Submission", "7", "The County thanks all who reply."]
 }
 
 pub const cut_item = """
@@ -111,12 +113,12 @@ test "bullets go on past the end of an item that a page cut off, but not past a 
 
 // The ways to mark a list, with # for each item's label.
 pub table Marking | pattern: Str | labels: List<Text> {
-  dots        | "•"          | []
-  dashes      | "-"          | []
-  letters     | "(#)"        | ["a", "b", "c", "d", "e", "f"]
-  capitals    | "#."         | ["A", "B", "C", "D", "E", "F"]
-  numerals    | "#)"         | ["i", "ii", "iii", "iv", "v", "vi"]
-  numbers     | "#."         | ["1", "2", "3", "4", "5", "6"]
+  dots            | "•"          | []
+  dashes          | "-"          | []
+  letters         | "(#)"        | ["a", "b", "c", "d", "e", "f"]
+  capitals        | "#."         | ["A", "B", "C", "D", "E", "F"]
+  numerals        | "#)"         | ["i", "ii", "iii", "iv", "v", "vi"]
+  numbers         | "#."         | ["1", "2", "3", "4", "5", "6"]
 }
 
 const longest_list = 6

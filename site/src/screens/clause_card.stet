@@ -48,8 +48,12 @@ fn why_queued(review: Review, index: Size) -> Text {
     return "This isn't in the queue. Give it a verdict if it belongs there."
   }
 
-  if clause.role == :item and clause.lead_ins.any(lead_in => review.binds_its_items(lead_in)) {
-    return "Each item under this lead-in gets a verdict of its own."
+  if clause.lead_ins.any(lead_in => review.binds_its_items(lead_in)) {
+    return if clause.role == :item {
+      "Each item under this lead-in gets a verdict of its own."
+    } else {
+      "It's written under an item of this list, so it gets a verdict of its own."
+    }
   }
 
   match clause.cue {

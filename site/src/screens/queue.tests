@@ -1,5 +1,6 @@
 import test_tabs { BrowserTab, css, open_tab, role }
 import ../app { begin }
+import ../reading/open_lists { content }
 
 with test_tabs
 
@@ -139,4 +140,18 @@ test "page breaks show in the request, where a header can be taken in hand" {
   expect tab.texts(css("#source small")) == ["Page 1", "No faxes", "Page 2", "No faxes"]
   tab.click(css("#source small:last-child span"))
   expect clause(tab) == "No faxes"
+}
+
+test "a sentence under an item comes up with the list's lead-in and the item, and is listed so" {
+  tab = begin(content)
+  for _ in 0..3 { tab.press("m") }
+  expect clause(tab) == "Three public clients, with telephone numbers."
+  expect tab.texts(css(".lead-in")) == ["Each proposal must include:", "B. References"]
+  expect tab.is_visible("4.2(B) Content") and tab.has_text(css(".why"), "written under an item")
+  tab.press("m")
+  tab.click("Checklist")
+  expect tab.texts(css(".requirement p")).last_items(2) == [
+    "Each proposal must include: … B. References",
+    "Three public clients, with telephone numbers.",
+  ]
 }
