@@ -62,3 +62,62 @@ test "where no number is used in two parts, sections don't name them" {
     """)
     == ["1.1 INSTRUCTIONS", "2.1 SPECIFICATION"]
 }
+
+table Naming | heading: Str     | labels: List<Text> {
+  numbered   | "PART # – TERMS" | ["1", "2", "3"]
+  lettered   | "Part #: Terms"  | ["A", "B", "C"]
+  roman      | "## Part #"      | ["I", "II", "III"]
+}
+
+// The ways to cite a paragraph, with # for its number and @ for its part.
+table Citing   | text: Str {
+  plain        | "paragraph #"
+  bare         | "#"
+  of_part      | "paragraph # of Part @"
+  in_part      | "Section # in Part @"
+  bracketed    | "clause # (Part @)"
+  after_comma  | "paragraph #, Part @"
+  with_title   | "paragraph # (Terms) of Part @"
+  part_first   | "Part @, paragraph #"
+  part_no_stop | "Part @ Section #"
+  as_listed    | "Part @, #"
+}
+
+type PartIndex = Int where 0 <= it < 3
+type Number = Int where 1 <= it <= 3
+
+test "in any parts, no two clauses share a section, and a citation finds just what it means" (
+  naming: Naming,
+  used: List<(PartIndex, Number)>,
+  citing: Citing,
+  citing_part: PartIndex,
+  named_part: PartIndex,
+  cited_number: Number,
+) {
+  // The first two parts both have a 4.1.
+  clauses = used.map(((part, number)) => (Int(part), Int(number))) + [(0, 4), (1, 4)]
+  reference = citing.text.replace("#", "{cited_number}.1").replace("@", naming.labels[named_part])
+  var source = "", sections = List<Text>(), meant = List<Text>()
+  for part, label in naming.labels {
+    source.add("{naming.heading.replace("#", label)}\n")
+    for number in 1..=4 {
+      if not clauses.has((part, number)) { continue }
+      wording = "Crew {part}{number} shall row."
+      source.add("{number}.1 {wording}\n")
+      sections.push("Part {label}, {number}.1")
+      is_meant = if citing.text.has('@') {
+        part == named_part
+      } else {
+        part == citing_part or not clauses.has((citing_part, cited_number))
+      }
+
+      if number == cited_number and is_meant { meant.push(wording) }
+    }
+
+    if part == citing_part { source.add("5.1 We do as in {reference}.\n") }
+  }
+
+  review = review_of(source)
+  expect review.queue().map(index => review.document.clauses[index].place.label()) == sections
+  expect cited(source, "We do") == meant
+}
