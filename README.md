@@ -57,6 +57,14 @@ No proof covers what the page draws or saves. Page tests read back the screens a
 - Until that heading, even a new lead-in and its list are under the last item.
 - The sentences of an item's own paragraph are all the item, and have just the list's lead-in. A line that's indented straight below the item's full stop is under it, even at the end of a list, unless the line above is long enough to have wrapped.
 
+## Parts
+
+**If two parts use the same number, every section in a part names its part,** as one in an exhibit does: "Part 2, 2.1". Where no number is used in two parts, sections don't. A citation that names a part means that part's clause. One that names none means the clause in its own part, or else in every part that has the number.
+
+- A part's heading is a line that begins with "Part" and a number, a capital letter or a Roman numeral. "Part One", "Volume 1" and "Section A" aren't parts, so numbers that they share are still shown alike.
+- A part runs to the next part or exhibit. An exhibit may have parts of its own. Lines that only list the parts, one straight after another, don't begin them.
+- A citation names a part as in "paragraph 2.1 of Part 1", "in Part 1", "(Part 1)" or ", Part 1", or as in "Part 1, paragraph 2.1". It has to write it as the heading does, so "Part 2" doesn't find Part II, and its paragraph is reported as missing.
+
 ## Page breaks
 
 A page break is a page number, with any lines that stand beside the page number, above or below it, on two or more pages. A request is read as if its page breaks weren't there. A quote is still what you pasted, so it may have one inside it. Each running header or footer comes up once, at the end of the sweep, under "Page header or footer". It's queued only if you queue it.

@@ -1,7 +1,10 @@
 // Finds references such as "Section 4.2(b)", and the clauses that they refer to.
 import unicode
 import ../rules/document { Citation, Clause, Document }
-import ./markers { counter_of, is_quantity, part_name, part_words, path_of, section_words }
+import ./markers {
+  counter_of, is_part, is_quantity, part_name, part_words, path_of, plain, section_words,
+}
+import ./parts { parts_in }
 import ./words { Word, gap_at, word_at, words_of }
 
 const paragraph_words: List<Text> = ["paragraph", "subparagraph", "subsection", "para", "item"]
@@ -12,8 +15,12 @@ const pointing_words: List<Text> = ["see", "in", "under", "per", "with", "at", "
 // A number as it was written, and the bytes that it takes.
 data Reference { path: List<Text>, from: Size, to: Size }
 
-// The clauses at or under each path.
-type Index { under: Map<List<Text>, List<Size>> }
+// Some references, and the attachment or the parts that they're said to be in. `end` is the byte
+// after them and those parts.
+data Mention { keyword: Text, references: List<Reference>, within: List<Text>, end: Size }
+
+// The clauses at or under each path, with or without its parts, and the parts that each is in.
+type Index { under: Map<List<Text>, List<Size>>, parts: List<List<Text>>, names_parts: Bool }
 
 // Returns the document's clauses, each with its citations.
 pub fn with_citations(document: Document) -> List<Clause> {
@@ -33,30 +40,40 @@ pub fn with_citations(document: Document) -> List<Clause> {
   clauses
 }
 
-// Item (a) may be cited as "4.2(a)" or as "4.2.a".
-fn plain(path: [Text]) -> List<Text> { path.map(it => Text(it.trim_prefix("(").trim_suffix(")"))) }
-
 fn index_of(clauses: [Clause]) -> Index {
   var under = Map<List<Text>, List<Size>>()
   for at, clause in clauses {
     if clause.role == :page_mark { continue }
-    path = plain(clause.place.path)
-    for size in 1..=path.size { under.get_or_insert(path[..size], []).push(at) }
+    var path = plain(clause.place.path), shared = 0
+    loop {
+      for size in shared + 1..=path.size { under.get_or_insert(path[..size], []).push(at) }
+      shared = path.find_where(it => is_part(it)) else break
+      path.remove(shared)
+    }
   }
 
-  Index { under }
+  parts = clauses.map(clause => parts_in(clause.place.path))
+  Index { under, parts, names_parts: parts.any(it => not it.is_empty()) }
 }
 
 // A letter, as in "paragraph (b)", is looked for near the clause that cites it. A number is looked
-// for in the same attachment, and then in the document as a whole.
+// for in the same part, then in the same attachment, and then in the document as a whole.
 fn Index.targets(self, path: [Text], citing: [Text]) -> List<Size> {
-  is_in_part = citing.first() is some(first) and first.has(' ')
-  deepest = if path[0].starts_with("(") { citing.size } else if is_in_part { 1 } else { 0 }
+  deepest = if path[0].starts_with("(") { citing.size } else { citing.count(it => it.has(' ')) }
   for size in reverse 0..=deepest {
     if @under.get(plain(citing[..size] + path)) is some(targets) { return targets }
   }
 
   []
+}
+
+// The targets in each part that has any. A whole part or attachment stays in one piece.
+fn Index.targets_by_part(self, path: [Text], citing: [Text]) -> List<List<Size>> {
+  targets = @targets(path, citing)
+  if targets.is_empty() or path[path.size - 1].has(' ') { return [targets] }
+  var by_part = Map<List<Text>, List<Size>>()
+  for target in targets { by_part.get_or_insert(@parts[target], []).push(target) }
+  by_part.values()
 }
 
 fn citations_in(text: Str, citing: [Text], index: Index) -> List<Citation> {
@@ -66,14 +83,15 @@ fn citations_in(text: Str, citing: [Text], index: Index) -> List<Citation> {
     if word.from < done { continue }
     keyword = keyword_before(words, at)
     if keyword is none and not is_bare_number(words, at) { continue }
-    references = references_at(text, word.from, keyword else "")
-    done = (references.last() else continue).to
-    part = part_after(text[done..])
-    is_outside = part is none and names_another_document(text[done..])
+    mention = mention_after_part(text, words, at, index)
+      else mention_at(text, word.from, keyword else "", index)
+      else continue
+    done = mention.end
+    is_outside = names_another_document(text[done..])
 
     // "At 7.5" and "schedule 3 meetings" are references only if there's such a section.
-    is_doubtful = keyword is none | some("schedule" | "part" | "item")
-    for citation in resolve(text, references, keyword else "", part, citing, index) {
+    is_doubtful = mention.keyword is "" | "schedule" | "part" | "item"
+    for citation in resolve(text, mention, citing, index) {
       if is_outside or (is_doubtful and citation.targets.is_empty()) { continue }
       citations.push_unique(citation)
     }
@@ -81,6 +99,47 @@ fn citations_in(text: Str, citing: [Text], index: Index) -> List<Citation> {
 
   citations
 }
+
+// Reads from the number of "Section 2", "Section 2 of Attachment B" or "Section 2 of Part 1".
+fn mention_at(text: Str, from: Size, keyword: Str, index: Index) -> Mention? {
+  var references = references_at(text, from, keyword)
+  var end = (try references.last()).to, within = List<Text>()
+  if keyword == "part" and index.names_parts {
+    for edit it in references {
+      if not is_dotted(it) { it.path[0] = part_name(keyword, it.path[0]) }
+    }
+  } else if not part_words.has(keyword) and part_after(text, end) is some(part) {
+    if index.names_parts { within = part.path }
+    if index.names_parts or is_dotted(references[0]) { end = part.to }
+  }
+
+  if name_at(text, end, " of ", part_words) is some(attachment) {
+    if within.any(it => is_part(it)) or is_part(references[0].path[0]) { end = attachment.to }
+    within = attachment.path + within
+  }
+
+  Mention { keyword, references, within, end }
+}
+
+// Reads from the first number of "Part 1, paragraph 2.1" or "Part 1, 2.1".
+fn mention_after_part(text: Str, words: [Word], at: Size, index: Index) -> Mention? {
+  gap = gap_at(words, at + 1).replace("§", "").trim()
+  if word_at(words, at - 1) != "part" or gap is not "" | "," { return none }
+  part = try name_at(text, words[at - 1].from, "", ["part"])
+  is_next = word_at(words, at + 1).has('.') or gap_at(words, at + 1).contains("§")
+  number = if is_next { at + 1 } else { at + 2 }
+  is_bare = is_next and not is_quantity(word_at(words, number + 1))
+  keyword = keyword_before(words, number) else if is_bare { "" } else { return none }
+  if keyword == "part" or part_words.has(keyword) { return none }
+  references = references_at(text, (try words.get(number)).from, keyword)
+  end = (try references.last()).to
+  if name_at(text, end, " of ", part_words + ["part"]) is not none { return none }
+  if not index.names_parts and not is_dotted(references[0]) { return none }
+  Mention { keyword, references, within: if index.names_parts { part.path } else { [] }, end }
+}
+
+// Where sections don't name their parts, a number such as 2.1 says enough by itself.
+fn is_dotted(reference: Reference) -> Bool { reference.path.get(1)?.starts_with("(") == false }
 
 fn keyword_before(words: [Word], at: Size) -> Text? {
   gap = gap_at(words, at).trim()
@@ -147,12 +206,21 @@ fn reference_at(text: Str, from: Size, keyword: Str) -> Reference? {
   if path.is_empty() { none } else { Reference { path, from, to } }
 }
 
-// The attachment in "Section 2 of Attachment B".
-fn part_after(rest: Str) -> Text? {
-  (word, after) = (try rest.strip_prefix(" of ")).cut(' ')
+// The part in "2.1 of Part 1", "2.1 (Fees) in Part 1", "2.1, Part 1" or "2.1 (Part 1)".
+fn part_after(text: Str, from: Size) -> Reference? {
+  if name_at(text, from, " (", ["part"]) is some(part) { return part }
+  title = if text[from..].starts_with(" (") { text[from..].bytes.find(')') else -1 } else { -1 }
+  try [" of ", " in ", ", "].filter_map(it => name_at(text, from + title + 1, it, ["part"])).first()
+}
+
+// Reads a name such as "Attachment B" or "Part 1", if the text goes on with `join` and a keyword.
+fn name_at(text: Str, from: Size, join: Str, keywords: [Text]) -> Reference? {
+  (word, rest) = (try text[from..].strip_prefix(join)).cut(' ')
   keyword = word.lower_ascii()
-  if not part_words.has(keyword) { return none }
-  (try reference_at(try after, 0, keyword)).path[0]
+  if not keywords.has(keyword) { return none }
+  number = try reference_at(text, text.size - (try rest).size, "")
+  [label] = number.path else return none
+  Reference { ..number, path: [part_name(keyword, label)] }
 }
 
 // Whether the text goes on as "Section 508 of the Rehabilitation Act" does.
@@ -163,32 +231,45 @@ fn names_another_document(rest: Str) -> Bool {
     .any(word => { word.text is "act" | "code" | "regulations" | "statutes" })
 }
 
-fn resolve(
-  text: Str,
-  references: [Reference],
-  keyword: Str,
-  part: Text?,
-  citing: [Text],
-  index: Index,
-) -> List<Citation> {
-  var citations = List<Citation>()
+fn resolve(text: Str, mention: Mention, citing: [Text], index: Index) -> List<Citation> {
+  (references, keyword) = (mention.references, mention.keyword)
+  var citations = List<Citation>(), latest: Size = 0
   for at, reference in references {
     number = text[reference.from..reference.to]
-    path = if part is some(name) { [name] + reference.path } else { copy reference.path }
-    targets = index.targets(path, citing)
+    found = index.targets_by_part(mention.within + reference.path, citing)
     is_range = at > 0 and range_joins.has(text[references[at - 1].to..reference.from])
-    if is_range
-        and edit citations.last() is some(range)
-        and range.targets.first() is some(first)
-        and targets.last() is some(last)
-        and first <= last {
-      range.label.add(" to {number}")
-      range.targets = List.filled_by(last + 1 - first, offset => first + offset)
-    } else {
-      label = part_name(if keyword.is_empty() { "section" } else { keyword }, number)
-      citations.push(Citation { label, targets })
+    if is_range and extend_ranges(edit citations[latest..], number, found) { continue }
+    latest = citations.size
+    for targets in found {
+      parts = if targets.first() is some(first) {
+        index.parts[first]
+      } else {
+        parts_in(mention.within)
+      }
+
+      is_plain =
+        reference.path[0].has(' ') or (parts == parts_in(citing) and mention.within.is_empty())
+      name = part_name(if keyword.is_empty() { "section" } else { keyword }, number)
+      citations.push(Citation {
+        label: if is_plain { name } else { (parts + [name]).join(", ") },
+        targets,
+      })
     }
   }
 
   citations
+}
+
+// Takes each citation on to the nearest of these ends. Returns false if an end is left unreached.
+fn extend_ranges(edit ranges: [Citation], number: Str, ends: [List<Size>]) -> Bool {
+  var reached = Set<Size>()
+  for edit range in ranges {
+    first = range.targets.first() else continue
+    last = ends.filter_map(it => it.last()).first_where(it => first <= it) else continue
+    range.label.add(" to {number}")
+    range.targets = List.filled_by(last + 1 - first, offset => first + offset)
+    reached.add(last)
+  }
+
+  reached.size == ends.size
 }

@@ -13,7 +13,7 @@ pub type Kind =
   | section(List<Text>)  // "4.2" or "Section 4".
   | counter(Counter)     // This may begin a section or a list item.
   | bullet(Text)
-  | hashes  // A heading in Markdown.
+  | hashes  // A heading that begins no numbered section, as one in Markdown does.
 
 // `size` counts the bytes that the marker takes.
 pub data Marker { kind: Kind, size: Size }
@@ -91,6 +91,14 @@ fn named_marker(line: Str) -> Marker? {
 pub fn part_name(keyword: Str, number: Str) -> Text {
   "{keyword[..1].upper_ascii()}{keyword[1..]} {number}"
 }
+
+// Item (a) may be cited as "4.2(a)" or as "4.2.a".
+pub fn plain(path: [Text]) -> List<Text> {
+  path.map(it => Text(it.trim_prefix("(").trim_suffix(")")))
+}
+
+// Whether a name is like "Part 2", and not like "Attachment B" or "4".
+pub fn is_part(name: Str) -> Bool { name.starts_with("Part ") }
 
 pub fn counter_of(word: Str) -> Counter? {
   counter = if word.strip_suffix(")") is some(open) {

@@ -1,11 +1,12 @@
 // Reads a pasted request. Everything in this folder is guesswork, and rules/document.stet checks
 // what it proposes.
 import ../rules/document { Clause, Document, span_of }
-import ./blocks { blocks_of }
+import ./blocks { Block, blocks_of }
 import ./citations { with_citations }
 import ./lists { with_hidden_lists }
 import ./outline { clauses_of }
 import ./page_breaks { Pages, pages_of, running_place }
+import ./parts { parts_share_a_number, with_parts_apart }
 
 // Returns none if there's no text.
 pub fn read_request(source: Str) -> Document? {
@@ -13,7 +14,7 @@ pub fn read_request(source: Str) -> Document? {
 
   pages = pages_of(source)
   (text, margins) = pages.unbroken(source)
-  var clauses = clauses_of(with_hidden_lists(blocks_of(text, margins: margins)))
+  var clauses = clauses_in_parts(with_hidden_lists(blocks_of(text, margins: margins)))
   pages.move_to_source(edit clauses)
 
   // There may be nothing but page breaks.
@@ -24,6 +25,12 @@ pub fn read_request(source: Str) -> Document? {
   // Any blank lines at the top belong to the first clause.
   (try clauses.first()).start = 0
   document_of(source, clauses + pages.running_lines, pages)
+}
+
+// Sections name their parts only if two parts use the same number.
+fn clauses_in_parts(blocks: [Block]) -> List<Clause> {
+  named = clauses_of(with_parts_apart(blocks) else return clauses_of(blocks))
+  if parts_share_a_number(named) { named } else { clauses_of(blocks) }
 }
 
 // The same clauses, with the page breaks taken out of their wording, sections and citations.

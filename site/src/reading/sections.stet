@@ -1,13 +1,15 @@
 // Follows a document's numbering, to say which section each line is in.
 import ../rules/document { Place }
 import ./counting { count_alike, follows, series_of, starts_series }
+import ./markers { is_part }
 
 // `lead_ins` introduce the subsections, where those are the items of a list. A level `is_counted`
 // if a lone number such as "3." can carry it on, which the 2 of "4.2" can't.
 data Level { label: Text, title: Text = "", is_counted: Bool = true, lead_ins: List<Size> = [] }
 
 pub type Sections {
-  part: Level? = none,
+  // The attachment or the part that the levels are in, and any parts inside that.
+  parts: List<Level> = [],
   levels: List<Level> = [],
   // A heading with no number, which stands until the next heading.
   pub readonly subheading: Text? = none,
@@ -16,13 +18,23 @@ pub type Sections {
 pub fn Sections.new() -> Sections { Sections {} }
 
 pub fn Sections.place(self) -> Place {
-  var levels = copy @levels
-  if @part is some(part) { levels.insert(0, part) }
+  levels = @parts + @levels
   title = levels.last_where(level => not level.title.is_empty())?.title else ""
   Place { path: levels.map(level => level.label), heading: @subheading else title }
 }
 
-pub fn Sections.enter_part(edit self, name: Str) { self = Sections { part: Level { label: name } } }
+pub fn Sections.enter_part(edit self, name: Str) {
+  depth = if is_part(name) { @depth_of_part(name.trim_prefix("Part ")) } else { 0 }
+  self = Sections { parts: @parts[..depth] + [Level { label: name }] }
+}
+
+// A first part is inside the attachment, or the other kind of part, that it comes after.
+fn Sections.depth_of_part(self, number: Str) -> Size {
+  open = @parts.map(part => Text(part.label.trim_prefix("Part ")))
+  if open.find_last_where(it => it == number or follows(number, it)) is some(depth) { return depth }
+  if not starts_series(number) { return 0 }
+  open.find_where(it => series_of(it) == series_of(number)) else open.size
+}
 
 // Enters a section that gives its whole number, such as "4.2".
 pub fn Sections.enter(edit self, number: [Text]) {
@@ -62,7 +74,7 @@ pub fn Sections.is_empty(self) -> Bool { @levels.is_empty() }
 pub fn Sections.is_first_inside(self, before: Sections) -> Bool {
   [.., _, last] = @levels else return false
   if not starts_series(last.label) { return false }
-  if before.levels.is_empty() { return before.part is not none }
+  if before.levels.is_empty() { return not before.parts.is_empty() }
   if before.levels.size != @levels.size - 1 { return false }
   for depth, level in before.levels {
     if not count_alike(level.label, @levels[depth].label) { return false }
@@ -76,7 +88,7 @@ pub fn Sections.name(edit self, title: Str) {
   @subheading = none
   if edit @levels.last() is some(level) {
     level.title = title
-  } else if edit @part is some(part) {
+  } else if edit @parts.last() is some(part) {
     part.title = title
   }
 }

@@ -64,9 +64,9 @@ test "where no number is used in two parts, sections don't name them" {
 }
 
 table Naming | heading: Str     | labels: List<Text> {
-  numbered   | "PART # – TERMS" | ["1", "2", "3"]
-  lettered   | "Part #: Terms"  | ["A", "B", "C"]
-  roman      | "## Part #"      | ["I", "II", "III"]
+  numbered   | "PART @ – TERMS" | ["1", "2", "3"]
+  lettered   | "Part @: Terms"  | ["A", "B", "C"]
+  roman      | "## Part @"      | ["I", "II", "III"]
 }
 
 // The ways to cite a paragraph, with # for its number and @ for its part.
@@ -99,7 +99,7 @@ test "in any parts, no two clauses share a section, and a citation finds just wh
   reference = citing.text.replace("#", "{cited_number}.1").replace("@", naming.labels[named_part])
   var source = "", sections = List<Text>(), meant = List<Text>()
   for part, label in naming.labels {
-    source.add("{naming.heading.replace("#", label)}\n")
+    source.add("{naming.heading.replace("@", label)}\n")
     for number in 1..=4 {
       if not clauses.has((part, number)) { continue }
       wording = "Crew {part}{number} shall row."
@@ -120,4 +120,79 @@ test "in any parts, no two clauses share a section, and a citation finds just wh
   review = review_of(source)
   expect review.queue().map(index => review.document.clauses[index].place.label()) == sections
   expect cited(source, "We do") == meant
+}
+
+test "parts are named whether they number headings, paragraphs or letters" {
+  (text, number) = each(
+    ("1. Work\nSign it.", ", 1 Work"),
+    ("A. Work\nSign it.", ", A Work"),
+    ("1. Sign it.", "(1) TERMS"),
+  )
+  expect sections_of("PART 1 TERMS\n{text}\nPART 2 TERMS\n{text}")
+    == ["Part 1{number}", "Part 2{number}"]
+}
+
+test "two parts that only have lists with the same letters aren't named" {
+  expect sections_of("PART 1\nSend:\n(a) a map.\n1.1 Sign it.\nPART 2\nSend:\n(a) a key.")
+    == ["1(a)", "1.1", "2(a)"]
+}
+
+test "a list of the parts doesn't begin them" {
+  listed = "Part 1 – Instructions\nPart 2 – Specification\n"
+  source = each(
+    "CONTENTS\n{listed}{two_parts}",
+    "CONTENTS\n{listed.replace("\n", " ..... 3\n")}{two_parts}",
+    two_parts.replace("2. Submission", "We have two parts.\n{listed}2. Submission"),
+    two_parts.replace("2. Submission", "We have:\nPart A – Maps\nPart B – Keys\n2. Submission"),
+  )
+  expect sections_of(source) == sections_of(two_parts)
+}
+
+const with_exhibit = """
+  PART 1
+  1.1 Sign it.
+  Exhibit A
+  Part 1
+  1.1 Send a map.
+  Part 2
+  1.1 Send a key.
+  1.2 We mean paragraph 1.1 of Part 1.
+  PART 3
+  3.1 You see paragraph 1.1 of Part 2 of Exhibit A.
+  """
+
+test "an exhibit may have parts of its own" {
+  expect sections_of(with_exhibit)
+    == ["Part 1, 1.1", "Exhibit A, Part 1, 1.1", "Exhibit A, Part 2, 1.1"]
+  expect cited(with_exhibit, "We mean") == ["Send a map."]
+  expect cited(with_exhibit, "You see") == ["Send a key."]
+}
+
+// What a sentence in a third part cites, each as "label: how many clauses".
+fn labels(sentence: Str) -> List<Text> {
+  document = review_of("{two_parts}\nPART 3 – TERMS\n{sentence}").document
+  document.clauses[document.size() - 1].citations.map(it => "{it.label}: {it.targets.size}")
+}
+
+test "a citation of several parts says which is which, and a range keeps to each" {
+  expect labels("See paragraph 2.1.") == ["Part 1, Paragraph 2.1: 1", "Part 2, Paragraph 2.1: 1"]
+  expect labels("See paragraphs 1.1 to 2.1.")
+    == ["Part 1, Paragraph 1.1 to 2.1: 3", "Part 2, Paragraph 1.1 to 2.1: 3"]
+  expect labels("See Part 1, Section 1, Part 2, Section 2.")
+    == ["Part 1, Section 1: 2", "Part 2, Section 2: 4"]
+}
+
+test "a whole part can be cited, and a clause that its part doesn't have is missing" {
+  expect labels("See Part 2.") == ["Part 2: 7"]
+  expect labels("As in Part 2, 1.5 million come.") == ["Part 2: 7"]
+  expect labels("See Parts 1 and 2.") == ["Part 1: 5", "Part 2: 7"]
+  expect labels("See Part 1, Section 2 of Part 2.") == ["Part 1: 5", "Part 2, Section 2: 4"]
+  expect labels("See paragraph 2.3 of Part 1.") == ["Part 1, Paragraph 2.3: 0"]
+  expect labels("See Section 2 of Part 1 of the Housing Act.") == []
+}
+
+test "a citation that names a part means just that clause, even where sections don't name theirs" {
+  opening = "PART 1\n1.1 Sign it.\n1.2 Seal it.\nPART 2\n2.1 We mean"
+  reference = each("paragraph 1.1 of Part 1", "Part 1, paragraph 1.1")
+  expect cited("{opening} {reference}.", "We mean") == ["Sign it."]
 }
