@@ -36,3 +36,33 @@ test "a real change to an earlier bid still reopens the clause and the one that 
   ]
   expect asked(amended) == ["Is tax included?"]
 }
+
+// The page saved this before it named parts, or put text under an item. All are marked as met.
+pub const bid_with_parts: Str = embed "bid_with_parts.json"
+
+test "an amendment to an earlier bid reopens what the client changed, and not what's read anew" {
+  bid = json.decode<Bid>(bid_with_parts)
+  amended = bid.amended(read(bid.review.document.source.replace("six", "eight")))
+  expect rows(amended, []).map(it => "{it.section}: {it.status}, {it.owner}") == [
+    "Part 1, 1.1 Timetable: Met, No owner",
+    "Part 1, 2.1 Submission: Met, No owner",
+    "Part 1, 2.2 Content: Met, No owner",
+    "Part 1, 2.2(A) Content: Met, Ana",
+    "Part 2, 1.1 Staff: Met, No owner",
+    "Part 2, 2.1 Services: Reopened, No owner",
+    "Part 2, 2.2 Services: Reopened, No owner",
+    "Part 2, 2.3 Services: Met, No owner",
+  ]
+  expect amended.amendments[0].changes.map(it => it.effect) == [:reworded, :cited_changed]
+  expect asked(amended).size == 2 and asked(amended)[1] == "Which officer?"
+
+  // The items that had been left out are queued now.
+  expect open_wordings(amended.review).first_items(3)
+    == ["Cover Letter", "References", "Three public clients, with telephone numbers."]
+}
+
+test "rewording an item of an earlier bid reopens what's under it" {
+  bid = json.decode<Bid>(bid_with_parts)
+  amended = bid.amended(read(bid.review.document.source.replace("Cover", "Short Cover")))
+  expect entries(amended).filter(it => not it.starts_with("Met")) == ["Reopened, Ana"]
+}
