@@ -73,7 +73,10 @@ A page break is a page number, with any lines that stand beside the page number,
 - A header has to read the same each time, apart from spacing. One that's beside only one page number is ordinary text. So is one that changes on every page, and the copy at the top of a first page that has no number above it. If an amendment leaves a header on just one page, it becomes ordinary text, and may reopen what's around it.
 - A line of the request's own that happens to stand beside two page numbers is taken for a header, unless it's a lone bullet or letter. Look for it in the sweep.
 - Blank lines around a page break may be the edge of the page or the end of a paragraph. They don't end a sentence that's plainly unfinished. If they're on both sides of the break, they don't end a list either, so the line after a list may be queued as one more item.
-- A bid that was saved by an earlier version opens with its clauses as they were. Its next amendment reads it afresh, which reopens a clause that had been cut in two, run into another or parted from its lead-in.
+
+## Earlier bids
+
+A bid that was saved by an earlier version opens with its clauses, sections and queue as they were. Its next amendment reads it afresh, and queues the items that had been left out. A clause isn't reopened just because its section, lead-ins or citations are now read differently, but one that had been cut in two or run into another is.
 
 ## Choices where the brief was silent
 

@@ -236,7 +236,7 @@ fn resolve(text: Str, mention: Mention, citing: [Text], index: Index) -> List<Ci
   var citations = List<Citation>(), latest: Size = 0
   for at, reference in references {
     number = text[reference.from..reference.to]
-    found = index.targets_by_part(mention.within + reference.path, citing)
+    found = index.targets_by_part(copy mention.within + reference.path, citing)
     is_range = at > 0 and range_joins.has(text[references[at - 1].to..reference.from])
     if is_range and extend_ranges(edit citations[latest..], number, found) { continue }
     latest = citations.size

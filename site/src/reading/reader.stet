@@ -33,30 +33,42 @@ fn clauses_in_parts(blocks: [Block]) -> List<Clause> {
   if parts_share_a_number(named) { named } else { clauses_of(blocks) }
 }
 
-// The same clauses, with the page breaks taken out of their wording, sections and citations.
-// Returns none if there are none to take out.
-pub fn with_page_breaks_found(document: Document) -> Document? {
+// The same clauses, with the page breaks, sections, lead-ins and citations that they'd be given
+// today. Returns none if that's how they were read.
+pub fn read_afresh(document: Document) -> Document? {
   claim if result is some(found) {
     found.source == document.source and found.size() == document.size()
   }
 
-  if document.clauses.any(clause => not clause.page_breaks.is_empty()) { return none }
-  (source, pages) = (document.source, pages_of(document.source))
-  if pages.is_empty() { return none }
+  source = document.source
   fresh = (try read_request(source)).clauses
+  if fresh == document.clauses { return none }
+  pages = pages_of(source)
   var clauses = copy document.clauses
   for index, edit clause in clauses {
     clause.citations.clear()
+    if clause.role == :running_line { continue }
     if pages.covers(source, span_of(source, document.clauses, index)) {
       (clause.role, clause.place) = (:page_mark, running_place)
-    } else {
-      start = clause.start
-      clause.place =
-        fresh[fresh.partition_point(it => it.end is none and it.start <= start) - 1].place
+      continue
+    }
+
+    today = fresh[clause_at(fresh, clause.start)]
+    if today.start == clause.start { clause.role = today.role }
+    clause.place = today.place
+    clause.lead_ins = []
+    for it in today.lead_ins {
+      lead_in = clause_at(document.clauses, fresh[it].start)
+      if lead_in < index { clause.lead_ins.push_unique(lead_in) }
     }
   }
 
   document_of(source, clauses, pages)
+}
+
+// The clause that a byte of the source is in.
+fn clause_at(clauses: [Clause], at: Size) -> Size {
+  clauses.partition_point(it => it.end is none and it.start <= at) - 1
 }
 
 fn document_of(source: Str, take clauses: List<Clause>, pages: Pages) -> Document {

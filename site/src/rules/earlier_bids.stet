@@ -1,7 +1,8 @@
-// A bid that was saved before page breaks were found has them in its wording and its headings. It
-// opens as it was saved, and is brought up to date before it's compared with an amendment.
+// A bid that an earlier version saved has that version's guesses at its page breaks, sections and
+// lead-ins. It opens as it was saved, and is brought up to date before it's compared with an
+// amendment, so that only the client's changes reopen anything.
 import ../reading/figures { Value, figures_in }
-import ../reading/reader { with_page_breaks_found }
+import ../reading/reader { read_afresh }
 import ./bid { Bid }
 import ./conflicts { Conflict, conflicts_among }
 import ./review { Review }
@@ -11,9 +12,9 @@ pub fn up_to_date(take bid: Bid) -> Bid {
   claim result.review.document.source == bid.review.document.source
 
   before = copy bid.review.document
-  after = with_page_breaks_found(before) else return bid
+  after = read_afresh(before) else return bid
 
-  // A ruling is kept by its pair's wording, which may have had a page break in it.
+  // A ruling is kept by its pair's topic and wording, either of which may be read differently now.
   ids = Map.of(conflicts_among(after, figures_in(after)), it => (sides(it), it.id))
   var rulings = copy bid.rulings
   for conflict in conflicts_among(before, figures_in(before)) {

@@ -1,6 +1,6 @@
 import test_tabs { css, open_tab, role }
 import ../app { begin }
-import ../rules/earlier_bids { earlier_bid }
+import ../rules/earlier_bids { bid_with_parts, earlier_bid }
 
 with test_tabs
 
@@ -30,6 +30,17 @@ test "a bid that an earlier version saved opens with its verdicts, owners and qu
   expect tab.texts(css(".count[data-screen=questions]")) == ["2"]
   tab.click("Checklist")
   expect tab.is_visible("5 requirements, 5 met, 4 with no owner")
+}
+
+test "so does one that was saved before parts were named" {
+  tab = open_tab("/")
+  tab.add_file("Workshops.json", "application/json", bid_with_parts.bytes)
+  tab.type(css(".saved-copy input"), "Workshops.json")
+  tab.reload()
+  expect tab.is_visible("8 of 8 decided")
+  expect tab.texts(css(".count[data-screen=questions]")) == ["2"]
+  tab.click("Checklist")
+  expect tab.is_visible("8 requirements, 8 met, 7 with no owner")
 }
 
 test "a copy that breaks the rules is refused" {
