@@ -67,7 +67,7 @@ No proof covers what the page draws or saves. Page tests read back the screens a
 
 ## Page breaks
 
-A page break is a page number, with any lines that stand beside the page number, above or below it, on two or more pages. A request is read as if its page breaks weren't there. A quote is still what you pasted, so it may have one inside it. Each running header or footer comes up once, at the end of the sweep, under "Page header or footer". It's queued only if you queue it.
+A page break is a page number, with any lines that stand beside the page number, above or below it, on two or more pages. A request is read as if its page breaks weren't there. A quote is still what you pasted, so it may have one inside it, which is drawn faint wherever the quote is shown. Downloads have it as plain text. Each running header or footer comes up once, at the end of the sweep, under "Page header or footer". It's queued only if you queue it.
 
 - A page number is a line that's "Page 3" or "- 3 -", or a short one that ends in "Page 3 of 40" and doesn't sound like an obligation. Its other words are a footer. A bare "3" isn't a page number.
 - A header has to read the same each time, apart from spacing. One that's beside only one page number is ordinary text. So is one that changes on every page, and the copy at the top of a first page that has no number above it. If an amendment leaves a header on just one page, it becomes ordinary text, and may reopen what's around it.

@@ -61,7 +61,7 @@ pub fn unasked(review: Review) -> List<Size> {
 }
 
 // A clause with its lead-ins before it, as one would quote it in a letter.
-pub fn excerpt(document: Document, index: Size) -> Text {
+fn excerpt(document: Document, index: Size) -> Text {
   chain = document.clauses[index].lead_ins + [index]
   chain.map(it => on_one_line(document.quote(it))).join(" … ")
 }

@@ -9,6 +9,7 @@ import ../rules/matrix { Row, as_csv, no_owner, rows }
 import ../rules/review { Review }
 import ./links { ClauseLink }
 import ./loose_ends { LooseEnds }
+import ./quote { Chain, Quote }
 
 const columns = [
   data_table.column("order", "Section", width: 190, searchable: false),
@@ -65,8 +66,11 @@ view Cell(review: Review, row: Row, field: Str) {
   match field {
     "order" => <ClauseLink document={review.document} index={row.clause}/>
     "quote" => <div class="requirement">
-      if not row.lead_in.is_empty() { <p class="quote muted">{row.lead_in}</p> }
-      <p class="quote exact">{row.quote}</p>
+      lead_ins = review.document.clauses[row.clause].lead_ins
+      if not lead_ins.is_empty() {
+        <p class="quote muted"><Chain document={review.document} clauses={lead_ins}/></p>
+      }
+      <p class="quote exact"><Quote document={review.document} index={row.clause}/></p>
       for at, note in row.notes key at { <small>{note}</small> }
     </div>
     "kind" => <span class="badge" data-state={mark.latest_kind()?.name}>{row.kind}</span>

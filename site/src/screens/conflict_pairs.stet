@@ -9,7 +9,7 @@ import ../rules/bid { Bid }
 import ../rules/conflicts { Conflict, Ruling, figure_text, ruling_label, subject_of }
 import ../rules/document { Document, Span }
 import ./links { ClauseLink, address }
-import ./quote { Marked }
+import ./quote { Quote }
 
 pub view Conflicts(bid: Bid) {
   <main class="flow">
@@ -67,12 +67,13 @@ view Side(document: Document, figure: Figure, is_overruled: Bool) {
   <div class="side paper" class.overruled={is_overruled}>
     <ClauseLink document={document} index={figure.clause}/>
     for lead_in in document.clauses[figure.clause].lead_ins key lead_in {
-      <p class="muted">{document.quote(lead_in)}</p>
+      <p class="muted"><Quote document={document} index={lead_in}/></p>
     }
     <p>
-      <Marked
-        text={document.quote(figure.clause)}
-        spans={[Span { from: figure.from, to: figure.to }]}
+      <Quote
+        document={document}
+        index={figure.clause}
+        marked={[Span { from: figure.from, to: figure.to }]}
       />
     </p>
   </div>

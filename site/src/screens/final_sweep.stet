@@ -4,6 +4,7 @@ import ../desk
 import ../rules/review { Review }
 import ../rules/sweep { Stretch, stretches, unswept_count }
 import ./links { address }
+import ./quote { Quote }
 
 pub view Sweep(review: Review) {
   live all = stretches(review)
@@ -74,7 +75,7 @@ view Sentence(review: Review, index: Size) {
   <li data-state={if is_raised { "open" } else { "unflagged" }}>
     <p style.margin-left="{review.document.clauses[index].lead_ins.size}em">
       <span class.heading={review.document.clauses[index].role == :heading}>
-        {review.document.quote(index)}
+        <Quote document={review.document} index={index}/>
       </span>
     </p>
     <button

@@ -6,11 +6,10 @@ import ../desk
 import ../findings
 import ../rules/bid { Bid }
 import ../rules/document { Document }
-import ../rules/questions {
-  Question, excerpt, letter, missing_reference_question, questions, unasked,
-}
+import ../rules/questions { Question, letter, missing_reference_question, questions, unasked }
 import ../rules/review { Review }
 import ./links { ClauseLink, address }
+import ./quote { Chain }
 
 pub view Questions(bid: Bid) {
   live asked = questions(bid, findings.conflicts)
@@ -73,7 +72,8 @@ view Asked(document: Document, number: Int, question: Question) {
       <p class="question">{question.text}</p>
       for index in question.clauses {
         <blockquote>
-          <ClauseLink document={document} index={index}/>" {excerpt(document, index)}"
+          <ClauseLink document={document} index={index}/>" "
+          <Chain document={document} clauses={document.clauses[index].lead_ins + [index]}/>
         </blockquote>
       }
     </div>

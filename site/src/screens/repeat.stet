@@ -7,6 +7,7 @@ import ../desk
 import ../findings
 import ../rules/repeats { likely_original, possible_originals }
 import ../rules/review { Review }
+import ./quote { Quote }
 
 const most_shown = 30
 
@@ -26,7 +27,7 @@ pub view RepeatPicker(review: Review, index: Size, on.close) {
 
   <dialog.Dialog class="picker" aria-label="What does it repeat?" on.close={on.close()}>
     <h2>"What does it repeat?"</h2>
-    <p class="quote">{review.document.quote(index)}</p>
+    <p class="quote"><Quote document={review.document} index={index}/></p>
     if @originals.is_empty() {
       <p class="muted">
         "Nothing else is on the checklist yet. Mark this one mandatory or scored, and call the next "

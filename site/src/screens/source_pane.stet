@@ -2,7 +2,7 @@
 import ../desk
 import ../rules/document { Document, on_one_line }
 import ../rules/review { Review }
-import ./quote { state_of }
+import ./quote { Quote, state_of }
 
 // The clauses from `first` up to, but not including, `end`.
 data Paragraph { key first: Size, end: Size }
@@ -59,12 +59,9 @@ pub view SourcePane(review: Review, on.choose) {
             text={document.source[document.clauses[index].start..quoted.from]}
             on.choose={choose(value)}
           />
-          <Choice
-            review={review}
-            index={index}
-            text={document.quote(index)}
-            on.choose={choose(index)}
-          />
+          <Choice review={review} index={index} on.choose={choose(index)}>
+            <Quote document={document} index={index}/>
+          </Choice>
           " "
           <PageBreak
             review={review}
@@ -77,7 +74,7 @@ pub view SourcePane(review: Review, on.choose) {
   </section>
 }
 
-view Choice(review: Review, index: Size, text: Str, on.choose) {
+view Choice(review: Review, index: Size, children: view(), on.choose) {
   <span
     data-state={state_of(review, index)}
     class.heading={review.document.clauses[index].role == :heading}
@@ -87,7 +84,7 @@ view Choice(review: Review, index: Size, text: Str, on.choose) {
     on.click={on.choose()}
     on.keydown.enter={on.choose()}
   >
-    {text}
+    children()
   </span>
 }
 
@@ -97,7 +94,7 @@ view PageBreak(review: Review, text: Str, on.choose: Size) {
     if on_one_line(line).is_empty() { continue }
     <small>
       if running_line_for(review.document, line) is some(index) {
-        <Choice review={review} index={index} text={line} on.choose={on.choose(index)}/>
+        <Choice review={review} index={index} on.choose={on.choose(index)}>{line}</Choice>
       } else {
         {line}
       }

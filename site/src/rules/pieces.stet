@@ -1,0 +1,40 @@
+// Cuts a quote into the pieces that are drawn differently. Together they're the quote, exactly.
+import ./document { Document, Span }
+
+pub type Look = plain | marker | marked | page_break
+
+pub data Piece { look: Look, text: Text }
+
+// `marked` are bytes of the quote. A page break in the middle of them isn't marked.
+pub fn pieces_of(
+  document: Document,
+  index: Size,
+  marked: [Span],
+  marker_size: Size,
+) -> List<Piece> {
+  (quote, quoted) = (document.quote(index), document.quoted(index))
+  breaks = document.clauses[index].page_breaks
+    .filter(it => quoted.from <= it.from and it.to <= quoted.to)
+    .map(it => Span { from: it.from - quoted.from, to: it.to - quoted.from })
+  var cuts: List<Size> = [marker_size, quote.size]
+  for span in breaks + marked { cuts.append([span.from, span.to]) }
+
+  var pieces = List<Piece>(), from: Size = 0
+  for to in cuts.sorted() {
+    if to == from { continue }
+    look: Look = if breaks.any(it => it.from <= from < it.to) {
+      :page_break
+    } else if marked.any(it => it.from <= from < it.to) {
+      :marked
+    } else if from < marker_size {
+      :marker
+    } else {
+      :plain
+    }
+
+    pieces.push(Piece { look, text: quote[from..to] })
+    from = to
+  }
+
+  pieces
+}
