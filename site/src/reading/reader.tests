@@ -110,10 +110,11 @@ const scraps: List<Text> = [
   "\n", "\n", "\n\n", "\r\n", " ", " ", "\t", "\u{a0}", "(a) ", "(b) ", "(i) ", "(ii) ", "1. ",
   "2. ", "1.1 ", "1.1.1 ", "1 ", "A. ", "• ", "- ", "## ", "Section 1 ", "Attachment A",
   "Bids shall ", "send", "Scope", "résumé", ": ", ":", "; ", ". ", ".", " and ", "“", "”",
-  "Page 1 of 2", " ..... 3", "see 1.1(a)", "—",
+  "Page 1 of 2", " ..... 3", "see 1.1(a)", "—", "\nPART 1\n", "\nPART 2\n", "Part 1", " of Part 2",
+  ", ", " (", "paragraph ", "§", " to ", "below.\n", "\n7\n", "\nB. ", ".\n    ", "\n1.1.2 ",
 ]
 
-pub type Scrap = Int where 0 <= it < 39
+pub type Scrap = Int where 0 <= it < 53
 
 pub fn text_from(picks: [Scrap]) -> Text { picks.map(pick => scraps[pick]).join("") }
 
