@@ -138,6 +138,7 @@ table Stray    | text: Str                               | ends_bullets: Bool {
   inner_dashes | "It covers:\n* the north\n* the south." | false
   indented     | "It covers:\n    (1) north;\n    (2) south." | false
   header       | "City of Alder Creek"                   | true
+  attachment   | "Attachment A – Price Form"             | true
   markdown     | "## More forms"                         | true
   other_list   | "The City holds:\n(1) a survey;\n(2) a census." | true
 }
@@ -306,4 +307,16 @@ test "such a sentence begins a new list of bullets, and keeps its card" {
     "1 Work | Sign the following.",
     "1 Work | Sign the following. > A bond",
   ]
+}
+
+test "letters go on past what looks like a subsection or an attachment" {
+  between = each("1. Name\nThe firm's own.\n2. Address\nIts office.", "Attachment A – Price Form")
+  items = queued_items("II. CONTENT\nBids must include:\nA. Letter\n{between}\nB. Map\nIII. AWARD")
+  expect items.last() == "II(B) CONTENT | Bids must include: > Map"
+}
+
+test "a subsection or an attachment after the last item is one" {
+  (line, title) = each(("A. Fees", "2.A Fees"), ("Attachment A – Fees", "Attachment A Fees"))
+  expect shape("2. Work\nSend:\n1. A plan\n2. A map\n\n{line}\nWe pay.\n\n3. Law\nOurs.")
+    .has("{title} | We pay.")
 }
