@@ -53,7 +53,7 @@ No proof covers what the page draws or saves. Page tests read back the screens a
 **What's written under an item is part of it.** Text between two items is under the first. Text after the last item is under it only if the item before had some too, and then as far as the next heading, numbered section or item of an outer list. Each sentence under an item is in that item's section, and has the list's lead-in and the item as its lead-ins. So it's queued when the item is under a mandatory lead-in, and is reopened when either is reworded. The item keeps its own card.
 
 - A line that's only digits isn't such text, and stays in the sweep. Nor is an inner list with bullets or letters, if the item itself leads in to it.
-- Between two items, a line that looks like a heading is text. After the last item it's a heading, and is swept with what follows it.
+- Between two letters or numbers, a line that looks like a heading is text, even "1. Name" or "Attachment A". After the last item it's a heading, and is swept with what follows it.
 - Until that heading, even a new lead-in and its list are under the last item.
 - The sentences of an item's own paragraph are all the item, and have just the list's lead-in. A line that's indented straight below the item's full stop is under it, even at the end of a list, unless the line above is long enough to have wrapped.
 

@@ -2,7 +2,7 @@
 // is read as ordinary text, and is put under the item once its list goes on or closes.
 import ../rules/document { Clause, Place }
 import ./blocks { Block }
-import ./counting { follows }
+import ./counting { follows, series_of, starts_series }
 import ./markers { Counter, Kind }
 
 // `kind` is the marker of its latest item. No more can join a list that `is_over`.
@@ -38,6 +38,23 @@ fn OpenList.expects(self, counter: Counter) -> Bool {
     and last.form == counter.form
     and follows(counter.label, last.label)
     and not @is_over
+}
+
+// Where the list goes on, if that's before a section such as 4.2 or "Section 5" that's outside it,
+// and before another list of its kind.
+pub fn OpenList.next_item_in(self, later: [Block]) -> Size? {
+  for at, block in later {
+    if block.marker?.kind is some(:section(path)) {
+      return if @holds(Place { path }) and not starts_series(path[@place.path.size]) { at } else { none }
+    }
+
+    (:counter(last), some(counter)) = (@kind, block.counter()) else continue
+    if block.is_inline or counter.form != last.form { continue }
+    if @expects(counter) { return at }
+    if series_of(counter.label) == series_of(last.label) { return none }
+  }
+
+  none
 }
 
 // The list in which a block's letter or number comes next. An inner list may have reached it too.

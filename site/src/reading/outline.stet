@@ -4,7 +4,7 @@ import ../rules/document { Clause, Place, Role }
 import ./blocks { Block, ends_in_stop }
 import ./counting { follows, series_of, starts_series }
 import ./cues { cue_of, points_ahead }
-import ./markers { Counter, Kind }
+import ./markers { Counter, Kind, is_part }
 import ./open_lists { OpenList, list_before }
 import ./sections { Sections }
 import ./sentences { later_sentences }
@@ -55,7 +55,8 @@ fn Outline.add(edit self, block: Block, later: [Block]) {
 
   kind = copy block.marker?.kind
   is_section = match kind {
-    some(:part(_) | :section(_) | :hashes) => true
+    some(:section(_) | :hashes) => true
+    some(:part(name)) => is_part(name) or not @is_between_items(later)
     some(:counter(counter)) => @begins_section(counter, block, later)
     else => false
   }
@@ -67,7 +68,7 @@ fn Outline.add(edit self, block: Block, later: [Block]) {
 
   match kind {
     some(marker) if is_section => @add_section(block, marker)
-    some(:counter(counter)) if counter.form == :bare =>
+    some(:counter(Counter { form: :bare, .. }) | :part(_)) =>
       @add_prose(Block { ..block, marker: none }, later)
     some(marker) => @add_item(block, marker)
     none => @add_prose(block, later)
@@ -99,11 +100,21 @@ fn Outline.begins_section(self, counter: Counter, block: Block, later: [Block]) 
   is_in_run =
     next?.counter() is some(after) and after.form == :point and follows(after.label, label)
   if list_before(@lists, counter, block) is none {
-    return is_expected or (is_titled and not is_in_run)
+    return is_expected or (is_titled and not is_in_run and not @is_between_items(later))
   }
 
   stands_apart = block.follows_blank or titles.is_in_capitals(block.body()) or not @follows_item()
   is_expected and is_titled and stands_apart and not is_in_run and not @is_too_soon(label, later)
+}
+
+// Whether a list has more items to come, so that "1. Name" or "Attachment A" is under its latest.
+fn Outline.is_between_items(self, later: [Block]) -> Bool {
+  @lists.any(list => {
+    at = list.next_item_in(later) else return false
+    label = later[at].counter()?.label else return true
+    not list.is_paragraphs
+      and (not @sections.expects(label) or @is_too_soon(label, later[at + 1..]))
+  })
 }
 
 // Whether the sentence above leads in to the series that this label begins. "I." may be the section
@@ -116,16 +127,20 @@ fn Outline.points_to(self, label: Str) -> Bool {
 // Whether the section with this number can't begin yet, because the number comes again or the
 // current section has more subsections. A list that counts afresh on the way shows nothing.
 fn Outline.is_too_soon(self, label: Str, later: [Block]) -> Bool {
-  var other_list = ""
+  var other_list = "", is_in_part = false
   for block in later {
     match block.marker?.kind {
-      some(:part(_)) => return false
+      some(:part(_)) => is_in_part = true
+      some(:section(_)) if is_in_part => return false
       some(:section([number])) => return number == label and @sections.expects_at_top(label)
       some(:section(path)) => return follows(label, path[0])
       some(:counter(it)) if it.form == :point and series_of(it.label) == series_of(label) => {
         is_other = starts_series(it.label) or follows(it.label, other_list)
         if it.label == label and not is_other { return true }
         other_list = if is_other { it.label } else { "" }
+
+        // If the count goes on, that attachment was only named under an item.
+        if not is_other { is_in_part = false }
       }
       else => {}
     }

@@ -320,3 +320,9 @@ test "a subsection or an attachment after the last item is one" {
   expect shape("2. Work\nSend:\n1. A plan\n2. A map\n\n{line}\nWe pay.\n\n3. Law\nOurs.")
     .has("{title} | We pay.")
 }
+
+test "an attachment that numbers its paragraphs afresh isn't under the list before it" {
+  opening = each("1. You must:\n1.1 mow.", "1. Work\nSend:\n1. A plan\n\n2. Law\nOurs.")
+  expect shape("{opening}\nAttachment A – Fees\n1.1 We pay.").last()
+    == "Attachment A, 1.1 Fees | We pay."
+}
