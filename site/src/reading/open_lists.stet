@@ -5,6 +5,10 @@ import ./blocks { Block }
 import ./counting { follows, series_of, starts_series }
 import ./markers { Counter, Kind }
 
+// With no headings, each list may be under the last item of the one before. Hundreds of them would
+// freeze the page, so a last item doesn't reach text that has this many lead-ins already.
+const most_lead_ins = 20
+
 // `kind` is the marker of its latest item. No more can join a list that `is_over`.
 pub data OpenList {
   kind: Kind,
@@ -45,7 +49,11 @@ fn OpenList.expects(self, counter: Counter) -> Bool {
 pub fn OpenList.next_item_in(self, later: [Block]) -> Size? {
   for at, block in later {
     if block.marker?.kind is some(:section(path)) {
-      return if @holds(Place { path }) and not starts_series(path[@place.path.size]) { at } else { none }
+      return if @holds(Place { path }) and not starts_series(path[@place.path.size]) {
+        at
+      } else {
+        none
+      }
     }
 
     (:counter(last), some(counter)) = (@kind, block.counter()) else continue
@@ -82,8 +90,11 @@ pub fn OpenList.go_on(edit self, edit clauses: [Clause]) {
 pub fn OpenList.close(self, edit clauses: [Clause]) {
   if not @had_text { return }
   after = clauses[@item_end()..]
-  size = after.find_where(it => it.role == :heading or it.marker.starts_with("#")) else after.size
-  @put_under_item(edit clauses, @item_end() + size)
+  size = after.find_where(it => {
+    it.role == :heading or it.marker.starts_with("#") or it.lead_ins.size >= most_lead_ins
+  })
+
+  @put_under_item(edit clauses, @item_end() + (size else after.size))
 }
 
 fn OpenList.put_under_item(self, edit clauses: [Clause], end: Size) {

@@ -146,3 +146,12 @@ test "text under an item is reopened by any of the item's sentences, and reopens
     == ["Met", "Reopened", "Reopened", "Met", "Reopened"]
   expect statuses(amended(bid, "Two", "Ten")) == ["Met", "Met", "Reopened", "Met", "Reopened"]
 }
+
+test "a list after the last item is under it, but hundreds of them don't pile up" {
+  list = "Send:\n(a) A plan.\nOne copy.\n(b) A map.\nTwo copies.\n"
+  expect shape(list.repeat(2)).last()
+    == "Opening text (b)(b) | Send: > A map. > Send: > A map. > Two copies."
+  review = review_of(list.repeat(300))
+  expect review.document.clauses.all(it => it.lead_ins.size <= 21)
+  expect review.document.clauses.count(it => it.lead_ins.is_empty()) <= 1
+}
