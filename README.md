@@ -24,10 +24,10 @@ Dividing a request into sentences, lists and sections is guesswork. The proofs h
 
 | Rule | What's proved | What's only tested |
 |-|-|-|
-| Every checklist entry quotes the source exactly and gives its section. | An entry's quote and lead-ins are each an unbroken piece of the pasted text, and it names the section that its clause was read to be in. Every clause that's marked mandatory or scored has an entry, even while it's reopened. | That the section was read rightly. The table and the download. |
-| Each item under a mandatory lead-in is queued separately. | A clause is in the queue, once, if any of its lead-ins was read as mandatory or has been marked so. | Finding the items, their lead-ins and the mandatory words. |
-| An amendment reopens changed clauses and those that cite them. | A verdict stands only if the clause's wording, lead-ins, heading and cited text are all as they were. A sentence or an item that's new, reworded, or cites changed text is queued. A matched clause keeps its owner and question, and if nothing about it changed, its verdict, unless it's a repeat. A mandatory or scored clause with no match is reported as removed. | Finding citations, matching old clauses to new, and leaving numbers, line breaks and page breaks out of the comparison. |
-| Page breaks change nothing about what's queued, paired or reopened. | Each header or footer that was found is in the queue or in the sweep. | Finding page breaks, and that a request reads the same without them. Tests draw requests and break them at random. Taking them out of a bid that an earlier version saved, before it's amended. |
+| Every checklist entry quotes the source exactly and gives its section. | An entry's quote and lead-ins are each an unbroken piece of the pasted text, and it names the section that its clause was read to be in. Every clause that's marked mandatory or scored has an entry, even while it's reopened. | That the section was read rightly, and that parts don't share one. Tests draw parts and their numbers. The table and the download. |
+| Each item under a mandatory lead-in is queued separately. | A clause is in the queue, once, if any of its lead-ins was read as mandatory or has been marked so. | Finding the items, the text under them, their lead-ins and the mandatory words. Tests draw lists and what stands between their items. |
+| An amendment reopens changed clauses and those that cite them. | A verdict stands only if the clause's wording, lead-ins, heading and cited text are all as they were. A sentence or an item that's new, reworded, or cites changed text is queued. A matched clause keeps its owner and question, and if nothing about it changed, its verdict, unless it's a repeat. A mandatory or scored clause with no match is reported as removed. | Finding citations and the parts that they mean, matching old clauses to new, and leaving numbers, line breaks and page breaks out of the comparison. Reading an earlier bid afresh before it's compared. |
+| Page breaks change nothing about what's queued, paired or reopened. | Each header or footer that was found is in the queue or in the sweep. | Finding page breaks, and that a request reads the same without them. Tests draw requests and break them at random. That one inside a quote is drawn faint. |
 | Unflagged text stays available for a final sweep. | Every byte of the source is in a clause or its page breaks, which is checked each time that a request is read or loaded. Every sentence, item, heading, header and footer is in the queue or in the sweep, and the count of what's unread isn't zero while one that isn't queued is unread. A bare lead-in is in the sweep, or above an item that's queued. Whatever an amendment adds or rewords is unread. | Telling page numbers and the contents page from the rest. They alone are left out, and are always in the request beside the queue. That a heading needs no tick of its own. |
 | Conflicting page limits or dates come up as pairs. | Two figures in different clauses are paired if they were read as being for the same thing and as differing, or as a proposal deadline and something unnamed that's due near it. Equal figures never are. | Finding the figures, guessing what each is for and whether it's due, and comparing dates, which includes counting the 14 days. The Conflicts screen lists them all, to check by eye. |
 | A repeat can't hide an obligation. | A repeat always names a clause that's mandatory or scored. | |
@@ -80,7 +80,7 @@ A bid that was saved by an earlier version opens with its clauses, sections and 
 
 ## Choices where the brief was silent
 
-- Renumbering or rewrapping a clause doesn't reopen it. A change to its lead-in or its heading does, and so does a change to the clause that it repeats.
+- Renumbering or rewrapping a clause doesn't reopen it, unless a sentence of an item comes to start a line, and so reads as text under it. A change to its lead-in or its heading does, and so does a change to the clause that it repeats.
 - Citations are followed for one step. If A cites B and B cites C, a change to C reopens B, and not A.
 - A short lead-in such as "Bids shall include:" is shown with each of its items, and isn't queued by itself.
 - In a list that has lost its bullets, a line that begins with a capital begins a new item, unless the line above breaks off on a comma or on a word such as "the", "of" or "and". A line that ends in "; and" hasn't broken off. So an item that wraps in the middle of a name comes up as two cards, and items that end in commas come up as one. The list ends at a line that looks like a new lead-in, paragraph or section. A timetable is such a list, and needs no lead-in if two of its rows have dates.
