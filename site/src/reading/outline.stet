@@ -135,12 +135,12 @@ fn Outline.is_too_soon(self, label: Str, later: [Block]) -> Bool {
       some(:section([number])) => return number == label and @sections.expects_at_top(label)
       some(:section(path)) => return follows(label, path[0])
       some(:counter(it)) if it.form == :point and series_of(it.label) == series_of(label) => {
+        // If the count goes on past an attachment, that was only named under an item.
+        if is_in_part and starts_series(it.label) { return false }
+        is_in_part = false
         is_other = starts_series(it.label) or follows(it.label, other_list)
         if it.label == label and not is_other { return true }
         other_list = if is_other { it.label } else { "" }
-
-        // If the count goes on, that attachment was only named under an item.
-        if not is_other { is_in_part = false }
       }
       else => {}
     }

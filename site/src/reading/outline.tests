@@ -326,3 +326,8 @@ test "an attachment that numbers its paragraphs afresh isn't under the list befo
   expect shape("{opening}\nAttachment A – Fees\n1.1 We pay.").last()
     == "Attachment A, 1.1 Fees | We pay."
 }
+
+test "an attachment's own numbers don't make an item of a section before it" {
+  attachment = "Attachment A\n1. Rates\nSend:\n1. A fee\n2. A tax\n3. A toll\n\n2. Terms"
+  expect shape("1. Work\nSend:\n1. A plan\n\n2. Law\nOurs.\n{attachment}").has("2 Law | Ours.")
+}
