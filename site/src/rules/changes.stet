@@ -27,16 +27,48 @@ pub data Change {
 
 pub data Amendment { number: Int, changes: List<Change> }
 
+// Whether a change tells her that a clause has gone, and what of hers went with it.
+pub spec fn reports_removal(change: Change, before: Review, from: Size) -> Bool {
+  mark = before.marks[from]
+  change.effect == :removed
+    and change.before == before.document.wording(from)
+    and change.was == mark.latest_kind()
+    and change.owner == mark.owner
+    and change.question == mark.question
+}
+
+spec fn is_lost(before: Review, after: Review, from: Size, index: Size) -> Bool {
+  before.marks.get(from)?.verdict is not none and after.marks.get(index)?.verdict is none
+}
+
+// Whether a change tells her that a clause which stays has lost a verdict.
+spec fn reports_reopening(change: Change, after: Review, index: Size, was: Kind?) -> Bool {
+  change.effect != :removed and change.after == after.document.wording(index) and change.was == was
+}
+
 pub fn changes_between(before: Review, after: Review, origins: [Size?]) -> List<Change> {
-  // An obligation never vanishes without a word.
+  // No verdict or question vanishes without a word, even if its clause was already reopened.
   claim every from, mark in before.marks {
-    if mark.is_obligation() and not origins.has(from) {
-      result.any(it => it.effect == :removed and it.before == before.document.wording(from))
+    if not origins.has(from) and (mark.latest_kind() is not none or not mark.question.is_blank()) {
+      result.any(it => reports_removal(it, before, from))
+    }
+  }
+
+  // Each verdict that's taken from a clause that stays is in the record too.
+  claim every index, origin in origins {
+    if origin is some(from) and is_lost(before, after, from, index) {
+      result.any(it => reports_reopening(it, after, index, before.marks[from].latest_kind()))
     }
   }
 
   var changes = List<Change>()
   for index, origin in origins {
+    invariant every done in 0..index {
+      if origins[done] is some(from) and is_lost(before, after, from, done) {
+        changes.any(it => reports_reopening(it, after, done, before.marks[from].latest_kind()))
+      }
+    }
+
     if change_to(before, after, origin, index) is some(change) { changes.push(change) }
   }
 
@@ -44,9 +76,14 @@ pub fn changes_between(before: Review, after: Review, origins: [Size?]) -> List<
 }
 
 fn change_to(before: Review, after: Review, origin: Size?, index: Size) -> Change? {
+  claim if origin is some(from) and is_lost(before, after, from, index) {
+    result is some(change)
+      and reports_reopening(change, after, index, before.marks[from].latest_kind())
+  }
+
   clause = after.document.clauses[index]
-  had_verdict = origin is some(earlier) and before.marks[earlier].verdict is not none
-  if clause.is_page_furniture() and not had_verdict { return none }
+  has_work = origin is some(earlier) and before.marks[earlier].has_work()
+  if clause.is_page_furniture() and not has_work { return none }
   (section, now) = (clause.place.title(), basis_of(after.document, index))
   from = origin else return Change { effect: :added, section, after: now.wording }
   (mark, was) = (before.marks[from], basis_of(before.document, from))
@@ -76,10 +113,16 @@ fn change_to(before: Review, after: Review, origin: Size?, index: Size) -> Chang
 }
 
 fn removals(before: Review, origins: [Size?]) -> List<Change> {
+  claim every from, mark in before.marks {
+    if not origins.has(from) and mark.has_work() {
+      result.any(it => reports_removal(it, before, from))
+    }
+  }
+
   kept = Set.of(origins)
   var changes = List<Change>()
   for from, mark in before.marks {
-    is_noise = before.document.clauses[from].is_page_furniture() and mark.verdict is none
+    is_noise = before.document.clauses[from].is_page_furniture() and not mark.has_work()
     if not kept.has(from) and not is_noise { changes.push(removal(before, from)) }
   }
 

@@ -47,6 +47,11 @@ pub fn Mark.latest_kind(self) -> Kind? {
   if @verdict is some(verdict) { verdict.kind() } else { @reopening?.was }
 }
 
+// Whether she has done more with the clause than read it.
+pub fn Mark.has_work(self) -> Bool {
+  @latest_kind() is not none or @is_raised or not @owner.is_empty() or not @question.is_blank()
+}
+
 // The owner and the question stay, but work that met the old wording may not meet the new.
 pub fn Mark.reopened(self, take cause: Cause) -> Mark {
   reopening = Reopening { cause, was: @latest_kind() }

@@ -1,0 +1,48 @@
+import ../reading/reader { read }
+import ./bid { Bid }
+import ./review { decide, find, review_of }
+
+const with_footer = """
+  1.1 Send 9 copies.
+  Page 1 of 2
+  No faxes
+  1.2 Wear a hat.
+  Page 2 of 2
+  No faxes
+  """
+
+fn footer_to(bid: Bid, footer: Str) -> Bid {
+  bid.amended(read(with_footer.replace("No faxes", footer)))
+}
+
+fn latest_record(bid: Bid) -> List<Text> {
+  bid.amendments[bid.amendments.size - 1].changes.map(it => {
+    "{it.effect.name} | {it.before} | {it.was?.name else "-"} | {it.question}"
+  })
+}
+
+test "a mandatory footer is in the record if it's reworded or removed while it's reopened" {
+  var review = review_of(with_footer)
+  decide(edit review, "No faxes", :mandatory)
+  reopened = footer_to(Bid { name: "Ferries", review }, "No late faxes")
+  expect latest_record(reopened) == ["reworded | No faxes | mandatory | "]
+  expect latest_record(footer_to(reopened, "")) == ["removed | No late faxes | mandatory | "]
+  expect latest_record(footer_to(reopened, "No long faxes")) == ["reworded | No late faxes | - | "]
+}
+
+test "a question about a footer is in the record if the footer is removed" {
+  var review = review_of(with_footer)
+  review.ask(find(review, "No faxes"), "Will e-mail do?")
+  expect latest_record(footer_to(Bid { name: "Ferries", review }, ""))
+    == ["removed | No faxes | - | Will e-mail do?"]
+}
+
+test "a footer is in the record once she has queued it or given it an owner, and not before" {
+  (is_raised, owner) = (each(true, false), each("Ana", ""))
+  var review = review_of(with_footer)
+  review.set_raised(find(review, "No faxes"), is_raised)
+  review.assign(find(review, "No faxes"), owner)
+  review.set_swept(find(review, "No faxes"), true)
+  record = latest_record(footer_to(Bid { name: "Ferries", review }, each("", "No late faxes")))
+  expect record.size == if is_raised or owner == "Ana" { 1 } else { 0 }
+}
