@@ -94,3 +94,27 @@ test "an item is reopened if what its lead-in cites has changed" {
   decide(edit review, "the form", :mandatory)
   expect open_wordings(amended(review, "ink", "pencil")).has("the form.")
 }
+
+test "a reference to a letter that two lists use is reopened by either list's lead-in" {
+  var review = review_of("""
+    1. Bids
+    Bids shall include:
+    (a) a plan.
+
+    Bids may include:
+    (a) a map.
+    2. Fees
+    2.1 Prices for Section 1(a) must be firm.
+    """)
+  decide(edit review, "Prices", :mandatory)
+  changed = amended(review, each("shall include", "may include"), "must not include")
+  expect changed.is_open(find(changed, "Prices"))
+}
+
+test "a reference is reopened if the two clauses that it cites change places" {
+  var review =
+    review_of("1.1 We use ink.\n1.2 We use chalk.\n1.3 Put Section 1.1 over Section 1.2.")
+  decide(edit review, "Put", :mandatory)
+  expect open_wordings(amended(review, "ink.\n1.2 We use chalk", "chalk.\n1.2 We use ink"))
+    == ["Put Section 1.1 over Section 1.2."]
+}

@@ -4,12 +4,39 @@ import ./document { Citation, Document }
 
 pub data Basis { heading: Text, lead_ins: List<Text>, wording: Text, cited: List<Text> }
 
+// Whether `other` is one of some targets, or leads in to one.
+spec fn is_among(document: Document, targets: [Size], other: Size) -> Bool {
+  any target in targets {
+    target == other or document.clauses[target].lead_ins.has(other)
+  }
+}
+
+// Whether a clause, or any of its lead-ins, cites `other` or an item that `other` leads in to.
+spec fn cites(document: Document, index: Size, other: Size) -> Bool {
+  clause = document.clauses[index]
+  is_cited_in(document, clause.citations, other) or any lead_in in clause.lead_ins {
+    is_cited_in(document, document.clauses[lead_in].citations, other)
+  }
+}
+
+spec fn is_cited_in(document: Document, citations: [Citation], other: Size) -> Bool {
+  any citation in citations { is_among(document, citation.targets, other) }
+}
+
 pub fn basis_of(document: Document, index: Size) -> Basis {
   spec own = document.clauses[index]
   claim result.wording == document.wording(index) and result.heading == own.place.heading
-  claim every lead_in in own.lead_ins { result.lead_ins.has(document.wording(lead_in)) }
-  claim every citation in own.citations {
-    every target in citation.targets { result.cited.has(document.wording(target)) }
+  claim result.lead_ins == own.lead_ins.map(lead_in => document.wording(lead_in))
+
+  // It has all that's cited, and nothing else, which would reopen the clause without cause.
+  claim every other: Size {
+    if cites(document, index, other) { result.cited.has(document.wording(other)) }
+  }
+
+  claim every text in result.cited {
+    any other: Size {
+      cites(document, index, other) and text == document.wording(other)
+    }
   }
 
   clause = document.clauses[index]
@@ -27,20 +54,27 @@ pub fn wordings(document: Document, indexes: [Size]) -> List<Text> {
 
 // The clauses that one cites, itself or through its lead-ins.
 pub fn cited_by(document: Document, index: Size) -> List<Size> {
-  claim every citation in document.clauses[index].citations {
-    every target in citation.targets { result.has(target) }
-  }
+  claim every other: Size { result.has(other) == cites(document, index, other) }
 
-  citations_for(document, index).flat_map(citation => with_lead_ins(document, citation.targets))
+  citations = citations_for(document, index)
+  cited = citations.flat_map(citation => with_lead_ins(document, citation.targets))
+  prove every other: Size { cited.has(other) == is_cited_in(document, citations, other) }
+  cited
 }
 
 pub fn citations_for(document: Document, index: Size) -> List<Citation> {
+  claim every other: Size {
+    is_cited_in(document, result, other) == cites(document, index, other)
+  }
+
   clause = document.clauses[index]
   clause.lead_ins.flat_map(lead_in => document.clauses[lead_in].citations) + clause.citations
 }
 
-// A cited item means little without the words that introduce it.
+// A cited item means little without the words that introduce it. The targets may be in several
+// lists, as when two in one section each have an item (a).
 pub fn with_lead_ins(document: Document, targets: [Size]) -> List<Size> {
-  first = targets.first() else return []
-  document.clauses[first].lead_ins + targets
+  claim every other: Size { result.has(other) == is_among(document, targets, other) }
+
+  Set.of(targets.flat_map(target => document.clauses[target].lead_ins + [target])).into_list()
 }
