@@ -94,13 +94,36 @@ pub fn Document.size(self) -> Size { @clauses.size }
 
 pub fn Document.end(self, index: Size) -> Size { span_of(@source, @clauses, index).to }
 
+spec fn is_in_any(spans: [Span], at: Int) -> Bool {
+  any span in spans { span.from <= at < span.to }
+}
+
+// Whether a byte of the source is in a clause, and is neither white space nor in a page break.
+spec fn Document.says(self, index: Size, at: Int) -> Bool {
+  @clauses[index].start <= at < @end(index)
+    and @source[at] is not ' ' | '\t' | '\n' | '\r' | 12
+    and not is_in_any(@clauses[index].page_breaks, at)
+}
+
 // The whole clause, with a space for each byte of a page break.
 fn Document.blanked(self, index: Size) -> Text {
+  spec own = @clauses[index]
+  claim result.size == @end(index) - own.start
+  claim every at in 0..result.size {
+    result[at]
+      == if is_in_any(own.page_breaks, own.start + at) { ' ' } else { @source[own.start + at] }
+  }
+
   clause = @clauses[index]
   whole = @source[clause.start..@end(index)]
   if clause.page_breaks.is_empty() { return whole }
   var bytes = Text(whole).into_bytes()
-  for it in clause.page_breaks {
+  for done, it in clause.page_breaks {
+    invariant bytes.size == whole.size and every at in 0..bytes.size {
+      bytes[at]
+        == if is_in_any(clause.page_breaks[..done], clause.start + at) { ' ' } else { whole[at] }
+    }
+
     bytes[it.from - clause.start..it.to - clause.start].fill(' ')
   }
 
@@ -109,6 +132,15 @@ fn Document.blanked(self, index: Size) -> Text {
 
 // Where the clause's own words are, without the white space and the page breaks at its ends.
 pub fn Document.quoted(self, index: Size) -> Span {
+  claim @clauses[index].start <= result.from <= result.to <= @end(index)
+
+  // It runs from the first thing that the clause says to the last.
+  claim every at: Size {
+    if @says(index, at) { result.from <= at < result.to }
+  }
+
+  claim result.from == result.to or (@says(index, result.from) and @says(index, result.to - 1))
+
   text = @blanked(index)
   from = @clauses[index].start + text.size - text.trim_start().size
   Span { from, to: from + text.trim().size }
@@ -116,6 +148,7 @@ pub fn Document.quoted(self, index: Size) -> Span {
 
 // The clause just as the client wrote it, with any page break that interrupts it.
 pub fn Document.quote(self, index: Size) -> Str {
+  claim result == @source[@quoted(index).from..@quoted(index).to]
   claim @source.contains(result)
 
   span = @quoted(index)
@@ -158,6 +191,8 @@ proof fn is_reached_from(document: Document, first: Size, at: Size) {
 
 // Writes a path as a reader would, such as "4.2(b)" or "Attachment B, 1".
 pub fn Place.number(self) -> Text {
+  claim every part in @path { result.contains(part) }
+
   var number = ""
   for index, part in @path {
     if index > 0 and not part.starts_with("(") {
@@ -172,7 +207,7 @@ pub fn Place.number(self) -> Text {
 
 // The shortest name by which someone could find the place.
 pub fn Place.label(self) -> Text {
-  claim not result.is_empty()
+  claim not result.is_empty() and result.ends_with(@number())
 
   number = @number()
   if not number.is_empty() and not number.starts_with("(") { return number }
@@ -189,6 +224,7 @@ pub fn Place.name(self) -> Text {
 // The number and the heading together, such as "4.2(b) Page limits".
 pub fn Place.title(self) -> Text {
   claim not result.is_empty()
+  claim result.contains(@number()) and result.contains(@heading)
 
   label = @label()
   if label.starts_with(@heading) { label } else { "{label} {@heading}" }

@@ -42,3 +42,36 @@ expect Place { path: ["Attachment B", "1"] }.title() == "Attachment B, 1"
 expect Place { path: ["(a)"], heading: "Scope" }.title() == "Scope (a)"
 expect Place { heading: "Scope" }.title() == "Scope"
 expect Place {}.title() == "Opening text"
+
+// The claims on amendments compare wordings, so they'd miss a change that the wording leaves out.
+const words: List<Text> = [
+  "not", "Not", "30", "3.0", "-3", "$3", "3%", "(a)", "é", "e", ";", ".", "“a”", "and/or", "≤",
+]
+
+const gaps: List<Text> = [" ", "  ", "\n", "\r\n", "\t", "\u{a0}", "\u{c}"]
+
+type WordPick = Int where 0 <= it < 15
+type GapPick = Int where 0 <= it < 7
+
+test "a wording has each word and sign as it was written, and loses only the marker and the layout" (
+  picks: List<(GapPick, WordPick, Bool)>,
+) {
+  marker = each("", "(a)")
+  var source = Text(marker), page_breaks = List<Span>()
+  for (gap, word, has_break) in picks {
+    source.add("{gaps[gap]}{words[word]}")
+    if not has_break { continue }
+    from = source.size
+    source.add("\nPage 3 of 30\n")
+    page_breaks.push(Span { from, to: source.size })
+  }
+
+  document = Document.of("{source} end", [Clause { start: 0, marker, page_breaks }])
+  expect document?.wording(0) == (picks.map(it => words[it.1]) + ["end"]).join(" ")
+}
+
+test "a long clause is quoted and worded to its end" {
+  source = "{"Bids must be signed, ".repeat(500)}unless late."
+  document = divided(source, [0]) else panic("that's a division")
+  expect document.quote(0) == source and document.wording(0) == source
+}

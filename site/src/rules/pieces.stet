@@ -12,6 +12,8 @@ pub fn pieces_of(
   marked: [Span],
   marker_size: Size,
 ) -> List<Piece> {
+  claim result.map(it => it.text).join("") == document.quote(index)
+
   (quote, quoted) = (document.quote(index), document.quoted(index))
   breaks = document.clauses[index].page_breaks
     .filter(it => quoted.from <= it.from and it.to <= quoted.to)
@@ -21,6 +23,8 @@ pub fn pieces_of(
 
   var pieces = List<Piece>(), from: Size = 0
   for to in cuts.sorted() {
+    invariant from <= quote.size and pieces.map(it => it.text).join("") == quote[..from]
+
     if to == from { continue }
     look: Look = if breaks.any(it => it.from <= from < it.to) {
       :page_break
