@@ -35,9 +35,18 @@ pub fn checklist(review: Review) -> List<Entry> {
       and not entry.section.is_empty()
   }
 
-  // No obligation is left off, even while an amendment has it back in the queue.
+  // It has each of its lead-ins, whole and in order.
+  claim every entry in result {
+    lead_ins = review.document.clauses[entry.clause].lead_ins
+    entry.lead_ins.size == lead_ins.size
+      and every at, lead_in in lead_ins { entry.lead_ins[at] == review.document.quote(lead_in) }
+  }
+
+  // No obligation is left off, even while an amendment has it back in the queue. A reopened
+  // repeat counts as one, since its original may have gone.
   claim every index, mark in review.marks {
-    was_obligation = mark.verdict is none and mark.reopening?.was is some(:mandatory | :scored)
+    was_obligation =
+      mark.verdict is none and mark.reopening?.was is some(:mandatory | :scored | :repeat)
     if mark.is_obligation() or was_obligation { result.any(entry => entry.clause == index) }
   }
 
@@ -47,6 +56,20 @@ pub fn checklist(review: Review) -> List<Entry> {
       and entry.kind == mark.latest_kind()
       and entry.is_reopened == (mark.verdict is none)
       and (entry.is_reopened or mark.is_obligation())
+      and entry.kind != :background
+      and entry.is_done == mark.is_done
+  }
+
+  // Each is there once, in the document's order.
+  claim every at in 1..result.size { result[at - 1].clause < result[at].clause }
+
+  // Each repeat is named in its original's entry.
+  claim every entry in result {
+    every index, mark in review.marks {
+      if mark.verdict == :repeat(entry.clause) {
+        entry.repeats.has(review.document.clauses[index].place.label())
+      }
+    }
   }
 
   repeats = repeats_by_original(review)
@@ -71,6 +94,13 @@ pub fn checklist(review: Review) -> List<Entry> {
 }
 
 fn repeats_by_original(review: Review) -> Map<Size, List<Text>> {
+  claim every index, mark in review.marks {
+    if mark.verdict is some(:repeat(original)) {
+      result.get(original) is some(labels)
+        and labels.has(review.document.clauses[index].place.label())
+    }
+  }
+
   var repeats = Map<Size, List<Text>>()
   for index, mark in review.marks {
     some(:repeat(original)) = mark.verdict else continue

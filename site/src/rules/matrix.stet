@@ -26,6 +26,15 @@ pub fn rows(bid: Bid, conflicts: [Conflict]) -> List<Row> {
   // The rows say just what the checklist does.
   claim result.map(row => (row.clause, row.section, row.quote))
     == checklist(bid.review).map(entry => (entry.clause, entry.section, entry.quote))
+  claim every at, entry in checklist(bid.review) {
+    row = result[at]
+    row.lead_in == entry.lead_ins.join(" … ")
+      and row.kind == entry.kind.label
+      and row.owner == (if entry.owner.is_empty() { no_owner } else { entry.owner })
+      and (row.status == "Reopened") == entry.is_reopened
+      and (row.status == "Met") == (entry.is_done and not entry.is_reopened)
+      and row.status is "Reopened" | "Met" | "To do"
+  }
 
   checklist(bid.review).map(entry => Row {
     clause: entry.clause,
