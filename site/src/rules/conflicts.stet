@@ -88,6 +88,13 @@ fn pairs_among(figures: [Figure]) -> List<(Size, Size)> {
     first < second < figures.size and figures[first].value != figures[second].value
   }
 
+  claim every (first, second) in result { disagree(figures[first], figures[second]) }
+  claim every second in 0..figures.size {
+    every first in 0..second {
+      if disagree(figures[first], figures[second]) { result.has((first, second)) }
+    }
+  }
+
   var pairs = List<(Size, Size)>()
   for second in 0..figures.size {
     for first in 0..second {
@@ -104,9 +111,65 @@ fn pairs_among(figures: [Figure]) -> List<(Size, Size)> {
   pairs
 }
 
+// Whether no one number of pages, or no one moment, could meet both figures.
+spec fn cannot_both_hold(a: Value, b: Value) -> Bool {
+  match (a, b) {
+    (:pages(first), :pages(second)) => first != second
+    (:date(first), :date(second)) => (first.month, first.day) != (second.month, second.day)
+      or (first.year is some(one) and second.year is some(other) and one != other)
+      or (first.minute is some(one) and second.minute is some(other) and one != other)
+    else => false
+  }
+}
+
+// The rule as README.md gives it, for the claims. It shares only the counting of days with the
+// code.
+spec fn calls_for_a_pair(a: Figure, b: Figure) -> Bool {
+  is_one_thing = match (a.value, b.value) {
+    (:pages(whole), :pages(part)) => a.topic == whole_proposal
+      and (b.topic == technical_proposal or (b.topic is not none and whole < part))
+    (:date(deadline), :date(stray)) => a.topic == proposal_deadline
+      and b.topic is none
+      and b.is_due
+      and are_within(14, deadline, stray)
+    else => false
+  }
+
+  a.clause != b.clause
+    and cannot_both_hold(a.value, b.value)
+    and (is_one_thing or (a.topic is not none and a.topic == b.topic))
+}
+
 pub fn conflicts_among(document: Document, figures: [Figure]) -> List<Conflict> {
+  // Each two figures that call for a pair come up as one, whichever is first.
+  claim every second in 0..figures.size {
+    every first in 0..second {
+      (a, b) = (figures[first], figures[second])
+      if calls_for_a_pair(a, b) or calls_for_a_pair(b, a) {
+        result.any(it => it.first == a and it.second == b)
+      }
+    }
+  }
+
+  // No others do.
+  claim every it in result {
+    figures.has(it.first)
+      and figures.has(it.second)
+      and (calls_for_a_pair(it.first, it.second) or calls_for_a_pair(it.second, it.first))
+  }
+
+  // A ruling on one pair can't settle another that she hasn't seen.
+  claim every later in 0..result.size {
+    every earlier in 0..later { result[earlier].id != result[later].id }
+  }
+
   var conflicts = List<Conflict>(), seen = Map<Text, Int>()
   for (first_at, second_at) in pairs_among(figures) {
+    invariant every it in conflicts { is_counted(it.id, seen) }
+    invariant every later in 0..conflicts.size {
+      every earlier in 0..later { conflicts[earlier].id != conflicts[later].id }
+    }
+
     (first, second) = (figures[first_at], figures[second_at])
     topic = first.topic else second.topic else panic("two figures with no topic were paired")
     wording = "{topic}\n{describe(document, first)}\n{describe(document, second)}"
@@ -114,10 +177,26 @@ pub fn conflicts_among(document: Document, figures: [Figure]) -> List<Conflict> 
     // A document may say the same thing twice, and each of its pairs needs a ruling.
     edit count = seen.get_or_insert(wording, 0)
     count += 1
-    conflicts.push(Conflict { id: "{wording}\n{count}", topic, first, second })
+    conflicts.push(Conflict { id: id_of(wording, count), topic, first, second })
   }
 
   conflicts
+}
+
+fn id_of(wording: Str, count: Int) -> Text {
+  claim result.bytes.cut_last('\n').0 == wording.bytes
+  claim result.bytes.cut_last('\n').1 is some(digits) and parsed_int(digits) == count
+
+  "{wording}\n{count}"
+}
+
+// Whether an id's wording has been seen at least as often as the id says.
+spec fn is_counted(id: Str, seen: Map<Text, Int>) -> Bool {
+  (wording, digits) = id.cut_last('\n')
+  digits is some(it)
+    and parsed_int(it) is some(count)
+    and seen.get(wording) is some(latest)
+    and count <= latest
 }
 
 fn describe(document: Document, figure: Figure) -> Text {
