@@ -12,6 +12,32 @@ pub data Question { origin: Origin, clauses: List<Size>, text: Text }
 
 // Those about conflicts come first, since they can sink a bid.
 pub fn questions(bid: Bid, conflicts: [Conflict]) -> List<Question> {
+  // Each question that she has written is asked, in her words and about its clause.
+  claim every index, mark in bid.review.marks {
+    if not mark.question.is_blank() {
+      result.any(
+        it => it.origin == :clause(index)
+          and it.clauses == [index]
+          and it.text == mark.question.trim()
+      )
+    }
+  }
+
+  // So is each pair that she chose to ask about, with both its clauses.
+  claim every conflict in conflicts {
+    if bid.rulings.get(conflict.id) == :ask {
+      result.any(
+        it => it.origin == :conflict(conflict.id)
+          and it.clauses == [conflict.first.clause, conflict.second.clause]
+      )
+    }
+  }
+
+  // The client is asked nothing else, and nothing twice.
+  claim result.size
+    == conflicts.count(it => bid.rulings.get(it.id) == :ask)
+      + bid.review.marks.count(it => not it.question.is_blank())
+
   document = bid.review.document
   var found = List<Question>()
   for conflict in conflicts {
@@ -68,6 +94,8 @@ fn excerpt(document: Document, index: Size) -> Text {
 
 // The questions as plain text, to paste into a message or a portal.
 pub fn letter(document: Document, asked: [Question]) -> Text {
+  claim every question in asked { result.contains(question.text) }
+
   paragraphs = List.filled_by(asked.size, at => {
     quotes = asked[at].clauses.map(index => {
       "   {document.clauses[index].place.name()}: “{excerpt(document, index)}”\n"
