@@ -7,6 +7,7 @@ import ./document { Document }
 import ./earlier_bids { up_to_date }
 import ./matching { origins_of }
 import ./review { Review }
+import ./rulings { carried_rulings }
 
 // `rulings` are kept by the id of their conflict.
 pub data Bid {
@@ -25,6 +26,7 @@ pub fn Bid.amended(take self, document: Document) -> Bid {
   origins = origins_of(@review.document, document)
   review = amend(@review, document, origins, number)
   amendment = Amendment { number, changes: changes_between(@review, review, origins) }
+  @rulings = carried_rulings(@rulings, @review.document, document, origins)
   @review = review
   @amendments.push(amendment)
   self

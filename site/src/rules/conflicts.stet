@@ -9,7 +9,7 @@ const nearby_days = 14
 // What the coordinator means to do about a pair.
 pub type Ruling = ask | first_governs | second_governs | no_conflict
 
-// The id is made of the pair's wording. So a ruling outlasts an amendment only if both clauses do.
+// The id is made of the pair's wording, and a count of the pairs with that wording.
 pub data Conflict { key id: Text, topic: Text, first: Figure, second: Figure }
 
 fn differs(a: Int?, b: Int?) -> Bool { a is not none and b is not none and a != b }
