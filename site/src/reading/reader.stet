@@ -33,11 +33,22 @@ fn clauses_in_parts(blocks: [Block]) -> List<Clause> {
   if parts_share_a_number(named) { named } else { clauses_of(blocks) }
 }
 
+pub spec fn is_read_as_today(document: Document) -> Bool {
+  read_request(document.source) == document
+}
+
 // The same clauses, with the page breaks, sections, lead-ins and citations that they'd be given
 // today. Returns none if that's how they were read.
 pub fn read_afresh(document: Document) -> Document? {
   claim if result is some(found) {
     found.source == document.source and found.size() == document.size()
+  }
+
+  claim if is_read_as_today(document) { result is none }
+
+  // No clause gains or loses any text.
+  claim if result is some(found) {
+    every index, clause in document.clauses { has_same_text(clause, found.clauses[index]) }
   }
 
   source = document.source
@@ -66,6 +77,10 @@ pub fn read_afresh(document: Document) -> Document? {
   document_of(source, clauses, pages)
 }
 
+pub spec fn has_same_text(a: Clause, b: Clause) -> Bool {
+  a.start == b.start and a.end == b.end and a.marker == b.marker
+}
+
 // The clause that a byte of the source is in.
 fn clause_at(clauses: [Clause], at: Size) -> Size {
   clauses.partition_point(it => it.end is none and it.start <= at) - 1
@@ -73,6 +88,7 @@ fn clause_at(clauses: [Clause], at: Size) -> Size {
 
 fn document_of(source: Str, take clauses: List<Clause>, pages: Pages) -> Document {
   claim result.source == source and result.size() == old clauses.size
+  claim every index, clause in old clauses { has_same_text(clause, result.clauses[index]) }
 
   for index in 0..clauses.size {
     span = span_of(source, clauses, index)

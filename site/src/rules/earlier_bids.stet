@@ -2,7 +2,7 @@
 // lead-ins. It opens as it was saved, and is brought up to date before it's compared with an
 // amendment, so that only the client's changes reopen anything.
 import ../reading/figures { Value, figures_in }
-import ../reading/reader { read_afresh }
+import ../reading/reader { has_same_text, is_read_as_today, read_afresh }
 import ./bid { Bid }
 import ./conflicts { Conflict, conflicts_among }
 import ./review { Review }
@@ -10,6 +10,15 @@ import ./review { Review }
 pub fn up_to_date(take bid: Bid) -> Bid {
   claim result.review.marks == bid.review.marks
   claim result.review.document.source == bid.review.document.source
+  claim result.name == bid.name and result.amendments == bid.amendments
+
+  // It can't hide a change from a bid that today's reader made, since it leaves that alone.
+  claim if is_read_as_today(bid.review.document) { identical(result, bid) }
+
+  // In any other bid, each mark stays on the same stretch of text.
+  claim every index, clause in bid.review.document.clauses {
+    has_same_text(clause, result.review.document.clauses[index])
+  }
 
   before = copy bid.review.document
   after = read_afresh(before) else return bid

@@ -14,6 +14,16 @@ const least_likeness = 45
 const same_place_bonus = 30
 
 type Pairing { origins: List<Size?>, is_taken: List<Bool> }
+  claim every origin in @origins {
+    if origin is some(from) { @is_taken.get(from) == true }
+  }
+  claim are_distinct(@origins)
+
+pub spec fn are_distinct(origins: [Size?]) -> Bool {
+  every later in 0..origins.size {
+    every earlier in 0..later { origins[later] is none or origins[earlier] != origins[later] }
+  }
+}
 
 fn Pairing.pair(edit self, before: Size, after: Size) {
   if @is_taken[before] or @origins[after] is not none { return }
@@ -21,8 +31,16 @@ fn Pairing.pair(edit self, before: Size, after: Size) {
   @is_taken[before] = true
 }
 
-// For each new clause, the old one that it came from. No old clause is given twice.
+// For each new clause, the old one that it came from.
 pub fn origins_of(before: Document, after: Document) -> List<Size?> {
+  claim result.size == after.size()
+  claim every origin in result {
+    if origin is some(from) { from < before.size() }
+  }
+
+  // No old clause is given twice, so one verdict can't pass for two.
+  claim are_distinct(result)
+
   var pairing = Pairing {
     origins: List.filled(after.size(), none),
     is_taken: List.filled(before.size(), false),
