@@ -56,6 +56,24 @@ pub fn amend(before: Review, after: Document, origins: [Size?], number: Int) -> 
     }
   }
 
+  // A repeat still names the clause that it was a repeat of.
+  claim every index, mark in result.marks {
+    if mark.verdict is some(:repeat(original)) {
+      origins[index] is some(origin)
+        and origins[original] is some(first)
+        and before.marks[origin].verdict == :repeat(first)
+    }
+  }
+
+  // A clause that's reopened is no longer met.
+  claim every index, mark in result.marks {
+    if mark.is_done {
+      origins[index] is some(origin)
+        and before.marks[origin].is_done
+        and (mark.verdict is none) == (before.marks[origin].verdict is none)
+    }
+  }
+
   marks = List.filled_by(after.size(), index => carry(before, after, origins, index, number))
   Review.with_marks(after, without_orphans(marks))
 }

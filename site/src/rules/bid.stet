@@ -1,7 +1,8 @@
 // All that's kept about one request for proposals.
 import json { Json }
 import ./amendment { amend }
-import ./changes { Amendment, changes_between }
+import ./basis { basis_of }
+import ./changes { Amendment, changes_between, reports_removal }
 import ./conflicts { Ruling }
 import ./document { Document }
 import ./earlier_bids { up_to_date }
@@ -19,8 +20,63 @@ pub data Bid {
 
 pub Bid is Json
 
+// Whether a verdict was given to a clause that rested on the same words as this one.
+spec fn was_given(before: Review, after: Review, index: Size) -> Bool {
+  any from, mark in before.marks {
+    mark.latest_kind() == after.marks[index].latest_kind()
+      and mark.verdict is not none
+      and basis_of(before.document, from) == basis_of(after.document, index)
+  }
+}
+
+// Whether the old document had a clause with the same wording, lead-ins and cited text.
+spec fn was_there(before: Review, after: Review, index: Size) -> Bool {
+  now = basis_of(after.document, index)
+  any from in 0..before.size() {
+    was = basis_of(before.document, from)
+    was.wording == now.wording and was.lead_ins == now.lead_ins and was.cited == now.cited
+  }
+}
+
 // The bid as it would be with the amended document in place of the current one.
 pub fn Bid.amended(take self, document: Document) -> Bid {
+  spec before = up_to_date(old self).review
+  spec matched = origins_of(before.document, document)
+  spec record = result.amendments[old @amendments.size]
+  claim result.review.document.value == document and result.name == old @name
+  claim result.amendments.size == old @amendments.size + 1
+    and result.amendments.starts_with(old @amendments)
+
+  // No verdict stands on words that it wasn't given for.
+  claim every index, mark in result.review.marks {
+    if mark.verdict is not none { was_given(before, result.review, index) }
+  }
+
+  // No new or changed sentence or item goes unqueued.
+  claim every index, clause in document.clauses {
+    if clause.role is :sentence | :item {
+      result.review.is_open(index) or was_there(before, result.review, index)
+    }
+  }
+
+  // Each verdict or question is still on its own clause, or the record says that the clause went.
+  claim every from, mark in before.marks {
+    if matched.find(from) is some(index) {
+      now = result.review.marks[index]
+      now.latest_kind() == mark.latest_kind()
+        and now.owner == mark.owner
+        and now.question == mark.question
+    } else if mark.latest_kind() is not none or not mark.question.is_blank() {
+      record.changes.any(it => reports_removal(it, before, from))
+    }
+  }
+
+  // All that these functions claim is true of what the page shows and saves.
+  claim result.review == amend(before, document, matched, record.number)
+  claim record.changes == changes_between(before, result.review, matched)
+  claim result.rulings
+    == carried_rulings(up_to_date(old self).rulings, before.document, document, matched)
+
   self = up_to_date(self)
   number = @amendments.size + 1
   origins = origins_of(@review.document, document)
