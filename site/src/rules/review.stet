@@ -42,7 +42,12 @@ pub fn Review.is_open(self, index: Size) -> Bool {
   @is_queued(index) and @marks[index].verdict is none
 }
 
-pub fn Review.open_count(self) -> Int { @queue().count(index => @is_open(index)) }
+pub fn Review.open_count(self) -> Int {
+  // The page says that all is decided just when nothing in the queue lacks a verdict.
+  claim (result == 0) == every index in @queue() { @marks[index].verdict is not none }
+
+  @queue().count(index => @is_open(index))
+}
 
 // The clauses that have a verdict or need one, in the document's order.
 pub fn Review.queue(self) -> List<Size> {
@@ -57,6 +62,22 @@ pub fn Review.queue(self) -> List<Size> {
 
   claim every index, clause in @document.clauses {
     if clause.cue is not none and clause.role is :sentence | :item { result.has(index) }
+  }
+
+  // What she has queued, judged or had reopened is there too, and so are the items of a mandatory
+  // lead-in that's reopened.
+  claim every index, mark in @marks {
+    if mark.is_raised or mark.verdict is not none or mark.reopening is not none {
+      result.has(index)
+    }
+  }
+
+  claim every index, clause in @document.clauses {
+    every lead_in in clause.lead_ins {
+      if @marks[lead_in].verdict is none and @marks[lead_in].reopening?.was == :mandatory {
+        result.has(index)
+      }
+    }
   }
 
   claim every index in 0..@size() { result.has(index) == @is_queued(index) }
@@ -103,6 +124,12 @@ pub fn Review.decide(edit self, index: Size, verdict: Verdict) -> Bool {
         and (old @marks)[original].is_obligation()))
   claim if result { @marks[index].verdict == verdict } else { identical(self, old self) }
 
+  // The clause keeps its owner, its question and its ticks.
+  claim @document == old @document
+  claim if result {
+    @marks[index] == Mark { ..(old @marks)[index], verdict, reopening: none }
+  }
+
   // No other mark changes, except that a repeat of this clause may go back in the queue.
   claim every other, mark in old @marks {
     other == index
@@ -123,17 +150,37 @@ pub fn Review.decide(edit self, index: Size, verdict: Verdict) -> Bool {
   true
 }
 
-pub fn Review.assign(edit self, index: Size, owner: Str) { @marks[index].owner = owner }
+// Whether one clause has been given a new mark, and nothing else has changed.
+spec fn is_remarked(before: Review, after: Review, index: Size, mark: Mark) -> Bool {
+  after.document == before.document and after.marks == before.marks.with_item_at(index, mark)
+}
 
-pub fn Review.ask(edit self, index: Size, question: Str) { @marks[index].question = question }
+pub fn Review.assign(edit self, index: Size, owner: Str) {
+  claim is_remarked(old self, self, index, Mark { ..(old @marks)[index], owner })
 
-pub fn Review.set_done(edit self, index: Size, is_done: Bool) { @marks[index].is_done = is_done }
+  @marks[index].owner = owner
+}
+
+pub fn Review.ask(edit self, index: Size, question: Str) {
+  claim is_remarked(old self, self, index, Mark { ..(old @marks)[index], question })
+
+  @marks[index].question = question
+}
+
+pub fn Review.set_done(edit self, index: Size, is_done: Bool) {
+  claim is_remarked(old self, self, index, Mark { ..(old @marks)[index], is_done })
+
+  @marks[index].is_done = is_done
+}
 
 pub fn Review.set_swept(edit self, index: Size, is_swept: Bool) {
+  claim is_remarked(old self, self, index, Mark { ..(old @marks)[index], is_swept })
+
   @marks[index].is_swept = is_swept
 }
 
 pub fn Review.set_raised(edit self, index: Size, is_raised: Bool) {
+  claim is_remarked(old self, self, index, Mark { ..(old @marks)[index], is_raised })
   claim if is_raised { @is_queued(index) }
 
   @marks[index].is_raised = is_raised

@@ -50,6 +50,10 @@ pub fn stretches(review: Review) -> List<Stretch> {
     }
   }
 
+  claim every index in 0..review.size() {
+    if is_for_sweep(review, index) { result.any(stretch => stretch.clauses.has(index)) }
+  }
+
   // A heading needs no tick of its own. It goes with the next text, or else with the last.
   last_text = last_text_for_sweep(review)
   var found = List<Stretch>(), heading = "", text_count = 0
@@ -88,6 +92,17 @@ pub fn unswept_count(review: Review) -> Int {
       review.is_queued(index) or review.marks[index].is_swept
     }
   }
+
+  // That goes for a bare lead-in too, unless it's read above an item in the queue.
+  claim every index, clause in review.document.clauses {
+    if result == 0 and clause.role == :lead_in {
+      is_shown_in_queue(review, index) or review.marks[index].is_swept
+    }
+  }
+
+  // It's zero once she has ticked all that the sweep shows.
+  claim result == 0
+    or any index, mark in review.marks { is_for_sweep(review, index) and not mark.is_swept }
 
   review.unflagged()
     .count(index => is_for_sweep(review, index) and not review.marks[index].is_swept)
