@@ -10,6 +10,7 @@ import ./findings
 import ./rules/bid { Bid }
 import ./rules/checklist { checklist }
 import ./rules/questions { questions }
+import ./rules/review { Review }
 import ./rules/sweep { unswept_count }
 import ./screens/amendments { Amendments }
 import ./screens/compliance { Checklist }
@@ -23,6 +24,12 @@ import ./screens/tools { Tools }
 
 // The site can be served from any folder.
 const config = site.Config { base: "./" }
+
+// No screen can put old marks on a new document, except by an amendment.
+claim never uses Review.with_marks except [Review.new, Bid.amended]
+
+// Deleting a bid can't be undone, so she's always asked first.
+claim before desk.remove(_) { dialog.confirm returned true }
 
 view Page() {
   <div on.keydown={commands.press(event)}>
