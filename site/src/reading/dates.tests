@@ -24,3 +24,41 @@ test "a time is the same however it's written" {
 
 expect minute("12 p.m.") == minute("noon") and minute("12am") == 0
 expect minute("2 pages") is none and minute("1:5") is none and minute("team") is none
+
+type DayOfCycle = Int where 0 <= it < 4 * 365 + 1
+type Apart = Int where -40 <= it <= 40
+
+fn day_in_cycle(days: Int) -> time.Date {
+  time.Date.of(2026, 12, 25)?.plus_days(days) else panic("that's a date")
+}
+
+test "any day is read back from each way of writing it" (days: DayOfCycle) {
+  it = day_in_cycle(days)
+  (day, month) = (Day { year: it.year, month: it.month, day: it.day }, months[it.month - 1])
+  name = "{month[..1].upper_ascii()}{month[1..]}"
+  for text in ["{name} {it.day}, {it.year}", "{it.day} {name[..3]} {it.year}", "{it}"] {
+    expect date(text) == day and date(text, is_day_first: true) == day
+  }
+
+  expect date("{it.month}/{it.day}/{it.year}") == day
+  expect date("{it.day}/{it.month}/{it.year}", is_day_first: true) == day
+}
+
+test "each time of day is read back from either clock" {
+  (hour, past) = (each(0..24), each(0, 5, 59))
+  half = if hour < 12 { "a.m." } else { "p.m." }
+  expect minute("{(hour + 11) % 12 + 1}:{past.zero_pad(2)} {half}") == hour * 60 + past
+  expect minute("{hour.zero_pad(2)}:{past.zero_pad(2)}") == hour * 60 + past
+}
+
+// The claims on pairs take this count as given.
+test "days are counted on the calendar, whichever date has no year" (
+  days: DayOfCycle,
+  apart: Apart,
+) {
+  (from, to) = (day_in_cycle(days), day_in_cycle(days + apart))
+  first = Day { year: from.year, month: from.month, day: from.day }
+  second = Day { year: each(some(to.year), none), month: to.month, day: to.day }
+  expect are_within(14, first, second) == (apart.abs() <= 14)
+  expect are_within(14, second, first) == (apart.abs() <= 14)
+}

@@ -50,3 +50,44 @@ test "a date in digits is read as the document's other dates are" {
 test "no text stops the search" (source: Text) {
   _ = found("{source} 5 pages {source} May {source}.")
 }
+
+const under_twenty: List<Text> = [
+  "", "one", "two", "three", "four", "five", "six", "seven", "eight", "nine", "ten", "eleven",
+  "twelve", "thirteen", "fourteen", "fifteen", "sixteen", "seventeen", "eighteen", "nineteen",
+]
+
+const by_tens: List<Text> = [
+  "", "", "twenty", "thirty", "forty", "fifty", "sixty", "seventy", "eighty", "ninety",
+]
+
+fn spelled(count: Int, after_hundred: Str) -> Text {
+  (rest, units) = (count % 100, count % 10)
+  if count >= 100 {
+    hundreds = "{under_twenty[count / 100]} hundred"
+    return if rest == 0 { hundreds } else { "{hundreds}{after_hundred}{spelled(rest, "")}" }
+  }
+
+  if count < 20 { return under_twenty[count] }
+  if units == 0 { by_tens[count / 10] } else { "{by_tens[count / 10]}-{under_twenty[units]}" }
+}
+
+test "every page limit up to 300 is read from its words, and is marked whole" {
+  count = each(1..=300)
+  words = spelled(count, each(" ", " and "))
+  for limit in ["{words} pages", "{words} ({count}) pages"] {
+    expect values("Bids must fit {limit}.") == [:pages(count)]
+    expect found("Bids must fit {limit}.") == ["proposal: {limit}"]
+  }
+}
+
+expect values("Keep to a hundred pages.") == [:pages(100)]
+expect values("Send part two five pages at a time.") == [:pages(5)]
+expect found("Bids must have a map and five pages.") == ["proposal: five pages"]
+expect values("The page limit covers 3 maps.") == []
+
+test "a part of the proposal has one name, however it's written" {
+  expect found("Volume II must fit 9 pages. Volume 2 must fit 8 pages. Volume I must fit 7 pages.")
+    == ["volume 2: 9 pages", "volume 2: 8 pages", "volume 1: 7 pages"]
+  expect found("The {each("cover", "covering", "transmittal")} letter must fit 2 pages.")
+    == ["cover letter: 2 pages"]
+}

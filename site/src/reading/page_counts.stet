@@ -21,11 +21,29 @@ pub fn page_count_at(words: [Word], at: Size) -> (Int, Match)? {
 
 // Reads "25", "twenty-five" or "twenty-five (25)", and returns where it begins too.
 fn number_ending_at(words: [Word], last: Int) -> (Int, Size)? {
-  word = word_at(words, last)
-  count = word.parse_digits(10) else try spelled_number(word)
+  digits = word_at(words, last).parse_digits(10)
+  count = digits else try spelled_number(word_at(words, last))
   var first = last
-  while spelled_number(word_at(words, first - 1)) is not none { first -= 1 }
-  if word.parse_digits(10) is not none or first == last { return (count, first) }
-  larger = try spelled_number(word_at(words, last - 1))
-  (if count == 100 { larger * 100 } else if larger >= 20 { larger + count } else { count }, first)
+  loop {
+    while spelled_number(word_at(words, first - 1)) is not none { first -= 1 }
+    if word_at(words, first - 1) != "and" or word_at(words, first - 2) != "hundred" { break }
+    first -= 2
+  }
+
+  (if digits is none { value_of(words[first..=last]) } else { count }, first)
+}
+
+// Adds up "two hundred and twenty-five". In "part two five pages", the count begins again.
+fn value_of(words: [Word]) -> Int {
+  var hundreds = 0, rest = 0
+  for word in words {
+    number = spelled_number(word.text) else continue
+    if number == 100 {
+      (hundreds, rest) = (max(rest, 1) * 100, 0)
+    } else {
+      rest = if rest >= 20 and rest % 10 == 0 and number < 10 { rest + number } else { number }
+    }
+  }
+
+  hundreds + rest
 }
