@@ -62,3 +62,10 @@ test "a clause that cites its own section cites the rest of it" {
   expect cited("Give a week. Obey all of Attachment B.") == ["Attachment B: Ter Not Giv"]
   expect cited("We schedule 3 meetings.") == []
 }
+
+test "a section is found with a zero after its number, or a remark straight after it" {
+  expect cited("See Section 2.0.") == ["Section 2.0: Fee Non"]
+  expect cited("See Section 1.3(as amended).") == ["Section 1.3: Rak"]
+}
+
+expect cited("Sign Annexes C and D.") == ["Annex C: ", "Annex D: "]

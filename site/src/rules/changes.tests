@@ -46,3 +46,19 @@ test "a footer is in the record once she has queued it or given it an owner, and
   record = latest_record(footer_to(Bid { name: "Ferries", review }, each("", "No late faxes")))
   expect record.size == if is_raised or owner == "Ana" { 1 } else { 0 }
 }
+
+test "the record says why each verdict was taken away" {
+  request = "1. Work\n1.1 Bids shall include:\n(a) a map.\n2. Fees\n2.1 Send a map.\n2.2 Sign it."
+  var review = review_of(request)
+  decide(edit review, "a map", :mandatory)
+  decide(edit review, "Send", :repeat(find(review, "a map")))
+  bid = Bid { name: "Ferries", review }
+  expect latest_record(bid.amended(read(request.replace("Work", "Tasks"))))
+      .filter(it => not it.ends_with("- | "))
+    == ["heading_changed | a map. | mandatory | ", "original_changed | Send a map. | repeat | "]
+  expect latest_record(bid.amended(read(request.replace("shall", "may")))) == [
+    "reworded | Bids shall include: | - | ",
+    "lead_in_changed | a map. | mandatory | ",
+    "original_changed | Send a map. | repeat | ",
+  ]
+}

@@ -97,3 +97,9 @@ test "deadlines with no years are compared across New Year, and one that's a yea
   expect pairs("Bids are due March 1, 2027. Submit copies by March 1, 2028.") == []
   expect pairs("Submit copies by March 1. Submit forms by March 2.") == []
 }
+
+test "a limit on the proposal is paired with any other on the technical proposal" {
+  expect pairs("Bids must fit 30 pages. The technical proposal must fit 20 pages.").size == 1
+  expect pairs("The technical proposal must fit 20 pages. Bids must fit 30 pages.").size == 1
+  expect pairs("Bids must fit 20 pages. The technical proposal must fit 20 pages.") == []
+}

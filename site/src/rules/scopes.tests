@@ -1,4 +1,5 @@
-import ../reading/reader { read }
+import ../reading/reader { Scrap, read, text_from }
+import ./document { on_one_line }
 
 test "a section takes in its subsections and its lists, and nothing after them" {
   document = read("1. Work\n1.1 You must:\n(a) mow.\n1.2 Rake it.\n\n2. Fees\nNone.\n")
@@ -21,4 +22,12 @@ test "headings with no numbers are sections too" {
 test "the last section runs to the end, and not to a header that's before it" {
   document = read("Page 1\nDraft\nMow it.\nPage 2\nDraft\n\nFEES\nNone.")
   expect scopes(document).map(it => Text(it.text(document))) == ["FEES\nNone."]
+}
+
+test "any section that's put back as it was leaves the request as it was" (picks: List<Scrap>) {
+  document = read("{text_from(picks)}\n9.1 End.")
+  for scope in scopes(document) {
+    expect on_one_line(scope.replaced(document, scope.text(document)))
+      == on_one_line(document.source)
+  }
 }
