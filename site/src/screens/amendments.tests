@@ -101,3 +101,15 @@ test "the record of an amendment counts each kind of change" {
   expect tab.is_visible("Amendment 1") and tab.texts(css(".stats dd")) == ["2", "1", "3", "0"]
   expect tab.value("The amended text") == ""
 }
+
+test "a question that goes with a removed clause is shown before and after it's applied" {
+  set_time_limit(2m)
+  tab = begin(request)
+  tab.type("Question for the client", "Do covers count?")
+  tab.click("Amendments")
+  propose(tab, request.replace("1.1 Bids must fit 30 pages.\n", ""))
+  expect tab.texts(css(".change small")) == ["Your question was: Do covers count?"]
+  tab.click("Apply it")
+  tab.click("Amendments")
+  expect tab.texts(css(".change small")) == ["Your question was: Do covers count?"]
+}

@@ -88,3 +88,19 @@ test "sections sort as the document has them, and a search doesn't shorten the d
   tab.click("Download for Excel")
   expect csv.rows(tab.downloads()[0].text(), ',').size == 5
 }
+
+test "the checklist doesn't say that all is done while just a clause, or just a pair, is waiting" {
+  tab = begin("Bids must fit 9 pages. Bids must fit 8 pages. Sign it.")
+  for _ in 0..3 { tab.press("m") }
+  tab.click("Checklist")
+  expect tab.texts(css(".loose-ends a")) == ["Settle 1 conflict"]
+  expect tab.count(css(".all-done")) == 0 and tab.count(css("tbody small")) == 2
+  tab.click("Undo")
+  tab.click("Conflicts")
+  tab.click("Not a conflict")
+  tab.click("Checklist")
+  expect tab.texts(css(".loose-ends a")) == ["Decide 1 clause"]
+
+  // A pair that she has dismissed leaves no note.
+  expect tab.count(css(".all-done")) == 0 and tab.count(css("tbody small")) == 0
+}

@@ -56,3 +56,14 @@ test "a deadline that doesn't name the proposal comes up with the proposal's, an
   expect tab.screen()
     .contains("Section 1.1 gives “May 1”, but Section 1.2 gives “May 3” for the proposal deadline.")
 }
+
+test "every pair is shown, and a ruling on one leaves another with the same words to settle" {
+  tab = begin("1.1 Bids must fit 9 pages.\n1.2 Bids must fit 8 pages.\n1.3 Bids must fit 8 pages.")
+  expect tab.count(css(".note q")) == 2
+  tab.click("Conflicts")
+  expect tab.texts(css(".pair a")) == ["1.1", "1.2", "1.1", "1.3"]
+  tab.click(css(".pair:nth-of-type(2) button", text: "Work to 8 pages"))
+  expect tab.count(css(".pair:nth-of-type(2) .overruled")) == 1
+    and tab.count(css(".overruled")) == 1
+  expect tab.texts(css(".count[data-screen=conflicts]")) == ["1"]
+}

@@ -68,3 +68,15 @@ test "dropping one of her questions keeps the others, which can be downloaded" {
   expect tab.downloads()[0].text().lines()
     == ["1. Which form?", "   Section 1.1(b): “1.1 Bids shall include: … (b) the form in Annex C.”"]
 }
+
+test "a conflict's question shows both clauses, and background text offers no question" {
+  tab = begin(request)
+  tab.click("Next clause")
+  tab.click("Background")
+  tab.click("Conflicts")
+  tab.click("Ask the client")
+  tab.click("Questions")
+  expect tab.texts(css("ol blockquote"))
+    == ["1.2 1.2 Bids are due May 1.", "1.3 1.3 Bids close May 3."]
+  expect not tab.is_visible("Worth asking")
+}

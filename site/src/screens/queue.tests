@@ -155,3 +155,19 @@ test "a sentence under an item comes up with the list's lead-in and the item, an
     "Three public clients, with telephone numbers.",
   ]
 }
+
+test "an item comes with all that it and its lead-in cite, and a cited item with its own lead-in" {
+  tab = begin("""
+    1.1 Bids shall follow Section 2.1 and include:
+    (a) a price, as in Section 2.2(a) and Section 2.3.
+    2.1 We use ink.
+    2.2 We read:
+    (a) maps;
+    (b) charts.
+    2.3 We pay monthly.
+    """)
+  tab.press("j")
+  expect clause(tab) == "(a) a price, as in Section 2.2(a) and Section 2.3."
+  expect tab.texts(css(".cited p"))
+    == ["2.1 We use ink.", "2.2 We read:", "(a) maps;", "2.3 We pay monthly."]
+}
