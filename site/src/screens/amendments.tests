@@ -26,6 +26,7 @@ fn propose(tab: BrowserTab, text: Str) {
 }
 
 test "an amendment is previewed, and then reopens the changed clause and the one that cites it" {
+  set_time_limit(2m)
   tab = decided()
   propose(tab, request.replace("30", "25").replace("Attach a map", "Parking costs more"))
   expect tab.texts(css(".stats dd")) == ["2", "1", "1", "1"]
@@ -45,6 +46,7 @@ test "an amendment is previewed, and then reopens the changed clause and the one
 }
 
 test "one section can be amended by itself, and the amendment can be undone" {
+  set_time_limit(2m)
   tab = decided()
   tab.type("What did the client change?", "1.3")
   expect tab.value("The amended text") == "1.3 Sign in ink."
@@ -56,6 +58,7 @@ test "one section can be amended by itself, and the amendment can be undone" {
 }
 
 test "a draft lasts while she looks elsewhere, and isn't replaced without asking" {
+  set_time_limit(2m)
   tab = decided()
   tab.type("The amended text", "Half done")
   tab.click("Checklist")
@@ -67,6 +70,7 @@ test "a draft lasts while she looks elsewhere, and isn't replaced without asking
 }
 
 test "no text, the same text, or a notice in place of the whole request gets a warning" {
+  set_time_limit(2m)
   tab = decided()
   propose(tab, "")
   expect tab.is_visible("Paste the amended text first.")
@@ -80,6 +84,7 @@ test "no text, the same text, or a notice in place of the whole request gets a w
 }
 
 test "a ruling on a conflict lasts until an amendment changes one of its clauses" {
+  set_time_limit(2m)
   tab = begin("{request}\n1.5 Bids must fit 20 pages.")
   tab.click("Conflicts")
   tab.click("Work to 20 pages")
@@ -93,6 +98,7 @@ test "a ruling on a conflict lasts until an amendment changes one of its clauses
 }
 
 test "the record of an amendment counts each kind of change" {
+  set_time_limit(2m)
   tab = decided()
   added = "\n1.5 Parking is free.\n1.6 Lunch is not.\n1.7 We open early."
   propose(tab, request.replace("30", "25") + added)

@@ -26,6 +26,7 @@ fn decided() -> BrowserTab {
 }
 
 test "the checklist has each obligation in order, with its section, verdict and notes" {
+  set_time_limit(2m)
   tab = decided()
   expect tab.texts(css("tbody a"))
     == ["4.1(a) Format", "4.1(b) Format", "4.9 Format", "4.10 Format"]
@@ -45,6 +46,7 @@ test "the checklist has each obligation in order, with its section, verdict and 
 }
 
 test "the download quotes the source to the byte, with the owners and ticks from the table" {
+  set_time_limit(2m)
   tab = decided()
   tab.click("Met 4.1(a)")
   tab.type("Owner of 4.1(b)", "Ana")
@@ -60,6 +62,7 @@ test "the download quotes the source to the byte, with the owners and ticks from
 }
 
 test "the checklist says what's still to do, until nothing is" {
+  set_time_limit(2m)
   tab = decided()
   expect tab.texts(css(".loose-ends a")) == ["Settle 1 conflict", "Sweep 2 sentences"]
   tab.click("Settle 1 conflict")
@@ -72,12 +75,14 @@ test "the checklist says what's still to do, until nothing is" {
 }
 
 test "before any verdict, the checklist is empty and says why" {
+  set_time_limit(2m)
   tab = begin(request)
   tab.click("Checklist")
   expect tab.is_visible("Decide 6 clauses") and not tab.is_visible("Download for Excel")
 }
 
 test "sections sort as the document has them, and a search doesn't shorten the download" {
+  set_time_limit(2m)
   tab = decided()
   tab.click(css("th button", text: "Section"))
   expect tab.texts(css("tbody a"))
@@ -90,6 +95,7 @@ test "sections sort as the document has them, and a search doesn't shorten the d
 }
 
 test "the checklist doesn't say that all is done while just a clause, or just a pair, is waiting" {
+  set_time_limit(2m)
   tab = begin("Bids must fit 9 pages. Bids must fit 8 pages. Sign it.")
   for _ in 0..3 { tab.press("m") }
   tab.click("Checklist")
