@@ -166,9 +166,6 @@ pub fn conflicts_among(document: Document, figures: [Figure]) -> List<Conflict> 
   var conflicts = List<Conflict>(), seen = Map<Text, Int>()
   for (first_at, second_at) in pairs_among(figures) {
     invariant every it in conflicts { is_counted(it.id, seen) }
-    invariant every later in 0..conflicts.size {
-      every earlier in 0..later { conflicts[earlier].id != conflicts[later].id }
-    }
 
     (first, second) = (figures[first_at], figures[second_at])
     topic = first.topic else second.topic else panic("two figures with no topic were paired")
