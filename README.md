@@ -24,15 +24,18 @@ Dividing a request into sentences, lists and sections is guesswork. The proofs h
 
 | Rule | What's proved | What's only tested |
 |-|-|-|
-| Every checklist entry quotes the source exactly and gives its section. | An entry's quote and lead-ins are each an unbroken piece of the pasted text, and it names the section that its clause was read to be in. Every clause that's marked mandatory or scored has an entry, even while it's reopened. | That the section was read rightly, and that parts don't share one. Tests draw parts and their numbers. The table and the download. |
-| Each item under a mandatory lead-in is queued separately. | A clause is in the queue, once, if any of its lead-ins was read as mandatory or has been marked so. | Finding the items, the text under them, their lead-ins and the mandatory words. Tests draw lists and what stands between their items. |
-| An amendment reopens changed clauses and those that cite them. | A verdict stands only if the clause's wording, lead-ins, heading and cited text are all as they were. A sentence or an item that's new, reworded, or cites changed text is queued. A matched clause keeps its owner and question, and if nothing about it changed, its verdict, unless it's a repeat. A mandatory or scored clause with no match is reported as removed. | Finding citations and the parts that they mean, matching old clauses to new, and leaving numbers, line breaks and page breaks out of the comparison. Reading an earlier bid afresh before it's compared. |
+| Every checklist entry quotes the source exactly and gives its section. | An entry's quote is an unbroken piece of the pasted text, and is its whole clause, less any white space and page breaks at the ends. It has each of its lead-ins, quoted likewise, and the number and heading of the section that it was read to be in. Every clause that's marked mandatory or scored has one entry, even while it's reopened, and background text has none. Its row has its quote, section, lead-ins, verdict and owner, and says "Met" just when it's ticked and isn't reopened. The pieces that a quote is drawn in make up the quote. | That the section was read rightly, and that parts don't share one. Tests draw parts and their numbers. A row's notes, the table and the download. |
+| Each item under a mandatory lead-in is queued separately. | A clause is in the queue, once, if any of its lead-ins was read as mandatory or has been marked so, even while that's reopened. The count of what's waiting is zero just when all the queue has verdicts. | Finding the items, the text under them, their lead-ins and the mandatory words. Tests draw lists and what stands between their items. |
+| An amendment reopens changed clauses and those that cite them. | A verdict stands only if the clause's wording, lead-ins, heading and cited text are all as they were. Cited text is whatever the clause or its lead-ins cite, with the lead-ins of that. A sentence or an item that's new, reworded, or cites changed text is queued. A reopened clause loses its tick. No old clause is matched to two new ones. A matched clause keeps its owner and question, and if nothing about it changed, its verdict, unless it's a repeat. The record has each verdict that's taken away, and each removed clause that had a question or a verdict, even a reopened one. A bid that today's reader made is compared just as it is. | Finding citations and the parts that they mean. Matching old clauses to new, and so that nothing is reopened needlessly. That a wording leaves out numbering, line breaks and page breaks, and nothing else. Tests draw work and amendments, and compare with a plain model. For an earlier bid the proofs start once it's been read afresh, and say of that reading only that each mark stays on its text. |
 | Page breaks change nothing about what's queued, paired or reopened. | Each header or footer that was found is in the queue or in the sweep. | Finding page breaks, and that a request reads the same without them. Tests draw requests and break them at random. That one inside a quote is drawn faint. |
-| Unflagged text stays available for a final sweep. | Every byte of the source is in a clause or its page breaks, which is checked each time that a request is read or loaded. Every sentence, item, heading, header and footer is in the queue or in the sweep, and the count of what's unread isn't zero while one that isn't queued is unread. A bare lead-in is in the sweep, or above an item that's queued. Whatever an amendment adds or rewords is unread. | Telling page numbers and the contents page from the rest. They alone are left out, and are always in the request beside the queue. That a heading needs no tick of its own. |
-| Conflicting page limits or dates come up as pairs. | Two figures in different clauses are paired if they were read as being for the same thing and as differing, or as a proposal deadline and something unnamed that's due near it. Equal figures never are. | Finding the figures, guessing what each is for and whether it's due, and comparing dates, which includes counting the 14 days. The Conflicts screen lists them all, to check by eye. |
-| A repeat can't hide an obligation. | A repeat always names a clause that's mandatory or scored. | |
+| Unflagged text stays available for a final sweep. | Every byte of the source is in a clause or its page breaks, given a check that's made each time that a request is read or loaded. Every sentence, item, heading, header and footer is in the queue or in the sweep. A bare lead-in is in the sweep, or above an item that's queued. The count of what's unread isn't zero while any of these is unread and isn't shown in the queue, and is zero once all the sweep is ticked. Whatever an amendment adds or rewords is unread. | Telling page numbers and the contents page from the rest. They alone are left out, and are always in the request beside the queue. That a heading needs no tick of its own. |
+| Conflicting page limits or dates come up as pairs. | Two figures are paired just when they're in different clauses, can't both hold, and were read as one of these: for the same thing; a proposal deadline and something unnamed that's due near it; or a limit on the proposal and either one on the technical proposal or a greater one on any part. A ruling settles only one pair. It outlasts an amendment only if both its clauses do, in the same words. | Finding the figures, guessing what each is for and whether it's due, and counting the 14 days. The Conflicts screen lists them all, to check by eye. That a ruling does outlast an amendment that leaves its clauses alone. |
+| No question for the client is dropped. | The list has each question that you've written and each pair that you chose to ask about, once, and nothing else. The letter has the text of each. | How a pair's question is worded, the quotes in the letter, and offering a question for a missing reference. |
+| A repeat can't hide an obligation. | A repeat always names a clause that's mandatory or scored, whose entry lists it. After an amendment it names the same clause, or is reopened. A reopened repeat is on the checklist. | |
 
-No proof covers what the page draws or saves. Page tests read back the screens and the downloads. Printing isn't tested.
+A change to one clause's owner, question or ticks is proved to change nothing else. Two things are proved of every screen: only an amendment can put a bid's marks on another document, and a bid is deleted only after you've confirmed it. A saved bid is checked as it's loaded, for clauses that divide its text, a mark for each, and an original for each repeat.
+
+The proofs are about calls that return, and don't rule out a panic. None covers what the page draws or saves, or that it passes the rules the right bid. Page tests read back the screens and the downloads. Printing isn't tested.
 
 ## Lists
 
@@ -81,12 +84,14 @@ A bid that was saved by an earlier version opens with its clauses, sections and 
 ## Choices where the brief was silent
 
 - Renumbering or rewrapping a clause doesn't reopen it, unless a sentence of an item comes to start a line, and so reads as text under it. A change to its lead-in or its heading does, and so does a change to the clause that it repeats.
-- Citations are followed for one step. If A cites B and B cites C, a change to C reopens B, and not A.
+- Citations are followed for one step. If A cites B and B cites C, a change to C reopens B, and not A. A cited item comes with its lead-ins, and if two lists in a section each have an (a), both are cited.
 - A short lead-in such as "Bids shall include:" is shown with each of its items, and isn't queued by itself.
 - In a list that has lost its bullets, a line that begins with a capital begins a new item, unless the line above breaks off on a comma or on a word such as "the", "of" or "and". A line that ends in "; and" hasn't broken off. So an item that wraps in the middle of a name comes up as two cards, and items that end in commas come up as one. The list ends at a line that looks like a new lead-in, paragraph or section. A timetable is such a list, and needs no lead-in if two of its rows have dates.
 - Where a clause or its lead-in says that something is due, submitted or received, and the page can't tell what its date is for, that date is paired with each proposal deadline that differs from it by 14 days or less, including by the time of day alone. Days are counted on the calendar, and a date with no year is put in the nearest. As with every pair, the two have to be in different clauses.
 - A numbered line that ends in a number is taken for part of the contents page only if dots lead to the number, or the request has such a heading.
-- Reopening a clause clears its "Met" tick. A ruling on a conflict, with the question that it raised, lapses if either clause is reworded.
+- Reopening a clause clears its "Met" tick. A ruling on a conflict, with the question that it raised, lapses for good if either clause is reworded.
+- An amendment's record leaves out a header or a footer, unless you've queued it, or given it a verdict, an owner or a question.
+- Clauses with the same words, heading and lead-ins are told apart only by their neighbors. If one is added or removed beside its twin, either may be taken for the one that stayed.
 - An amendment is given as the new text. A notice such as "delete 4.2 and insert…" isn't interpreted, so make its changes in the section.
 - It reads English plain text. Copy the text out of a PDF or a Word file. A table's cells are read as lines.
 - In the spreadsheet, a quote that begins with `-`, `+`, `=` or `@` gets a `'` before it, so that Excel won't run it.
@@ -95,7 +100,7 @@ A bid that was saved by an earlier version opens with its clauses, sections and 
 ## The code
 
 - `site/src/reading/` guesses at a request's page breaks, structure, obligations, citations and figures.
-- `site/src/rules/` has the rules and their claims. Neither folder has vars or views.
+- `site/src/rules/` has the rules and their claims, and `plain_bid.tests` there has the model. Neither folder has vars or views. `proofs/` keeps the proofs that took a long search.
 - `site/src/desk.stet` has the state, and `site/src/screens/` the views, each beside its styles and its tests.
 
 It uses Stet's look, data_table, panes, diff_view, undo, uploads, icons, avatar, dialog, toasts, menus, tooltips, shortcuts and combobox. It leaves out tabs, since the screens are links that Back should follow; tree_view, since the request has to read as running text; and MultiSelect, since a clause has one owner, who takes one press to pick.
