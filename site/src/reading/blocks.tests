@@ -1,3 +1,6 @@
+import ../rules/review { queue_lines, review_of }
+import ./page_breaks { amended, met, statuses }
+
 fn texts(source: Str) -> List<Text> { blocks_of(source).map(block => block.text) }
 
 test "lines that a PDF wrapped are one block" {
@@ -34,3 +37,21 @@ test "short lines under a colon stay apart" {
 }
 
 expect texts(" \n\n") == []
+
+test "a figure that a PDF wrapped stays in its sentence, and an amendment to it reopens that" {
+  sentence =
+    "The text of every proposal must be set in 11-point type and must use\n1.5 line spacing."
+  bid = met("4.1 Format\n{sentence}\nMargins must be one inch.")
+  expect queue_lines(bid.review)
+    == ["4.1 Format | {sentence.replace("\n", " ")}", "4.1 Format | Margins must be one inch."]
+  expect statuses(amended(bid, "1.5", "2.5")) == ["Reopened", "Met"]
+}
+
+test "a sentence that names an attachment at the start of a line doesn't begin it" {
+  sentence = each(
+    "Each bidder that wishes to be considered must complete, sign and return\nAttachment B.",
+    "Attachment B (Price Form) must be signed.",
+  )
+  expect queue_lines(review_of("4.1 Forms\n{sentence}\n4.2 Price\nFees must be fixed."))
+    == ["4.1 Forms | {sentence.replace("\n", " ")}", "4.2 Price | Fees must be fixed."]
+}
