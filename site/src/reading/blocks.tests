@@ -1,5 +1,5 @@
 import ../rules/review { queue_lines, review_of }
-import ./page_breaks { amended, met, statuses }
+import ./page_breaks { amended, met, reading_of, statuses }
 
 fn texts(source: Str) -> List<Text> { blocks_of(source).map(block => block.text) }
 
@@ -54,4 +54,85 @@ test "a sentence that names an attachment at the start of a line doesn't begin i
   )
   expect queue_lines(review_of("4.1 Forms\n{sentence}\n4.2 Price\nFees must be fixed."))
     == ["4.1 Forms | {sentence.replace("\n", " ")}", "4.2 Price | Fees must be fixed."]
+}
+
+const verbs: List<Text> = ["use", "sign and return", "meet the terms within", "follow"]
+
+// Each has a word that could be a section's number, an item's or an attachment's name.
+const objects: List<Text> = [
+  "1.5 line spacing", "WCAG 2.1 Level AA", "Attachment B", "Attachment B (Price Form)",
+  "Attachment B – Price Form", "Section 6.2", "Section 4.2", "Sections 4.2 and 6.2", "Section 6",
+  "twenty-five (25) pages", "Room 210", "the line (503) 555-0100", "the part of 10 Working Days",
+]
+
+const endings: List<Text> = [".", ". Margins must be one inch.", " in all of its pages."]
+
+type Verb = Int where 0 <= it < 4
+type Object = Int where 0 <= it < 13
+type Ending = Int where 0 <= it < 3
+
+fn request_with(paragraph: Str) -> Text {
+  """
+    3.4 Terms
+    We pay.
+    4.1 Format
+    {paragraph}
+    4.2 Price
+    Bids must fit 30 pages.
+    6.2 Signing
+    Use ink.
+    Attachment B – Price Form
+    State a fee.
+    """
+}
+
+test "a paragraph reads the same wherever a full line of it wraps" (
+  verb: Verb,
+  object: Object,
+  ending: Ending,
+) {
+  opening =
+    "{each("", "Bidders shall:\n(a) ")}Each firm that wishes to be thought about for this work must"
+  words = "{verbs[verb]} {objects[object]}{endings[ending]}".split(' ').list()
+  expected = reading_of(request_with("{opening} {words.join(" ")}"))
+  for at in 1..words.size {
+    // A dash there is a bullet, and a sentence on a new line of an item is text under it.
+    if words[at] is "–" | "Margins" { continue }
+    wrapped = "{opening} {words[..at].join(" ")}\n{words[at..].join(" ")}"
+    expect reading_of(request_with(wrapped)) == expected
+  }
+}
+
+test "a sentence that begins with any number or reference is whole, and begins no section" {
+  opening = each(
+    "1.5 line spacing",
+    "Attachment B",
+    "Attachment B (Price Form)",
+    "Attachment B – Price Form",
+    "Attachment B, Price Form,",
+    "Section 6.2 (Signing)",
+  )
+  sentence = "{opening} must be used."
+  expect queue_lines(review_of(request_with("{each("", "We read all.\n")}{sentence}")))
+      .first_items(2)
+    == ["4.1 Format | {sentence}", "4.2 Price | Bids must fit 30 pages."]
+}
+
+test "a section still begins below a long item that has no full stop" {
+  (line, section) = each(
+    ("4.2 Fees must be fixed.", "4.2"),
+    ("4.4. Fees must be fixed.", "4.4"),
+    ("4.1.1 Fees must be fixed.", "4.1.1"),
+    ("7.1 Fees must be fixed.", "7.1"),
+    ("2.3 Fees\nFees must be fixed.", "2.3"),
+    ("Section 5 Fees\nFees must be fixed.", "5"),
+    ("Attachment B – Fees\nFees must be fixed.", "Attachment B"),
+    (
+      "Attachment B – Fees, Rates, Taxes, Tolls and Other Sums That Fall Due\nSign it.",
+      "Attachment B",
+    ),
+  )
+  item = "• A cover letter that is signed by an officer who can bind the firm"
+  document = review_of("3.4 We pay.\n4.1 Send:\n{item}\n{line}").document
+  expect document.quote(2) == item and document.clauses.last()?.place.label() == section
 }

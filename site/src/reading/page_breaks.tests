@@ -198,6 +198,8 @@ fn findings(source: Str, style: Style) -> List<Text> {
     + conflicts_among(document, figures).map(it => it.id)
 }
 
+pub fn reading_of(source: Str) -> List<Text> { findings(source, :number) }
+
 fn expect_no_difference(plain: Str, broken: Str, style: Style) {
   expect findings(broken, style) == findings(plain, style)
   swept = swept_quotes(review_of(broken))
