@@ -60,6 +60,10 @@ The proofs are about calls that return, and don't rule out a panic. None covers 
 - Until that heading, even a new lead-in and its list are under the last item. Such a chain stops growing at about 20 lead-ins.
 - The sentences of an item's own paragraph are all the item, and have just the list's lead-in. A line that's indented straight below the item's full stop is under it, even at the end of a list, unless the line above is long enough to have wrapped.
 
+## Numbers that begin a line
+
+A PDF may wrap a sentence just before "1.5", "(25)", "Section 6.2" or "Attachment B". **Below an unfinished line, such a number stays in the sentence, unless it carries on the request's numbering or its line looks like a heading.** The numbering may skip two numbers. So a sentence in 4.1 that wraps just before "4.2" is still cut there, unless the line above is a full one that ends in a word such as "Section" or "in". A sentence that begins "Attachment B (Price Form) must…" doesn't begin that attachment.
+
 ## Parts
 
 **If two parts use the same number, every section in a part names its part,** as one in an exhibit does: "Part 2, 2.1". Where no number is used in two parts, sections don't. A citation that names a part means that part's clause. One that names none means the clause in its own part, or else in every part that has the number.

@@ -4,10 +4,11 @@ import unicode
 import ./counting { follows }
 import ./dates { months }
 import ./markers { Counter, Marker, is_space, marker_of, part_words, section_words }
+import ./numbering { mark_out_of_sequence }
 import ./rows { breaks_off }
 import ./sentences { ends_in_abbreviation, later_sentences }
-import ./titles { heads_a_list, is_in_capitals, is_title }
-import ./words { spelled_number, starts_in_lower_case, starts_in_upper_case }
+import ./titles { heads_a_list, is_capitalized, is_in_capitals, is_title }
+import ./words { spelled_number, starts_in_lower_case, starts_in_upper_case, words_of }
 
 // A line that's at least this long may have been broken only because it reached the margin.
 const full_line = 55
@@ -21,6 +22,8 @@ pub data Block {
   follows_blank: Bool = false,
   // Whether it was cut from the middle of a paragraph.
   is_inline: Bool = false,
+  // Whether its marker carries on from no earlier one.
+  is_out_of_sequence: Bool = false,
 }
 
 pub fn Block.marker_size(self) -> Size { @marker?.size else 0 }
@@ -30,6 +33,12 @@ pub fn Block.counter(self) -> Counter? {
 }
 
 pub fn Block.body(self) -> Str { unicode.trim(@text[@marker_size()..]) }
+
+// The word in its marker, such as "section" or "attachment", if that has one.
+pub fn Block.keyword(self) -> Text? {
+  word = (try words_of(@text[..@marker_size()]).first()).text
+  if section_words.has(word) or part_words.has(word) { word } else { none }
+}
 
 pub fn Block.is_marked_item(self) -> Bool { @marker?.kind is some(:bullet(_) | :counter(_)) }
 
@@ -66,7 +75,10 @@ pub type Margins = neither | one | both
 // `margins` has those of each page break that was taken out, by where the next line begins.
 pub fn blocks_of(source: Str, margins: Map<Size, Margins> = Map()) -> List<Block> {
   var blocks = List<Block>(), lines = lines_of(source), listing = Listing.no
+  mark_out_of_sequence(edit lines)
   for edit line in lines {
+    may_be_item = blocks.last() is some(last) and (last.ends_in_colon() or ends_in_join(last.text))
+    if begins_with_figure(line) and not may_be_item { line.marker = none }
     if margins.get(line.start - line.indent) is some(sides) and blocks.last() is some(last) {
       line.follows_blank = parts_blocks(sides, last, line, listing)
     }
@@ -81,6 +93,13 @@ pub fn blocks_of(source: Str, margins: Map<Size, Margins> = Map()) -> List<Block
   }
 
   blocks
+}
+
+// "1.5 line spacing must be used." is in no section 1.5.
+fn begins_with_figure(line: Block) -> Bool {
+  line.is_out_of_sequence
+    and line.marker?.kind is some(:section([_, _]))
+    and starts_in_lower_case(line.body())
 }
 
 fn listing_at(line: Block, before: Block, listing: Listing) -> Listing {
@@ -144,7 +163,10 @@ fn continues(block: Block, line: Block, listing: Listing) -> Bool {
   last_line = below else above
   has_capital = starts_in_upper_case(line.text) and not line.is_marked_item()
   if listing != :no and has_capital and breaks_off(last_line) { return true }
-  if line.marker is some(marker) { return is_wrapped_marker(block, last_line, marker) }
+  if line.marker is some(marker) {
+    return is_wrapped_marker(block, last_line, marker) or is_stray_marker(block, last_line, line)
+  }
+
   if ends_in_stop(last_line) and not ends_in_abbreviation(last_line) {
     return block.marker is not none and line.indent > block.indent
   }
@@ -174,8 +196,28 @@ fn is_wrapped_marker(block: Block, last_line: Str, marker: Marker) -> Bool {
     :counter(counter) if counter.form == :brackets => expects_brackets(last_line, counter.label)
     :counter(counter) if block.counter() is some(own) and follows(counter.label, own.label) => false
     :section(_) | :part(_) if months.has(last_word(last_line)) => false
+    :counter(Counter { form: :bare, .. }) if breaks_off(last_line) => last_line.size >= full_line
     else => last_line.size >= full_line and leads_on(last_line)
   }
+}
+
+// Whether a marker that's out of sequence is in a sentence which the line above left unfinished.
+fn is_stray_marker(block: Block, last_line: Str, line: Block) -> Bool {
+  if not line.is_out_of_sequence or line.text[line.marker_size()..].starts_with("\t") {
+    return false
+  }
+
+  if ends_in_join(last_line) or last_line.has('\t') or is_in_capitals(last_line) { return false }
+  if breaks_off(last_line) { return true }
+  is_unfinished = not last_word(last_line).is_empty()
+    and (leads_on(last_line) or (last_line.size >= full_line and not is_title(block.body())))
+  is_unfinished and not looks_like_heading(line)
+}
+
+fn looks_like_heading(line: Block) -> Bool {
+  body = line.body()
+  if ends_in_stop(line.text) or breaks_off(body) or starts_in_lower_case(body) { return false }
+  is_capitalized(body) or (is_title(body) and line.text.size < full_line)
 }
 
 fn last_word(text: Str) -> Text {

@@ -43,6 +43,13 @@ pub fn follows(label: Str, previous: Str) -> Bool {
   Series.all.any(it => it.position(previous) is some(before) and it.position(label) == before + 1)
 }
 
+// How far on from `previous` a label is, or none if it doesn't come after it.
+pub fn steps_between(previous: Str, label: Str) -> Int? {
+  steps = Series.all.filter_map(it => try it.position(label) - try it.position(previous))
+  try steps.filter(it => it > 0).min()
+}
+
+expect steps_between("2", "5") == 3 and steps_between("5", "2") is none
 expect follows("10", "9") and follows("b", "a") and follows("X", "IX") and follows("xi", "x")
 expect follows("i", "h") and follows("ii", "i") and follows("j", "i")
 expect not follows("c", "a") and not follows("B", "a")

@@ -1,6 +1,8 @@
 // Reads the number, letter or bullet at the start of a line.
 import unicode
 import ./counting { series_of }
+import ./sentences { later_sentences }
+import ./titles { is_capitalized, is_sentence }
 import ./words { starts_in_lower_case }
 
 // "(a)", "a)", "a.", or a number with nothing after it.
@@ -23,6 +25,8 @@ pub const section_words: List<Text> = ["section", "article", "part", "chapter", 
 
 // The last two are what Word's bullets become when they're copied.
 const bullets = "•·●○◦▪■□☐‣➢✓-–—*o\u{f0b7}\u{f0a7}"
+
+const longest_sentence_title = 40
 
 pub fn marker_of(line: Str) -> Marker? {
   (first, rest) = first_word(line)
@@ -79,13 +83,25 @@ fn markdown_heading(line: Str, hash_count: Size) -> Marker {
 fn named_marker(line: Str) -> Marker? {
   (word, after_word) = first_word(line)
   (number, rest) = first_word(after_word)
-  if not starts_with_capital(word) or starts_in_lower_case(rest) { return none }
+  if not starts_with_capital(word) or starts_in_lower_case(after_brackets(rest)) { return none }
   path = try path_of(number.trim_suffix(".").trim_suffix(":"))
   size = line.size - after_word.size + number.size
   keyword = word.lower_ascii()
   if section_words.has(keyword) { return Marker { kind: :section(path), size } }
-  if not part_words.has(keyword) { return none }
+  if not part_words.has(keyword) or is_sentence_about_it(rest) { return none }
   Marker { kind: :part(part_name(keyword, path.join("."))), size }
+}
+
+fn after_brackets(text: Str) -> Str {
+  if text.starts_with("(") { text.cut(')').1?.trim_start() else text } else { text }
+}
+
+// "– Price Form must be signed." is no title, though "– Price Form. It must be signed." has one,
+// and "– What is required" is one.
+fn is_sentence_about_it(rest: Str) -> Bool {
+  opening = rest[..later_sentences(rest).first() else rest.size]
+  may_wrap = opening.size > longest_sentence_title and not is_capitalized(opening)
+  is_sentence(opening) and (opening.trim_end().ends_with(".") or may_wrap)
 }
 
 pub fn part_name(keyword: Str, number: Str) -> Text {

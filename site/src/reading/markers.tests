@@ -29,3 +29,6 @@ test "ordinary text has no marker" {
   )
   expect marker_of(line) is none
 }
+
+expect kind("Appendix A – What is required") == :part("Appendix A")
+expect kind("Appendix A – Price Form. It must be signed.") == :part("Appendix A")

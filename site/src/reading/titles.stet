@@ -47,8 +47,11 @@ pub fn is_in_capitals(text: Str) -> Bool {
 pub fn is_unnumbered_title(text: Str, follows_blank: Bool) -> Bool {
   if not is_title(text) or text.has('\t') or text.has(':') or text.has('\n') { return false }
   if words_of(text).is_empty() or has_digit(text) { return false }
-  is_capitalized = unicode.words(text).all(word => word.size <= 3 or not starts_in_lower_case(word))
-  follows_blank or is_capitalized
+  follows_blank or is_capitalized(text)
+}
+
+pub fn is_capitalized(text: Str) -> Bool {
+  unicode.words(text).all(word => word.size <= 3 or not starts_in_lower_case(word))
 }
 
 // Whether a paragraph's first sentence is only its title, as in "Page limits. The proposal…".

@@ -1,0 +1,71 @@
+// A line may begin with "1.5" or "(25)" only because a sentence wrapped there. A number that's a
+// marker carries on from an earlier one, so this finds those that don't.
+import ./blocks { Block }
+import ./counting { series_of, starts_series, steps_between }
+import ./markers { Counter, Kind }
+
+// A request may skip a number or two, as when an amendment has deleted a section.
+const longest_step = 3
+
+// "Section 4" and "4.2" are counted apart, since a request that's numbered one way cites the other.
+type Numbering {
+  counters: List<Counter> = [],
+  plain: List<List<Text>> = [],
+  named: List<List<Text>> = [],
+}
+
+pub fn mark_out_of_sequence(edit lines: [Block]) {
+  var numbering = Numbering {}
+  for edit line in lines {
+    kind = copy (line.marker?.kind else continue)
+    line.is_out_of_sequence = not numbering.add(kind, is_named: line.keyword() is not none)
+  }
+}
+
+// Returns whether the marker carries on from one before it.
+fn Numbering.add(edit self, kind: Kind, is_named: Bool) -> Bool {
+  match kind {
+    :bullet(_) | :hashes => true
+    :part(_) => false
+    :counter(counter) => {
+      is_expected = @expects(counter)
+      @counters.push(counter)
+      is_expected
+    }
+    :section(path) => {
+      edit earlier = if is_named { @named } else { @plain }
+
+      // The latest may itself have been out of sequence.
+      is_expected = earlier.last_items(2).any(it => is_next_section(path, it))
+        or (not is_named and earlier.is_empty() and is_next_section(path, []))
+      earlier.push(path)
+      @counters.push(Counter { label: path[0], form: :point })
+      is_expected
+    }
+  }
+}
+
+fn Numbering.expects(self, counter: Counter) -> Bool {
+  starts_series(counter.label)
+    or @counters.last_where(it => {
+      (it.form == :brackets) == (counter.form == :brackets)
+        and is_soon_after(counter.label, it.label)
+    }) is not none
+}
+
+fn is_soon_after(label: Str, previous: Str) -> Bool {
+  steps_between(previous, label) is some(steps) and steps <= longest_step
+}
+
+fn is_next_section(path: [Text], previous: [Text]) -> Bool {
+  depth = path.common_prefix(previous).size
+  label = path.get(depth) else return false
+  if not path[depth + 1..].all(it => it == "0" or starts_series(it)) { return false }
+  before = previous.get(depth) else return depth == 0 or starts_series(label)
+  if depth > 0 { return is_soon_after(label, before) }
+
+  // Whole sections may have had no subsections, and an attachment may count afresh.
+  steps_between(before, label) is not none
+    or starts_series(label)
+    or series_of(label) != series_of(before)
+}
