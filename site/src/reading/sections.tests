@@ -196,3 +196,13 @@ test "a citation that names a part means just that clause, even where sections d
   reference = each("paragraph 1.1 of Part 1", "Part 1, paragraph 1.1")
   expect cited("{opening} {reference}.", "We mean") == ["Sign it."]
 }
+
+test "a contents page with no dots, or a list of the attachments, begins no section" {
+  body = "1. Introduction\nBids must be signed.\n2. Scope\nYou must mow."
+  source = each(
+    "Contents\n1. Introduction\n2. Scope\nAttachment A – Price Form\n\n{body}",
+    "Contents\n1. Introduction 3\n1.1 Aim 3\n2. Scope 4\n\n{body}",
+    body.replace("2. Scope", "Attachment A – Price Form\nAttachment B – Terms\n2. Scope"),
+  )
+  expect sections_of(source) == ["1 Introduction", "2 Scope"]
+}
