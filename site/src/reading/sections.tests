@@ -206,3 +206,46 @@ test "a contents page with no dots, or a list of the attachments, begins no sect
   )
   expect sections_of(source) == ["1 Introduction", "2 Scope"]
 }
+
+// The ways to number a request's headings.
+table Scheme | headings: List<Text> {
+  points     | ["1. Aims", "1.1 Riders", "2. Scope", "2.1 Boats"]
+  named      | ["Section 1 – Aims", "1.1 Riders", "Section 2 – Scope", "2.1 Boats"]
+  numerals   | ["I. Aims", "A. Riders", "II. Scope", "A. Boats"]
+  unpointed  | ["1 Aims", "1.1 Riders", "2 Scope", "2.1 Boats"]
+}
+
+type Attached = Int where 0 <= it <= 3
+
+fn attachments(count: Attached) -> List<Text> {
+  ["Attachment A – Prices", "Attachment B – Terms", "Attachment C – Maps"].first_items(count)
+    .map(it => Text(it))
+}
+
+fn with_text(headings: [Text]) -> Text { headings.map(it => "{it}\nYou must row.\n").join("") }
+
+test "any contents page leaves every clause in the section that it would have without one" (
+  scheme: Scheme,
+  listed: Attached,
+  pasted: Attached,
+  is_spaced: Bool,
+) {
+  (title, page) = (each("Contents", "TABLE OF CONTENTS"), each("", " 7", " ....... 7", "\t7"))
+  lines = [Text(title)] + (scheme.headings + attachments(listed)).map(it => it + page)
+  body = with_text(scheme.headings + attachments(pasted))
+  contents = lines.join(if is_spaced { "\n\n" } else { "\n" })
+  expect sections_of("{contents}\n\n{body}") == sections_of(body)
+}
+
+test "so does a list of the attachments, after any section" (scheme: Scheme, pasted: Attached) {
+  (after, listed) = (each(2, 4), attachments(each(2, 3)))
+  above = with_text(scheme.headings[..after])
+  below = with_text(scheme.headings[after..] + attachments(pasted))
+  expect sections_of("{above}{listed.join("\n")}\n{below}") == sections_of(above + below)
+}
+
+test "an attachment begins, though it's below an empty one or is headed again on each page" {
+  source = each("Attachment A – Reserved\n#", "#\nWe pay.\n#", "#\n#")
+  expect sections_of("1. Work\nWe row.\n{source.replace("#", "Attachment B – Terms")}\n1. Sign it.")
+    == ["Attachment B(1) Terms"]
+}
