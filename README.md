@@ -72,6 +72,13 @@ A PDF may wrap a sentence just before "1.5", "(25)", "Section 6.2" or "Attachmen
 - A part runs to the next part or exhibit. An exhibit may have parts of its own. Lines that only list the parts, one straight after another, don't begin them.
 - A citation names a part as in "paragraph 2.1 of Part 1", "in Part 1", "(Part 1)" or ", Part 1", or as in "Part 1, paragraph 2.1". It has to write it as the heading does, so "Part 2" doesn't find Part II, and its paragraph is reported as missing.
 
+## The contents page
+
+**A contents page begins no section, and nor does a list of the attachments.**
+
+- One with no dots or tabs before its page numbers is known by its title, "Contents", "Table of Contents" or "Index", and by its first heading coming again. Its lines are swept.
+- Two or more attachments in a row are a list if one is headed again later, or if the request's numbering goes on straight after them.
+
 ## Page breaks
 
 A page break is a page number, with any lines that stand beside the page number, above or below it, on two or more pages. A request is read as if its page breaks weren't there. A quote is still what you pasted, so it may have one inside it, which is drawn faint wherever the quote is shown. Downloads have it as plain text. Each running header or footer comes up once, at the end of the sweep, under "Page header or footer". It's queued only if you queue it.

@@ -3,6 +3,7 @@
 import ../rules/document { Clause, Document, span_of }
 import ./blocks { Block, blocks_of }
 import ./citations { with_citations }
+import ./contents { without_listed_headings }
 import ./lists { with_hidden_lists }
 import ./outline { clauses_of }
 import ./page_breaks { Pages, pages_of, running_place }
@@ -14,7 +15,8 @@ pub fn read_request(source: Str) -> Document? {
 
   pages = pages_of(source)
   (text, margins) = pages.unbroken(source)
-  var clauses = clauses_in_parts(with_hidden_lists(blocks_of(text, margins: margins)))
+  blocks = with_hidden_lists(blocks_of(text, margins: margins))
+  var clauses = clauses_in_parts(without_listed_headings(blocks))
   pages.move_to_source(edit clauses)
 
   // There may be nothing but page breaks.

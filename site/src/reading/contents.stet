@@ -1,0 +1,81 @@
+// A contents page and a list of the attachments look like the headings that they list, but begin
+// nothing. A line with dots or a tab before its page number is left for outline.stet.
+import ./blocks { Block, ends_in_stop }
+import ./counting { starts_series }
+import ./markers { Marker }
+import ./titles { is_contents_line, is_title }
+import ./words { word_at, words_of }
+
+// Makes each such line a heading with no number, which is swept.
+pub fn without_listed_headings(take blocks: List<Block>) -> List<Block> {
+  for at in contents_page(blocks) + listed_attachments(blocks) {
+    edit block = blocks[at]
+    if block.marker is none or is_contents_line(block.body()) { continue }
+    block.marker = Marker { kind: :hashes, size: block.marker_size() }
+  }
+
+  blocks
+}
+
+fn positions(from: Size, to: Size) -> List<Size> { List.filled_by(to - from, at => from + at) }
+
+// It runs from its title as far as the first sentence, or the heading that it lists first.
+fn contents_page(blocks: [Block]) -> List<Size> {
+  first = blocks.find_where(it => it.marker is not none and is_title(it.body())) else return []
+  if not blocks[..first].any(it => is_contents_title(it)) { return [] }
+  entry = entry_of(blocks[first])
+  after = blocks[first + 1..]
+  size = after.find_where(it => it.marker is not none and entry_of(it) == entry) else return []
+  positions(first, first + 1 + (after[..size].find_where(it => ends_in_stop(it.text)) else size))
+}
+
+fn is_contents_title(block: Block) -> Bool {
+  words_of(block.text).map(word => word.text) is ["contents"]
+    | ["table", "of", "contents"]
+    | ["index"]
+}
+
+// A heading's number and its first word, which is all that a contents page is sure to keep.
+fn entry_of(block: Block) -> (Text, Text) {
+  number = words_of(block.text[..block.marker_size()])
+  (word_at(number, number.size - 1), word_at(words_of(block.body()), 0))
+}
+
+fn attachment_at(blocks: [Block], at: Size) -> Text? {
+  if blocks.get(at)?.marker?.kind is some(:part(name)) { name } else { none }
+}
+
+// Two or more in a row are a list if they're headed again later, or if the numbering goes on after
+// them. Otherwise all but the last may just be empty.
+fn listed_attachments(blocks: [Block]) -> List<Size> {
+  var listed = List<Size>(), names = List<Text>()
+  for at in 0..=blocks.size {
+    name = attachment_at(blocks, at)
+    if name is none or names.any(it => it == name) {
+      is_list = names.size > 1
+        and (is_headed_in(blocks[at..], names) or numbering_goes_on(blocks.get(at), names))
+      if is_list { listed.append(positions(at - names.size, at)) }
+      names.clear()
+    }
+
+    if name is some(it) { names.push(it) }
+  }
+
+  listed
+}
+
+// The last doesn't count, since it may be headed again on each of its pages.
+fn is_headed_in(later: [Block], names: [Text]) -> Bool {
+  later.any(block => block.marker?.kind is some(:part(name)) and names[..names.size - 1].has(name))
+}
+
+// An attachment's own numbers begin afresh, or with its own, as B.1 does.
+fn numbering_goes_on(next: read Block?, names: [Text]) -> Bool {
+  label = match next?.marker?.kind {
+    some(:section(path)) => path[0]
+    some(:counter(counter)) => counter.label
+    else => return false
+  }
+
+  not starts_series(label) and not names[names.size - 1].ends_with(" {label}")
+}
