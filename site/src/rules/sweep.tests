@@ -1,5 +1,5 @@
 import ./basis { wordings }
-import ./review { review_of }
+import ./review { open_wordings, review_of }
 
 pub fn swept_quotes(review: Review) -> List<Text> {
   stretches(review).flat_map(it => it.clauses).map(index => Text(review.document.quote(index)))
@@ -27,4 +27,13 @@ test "a heading goes with the next text, or else with the last, and has no tick 
   expect cards("1. Work\n{"We mow. ".repeat(longest_stretch + 1)}").size == 2
   expect cards("1.1 Work\nPage 1\nDraft\n1.2 Fees\nPage 2\nDraft")
     == ["1.1 Work: Work / Fees", "Page header or footer: Draft"]
+}
+
+test "a table of scores with dots is queued under its lead-in, and is swept if it has none" {
+  rows: List<Text> = ["5.1 Approach ........ 40", "5.2 Price ........ 60"]
+  source = "5. Evaluation\n#\n{rows.join("\n")}\n6. Award"
+  expect open_wordings(review_of(source.replace("#", "Bids are scored on:")))
+    == ["Approach ........ 40", "Price ........ 60"]
+  expect swept_quotes(review_of(source.replace("#\n", "")))
+    == ["5. Evaluation", rows[0], rows[1], "6. Award"]
 }
