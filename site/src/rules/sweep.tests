@@ -37,3 +37,39 @@ test "a table of scores with dots is queued under its lead-in, and is swept if i
   expect swept_quotes(review_of(source.replace("#\n", "")))
     == ["5. Evaluation", rows[0], rows[1], "6. Award"]
 }
+
+const leaders: List<Text> = [" ........ ", "…… ", " . . . . ", "\t", "      "]
+
+type Leader = Int where 0 <= it < 5
+
+// The claims leave out page marks, so this says which lines may be one.
+test "a row that ends in a number is left out only if it lists a heading that comes later" (
+  leader: Leader,
+  has_contents: Bool,
+  is_last: Bool,
+) {
+  number = each("5.#", "5.1.#", "Section #", "#.")
+  lead_in =
+    each("", "We look at these.\n", "Bids are scored on:\n", "Bids must have the following.\n")
+
+  // One row has the title of a real section.
+  rows = List.filled_by(2, at => {
+    "{number.replace("#", "{at + 1}")} {["Approach", "Price"][at]}{leaders[leader]}{40 + at}"
+  })
+
+  contents = if has_contents {
+    "4.1 Aims{leaders[leader]}2\n4.2 Price{leaders[leader]}3\n\n"
+  } else {
+    ""
+  }
+
+  (sections, table) =
+    ("4.1 Aims\nWe sail.\n4.2 Price\nWe pay.\n", "5.0 Scores\n{lead_in}{rows.join("\n")}\n")
+  review =
+    review_of(if is_last { "{contents}{sections}{table}" } else { "{contents}{table}{sections}" })
+  queued = review.queue().map(index => Text(review.document.quote(index)))
+  shown = queued + swept_quotes(review)
+  expect rows.all(row => shown.has(row))
+    and not shown.any(it => it.ends_with("2") or it.ends_with("3"))
+  if lead_in.ends_with(":\n") and number != "Section #" { expect rows.all(row => queued.has(row)) }
+}
