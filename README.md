@@ -77,6 +77,7 @@ A PDF may wrap a sentence just before "1.5", "(25)", "Section 6.2" or "Attachmen
 **A contents page begins no section, and nor does a list of the attachments.**
 
 - One with no dots or tabs before its page numbers is known by its title, "Contents", "Table of Contents" or "Index", and by its first heading coming again. Its lines are swept.
+- A numbered line with dots or a tab before its last number is left out of the queue and the sweep only if a later heading has its number and first word, or if it has dots and is among such lines. Any other may be from a table of scores, so it's swept, or is queued if it's an item under a flagged lead-in.
 - Two or more attachments in a row are a list if one is headed again later, or if the request's numbering goes on straight after them.
 
 ## Page breaks
@@ -99,7 +100,6 @@ A bid that was saved by an earlier version opens with its clauses, sections and 
 - A short lead-in such as "Bids shall include:" is shown with each of its items, and isn't queued by itself.
 - In a list that has lost its bullets, a line that begins with a capital begins a new item, unless the line above breaks off on a comma or on a word such as "the", "of" or "and". A line that ends in "; and" hasn't broken off. So an item that wraps in the middle of a name comes up as two cards, and items that end in commas come up as one. The list ends at a line that looks like a new lead-in, paragraph or section. A timetable is such a list, and needs no lead-in if two of its rows have dates.
 - Where a clause or its lead-in says that something is due, submitted or received, and the page can't tell what its date is for, that date is paired with each proposal deadline that differs from it by 14 days or less, including by the time of day alone. Days are counted on the calendar, and a date with no year is put in the nearest. As with every pair, the two have to be in different clauses.
-- A numbered line that ends in a number is taken for part of the contents page only if dots lead to the number, or the request has such a heading.
 - Reopening a clause clears its "Met" tick. A ruling on a conflict, with the question that it raised, lapses for good if either clause is reworded.
 - An amendment's record leaves out a header or a footer, unless you've queued it, or given it a verdict, an owner or a question.
 - Clauses with the same words, heading and lead-ins are told apart only by their neighbors. If one is added or removed beside its twin, either may be taken for the one that stayed.

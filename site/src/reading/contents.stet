@@ -1,12 +1,13 @@
 // A contents page and a list of the attachments look like the headings that they list, but begin
-// nothing. A line with dots or a tab before its page number is left for outline.stet.
+// nothing. A table of scores may look like a contents page, but has to be read.
 import ./blocks { Block, ends_in_stop }
 import ./counting { starts_series }
 import ./markers { Marker }
-import ./titles { is_contents_line, is_title }
+import ./titles { has_dots, is_contents_line, is_title }
 import ./words { word_at, words_of }
 
-// Makes each such line a heading with no number, which is swept.
+// Makes each such line a heading with no number, which is swept. One with dots or a tab before its
+// page number is left to be a `Row`.
 pub fn without_listed_headings(take blocks: List<Block>) -> List<Block> {
   for at in contents_page(blocks) + listed_attachments(blocks) {
     edit block = blocks[at]
@@ -78,4 +79,36 @@ fn numbering_goes_on(next: read Block?, names: [Text]) -> Bool {
   }
 
   not starts_series(label) and not names[names.size - 1].ends_with(" {label}")
+}
+
+// A numbered line that ends in a number, and the clause that was made of it.
+pub data Row { clause: Size, block: Block }
+
+pub fn comes_again(block: Block, later: [Block]) -> Bool {
+  entry = entry_of(block)
+  later.any(it => it.marker is not none and entry_of(it) == entry)
+}
+
+// The clauses of the rows that aren't from a contents page. A row is from one if its heading comes
+// later, or if it has dots and is among rows of which that's true.
+pub fn other_rows(rows: [Row], blocks: [Block]) -> List<Size> {
+  if rows.is_empty() { return [] }
+  headings = blocks.filter(it => it.marker is not none and not is_contents_line(it.body()))
+  latest = Map.of(headings, it => (entry_of(it), it.start))
+  is_headed =
+    rows.map(row => latest.get(entry_of(row.block)) is some(start) and start > row.block.start)
+  var others = List<Size>(), first: Size = 0
+  for last, row in rows {
+    if rows.get(last + 1)?.clause == row.clause + 1 { continue }
+    is_contents = is_headed[first..=last].has(true)
+    for at in first..=last {
+      if not (is_headed[at] or (is_contents and has_dots(rows[at].block.body()))) {
+        others.push(rows[at].clause)
+      }
+    }
+
+    first = last + 1
+  }
+
+  others
 }

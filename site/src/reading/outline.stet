@@ -1,7 +1,7 @@
 // Turns blocks into clauses, giving each its section, and joining each list item to its lead-ins.
-import unicode
 import ../rules/document { Clause, Place, Role }
 import ./blocks { Block, ends_in_stop }
+import ./contents { Row, comes_again, other_rows }
 import ./counting { follows, series_of, starts_series }
 import ./cues { cue_of, points_ahead }
 import ./markers { Counter, Kind, is_part }
@@ -25,8 +25,8 @@ type Outline {
   introduction: List<Size> = [],
   // Whether one of those, in the latest block, is like "Bids must include the following."
   points_ahead: Bool = false,
-  // The clauses that may be from the table of contents or from some other table, and their titles.
-  rows: List<(Size, Text)> = [],
+  // The clauses that may be from the table of contents or from some other table.
+  rows: List<Row> = [],
   // The lines that are only a number. They pass for page marks until the lists have closed.
   numbers: List<Size> = [],
 }
@@ -37,12 +37,7 @@ pub fn clauses_of(blocks: [Block]) -> List<Clause> {
   outline.close_lists(0)
   for index in outline.numbers { outline.clauses[index].role = :sentence }
 
-  // "4.2 Copies   10" is from the table of contents only if there's such a heading.
-  headings = Set.of(outline.clauses.map(clause => unicode.lower(clause.place.heading)))
-  for (index, title) in outline.rows {
-    if not headings.has(unicode.lower(title)) { outline.clauses[index].role = :sentence }
-  }
-
+  for index in other_rows(outline.rows, blocks) { outline.clauses[index].role = :sentence }
   outline.clauses
 }
 
@@ -61,8 +56,8 @@ fn Outline.add(edit self, block: Block, later: [Block]) {
     else => false
   }
 
-  if is_section and titles.is_contents_line(block.body()) {
-    if titles.row_title(block.body()) is some(title) { @rows.push((@clauses.size, title)) }
+  if is_section and titles.is_contents_line(block.body()) and not @is_listed_row(block, later) {
+    @rows.push(Row { clause: @clauses.size, block })
     return @add_page_mark(block)
   }
 
@@ -75,6 +70,14 @@ fn Outline.add(edit self, block: Block, later: [Block]) {
   }
 
   @previous = block
+}
+
+// Whether a line such as "5.1 Price ..... 40" is an item under a flagged lead-in.
+fn Outline.is_listed_row(self, block: Block, later: [Block]) -> Bool {
+  follows_row = @follows_item() and titles.is_contents_line(@previous.body())
+  (@follows_lead_in() or follows_row)
+    and @are_flagged(@introduction)
+    and not comes_again(block, later)
 }
 
 fn Outline.add_page_mark(edit self, block: Block) {

@@ -76,14 +76,10 @@ fn contents_parts(text: Str) -> (Str, Str, Str) {
   (title, leader, page)
 }
 
-// The title of such a line, if it has no dots to tell it from the row of any other table.
-pub fn row_title(text: Str) -> Text? {
-  (title, leader, _) = contents_parts(text)
-  if leader.contains("..") or leader.contains("…") or leader.contains(". .") {
-    none
-  } else {
-    bare_title(title)
-  }
+// Whether dots lead to the number at the end of such a line.
+pub fn has_dots(text: Str) -> Bool {
+  leader = contents_parts(text).1
+  leader.contains("..") or leader.contains("…") or leader.contains(". .")
 }
 
 // A title without the punctuation that sets it off from its number and its text.
