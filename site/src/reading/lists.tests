@@ -148,3 +148,14 @@ test "a stray full stop doesn't end such a list, though a sentence or a heading 
   expect outline("Send:\nA plan\n{after}") == ["Send:", "*A plan", after]
   expect outline("Send:\nA plan.\nOur Town") == ["Send:", "*A plan.", "Our Town"]
 }
+
+const contents: List<Text> = [
+  "A cover letter signed by an officer who can bind the firm",
+  "Three references from public clients of a similar size",
+  "A fee form",
+]
+
+test "items with Word's arrows for bullets are queued one by one" {
+  items = contents.map(item => "\u{f0d8} {item}")
+  expect open_wordings(review_of("Each proposal must include:\n{items.join("\n")}")) == contents
+}
