@@ -159,3 +159,57 @@ test "items with Word's arrows for bullets are queued one by one" {
   items = contents.map(item => "\u{f0d8} {item}")
   expect open_wordings(review_of("Each proposal must include:\n{items.join("\n")}")) == contents
 }
+
+// The ways to mark an item, with # for its letter and @ for its number.
+const markings: List<Text> = [
+  "(#) ", "(#)", "#) ", "#)", "#.) ", "(@)", "@) ", "@.) ", "4.1(#) ", "4.1.# ", "-", "–", "[ ] ",
+  "Ø\t", "ü\t",
+]
+
+// Any arrow, shape, dingbat or character of a symbol font.
+type Symbol = Int where 0x2190 <= it < 0x2200 or 0x25a0 <= it < 0x27c0 or 0xf020 <= it < 0xf100
+
+type Content = Int where 0 <= it < 3
+type Contents = List<Content> where 2 <= it.size <= 6
+
+fn expect_cards(marking: Str, picks: [Content], lead_in: Str, gap: Str) {
+  items = List.filled_by(picks.size, at => {
+    marker = marking.replace("#", "{Char(u8('a' + at))}").replace("@", "{at + 1}")
+    "{marker}{contents[picks[at]]}"
+  })
+
+  review = review_of("4.1 Content\n{lead_in}{gap}{items.join(gap)}\n4.2 Price\nWe pay.")
+  document = review.document
+  cards = review.queue().filter(index => not document.clauses[index].lead_ins.is_empty())
+  expect cards.map(index => Text(document.quote(index))) == items
+  expect cards.map(index => document.wording(index)) == picks.map(pick => contents[pick])
+}
+
+test "a list has one card for each item, however its items are marked" (
+  picks: Contents,
+  symbol: Symbol,
+) {
+  bullet = "{Char.of(symbol) else panic("it's a character")}"
+  lead_in = each("Bids must include:", "Bids must include the following.")
+  for marking in markings + [bullet, "{bullet} ", "{bullet}\t"] {
+    expect_cards(marking, picks, lead_in, "\n")
+  }
+}
+
+test "so has a list that runs on in its sentence" (picks: Contents) {
+  expect_cards(each("(#) ", "#) ", "@) ", "• ", "➤ "), picks, "Bids must include:", " ")
+}
+
+test "letters go on from (z) to (aa)" {
+  letters = List.filled_by(26, at => "{Char(u8('a' + at))}") + ["aa", "bb"]
+  items = letters.map(letter => "({letter}) {contents[0]}")
+  expect open_wordings(review_of("Send:\n{items.join("\n")}")).size == 28
+}
+
+test "brackets that close, and a footer with dots between its parts, aren't lists" {
+  source = each(
+    "Price the survey (Phase 1) and the plan (Phase 2) apart.",
+    "Harbor Road • Skerry • Tern Bay",
+  )
+  expect outline(source) == [source]
+}
