@@ -95,10 +95,11 @@ pub fn blocks_of(source: Str, margins: Map<Size, Margins> = Map()) -> List<Block
   blocks
 }
 
-// "1.5 line spacing must be used." is in no section 1.5.
+// "1.5 line spacing must be used." and "4.2(a) applies." begin no section.
 fn begins_with_figure(line: Block) -> Bool {
+  some(:section(path)) = line.marker?.kind else return false
   line.is_out_of_sequence
-    and line.marker?.kind is some(:section([_, _]))
+    and (path.size == 2 or starts_in_lower_case(path[path.size - 1]))
     and starts_in_lower_case(line.body())
 }
 

@@ -19,6 +19,8 @@ fn Series.position(self, label: Str) -> Int? {
   match self {
     :arabic if label.size <= 3 => label.parse_digits(10)
     :lower_letter if label.size == 1 and first is 'a'..='z' => Int(first - 'a') + 1
+    :lower_letter if label.size == 2 and first is 'a'..='z' and label[1] == first =>
+      Int(first - 'a') + 27
     :upper_letter if label.size == 1 and first is 'A'..='Z' => Int(first - 'A') + 1
     :lower_roman => roman_position(label)
     :upper_roman if label == label.upper_ascii() => roman_position(label.lower_ascii())

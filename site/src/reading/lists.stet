@@ -3,7 +3,7 @@
 import unicode
 import ./blocks { Block, ends_in_join, ends_in_stop, expects_brackets }
 import ./counting { follows, starts_series }
-import ./markers { Counter, Marker, counter_of }
+import ./markers { Counter, Marker, counter_of, is_bullet }
 import ./rows { is_timetable, rows_of }
 import ./sentences { ends_in_abbreviation, later_sentences }
 import ./titles { heads_a_list, is_in_capitals, is_sentence, is_unnumbered_title }
@@ -22,6 +22,7 @@ pub fn with_hidden_lists(blocks: [Block]) -> List<Block> {
   for index, block in blocks {
     if block.counter() is some(counter) { last_label = counter.label }
     var cuts = lettered_cuts(block, edit last_label, blocks.get(index + 1)?.counter())
+    if cuts.is_empty() { cuts = bullet_cuts(block) }
     if cuts.is_empty() { cuts = semicolon_cuts(block) }
     found.append(cut_up(block, cuts))
   }
@@ -89,15 +90,14 @@ fn ends_sentence(block: Block) -> Bool {
 fn lettered_cuts(block: Block, edit last_label: Text, next_counter: Counter?) -> List<Cut> {
   labels = bracketed_labels(block)
   var cuts = List<Cut>(), open: List<Text> = [last_label]
-  for index, (at, label) in labels {
-    before = block.text[..at].trim_end()
+  for index, (cut, label) in labels {
+    before = block.text[..cut.at].trim_end()
     has_second = labels[index + 1..].any(later => follows(later.1, label))
       or (next_counter is some(next) and follows(next.label, label))
     carries_on = open.any(earlier => follows(label, earlier))
       and (not cuts.is_empty() or ends_in_separator(before))
     if not (carries_on or (starts_series(label) and has_second)) { continue }
-    kind: markers.Kind = :counter(Counter { label, form: :brackets })
-    cuts.push(Cut { at, marker: Marker { kind, size: label.size + 2 } })
+    cuts.push(cut)
     open.push(label)
     last_label = label
   }
@@ -109,22 +109,44 @@ fn ends_in_separator(text: Str) -> Bool {
   [";", ",", ".", " and", " or"].any(ending => text.ends_with(ending))
 }
 
-// The labels in brackets that stand by themselves, and aren't references such as "(a) and (b)".
-fn bracketed_labels(block: Block) -> List<(Size, Text)> {
-  var labels = List<(Size, Text)>()
+// The labels such as "(a)" or "a)" that stand by themselves, and aren't references such as "(a) and
+// (b)" or the end of "(Phase 1)".
+fn bracketed_labels(block: Block) -> List<(Cut, Text)> {
+  var labels = List<(Cut, Text)>(), is_in_brackets = false
   for at in block.marker_size() + 1..block.text.size {
-    if block.text[at] != '(' or not block.text[at - 1].is_space() { continue }
+    if block.text[at - 1] is '(' | ')' { is_in_brackets = block.text[at - 1] == '(' }
+    if not block.text[at - 1].is_space() { continue }
     (word, rest) = unicode.split_prefix_where(block.text[at..], char => not markers.is_space(char))
+    if not word.ends_with(")") { continue }
     counter = counter_of(word) else continue
-    if counter.form != :brackets or expects_brackets(block.text[..at], counter.label) { continue }
+    if counter.form == :bracket and is_in_brackets { continue }
+    if expects_brackets(block.text[..at], counter.label) { continue }
     if rest.is_empty() or reference_tails.any(it => rest.trim_start().starts_with(it)) { continue }
-    labels.push((at, counter.label))
+    labels.push(
+      (Cut { at, marker: Marker { kind: :counter(counter), size: word.size } }, counter.label)
+    )
   }
 
   labels
 }
 
 const reference_tails: List<Text> = ["and (", "or (", "to (", "through (", "above", "below", "of "]
+
+// Finds the items of "shall include: • a plan • a price".
+fn bullet_cuts(block: Block) -> List<Cut> {
+  colon = block.text.bytes.find_bytes(": ") else return []
+  rest = block.text[colon + 1..].trim_start()
+  bullet = unicode.split_prefix_where(rest, is_bullet).0
+  if bullet.is_empty() { return [] }
+  marker = Marker { kind: :bullet(bullet), size: bullet.size }
+  var cuts = List<Cut>(), from = colon
+  while block.text[from..].bytes.find_bytes(bullet) is some(offset) {
+    cuts.push(Cut { at: from + offset, marker })
+    from += offset + bullet.size
+  }
+
+  cuts
+}
 
 // Finds the items of "shall include: a plan; a schedule; and a price."
 fn semicolon_cuts(block: Block) -> List<Cut> {

@@ -23,8 +23,14 @@ pub data Marker { kind: Kind, size: Size }
 pub const part_words: List<Text> = ["attachment", "appendix", "annex", "exhibit", "schedule"]
 pub const section_words: List<Text> = ["section", "article", "part", "chapter", "clause"]
 
-// The last two are what Word's bullets become when they're copied.
-const bullets = "•·●○◦▪■□☐‣➢✓-–—*o\u{f0b7}\u{f0a7}"
+// These are bullets only if a space follows. The letters are what some of Word's become.
+const spaced_bullets = "·-–—*oØü"
+
+// Arrows, shapes and dingbats, and the private characters of the fonts that Word draws them in.
+pub fn is_bullet(char: Char) -> Bool {
+  char is '•' | '‣' | '⁃' | '∙' | '\u{2190}'..='\u{21ff}' | '\u{25a0}'..='\u{27bf}'
+    | '\u{2b00}'..='\u{2bff}' | '\u{f000}'..='\u{f0ff}'
+}
 
 const longest_sentence_title = 40
 
@@ -32,21 +38,44 @@ pub fn marker_of(line: Str) -> Marker? {
   (first, rest) = first_word(line)
   if first.is_empty() { return none }
   if first.bytes.all(byte => byte == '#') { return markdown_heading(line, first.size) }
-  if first.char_count() == 1 and bullets.contains(first) {
-    return Marker { kind: :bullet(first), size: first.size }
-  }
-
-  if first.starts_with("•") { return Marker { kind: :bullet("•"), size: "•".size } }
+  if bullet_of(line) is some(bullet) { return Marker { kind: :bullet(bullet), size: bullet.size } }
   if named_marker(line) is some(marker) { return marker }
   if counter_of(first) is some(counter) {
     if counter.form == :bare and not starts_with_capital(rest) { return none }
     return Marker { kind: :counter(counter), size: first.size }
   }
 
+  if unspaced_counter(first) is some(marker) { return marker }
+
   // "2.5 million" is a quantity, but a third level, as in "2.5.1 provide", can only be a section.
-  path = try path_of(first.trim_suffix("."))
+  path = try path_of(with_dots(first.trim_suffix(".")))
   if path.size < 2 or (path.size == 2 and is_quantity(rest)) { return none }
   Marker { kind: :section(path), size: first.size }
+}
+
+fn bullet_of(line: Str) -> Str? {
+  first = first_word(line).0
+  if first.char_count() == 1 and spaced_bullets.contains(first) { return first }
+  if line.starts_with("[ ]") { return "[ ]" }
+  for dash in ["-", "–"] {
+    if first.strip_prefix(dash) is some(rest) and starts_with_capital(rest) { return dash }
+  }
+
+  symbols = unicode.split_prefix_where(first, is_bullet).0
+  if symbols.is_empty() { none } else { symbols }
+}
+
+// Reads the start of "(a)Cover", whose tab was lost.
+fn unspaced_counter(word: Str) -> Marker? {
+  size = try word.bytes.find(')') + 1
+  if not starts_with_capital(word[size..]) { return none }
+  Marker { kind: :counter(try counter_of(word[..size])), size }
+}
+
+// Writes "4.1(a)" as "4.1.a".
+fn with_dots(number: Str) -> Text {
+  (section, label) = (number.strip_suffix(")") else return number).cut('(')
+  if section.has('.') and label is some(it) { "{section}.{it}" } else { number }
 }
 
 const units: List<Text> = [
@@ -119,7 +148,7 @@ pub fn is_part(name: Str) -> Bool { name.starts_with("Part ") }
 pub fn counter_of(word: Str) -> Counter? {
   counter = if word.strip_suffix(")") is some(open) {
     form: Form = if open.starts_with("(") { :brackets } else { :bracket }
-    Counter { label: open.trim_prefix("("), form }
+    Counter { label: open.trim_prefix("(").trim_suffix("."), form }
   } else if word.strip_suffix(".") is some(label) {
     Counter { label, form: :point }
   } else {
@@ -128,13 +157,20 @@ pub fn counter_of(word: Str) -> Counter? {
 
   series = try series_of(counter.label)
   if counter.form == :bare and series != :arabic { return none }
+
+  // "pp." and "cc." don't count as "(aa)" does.
+  if counter.form == :point and series == :lower_letter and counter.label.size > 1 { return none }
   counter
 }
 
-// Reads a section's number, such as "4.2", "L.4" or "II.A".
+// Reads a section's number, such as "4.2", "L.4", "II.A" or "4.2.a".
 pub fn path_of(number: Str) -> List<Text>? {
   path = number.split('.').list().map(part => Text(part))
-  is_numbered = path.all(part => series_of(part) is some(:arabic | :upper_letter | :upper_roman))
+  ends_in_item =
+    path.size > 2 and series_of(path[path.size - 1]) is some(:lower_letter | :lower_roman)
+  is_numbered = path[..if ends_in_item { path.size - 1 } else { path.size }].all(
+    part => series_of(part) is some(:arabic | :upper_letter | :upper_roman)
+  )
   is_initials = path.size > 1 and path.all(part => series_of(part) == :upper_letter)
   if is_numbered and not is_initials { path } else { none }
 }
