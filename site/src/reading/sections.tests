@@ -249,3 +249,10 @@ test "an attachment begins, though it's below an empty one or is headed again on
   expect sections_of("1. Work\nWe row.\n{source.replace("#", "Attachment B – Terms")}\n1. Sign it.")
     == ["Attachment B(1) Terms"]
 }
+
+test "Exhibit A-1 is a section, and an amendment to it reopens what cites it" {
+  bid = met("1.1 You must sign Exhibit A-1.\n\nEXHIBIT A-1 – PRICES\nState a price.")
+  expect checklist(bid.review).map(it => it.section) == ["1.1", "Exhibit A-1 PRICES"]
+  expect open_wordings(amended(bid, "a price", "a fee").review)
+    == ["You must sign Exhibit A-1.", "State a fee."]
+}
