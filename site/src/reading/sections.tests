@@ -256,3 +256,48 @@ test "Exhibit A-1 is a section, and an amendment to it reopens what cites it" {
   expect open_wordings(amended(bid, "a price", "a fee").review)
     == ["You must sign Exhibit A-1.", "State a fee."]
 }
+
+// The ways to write an attachment's label, with # for its letter and @ for its number.
+table Label | text: Str | shown: Str {
+  letter    | "#"       | "#"
+  quoted    | "\"#\""   | "#"
+  curly     | "“#”"     | "#"
+  hyphened  | "A-@"     | "A-@"
+  number    | "@"       | "@"
+  number_no | "No. @"   | "@"
+  hashed    | "%@"      | "@"
+}
+
+const partings: List<Text> = [" – ", " ", ": ", ". ", "—", "–", "-", ":", "\t"]
+
+type Parting = Int where 0 <= it < 9
+
+fn filled(label: Str, at: Int) -> Text {
+  label.replace("#", ["A", "B"][at]).replace("@", "{at + 1}").replace("%", "#")
+}
+
+test "any attachment has its own section and is found, however it's headed and cited" (
+  headed: Label,
+  citing: Label,
+  parting: Parting,
+) {
+  (keyword, at) = (each("EXHIBIT", "Exhibit"), each(0, 1))
+  label = if citing.shown == headed.shown { citing } else { headed }
+  headings =
+    [0, 1].map(it => "{keyword} {filled(headed.text, it)}{partings[parting]}Terms\nSend form {it}.")
+  source = "1.1 Sign Exhibit {filled(label.text, at)} in ink.\n\n{headings.join("\n\n")}"
+  expect sections_of(source)
+    == ["1.1"] + [0, 1].map(it => "Exhibit {filled(headed.shown, it)} Terms")
+  expect cited(source, "Sign")[1..] == ["Send form {at}."]
+}
+
+test "so has any section, whatever parts its number from its title" (parting: Parting) {
+  expect sections_of("1.1 Sign it.\nSection 2{partings[parting]}Fees\nSend it.")
+    == ["1.1", "2 Fees"]
+  expect sections_of("1.1 Sign it.\n1.2: Fees\nSend it.") == ["1.1", "1.2 Fees"]
+}
+
+test "Exhibit A takes in Exhibit A-1, and stands for it if there's no such heading" {
+  expect cited("1.1 Sign Exhibit A.\nExhibit A-1\nWe pay.", "Sign").has("We pay.")
+  expect cited("1.1 Sign Exhibit A-1.\nExhibit A\nWe pay.", "Sign").has("We pay.")
+}
