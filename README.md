@@ -73,6 +73,10 @@ A PDF may wrap a sentence just before "1.5", "(25)", "Section 6.2" or "Attachmen
 - A part runs to the next part or exhibit. An exhibit may have parts of its own. Lines that only list the parts, one straight after another, don't begin them.
 - A citation names a part as in "paragraph 2.1 of Part 1", "in Part 1", "(Part 1)" or ", Part 1", or as in "Part 1, paragraph 2.1". It has to write it as the heading does, so "Part 2" doesn't find Part II, and its paragraph is reported as missing.
 
+## Citations
+
+An attachment's label may be written as B, “B”, No. 2, #2 or A-1, in its heading or in a citation. Exhibit A takes in Exhibit A-1.
+
 ## The contents page
 
 **A contents page begins no section, and nor does a list of the attachments.**

@@ -2,7 +2,7 @@
 import unicode
 import ../rules/document { Citation, Clause, Document }
 import ./markers {
-  counter_of, is_part, is_quantity, part_name, part_words, path_of, plain, section_words,
+  counter_of, is_part, is_quantity, label_of, part_name, part_words, path_of, plain, section_words,
 }
 import ./parts { parts_in }
 import ./words { Word, gap_at, word_at, words_of }
@@ -45,6 +45,7 @@ fn index_of(clauses: [Clause]) -> Index {
   for at, clause in clauses {
     if clause.role == :page_mark { continue }
     var path = plain(clause.place.path), shared = 0
+    if whole_attachment(path) is some(whole) { under.get_or_insert(whole, []).push(at) }
     loop {
       for size in shared + 1..=path.size { under.get_or_insert(path[..size], []).push(at) }
       shared = path.find_where(it => is_part(it)) else break
@@ -56,6 +57,12 @@ fn index_of(clauses: [Clause]) -> Index {
   Index { under, parts, names_parts: parts.any(it => not it.is_empty()) }
 }
 
+// Exhibit A-1 is a part of Exhibit A.
+fn whole_attachment(path: [Text]) -> List<Text>? {
+  (whole, number) = (try path.first()).cut('-')
+  if number is none { none } else { [whole] }
+}
+
 // A letter, as in "paragraph (b)", is looked for near the clause that cites it. A number is looked
 // for in the same part, then in the same attachment, and then in the document as a whole.
 fn Index.targets(self, path: [Text], citing: [Text]) -> List<Size> {
@@ -64,7 +71,13 @@ fn Index.targets(self, path: [Text], citing: [Text]) -> List<Size> {
     if @under.get(plain(citing[..size] + path)) is some(targets) { return targets }
   }
 
-  []
+  // The whole stands for a part that has no heading, unless other parts of it have.
+  whole = whole_attachment(path) else return []
+  if @under.any((other, _) => whole_attachment(other) == whole) {
+    []
+  } else {
+    @under.get(whole) else []
+  }
 }
 
 // The targets in each part that has any. A whole part or attachment stays in one piece.
@@ -155,7 +168,8 @@ fn keyword_before(words: [Word], at: Size) -> Text? {
 
   is_keyword =
     part_words.has(singular) or section_words.has(singular) or paragraph_words.has(singular)
-  if is_keyword and gap is "" | "(" { singular } else { none }
+  is_quoted = part_words.has(singular) and gap is "\"" | "“" | "#"
+  if is_keyword and (is_quoted or gap is "" | "(") { singular } else { none }
 }
 
 fn is_bare_number(words: [Word], at: Size) -> Bool {
@@ -190,12 +204,16 @@ fn is_like(next: Reference, last: Reference, text: Str) -> Bool {
 }
 
 fn reference_at(text: Str, from: Size, keyword: Str) -> Reference? {
-  (run, _) = unicode.split_prefix_where(text[from..], it => it == '.' or unicode.is_word_char(it))
-  number = run.trim_suffix(".")
-  var path: List<Text> = if number.is_empty() { [] } else { try path_of(number) }
-  if path is [_, "0"] { path.pop() }
-  if part_words.has(keyword) and not path.is_empty() { path = [part_name(keyword, number)] }
-  var to = from + number.size
+  var path = List<Text>(), to = from
+  if part_words.has(keyword) and label_of(text[from..]) is some((label, rest)) {
+    (path, to) = ([part_name(keyword, label)], text.size - rest.size)
+  } else {
+    (run, _) = unicode.split_prefix_where(text[from..], it => it == '.' or unicode.is_word_char(it))
+    number = run.trim_suffix(".")
+    if not number.is_empty() { (path, to) = (try path_of(number), from + number.size) }
+    if path is [_, "0"] { path.pop() }
+  }
+
   while text[to..].starts_with("(") and text[to..].bytes.find(')') is some(end) {
     label = text[to..=to + end]
     if counter_of(label) is none { break }
@@ -218,9 +236,9 @@ fn name_at(text: Str, from: Size, join: Str, keywords: [Text]) -> Reference? {
   (word, rest) = (try text[from..].strip_prefix(join)).cut(' ')
   keyword = word.lower_ascii()
   if not keywords.has(keyword) { return none }
-  number = try reference_at(text, text.size - (try rest).size, "")
+  number = try reference_at(text, text.size - (try rest).size, keyword)
   [label] = number.path else return none
-  Reference { ..number, path: [part_name(keyword, label)] }
+  if keyword == "part" { Reference { ..number, path: [part_name(keyword, label)] } } else { number }
 }
 
 // Whether the text goes on as "Section 508 of the Rehabilitation Act" does.
@@ -249,7 +267,12 @@ fn resolve(text: Str, mention: Mention, citing: [Text], index: Index) -> List<Ci
 
       is_plain =
         reference.path[0].has(' ') or (parts == parts_in(citing) and mention.within.is_empty())
-      name = part_name(if keyword.is_empty() { "section" } else { keyword }, number)
+      name = if part_words.has(keyword) {
+        reference.path.join("")
+      } else {
+        part_name(if keyword.is_empty() { "section" } else { keyword }, number)
+      }
+
       citations.push(Citation {
         label: if is_plain { name } else { (parts + [name]).join(", ") },
         targets,

@@ -3,7 +3,7 @@ import unicode
 import ./counting { series_of }
 import ./sentences { later_sentences }
 import ./titles { is_capitalized, is_sentence }
-import ./words { starts_in_lower_case }
+import ./words { has_digit, starts_in_lower_case }
 
 // "(a)", "a)", "a.", or a number with nothing after it.
 pub type Form = brackets | bracket | point | bare
@@ -48,7 +48,7 @@ pub fn marker_of(line: Str) -> Marker? {
   if unspaced_counter(first) is some(marker) { return marker }
 
   // "2.5 million" is a quantity, but a third level, as in "2.5.1 provide", can only be a section.
-  path = try path_of(with_dots(first.trim_suffix(".")))
+  path = try path_of(with_dots(first.trim_suffix(".").trim_suffix(":")))
   if path.size < 2 or (path.size == 2 and is_quantity(rest)) { return none }
   Marker { kind: :section(path), size: first.size }
 }
@@ -111,14 +111,42 @@ fn markdown_heading(line: Str, hash_count: Size) -> Marker {
 // Reads "Section 4" or "Attachment B", unless a sentence goes on from it.
 fn named_marker(line: Str) -> Marker? {
   (word, after_word) = first_word(line)
-  (number, rest) = first_word(after_word)
-  if not starts_with_capital(word) or starts_in_lower_case(after_brackets(rest)) { return none }
-  path = try path_of(number.trim_suffix(".").trim_suffix(":"))
-  size = line.size - after_word.size + number.size
   keyword = word.lower_ascii()
-  if section_words.has(keyword) { return Marker { kind: :section(path), size } }
-  if not part_words.has(keyword) or is_sentence_about_it(rest) { return none }
-  Marker { kind: :part(part_name(keyword, path.join("."))), size }
+  is_section = section_words.has(keyword)
+  if not starts_with_capital(word) or not (is_section or part_words.has(keyword)) { return none }
+  (label, after_label) = try label_of(after_word)
+  tail = after_label.strip_prefix(".") else after_label.trim_prefix(":")
+  (joined, rest) = first_word(tail)
+  title = if joined.is_empty() { rest } else { tail }
+  if not joined.is_empty() and not is_joined_title(after_label) { return none }
+  if starts_in_lower_case(after_brackets(title)) { return none }
+  size = line.size - tail.size
+  if is_section { return Marker { kind: :section(try path_of(label)), size } }
+  if is_sentence_about_it(title) { return none }
+  Marker { kind: :part(part_name(keyword, label)), size }
+}
+
+// Reads an attachment's label, written as B, “B”, No. 2, #2 or A-1, and returns what follows it.
+pub fn label_of(text: Str) -> (Str, Str)? {
+  bare = ["No. ", "NO. ", "#", "\"", "“"].filter_map(it => text.strip_prefix(it)).first() else text
+  run = unicode.split_prefix_where(bare, it => it == '.' or unicode.is_word_char(it)).0
+  number = run.trim_suffix(".")
+  _ = try path_of(number)
+  digits =
+    unicode.split_prefix_where(bare[number.size..].strip_prefix("-") else "", unicode.is_digit).0
+  size = if digits.is_empty() or has_digit(number) {
+    number.size
+  } else {
+    number.size + 1 + digits.size
+  }
+
+  (bare[..size], bare[size..].trim_prefix("\"").trim_prefix("”"))
+}
+
+// Whether a title follows with no space, as in "Exhibit B—Terms". "Exhibit B-D" has none.
+fn is_joined_title(text: Str) -> Bool {
+  title = ["—", "–", "-", ":"].filter_map(it => text.strip_prefix(it)).first() else return false
+  starts_with_capital(title) and path_of(first_word(title).0) is none
 }
 
 fn after_brackets(text: Str) -> Str {
