@@ -1,3 +1,4 @@
+import ./page_breaks { amended, met, statuses }
 import ./reader { read_request }
 
 const request = """
@@ -69,3 +70,14 @@ test "a section is found with a zero after its number, or a remark straight afte
 }
 
 expect cited("Sign Annexes C and D.") == ["Annex C: ", "Annex D: "]
+
+test "an amendment to the second of two cited items reopens the clause that cites them" {
+  bid = met("Price Section 1.2(a) and (b), please.\n\n{request}")
+  expect statuses(amended(bid, "water", "water daily")) == ["Reopened"]
+}
+
+test "an amendment reopens a heading that cites it, if she has put that on the checklist" {
+  var bid = met("3.3 Insurance\nWe like $1M.\n4.1 Certificate for Section 3.3")
+  expect bid.review.decide(2, :mandatory)
+  expect statuses(amended(bid, "$1M", "$2M")) == ["Reopened"]
+}
