@@ -1,3 +1,5 @@
+import ../rules/basis { cited_by, wordings }
+import ../rules/review { find, review_of }
 import ./page_breaks { amended, met, statuses }
 import ./reader { read_request }
 
@@ -80,4 +82,83 @@ test "an amendment reopens a heading that cites it, if she has put that on the c
   var bid = met("3.3 Insurance\nWe like $1M.\n4.1 Certificate for Section 3.3")
   expect bid.review.decide(2, :mandatory)
   expect statuses(amended(bid, "$1M", "$2M")) == ["Reopened"]
+}
+
+// Three sections, each with three subsections of three items. An item's words say where it is.
+fn grid() -> Text {
+  var source = ""
+  for section in 1..=3 {
+    source.add("{section}. Work\n")
+    for subsection in 1..=3 {
+      source.add("{section}.{subsection} We like:\n")
+      for letter in ["a", "b", "c"] {
+        source.add("({letter}) boat {section}{subsection}{letter}.\n")
+      }
+    }
+  }
+
+  source
+}
+
+// The places of the items that a line cites, where it stands in an attachment that's numbered too.
+fn boats_for(line: Str) -> List<Text> {
+  review = review_of("{grid()}Attachment A\n4.1 {line}")
+  wordings(review.document, cited_by(review.document, review.size() - 1))
+    .filter_map(it => Text((try it.strip_prefix("boat ")).trim_suffix(".")))
+    .sorted()
+}
+
+fn boats_under(places: [Text]) -> List<Text> {
+  var boats = List<Text>()
+  for at in 0..27 {
+    boat = "{at / 9 + 1}{at / 3 % 3 + 1}{Char(u8('a' + at % 3))}"
+    if places.any(place => boat.starts_with(place)) { boats.push(boat) }
+  }
+
+  boats
+}
+
+type Count = Int where 1 <= it <= 3
+
+const listing_joins: List<Text> = [" and ", " or ", ", ", ", and ", " & ", " and/or "]
+const reaching_joins: List<Text> = [" to ", " through ", "-", " - ", "–", " – ", "—"]
+
+test "a clause cites just the places that it names, however it names them" (
+  section: Count,
+  subsection: Count,
+  other: Count,
+) {
+  (number, place) = ("{section}.{subsection}", "{section}{subsection}")
+  var ways: List<(Text, List<Text>)> = [
+    ("Section {number}.b", ["{place}b"]),
+    ("what's set by {number}", [place]),
+    ("the limit ({number})", [place]),
+    ("Sections {number} (Boats) and {other}.1 (Work)", [place, "{other}1"]),
+    ("Sections {number} (Boats), {other}.1 (Work)", [place, "{other}1"]),
+    ("Section {number} of the RFP and the Code", [place]),
+  ]
+  for keyword in ["Section", "Sec.", "para.", "Art.", "subclause", "§"] {
+    ways.push(("{keyword} {number}", [place]))
+  }
+
+  for join in listing_joins {
+    ways.push(("Section {number}(a){join}(c)", ["{place}a", "{place}c"]))
+    ways.push(("Sections {number}{join}{other}.1", [place, "{other}1"]))
+    ways.push(("Sections {number}{join}{other}", [place, "{other}"]))
+  }
+
+  for join in reaching_joins {
+    ways.push(("Section {number}(a){join}(c)", [place]))
+    ways.push(("Sections {section}.1{join}{section}.3", ["{section}"]))
+  }
+
+  (citation, places) = ways[each(0..ways.size)]
+  expect boats_for("Obey {citation}.") == boats_under(places)
+  expect boats_for("Forms for {citation}") == boats_under(places)
+}
+
+test "an attachment's own section gives way to the request's, if that's named" {
+  expect cited("See Section 1.") == ["Section 1: Not"]
+  expect cited("See Section 2 and Section 1 of {each("the RFP", "this Request for Proposals")}.")[1]
+    .starts_with("Section 1: Wor Mow")
 }
