@@ -75,6 +75,8 @@ A PDF may wrap a sentence just before "1.5", "(25)", "Section 6.2" or "Attachmen
 
 ## Citations
 
+A citation is a number after a word such as "Section", "Sec.", "paragraph" or "§", and may go on as a list or a range, as in "Sections 4.1 and 5" or "4.2(a) to (c)". A number such as 4.2 by itself is one only if there's such a section, and it's in brackets or follows a word such as "see", "in" or "by". A heading may cite too. In an attachment, "Section 1" is its own, and "Section 1 of the RFP" isn't. A reference by title alone, or to a table or a form, isn't followed.
+
 An attachment's label may be written as B, “B”, No. 2, #2 or A-1, in its heading or in a citation. Exhibit A takes in Exhibit A-1.
 
 ## The contents page

@@ -1,16 +1,21 @@
 // Finds references such as "Section 4.2(b)", and the clauses that they refer to.
 import unicode
-import ../rules/document { Citation, Clause, Document }
+import ../rules/document { Citation, Clause, Document, Place }
+import ./counting { series_of, steps_between }
 import ./markers {
   counter_of, is_part, is_quantity, label_of, part_name, part_words, path_of, plain, section_words,
 }
 import ./parts { parts_in }
 import ./words { Word, gap_at, word_at, words_of }
 
-const paragraph_words: List<Text> = ["paragraph", "subparagraph", "subsection", "para", "item"]
+const paragraph_words: List<Text> = [
+  "paragraph", "subparagraph", "subsection", "subclause", "para", "item",
+]
 
 // These may introduce a number such as 4.2 with no word for "section".
-const pointing_words: List<Text> = ["see", "in", "under", "per", "with", "at", "to", "of", "and"]
+const pointing_words: List<Text> = [
+  "see", "in", "under", "per", "with", "at", "to", "of", "and", "or", "by", "from", "within",
+]
 
 // A number as it was written, and the bytes that it takes.
 data Reference { path: List<Text>, from: Size, to: Size }
@@ -27,7 +32,7 @@ pub fn with_citations(document: Document) -> List<Clause> {
   index = index_of(document.clauses)
   var clauses = document.clauses
   for at, edit clause in clauses {
-    if clause.role == :heading or clause.is_page_furniture() { continue }
+    if clause.is_page_furniture() { continue }
     for citation in citations_in(document.wording(at), clause.place.path, index) {
       // A clause may cite the section that it's in, but there's no need to show it itself.
       targets = citation.targets.filter(
@@ -95,16 +100,26 @@ fn citations_in(text: Str, citing: [Text], index: Index) -> List<Citation> {
   for at, word in words {
     if word.from < done { continue }
     keyword = keyword_before(words, at)
-    if keyword is none and not is_bare_number(words, at) { continue }
+    if keyword is none and not is_bare_number(text, words, at) { continue }
     mention = mention_after_part(text, words, at, index)
       else mention_at(text, word.from, keyword else "", index)
       else continue
     done = mention.end
-    is_outside = names_another_document(text[done..])
+    is_own = names_the_request(text[done..])
+    is_outside = not is_own and names_another_document(text[done..])
+
+    // From an attachment, "Section 1 of the RFP" isn't the attachment's own section 1.
+    leaves_attachment =
+      is_own and citing.first() is some(first) and first.has(' ') and not is_part(first)
 
     // "At 7.5" and "schedule 3 meetings" are references only if there's such a section.
     is_doubtful = mention.keyword is "" | "schedule" | "part" | "item"
-    for citation in resolve(text, mention, citing, index) {
+    for citation in resolve(
+      text,
+      mention,
+      if leaves_attachment { citing[..0] } else { citing },
+      index,
+    ) {
       if is_outside or (is_doubtful and citation.targets.is_empty()) { continue }
       citations.push_unique(citation)
     }
@@ -166,41 +181,91 @@ fn keyword_before(words: [Word], at: Size) -> Text? {
     word.trim_suffix("s")
   }
 
+  if gap == "." and abbreviated(singular) is some(keyword) { return keyword }
   is_keyword =
     part_words.has(singular) or section_words.has(singular) or paragraph_words.has(singular)
   is_quoted = part_words.has(singular) and gap is "\"" | "“" | "#"
   if is_keyword and (is_quoted or gap is "" | "(") { singular } else { none }
 }
 
-fn is_bare_number(words: [Word], at: Size) -> Bool {
-  words[at].text.has('.')
-    and words[at].gap.is_blank()
-    and pointing_words.has(word_at(words, at - 1))
+table abbreviated(word: Str) -> Str? {
+  "sec"  => "section"
+  "art"  => "article"
+  "para" => "paragraph"
+  else   => none
+}
+
+fn is_bare_number(text: Str, words: [Word], at: Size) -> Bool {
+  word = words[at]
+  is_in_brackets = word.gap.ends_with(" (") and text[word.to..].starts_with(")")
+  word.text.has('.')
+    and (is_in_brackets or (word.gap.is_blank() and pointing_words.has(word_at(words, at - 1))))
     and not is_quantity(word_at(words, at + 1))
 }
 
-const range_joins: List<Text> = [" through ", " to ", "–", "-", " – "]
-const joins: List<Text> = range_joins + [", and ", ", or ", ", ", " and ", " or "]
+const range_joins: List<Text> = [" through ", " to ", "–", "—", "-", " – ", " - "]
 
-// Reads the numbers of "Sections 4.1, 4.3 and 5".
+const joins: List<Text> =
+  range_joins + [", and ", ", or ", ", ", " and ", " or ", " & ", " and/or "]
+
+// Reads the numbers of "Sections 4.1 (Fees), 4.3(a) and (b), and 5".
 fn references_at(text: Str, from: Size, keyword: Str) -> List<Reference> {
-  start = if text[..from].ends_with("(") { from - 1 } else { from }
-  var references: List<Reference> = [reference_at(text, start, keyword) else return []]
+  in_brackets = if text[..from].ends_with("(") {
+    reference_at(text, from - 1, keyword)
+  } else {
+    none
+  }
+
+  var references: List<Reference> = [
+    in_brackets else (reference_at(text, from, keyword) else return []),
+  ]
+  is_plural = ["s", "S", "§§"].any(it => text[..from].trim_end().ends_with(it))
   loop {
     last = references[references.size - 1]
-    join = joins.first_where(it => text[last.to..].starts_with(it)) else break
-    next = reference_at(text, last.to + join.size, keyword) else break
-    if not is_like(next, last, text) { break }
-    references.push(next)
+    if name_at(text, last.to, " (", ["part"]) is not none { break }
+    end = after_title(text, last.to)
+    join = joins.first_where(it => text[end..].starts_with(it)) else break
+    next = reference_at(text, end + join.size, keyword) else break
+    is_awaited = is_plural and (references.size == 1 or text[next.to..].trim_prefix(".").is_empty())
+    references.push(
+      sibling_of(last, next) else if is_like(next, last, text, is_awaited) { next } else { break }
+    )
   }
 
   references
 }
 
-// In "Section 4.2 and 3 copies" or "Section 4, A plan", the second isn't a section.
-fn is_like(next: Reference, last: Reference, text: Str) -> Bool {
-  text[next.from].is_digit() == text[last.from].is_digit()
-    and (next.path.size > 1 or last.path.size == 1)
+// Skips the " (Fees)" of "2.1 (Fees)".
+fn after_title(text: Str, from: Size) -> Size {
+  if text[from..].starts_with(" (") and text[from..].bytes.find(')') is some(end) {
+    from + end + 1
+  } else {
+    from
+  }
+}
+
+// After 4.3(a), "(b)" is 4.3(b).
+fn sibling_of(last: Reference, next: Reference) -> Reference? {
+  if not next.path[0].starts_with("(") { return none }
+  label = plain(next.path)[0]
+  depth = try last.path.find_last_where(it => {
+    other = plain([it])[0]
+    it.starts_with("(")
+      and (series_of(other) == series_of(label) or steps_between(other, label) is not none)
+  })
+
+  Reference { ..next, path: last.path[..depth] + next.path }
+}
+
+// In "Section 4.2 and 3 copies" or "Section 4, A plan", the second isn't a section. It `is_awaited`
+// in "Sections 4.2 and 3".
+fn is_like(next: Reference, last: Reference, text: Str, is_awaited: Bool) -> Bool {
+  begins_with_digit(next, text) == begins_with_digit(last, text)
+    and (next.path.size > 1 or last.path.size == 1 or is_awaited)
+}
+
+fn begins_with_digit(reference: Reference, text: Str) -> Bool {
+  text[reference.from].is_digit() or reference.path[0][0].is_digit()
 }
 
 fn reference_at(text: Str, from: Size, keyword: Str) -> Reference? {
@@ -227,8 +292,9 @@ fn reference_at(text: Str, from: Size, keyword: Str) -> Reference? {
 // The part in "2.1 of Part 1", "2.1 (Fees) in Part 1", "2.1, Part 1" or "2.1 (Part 1)".
 fn part_after(text: Str, from: Size) -> Reference? {
   if name_at(text, from, " (", ["part"]) is some(part) { return part }
-  title = if text[from..].starts_with(" (") { text[from..].bytes.find(')') else -1 } else { -1 }
-  try [" of ", " in ", ", "].filter_map(it => name_at(text, from + title + 1, it, ["part"])).first()
+  try [" of ", " in ", ", "]
+    .filter_map(it => name_at(text, after_title(text, from), it, ["part"]))
+    .first()
 }
 
 // Reads a name such as "Attachment B" or "Part 1", if the text goes on with `join` and a keyword.
@@ -239,6 +305,13 @@ fn name_at(text: Str, from: Size, join: Str, keywords: [Text]) -> Reference? {
   number = try reference_at(text, text.size - (try rest).size, keyword)
   [label] = number.path else return none
   if keyword == "part" { Reference { ..number, path: [part_name(keyword, label)] } } else { number }
+}
+
+// Whether the text goes on as "Section 1 of the RFP" does.
+fn names_the_request(rest: Str) -> Bool {
+  name = rest.strip_prefix(" of the ") else (rest.strip_prefix(" of this ") else return false)
+  word_at(words_of(name.first_chars(20)), 0) is "rfp" | "rfq" | "itt" | "request" | "solicitation"
+    | "invitation"
 }
 
 // Whether the text goes on as "Section 508 of the Rehabilitation Act" does.
@@ -253,7 +326,13 @@ fn resolve(text: Str, mention: Mention, citing: [Text], index: Index) -> List<Ci
   (references, keyword) = (mention.references, mention.keyword)
   var citations = List<Citation>(), latest: Size = 0
   for at, reference in references {
-    number = text[reference.from..reference.to]
+    written = text[reference.from..reference.to]
+    number = if written.starts_with("(") {
+      Place { path: reference.path }.number()
+    } else {
+      Text(written)
+    }
+
     found = index.targets_by_part(copy mention.within + reference.path, citing)
     is_range = at > 0 and range_joins.has(text[references[at - 1].to..reference.from])
     if is_range and extend_ranges(edit citations[latest..], number, found) { continue }

@@ -103,9 +103,9 @@ fn grid() -> Text {
 // The places of the items that a line cites, where it stands in an attachment that's numbered too.
 fn boats_for(line: Str) -> List<Text> {
   review = review_of("{grid()}Attachment A\n4.1 {line}")
-  wordings(review.document, cited_by(review.document, review.size() - 1))
+  clauses = Set.of(cited_by(review.document, review.size() - 1)).into_list().sorted()
+  wordings(review.document, clauses)
     .filter_map(it => Text((try it.strip_prefix("boat ")).trim_suffix(".")))
-    .sorted()
 }
 
 fn boats_under(places: [Text]) -> List<Text> {
