@@ -331,3 +331,20 @@ test "an attachment's own numbers don't make an item of a section before it" {
   attachment = "Attachment A\n1. Rates\nSend:\n1. A fee\n2. A tax\n3. A toll\n\n2. Terms"
   expect shape("1. Work\nSend:\n1. A plan\n\n2. Law\nOurs.\n{attachment}").has("2 Law | Ours.")
 }
+
+test "items that are called sections are queued under their lead-in, and begin no section" {
+  lead_in = "4 Content | Each proposal must include:"
+  expect queue_lines(review_of("""
+    4. Content
+    Each proposal must include:
+    Section 1 – Cover Letter
+    Section 2 – Approach
+    4.1 Price
+    Fees must be fixed.
+    """))
+    == [
+      "{lead_in} > Section 1 – Cover Letter",
+      "{lead_in} > Section 2 – Approach",
+      "4.1 Price | Fees must be fixed.",
+    ]
+}
