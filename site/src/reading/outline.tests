@@ -348,3 +348,48 @@ test "items that are called sections are queued under their lead-in, and begin n
       "4.1 Price | Fees must be fixed.",
     ]
 }
+
+// The ways to name the parts of a proposal, and whether text between them leaves them a list.
+table Called | keyword: Str | labels: List<Text> | may_have_text: Bool {
+  sections   | "Section"    | ["1", "2", "3"]    | true
+  parts      | "Part"       | ["A", "B", "C"]    | true
+  chapters   | "Chapter"    | ["I", "II", "III"] | true
+  cited      | "Section"    | ["7", "9", "12"]   | false
+  attached   | "Attachment" | ["A", "C", "D"]    | false
+}
+
+type Listed = Int where 2 <= it <= 3
+
+test "a list reads as it would with bullets, whatever its items are called" (
+  called: Called,
+  count: Listed,
+  has_text: Bool,
+  is_spaced: Bool,
+) {
+  lead_in = each("Bids must include:", "Bids must include the parts below.")
+
+  // The request's own next section may have the number that the list would go on to.
+  (own, next) = each(("5.", "6."), ("3.1", "3.2"), ("Section {count}", "Section {count + 1}"))
+  var lines: List<Text> = ["{own} Content", lead_in]
+  for label in called.labels[..count] {
+    lines.push("#{called.keyword} {label} – Work Plan")
+    if has_text and called.may_have_text { lines.push("Two copies, both bound.") }
+  }
+
+  source =
+    (lines + ["{next} Fees", "Fees must be fixed."]).join(if is_spaced { "\n\n" } else { "\n" })
+  expect queue_lines(review_of(source.replace("#", "")))
+    == queue_lines(review_of(source.replace("#", "• ")))
+}
+
+test "a lead-in doesn't make items of the request's own parts or sections" {
+  source = each(
+    "Bids must follow:\nSection 1 Terms\nWe pay.\nSection 2 Fees",
+    "1. Aims\nBids must follow:\nPart 1 Terms\n1.1 We pay.\nPart 2 Fees",
+    "Section 1 Aims\nBids must follow:\nSection 2 Terms\nSection 3 Fees",
+    "1. Aims\nSign the forms below.\nAttachment A Terms\nWe pay.\nAttachment B Fees",
+  )
+  document = review_of("{source}\nWe row.").document
+  expect document.clauses.all(it => it.lead_ins.is_empty())
+    and document.clauses.last()?.place.heading == "Fees"
+}
