@@ -54,6 +54,8 @@ The proofs are about calls that return, and don't rule out a panic. None covers 
 - Before the request's first heading, "1." and "I." begin its sections.
 - Above a bullet, such a sentence is a new lead-in too, and has a card of its own.
 
+**Under a lead-in, two or more lines such as "Section 1 – Cover Letter", "Part A" or "Attachment B" are items,** and read as if they had bullets. They have to stand one straight after another, or else be sections or parts that count up from the first with no numbered line between. The request's own next section ends them, and none comes before its first heading.
+
 **What's written under an item is part of it.** Text between two items is under the first. Text after the last item is under it only if the item before had some too, and then as far as the next heading, numbered section or item of an outer list. Each sentence under an item is in that item's section, and has the list's lead-in and the item as its lead-ins. So it's queued when the item is under a mandatory lead-in, and is reopened when either is reworded. The item keeps its own card.
 
 - A line that's only digits isn't such text, and stays in the sweep. Nor is an inner list with bullets or letters, if the item itself leads in to it.

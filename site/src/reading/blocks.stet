@@ -42,6 +42,10 @@ pub fn Block.keyword(self) -> Text? {
 
 pub fn Block.is_marked_item(self) -> Bool { @marker?.kind is some(:bullet(_) | :counter(_)) }
 
+pub fn Block.may_begin_section(self) -> Bool {
+  @marker?.kind is some(:section(_) | :part(_)) or @counter()?.form is some(:point | :bare)
+}
+
 pub fn Block.is_lone_marker(self) -> Bool { @is_marked_item() and @body().is_empty() }
 
 pub fn Block.is_lone_number(self) -> Bool {

@@ -6,10 +6,18 @@ import ./markers { Marker }
 import ./titles { has_dots, is_contents_line, is_title }
 import ./words { word_at, words_of }
 
-// Makes each such line a heading with no number, which is swept. One with dots or a tab before its
-// page number is left to be a `Row`.
-pub fn without_listed_headings(take blocks: List<Block>) -> List<Block> {
-  for at in contents_page(blocks) + listed_attachments(blocks) {
+pub fn without_contents_page(blocks: [Block]) -> List<Block> {
+  unnumbered(blocks, contents_page(blocks))
+}
+
+pub fn without_listed_attachments(blocks: [Block]) -> List<Block> {
+  unnumbered(blocks, listed_attachments(blocks))
+}
+
+// Makes each of these lines a heading with no number, which is swept. One with dots or a tab before
+// its page number is left to be a `Row`.
+fn unnumbered(take blocks: List<Block>, lines: [Size]) -> List<Block> {
+  for at in lines {
     edit block = blocks[at]
     if block.marker is none or is_contents_line(block.body()) { continue }
     block.marker = Marker { kind: :hashes, size: block.marker_size() }
@@ -22,7 +30,7 @@ fn positions(from: Size, to: Size) -> List<Size> { List.filled_by(to - from, at 
 
 // It runs from its title as far as the first sentence, or the heading that it lists first.
 fn contents_page(blocks: [Block]) -> List<Size> {
-  first = blocks.find_where(it => it.marker is not none and is_title(it.body())) else return []
+  first = blocks.find_where(it => it.may_begin_section() and is_title(it.body())) else return []
   if not blocks[..first].any(it => is_contents_title(it)) { return [] }
   entry = entry_of(blocks[first])
   after = blocks[first + 1..]

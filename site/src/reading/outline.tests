@@ -387,6 +387,7 @@ test "a lead-in doesn't make items of the request's own parts or sections" {
     "Bids must follow:\nSection 1 Terms\nWe pay.\nSection 2 Fees",
     "1. Aims\nBids must follow:\nPart 1 Terms\n1.1 We pay.\nPart 2 Fees",
     "Section 1 Aims\nBids must follow:\nSection 2 Terms\nSection 3 Fees",
+    "Contents\nSection 1 Terms\nSection 2 Fees\n\nYou must read all below.\nSection 1 Terms\nWe pay.\nSection 2 Fees",
     "1. Aims\nSign the forms below.\nAttachment A Terms\nWe pay.\nAttachment B Fees",
   )
   document = review_of("{source}\nWe row.").document

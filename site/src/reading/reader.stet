@@ -3,8 +3,9 @@
 import ../rules/document { Clause, Document, span_of }
 import ./blocks { Block, blocks_of }
 import ./citations { with_citations }
-import ./contents { without_listed_headings }
+import ./contents { without_contents_page, without_listed_attachments }
 import ./lists { with_hidden_lists }
+import ./named_items { with_named_items }
 import ./outline { clauses_of }
 import ./page_breaks { Pages, pages_of, running_place }
 import ./parts { parts_share_a_number, with_parts_apart }
@@ -15,8 +16,8 @@ pub fn read_request(source: Str) -> Document? {
 
   pages = pages_of(source)
   (text, margins) = pages.unbroken(source)
-  blocks = with_hidden_lists(blocks_of(text, margins: margins))
-  var clauses = clauses_in_parts(without_listed_headings(blocks))
+  blocks = without_contents_page(with_hidden_lists(blocks_of(text, margins: margins)))
+  var clauses = clauses_in_parts(without_listed_attachments(with_named_items(blocks)))
   pages.move_to_source(edit clauses)
 
   // There may be nothing but page breaks.
