@@ -103,3 +103,10 @@ test "a limit on the proposal is paired with any other on the technical proposal
   expect pairs("The technical proposal must fit 20 pages. Bids must fit 30 pages.").size == 1
   expect pairs("Bids must fit 20 pages. The technical proposal must fit 20 pages.") == []
 }
+
+test "a second page limit is paired with the first, and is read as it's written" {
+  expect pairs("Bids must fit 20 pages.\nBid page limit: 25") == ["20 pages / page limit: 25"]
+  expect pairs("Submittals must fit 20 pages. Submittals must fit 25 pages.").size == 1
+  expect pairs("Bids must fit 20 one-sided pages. Bids must fit 25 one-sided pages.")
+    == ["20 one-sided pages / 25 one-sided pages"]
+}
