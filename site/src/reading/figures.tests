@@ -91,3 +91,36 @@ test "a part of the proposal has one name, however it's written" {
   expect found("The {each("cover", "covering", "transmittal")} letter must fit 2 pages.")
     == ["cover letter: 2 pages"]
 }
+
+type Count = Int where 1 <= it <= 1200
+
+const page_kinds: List<Text> = [
+  "one-sided", "two-sided", "double-spaced", "letter-size", "standard", "8.5 x 11", "8.5\" x 11\"",
+  "8½ x 11 inch", "consecutively numbered", "A4",
+]
+
+type PageKind = Int where 0 <= it < 10
+type PageKinds = List<PageKind> where it.size <= 3
+
+test "any limit on the proposal is read as its number, whatever's said of its pages" (
+  count: Count,
+  kinds: PageKinds,
+) {
+  number = count.with_commas()
+  pages = "{kinds.map(kind => "{page_kinds[kind]} ").join("")}pages"
+  sentence = each(
+    "Proposals must not exceed {number} {pages}.",
+    "Submittals are limited to {number} {pages}.",
+    "The page limit for quotations is {number} {pages}.",
+    "The page limit for the proposal is {number}.",
+    "Proposal page limit: {number}",
+    "The maximum number of pages for a bid is {number}.",
+    "Bids have a maximum page count of {number}.",
+  )
+  expect figures_in(read(sentence)).map(it => (it.topic, it.value)) == [("proposal", :pages(count))]
+}
+
+test "the number of a section or of a page is no limit" (count: Count) {
+  expect values("Bids must meet the {each("Section", "Attachment")} {count} page limit.") == []
+  expect values("Bids must follow rule {count}, page 12.") == []
+}
