@@ -74,7 +74,8 @@ fn Setting.page_limits(self) -> List<Figure> {
 
     // The subject follows in "a two-page summary", and otherwise it's likelier to come first.
     after = @words[found.end..]
-    topic = (if word_at(@words, at) == "page" { first_subject(after.first_items(2)) } else { none })
+    topic = first_subject(@words[at..found.end])
+      else (if word_at(@words, at) == "page" { first_subject(after.first_items(2)) } else { none })
       else last_subject(@words[done..found.first])
       else first_subject(after)
       else first_subject(@sentence_before)

@@ -1,26 +1,92 @@
 // Reads a number of pages as people write it in a sentence.
-import ./words { Match, Word, spelled_number, word_at }
+import ./markers { part_words, section_words }
+import ./words { Match, Word, gap_at, has_digit, spelled_number, word_at }
 
 const page_adjectives: List<Text> = [
   "single", "double", "sided", "spaced", "numbered", "printed", "typed", "total", "a4", "of",
+  "letter", "size", "sized", "standard", "consecutively", "inch",
 ]
 
-// Reads "thirty (30) single-sided pages" back from its last word, or "page limit is 30" onward.
+// How many words may name a limit's subject, or describe its pages.
+const reach = 16
+
+// `at` is the word "page" or "pages".
 pub fn page_count_at(words: [Word], at: Size) -> (Int, Match)? {
   if word_at(words, at) is not "page" | "pages" | "sides" { return none }
+  count_after(words, at) else try count_before(words, at)
+}
+
+// Reads "thirty (30) single-sided pages" back from its last word.
+fn count_before(words: [Word], at: Size) -> (Int, Match)? {
+  if gap_at(words, at).has(',') { return none }
   var last = at - 1
-  while page_adjectives.has(word_at(words, last)) { last -= 1 }
-  if number_ending_at(words, last) is some((count, first)) {
-    return (count, Match { first, end: at + 1 })
+  while description_ending_at(words, last) is some(size) { last -= size }
+  (count, first) = try number_ending_at(words, last)
+  keyword = word_at(words, first - 1)
+  is_reference = section_words.any(it => it == keyword) or part_words.any(it => it == keyword)
+  if is_reference and gap_at(words, at) == " " and word_at(words, at + 1).starts_with("limit") {
+    return none
   }
 
-  if word_at(words, at + 1) != "limit" or word_at(words, at + 4) is "page" | "pages" { return none }
-  if word_at(words, at + 2) is not "is" | "of" { return none }
-  (try word_at(words, at + 3).parse_digits(10), Match { first: at, end: at + 4 })
+  (count, Match { first, end: at + 1 })
+}
+
+// How many words a description of the pages takes. Neither "two-sided" nor "8.5 x 11" counts them.
+fn description_ending_at(words: [Word], last: Int) -> Int? {
+  (word, before) = (word_at(words, last), word_at(words, last - 1))
+  if word == "sided" and before is "one" | "two" | "1" | "2" and gap_at(words, last) == "-" {
+    return 2
+  }
+
+  if before == "x" and has_digit(word) { return 3 }
+  if page_adjectives.has(word) { 1 } else { none }
+}
+
+// Reads "page limit for the proposal is 30" or "maximum pages: 30" onward.
+fn count_after(words: [Word], at: Size) -> (Int, Match)? {
+  next = word_at(words, at + 1)
+  is_maximum = word_at(words, at - 1) == "maximum" or word_at(words, at - 3) == "maximum"
+  if gap_at(words, at) == "-" or not (next == "limit" or is_maximum) { return none }
+  var first = if next is "limit" | "count" { at + 2 } else { at + 1 }
+  if word_at(words, first) == "for" {
+    first += try words[first..].first_items(reach)
+      .find_where(it => it.text == "is" or it.gap.has(':'))
+  }
+
+  if word_at(words, first) is "is" | "of" {
+    first += 1
+  } else if not gap_at(words, first).has(':') {
+    return none
+  }
+
+  last = if is_thousands(words, first + 1) { first + 1 } else { first }
+  if not has_digit(word_at(words, first)) { return none }
+
+  // In "the page limit is 30 pages", it's read from the last word.
+  for later in last + 1..min(last + reach, words.size) {
+    if word_at(words, later) is "page" | "pages" | "sides"
+        and count_before(words, later)?.1.first == first {
+      return none
+    }
+  }
+
+  ((try number_ending_at(words, last)).0, Match { first: at, end: last + 1 })
+}
+
+// Whether a word is the "000" of "1,000".
+fn is_thousands(words: [Word], at: Int) -> Bool {
+  gap_at(words, at) == ","
+    and word_at(words, at).size == 3
+    and word_at(words, at - 1).size == 1
+    and [at - 1, at].all(it => word_at(words, it).parse_digits(10) is not none)
 }
 
 // Reads "25", "twenty-five" or "twenty-five (25)", and returns where it begins too.
 fn number_ending_at(words: [Word], last: Int) -> (Int, Size)? {
+  if is_thousands(words, last) {
+    return (try "{word_at(words, last - 1)}{word_at(words, last)}".parse_digits(10), last - 1)
+  }
+
   digits = word_at(words, last).parse_digits(10)
   count = digits else try spelled_number(word_at(words, last))
   var first = last

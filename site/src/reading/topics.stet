@@ -8,6 +8,7 @@ pub const technical_proposal = "technical proposal"
 table noun_for(word: Str) -> Str? {
   "proposal" or "proposals" or "response" or "responses" or "submission" => "proposal"
   "submissions" or "bid" or "bids" or "tender" or "tenders" or "volume" => "proposal"
+  "submittal" or "submittals" or "quotation" or "quotations" => "proposal"
   "resume" or "resumes" or "résumé" or "résumés" or "cv" or "cvs" => "résumé"
   "summary" or "summaries"    => "summary"
   "letter" or "letters"       => "letter"
