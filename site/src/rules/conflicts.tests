@@ -110,3 +110,13 @@ test "a second page limit is paired with the first, and is read as it's written"
   expect pairs("Bids must fit 20 one-sided pages. Bids must fit 25 one-sided pages.")
     == ["20 one-sided pages / 25 one-sided pages"]
 }
+
+test "an earlier deadline is paired, though its sentence speaks of the award or of validity" {
+  other = each(
+    "To be considered for award, proposals must be received by March 3, 2027.",
+    "Proposals must be received by March 3, 2027 and remain valid for 90 days.",
+    "Proposals must be received by the 3rd day of March, 2027.",
+    "Proposals must be received by midnight on March 5, 2027.",
+  )
+  expect pairs("Proposals are due at 2 p.m. on March 5, 2027. {other}").size == 1
+}
