@@ -120,3 +120,52 @@ test "an earlier deadline is paired, though its sentence speaks of the award or 
   )
   expect pairs("Proposals are due at 2 p.m. on March 5, 2027. {other}").size == 1
 }
+
+const openings: List<Text> = [
+  "",
+  "To be considered for award, ",
+  "To be valid, ",
+  "In order to be invited to interview, ",
+  "For work to start in May, ",
+]
+
+const closings: List<Text> = ["", " and remain valid for 90 days", " to be considered for award"]
+
+type Opening = Int where 0 <= it < 5
+type Closing = Int where 0 <= it < 3
+
+// The ways to write a time, with its minute of the day.
+const times: List<(Text, Int)> = [
+  ("2 p.m.", 840), ("2 o'clock p.m.", 840), ("1400 hours", 840), ("noon", 720), ("12:00 noon", 720),
+  ("midnight", 1440), ("12:00 midnight", 1440), ("0930 hrs", 570),
+]
+
+type Time = Int where 0 <= it < 8
+
+test "two proposal deadlines are paired just when they differ, however each is worded" (
+  start: DayOfCycle,
+  is_same_day: Bool,
+  picks: (Time, Time),
+  opening: Opening,
+  closing: Closing,
+) {
+  date = time.Date.of(2026, 12, 25)?.plus_days(start) else panic("that's a date")
+  other = date.plus_days(if is_same_day { 0 } else { -2 }) else panic("that's a date")
+  month = written(other, none, false).cut(' ').0
+  day = each(
+    written(other, none, true),
+    "the {other.day}th day of {month}, {other.year}",
+    "{other.month.zero_pad(2)}.{other.day.zero_pad(2)}.{other.year}",
+  )
+  ((first, first_minute), (second, second_minute)) = (times[picks.0], times[picks.1])
+  deadline = "2.1 Proposals are due by {first} on {written(date, none, true)}."
+  sentence =
+    "{openings[opening]}Proposals must be received by {second} on {day}{closings[closing]}."
+  expect pairs("{deadline}\n2.2 {sentence}").size
+    == if is_same_day and first_minute == second_minute { 0 } else { 1 }
+}
+
+test "a date in digits is read as those are that can be read only one way" {
+  expect pairs("Bids are due 05/03/2027. Submit copies by 28/02/2027.").size == 1
+  expect pairs("Bids are due 03/05/2027. Submit copies by 02/28/2027.").size == 1
+}
