@@ -109,6 +109,7 @@ A bid that was saved by an earlier version opens with its clauses, sections and 
 - A short lead-in such as "Bids shall include:" is shown with each of its items, and isn't queued by itself.
 - In a list that has lost its bullets, a line that begins with a capital begins a new item, unless the line above breaks off on a comma or on a word such as "the", "of" or "and". A line that ends in "; and" hasn't broken off. So an item that wraps in the middle of a name comes up as two cards, and items that end in commas come up as one. The list ends at a line that looks like a new lead-in, paragraph or section. A timetable is such a list, and needs no lead-in if two of its rows have dates.
 - Where a clause or its lead-in says that something is due, submitted or received, and the page can't tell what its date is for, that date is paired with each proposal deadline that differs from it by 14 days or less, including by the time of day alone. Days are counted on the calendar, and a date with no year is put in the nearest. As with every pair, the two have to be in different clauses.
+- A date in digits is read in the order of most of the request's dates that can be read only one way, and otherwise month first. Midnight is the end of its day.
 - Reopening a clause clears its "Met" tick. A ruling on a conflict, with the question that it raised, lapses for good if either clause is reworded.
 - An amendment's record leaves out a header or a footer, unless you've queued it, or given it a verdict, an owner or a question.
 - Clauses with the same words, heading and lead-ins are told apart only by their neighbors. If one is added or removed beside its twin, either may be taken for the one that stayed.

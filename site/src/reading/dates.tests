@@ -62,3 +62,5 @@ test "days are counted on the calendar, whichever date has no year" (
   expect are_within(14, first, second) == (apart.abs() <= 14)
   expect are_within(14, second, first) == (apart.abs() <= 14)
 }
+
+expect minute("1400 hrs") == 14 * 60 and minute("1400 hours of work") is none

@@ -2,7 +2,10 @@
 import ../rules/document { Document }
 import ./dates { Day, date_at, is_day_first_at, time_at }
 import ./page_counts { page_count_at }
-import ./topics { event_in, first_subject, last_subject, says_due, whole_proposal }
+import ./topics {
+  event_in, first_subject, last_subject, proposal_deadline, says_due, sets_proposal_deadline,
+  whole_proposal,
+}
 import ./words { Match, Word, word_at, words_of }
 
 pub type Value = pages(Int) | date(Day)
@@ -46,7 +49,7 @@ pub fn figures_in(document: Document) -> List<Figure> {
   figures
 }
 
-// Whether most of the dates that name their month are written as "5 March" is.
+// Whether most of the dates that can be read only one way are written as "5 March" is.
 fn writes_day_first(document: Document) -> Bool {
   var orders = List<Bool?>()
   for index, clause in document.clauses {
@@ -97,7 +100,13 @@ fn Setting.dates(self, is_day_first: Bool) -> List<Figure> {
   List.filled_by(found.size, index => {
     (day, span) = found[index]
     before = @words[(found.get(index - 1)?.1.end else 0)..span.first]
-    topic = if found.size == 1 { @date_topic() } else { topic_in(before) }
+    topic: Text? = if sets_proposal_deadline(before) {
+      proposal_deadline
+    } else if found.size == 1 {
+      @date_topic()
+    } else {
+      topic_in(before)
+    }
 
     // With several dates in a clause, there's no telling which of them a time goes with.
     (minute, time) =

@@ -138,3 +138,11 @@ pub fn event_in(words: [Word]) -> Text? {
 
   none
 }
+
+// Whether the words before a date make it the proposal's deadline, whatever else the sentence says.
+// An opening such as "To be considered for award," gives only the purpose.
+pub fn sets_proposal_deadline(before: [Word]) -> Bool {
+  has_purpose = match_at(before, 0, ["to", "in order", "for"]) is not none
+  first = if has_purpose { before.find_where(it => it.gap.has(',')) else 0 } else { 0 }
+  event_in(before[first..]) == proposal_deadline
+}
