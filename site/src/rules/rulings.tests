@@ -53,3 +53,12 @@ test "a ruling lapses for good once either clause is reworded" {
   expect outcomes(reworded)[0] == "1.1 and 1.2: unsettled"
   expect outcomes(amended(reworded, to, from))[0] == "1.1 and 1.2: unsettled"
 }
+
+test "a pair that she dismissed is unsettled again if a lead-in or a heading changes what it's for" {
+  source = each(
+    "1.1 For Lot 1:\n(a) bids must fit 20 pages.\n1.2 For Lot 2:\n(a) bids must fit 30 pages.",
+    "1.1 Lot 1\nBids must fit 20 pages.\n1.2 Lot 2\nBids must fit 30 pages.",
+  )
+  expect outcomes(amended(ruled(source, [:no_conflict]), "Lot 2", "Lots 1 and 2"))[0]
+    .ends_with("unsettled")
+}
