@@ -1,6 +1,7 @@
 // Carries the rulings on conflicts over to an amended document. Pairs with the same words have ids
 // that differ only by a count, so a ruling has to follow its clauses, and not its id.
 import ../reading/figures { Figure, figures_in }
+import ./basis { basis_of }
 import ./conflicts { Conflict, Ruling, conflicts_among }
 import ./document { Document, on_one_line }
 
@@ -27,7 +28,8 @@ fn conflicts_in(document: Document) -> List<Conflict> {
   conflicts_among(document, figures_in(document))
 }
 
-// Whether a figure's clause came from another figure's, and reads as it did.
+// Whether a figure's clause came from another figure's, and all that a verdict on it would rest on
+// reads as it did.
 spec fn is_unchanged(
   before: Document,
   was: Figure,
@@ -36,7 +38,7 @@ spec fn is_unchanged(
   origins: [Size?],
 ) -> Bool {
   origins.get(now.clause) == some(some(was.clause))
-    and before.wording(was.clause) == after.wording(now.clause)
+    and basis_of(before, was.clause) == basis_of(after, now.clause)
 }
 
 pub fn carried_rulings(
