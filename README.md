@@ -29,7 +29,7 @@ Dividing a request into sentences, lists and sections is guesswork. The proofs h
 | An amendment reopens changed clauses and those that cite them. | A verdict stands only if the clause's wording, lead-ins, heading and cited text are all as they were. Cited text is whatever the clause or its lead-ins cite, with the lead-ins of that. A sentence or an item that's new, reworded, or cites changed text is queued. A reopened clause loses its tick. No old clause is matched to two new ones. A matched clause keeps its owner and question, and if nothing about it changed, its verdict, unless it's a repeat. The record has each verdict that's taken away, and each removed clause that had a question or a verdict, even a reopened one. A bid that today's reader made is compared just as it is. | Finding citations and the parts that they mean. Matching old clauses to new, and so that nothing is reopened needlessly. That a wording leaves out numbering, line breaks and page breaks, and nothing else. Tests draw work and amendments, and compare with a plain model. For an earlier bid the proofs start once it's been read afresh, and say of that reading only that each mark stays on its text. |
 | Page breaks change nothing about what's queued, paired or reopened. | Each header or footer that was found is in the queue or in the sweep. | Finding page breaks, and that a request reads the same without them. Tests draw requests and break them at random. That one inside a quote is drawn faint. |
 | Unflagged text stays available for a final sweep. | Every byte of the source is in a clause or its page breaks, given a check that's made each time that a request is read or loaded. Every sentence, item, heading, header and footer is in the queue or in the sweep. A bare lead-in is in the sweep, or above an item that's queued. The count of what's unread isn't zero while any of these is unread and isn't shown in the queue, and is zero once all the sweep is ticked. Whatever an amendment adds or rewords is unread. | Telling page numbers and the contents page from the rest. They alone are left out, and are always in the request beside the queue. That a heading needs no tick of its own. |
-| Conflicting page limits or dates come up as pairs. | Two figures are paired just when they're in different clauses, can't both hold, and were read as one of these: for the same thing; a proposal deadline and something unnamed that's due near it; or a limit on the proposal and either one on the technical proposal or a greater one on any part. A ruling settles only one pair. It outlasts an amendment only if both its clauses do, in the same words. | Finding the figures, guessing what each is for and whether it's due, and counting the 14 days. The Conflicts screen lists them all, to check by eye. That a ruling does outlast an amendment that leaves its clauses alone. |
+| Conflicting page limits or dates come up as pairs. | Two figures are paired just when they're in different clauses, can't both hold, and were read as one of these: for the same thing; a proposal deadline and something unnamed that's due near it; or a limit on the proposal and either one on the technical proposal or a greater one on any part. A ruling settles only one pair. It outlasts an amendment only if both its clauses do, with the same wording, lead-ins, heading and cited text. | Finding the figures, guessing what each is for and whether it's due, and counting the 14 days. The Conflicts screen lists them all, to check by eye. That a ruling does outlast an amendment that leaves its clauses alone. |
 | No question for the client is dropped. | The list has each question that you've written and each pair that you chose to ask about, once, and nothing else. The letter has the text of each. | How a pair's question is worded, the quotes in the letter, and offering a question for a missing reference. |
 | A repeat can't hide an obligation. | A repeat always names a clause that's mandatory or scored, whose entry lists it. After an amendment it names the same clause, or is reopened. A reopened repeat is on the checklist. | |
 
@@ -110,7 +110,7 @@ A bid that was saved by an earlier version opens with its clauses, sections and 
 - In a list that has lost its bullets, a line that begins with a capital begins a new item, unless the line above breaks off on a comma or on a word such as "the", "of" or "and". A line that ends in "; and" hasn't broken off. So an item that wraps in the middle of a name comes up as two cards, and items that end in commas come up as one. The list ends at a line that looks like a new lead-in, paragraph or section. A timetable is such a list, and needs no lead-in if two of its rows have dates.
 - Where a clause or its lead-in says that something is due, submitted or received, and the page can't tell what its date is for, that date is paired with each proposal deadline that differs from it by 14 days or less, including by the time of day alone. Days are counted on the calendar, and a date with no year is put in the nearest. As with every pair, the two have to be in different clauses.
 - A date in digits is read in the order of most of the request's dates that can be read only one way, and otherwise month first. Midnight is the end of its day.
-- Reopening a clause clears its "Met" tick. A ruling on a conflict, with the question that it raised, lapses for good if either clause is reworded.
+- Reopening a clause clears its "Met" tick. A ruling on a conflict, with the question that it raised, lapses for good at any change that would reopen either clause, and the pair is to settle again.
 - An amendment's record leaves out a header or a footer, unless you've queued it, or given it a verdict, an owner or a question.
 - Clauses with the same words, heading and lead-ins are told apart only by their neighbors. If one is added or removed beside its twin, either may be taken for the one that stayed.
 - An amendment is given as the new text. A notice such as "delete 4.2 and insert…" isn't interpreted, so make its changes in the section.

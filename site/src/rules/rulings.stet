@@ -1,19 +1,19 @@
 // Carries the rulings on conflicts over to an amended document. Pairs with the same words have ids
 // that differ only by a count, so a ruling has to follow its clauses, and not its id.
 import ../reading/figures { Figure, figures_in }
-import ./basis { basis_of }
+import ./basis { Basis, basis_of }
 import ./conflicts { Conflict, Ruling, conflicts_among }
 import ./document { Document, on_one_line }
 
 // One figure of a pair. `clause` is its place in the old document, if it has one. `rest` runs from
 // the figure to the end of its clause, which tells it from any other figure there.
-data Side { clause: Size?, wording: Text, rest: Text }
+data Side { clause: Size?, basis: Basis, rest: Text }
 
 data Pair { topic: Text, first: Side, second: Side }
 
 fn side_of(document: Document, figure: Figure, clause: Size?) -> Side {
   rest = on_one_line(document.unbroken_quote(figure.clause)[figure.from..])
-  Side { clause, wording: document.wording(figure.clause), rest }
+  Side { clause, basis: basis_of(document, figure.clause), rest }
 }
 
 fn pair_of(document: Document, conflict: Conflict, clauses: (Size?, Size?)) -> Pair {
@@ -93,5 +93,5 @@ pub fn carried_rulings(
 }
 
 spec fn is_side(side: Side, document: Document, figure: Figure) -> Bool {
-  side.clause == figure.clause and side.wording == document.wording(figure.clause)
+  side.clause == figure.clause and side.basis == basis_of(document, figure.clause)
 }
