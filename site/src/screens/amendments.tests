@@ -119,3 +119,13 @@ test "a question that goes with a removed clause is shown before and after it's 
   tab.click("Amendments")
   expect tab.texts(css(".change small")) == ["Your question was: Do covers count?"]
 }
+
+test "an amendment that's half typed outlasts a reload" {
+  set_time_limit(2m)
+  tab = decided()
+  tab.type("What did the client change?", "1.3")
+  tab.type("The amended text", "1.3 Sign in blue")
+  tab.reload()
+  propose(tab, "{tab.value("The amended text")} ink.")
+  expect tab.texts(css(".effect")) == ["Reworded"]
+}
