@@ -129,3 +129,61 @@ test "an amendment that's half typed outlasts a reload" {
   propose(tab, "{tab.value("The amended text")} ink.")
   expect tab.texts(css(".effect")) == ["Reworded"]
 }
+
+type Detour = reload | all_bids | other_bid | verdict | undo | redo | preview | dropped_file
+type Detours = List<Detour> where it.size <= 4
+
+fn take_detour(tab: BrowserTab, detour: Detour) {
+  match detour {
+    :reload => tab.reload()
+    :all_bids | :other_bid => {
+      tab.click("All bids")
+      if detour == :other_bid {
+        tab.click("Try it on a sample")
+        tab.click("Amendments")
+        expect tab.value("The amended text") == ""
+        tab.click("All bids")
+      }
+
+      tab.click("Ferries")
+    }
+    :verdict => {
+      tab.click("Queue")
+      for key in ["j", "b"] { tab.press(key) }
+    }
+    :undo => if tab.is_enabled("Undo") { tab.click("Undo") }
+    :redo => if tab.is_enabled("Redo") { tab.click("Redo") }
+    :preview => {
+      tab.click("See what changes")
+      tab.click("Back to the text")
+    }
+    :dropped_file => {
+      tab.add_file("notice.txt", "text/plain", "A notice.".bytes)
+      tab.drop_files("The amended text", ["notice.txt"])
+      if tab.is_visible("Cancel") { tab.click("Cancel") }
+    }
+  }
+
+  tab.click("Amendments")
+}
+
+test "whatever she does meanwhile, a draft is there for its own section until she applies it" (
+  detours: Detours,
+) {
+  set_time_limit(3m)
+  tab = begin(request)
+  tab.click("Amendments")
+  tab.paste("The amended text", request.replace("Bids must", "All bids must"))
+  tab.click("See what changes")
+  tab.click("Apply it")
+  tab.click("Amendments")
+  tab.type("What did the client change?", "1.3")
+  tab.type("The amended text", "1.3 Sign twice.")
+  for detour in detours { take_detour(tab, detour) }
+  expect tab.value("The amended text") == "1.3 Sign twice."
+  tab.click("See what changes")
+  expect tab.texts(css(".change b")) == ["1.3"]
+  tab.click("Apply it")
+  tab.click("Amendments")
+  expect tab.value("The amended text") == ""
+}
