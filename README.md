@@ -16,7 +16,7 @@ Paste a request, or press **Try it on a sample**.
 2. **Conflicts.** Page limits or dates that disagree come up in pairs. Work to one, ask the client, or dismiss the pair.
 3. **Sweep.** Read what wasn't flagged, and queue anything that was missed. Headings are there too, since one may be an obligation, and are ticked off with the text beside them. The sample hides three obligations there.
 4. **Checklist** and **Questions.** Filter, tick, print or download the one, and copy or download the other.
-5. **Amendments.** Paste the reissued request, or edit one section. You see what it will reopen before you apply it.
+5. **Amendments.** Paste the reissued request, or edit one section. You see what it will reopen before you apply it. Until then your draft is saved in this browser, though not in a saved copy.
 
 ## The rules that it keeps
 

@@ -8,6 +8,7 @@ import extra/undo
 import ./rules/bid { Bid }
 import ./rules/conflicts { Ruling }
 import ./rules/document { Document }
+import ./rules/drafts { Draft }
 import ./rules/marks { Verdict }
 
 pub table Screen | label: Str {
@@ -27,6 +28,13 @@ pub live bids = @saved.all
 pub live bid_id = router.query("bid") else ""
 pub live bid: Bid? = @saved.all.get(@bid_id)
 pub live screen = Screen.from_name(router.query("screen") else "") else :queue
+
+// Each bid's draft of an amendment is kept apart from it, so that Undo leaves it alone.
+live drafts = storage.records<Draft>("drafts")
+
+pub live draft = @drafts.all.get(@bid_id) else Draft {}
+
+pub fn set_draft(take edited: Draft) { @drafts.set(@bid_id, edited) }
 
 pub live team: List<Text> = @bid?.review.owners() else []
 
@@ -63,7 +71,10 @@ pub fn add(take bid: Bid) {
   router.push("?bid={id}")
 }
 
-pub fn remove(id: Str) { @saved.remove(id) }
+pub fn remove(id: Str) {
+  @saved.remove(id)
+  @drafts.remove(id)
+}
 
 // Undo brings back the clause that she was on, along with the bid.
 data Step { bid: Bid, clause: Size? }
@@ -154,5 +165,6 @@ pub fn type_question(index: Size, question: Str) {
 
 pub fn amend(document: Document) {
   change(bid => bid = bid.amended(document))
+  @drafts.remove(@bid_id)
   (@chosen, @last_decided) = (none, none)
 }

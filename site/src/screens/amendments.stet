@@ -1,20 +1,17 @@
 // Taking in an amendment, and the record of those so far.
 import icons { Icon }
 import router
-import widgets/dialog
 import ../desk
 import ../reading/reader { read_request }
 import ../rules/bid { Bid }
 import ../rules/document { Document }
-import ../rules/scopes { Scope, scopes }
+import ../rules/drafts { Draft }
+import ../rules/scopes { scopes }
 import ../sample/sample
 import ./change_list { ChangeList }
-import ./files { DocumentField }
+import ./files { DocumentField, may_discard }
 import ./links { address }
 
-// The draft is kept here, and not in a view, so that she can look at other screens while she types.
-var scope: Scope? = none
-var text = ""
 var problem: Text? = none
 
 // The amended document, once she has asked to see what it changes.
@@ -22,11 +19,11 @@ var proposed: Document? = none
 
 live current_source = desk.bid?.review.document.source else ""
 
-// A draft is for one version of one document.
-task drop_draft {
-  restart on desk.bid_id, @current_source
+// A preview is of one draft, for one version of one document.
+task drop_preview {
+  restart on desk.bid_id, @current_source, desk.draft
 
-  (@scope, @text, @problem, @proposed) = (none, "", none, none)
+  (@problem, @proposed) = (none, none)
 }
 
 pub view Amendments(bid: Bid) {
@@ -40,7 +37,7 @@ pub view Amendments(bid: Bid) {
     if @proposed is some(document) {
       <Preview bid={bid} document={document}/>
     } else {
-      <Draft document={bid.review.document}/>
+      <DraftForm document={bid.review.document}/>
       for amendment in bid.amendments.reversed() key amendment.number {
         <section class="stack">
           <h2>"Amendment {amendment.number}"</h2>
@@ -51,31 +48,30 @@ pub view Amendments(bid: Bid) {
   </main>
 }
 
-view Draft(document: Document) {
+view DraftForm(document: Document) {
   live sections = scopes(document)
+  live scope = desk.draft.scope_among(document, @sections)
 
-  fn is_edited() -> Bool {
-    not @text.is_blank() and @text != (@scope?.text(document) else "")
-  }
-
-  action start_from(take chosen: Scope?, wording: Text) {
+  action start_from(take fresh: Draft) {
     skip if running
 
-    if is_edited()
-        and not await dialog.confirm("Discard the text that you've entered?", accept: "Discard") {
-      return
-    }
-
-    (@scope, @text, @problem) = (chosen, wording, none)
+    if desk.draft.is_edited() and not await may_discard() { return }
+    desk.set_draft(fresh)
   }
 
   fn choose_section(from: Str) {
-    chosen = copy @sections.first_where(it => "{it.from}" == from)
-    start_from(chosen, chosen?.text(document) else "")
+    chosen = @sections.first_where(it => "{it.from}" == from)
+    start_from(if chosen is some(section) { Draft.of_section(document, section) } else { Draft {} })
   }
 
   fn compare() {
-    source = if @scope is some(section) { section.replaced(document, @text) } else { copy @text }
+    if desk.draft.section is not none and @scope is none {
+      @problem = "The section has changed since you began. Copy your text, and pick it again."
+      return
+    }
+
+    text = desk.draft.text
+    source = if @scope is some(section) { section.replaced(document, text) } else { copy text }
     if source.trim() == document.source.trim() {
       @problem = "That's the same as the current text."
     } else if read_request(source) is some(amended) {
@@ -97,12 +93,12 @@ view Draft(document: Document) {
           for section in @sections { <option value="{section.from}">{section.title}</option> }
         </select>
       </label>
-      <button type="button" class="ghost" on.click={start_from(none, document.source)}>
+      <button type="button" class="ghost" on.click={start_from(Draft { text: document.source })}>
         <Icon name={icons.pencil}/>
         "Edit the current text"
       </button>
       if sample.amended(document.source) is some(amended) {
-        <button type="button" on.click={start_from(none, amended)}>
+        <button type="button" on.click={start_from(Draft { text: amended })}>
           "Use the sample's amendment"
         </button>
       }
@@ -110,7 +106,8 @@ view Draft(document: Document) {
     <DocumentField
       label="The amended text"
       placeholder="Paste the whole request as it now reads. If you have only a notice of changes, pick a section above, or edit the current text."
-      text={edit @text}
+      text={desk.draft.text}
+      on.write={desk.set_draft(Draft { ..desk.draft, text: value })}
     >
       <button class="primary">"See what changes"</button>
     </DocumentField>

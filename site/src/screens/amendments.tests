@@ -131,7 +131,6 @@ test "an amendment that's half typed outlasts a reload" {
 }
 
 type Detour = reload | all_bids | other_bid | verdict | undo | redo | preview | dropped_file
-type Detours = List<Detour> where it.size <= 4
 
 fn take_detour(tab: BrowserTab, detour: Detour) {
   match detour {
@@ -167,10 +166,10 @@ fn take_detour(tab: BrowserTab, detour: Detour) {
   tab.click("Amendments")
 }
 
-test "whatever she does meanwhile, a draft is there for its own section until she applies it" (
-  detours: Detours,
-) {
+test "whatever she does meanwhile, a draft is there for its own section until she applies it" {
   set_time_limit(3m)
+  first = each(0..Detour.all.size)
+  detours = [first, first + 1, first + 3].map(at => Detour.all[at % Detour.all.size])
   tab = begin(request)
   tab.click("Amendments")
   tab.paste("The amended text", request.replace("Bids must", "All bids must"))
@@ -186,4 +185,17 @@ test "whatever she does meanwhile, a draft is there for its own section until sh
   tab.click("Apply it")
   tab.click("Amendments")
   expect tab.value("The amended text") == ""
+}
+
+test "a draft isn't applied to a section that has changed under it" {
+  set_time_limit(2m)
+  tab = decided()
+  propose(tab, request.replace("in ink", "in blue ink"))
+  tab.click("Apply it")
+  tab.click("Amendments")
+  tab.type("What did the client change?", "1.3")
+  tab.click("Undo")
+  propose(tab, "1.3 Sign twice in blue ink.")
+  expect tab.has_text(css(".danger"), "The section has changed since you began.")
+  expect tab.value("The amended text") == "1.3 Sign twice in blue ink."
 }

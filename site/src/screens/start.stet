@@ -89,7 +89,8 @@ view NewBid() {
     <DocumentField
       label="The client's request"
       placeholder="Paste the whole request here, straight from the PDF or the Word file."
-      text={edit @text}
+      text={@text}
+      on.write={@text = value}
     >
       <input aria-label="Name of the bid" placeholder="Name it (optional)" value={edit @name}/>
       <button class="primary">"Find the obligations"</button>
