@@ -199,3 +199,19 @@ test "a draft isn't applied to a section that has changed under it" {
   expect tab.has_text(css(".danger"), "The section has changed since you began.")
   expect tab.value("The amended text") == "1.3 Sign twice in blue ink."
 }
+
+test "a new date in the footer isn't called a change of layout, and is in the sweep" {
+  set_time_limit(2m)
+  source = "Sign it.\nPage 1\nBids close March 3\nSend it.\nPage 2\nBids close March 3"
+  tab = begin(source)
+  tab.click("Amendments")
+  tab.paste("The amended text", source.replace("March 3", "March 1"))
+  tab.click("See what changes")
+  expect tab.has_text(
+    css("main"),
+    "If a header or a footer has changed, it's in the sweep to read.",
+  )
+  tab.click("Apply it")
+  tab.click("Sweep")
+  expect tab.is_visible("Bids close March 1") and tab.is_visible("1 sentence to read")
+}
