@@ -35,7 +35,7 @@ Dividing a request into sentences, lists and sections is guesswork. The proofs h
 
 A change to one clause's owner, question or ticks is proved to change nothing else. Two things are proved of every screen: only an amendment can put a bid's marks on another document, and a bid is deleted only after you've confirmed it. A saved bid is checked as it's loaded, for clauses that divide its text, a mark for each, and an original for each repeat.
 
-The proofs are about calls that return, and don't rule out a panic. None covers what the page draws or saves, or that it passes the rules the right bid. Page tests read back the screens and the downloads. Printing isn't tested.
+The proofs are about calls that return, and don't rule out a panic. None covers what the page draws or saves, or that it passes the rules the right bid. Page tests read back the screens, the downloads and the checklist's printout.
 
 ## Lists
 

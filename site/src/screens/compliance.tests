@@ -110,3 +110,13 @@ test "the checklist doesn't say that all is done while just a clause, or just a 
   // A pair that she has dismissed leaves no note.
   expect tab.count(css(".all-done")) == 0 and tab.count(css("tbody small")) == 0
 }
+
+test "a printout has every row, though the screen draws only those in view" {
+  set_time_limit(2m)
+  clauses = List.filled_by(40, at => "1.{at + 1} Crew {at} shall wash the deck.")
+  tab = begin(clauses.join("\n"))
+  for _ in clauses { tab.press("m") }
+  tab.click("Checklist")
+  tab.set_printing(true)
+  expect tab.texts(css(".exact")) == clauses
+}
