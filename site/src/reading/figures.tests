@@ -114,6 +114,8 @@ test "any limit on the proposal is read as its number, whatever's said of its pa
     "The page limit for quotations is {number} {pages}.",
     "The page limit for the proposal is {number}.",
     "Proposal page limit: {number}",
+    "Bids have a maximum of {number} {pages} of 12-point text.",
+    "The {number} page limit is 5 more than last year's bids had.",
     "The maximum number of pages for a bid is {number}.",
     "Bids have a maximum page count of {number}.",
   )
@@ -124,3 +126,5 @@ test "the number of a section or of a page is no limit" (count: Count) {
   expect values("Bids must meet the {each("Section", "Attachment")} {count} page limit.") == []
   expect values("Bids must follow rule {count}, page 12.") == []
 }
+
+expect values("The Volume 2 page limit is 30.") == [:pages(30)]

@@ -1,6 +1,6 @@
 // Reads a number of pages as people write it in a sentence.
 import ./markers { part_words, section_words }
-import ./words { Match, Word, gap_at, has_digit, spelled_number, word_at }
+import ./words { Match, Word, gap_at, has_digit, phrase_end, spelled_number, word_at }
 
 const page_adjectives: List<Text> = [
   "single", "double", "sided", "spaced", "numbered", "printed", "typed", "total", "a4", "of",
@@ -13,7 +13,7 @@ const reach = 16
 // `at` is the word "page" or "pages".
 pub fn page_count_at(words: [Word], at: Size) -> (Int, Match)? {
   if word_at(words, at) is not "page" | "pages" | "sides" { return none }
-  count_after(words, at) else try count_before(words, at)
+  count_before(words, at) else try count_after(words, at)
 }
 
 // Reads "thirty (30) single-sided pages" back from its last word.
@@ -23,7 +23,7 @@ fn count_before(words: [Word], at: Size) -> (Int, Match)? {
   while description_ending_at(words, last) is some(size) { last -= size }
   (count, first) = try number_ending_at(words, last)
   keyword = word_at(words, first - 1)
-  is_reference = section_words.any(it => it == keyword) or part_words.any(it => it == keyword)
+  is_reference = (section_words + part_words + ["volume"]).has(keyword)
   if is_reference and gap_at(words, at) == " " and word_at(words, at + 1).starts_with("limit") {
     return none
   }
@@ -45,8 +45,9 @@ fn description_ending_at(words: [Word], last: Int) -> Int? {
 // Reads "page limit for the proposal is 30" or "maximum pages: 30" onward.
 fn count_after(words: [Word], at: Size) -> (Int, Match)? {
   next = word_at(words, at + 1)
-  is_maximum = word_at(words, at - 1) == "maximum" or word_at(words, at - 3) == "maximum"
-  if gap_at(words, at) == "-" or not (next == "limit" or is_maximum) { return none }
+  is_maximum = word_at(words, at - 1) == "maximum"
+    or (at >= 3 and phrase_end(words, at - 3, "maximum number of") is not none)
+  if not (next == "limit" or is_maximum) { return none }
   var first = if next is "limit" | "count" { at + 2 } else { at + 1 }
   if word_at(words, first) == "for" {
     first += try words[first..].first_items(reach)
