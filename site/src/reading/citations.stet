@@ -111,15 +111,11 @@ fn citations_in(text: Str, citing: [Text], index: Index) -> List<Citation> {
     // From an attachment, "Section 1 of the RFP" isn't the attachment's own section 1.
     leaves_attachment =
       is_own and citing.first() is some(first) and first.has(' ') and not is_part(first)
+    near = if leaves_attachment { citing[..0] } else { citing }
 
     // "At 7.5" and "schedule 3 meetings" are references only if there's such a section.
     is_doubtful = mention.keyword is "" | "schedule" | "part" | "item"
-    for citation in resolve(
-      text,
-      mention,
-      if leaves_attachment { citing[..0] } else { citing },
-      index,
-    ) {
+    for citation in resolve(text, mention, near, index) {
       if is_outside or (is_doubtful and citation.targets.is_empty()) { continue }
       citations.push_unique(citation)
     }
@@ -227,9 +223,9 @@ fn references_at(text: Str, from: Size, keyword: Str) -> List<Reference> {
     join = joins.first_where(it => text[end..].starts_with(it)) else break
     next = reference_at(text, end + join.size, keyword) else break
     is_awaited = is_plural and (references.size == 1 or text[next.to..].trim_prefix(".").is_empty())
-    references.push(
-      sibling_of(last, next) else if is_like(next, last, text, is_awaited) { next } else { break }
-    )
+    sibling = sibling_of(last, next)
+    if sibling is none and not is_like(next, last, text, is_awaited) { break }
+    references.push(sibling else next)
   }
 
   references
@@ -307,11 +303,12 @@ fn name_at(text: Str, from: Size, join: Str, keywords: [Text]) -> Reference? {
   if keyword == "part" { Reference { ..number, path: [part_name(keyword, label)] } } else { number }
 }
 
+const request_names: List<Text> = ["rfp", "rfq", "itt", "request", "solicitation", "invitation"]
+
 // Whether the text goes on as "Section 1 of the RFP" does.
 fn names_the_request(rest: Str) -> Bool {
   name = rest.strip_prefix(" of the ") else (rest.strip_prefix(" of this ") else return false)
-  word_at(words_of(name.first_chars(20)), 0) is "rfp" | "rfq" | "itt" | "request" | "solicitation"
-    | "invitation"
+  request_names.has(word_at(words_of(name.first_chars(20)), 0))
 }
 
 // Whether the text goes on as "Section 508 of the Rehabilitation Act" does.

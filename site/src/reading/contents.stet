@@ -39,9 +39,8 @@ fn contents_page(blocks: [Block]) -> List<Size> {
 }
 
 fn is_contents_title(block: Block) -> Bool {
-  words_of(block.text).map(word => word.text) is ["contents"]
-    | ["table", "of", "contents"]
-    | ["index"]
+  words_of(block.text).map(word => word.text).join(" ") is "contents" | "table of contents"
+    | "index"
 }
 
 // A heading's number and its first word, which is all that a contents page is sure to keep.

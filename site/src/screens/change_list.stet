@@ -22,7 +22,9 @@ pub view ChangeList(amendment: Amendment) {
     <div><dt>"Removed"</dt><dd>{amendment.count(:removed)}</dd></div>
   </dl>
   if amendment.changes.is_empty() {
-    <p class="muted">"Every verdict stands. If a header or a footer has changed, it's in the sweep to read."</p>
+    <p class="muted">
+      "Every verdict stands. If a header or a footer has changed, it's in the sweep to read."
+    </p>
   } else {
     <ul class="changes paper">
       for at, change in amendment.changes key at row_height 90 { <ChangeRow change={change}/> }
