@@ -8,6 +8,17 @@ It's written in Stet, whose pages are experimental. It has been tried only in Ch
     stet prove && stet test
     stet release        # writes the site to site/dist
 
+## Open questions
+
+The brief doesn't settle these. In each, the page can miss something, or ask more than it needs to.
+
+1. **Should a change to an outer heading reopen what's under it?** Only a clause's nearest heading counts. If "3. Optional Services" becomes "3. Mandatory Services", verdicts under "3.1 Surveys" stand, and so does one on a clause that moves from one lot's "Samples" to another's. The new heading is in the record and in the sweep. The alternative reopens a whole chapter whenever it's retitled.
+2. **Should a date or a limit in a running header or footer be paired?** It isn't, even once it's marked mandatory, since page breaks change nothing about what's paired. So a footer's "Bids close March 3" can disagree with the text unremarked. Nor is a change to it in an amendment's record, though it's swept again.
+3. **Should page limits for no known thing be paired?** "The page limit is 25" and "The page limit is 30" aren't, and are only in the list of figures. Pairing them would also pair the limits of unrelated questions.
+4. **Should every two dates for one thing be a pair?** They are, so 60 progress reports make 1,770 pairs, each of which needs a ruling. The alternative is one ruling for the group.
+5. **In a list with no bullets, should a line that begins with a digit begin an item?** Below a long line it doesn't, so "3 references" shares that line's card. The alternative cuts a sentence that wraps before a figure.
+6. **Should a saved bid be read afresh without an amendment?** It isn't, so it keeps the sections and the queue of the version that read it.
+
 ## Using it
 
 Paste a request, or press **Try it on a sample**.
@@ -24,8 +35,8 @@ Dividing a request into sentences, lists and sections is guesswork. The proofs h
 
 | Rule | What's proved | What's only tested |
 |-|-|-|
-| Every checklist entry quotes the source exactly and gives its section. | An entry's quote is an unbroken piece of the pasted text, and is its whole clause, less any white space and page breaks at the ends. It has each of its lead-ins, quoted likewise, and the number and heading of the section that it was read to be in. Every clause that's marked mandatory or scored has one entry, even while it's reopened, and background text has none. Its row has its quote, section, lead-ins, verdict and owner, and says "Met" just when it's ticked and isn't reopened. The pieces that a quote is drawn in make up the quote. | That the section was read rightly, and that parts don't share one. Tests draw parts and their numbers. A row's notes, the table and the download. |
-| Each item under a mandatory lead-in is queued separately. | A clause is in the queue, once, if any of its lead-ins was read as mandatory or has been marked so, even while that's reopened. The count of what's waiting is zero just when all the queue has verdicts. | Finding the items, the text under them, their lead-ins and the mandatory words. Tests draw lists and what stands between their items. |
+| Every checklist entry quotes the source exactly and gives its section. | An entry's quote is an unbroken piece of the pasted text, and is its whole clause, less any white space and page breaks at the ends. It has each of its lead-ins, quoted likewise, and the number and heading of the section that it was read to be in. Every clause that's marked mandatory or scored has one entry, even while it's reopened, and background text has none. Its row has its quote, section, lead-ins, verdict and owner, and says "Met" just when it's ticked and isn't reopened. The pieces that a quote is drawn in make up the quote. | That the section was read rightly, and that parts don't share one. Tests draw parts, attachments, contents pages and the places where lines wrap. A row's notes, the table and the download. |
+| Each item under a mandatory lead-in is queued separately. | A clause is in the queue, once, if any of its lead-ins was read as mandatory or has been marked so, even while that's reopened. The count of what's waiting is zero just when all the queue has verdicts. | Finding the items, the text under them, their lead-ins and the mandatory words. Tests draw lists, their markers and what stands between their items. |
 | An amendment reopens changed clauses and those that cite them. | A verdict stands only if the clause's wording, lead-ins, heading and cited text are all as they were. Cited text is whatever the clause or its lead-ins cite, with the lead-ins of that. A sentence or an item that's new, reworded, or cites changed text is queued. A reopened clause loses its tick. No old clause is matched to two new ones. A matched clause keeps its owner and question, and if nothing about it changed, its verdict, unless it's a repeat. The record has each verdict that's taken away, and each removed clause that had a question or a verdict, even a reopened one. A bid that today's reader made is compared just as it is. | Finding citations and the parts that they mean. Matching old clauses to new, and so that nothing is reopened needlessly. That a wording leaves out numbering, line breaks and page breaks, and nothing else. Tests draw work and amendments, and compare with a plain model. For an earlier bid the proofs start once it's been read afresh, and say of that reading only that each mark stays on its text. |
 | Page breaks change nothing about what's queued, paired or reopened. | Each header or footer that was found is in the queue or in the sweep. | Finding page breaks, and that a request reads the same without them. Tests draw requests and break them at random. That one inside a quote is drawn faint. |
 | Unflagged text stays available for a final sweep. | Every byte of the source is in a clause or its page breaks, given a check that's made each time that a request is read or loaded. Every sentence, item, heading, header and footer is in the queue or in the sweep. A bare lead-in is in the sweep, or above an item that's queued. The count of what's unread isn't zero while any of these is unread and isn't shown in the queue, and is zero once all the sweep is ticked. Whatever an amendment adds or rewords is unread. | Telling page numbers and the contents page from the rest. They alone are left out, and are always in the request beside the queue. That a heading needs no tick of its own. |
@@ -33,7 +44,7 @@ Dividing a request into sentences, lists and sections is guesswork. The proofs h
 | No question for the client is dropped. | The list has each question that you've written and each pair that you chose to ask about, once, and nothing else. The letter has the text of each. | How a pair's question is worded, the quotes in the letter, and offering a question for a missing reference. |
 | A repeat can't hide an obligation. | A repeat always names a clause that's mandatory or scored, whose entry lists it. After an amendment it names the same clause, or is reopened. A reopened repeat is on the checklist. | |
 
-A change to one clause's owner, question or ticks is proved to change nothing else. Two things are proved of every screen: only an amendment can put a bid's marks on another document, and a bid is deleted only after you've confirmed it. A saved bid is checked as it's loaded, for clauses that divide its text, a mark for each, and an original for each repeat.
+A change to one clause's owner, question or ticks is proved to change nothing else. A draft of one section is proved to be matched only to a section that reads as it did when you picked it. That the draft is kept is only tested. Two things are proved of every screen: only an amendment can put a bid's marks on another document, and a bid is deleted only after you've confirmed it. A saved bid is checked as it's loaded, for clauses that divide its text, a mark for each, and an original for each repeat.
 
 The proofs are about calls that return, and don't rule out a panic. None covers what the page draws or saves, or that it passes the rules the right bid. Page tests read back the screens, the downloads and the checklist's printout.
 
@@ -100,7 +111,7 @@ A page break is a page number, with any lines that stand beside the page number,
 
 ## Earlier bids
 
-A bid that was saved by an earlier version opens with its clauses, sections and queue as they were. Its next amendment reads it afresh, and queues the items that had been left out. A clause isn't reopened just because its section, lead-ins or citations are now read differently, but one that had been cut in two or run into another is.
+A bid that was saved by an earlier version opens with its clauses, sections and queue as they were. Its next amendment reads it afresh, and queues the items that had been left out. A clause isn't reopened just because its section, lead-ins or citations are now read differently, but one that had been cut in two or run into another is. So is one whose bullet, number or label had been taken for its words, with any clause that cites it. Figures are found afresh whenever a bid is opened, so a pair is to settle again if one of its figures is now read differently.
 
 ## Choices where the brief was silent
 
