@@ -1,4 +1,4 @@
-import ./reader { read }
+import ./reader { Scrap, read, text_from }
 
 // Each figure as "topic: its words".
 fn found(source: Str) -> List<Text> {
@@ -49,6 +49,10 @@ test "a date in digits is read as the document's other dates are" {
 
 test "no text stops the search" (source: Text) {
   _ = found("{source} 5 pages {source} May {source}.")
+}
+
+test "nor does any run of a request's scraps" (picks: List<Scrap>) {
+  expect found("{text_from(picks)}\n\nBids must fit 5 pages.").last()?.ends_with("5 pages") == true
 }
 
 const under_twenty: List<Text> = [

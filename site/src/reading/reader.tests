@@ -112,9 +112,12 @@ const scraps: List<Text> = [
   "Bids shall ", "send", "Scope", "résumé", ": ", ":", "; ", ". ", ".", " and ", "“", "”",
   "Page 1 of 2", " ..... 3", "see 1.1(a)", "—", "\nPART 1\n", "\nPART 2\n", "Part 1", " of Part 2",
   ", ", " (", "paragraph ", "§", " to ", "below.\n", "\n7\n", "\nB. ", ".\n    ", "\n1.1.2 ",
+  "➤", "(a)", "1.1(a) ", "a) ", "Exhibit A-1", "No. ", "\"", "\nIndex\n", "\nSection 2 ", "Sec. ",
+  "-", " of the RFP", "page limit ", "for ", "is 1,000 ", "x 11 pages", "3.5.2027 ", "2 o'clock ",
+  "1400 hrs",
 ]
 
-pub type Scrap = Int where 0 <= it < 53
+pub type Scrap = Int where 0 <= it < 72
 
 pub fn text_from(picks: [Scrap]) -> Text { picks.map(pick => scraps[pick]).join("") }
 
