@@ -52,7 +52,7 @@ test "no text stops the search" (source: Text) {
 }
 
 test "nor does any run of a request's scraps" (picks: List<Scrap>) {
-  expect found("{text_from(picks)}\n\nBids must fit 5 pages.").last()?.ends_with("5 pages") == true
+  expect found("{text_from(picks)}\n\nBids must fit 5 pages.").any(it => it.ends_with(": 5 pages"))
 }
 
 const under_twenty: List<Text> = [
