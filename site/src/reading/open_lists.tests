@@ -155,3 +155,8 @@ test "a list after the last item is under it, but hundreds of them don't pile up
   expect review.document.clauses.all(it => it.lead_ins.size <= 21)
   expect review.document.clauses.count(it => it.lead_ins.is_empty()) <= 1
 }
+
+test "hundreds of headings that are all numbered 1 don't nest without end" {
+  review = review_of("1. Fees\nWe pay.\n".repeat(200))
+  expect review.document.clauses.all(it => it.place.path.size <= 21)
+}
