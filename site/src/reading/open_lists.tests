@@ -160,3 +160,19 @@ test "hundreds of headings that are all numbered 1 don't nest without end" {
   review = review_of("1. Fees\nWe pay.\n".repeat(200))
   expect review.document.clauses.all(it => it.place.path.size <= 21)
 }
+
+test "however often any run of lines comes again, nothing nests more than about 20 deep" (
+  markings: (Marking, Marking),
+  is_titled: Bool,
+) {
+  set_time_limit(2m)
+  text = if is_titled { "Fees\nWe pay." } else { each("A fee is due.", "Send:") }
+  lines = "{markings.0.marker(0)} {text}\n{markings.1.marker(0)} {text}\n"
+  review = review_of("Bids must include:\n{lines.repeat(40)}")
+  expect review.document.clauses.all(it => it.place.path.size <= 25 and it.lead_ins.size <= 25)
+
+  // A title with a number may begin a section, which is swept.
+  marked = review.queue().filter(it => review.document.clauses[it].marker != "").size
+    + review.document.clauses.count(it => it.role == :heading)
+  expect marked == 80
+}
