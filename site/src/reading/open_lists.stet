@@ -7,7 +7,7 @@ import ./markers { Counter, Kind }
 
 // With no headings, each list may be under the last item of the one before. Hundreds of them would
 // freeze the page, so a last item doesn't reach text that has this many lead-ins already.
-const most_lead_ins = 20
+pub const most_lead_ins = 20
 
 // `kind` is the marker of its latest item. No more can join a list that `is_over`.
 pub data OpenList {

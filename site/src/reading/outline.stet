@@ -5,7 +5,7 @@ import ./contents { Row, comes_again, other_rows }
 import ./counting { follows, series_of, starts_series }
 import ./cues { cue_of, points_ahead }
 import ./markers { Counter, Kind, is_part }
-import ./open_lists { OpenList, list_before }
+import ./open_lists { OpenList, list_before, most_lead_ins }
 import ./sections { Sections }
 import ./sentences { later_sentences }
 import ./titles
@@ -213,7 +213,14 @@ fn Outline.add_prose(edit self, block: Block, later: [Block]) {
 }
 
 fn Outline.add_item(edit self, block: Block, kind: Kind) {
-  if @list_for(block, kind) is some(depth) { @go_on(depth) } else { @open_list(block, kind) }
+  if @list_for(block, kind) is some(depth) {
+    @go_on(depth)
+  } else if @introduction.size > most_lead_ins and not @lists.is_empty() {
+    @go_on(@lists.size - 1)
+  } else {
+    @open_list(block, kind)
+  }
+
   edit list = @lists[@lists.size - 1]
   list.kind = kind
   list.has_full_stop = block.is_inline and ends_in_stop(block.text)

@@ -7,6 +7,9 @@ import ./markers { is_part }
 // if a lone number such as "3." can carry it on, which the 2 of "4.2" can't.
 data Level { label: Text, title: Text = "", is_counted: Bool = true, lead_ins: List<Size> = [] }
 
+// Hundreds of headings may all be "1.", as in Markdown. Nesting them all would freeze the page.
+const most_levels = 20
+
 pub type Sections {
   // The attachment or the part that the levels are in, and any parts inside that.
   parts: List<Level> = [],
@@ -56,7 +59,7 @@ pub fn Sections.count(edit self, label: Str) {
       @levels.find_where(level => series_of(level.label) == series_of(label)) else 0
     }
 
-  @levels.truncate(depth)
+  @levels.truncate(min(depth, most_levels - 1))
   @levels.push(Level { label })
 }
 
