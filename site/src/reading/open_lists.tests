@@ -171,8 +171,8 @@ test "however often any run of lines comes again, nothing nests more than about 
   review = review_of("Bids must include:\n{lines.repeat(40)}")
   expect review.document.clauses.all(it => it.place.path.size <= 25 and it.lead_ins.size <= 25)
 
-  // A title with a number may begin a section, which is swept.
-  marked = review.queue().filter(it => review.document.clauses[it].marker != "").size
-    + review.document.clauses.count(it => it.role == :heading)
-  expect marked == 80
+  // A title with a number may begin a section, which ends the list, and is swept with its items.
+  queued = review.queue().count(it => review.document.clauses[it].marker != "")
+  swept = if is_titled { swept_quotes(review).count(it => it.ends_with("Fees")) } else { 0 }
+  expect queued + swept == 80
 }
