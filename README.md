@@ -59,6 +59,12 @@ The proofs are about calls that return, and don't rule out a panic. None covers 
 - In section 2, a "3. Final plan" that stands apart may be the next item or the next section. It's an item if "3." or a 2.4 comes later, or if "4." is the next line. Otherwise it's the section.
 - Paragraphs that are numbered straight through a request, with no lead-in, keep to their own headings.
 
+**In a numbered list, a line that extends its item's number is an inner item,** as 1.1 is under item 1, and the list goes on after it. It has its item as a lead-in, and a section such as 4.2(1)(1.1). **Where that number could also be the request's next section, it's that section unless the list goes on after it.** So under a list's last item, such lines are sections, and are swept unless their own words are flagged.
+
+- The list goes on if its next item doesn't look like a heading, or has another on the line below. It also counts as going on if the request's numbering comes back, as when 4.3 comes after 5.1. With no lead-in, only that counts.
+- An item that looks like a heading, has 5.1 on the line below, and has a number that the request has yet to reach, is section 5 by the same rule.
+- "Item 1.1" cites the inner item of that number, in every list that has one. "Section 1.1" does only if there's no such section.
+
 **A sentence that sounds mandatory and says "the following", "as follows" or "below" is a lead-in,** as if it ended in a colon, when the next line is the first of a lettered or numbered series inside the same section. That may be "A.", "1." or "(a)", or 4.2.1 in section 4.2.
 
 - "Should" doesn't sound mandatory, so after it lines that look like headings are still sections, and are swept.

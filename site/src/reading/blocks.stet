@@ -32,6 +32,12 @@ pub fn Block.counter(self) -> Counter? {
   if @marker?.kind is some(:counter(counter)) { counter } else { none }
 }
 
+// The number of a line such as "1.2 A map". "Section 1.2" and "1.0" are always sections.
+pub fn Block.sub_number(self) -> List<Text>? {
+  some(:section(path)) = @marker?.kind else return none
+  if @text[0].is_digit() and path.size > 1 and path[1] != "0" { path } else { none }
+}
+
 pub fn Block.body(self) -> Str { unicode.trim(@text[@marker_size()..]) }
 
 // The word in its marker, such as "section" or "attachment", if that has one.

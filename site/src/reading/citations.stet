@@ -25,7 +25,13 @@ data Reference { path: List<Text>, from: Size, to: Size }
 data Mention { keyword: Text, references: List<Reference>, within: List<Text>, end: Size }
 
 // The clauses at or under each path, with or without its parts, and the parts that each is in.
-type Index { under: Map<List<Text>, List<Size>>, parts: List<List<Text>>, names_parts: Bool }
+// `inner` has those at or under each inner item, such as 1.1, in whatever list.
+type Index {
+  under: Map<List<Text>, List<Size>>,
+  inner: Map<Text, List<Size>>,
+  parts: List<List<Text>>,
+  names_parts: Bool,
+}
 
 // Returns the document's clauses, each with its citations.
 pub fn with_citations(document: Document) -> List<Clause> {
@@ -46,10 +52,11 @@ pub fn with_citations(document: Document) -> List<Clause> {
 }
 
 fn index_of(clauses: [Clause]) -> Index {
-  var under = Map<List<Text>, List<Size>>()
+  var under = Map<List<Text>, List<Size>>(), inner = Map<Text, List<Size>>()
   for at, clause in clauses {
     if clause.role == :page_mark { continue }
     var path = plain(clause.place.path), shared = 0
+    for label in path.filter(it => it.has('.')) { inner.get_or_insert(label, []).push(at) }
     if whole_attachment(path) is some(whole) { under.get_or_insert(whole, []).push(at) }
     loop {
       for size in shared + 1..=path.size { under.get_or_insert(path[..size], []).push(at) }
@@ -59,7 +66,7 @@ fn index_of(clauses: [Clause]) -> Index {
   }
 
   parts = clauses.map(clause => parts_in(clause.place.path))
-  Index { under, parts, names_parts: parts.any(it => not it.is_empty()) }
+  Index { under, inner, parts, names_parts: parts.any(it => not it.is_empty()) }
 }
 
 // Exhibit A-1 is a part of Exhibit A.
@@ -86,8 +93,14 @@ fn Index.targets(self, path: [Text], citing: [Text]) -> List<Size> {
 }
 
 // The targets in each part that has any. A whole part or attachment stays in one piece.
-fn Index.targets_by_part(self, path: [Text], citing: [Text]) -> List<List<Size>> {
-  targets = @targets(path, citing)
+fn Index.targets_by_part(self, path: [Text], citing: [Text], keyword: Str) -> List<List<Size>> {
+  var targets = @targets(path, citing)
+
+  // An inner item may have the number of a section, and then only "item 1.1" means it.
+  if (targets.is_empty() or keyword == "item") and @inner.get(path.join(".")) is some(items) {
+    targets = items
+  }
+
   if targets.is_empty() or path[path.size - 1].has(' ') { return [targets] }
   var by_part = Map<List<Text>, List<Size>>()
   for target in targets { by_part.get_or_insert(@parts[target], []).push(target) }
@@ -330,7 +343,7 @@ fn resolve(text: Str, mention: Mention, citing: [Text], index: Index) -> List<Ci
       Text(written)
     }
 
-    found = index.targets_by_part(copy mention.within + reference.path, citing)
+    found = index.targets_by_part(copy mention.within + reference.path, citing, keyword)
     is_range = at > 0 and range_joins.has(text[references[at - 1].to..reference.from])
     if is_range and extend_ranges(edit citations[latest..], number, found) { continue }
     latest = citations.size

@@ -1,1 +1,70 @@
-// The lines that extend the number of an item, as 1.1 does under item 1.
+// In a numbered list, 1.1 under item 1 is an inner item. It looks just like a section, so where the
+// request's next section could have that number, this goes by the lines that come after it.
+import ./blocks { Block }
+import ./counting { follows, series_of, starts_series }
+import ./open_lists { OpenList }
+import ./sections { Sections }
+import ./titles { looks_titled }
+
+pub fn extends(number: [Text], item: [Text]) -> Bool {
+  number.size > item.size and number.starts_with(item)
+}
+
+// Whether an inner item could have this number straight after `latest`, as 1.1.1 or 1.2 after 1.1.
+pub fn comes_next(number: [Text], latest: [Text]) -> Bool {
+  (last, outer) = (number[number.size - 1], number[..number.size - 1])
+  latest.starts_with(outer)
+    and if latest.get(outer.size) is some(before) {
+      follows(last, before)
+    } else {
+      starts_series(last)
+    }
+}
+
+// Whether the lines after a number show that it's in a list, and doesn't begin a section.
+pub fn outlasts(list: OpenList, number: [Text], later: [Block], sections: Sections) -> Bool {
+  back = first_step_back(number, later, sections)
+
+  // With no lead-in, 1., 1.1 and 2. may well be the subsections of "Section 1".
+  if list.is_paragraphs { return back is some(at) and later[at].keyword() is none }
+  back is not none or (list.next_item_in(later) is some(at) and is_plainly_item(later[at..]))
+}
+
+fn is_plainly_item(blocks: [Block]) -> Bool {
+  counter = blocks[0].counter() else return false
+  counter.form is :brackets | :bracket
+    or not looks_titled(blocks[0].body())
+    or (blocks.get(1)?.counter() is some(next) and follows(next.label, counter.label))
+}
+
+// Where the numbers after this one stop counting up, if they go back to the request's next section.
+pub fn first_step_back(number: [Text], later: [Block], sections: Sections) -> Size? {
+  var highest = try values_of(number)
+  for at, block in later {
+    path: List<Text> = match block.marker?.kind {
+      some(:part(_)) => return none
+      some(:section(path)) => path
+      some(:counter(it)) if it.form == :point and series_of(it.label) == :arabic => [it.label]
+      else => continue
+    }
+
+    values = try values_of(path)
+    if values <= highest or values[0] > highest[0] + 1 {
+      is_next = if path is [label] { sections.expects_at_top(label) } else { sections.allows(path) }
+      return if is_next { at } else { none }
+    }
+
+    highest = values
+  }
+
+  none
+}
+
+// The letter of "4.2.a" counts for nothing. Returns none for a number such as "IV" or "L.4".
+fn values_of(path: [Text]) -> List<Int>? {
+  _ = try path[0].parse_digits(10)
+  path.map(label => label.parse_digits(10) else 0)
+}
+
+expect comes_next(["1", "1"], ["1"]) and comes_next(["1", "2"], ["1", "1", "4"])
+expect not comes_next(["4", "3"], ["4"]) and not comes_next(["2", "1"], ["1"])

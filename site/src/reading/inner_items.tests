@@ -1,5 +1,6 @@
 import ../rules/review { queue_lines, review_of }
 import ../rules/sweep { swept_quotes }
+import ./page_breaks { amended, met, statuses }
 import ./reader { shape }
 
 pub const sub_numbered = """
@@ -105,5 +106,52 @@ test "the request's own sections after a list are still sections, however long t
   )
   list = List.filled_by(count, at => "{at + 1}. {wording.text}").join("\n")
   source = "{heading}\nBids must include:\n{list}\n\n{following}\nWe pay.\n\n9. Law\n9.1 Ours."
-  expect queue_lines(review_of(source)).size == count
+
+  // "2. Work Plan" just above the request's 2.1 is the heading of section 2.
+  is_heading = wording == :title and count == next and following == "{next}.1 Fees"
+  expect queue_lines(review_of(source)).size == if is_heading { count - 1 } else { count }
+}
+
+fn sections(source: Str) -> List<Text> { shape(source).map(it => Text(it.cut(' ').0)) }
+
+test "a number that could be the next section is that section, unless the list goes on" {
+  opening = "1. Content\nSend:\n1. A letter.\n1.1 Our Name\nIt helps.\n"
+  expect sections("{opening}2. A plan.") == ["1", "1(1)", "1(1)(1.1)", "1(1)", "1(2)"]
+  expect sections("{opening}2. Plan\n2.1 Tasks\n\n2. Law\nOurs.").last_items(3)
+    == ["1(2)", "1(2)(2.1)", "2"]
+  expect sections("{opening}2. Law\nOurs.") == ["1", "1(1)", "1.1", "2"]
+}
+
+test "a list with sub-numbers needs no heading above it, or else no lead-in" {
+  items = "1. A letter.\n1.1 Its name.\n2. A plan.\n2.1 Its tasks."
+  expect queue_lines(review_of("Bids must include:\n{items}")).size == 4
+  expect sections("4.2 Files\n{items}\n4.3 Award")
+    == ["4.2(1)", "4.2(1)(1.1)", "4.2(2)", "4.2(2)(2.1)"]
+  expect sections("Section 1 Files\n{items}\nSection 2 Award") == ["1.1", "1.1", "2", "2.1"]
+}
+
+test "an inner item is under its item, whatever stands between them and whichever it skips" {
+  opening = "4.2 Content\nSend:\n1. A letter.\n"
+  expect queue_lines(review_of("{opening}It's short.\nIt has:\n1.2 A name.")).last_items(3) == [
+    "4.2(1) Content | Send: > A letter. > It's short.",
+    "4.2(1) Content | Send: > A letter. > It has:",
+    "4.2(1)(1.2) Content | Send: > A letter. > It has: > A name.",
+  ]
+  expect sections("{opening}(a) Signed.\n1.1 A name.\n(a) In full.\n1.2 A date.\n2. A plan.")
+    == ["4.2", "4.2(1)", "4.2(1)(a)", "4.2(1)(1.1)", "4.2(1)(1.1)(a)", "4.2(1)(1.2)", "4.2(2)"]
+}
+
+test "an amendment to an inner item reopens what cites it, and not what cites a section" {
+  citing = "\n4.4 Sign item 1.1.\n4.5 Sign Section 1.1.\n4.6 Sign Section 1.2."
+  bid = met("1.1 We sail.\n{sub_numbered}{citing}")
+  expect statuses(amended(bid, "The name", "The full name")).last_items(3)
+    == ["Reopened", "Met", "Met"]
+  expect statuses(amended(bid, "an officer", "a director")).last_items(3)
+    == ["Met", "Met", "Reopened"]
+}
+
+test "lists with sub-numbers don't nest without end" {
+  review = review_of("4.2 Content\nSend:\n{"1. A fee for:\n1.1 A map of:\n".repeat(60)}")
+  expect review.document.clauses.all(it => it.place.path.size <= 25 and it.lead_ins.size <= 25)
+  expect review.queue().size == 120
 }

@@ -1,7 +1,8 @@
 // A line may begin with "1.5" or "(25)" only because a sentence wrapped there. A number that's a
 // marker carries on from an earlier one, so this finds those that don't.
 import ./blocks { Block }
-import ./counting { series_of, starts_series, steps_between }
+import ./counting { follows, series_of, starts_series, steps_between }
+import ./inner_items { comes_next }
 import ./markers { Counter, Kind }
 
 // A request may skip a number or two, as when an amendment has deleted a section.
@@ -12,6 +13,9 @@ type Numbering {
   counters: List<Counter> = [],
   plain: List<List<Text>> = [],
   named: List<List<Text>> = [],
+  // The number of the latest item or inner item of a list, and the section that the list began in.
+  item: List<Text> = [],
+  around_list: List<Text> = [],
 }
 
 pub fn mark_out_of_sequence(edit lines: [Block]) {
@@ -30,6 +34,11 @@ fn Numbering.add(edit self, kind: Kind, is_named: Bool) -> Bool {
     :counter(counter) => {
       is_expected = @expects(counter)
       @counters.push(counter)
+      if counter.label == "1" { @around_list = @plain.last() else [] }
+      if counter.label == "1" or (@item.first() is some(last) and follows(counter.label, last)) {
+        @item = [counter.label]
+      }
+
       is_expected
     }
     :section(path) => {
@@ -40,7 +49,12 @@ fn Numbering.add(edit self, kind: Kind, is_named: Bool) -> Bool {
         or (not is_named and earlier.is_empty() and is_next_section(path, []))
       earlier.push(path)
       @counters.push(Counter { label: path[0], form: :point })
-      is_expected
+      if is_named { return is_expected }
+      is_inner = path.size > 1 and comes_next(path, @item)
+      ends_list =
+        not @item.is_empty() and not @around_list.is_empty() and is_next_section(path, @around_list)
+      if is_inner { @item = path } else if ends_list or is_expected { @item.clear() }
+      is_expected or is_inner or ends_list
     }
   }
 }

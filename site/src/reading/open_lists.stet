@@ -3,6 +3,7 @@
 import ../rules/document { Clause, Place }
 import ./blocks { Block }
 import ./counting { follows, series_of, starts_series }
+import ./inner_items { comes_next, extends }
 import ./markers { Counter, Kind }
 
 // With no headings, each list may be under the last item of the one before. Hundreds of them would
@@ -35,6 +36,13 @@ pub fn OpenList.holds(self, section: Place) -> Bool {
     and section.path.starts_with(@place.path)
 }
 
+// The number of its latest item, such as ["1"] or ["1", "2"], if more items may follow that.
+pub fn OpenList.number(self) -> List<Text>? {
+  :counter(counter) = @kind else return none
+  if @is_over or not counter.label[0].is_digit() { return none }
+  counter.label.split('.').list().map(label => Text(label))
+}
+
 pub fn OpenList.is_level_with(self, block: Block) -> Bool { (@indent - block.indent).abs() < 2 }
 
 fn OpenList.expects(self, counter: Counter) -> Bool {
@@ -47,7 +55,13 @@ fn OpenList.expects(self, counter: Counter) -> Bool {
 // Where the list goes on, if that's before a section such as 4.2 or "Section 5" that's outside it,
 // and before another list of its kind.
 pub fn OpenList.next_item_in(self, later: [Block]) -> Size? {
+  own = @number()
   for at, block in later {
+    if own is some(item) and block.sub_number() is some(number) {
+      if extends(number, item) { continue }
+      if comes_next(number, item) { return at }
+    }
+
     if block.marker?.kind is some(:section(path)) {
       return if @holds(Place { path }) and not starts_series(path[@place.path.size]) {
         at
@@ -97,7 +111,7 @@ pub fn OpenList.close(self, edit clauses: [Clause]) {
   @put_under_item(edit clauses, @item_end() + (size else after.size))
 }
 
-fn OpenList.put_under_item(self, edit clauses: [Clause], end: Size) {
+pub fn OpenList.put_under_item(self, edit clauses: [Clause], end: Size) {
   item = copy clauses[@item[0]]
   (section, labels) = section_and_labels(item.place)
   for edit clause in clauses[@item_end()..end] {

@@ -4,6 +4,7 @@ import ./blocks { Block, ends_in_stop }
 import ./contents { Row, comes_again, other_rows }
 import ./counting { follows, series_of, starts_series }
 import ./cues { cue_of, points_ahead }
+import ./inner_items { comes_next, extends, first_step_back, outlasts }
 import ./markers { Counter, Kind, is_part }
 import ./open_lists { OpenList, list_before, most_lead_ins }
 import ./sections { Sections }
@@ -48,6 +49,12 @@ fn Outline.add(edit self, block: Block, later: [Block]) {
     return @add_page_mark(block)
   }
 
+  if block.sub_number() is some(number) and @is_inner_item(number, later) {
+    @add_inner_item(block, number)
+    @previous = block
+    return
+  }
+
   kind = copy block.marker?.kind
   is_section = match kind {
     some(:section(_) | :hashes) => true
@@ -65,7 +72,7 @@ fn Outline.add(edit self, block: Block, later: [Block]) {
     some(marker) if is_section => @add_section(block, marker)
     some(:counter(Counter { form: :bare, .. }) | :part(_)) =>
       @add_prose(Block { ..block, marker: none }, later)
-    some(marker) => @add_item(block, marker)
+    some(marker) => @add_item(block, marker, @list_for(block, marker))
     none => @add_prose(block, later)
   }
 
@@ -98,7 +105,10 @@ fn Outline.begins_section(self, counter: Counter, block: Block, later: [Block]) 
       and (is_expected or (label == "1" and @sections.is_empty()))
   }
 
-  if next?.marker?.kind is some(:section([first, "1"])) and first == label { return true }
+  if next?.marker?.kind is some(:section([first, "1"])) and first == label {
+    return not @has_inner_items(counter, block, later)
+  }
+
   if starts_series(label) and (@previous.ends_in_colon() or @points_to(label)) { return false }
   is_in_run =
     next?.counter() is some(after) and after.form == :point and follows(after.label, label)
@@ -108,6 +118,38 @@ fn Outline.begins_section(self, counter: Counter, block: Block, later: [Block]) 
 
   stands_apart = block.follows_blank or titles.is_in_capitals(block.body()) or not @follows_item()
   is_expected and is_titled and stands_apart and not is_in_run and not @is_too_soon(label, later)
+}
+
+// Whether a "3." that has 3.1 on the next line is an item all the same.
+fn Outline.has_inner_items(self, counter: Counter, block: Block, later: [Block]) -> Bool {
+  (label, is_titled) = (counter.label, titles.looks_titled(block.body()))
+  if later[0].sub_number() is none { return false }
+  is_paragraphs = if label == "1" {
+    not (@previous.ends_in_colon()
+      or @points_to(label)
+      or (@are_flagged(@introduction) and not is_titled))
+  } else {
+    @lists[list_before(@lists, counter, block) else return false].is_paragraphs
+  }
+
+  list = OpenList {
+    kind: :counter(counter),
+    indent: 0,
+    lead_ins: [],
+    place: Place {},
+    is_paragraphs,
+  }
+
+  may_be_section = is_paragraphs or (is_titled and @sections.is_before(label))
+  not may_be_section or outlasts(list, [label], later, @sections)
+}
+
+// Where the number could be the request's next section too, the list has to go on after it.
+fn Outline.is_inner_item(self, number: [Text], later: [Block]) -> Bool {
+  list = @lists.last_where(it => it.number() == number[..1]) else return false
+  if not (list.is_paragraphs or @sections.allows(number)) { return true }
+  @lists.any(it => it.number() is some(latest) and comes_next(number, latest))
+    and outlasts(list, number, later, @sections)
 }
 
 // Whether a list has more items to come, so that "1. Name" or "Attachment A" is under its latest.
@@ -136,7 +178,8 @@ fn Outline.is_too_soon(self, label: Str, later: [Block]) -> Bool {
       some(:part(_)) => is_in_part = true
       some(:section(_)) if is_in_part => return false
       some(:section([number])) => return number == label and @sections.expects_at_top(label)
-      some(:section(path)) => return follows(label, path[0])
+      some(:section(path)) =>
+        return follows(label, path[0]) or first_step_back([label], later, @sections) is not none
       some(:counter(it)) if it.form == :point and series_of(it.label) == series_of(label) => {
         // If the count goes on past an attachment, that was only named under an item.
         if is_in_part and starts_series(it.label) { return false }
@@ -212,8 +255,28 @@ fn Outline.add_prose(edit self, block: Block, later: [Block]) {
   @add_sentences(block, :sentence, @sections.place(), [])
 }
 
-fn Outline.add_item(edit self, block: Block, kind: Kind) {
-  if @list_for(block, kind) is some(depth) {
+fn Outline.add_inner_item(edit self, block: Block, number: [Text]) {
+  kind = Kind.counter(Counter { label: number.join("."), form: :point })
+  outer = @lists.find_last_where(it => it.number() is some(item) and extends(number, item))
+    else panic("no item has that number")
+  if @lists.get(outer + 1)?.number()?.size is some(size) and size > 1 {
+    return @add_item(block, kind, outer + 1)
+  }
+
+  // Whatever stands between an item and its first inner item is under it, even if it's the last.
+  @close_lists(outer + 1)
+  @lists[outer].put_under_item(edit @clauses, @clauses.size)
+  @sections.set_subheading(@lists[outer].subheading)
+  if not @follows_lead_in() or @follows_item() { @last = @lists[outer].item.last() }
+  last = @last else panic("a list has no item")
+  @introduction = @lists[outer].lead_ins + @lists[outer].item
+  @introduction.push_unique(last)
+  @add_item(block, kind, none)
+}
+
+// `joined` is the depth of the list that it belongs to, if that has begun.
+fn Outline.add_item(edit self, block: Block, kind: Kind, joined: Size?) {
+  if joined is some(depth) {
     @go_on(depth)
   } else if @introduction.size > most_lead_ins and not @lists.is_empty() {
     @go_on(@lists.size - 1)

@@ -1,6 +1,6 @@
 // Follows a document's numbering, to say which section each line is in.
 import ../rules/document { Place }
-import ./counting { count_alike, follows, series_of, starts_series }
+import ./counting { count_alike, follows, series_of, starts_series, steps_between }
 import ./markers { is_part }
 
 // `lead_ins` introduce the subsections, where those are the items of a list. A level `is_counted`
@@ -70,6 +70,31 @@ fn Sections.level_before(self, label: Str) -> Size? {
 pub fn Sections.expects(self, label: Str) -> Bool { @level_before(label) is not none }
 
 pub fn Sections.expects_at_top(self, label: Str) -> Bool { @level_before(label) == 0 }
+
+// Whether the next section could have a number such as "4.2". It may skip some inside section 4.
+pub fn Sections.allows(self, number: [Text]) -> Bool {
+  if @levels.is_empty() {
+    return number[0] == "1" or @parts.any(part => part.label.ends_with(" {number[0]}"))
+  }
+
+  if @expects(number[0]) { return true }
+  top = @levels.find_last_where(level => {
+    level.is_counted
+      and series_of(level.label) != :upper_letter
+      and count_alike(level.label, number[0])
+  }) else return false
+
+  own = @levels[top + 1..].filter(level => not level.is_counted).map(level => level.label)
+  depth = own.common_prefix(number[1..]).size
+  label = number.get(depth + 1) else return false
+  depth == own.size or steps_between(own[depth], label) is not none
+}
+
+// Whether a section that's still to come could have a lone number such as "5".
+pub fn Sections.is_before(self, label: Str) -> Bool {
+  if @levels.is_empty() { return label == "1" }
+  @levels.any(level => level.is_counted and steps_between(level.label, label) is not none)
+}
 
 pub fn Sections.is_empty(self) -> Bool { @levels.is_empty() }
 

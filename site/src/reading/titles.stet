@@ -3,6 +3,7 @@ import unicode
 import ../rules/document { on_one_line }
 import ./blocks { ends_in_join }
 import ./cues { cue_of, starts_with_command }
+import ./sentences { later_sentences }
 import ./words { has_digit, has_phrase, starts_in_lower_case, words_of }
 
 const longest_title = 10
@@ -62,6 +63,13 @@ pub fn is_run_in_title(sentence: Str) -> Bool {
     and not has_phrase(words, ["we", "you", "it", "they", "a", "an", "the"])
     and is_title(title)
     and cue_of(title) is none
+}
+
+// Whether what follows a number is a title, or begins with one, as a section's first line does.
+pub fn looks_titled(body: Str) -> Bool {
+  is_title(body)
+    or is_contents_line(body)
+    or (later_sentences(body).first() is some(second) and is_run_in_title(body[..second]))
 }
 
 // Whether a line is from a table of contents, as in "Scope ........ 4".
