@@ -1,3 +1,4 @@
+import ../reading/page_breaks { met, statuses }
 import ../reading/reader { read }
 import ./matching { origins_of }
 import ./review { decide, find, open_wordings, review_of }
@@ -117,4 +118,44 @@ test "a reference is reopened if the two clauses that it cites change places" {
   decide(edit review, "Put", :mandatory)
   expect open_wordings(amended(review, "ink.\n1.2 We use chalk", "chalk.\n1.2 We use ink"))
     == ["Put Section 1.1 over Section 1.2."]
+}
+
+pub const optional_services = """
+  3. Optional Services
+  3.1 Surveys
+  The Consultant shall survey 400 residents.
+  3.2 Workshops
+  The Consultant shall hold two workshops.
+  4. Fees
+  4.1 Invoices
+  Invoices must be sent monthly.
+  4.2 Price
+  The fee must cover the work in Section 3.1.
+  """
+
+test "a new outer heading reopens what's under it and what cites that, and new numbers don't" {
+  bid = met(optional_services).amended(read(optional_services.replace("Optional", "Required")))
+  expect statuses(bid) == ["Reopened", "Reopened", "Met", "Reopened"]
+  expect bid.amendments[0].changes
+      .filter(it => it.was is not none)
+      .map(it => { "{it.section} {it.effect.name}" })
+    == ["3.1 Surveys heading_changed", "3.2 Workshops heading_changed", "4.2 Price cited_changed"]
+  renumbered = met(optional_services).amended(read(optional_services.replace("\n4.", "\n5.")))
+  expect statuses(renumbered) == ["Met", "Met", "Met", "Met"]
+}
+
+test "a clause that moves to the same heading in another lot is reopened" {
+  moved = "The Supplier shall send three samples."
+  source = """
+    1. Lot One
+    1.1 Samples
+    {moved}
+    Samples must be labeled.
+    2. Lot Two
+    2.1 Samples
+    Samples must be sealed.
+    """
+  bid = met(source).amended(read("{source.replace("{moved}\n", "")}\n{moved}"))
+  expect statuses(bid) == ["Met", "Met", "Reopened"] and open_wordings(bid.review) == [moved]
+  expect bid.review.document.clauses[find(bid.review, moved)].place.number() == "2.1"
 }
