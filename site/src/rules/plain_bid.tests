@@ -39,12 +39,23 @@ type Edit =
   | move_to(Pick)
   | wrap
   | break_page
+  | retitle(is_outer: Bool)
 
 type Action = work(Work) | amend(Edit) | reload
 data Step { paragraph: Pick, line: Items, action: Action }
 type Steps = List<Step> where it.size <= 12
 
-data Model { paragraphs: List<Paragraph> = [], next_id: Int = 0, gap: Text = " " }
+// The paragraphs are in one section, which is in an annex. `titles` counts the changes to each.
+data Model {
+  paragraphs: List<Paragraph> = [],
+  next_id: Int = 0,
+  gap: Text = " ",
+  titles: (Int, Int) = (0, 0),
+}
+
+fn Model.headings(self) -> List<Text> {
+  ["Lot{"s".repeat(@titles.0)}", "Work{"s".repeat(@titles.1)}"]
+}
 
 fn Model.new_line(edit self) -> Line {
   @next_id += 1
@@ -71,7 +82,7 @@ fn Paragraph.wording(self, at: Int) -> Text {
 }
 
 fn Model.source(self) -> Text {
-  var source = "1. Work\n"
+  var source = "Annex A {@headings()[0]}\n1. {@headings()[1]}\n"
   for number, paragraph in @paragraphs {
     for at in 0..paragraph.lines.size {
       marker = if at == 0 { "1.{number + 1}" } else { "({Char(u8('a' + at - 1))})" }
@@ -82,19 +93,30 @@ fn Model.source(self) -> Text {
   source
 }
 
+fn Model.cited_by(self, number: Int) -> List<Text> {
+  target = @paragraphs[number].cites else return []
+  other = @paragraphs.get(target) else return []
+  if target == number and other.lines.size == 1 { return [] }
+  List.filled_by(other.lines.size, at => other.wording(at))
+}
+
+fn Model.unjudged_and_citing_nothing(self) -> List<Int> {
+  var ids = List<Int>()
+  for number, paragraph in @paragraphs {
+    if not @cited_by(number).is_empty() { continue }
+    ids.append(paragraph.lines.filter(it => it.kind is none).map(it => it.id))
+  }
+
+  ids
+}
+
 // All the words that each line's verdict rests on, by its id.
 fn Model.grounds(self) -> Map<Int, List<Text>> {
   var grounds = Map<Int, List<Text>>()
   for number, paragraph in @paragraphs {
-    var cited = List<Text>()
-    if paragraph.cites is some(target) and @paragraphs.get(target) is some(other) {
-      if target != number or other.lines.size > 1 {
-        cited = List.filled_by(other.lines.size, at => other.wording(at))
-      }
-    }
-
+    cited = @cited_by(number)
     for at, line in paragraph.lines {
-      grounds[line.id] = [paragraph.wording(0), paragraph.wording(at)] + cited
+      grounds[line.id] = [paragraph.wording(0), paragraph.wording(at)] + cited + @headings()
     }
   }
 
@@ -120,9 +142,9 @@ fn Model.reopen_orphans(edit self) {
   @reopen(line => line.original is some(id) and not obligations.has(id))
 }
 
-// The heading is clause 0.
+// The headings are clauses 0 and 1.
 fn Model.clause_of(self, id: Int) -> Size {
-  (@lines().find_where(it => it.id == id) else panic("there's no such line")) + 1
+  (@lines().find_where(it => it.id == id) else panic("there's no such line")) + 2
 }
 
 fn work(edit model: Model, edit review: Review, number: Int, at: Int, task: Work) {
@@ -179,10 +201,13 @@ fn Model.amend(edit self, number: Int, at: Int, change: Edit) {
     }
     :wrap => @gap = "\r\n"
     :break_page => @gap = "\n\nPage 2 of 9\n\n"
+    :retitle(is_outer) => if is_outer { @titles.0 += 1 } else { @titles.1 += 1 }
   }
 
+  // A new title alone queues no line that had no verdict, unless it cites text under that title.
   after = @grounds()
-  @reopen(line => before.get(line.id) != after.get(line.id))
+  untouched = if change is :retitle(_) { @unjudged_and_citing_nothing() } else { [] }
+  @reopen(line => before.get(line.id) != after.get(line.id) and not untouched.has(line.id))
   @reopen_orphans()
 }
 
@@ -195,7 +220,7 @@ fn expect_agreement(model: Model, bid: Bid) {
       if line.is_reopened or (is_flagged and line.kind is none) { open.push(paragraph.wording(at)) }
       if line.kind is some(:mandatory | :scored) or (line.kind == :repeat and line.is_reopened) {
         letter = if at == 0 { "" } else { "({Char(u8('a' + at - 1))})" }
-        section = "1.{number + 1}{letter} Work"
+        section = "Annex A, 1.{number + 1}{letter} {model.headings()[1]}"
         listed.push(
           (section, paragraph.wording(at), line.kind, line.is_reopened, line.owner, line.is_done)
         )

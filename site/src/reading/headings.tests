@@ -1,0 +1,81 @@
+import ./page_breaks { amended, met, statuses }
+import ./reader { read }
+
+// The ways to number three levels of headings. `#` counts each level's headings in the one above,
+// `+` counts them through the request, and `^` is the count of the level above.
+table Scheme | outer: Str         | middle: Str   | inner: Str {
+  dotted     | "#. "              | "^.# "        | "^^.^.# "
+  zeros      | "#.0 "             | "^.# "        | "^^.^.# "
+  named      | "Section # "       | "^.# "        | "^^.^.# "
+  numerals   | "SECTION I#. "     | "^.# "        | "^^.^.# "
+  restarting | "SECTION I#. "     | "#. "         | "^.# "
+  articles   | "Article # "       | "#. "         | "^.# "
+  parts      | "PART # – "        | "#. "         | "^.# "
+  through    | "PART # – "        | "Section + "  | "+^.# "
+  lettered   | "Part A# – "       | "+. "         | "+^.# "
+  attached   | "Attachment A# – " | "#. "         | "^.# "
+  two_lines  | "Attachment A#\n"  | "Section #\n" | "^.# "
+  markdown   | "## A#. "          | "### #. "     | "#### ^.# "
+}
+
+// Where a section is, counting from 0 at each level.
+data Position { outer: Int, middle: Int, inner: Int }
+
+fn Position.titles(self) -> List<Text> {
+  (lot, work) = (["North", "South"][@outer], ["Roads", "Parks"][@middle])
+  ["Lot {lot}", "{lot} {work}", "{lot} {work} {["Design", "Upkeep"][@inner]}"]
+}
+
+fn Scheme.number(self, at: Position, depth: Int) -> Text {
+  counts = [at.outer + 1, at.middle + 1, at.inner + 1]
+  pattern = [@outer, @middle, @inner][depth]
+  hashes = if self == :markdown { depth + 2 } else { 0 }
+  through = "{at.outer * 2 + at.middle + 1}"
+  number = pattern[hashes..]
+    .replace("I#", "I".repeat(counts[0]))
+    .replace("A#", ["A", "B"][at.outer])
+    .replace("+^", through)
+    .replace("+", through)
+    .replace("^^", "{counts[0]}")
+    .replace("^", "{counts[max(depth - 1, 0)]}")
+    .replace("#", "{counts[depth]}")
+  "{pattern[..hashes]}{number}"
+}
+
+const positions: List<Position> =
+  List.filled_by(8, at => Position { outer: at / 4, middle: at / 2 % 2, inner: at % 2 })
+
+// Every section says the same, so only its headings tell its clause from the others.
+fn request_in(scheme: Scheme) -> Text {
+  var source = ""
+  for at in positions {
+    first = if at.inner > 0 { 2 } else if at.middle > 0 { 1 } else { 0 }
+    for depth in first..3 {
+      source.add("{scheme.number(at, depth)}{at.titles()[depth]}\n")
+    }
+
+    source.add("The crew shall mow.\n")
+  }
+
+  source
+}
+
+type Pick = Int where 0 <= it < 8
+type Depth = Int where 0 <= it < 3
+
+test "retitling any heading reopens just the clauses inside it, however they're numbered" (
+  pick: Pick,
+  depth: Depth,
+) {
+  set_time_limit(2m)
+  scheme = Scheme.all[each(0..Scheme.all.size)]
+  title = positions[pick].titles()[depth]
+  expect statuses(amended(met(request_in(scheme)), "{title}\n", "{title} Extras\n"))
+    == positions.map(at => Text(if at.titles().has(title) { "Reopened" } else { "Met" }))
+}
+
+test "numbering the same headings in any other way reopens nothing" (from: Scheme, to: Scheme) {
+  set_time_limit(2m)
+  bid = met(request_in(from)).amended(read(request_in(to)))
+  expect statuses(bid) == List.filled(8, "Met")
+}
