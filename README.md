@@ -92,6 +92,15 @@ A PDF may wrap a sentence just before "1.5", "(25)", "Section 6.2" or "Attachmen
 - A part runs to the next part or exhibit. An exhibit may have parts of its own. Lines that only list the parts, one straight after another, don't begin them.
 - A citation names a part as in "paragraph 2.1 of Part 1", "in Part 1", "(Part 1)" or ", Part 1", or as in "Part 1, paragraph 2.1". It has to write it as the heading does, so "Part 2" doesn't find Part II, and its paragraph is reported as missing.
 
+## Headings
+
+**A clause has changed if any numbered section, part or attachment around it is retitled, or if it moves under different titles.** It's reopened, with any clause that cites it, and rulings on their pairs lapse. The card shows the old headings and the new. Renumbering alone reopens nothing, but retitling a chapter reopens every verdict in it.
+
+- A section is around a clause even if the clause's number doesn't name it, as "SECTION III" or "PART 2" is around 3.1.
+- A title is what follows the number, or else a heading on the line below. It has ten words at most, and a sentence that ends in a full stop or a colon isn't one.
+- A heading with no number counts only as far as the next heading. So "OPTIONAL SERVICES" or "Part One" above "3.1 Surveys" can change without reopening anything, though it's swept again.
+- New headings alone don't queue text that has no verdict. It's swept again, and what cites it is queued.
+
 ## Citations
 
 A citation is a number after a word such as "Section", "Sec.", "paragraph" or "§", and may go on as a list or a range, as in "Sections 4.1 and 5" or "4.2(a) to (c)". A number such as 4.2 by itself is one only if there's such a section, and it's in brackets or follows a word such as "see", "in" or "by". A heading may cite too. In an attachment, "Section 1" is its own, and "Section 1 of the RFP" isn't. A reference by title alone, or to a table or a form, isn't followed.

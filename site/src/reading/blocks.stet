@@ -46,6 +46,9 @@ pub fn Block.keyword(self) -> Text? {
   if section_words.has(word) or part_words.has(word) { word } else { none }
 }
 
+// The "##" of a heading in Markdown, or else "".
+pub fn Block.hashes(self) -> Str { unicode.split_prefix_where(@text, char => char == '#').0 }
+
 pub fn Block.is_marked_item(self) -> Bool { @marker?.kind is some(:bullet(_) | :counter(_)) }
 
 pub fn Block.may_begin_section(self) -> Bool {

@@ -79,3 +79,29 @@ test "numbering the same headings in any other way reopens nothing" (from: Schem
   bid = met(request_in(from)).amended(read(request_in(to)))
   expect statuses(bid) == List.filled(8, "Met")
 }
+
+fn headings_of_last(source: Str) -> List<Text> {
+  read("{source}\nWe row.").clauses.last()?.place.headings() else []
+}
+
+test "a section is inside just the sections that are still open" {
+  (source, headings) = each(
+    ("3. Work\nOPTIONS", "Work, OPTIONS"),
+    ("3. What You Must Send\n3.1 Forms", "What You Must Send, Forms"),
+    ("2. Work\nA. Roads\nWe pave.\nB. Parks\nWe mow.\n3.1 Fees", "Fees"),
+    ("1. Aims\nWe sail.\n2. Work\n2.1 Roads\nVOLUME TWO\n1. Terms\n1.1 Fees", "Terms, Fees"),
+    ("Section 2 Work\nWe mow.\n3. Terms\n3.1 Fees", "Terms, Fees"),
+    ("PART 1 Rules\n1.1 Aims\n2.1 Fees", "Rules, Fees"),
+    ("PART 1 Rules\n1.1 Aims\nAttachment A Forms\n1. Fees", "Forms, Fees"),
+  )
+  expect headings_of_last(source).join(", ") == headings
+}
+
+test "of two clauses that differ only in their outer headings, the one that stays keeps its verdict" {
+  lots: List<Text> = [
+    "1. Lot One\n1.1 Samples\nSend three.\n",
+    "2. Lot Two\n2.1 Samples\nSend three.\n",
+  ]
+  bid = met(lots.join("")).amended(read(lots[each(0, 1)]))
+  expect statuses(bid) == ["Met"]
+}

@@ -121,7 +121,7 @@ pub fn OpenList.put_under_item(self, edit clauses: [Clause], end: Size) {
     // A numbered paragraph may have subsections, which keep their own headings.
     (own_section, own_labels) = section_and_labels(clause.place)
     if own_section == section {
-      clause.place.heading = item.place.heading
+      clause.place = Place { ..item.place, path: clause.place.path }
       if clause.role == :heading { clause.role = :sentence }
     }
 

@@ -201,7 +201,7 @@ fn Outline.add_section(edit self, block: Block, kind: Kind) {
   before = copy @sections
   match kind {
     :part(name) => @sections.enter_part(name)
-    :section(path) => @sections.enter(path)
+    :section(path) => @sections.enter(path, keyword: block.keyword() else block.hashes())
     :counter(counter) => @sections.count(counter.label)
     else => return @add_subheading(block)
   }
@@ -232,6 +232,9 @@ fn Outline.add_section(edit self, block: Block, kind: Kind) {
   } else {
     @add_to_last_list(block, @sections.place())
   }
+
+  // "3. What You Must Send" is queued as a sentence, but it heads what comes after it too.
+  if not is_heading and titles.may_be_title(body) { @sections.describe(titles.bare_title(body)) }
 }
 
 fn Outline.add_subheading(edit self, block: Block) {
@@ -241,7 +244,10 @@ fn Outline.add_subheading(edit self, block: Block) {
     if list.kind is :bullet(_) or list.is_paragraphs { list.is_over = true }
   }
 
-  @sections.set_subheading(titles.bare_title(block.body()))
+  // A title may be on the line below "Attachment A", and then it outlasts the next heading.
+  title = titles.bare_title(block.body())
+  if @previous.may_begin_section() and @previous.body().is_empty() { @sections.describe(title) }
+  @sections.set_subheading(title)
   @add_sentences(block, :sentence, @sections.place(), [], has_title: is_heading)
 }
 

@@ -1,6 +1,7 @@
 // Follows a document's numbering, to say which section each line is in.
 import ../rules/document { Place }
 import ./counting { count_alike, follows, series_of, starts_series, steps_between }
+import ./headings { Headings }
 import ./markers { is_part }
 
 // `lead_ins` introduce the subsections, where those are the items of a list. A level `is_counted`
@@ -8,12 +9,13 @@ import ./markers { is_part }
 data Level { label: Text, title: Text = "", is_counted: Bool = true, lead_ins: List<Size> = [] }
 
 // Hundreds of headings may all be "1.", as in Markdown. Nesting them all would freeze the page.
-const most_levels = 20
+pub const most_levels = 20
 
 pub type Sections {
   // The attachment or the part that the levels are in, and any parts inside that.
   parts: List<Level> = [],
   levels: List<Level> = [],
+  headings: Headings = Headings(),
   // A heading with no number, which stands until the next heading.
   pub readonly subheading: Text? = none,
 }
@@ -23,12 +25,16 @@ pub fn Sections.new() -> Sections { Sections {} }
 pub fn Sections.place(self) -> Place {
   levels = @parts + @levels
   title = levels.last_where(level => not level.title.is_empty())?.title else ""
-  Place { path: levels.map(level => level.label), heading: @subheading else title }
+  heading = Text(@subheading else title)
+  var outer_headings = @headings.titles()
+  if outer_headings.find_last_where(it => it == heading) is some(at) { outer_headings.remove(at) }
+  Place { path: levels.map(level => level.label), heading, outer_headings }
 }
 
 pub fn Sections.enter_part(edit self, name: Str) {
   depth = if is_part(name) { @depth_of_part(name.trim_prefix("Part ")) } else { 0 }
-  self = Sections { parts: @parts[..depth] + [Level { label: name }] }
+  @headings.enter_part(name, depth)
+  self = Sections { parts: @parts[..depth] + [Level { label: name }], headings: @headings }
 }
 
 // A first part is inside the attachment, or the other kind of part, that it comes after.
@@ -39,10 +45,11 @@ fn Sections.depth_of_part(self, number: Str) -> Size {
   open.find_where(it => series_of(it) == series_of(number)) else open.size
 }
 
-// Enters a section that gives its whole number, such as "4.2".
-pub fn Sections.enter(edit self, number: [Text]) {
+// Enters a section that gives its whole number, such as "4.2", perhaps after a word like "section".
+pub fn Sections.enter(edit self, number: [Text], keyword: Str = "") {
   // "4.0" is how some documents write section 4.
   path = if number is [_, "0"] { number[..1] } else { number }
+  @headings.enter(path, keyword: keyword)
   shared = @levels.map(level => level.label).common_prefix(path[..path.size - 1]).size
   @levels.truncate(shared)
   for label in path[shared..] {
@@ -52,6 +59,7 @@ pub fn Sections.enter(edit self, number: [Text]) {
 
 // Enters a section that gives only its own number or letter, as "B." does under "II.".
 pub fn Sections.count(edit self, label: Str) {
+  @headings.enter([label])
   depth = @level_before(label)
     else if starts_series(label) {
       @levels.size
@@ -114,12 +122,16 @@ pub fn Sections.is_first_inside(self, before: Sections) -> Bool {
 // Gives a title to the section that was just entered.
 pub fn Sections.name(edit self, title: Str) {
   @subheading = none
+  @headings.name(title)
   if edit @levels.last() is some(level) {
     level.title = title
   } else if edit @parts.last() is some(part) {
     part.title = title
   }
 }
+
+// Gives it a title that's compared at an amendment, but isn't part of its name.
+pub fn Sections.describe(edit self, title: Str) { @headings.name(title) }
 
 pub fn Sections.set_subheading(edit self, take title: Text?) { @subheading = title }
 

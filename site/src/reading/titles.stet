@@ -1,7 +1,7 @@
 // Tells a title from a sentence. A heading isn't queued, so any doubt goes to the sentence.
 import unicode
 import ../rules/document { on_one_line }
-import ./blocks { ends_in_join }
+import ./blocks { ends_in_join, ends_in_stop }
 import ./cues { cue_of, starts_with_command }
 import ./sentences { later_sentences }
 import ./words { has_digit, has_phrase, starts_in_lower_case, words_of }
@@ -19,6 +19,13 @@ pub fn is_title(text: Str) -> Bool {
   if text.bytes.last() is some('.' | '?' | '!' | ',') { return false }
   if has_digit(text) and cue_of(text) is not none { return false }
   not starts_with_command(words) or words.size <= 2
+}
+
+// Whether a line is as short and as bare as a title, whatever its words.
+pub fn may_be_title(text: Str) -> Bool {
+  words_of(text).size <= longest_title
+    and not (starts_in_lower_case(text) or ends_in_join(text) or ends_in_stop(text))
+    and text.bytes.last() is not some(',' | ':')
 }
 
 // Whether a text has a main verb, as "Bids must be signed" has and "Bids that are signed" hasn't.

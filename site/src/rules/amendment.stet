@@ -28,7 +28,8 @@ pub fn amend(before: Review, after: Document, origins: [Size?], number: Int) -> 
           result.is_open(index)
             or (was.wording == now.wording
               and was.lead_ins == now.lead_ins
-              and was.cited == now.cited)
+              and was.cited == now.cited
+              and was.cited_headings == now.cited_headings)
         }
       }
     }
@@ -79,9 +80,7 @@ pub fn amend(before: Review, after: Document, origins: [Size?], number: Int) -> 
 }
 
 fn is_reworded(before: Basis, after: Basis) -> Bool {
-  before.wording != after.wording
-    or before.lead_ins != after.lead_ins
-    or before.cited != after.cited
+  before.wording != after.wording or before.lead_ins != after.lead_ins or not before.cites_as(after)
 }
 
 fn carry(before: Review, after: Document, origins: [Size?], index: Size, number: Int) -> Mark {
@@ -105,7 +104,7 @@ fn carry(before: Review, after: Document, origins: [Size?], index: Size, number:
 // If she has yet to look at an earlier amendment, she's shown all that's changed since her verdict.
 fn cause_for(mark: Mark, was: Basis, number: Int) -> Cause {
   match mark.reopening?.cause {
-    some(:amended(_, earliest)) => :amended(number, earliest)
+    some(:amended(_, earliest)) => :amended(number, earliest.completed_from(was))
     else => :amended(number, was)
   }
 }

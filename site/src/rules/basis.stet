@@ -2,7 +2,26 @@
 // that has only been renumbered or laid out again has the same basis.
 import ./document { Citation, Document }
 
-pub data Basis { heading: Text, lead_ins: List<Text>, wording: Text, cited: List<Text> }
+pub data Basis {
+  heading: Text,
+  // This is none in a basis that was saved before outer headings counted.
+  outer_headings: List<Text>? = none,
+  lead_ins: List<Text>,
+  wording: Text,
+  cited: List<Text>,
+  // The headings of each cited clause, or none where they're those of the one before it.
+  cited_headings: List<List<Text>?> = [],
+}
+
+// A basis that was saved without these headings is taken to have had those of a later one.
+pub fn Basis.completed_from(self, later: Basis) -> Basis {
+  if @outer_headings is not none { return self }
+  Basis { ..self, outer_headings: later.outer_headings, cited_headings: later.cited_headings }
+}
+
+pub fn Basis.cites_as(self, other: Basis) -> Bool {
+  @cited == other.cited and @cited_headings == other.cited_headings
+}
 
 // Whether `other` is one of some targets, or leads in to one.
 spec fn is_among(document: Document, targets: [Size], other: Size) -> Bool {
@@ -26,6 +45,7 @@ spec fn is_cited_in(document: Document, citations: [Citation], other: Size) -> B
 pub fn basis_of(document: Document, index: Size) -> Basis {
   spec own = document.clauses[index]
   claim result.wording == document.wording(index) and result.heading == own.place.heading
+  claim result.outer_headings == own.place.outer_headings
   claim result.lead_ins == own.lead_ins.map(lead_in => document.wording(lead_in))
 
   // It has all that's cited, and nothing else, which would reopen the clause without cause.
@@ -39,12 +59,39 @@ pub fn basis_of(document: Document, index: Size) -> Basis {
     }
   }
 
-  clause = document.clauses[index]
+  (clause, cited) = (document.clauses[index], cited_by(document, index))
   Basis {
     heading: clause.place.heading,
+    outer_headings: clause.place.outer_headings,
     lead_ins: wordings(document, clause.lead_ins),
     wording: document.wording(index),
-    cited: wordings(document, cited_by(document, index)),
+    cited: wordings(document, cited),
+    cited_headings: headings_of(document, cited),
+  }
+}
+
+// A cited attachment may have hundreds of clauses under one heading, and a basis is saved.
+fn headings_of(document: Document, indexes: [Size]) -> List<List<Text>?> {
+  all = indexes.map(index => document.clauses[index].place.headings())
+  List.filled_by(all.size, at => if at > 0 and all[at] == all[at - 1] { none } else { all[at] })
+}
+
+// If two clauses have one basis, then each clause that they cite is under the same headings.
+pub proof fn cites_under_same_headings(
+  before: Document,
+  from: Size,
+  after: Document,
+  index: Size,
+  at: Size,
+) {
+  require from < before.size() and index < after.size() and at < cited_by(after, index).size
+  require basis_of(before, from) == basis_of(after, index)
+  claim cited_by(before, from).get(at) is some(was)
+    and before.clauses[was].place.headings()
+      == after.clauses[cited_by(after, index)[at]].place.headings()
+
+  if at > 0 {
+    cites_under_same_headings(before, from, after, index, at - 1)
   }
 }
 

@@ -29,12 +29,16 @@ spec fn was_given(before: Review, after: Review, index: Size) -> Bool {
   }
 }
 
-// Whether the old document had a clause with the same wording, lead-ins and cited text.
+// Whether the old document had a clause with the same wording, lead-ins and cited text, with that
+// text under the same headings.
 spec fn was_there(before: Review, after: Review, index: Size) -> Bool {
   now = basis_of(after.document, index)
   any from in 0..before.size() {
     was = basis_of(before.document, from)
-    was.wording == now.wording and was.lead_ins == now.lead_ins and was.cited == now.cited
+    was.wording == now.wording
+      and was.lead_ins == now.lead_ins
+      and was.cited == now.cited
+      and was.cited_headings == now.cited_headings
   }
 }
 

@@ -92,11 +92,11 @@ fn change_to(before: Review, after: Review, origin: Size?, index: Size) -> Chang
     :reworded
   } else if was.lead_ins != now.lead_ins {
     :lead_in_changed
-  } else if was.cited != now.cited {
+  } else if not was.cites_as(now) {
     :cited_changed
   } else if not lost_verdict {
     return none
-  } else if was.heading != now.heading {
+  } else if was.heading != now.heading or was.outer_headings != now.outer_headings {
     :heading_changed
   } else {
     :original_changed

@@ -19,8 +19,11 @@ pub data Span { from: Size, to: Size }
 // What a clause's own words suggest that it is.
 pub type Cue = mandatory | scored | expected
 
-// Where a clause stands. Item (b) of section 4.2 has the path ["4", "2", "(b)"].
-pub data Place { path: List<Text> = [], heading: Text = "" }
+// Where a clause stands. Item (b) of section 4.2 has the path ["4", "2", "(b)"]. `heading` is the
+// nearest, and `outer_headings` has the other titles of the sections, parts and attachments around.
+pub data Place { path: List<Text> = [], heading: Text = "", outer_headings: List<Text> = [] }
+
+pub fn Place.headings(self) -> List<Text> { @outer_headings + [@heading] }
 
 // A reference such as "Section 4.2". It has no targets if the document has no such section.
 pub data Citation { label: Text, targets: List<Size> }

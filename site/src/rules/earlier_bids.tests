@@ -66,3 +66,19 @@ test "rewording an item of an earlier bid reopens what's under it" {
   amended = bid.amended(read(bid.review.document.source.replace("Cover", "Short Cover")))
   expect entries(amended).filter(it => not it.starts_with("Met")) == ["Reopened, Ana"]
 }
+
+// The page saved this before outer headings counted. An amendment had reopened the clause in 3.2,
+// and the rest are marked as met.
+pub const bid_with_headings: Str = embed "bid_with_headings.json"
+
+test "an earlier bid's outer headings reopen nothing until the client changes one" {
+  bid = json.decode<Bid>(bid_with_headings)
+  source = bid.review.document.source
+  amended = bid.amended(read("{source}\n5. Law\n"))
+  expect entries(amended) == entries(bid) and asked(amended) == asked(bid) and asked(bid).size == 2
+  expect amended.amendments[1].changes.map(it => it.after) == ["Law"]
+  expect open_wordings(amended.review)
+    == ["The Consultant shall hold three workshops.", "The name of the firm.", "A work plan."]
+  expect rows(bid.amended(read(source.replace("Optional", "Required"))), []).map(it => it.status)
+    == ["Reopened", "Reopened", "Met", "Met", "Reopened", "Met"]
+}

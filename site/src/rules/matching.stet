@@ -47,12 +47,14 @@ pub fn origins_of(before: Document, after: Document) -> List<Size?> {
   }
 
   // The same words can stand in several places, so their surroundings are tried first.
-  (old_keys, new_keys) = (in_context(before), in_context(after))
+  (old_context, new_context) = (in_context(before), in_context(after))
+  (old_keys, new_keys) = (under_headings(before, old_context), under_headings(after, new_context))
   for change in diff.items(old_keys, new_keys) {
     if change is :same(from, to) { pairing.pair(from, to) }
   }
 
   pairing.pair_equal(old_keys, new_keys)
+  pairing.pair_equal(old_context, new_context)
   pairing.pair_equal(by_wording(before), by_wording(after))
   pairing.pair_alike(before, after)
   pairing.origins
@@ -66,6 +68,12 @@ fn in_context(document: Document) -> List<Text> {
   List.filled_by(document.size(), index => {
     clause = document.clauses[index]
     "{clause.place.heading}\n{wordings(document, clause.lead_ins + [index]).join("\n")}"
+  })
+}
+
+fn under_headings(document: Document, keys: [Text]) -> List<Text> {
+  List.filled_by(keys.size, index => {
+    "{document.clauses[index].place.outer_headings.join("\n")}\n{keys[index]}"
   })
 }
 

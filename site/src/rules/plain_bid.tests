@@ -54,7 +54,7 @@ data Model {
 }
 
 fn Model.headings(self) -> List<Text> {
-  ["Lot{"s".repeat(@titles.0)}", "Work{"s".repeat(@titles.1)}"]
+  ["North Lot X{"x".repeat(@titles.0)}", "Deck Work Y{"y".repeat(@titles.1)}"]
 }
 
 fn Model.new_line(edit self) -> Line {

@@ -58,6 +58,7 @@ test "a pair that she dismissed is unsettled again if a lead-in or a heading cha
   source = each(
     "1.1 For Lot 1:\n(a) bids must fit 20 pages.\n1.2 For Lot 2:\n(a) bids must fit 30 pages.",
     "1.1 Lot 1\nBids must fit 20 pages.\n1.2 Lot 2\nBids must fit 30 pages.",
+    "1. Lot 1\n1.1 Size\nBids must fit 20 pages.\n2. Lot 2\n2.1 Size\nBids must fit 30 pages.",
   )
   expect outcomes(amended(ruled(source, [:no_conflict]), "Lot 2", "Lots 1 and 2"))[0]
     .ends_with("unsettled")

@@ -1,5 +1,6 @@
 import test_tabs { BrowserTab, css, role }
 import ../app { begin }
+import ../rules/amendment { optional_services }
 import ./queue { clause }
 
 with test_tabs
@@ -214,4 +215,23 @@ test "a new date in the footer isn't called a change of layout, and is in the sw
   tab.click("Apply it")
   tab.click("Sweep")
   expect tab.is_visible("Bids close March 1") and tab.is_visible("1 sentence to read")
+}
+
+test "a card shows how an outer heading changed, over its clause or over what that cites" {
+  set_time_limit(2m)
+  tab = begin(optional_services)
+  for _ in 0..4 { tab.press("m") }
+  tab.click("Amendments")
+  propose(tab, optional_services.replace("Optional", "Required"))
+  expect tab.texts(css(".effect"))
+    == ["Reworded", "Its heading changed", "Its heading changed", "Cites a changed clause"]
+  tab.click("Apply it")
+  for label in ["The headings around it", "The headings around it", "The headings of what it cites"] {
+    expect tab.texts(css(".difference h4")) == [label]
+    expect tab.has_text(css(".reopened del"), "Optional")
+      and tab.has_text(css(".reopened ins"), "Required")
+    tab.press("m")
+  }
+
+  expect tab.is_visible("4 of 4 decided")
 }

@@ -66,7 +66,8 @@ pub view Reopened(review: Review, index: Size) {
       }
     </h3>
     if reopening.cause is :amended(_, before) {
-      <Differences before={before} after={basis_of(review.document, index)}/>
+      after = basis_of(review.document, index)
+      <Differences before={before.completed_from(after)} after={after}/>
     }
   </section>
 }
@@ -76,8 +77,20 @@ view Differences(before: Basis, after: Basis) {
   <Difference label="Its lead-in" before={before.lead_ins} after={after.lead_ins}/>
   <Difference label="What it cites" before={before.cited} after={after.cited}/>
   <Difference label="Its heading" before={[before.heading]} after={[after.heading]}/>
+  <Difference
+    label="The headings around it"
+    before={[trail(before.outer_headings else [])]}
+    after={[trail(after.outer_headings else [])]}
+  />
+  <Difference
+    label="The headings of what it cites"
+    before={before.cited_headings.filter_map(it => trail(try it))}
+    after={after.cited_headings.filter_map(it => trail(try it))}
+  />
   if before == after { <p>"It was changed and then changed back."</p> }
 }
+
+fn trail(headings: [Text]) -> Text { headings.filter(it => it != "").join(" › ") }
 
 view Difference(label: Str, before: [Text], after: [Text]) {
   if before == after { return }

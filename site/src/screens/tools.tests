@@ -1,6 +1,6 @@
 import test_tabs { css, open_tab, role }
 import ../app { begin }
-import ../rules/earlier_bids { bid_with_parts, earlier_bid }
+import ../rules/earlier_bids { bid_with_headings, bid_with_parts, earlier_bid }
 
 with test_tabs
 
@@ -41,6 +41,28 @@ test "so does one that was saved before parts were named" {
   expect tab.texts(css(".count[data-screen=questions]")) == ["2"]
   tab.click("Checklist")
   expect tab.is_visible("8 requirements, 8 met, 7 with no owner")
+}
+
+test "so does one that was saved before outer headings counted, and its card shows no new ones" {
+  set_time_limit(2m)
+  tab = open_tab("/")
+  tab.add_file("Surveys.json", "application/json", bid_with_headings.bytes)
+  tab.type(css(".saved-copy input"), "Surveys.json")
+  tab.reload()
+  expect tab.is_visible("5 of 6 decided") and tab.texts(css(".difference h4")) == ["Its wording"]
+  expect tab.texts(css(".count[data-screen=questions]")) == ["2"]
+  for (from, to, shown) in [
+    ("4.3 Content", "4.4 Content", "Its wording"),
+    ("Optional", "Required", "Its wording, The headings around it"),
+  ] {
+    tab.click("Amendments")
+    tab.click("Edit the current text")
+    tab.type("The amended text", tab.value("The amended text").replace(from, to))
+    tab.click("See what changes")
+    tab.click("Apply it")
+    tab.click(css(".source [role=button]", text: "The Consultant shall hold three workshops."))
+    expect tab.texts(css(".difference h4")).join(", ") == shown
+  }
 }
 
 test "a copy that breaks the rules is refused" {
