@@ -169,3 +169,19 @@ test "a date in digits is read as those are that can be read only one way" {
   expect pairs("Bids are due 05/03/2027. Submit copies by 28/02/2027.").size == 1
   expect pairs("Bids are due 03/05/2027. Submit copies by 02/28/2027.").size == 1
 }
+
+test "a limit of ten pages or more for no known thing is paired with one on the proposal" {
+  (limit, count) = each((20, 1), (10, 1), (40, 1), (9, 0), (25, 0))
+  source = """
+    1. Format
+    Proposals must not exceed 25 pages.
+    2. Evaluation
+    Evaluators will not read beyond {limit} pages.
+    """
+  expect pairs(source) == List.filled(count, "25 pages / {limit} pages")
+}
+
+test "two such limits are paired with each other" {
+  expect pairs("1. Format\nThe page limit is 25.\n2. Checklist\nThe page limit is 30.")
+    == ["page limit is 25 / page limit is 30"]
+}
