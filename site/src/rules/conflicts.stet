@@ -126,8 +126,11 @@ spec fn cannot_both_hold(a: Value, b: Value) -> Bool {
 // code.
 spec fn calls_for_a_pair(a: Figure, b: Figure) -> Bool {
   is_one_thing = match (a.value, b.value) {
-    (:pages(whole), :pages(part)) => a.topic == whole_proposal
-      and (b.topic == technical_proposal or (b.topic is not none and whole < part))
+    (:pages(whole), :pages(part)) => if b.topic is none {
+      part >= 10 and (a.topic == whole_proposal or (a.topic is none and whole >= 10))
+    } else {
+      a.topic == whole_proposal and (b.topic == technical_proposal or whole < part)
+    }
     (:date(deadline), :date(stray)) => a.topic == proposal_deadline
       and b.topic is none
       and b.is_due
@@ -138,6 +141,12 @@ spec fn calls_for_a_pair(a: Figure, b: Figure) -> Bool {
   a.clause != b.clause
     and cannot_both_hold(a.value, b.value)
     and (is_one_thing or (a.topic is not none and a.topic == b.topic))
+}
+
+spec fn may_cap_the_bid(figure: Figure) -> Bool {
+  figure.value is :pages(count)
+    and count >= 10
+    and (figure.topic is none or figure.topic == whole_proposal)
 }
 
 pub fn conflicts_among(document: Document, figures: [Figure]) -> List<Conflict> {
@@ -156,6 +165,16 @@ pub fn conflicts_among(document: Document, figures: [Figure]) -> List<Conflict> 
     figures.has(it.first)
       and figures.has(it.second)
       and (calls_for_a_pair(it.first, it.second) or calls_for_a_pair(it.second, it.first))
+  }
+
+  // She's never told that nothing disagrees while two clauses may set different limits of ten pages
+  // or more on the proposal.
+  claim every a in figures {
+    every b in figures {
+      if a.clause != b.clause and a.value != b.value and may_cap_the_bid(a) and may_cap_the_bid(b) {
+        not result.is_empty()
+      }
+    }
   }
 
   // A ruling on one pair can't settle another that she hasn't seen.
