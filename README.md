@@ -124,6 +124,10 @@ A page break is a page number, with any lines that stand beside the page number,
 - A line of the request's own that happens to stand beside two page numbers is taken for a header, unless it's a lone bullet or letter. Look for it in the sweep.
 - Blank lines around a page break may be the edge of the page or the end of a paragraph. They don't end a sentence that's plainly unfinished. If they're on both sides of the break, they don't end a list either, so the line after a list may be queued as one more item.
 
+## Pairs
+
+**A limit of ten pages or more for no known thing is paired with each different limit on the proposal,** and with each different limit of ten or more for no known thing. So long limits on unrelated questions are paired too. A smaller one is only in the list of figures, and none is paired with a limit on a named part, such as the technical proposal.
+
 ## Earlier bids
 
 A bid that was saved by an earlier version opens with its clauses, sections and queue as they were. Its next amendment reads it afresh, and queues the items that had been left out. A clause isn't reopened just because its section, lead-ins or citations are now read differently, but one that had been cut in two or run into another is. So is one whose bullet, number or label had been taken for its words, with any clause that cites it. Figures are found afresh whenever a bid is opened, so a pair is to settle again if one of its figures is now read differently.

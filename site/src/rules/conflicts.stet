@@ -6,6 +6,9 @@ import ./document { Document, on_one_line }
 
 const nearby_days = 14
 
+// A smaller limit for no known thing is likely to be for the answer to one question.
+const least_unnamed_limit = 10
+
 // What the coordinator means to do about a pair.
 pub type Ruling = ask | first_governs | second_governs | no_conflict
 
@@ -34,6 +37,17 @@ fn undercuts(whole: Figure, part: Figure) -> Bool {
     and (whole_limit < part_limit or (topic == technical_proposal and whole_limit != part_limit))
 }
 
+// A limit that's large enough, and isn't for anything named, may well be the proposal's.
+fn is_unnamed_limit(figure: Figure) -> Bool {
+  figure.topic is none and figure.value is :pages(count) and count >= least_unnamed_limit
+}
+
+fn rivals(unnamed: Figure, other: Figure) -> Bool {
+  is_unnamed_limit(unnamed)
+    and (other.topic == whole_proposal or is_unnamed_limit(other))
+    and values_differ(unnamed.value, other.value)
+}
+
 fn is_near_miss(a: Value, b: Value) -> Bool {
   (:date(first), :date(second)) = (a, b) else return false
   values_differ(a, b) and are_within(nearby_days, first, second)
@@ -52,6 +66,8 @@ fn disagree(a: Figure, b: Figure) -> Bool {
   (a.topic is not none and a.topic == b.topic and values_differ(a.value, b.value))
     or undercuts(a, b)
     or undercuts(b, a)
+    or rivals(a, b)
+    or rivals(b, a)
     or strays_from(a, b)
     or strays_from(b, a)
 }
@@ -187,8 +203,11 @@ pub fn conflicts_among(document: Document, figures: [Figure]) -> List<Conflict> 
     invariant every it in conflicts { is_counted(it.id, seen) }
 
     (first, second) = (figures[first_at], figures[second_at])
-    topic = first.topic else second.topic else panic("two figures with no topic were paired")
-    wording = "{topic}\n{describe(document, first)}\n{describe(document, second)}"
+    topic = first.topic else second.topic else "page limit"
+
+    // A saved bid's rulings may be from before these were paired, so they're counted apart.
+    group = if is_unnamed_limit(first) or is_unnamed_limit(second) { "unnamed" } else { topic }
+    wording = "{group}\n{describe(document, first)}\n{describe(document, second)}"
 
     // A document may say the same thing twice, and each of its pairs needs a ruling.
     edit count = seen.get_or_insert(wording, 0)

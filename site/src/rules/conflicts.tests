@@ -185,3 +185,16 @@ test "two such limits are paired with each other" {
   expect pairs("1. Format\nThe page limit is 25.\n2. Checklist\nThe page limit is 30.")
     == ["page limit is 25 / page limit is 30"]
 }
+
+test "a limit for no known thing is paired with no small one, and with none on a named part" {
+  expect pairs("It must fit 10 pages. It must fit 9 pages. It must fit 8 pages.") == []
+  expect pairs("1.1 It must fit 20 pages.\n1.2 The technical proposal must fit 25 pages.") == []
+  expect pairs("1.1 It must fit 10 pages.\n1.2 Bids must fit 5 pages.") == ["10 pages / 5 pages"]
+}
+
+test "a ruling that was saved before such limits were paired stays on its own pair" {
+  source =
+    "1. Review\nIt must fit 20 pages.\n2. Proposal\nIt must fit 20 pages.\nIt must fit 9 pages."
+  saved = "proposal\n20 pages: It must fit 20 pages.\n9 pages: It must fit 9 pages.\n1"
+  expect conflicts(source).map(it => (it.first.clause, it.id == saved)) == [(1, false), (3, true)]
+}

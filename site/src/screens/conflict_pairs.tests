@@ -67,3 +67,14 @@ test "every pair is shown, and a ruling on one leaves another with the same word
     and tab.count(css(".overruled")) == 1
   expect tab.texts(css(".count[data-screen=conflicts]")) == ["1"]
 }
+
+test "two limits for no known thing come up as a pair, and can be asked about" {
+  tab = begin("1. Format\nThe page limit is 25.\n2. Checklist\nThe page limit is 30.")
+  tab.click("Conflicts")
+  expect tab.texts(css(".pair a")) == ["1 Format", "2 Checklist"]
+  tab.click("Ask the client")
+  expect tab.texts(css(".pair h2")) == ["Page limit"]
+  tab.click("Questions")
+  expect tab.screen()
+    .contains("Section 1 gives “page limit is 25”, but Section 2 gives “page limit is 30”.")
+}
