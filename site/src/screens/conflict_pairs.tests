@@ -1,5 +1,6 @@
-import test_tabs { css }
+import test_tabs { BrowserTab, css }
 import ../app { begin }
+import ../desk { Screen }
 import ./queue { clause }
 
 with test_tabs
@@ -77,4 +78,45 @@ test "two limits for no known thing come up as a pair, and can be asked about" {
   tab.click("Questions")
   expect tab.screen()
     .contains("Section 1 gives “page limit is 25”, but Section 2 gives “page limit is 30”.")
+}
+
+const with_footer = """
+  1. Timetable
+  Proposals are due by March 5, 2027.
+  Proposals due March 3, 2027
+  Page 1 of 2
+  2. Format
+  Proposals must be typed.
+  Proposals due March 3, 2027
+  Page 2 of 2
+  """
+
+fn amend(tab: BrowserTab, text: Str) {
+  tab.click("Amendments")
+  tab.type("The amended text", text)
+  tab.click("See what changes")
+  tab.click("Apply it")
+}
+
+fn count_on(tab: BrowserTab, screen: Screen) -> Text {
+  tab.texts(css(".count[data-screen={screen.name}]")).join("")
+}
+
+test "a deadline in a footer is listed and paired once, and its ruling outlasts a new page" {
+  set_time_limit(2m)
+  tab = begin(with_footer)
+  expect count_on(tab, :queue) == "2"
+  tab.click("Sweep")
+  expect tab.count(css("li p", text: "Proposals due March 3, 2027")) == 1
+  tab.click("Conflicts")
+  expect tab.texts(css(".pair a")) == ["1 Timetable", "Page header or footer"]
+  expect tab.texts(css(".pair mark")) == ["March 5, 2027", "March 3, 2027"]
+  expect tab.texts(css(".figures b")) == ["March 5, 2027", "March 3, 2027"]
+  tab.click("Ask the client")
+  longer = "{with_footer}\nWe thank you.\nProposals due March 3, 2027\nPage 3 of 2"
+  amend(tab, longer.replace("of 2", "of 3"))
+  expect count_on(tab, :conflicts) == "" and count_on(tab, :questions) == "1"
+  amend(tab, with_footer.replace("March 3", "March 5"))
+  tab.click("Conflicts")
+  expect tab.is_visible("No page limits or dates were found to disagree.")
 }
