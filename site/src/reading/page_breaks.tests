@@ -180,7 +180,8 @@ fn paginated(lines: [Text], chosen: [Int], style: Style, margin: Str = "") -> Te
   text
 }
 
-// All that the page makes of a request: its clauses, its queue, its figures and its conflicts.
+// All that the page makes of a request, apart from its headers and footers: its clauses, its queue,
+// its figures and its conflicts.
 fn findings(source: Str, style: Style) -> List<Text> {
   review = review_of(source)
   document = review.document
@@ -192,7 +193,7 @@ fn findings(source: Str, style: Style) -> List<Text> {
     found.append(basis.lead_ins + clause.citations.map(it => it.label) + basis.cited)
   }
 
-  figures = figures_in(document)
+  figures = figures_in(document).filter(it => document.clauses[it.clause].role != :running_line)
   found
     + figures.map(it => "{it.topic else "?"}: {figure_text(document, it)}")
     + conflicts_among(document, figures).map(it => it.id)
@@ -266,4 +267,59 @@ test "the sample reads the same wherever its pages break, with or without margin
   first = each(0..lines_a_page)
   chosen = List.filled_by(lines.size / lines_a_page + 1, page => first + page * lines_a_page)
   expect_no_difference(lines.join("\n"), paginated(lines, chosen, style, margin: margin), style)
+}
+
+const figure_lines: List<Text> = [
+  "Proposals due March 3, 2027",
+  "Bids close at noon on 5 March",
+  "Submit copies by March 9, 2027.",
+  "Questions are due March 1.",
+  "Proposal page limit: 30",
+  "Maximum 20 pages",
+  "Résumés must fit 2 pages.",
+  "Issued January 4, 2027",
+]
+
+type FigureLine = Int where 0 <= it < 8
+type PageCount = Int where 2 <= it <= 5
+
+fn figures_and_pairs(source: Str) -> (List<Text>, List<Text>) {
+  document = read(source)
+  figures = figures_in(document)
+  pairs = conflicts_among(document, figures).map(it => {
+    [it.first, it.second].map(side => figure_text(document, side)).sorted().join(" / ")
+  })
+
+  (figures.map(it => "{it.topic else "?"}: {figure_text(document, it)}").sorted(), pairs.sorted())
+}
+
+test "a header's or a footer's figure is listed and paired as one clause's would be" (
+  pick: FigureLine,
+  page_count: PageCount,
+) {
+  line = figure_lines[pick]
+  layout = each("{line}\n@\nPage # of 12\n", "@\n{line}\nPage #\n", "- # -\n{line}\n@\n")
+  pages = List.filled_by(page_count, at => {
+    "{at + 1}.1 Bids are due March {at + 4}, 2027. Bids must fit {at + 19} pages."
+  })
+
+  broken = List.filled_by(page_count, at => layout.replace("@", pages[at]).replace("#", "{at + 1}"))
+
+  // A header is a running one only if it's beside two page numbers.
+  last = if layout.starts_with(line) { "{line}\n" } else { "" }
+  expect figures_and_pairs("{broken.join("")}{last}")
+    == figures_and_pairs("{pages.join("\n")}\n9.1 We add this. {line}")
+}
+
+test "a page number is never a figure, whatever stands beside it" (page_count: PageCount) {
+  footer = each(
+    "Page # of 12",
+    "PAGE # OF 12 PAGES",
+    "RFP 2027-14 Page # of 12",
+    "RFP 2027-14 Page #",
+    "Bids must cite RFP 14 Page # of 12",
+    "Addendum of May\nPage #",
+  )
+  pages = List.filled_by(page_count, at => "{at + 1}.1 We sail.\n{footer.replace("#", "{at + 1}")}")
+  expect figures_in(read(pages.join("\n"))) == []
 }
