@@ -117,7 +117,7 @@ An attachment's label may be written as B, “B”, No. 2, #2 or A-1, in its hea
 
 ## Page breaks
 
-A page break is a page number, with any lines that stand beside the page number, above or below it, on two or more pages. A request is read as if its page breaks weren't there. A quote is still what you pasted, so it may have one inside it, which is drawn faint wherever the quote is shown. Downloads have it as plain text. Each running header or footer comes up once, at the end of the sweep, under "Page header or footer". It's queued only if you queue it.
+A page break is a page number, with any lines that stand beside the page number, above or below it, on two or more pages. A request's other clauses, and the pairs between them, are read as if its page breaks weren't there. A quote is still what you pasted, so it may have one inside it, which is drawn faint wherever the quote is shown. Downloads have it as plain text. Each running header or footer comes up once, at the end of the sweep, under "Page header or footer". It's queued only if you queue it.
 
 - A page number is a line that's "Page 3" or "- 3 -", or a short one that ends in "Page 3 of 40" and doesn't sound like an obligation. Its other words are a footer. A bare "3" isn't a page number.
 - A header has to read the same each time, apart from spacing. One that's beside only one page number is ordinary text. So is one that changes on every page, and the copy at the top of a first page that has no number above it. If an amendment leaves a header on just one page, it becomes ordinary text, and may reopen what's around it.
@@ -127,6 +127,8 @@ A page break is a page number, with any lines that stand beside the page number,
 ## Pairs
 
 **A limit of ten pages or more for no known thing is paired with each different limit on the proposal,** and with each different limit of ten or more for no known thing. So long limits on unrelated questions are paired too. A smaller one is only in the list of figures, and none is paired with a limit on a named part, such as the technical proposal.
+
+**A date or a limit in a header or a footer is listed and paired as any clause's is,** whether or not you've queued it. It counts once, however many pages have it, and a page number is never a figure. What it's for is guessed from its own line alone. If the first page has the header as ordinary text, it's listed there. A line that isn't read as a header or a footer (see Page breaks) counts on each page.
 
 ## Earlier bids
 

@@ -24,10 +24,14 @@ data Setting {
 }
 
 pub fn figures_in(document: Document) -> List<Figure> {
-  is_day_first = writes_day_first(document)
+  (is_day_first, opening) = (writes_day_first(document), headers_on_first_page(document))
   var figures = List<Figure>()
   for index, clause in document.clauses {
-    if clause.is_page_furniture() { continue }
+    is_running = clause.role == :running_line
+    if clause.role == :page_mark or (is_running and opening.has(document.wording(index))) {
+      continue
+    }
+
     quote = document.unbroken_quote(index)
     context = clause.lead_ins.reversed().map(it => words_of(document.wording(it)))
     setting = Setting {
@@ -35,7 +39,7 @@ pub fn figures_in(document: Document) -> List<Figure> {
       quote,
       words: words_of(quote).filter(word => word.from >= clause.marker.size),
       context: context + [words_of(clause.place.heading)],
-      sentence_before: if clause.is_first or index == 0 {
+      sentence_before: if clause.is_first or is_running or index == 0 {
         []
       } else {
         words_of(document.wording(index - 1))
@@ -47,6 +51,21 @@ pub fn figures_in(document: Document) -> List<Figure> {
   }
 
   figures
+}
+
+// A header's copy at the top of the first page is ordinary text, so its figures are found there.
+fn headers_on_first_page(document: Document) -> List<Text> {
+  first_running = document.clauses.partition_point(clause => clause.end is none)
+  running =
+    List.filled_by(document.size() - first_running, at => document.wording(first_running + at))
+  var found = List<Text>()
+  for index in 0..first_running {
+    wording = document.wording(index)
+    if document.clauses[index].role == :page_mark or not running.has(wording) { break }
+    found.push(wording)
+  }
+
+  found
 }
 
 // Whether most of the dates that can be read only one way are written as "5 March" is.

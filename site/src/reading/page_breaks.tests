@@ -323,3 +323,11 @@ test "a page number is never a figure, whatever stands beside it" (page_count: P
   pages = List.filled_by(page_count, at => "{at + 1}.1 We sail.\n{footer.replace("#", "{at + 1}")}")
   expect figures_in(read(pages.join("\n"))) == []
 }
+
+test "a footer's figure takes nothing from the text, and gives it nothing" {
+  footer = "Maximum 20 pages\n28/02/2027\nPage #\n"
+  source = ["We met on 05/03/2027.\n", "Send a résumé.\n"].map(it => "{it}{footer}").join("")
+  figures = figures_in(read(source.replace("#", "1")))
+  expect figures.map(it => it.topic) == [none, none, none]
+  expect figures[0].value == figures_in(read("We met on 05/03/2027."))[0].value
+}

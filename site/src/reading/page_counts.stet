@@ -13,8 +13,19 @@ const reach = 16
 // `at` is the word "page" or "pages".
 pub fn page_count_at(words: [Word], at: Size) -> (Int, Match)? {
   if word_at(words, at) is not "page" | "pages" | "sides" { return none }
+  if is_page_number(words, at) or is_page_number(words, at - 4) { return none }
   count_before(words, at) else try count_after(words, at)
 }
+
+// A page number that isn't taken for a page break, as in "RFP 14 Page 3" or "Page 3 of 12 pages".
+fn is_page_number(words: [Word], at: Int) -> Bool {
+  word_at(words, at) == "page"
+    and gap_at(words, at + 1).is_blank()
+    and is_number(words, at + 1)
+    and (at + 2 == words.size or (word_at(words, at + 2) == "of" and is_number(words, at + 3)))
+}
+
+fn is_number(words: [Word], at: Int) -> Bool { word_at(words, at).parse_digits(10) is not none }
 
 // Reads "thirty (30) single-sided pages" back from its last word.
 fn count_before(words: [Word], at: Size) -> (Int, Match)? {
@@ -79,7 +90,7 @@ fn is_thousands(words: [Word], at: Int) -> Bool {
   gap_at(words, at) == ","
     and word_at(words, at).size == 3
     and word_at(words, at - 1).size == 1
-    and [at - 1, at].all(it => word_at(words, it).parse_digits(10) is not none)
+    and [at - 1, at].all(it => is_number(words, it))
 }
 
 // Reads "25", "twenty-five" or "twenty-five (25)", and returns where it begins too.
