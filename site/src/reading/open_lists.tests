@@ -1,5 +1,5 @@
 import ../rules/checklist { checklist }
-import ../rules/review { queue_lines, review_of }
+import ../rules/review { open_wordings, queue_lines, review_of }
 import ../rules/sweep { swept_quotes }
 import ./outline { Marking, cut_item, sections_below, services }
 import ./page_breaks { amended, met, statuses }
@@ -175,4 +175,35 @@ test "however often any run of lines comes again, nothing nests more than about 
   queued = review.queue().count(it => review.document.clauses[it].marker != "")
   swept = if is_titled { swept_quotes(review).count(it => it.ends_with("Fees")) } else { 0 }
   expect queued + swept == 80
+}
+
+const described_items = """
+  4.2 Content
+  Each proposal must include:
+  (a) A cover letter.
+  It is signed by an officer.
+  (b) A work plan.
+  It has a schedule.
+  """
+
+test "a second list with the same letters isn't under the first list's last item" {
+  source =
+    "{described_items}\nThe City already holds:\n(a) A staff survey.\n(b) A map of its offices."
+  review = review_of(source)
+  expect open_wordings(review)
+    == ["A cover letter.", "It is signed by an officer.", "A work plan.", "It has a schedule."]
+  expect shape(source).last_items(2) == [
+    "4.2(a) Content | The City already holds: > A staff survey.",
+    "4.2(b) Content | The City already holds: > A map of its offices.",
+  ]
+  expect swept_quotes(review).last_items(2) == ["(a) A staff survey.", "(b) A map of its offices."]
+}
+
+test "a second list with other markers is under the first list's last item" {
+  review = review_of("{described_items}\nThe plan shows:\n(1) Each task.\n(2) Each date.")
+  lead_ins = "Each proposal must include: > A work plan. > The plan shows:"
+  expect queue_lines(review).last_items(2) == [
+    "4.2(b)(1) Content | {lead_ins} > Each task.",
+    "4.2(b)(2) Content | {lead_ins} > Each date.",
+  ]
 }
