@@ -207,3 +207,30 @@ test "a second list with other markers is under the first list's last item" {
     "4.2(b)(2) Content | {lead_ins} > Each date.",
   ]
 }
+
+type ItemCount = Int where 2 <= it <= 4
+
+test "a later list is under a last item just when it's of another kind or its lead-in is indented" (
+  markings: (Marking, Marking),
+  count: ItemCount,
+  is_spaced: Bool,
+) {
+  set_time_limit(2m)
+  (margin, indent) = each(("", ""), ("", "\t"), ("", "    "), ("    ", ""))
+
+  // Bullets go on past a sentence with a full stop, unless it sounds mandatory.
+  ending = if markings.1.labels.is_empty() { ":" } else { each(":", " the following.") }
+  lead_in = "The City holds{ending}"
+  var lines: List<Text> = ["9.1 Scope", "Bids must include:"]
+  for at in 0..count {
+    lines.append(["{markings.0.marker(at)} A plan.", "We read it."])
+  }
+
+  lines.append(["{indent}{lead_in}", "{indent}{markings.1.marker(0)} A survey."])
+  lines.append(["{indent}{markings.1.marker(1)} A map.", "9.2 Our town"])
+  source = lines.map(it => "{margin}{it}").join(if is_spaced { "\n\n" } else { "\n" })
+  is_under = markings.0 != markings.1 or indent != ""
+  second = if is_under { "{lead_in} A survey. A map." } else { "" }
+  expect open_wordings(review_of(source)).join(" ")
+    == "{"A plan. We read it. ".repeat(count)}{second}".trim()
+}
