@@ -77,7 +77,8 @@ The proofs are about calls that return, and don't rule out a panic. None covers 
 
 - A line that's only digits isn't such text, and stays in the sweep. Nor is an inner list with bullets or letters, if the item itself leads in to it.
 - Between two letters or numbers, a line that looks like a heading is text, even "1. Name" or "Attachment A". After the last item it's a heading, and is swept with what follows it.
-- Until that heading, even a new lead-in and its list are under the last item. Such a chain stops growing at about 20 lead-ins, and no lists or sections nest deeper than that.
+- **After a list's last item, a lead-in ends what's under that item if it isn't indented and its own list has the same kind of letters, numbers or bullets.** It's indented if it begins further in than the first list or that list's lead-in. "(a)", "(A)", "a." and "(i)" are four kinds. Here a lead-in ends in a colon, says "the following", "as follows" or "below", or has its list run on in its sentence. So an inner list that's lettered like its outer one, and has lost its indent, is swept unless its own lead-in is flagged.
+- Until the next heading, any other lead-in and its list are under the last item. Such a chain stops growing at about 20 lead-ins, and no lists or sections nest deeper than that.
 - The sentences of an item's own paragraph are all the item, and have just the list's lead-in. A line that's indented straight below the item's full stop is under it, even at the end of a list, unless the line above is long enough to have wrapped.
 
 ## Numbers that begin a line

@@ -83,9 +83,11 @@ pub fn cue_of(text: Str) -> Cue? {
 
 const pointing_phrases: List<Text> = ["the following", "as follows", "below"]
 
+pub fn has_pointing_words(text: Str) -> Bool { has_phrase(words_of(text), pointing_phrases) }
+
 // Whether a sentence makes what comes after it mandatory, though it may end in a full stop.
 pub fn points_ahead(sentence: Str) -> Bool {
-  has_phrase(words_of(sentence), pointing_phrases) and cue_of(sentence) == :mandatory
+  has_pointing_words(sentence) and cue_of(sentence) == :mandatory
 }
 
 // A row of a timetable, or of a table of page limits, has no verb to give it away.

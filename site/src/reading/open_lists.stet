@@ -6,7 +6,7 @@ import ./counting { follows, series_of, starts_series }
 import ./inner_items { comes_next, extends }
 import ./markers { Counter, Kind }
 
-// With no headings, each list may be under the last item of the one before. Hundreds of them would
+// With no headings, each indented list may be under the last item of the one before. Hundreds would
 // freeze the page, so a last item doesn't reach text that has this many lead-ins already.
 pub const most_lead_ins = 20
 
@@ -16,6 +16,9 @@ pub data OpenList {
   indent: Size,
   lead_ins: List<Size>,
   place: Place,
+  // The marker of its first item, and the indent of that or of its lead-in, whichever is less.
+  first_kind: Kind? = none,
+  margin: Size = 0,
   // The heading with no number that its latest item is under.
   subheading: Text? = none,
   // Whether it's only paragraphs that are numbered straight through the request.
@@ -23,6 +26,8 @@ pub data OpenList {
   // The latest item's own clauses, and whether the item before it had text under it.
   item: List<Size> = [],
   had_text: Bool = false,
+  // The lead-in that ends what's under the latest item, if that turns out to be the last.
+  next_lead_in: Size? = none,
   // Whether it ran on inside a sentence, which has ended.
   has_full_stop: Bool = false,
   is_past_heading: Bool = false,
@@ -44,6 +49,13 @@ pub fn OpenList.number(self) -> List<Text>? {
 }
 
 pub fn OpenList.is_level_with(self, block: Block) -> Bool { (@indent - block.indent).abs() < 2 }
+
+// Whether a list that begins with this marker has the same kind of letters, numbers or bullets.
+// No list is marked like one of inner items, such as 1.1.
+pub fn OpenList.is_marked_like(self, kind: Kind) -> Bool {
+  (some(:counter(own)), :counter(other)) = (@first_kind, kind) else return @first_kind == kind
+  own.form == other.form and series_of(own.label) is some(it) and it == series_of(other.label)
+}
 
 fn OpenList.expects(self, counter: Counter) -> Bool {
   @kind is :counter(last)
@@ -96,14 +108,14 @@ pub fn OpenList.go_on(edit self, edit clauses: [Clause]) {
     clause.is_first and clause.role != :page_mark and (clause.role != :item or clause.marker == "")
   })
 
-  @is_past_heading = false
+  (@is_past_heading, @next_lead_in) = (false, none)
   @put_under_item(edit clauses, clauses.size)
 }
 
 // Text after the last item is under it only if the item before had some too.
 pub fn OpenList.close(self, edit clauses: [Clause]) {
   if not @had_text { return }
-  after = clauses[@item_end()..]
+  after = clauses[@item_end()..@next_lead_in else clauses.size]
   size = after.find_where(it => {
     it.role == :heading or it.marker.starts_with("#") or it.lead_ins.size >= most_lead_ins
   })

@@ -147,8 +147,8 @@ test "text under an item is reopened by any of the item's sentences, and reopens
   expect statuses(amended(bid, "Two", "Ten")) == ["Met", "Met", "Reopened", "Met", "Reopened"]
 }
 
-test "a list after the last item is under it, but hundreds of them don't pile up" {
-  list = "Send:\n(a) A plan.\nOne copy.\n(b) A map.\nTwo copies.\n"
+test "an indented lead-in after the last item is under it, but hundreds of them don't pile up" {
+  list = "  Send:\n(a) A plan.\nOne copy.\n(b) A map.\nTwo copies.\n"
   expect shape(list.repeat(2)).last()
     == "Opening text (b)(b) | Send: > A map. > Send: > A map. > Two copies."
   review = review_of(list.repeat(300))
@@ -233,4 +233,28 @@ test "a later list is under a last item just when it's of another kind or its le
   second = if is_under { "{lead_in} A survey. A map." } else { "" }
   expect open_wordings(review_of(source)).join(" ")
     == "{"A plan. We read it. ".repeat(count)}{second}".trim()
+}
+
+test "a second list ends nothing if the first goes on after it" {
+  source = "{described_items}\nIt shows:\n(a) Each task.\n(c) A fee.\nIt is fixed."
+  expect open_wordings(review_of(source)).last_items(4)
+    == ["It shows:", "Each task.", "A fee.", "It is fixed."]
+}
+
+test "a second list ends the lists inside the one that it's like, and no list outside that" {
+  inner = "{described_items}\nIt has:\n(i) May.\nWe sail.\n(ii) June.\nWe row.\nWe hold:\n"
+  expect shape("{inner}(a) A map.").last() == "4.2(a) Content | We hold: > A map."
+  expect shape("{inner}(i) A map.").last()
+    == "4.2(b)(i) Content | Each proposal must include: > A work plan. > We hold: > A map."
+}
+
+test "hundreds of lists of one kind each keep to their own lead-in" {
+  review = review_of("Send:\n(a) A plan.\nOne copy.\n(b) A map.\nTwo copies.\n".repeat(300))
+  expect review.document.clauses.all(it => it.lead_ins.size <= 2) and review.queue().size == 1200
+}
+
+test "a lead-in to inner items ends nothing" {
+  source = "4.2 Content\nSend:\n1. A plan.\n1.1 May.\nWe sail.\n1.2 June.\nIt has:\n1.2.1 A map."
+  expect shape(source).last()
+    == "4.2(1)(1.2)(1.2.1) Content | Send: > A plan. > June. > It has: > A map."
 }

@@ -3,7 +3,7 @@ import ../rules/document { Clause, Place, Role }
 import ./blocks { Block, ends_in_stop }
 import ./contents { Row, comes_again, other_rows }
 import ./counting { follows, series_of, starts_series }
-import ./cues { cue_of, points_ahead }
+import ./cues { cue_of, has_pointing_words, points_ahead }
 import ./inner_items { comes_next, extends, first_step_back, outlasts }
 import ./markers { Counter, Kind, is_part }
 import ./open_lists { OpenList, list_before, most_lead_ins }
@@ -331,7 +331,31 @@ fn Outline.open_list(edit self, block: Block, kind: Kind) {
   is_paragraphs = kind is :counter(Counter { label, form: :point })
     and series_of(label) == :arabic
     and not (@follows_lead_in() or (label == "1" and @are_flagged(lead_ins)))
-  @lists.push(OpenList { kind, indent: block.indent, lead_ins, place, is_paragraphs })
+  if @has_lead_in_apart(block) { @end_last_items(kind, lead_ins[0]) }
+  @lists.push(OpenList {
+    kind,
+    indent: block.indent,
+    lead_ins,
+    place,
+    first_kind: kind,
+    margin: min(block.indent, @previous.indent),
+    is_paragraphs,
+  })
+}
+
+// Whether a list that begins with this block has a lead-in that's no part of an item's paragraph.
+fn Outline.has_lead_in_apart(self, block: Block) -> Bool {
+  if @last is none or @follows_item() or @previous.is_inline { return false }
+  @previous.ends_in_colon() or block.is_inline or has_pointing_words(@previous.text)
+}
+
+// A lead-in that isn't indented ends a list that's marked like its own, and any lists inside that.
+fn Outline.end_last_items(edit self, kind: Kind, lead_in: Size) {
+  indent = @previous.indent
+  depth = @lists.find_where(
+    it => it.next_lead_in is none and it.is_marked_like(kind) and indent <= it.margin
+  ) else return
+  for edit list in @lists[depth..] { list.next_lead_in = list.next_lead_in else lead_in }
 }
 
 // Whether a list of bullets is ended by the one that this item begins, and doesn't just hold it.
