@@ -1,0 +1,1 @@
+// The characters that end a line.
