@@ -147,6 +147,7 @@ A bid that was saved by an earlier version opens with its clauses, sections and 
 - An amendment's record leaves out a header or a footer, unless you've queued it, or given it a verdict, an owner or a question.
 - Clauses with the same words, heading and lead-ins are told apart only by their neighbors. If one is added or removed beside its twin, either may be taken for the one that stayed.
 - An amendment is given as the new text. A notice such as "delete 4.2 and insert…" isn't interpreted, so make its changes in the section.
+- A line ends at a line feed, a vertical tab, U+0085, U+2028, U+2029 or a carriage return by itself, whether the text is pasted or comes from a file. A quote keeps those that are inside it. A form feed alone ends no line.
 - It reads English plain text. Copy the text out of a PDF or a Word file. A table's cells are read as lines.
 - In the spreadsheet, a quote that begins with `-`, `+`, `=` or `@` gets a `'` before it, so that Excel won't run it.
 - Undo reaches back 100 steps, until the page is reloaded, another bid is opened or another tab saves. If two tabs change one bid at the same moment, the later save wins.

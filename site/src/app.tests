@@ -1,5 +1,6 @@
 import test_tabs { BrowserTab, css, open_tab, role }
 import ./desk { Screen }
+import ./reading/line_breaks { line_breaks, short_list }
 
 with test_tabs
 
@@ -35,6 +36,24 @@ test "a text file can be opened, and a PDF is turned away with advice" {
   tab.add_file("request.txt", "text/plain", "Sign it.".bytes)
   tab.drop_files("The client's request", ["request.txt"])
   expect tab.value("The client's request") == "Sign it."
+}
+
+test "each kind of line break ends a line, whether it's pasted or in a file" {
+  set_time_limit(3m)
+  text = short_list.replace("\n", line_breaks[each(0..line_breaks.size)])
+  tab = open_tab("/")
+  if each(true, false) {
+    tab.paste("The client's request", text)
+  } else {
+    tab.add_file("request.txt", "text/plain", text.bytes)
+    tab.drop_files("The client's request", ["request.txt"])
+  }
+
+  tab.click("Find the obligations")
+  for _ in 0..3 { tab.press("m") }
+  tab.click("Checklist")
+  expect tab.texts(css(".exact"))
+    == ["(a) A cover letter", "(b) A work plan", "Fees must be fixed."]
 }
 
 test "a link to a bid that isn't here says so" {

@@ -4,6 +4,7 @@ import unicode
 import ../rules/document { Clause, Place, Span, on_one_line }
 import ./blocks { Block, Margins, lines_of }
 import ./cues { signals_in }
+import ./line_breaks { with_line_feeds }
 import ./words { words_of }
 
 // A running line is on many pages, so it's in none of their sections.
@@ -12,13 +13,19 @@ pub const running_place = Place { heading: "Page header or footer" }
 // The span takes in the blank lines around the break.
 data PageBreak { span: Span, margins: Margins }
 
-// `running_lines` has a clause for each header or footer, where it first appears.
-pub type Pages { breaks: List<PageBreak> = [], pub readonly running_lines: List<Clause> = [] }
+// `source` has line feeds for its line breaks. `running_lines` has a clause for each header or
+// footer, where it first appears.
+pub type Pages {
+  source: Text,
+  breaks: List<PageBreak> = [],
+  pub readonly running_lines: List<Clause> = [],
+}
 
-pub fn pages_of(source: Str) -> Pages {
+pub fn pages_of(pasted: Str) -> Pages {
+  source = with_line_feeds(pasted)
   lines = lines_of(source)
   is_in_break = lines_in_breaks(lines)
-  var pages = Pages {}, seen = Set<Text>(), first: Size = 0
+  var pages = Pages { source }, seen = Set<Text>(), first: Size = 0
   for at, line in lines {
     if not is_in_break[at] {
       first = at + 1
@@ -107,15 +114,15 @@ fn page_break(source: Str, lines: [Block], first: Size, last: Size) -> PageBreak
 }
 
 // The source without its page breaks, and the margins of each, by where it was in that text.
-pub fn Pages.unbroken(self, source: Str) -> (Text, Map<Size, Margins>) {
+pub fn Pages.unbroken(self) -> (Text, Map<Size, Margins>) {
   var text = "", margins = Map<Size, Margins>(), from: Size = 0
   for it in @breaks {
-    text.add(source[from..it.span.from])
+    text.add(@source[from..it.span.from])
     margins[text.size] = it.margins
     from = it.span.to
   }
 
-  text.add(source[from..])
+  text.add(@source[from..])
   (text, margins)
 }
 
@@ -143,9 +150,9 @@ pub fn Pages.breaks_in(self, span: Span) -> List<Span> {
 }
 
 // Whether a span of the source has a page break and nothing else.
-pub fn Pages.covers(self, source: Str, span: Span) -> Bool {
+pub fn Pages.covers(self, span: Span) -> Bool {
   [only] = @breaks_in(span) else return false
-  source[span.from..only.from].is_blank() and source[only.to..span.to].is_blank()
+  @source[span.from..only.from].is_blank() and @source[only.to..span.to].is_blank()
 }
 
 pub fn Pages.is_empty(self) -> Bool { @breaks.is_empty() }

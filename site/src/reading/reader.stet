@@ -15,7 +15,7 @@ pub fn read_request(source: Str) -> Document? {
   claim if result is some(read) { read.source == source }
 
   pages = pages_of(source)
-  (text, margins) = pages.unbroken(source)
+  (text, margins) = pages.unbroken()
   blocks = without_contents_page(with_hidden_lists(blocks_of(text, margins: margins)))
   var clauses = clauses_in_parts(without_listed_attachments(with_named_items(blocks)))
   pages.move_to_source(edit clauses)
@@ -62,7 +62,7 @@ pub fn read_afresh(document: Document) -> Document? {
   for index, edit clause in clauses {
     clause.citations.clear()
     if clause.role == :running_line { continue }
-    if pages.covers(source, span_of(source, document.clauses, index)) {
+    if pages.covers(span_of(source, document.clauses, index)) {
       (clause.role, clause.place) = (:page_mark, running_place)
       continue
     }
@@ -97,7 +97,7 @@ fn document_of(source: Str, take clauses: List<Clause>, pages: Pages) -> Documen
     span = span_of(source, clauses, index)
 
     // A clause that's wholly in a page break is a line of it, and keeps its words.
-    if not pages.covers(source, span) { clauses[index].page_breaks = pages.breaks_in(span) }
+    if not pages.covers(span) { clauses[index].page_breaks = pages.breaks_in(span) }
   }
 
   divided = Document.of(source, clauses) else panic("the clauses don't divide the source")

@@ -4,6 +4,7 @@
 // header or footer, which may stand in the middle of a sentence, and so says where it ends.
 import json { Json }
 import unicode
+import ../reading/line_breaks { is_in_line_break, with_line_feeds }
 
 pub type Role =
   | heading
@@ -103,24 +104,26 @@ spec fn is_in_any(spans: [Span], at: Int) -> Bool {
 
 // Whether a byte of the source is in a clause, and is neither white space nor in a page break.
 spec fn Document.says(self, index: Size, at: Int) -> Bool {
-  @clauses[index].start <= at < @end(index)
+  start = @clauses[index].start
+  start <= at < @end(index)
     and @source[at] is not ' ' | '\t' | '\n' | '\r' | 12
+    and not is_in_line_break(@source[start..@end(index)], at - start)
     and not is_in_any(@clauses[index].page_breaks, at)
 }
 
-// The whole clause, with a space for each byte of a page break.
+// The whole clause, with line feeds for its line breaks, and a space for each byte of a page break.
 fn Document.blanked(self, index: Size) -> Text {
   spec own = @clauses[index]
+  spec lines = with_line_feeds(@source[own.start..@end(index)])
   claim result.size == @end(index) - own.start
   claim every at in 0..result.size {
-    result[at]
-      == if is_in_any(own.page_breaks, own.start + at) { ' ' } else { @source[own.start + at] }
+    result[at] == if is_in_any(own.page_breaks, own.start + at) { ' ' } else { lines[at] }
   }
 
   clause = @clauses[index]
-  whole = @source[clause.start..@end(index)]
+  whole = with_line_feeds(@source[clause.start..@end(index)])
   if clause.page_breaks.is_empty() { return whole }
-  var bytes = Text(whole).into_bytes()
+  var bytes = (copy whole).into_bytes()
   for done, it in clause.page_breaks {
     invariant bytes.size == whole.size and every at in 0..bytes.size {
       bytes[at]

@@ -1,7 +1,8 @@
 // Cuts a quote into the pieces that are drawn differently. Together they're the quote, exactly.
+import unicode
 import ./document { Document, Span }
 
-pub type Look = plain | marker | marked | page_break
+pub type Look = plain | marker | marked | page_break | line_break
 
 pub data Piece { look: Look, text: Text }
 
@@ -18,15 +19,18 @@ pub fn pieces_of(
   breaks = document.clauses[index].page_breaks
     .filter(it => quoted.from <= it.from and it.to <= quoted.to)
     .map(it => Span { from: it.from - quoted.from, to: it.to - quoted.from })
+  boxes = boxed_line_breaks(quote)
   var cuts: List<Size> = [marker_size, quote.size]
-  for span in breaks + marked { cuts.append([span.from, span.to]) }
+  for span in breaks + marked + boxes { cuts.append([span.from, span.to]) }
 
   var pieces = List<Piece>(), from: Size = 0
   for to in cuts.sorted() {
     invariant from <= quote.size and pieces.map(it => it.text).join("") == quote[..from]
 
     if to == from { continue }
-    look: Look = if breaks.any(it => it.from <= from < it.to) {
+    look: Look = if boxes.any(it => it.from == from) {
+      :line_break
+    } else if breaks.any(it => it.from <= from < it.to) {
       :page_break
     } else if marked.any(it => it.from <= from < it.to) {
       :marked
@@ -41,4 +45,14 @@ pub fn pieces_of(
   }
 
   pieces
+}
+
+// A browser draws these two line breaks as boxes, and the others as spaces.
+fn boxed_line_breaks(text: Str) -> List<Span> {
+  var spans = List<Span>()
+  for (from, char) in unicode.char_indices(text) {
+    if char is '\u{b}' | '\u{85}' { spans.push(Span { from, to: from + "{char}".size }) }
+  }
+
+  spans
 }

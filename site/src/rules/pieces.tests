@@ -16,3 +16,8 @@ test "the pieces of any quote are the whole of it, and without its page breaks a
       == on_one_line(unbroken)
   }
 }
+
+test "a line break that would be drawn as a box is a piece of its own" {
+  pieces = pieces_of(read("Send a\u{b}plan and a\u{85}map, or a\u{2028}fee."), 0, [], 0)
+  expect pieces.filter(it => it.look == :line_break).map(it => it.text) == ["\u{b}", "\u{85}"]
+}

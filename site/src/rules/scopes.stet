@@ -1,4 +1,5 @@
 // The parts of a document that an amendment can replace by themselves.
+import ../reading/line_breaks { with_line_feeds }
 import ./document { Document }
 
 // A section with all that's under it, as bytes of the source.
@@ -10,7 +11,7 @@ pub fn scopes(document: Document) -> List<Scope> {
     if not begins_section(document, first) { continue }
     var last = first
     while last + 1 < document.size() and is_inside(document, last + 1, first) { last += 1 }
-    text = document.source[clause.start..document.end(last)].trim_end()
+    text = with_line_feeds(document.source[clause.start..document.end(last)]).trim_end()
     found.push(Scope {
       from: clause.start,
       to: clause.start + text.size,

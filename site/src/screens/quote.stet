@@ -14,6 +14,7 @@ pub view Quote(document: Document, index: Size, marked: [Span] = [], marker_size
       :marker => <span class="muted">{piece.text}</span>
       :marked => <mark>{piece.text}</mark>
       :page_break => <span class="page-break">{piece.text}</span>
+      :line_break => <span class="line-break">{piece.text}</span>
     }
   }
 }

@@ -1,5 +1,6 @@
 // The whole request, highlighted by verdict. A click on any sentence takes it in hand.
 import ../desk
+import ../reading/line_breaks { with_line_feeds }
 import ../rules/document { Document, on_one_line }
 import ../rules/review { Review }
 import ./quote { Quote, state_of }
@@ -90,7 +91,7 @@ view Choice(review: Review, index: Size, children: view(), on.choose) {
 
 // What lies between two quotes. A header or a footer is the same clause on every page.
 view PageBreak(review: Review, text: Str, on.choose: Size) {
-  for at, line in text.lines() key at {
+  for at, line in with_line_feeds(text).lines() key at {
     if on_one_line(line).is_empty() { continue }
     <small>
       if running_line_for(review.document, line) is some(index) {
