@@ -8,17 +8,6 @@ It's written in Stet, whose pages are experimental. It has been tried only in Ch
     stet prove && stet test
     stet release        # writes the site to site/dist
 
-## Open questions
-
-The brief doesn't settle these. In each, the page can miss something, or ask more than it needs to.
-
-1. **Should a change to an outer heading reopen what's under it?** Only a clause's nearest heading counts. If "3. Optional Services" becomes "3. Mandatory Services", verdicts under "3.1 Surveys" stand, and so does one on a clause that moves from one lot's "Samples" to another's. The new heading is in the record and in the sweep. The alternative reopens a whole chapter whenever it's retitled.
-2. **Should a date or a limit in a running header or footer be paired?** It isn't, even once it's marked mandatory, since page breaks change nothing about what's paired. So a footer's "Bids close March 3" can disagree with the text unremarked. Nor is a change to it in an amendment's record, though it's swept again.
-3. **Should page limits for no known thing be paired?** "The page limit is 25" and "The page limit is 30" aren't, and are only in the list of figures. Pairing them would also pair the limits of unrelated questions.
-4. **Should every two dates for one thing be a pair?** They are, so 60 progress reports make 1,770 pairs, each of which needs a ruling. The alternative is one ruling for the group.
-5. **In a list with no bullets, should a line that begins with a digit begin an item?** Below a long line it doesn't, so "3 references" shares that line's card. The alternative cuts a sentence that wraps before a figure.
-6. **Should a saved bid be read afresh without an amendment?** It isn't, so it keeps the sections and the queue of the version that read it.
-
 ## Using it
 
 Paste a request, or press **Try it on a sample**.
@@ -131,16 +120,18 @@ A page break is a page number, with any lines that stand beside the page number,
 
 **A date or a limit in a header or a footer is listed and paired as any clause's is,** whether or not you've queued it. It counts once, however many pages have it, and a page number is never a figure. What it's for is guessed from its own line alone. If the first page has the header as ordinary text, it's listed there. A line that isn't read as a header or a footer (see Page breaks) counts on each page.
 
+**Every two dates for one thing are a pair, but where one thing has more than three pairs to settle, one press marks them all "Not a conflict".** It says how many, leaves alone the pairs that you've ruled on and those for other things, and takes one Undo. Each is still its own ruling, so a pair that comes up later is to settle, and a thirteenth monthly report brings twelve more. Pairs are for one thing if they have the same title on the Conflicts screen, so a report's dates and its page limits are two things. A pair of limits on two different things has the title of the first.
+
 ## Earlier bids
 
-A bid that was saved by an earlier version opens with its clauses, sections and queue as they were. Its next amendment reads it afresh, and queues the items that had been left out. A clause isn't reopened just because its section, lead-ins or citations are now read differently, but one that had been cut in two or run into another is. So is one whose bullet, number or label had been taken for its words, with any clause that cites it. Figures are found afresh whenever a bid is opened, so a pair is to settle again if one of its figures is now read differently.
+A bid that was saved by an earlier version opens with its clauses, sections and queue as they were. Only its next amendment reads it afresh, and queues the items that had been left out, so paste a request again if its sections look wrong. A clause isn't reopened just because its section, lead-ins or citations are now read differently, or because outer headings now count, but one that had been cut in two or run into another is. So is one whose bullet, number or label had been taken for its words, with any clause that cites it. Figures are found afresh whenever a bid is opened, so it may have new pairs, and a pair is to settle again if one of its figures is now read differently.
 
 ## Choices where the brief was silent
 
 - Renumbering or rewrapping a clause doesn't reopen it, unless a sentence of an item comes to start a line, and so reads as text under it. A change to its lead-in or its heading does, and so does a change to the clause that it repeats.
 - Citations are followed for one step. If A cites B and B cites C, a change to C reopens B, and not A. A cited item comes with its lead-ins, and if two lists in a section each have an (a), both are cited.
 - A short lead-in such as "Bids shall include:" is shown with each of its items, and isn't queued by itself.
-- In a list that has lost its bullets, a line that begins with a capital begins a new item, unless the line above breaks off on a comma or on a word such as "the", "of" or "and". A line that ends in "; and" hasn't broken off. So an item that wraps in the middle of a name comes up as two cards, and items that end in commas come up as one. The list ends at a line that looks like a new lead-in, paragraph or section. A timetable is such a list, and needs no lead-in if two of its rows have dates.
+- In a list that has lost its bullets, a line that begins with a capital begins a new item, unless the line above breaks off on a comma or on a word such as "the", "of" or "and". A line that ends in "; and" hasn't broken off. So an item that wraps in the middle of a name comes up as two cards, and items that end in commas come up as one. Below a long line, one that begins with a digit begins no item, so "3 references" shares that line's card. The list ends at a line that looks like a new lead-in, paragraph or section. A timetable is such a list, and needs no lead-in if two of its rows have dates.
 - Where a clause or its lead-in says that something is due, submitted or received, and the page can't tell what its date is for, that date is paired with each proposal deadline that differs from it by 14 days or less, including by the time of day alone. Days are counted on the calendar, and a date with no year is put in the nearest. As with every pair, the two have to be in different clauses.
 - A date in digits is read in the order of most of the request's dates that can be read only one way, and otherwise month first. Midnight is the end of its day.
 - Reopening a clause clears its "Met" tick. A ruling on a conflict, with the question that it raised, lapses for good at any change that would reopen either clause, and the pair is to settle again.
