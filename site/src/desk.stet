@@ -6,9 +6,10 @@ import storage
 import text_search
 import extra/undo
 import ./rules/bid { Bid }
-import ./rules/conflicts { Ruling }
+import ./rules/conflicts { Conflict, Ruling }
 import ./rules/document { Document }
 import ./rules/drafts { Draft }
+import ./rules/groups { dismiss_group }
 import ./rules/marks { Verdict }
 
 pub table Screen | label: Str {
@@ -139,6 +140,10 @@ pub fn rule(conflict_id: Str, ruling: Ruling?) {
       _ = bid.rulings.swap_remove(conflict_id)
     }
   })
+}
+
+pub fn dismiss_all(conflicts: [Conflict], subject: Str) {
+  change(bid => dismiss_group(edit bid.rulings, conflicts, subject))
 }
 
 pub fn set_raised(index: Size, is_raised: Bool) {

@@ -8,11 +8,12 @@ import ../reading/figures { Figure }
 import ../rules/bid { Bid }
 import ../rules/conflicts { Conflict, Ruling, figure_text, ruling_label, subject_of }
 import ../rules/document { Document, Span }
+import ../rules/groups { Group, large_groups }
 import ./links { ClauseLink, address }
 import ./quote { Quote }
 
 pub view Conflicts(bid: Bid) {
-  <main class="flow">
+  <main class="flow" tabindex="-1">
     <header>
       <hgroup>
         <h1>"Conflicts"</h1>
@@ -24,6 +25,7 @@ pub view Conflicts(bid: Bid) {
     if findings.conflicts.is_empty() {
       <p class="empty">"No page limits or dates were found to disagree."</p>
     }
+    for group in large_groups(findings.conflicts, bid.rulings) { <DismissAll group={group}/> }
     for conflict in findings.conflicts row_height 230 {
       <Pair
         document={bid.review.document}
@@ -37,6 +39,20 @@ pub view Conflicts(bid: Bid) {
 
 fn capitalized(text: Str) -> Text {
   "{text.first_bytes(1).upper_ascii()}{text[text.first_bytes(1).size..]}"
+}
+
+view DismissAll(group: Group) {
+  label = "Mark all {group.count.with_commas()} “Not a conflict”"
+
+  <p class="note dismiss-all" data-state="open">
+    <span><b>{capitalized(group.subject)}</b>" has many pairs to settle."</span>
+    <button
+      aria-label="{label}: {group.subject}"
+      on.click={desk.dismiss_all(findings.conflicts, group.subject)}
+    >
+      {label}
+    </button>
+  </p>
 }
 
 view Pair(document: Document, conflict: Conflict, ruling: Ruling?) {

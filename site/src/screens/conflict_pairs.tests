@@ -1,6 +1,7 @@
 import test_tabs { BrowserTab, css }
 import ../app { begin }
 import ../desk { Screen }
+import ../reading/dates { months }
 import ./queue { clause }
 
 with test_tabs
@@ -119,4 +120,38 @@ test "a deadline in a footer is listed and paired once, and its ruling outlasts 
   amend(tab, with_footer.replace("March 3", "March 5"))
   tab.click("Conflicts")
   expect tab.is_visible("No page limits or dates were found to disagree.")
+}
+
+fn monthly_reports() -> Text {
+  reports = months.map(it => "A progress report is due by {capitalized(it)} 15, 2028.")
+  """
+    2. Timetable
+    Proposals are due by March 5, 2027.
+    4. Submission
+    Proposals must be received by March 3, 2027.
+    5. Reports
+    {reports.join("\n")}
+    """
+}
+
+test "one press dismisses the pairs to settle for one thing, and no others, and one Undo is enough" {
+  set_time_limit(2m)
+  tab = begin(monthly_reports())
+  tab.click("Conflicts")
+  expect count_on(tab, :conflicts) == "67"
+  expect tab.texts(css(".pair mark"))[2..4] == ["January 15, 2028", "February 15, 2028"]
+  tab.click(css(".pair:nth-of-type(2) button", text: "Ask the client"))
+  expect tab.texts(css(".dismiss-all button")) == ["Mark all 65 “Not a conflict”"]
+  tab.click(css(".dismiss-all button"))
+  expect count_on(tab, :conflicts) == "1" and count_on(tab, :questions) == "1"
+  expect tab.has_text(css(".pair:nth-of-type(1) h2"), "To settle")
+    and tab.count(css(".dismiss-all")) == 0
+  tab.press("control+z")
+  expect count_on(tab, :conflicts) == "66" and count_on(tab, :questions) == "1"
+  tab.click(css(".dismiss-all button"))
+  tab.reload()
+  amend(tab, "{monthly_reports()}\nA progress report is due by January 15, 2029.")
+  tab.click("Conflicts")
+  expect count_on(tab, :conflicts) == "13" and count_on(tab, :questions) == "1"
+  expect tab.texts(css(".dismiss-all button")) == ["Mark all 12 “Not a conflict”"]
 }
