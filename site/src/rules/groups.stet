@@ -21,7 +21,11 @@ pub fn large_groups(conflicts: [Conflict], rulings: Map<Text, Ruling>) -> List<G
   }
 
   var counts = Map<Text, Int>()
-  for conflict in conflicts {
+  for done, conflict in conflicts {
+    invariant every subject: Text {
+      (counts.get(subject) else 0) == count_for(subject, conflicts[..done], rulings)
+    }
+
     if not rulings.has(conflict.id) { counts.get_or_insert(conflict.subject(), 0) += 1 }
   }
 
