@@ -155,3 +155,15 @@ test "one press dismisses the pairs to settle for one thing, and no others, and 
   expect count_on(tab, :conflicts) == "13" and count_on(tab, :questions) == "1"
   expect tab.texts(css(".dismiss-all button")) == ["Mark all 12 “Not a conflict”"]
 }
+
+test "a double click doesn't dismiss the next thing's pairs too" {
+  set_time_limit(2m)
+  lines =
+    List.filled_by(4, at => "The final report is due May {at + 1}. Bids are due May {at + 1}.")
+  tab = begin(lines.join("\n"))
+  tab.click("Conflicts")
+  expect count_on(tab, :conflicts) == "12"
+  tab.double_click("Mark all 6 “Not a conflict”: final report")
+  expect count_on(tab, :conflicts) == "6"
+  expect tab.texts(css(".dismiss-all b")) == ["Proposal deadline"]
+}
