@@ -155,3 +155,43 @@ test "lists with sub-numbers don't nest without end" {
   expect review.document.clauses.all(it => it.place.path.size <= 25 and it.lead_ins.size <= 25)
   expect review.queue().size == 120
 }
+
+const list_lines: List<Text> = [
+  "1. Work",
+  "2. Fees",
+  "1. A plan.",
+  "2. A map for:",
+  "3. A fee",
+  "(1) A bond",
+  "(2) A key",
+  "1.1 A name.",
+  "1.2 Our Name",
+  "2.1 It has:",
+  "1.1.1 A date.",
+  "1.1(a) A day.",
+  "3.1",
+  "4.2 Terms",
+  "(a) A tax.",
+  "(b) A toll.",
+  "• A chart",
+  "Bids must include:",
+  "  It has:",
+  "We read it.",
+  "7",
+  "OUR TOWN",
+  "Send (1) a plan and (2) a map.",
+  "Part 2",
+  "Attachment A",
+  "Section 2 Law",
+  "",
+]
+
+type ListLine = Int where 0 <= it < 27
+
+test "no run of lists and headings stops the reader, or gives a clause a lead-in twice" (
+  picks: List<ListLine>,
+) {
+  set_time_limit(2m)
+  document = review_of("{picks.map(it => list_lines[it]).join("\n")}\nThe end.").document
+  expect document.clauses.all(it => Set.of(it.lead_ins).size == it.lead_ins.size)
+}
