@@ -17,6 +17,8 @@ pub fn with_line_feeds(text: Str) -> Text {
     if is_in_line_break(text, at) { result[at] is '\r' | '\n' } else { result[at] == text[at] }
   }
 
+  // Every wording is read through this, and most have none of these bytes.
+  if not text.bytes.any(byte => byte is 11 | '\r' | 0xc2 | 0xe2) { return text }
   List.filled_by(text.size, at => plain_byte(text, at)).utf8()
     else panic("a line break splits a character")
 }
