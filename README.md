@@ -13,7 +13,7 @@ It's written in Stet, whose pages are experimental. It has been tried only in Ch
 Paste a request, or press **Try it on a sample**.
 
 1. **Queue.** Each likely obligation comes up with its lead-in and any clause that it cites. Pick an owner, and mark it mandatory, scored, background or a repeat (M, S, B or R, and `?` lists the keys). Click any sentence in the request beside it to judge that one.
-2. **Conflicts.** Page limits or dates that disagree come up in pairs. Work to one, ask the client, or dismiss the pair.
+2. **Conflicts.** Page limits or dates that disagree come up in pairs. Work to one, ask the client, or dismiss the pair, or all of one thing's pairs at once.
 3. **Sweep.** Read what wasn't flagged, and queue anything that was missed. Headings are there too, since one may be an obligation, and are ticked off with the text beside them. The sample hides three obligations there.
 4. **Checklist** and **Questions.** Filter, tick, print or download the one, and copy or download the other.
 5. **Amendments.** Paste the reissued request, or edit one section. You see what it will reopen before you apply it. Until then your draft is saved in this browser, though not in a saved copy.
@@ -24,12 +24,12 @@ Dividing a request into sentences, lists and sections is guesswork. The proofs h
 
 | Rule | What's proved | What's only tested |
 |-|-|-|
-| Every checklist entry quotes the source exactly and gives its section. | An entry's quote is an unbroken piece of the pasted text, and is its whole clause, less any white space and page breaks at the ends. It has each of its lead-ins, quoted likewise, and the number and heading of the section that it was read to be in. Every clause that's marked mandatory or scored has one entry, even while it's reopened, and background text has none. Its row has its quote, section, lead-ins, verdict and owner, and says "Met" just when it's ticked and isn't reopened. The pieces that a quote is drawn in make up the quote. | That the section was read rightly, and that parts don't share one. Tests draw parts, attachments, contents pages and the places where lines wrap. A row's notes, the table and the download. |
-| Each item under a mandatory lead-in is queued separately. | A clause is in the queue, once, if any of its lead-ins was read as mandatory or has been marked so, even while that's reopened. The count of what's waiting is zero just when all the queue has verdicts. | Finding the items, the text under them, their lead-ins and the mandatory words. Tests draw lists, their markers and what stands between their items. |
-| An amendment reopens changed clauses and those that cite them. | A verdict stands only if the clause's wording, lead-ins, heading and cited text are all as they were. Cited text is whatever the clause or its lead-ins cite, with the lead-ins of that. A sentence or an item that's new, reworded, or cites changed text is queued. A reopened clause loses its tick. No old clause is matched to two new ones. A matched clause keeps its owner and question, and if nothing about it changed, its verdict, unless it's a repeat. The record has each verdict that's taken away, and each removed clause that had a question or a verdict, even a reopened one. A bid that today's reader made is compared just as it is. | Finding citations and the parts that they mean. Matching old clauses to new, and so that nothing is reopened needlessly. That a wording leaves out numbering, line breaks and page breaks, and nothing else. Tests draw work and amendments, and compare with a plain model. For an earlier bid the proofs start once it's been read afresh, and say of that reading only that each mark stays on its text. |
-| Page breaks change nothing about what's queued, paired or reopened. | Each header or footer that was found is in the queue or in the sweep. | Finding page breaks, and that a request reads the same without them. Tests draw requests and break them at random. That one inside a quote is drawn faint. |
+| Every checklist entry quotes the source exactly and gives its section. | An entry's quote is an unbroken piece of the pasted text, and is its whole clause, less any white space, line breaks and page breaks at the ends. It has each of its lead-ins, quoted likewise, and the number and heading of the section that it was read to be in. Every clause that's marked mandatory or scored has one entry, even while it's reopened, and background text has none. Its row has its quote, section, lead-ins, verdict and owner, and says "Met" just when it's ticked and isn't reopened. The pieces that a quote is drawn in make up the quote. | That the section was read rightly, and that parts don't share one. Tests draw parts, attachments, contents pages, the places where lines wrap and the characters that end them. A row's notes, the table and the download. |
+| Each item under a mandatory lead-in is queued separately. | A clause is in the queue, once, if any of its lead-ins was read as mandatory or has been marked so, even while that's reopened. The count of what's waiting is zero just when all the queue has verdicts. | Finding the items, the text under them, their lead-ins and the mandatory words. Tests draw lists, their markers, their sub-numbers, what stands between their items and the lists that come after them. |
+| An amendment reopens changed clauses and those that cite them. | A verdict stands only if the clause's wording, lead-ins, heading, outer headings and cited text are all as they were. Cited text is whatever the clause or its lead-ins cite, with the lead-ins and all the headings of that. A sentence or an item that's new, reworded, or cites changed text is queued. A reopened clause loses its tick. No old clause is matched to two new ones. A matched clause keeps its owner and question, and if nothing about it changed, its verdict, unless it's a repeat. The record has each verdict that's taken away, and each removed clause that had a question or a verdict, even a reopened one. A bid that today's reader made is compared just as it is. | Finding citations and the parts that they mean, and the headings around a clause. Tests retitle requests that are numbered in twelve ways. Matching old clauses to new, and so that nothing is reopened needlessly. That a wording leaves out numbering, line breaks and page breaks, and nothing else. Tests draw work and amendments, and compare with a plain model. For an earlier bid the proofs start once it's been read afresh, and say of that reading only that each mark stays on its text. |
+| Page breaks change nothing about how the other clauses are queued, paired or reopened. | Each header or footer that was found is in the queue or in the sweep. | Finding page breaks, that a request reads the same without them, and that a header's figures count once. Tests draw requests and break them at random. That one inside a quote is drawn faint. |
 | Unflagged text stays available for a final sweep. | Every byte of the source is in a clause or its page breaks, given a check that's made each time that a request is read or loaded. Every sentence, item, heading, header and footer is in the queue or in the sweep. A bare lead-in is in the sweep, or above an item that's queued. The count of what's unread isn't zero while any of these is unread and isn't shown in the queue, and is zero once all the sweep is ticked. Whatever an amendment adds or rewords is unread. | Telling page numbers and the contents page from the rest. They alone are left out, and are always in the request beside the queue. That a heading needs no tick of its own. |
-| Conflicting page limits or dates come up as pairs. | Two figures are paired just when they're in different clauses, can't both hold, and were read as one of these: for the same thing; a proposal deadline and something unnamed that's due near it; or a limit on the proposal and either one on the technical proposal or a greater one on any part. A ruling settles only one pair. It outlasts an amendment only if both its clauses do, with the same wording, lead-ins, heading and cited text. | Finding the figures, guessing what each is for and whether it's due, and counting the 14 days. The Conflicts screen lists them all, to check by eye. That a ruling does outlast an amendment that leaves its clauses alone. |
+| Conflicting page limits or dates come up as pairs. | Two figures are paired just when they're in different clauses, can't both hold, and were read as one of these: for the same thing; a proposal deadline and something unnamed that's due near it; a limit on the proposal and either one on the technical proposal or a greater one on any part; or an unnamed limit of ten pages or more and either another such or one on the proposal. A ruling settles only one pair. It outlasts an amendment only if both its clauses do, with the same wording, lead-ins, headings and cited text. The press for many pairs is offered just where more than three with one title are to settle, and counts them rightly. It settles those, changes no ruling, and adds no other. | Finding the figures, guessing what each is for and whether it's due, and counting the 14 days. The Conflicts screen lists them all, to check by eye. That a ruling does outlast an amendment that leaves its clauses alone. The title that a pair is given, and that one Undo takes the press back. |
 | No question for the client is dropped. | The list has each question that you've written and each pair that you chose to ask about, once, and nothing else. The letter has the text of each. | How a pair's question is worded, the quotes in the letter, and offering a question for a missing reference. |
 | A repeat can't hide an obligation. | A repeat always names a clause that's mandatory or scored, whose entry lists it. After an amendment it names the same clause, or is reopened. A reopened repeat is on the checklist. | |
 
@@ -48,7 +48,7 @@ The proofs are about calls that return, and don't rule out a panic. None covers 
 - In section 2, a "3. Final plan" that stands apart may be the next item or the next section. It's an item if "3." or a 2.4 comes later, or if "4." is the next line. Otherwise it's the section.
 - Paragraphs that are numbered straight through a request, with no lead-in, keep to their own headings.
 
-**In a numbered list, a line that extends its item's number is an inner item,** as 1.1 is under item 1, and the list goes on after it. It has its item as a lead-in, and a section such as 4.2(1)(1.1). **Where that number could also be the request's next section, it's that section unless the list goes on after it.** So under a list's last item, such lines are sections, and are swept unless their own words are flagged.
+**In a numbered list, a line that extends its item's number is an inner item,** as 1.1 is under item 1, and the list goes on after it. It has its item as a lead-in, and a section such as 4.2(1)(1.1). **Where that number could also be the request's next section, it's that section unless the list goes on after it.** So in section 3, a 3.1 under a list's last item, item 3, is a section, and is swept unless its own words are flagged.
 
 - The list goes on if its next item doesn't look like a heading, or has another on the line below. It also counts as going on if the request's numbering comes back, as when 4.3 comes after 5.1. With no lead-in, only that counts.
 - An item that looks like a heading, has 5.1 on the line below, and has a number that the request has yet to reach, is section 5 by the same rule.
@@ -87,7 +87,7 @@ A PDF may wrap a sentence just before "1.5", "(25)", "Section 6.2" or "Attachmen
 **A clause has changed if any numbered section, part or attachment around it is retitled, or if it moves under different titles.** It's reopened, with any clause that cites it, and rulings on their pairs lapse. The card shows the old headings and the new. Renumbering alone reopens nothing, but retitling a chapter reopens every verdict in it.
 
 - A section is around a clause even if the clause's number doesn't name it, as "SECTION III" or "PART 2" is around 3.1.
-- A title is what follows the number, or else a heading on the line below. It has ten words at most, and a sentence that ends in a full stop or a colon isn't one.
+- A title is what follows the number, or else a heading on the line below. A line that has more than ten words, or reads as a sentence and ends in a full stop or a colon, is a title only if its words have capitals, or if it's as short as "3. Optional services."
 - A heading with no number counts only as far as the next heading. So "OPTIONAL SERVICES" or "Part One" above "3.1 Surveys" can change without reopening anything, though it's swept again.
 - New headings alone don't queue text that has no verdict. It's swept again, and what cites it is queued.
 
@@ -128,7 +128,7 @@ A bid that was saved by an earlier version opens with its clauses, sections and 
 
 ## Choices where the brief was silent
 
-- Renumbering or rewrapping a clause doesn't reopen it, unless a sentence of an item comes to start a line, and so reads as text under it. A change to its lead-in or its heading does, and so does a change to the clause that it repeats.
+- Renumbering or rewrapping a clause doesn't reopen it, unless a sentence of an item comes to start a line, and so reads as text under it. A change to its lead-in or to any of its headings does, and so does a change to the clause that it repeats.
 - Citations are followed for one step. If A cites B and B cites C, a change to C reopens B, and not A. A cited item comes with its lead-ins, and if two lists in a section each have an (a), both are cited.
 - A short lead-in such as "Bids shall include:" is shown with each of its items, and isn't queued by itself.
 - In a list that has lost its bullets, a line that begins with a capital begins a new item, unless the line above breaks off on a comma or on a word such as "the", "of" or "and". A line that ends in "; and" hasn't broken off. So an item that wraps in the middle of a name comes up as two cards, and items that end in commas come up as one. Below a long line, one that begins with a digit begins no item, so "3 references" shares that line's card. The list ends at a line that looks like a new lead-in, paragraph or section. A timetable is such a list, and needs no lead-in if two of its rows have dates.
@@ -136,7 +136,7 @@ A bid that was saved by an earlier version opens with its clauses, sections and 
 - A date in digits is read in the order of most of the request's dates that can be read only one way, and otherwise month first. Midnight is the end of its day.
 - Reopening a clause clears its "Met" tick. A ruling on a conflict, with the question that it raised, lapses for good at any change that would reopen either clause, and the pair is to settle again.
 - An amendment's record leaves out a header or a footer, unless you've queued it, or given it a verdict, an owner or a question.
-- Clauses with the same words, heading and lead-ins are told apart only by their neighbors. If one is added or removed beside its twin, either may be taken for the one that stayed.
+- Clauses with the same words, headings and lead-ins are told apart only by their neighbors. If one is added or removed beside its twin, either may be taken for the one that stayed.
 - An amendment is given as the new text. A notice such as "delete 4.2 and insert…" isn't interpreted, so make its changes in the section.
 - A line ends at a line feed, a vertical tab, U+0085, U+2028, U+2029 or a carriage return by itself, whether the text is pasted or comes from a file. A quote keeps those that are inside it. A form feed alone ends no line.
 - It reads English plain text. Copy the text out of a PDF or a Word file. A table's cells are read as lines.
@@ -145,7 +145,7 @@ A bid that was saved by an earlier version opens with its clauses, sections and 
 
 ## The code
 
-- `site/src/reading/` guesses at a request's page breaks, structure, obligations, citations and figures.
+- `site/src/reading/` guesses at a request's line breaks, page breaks, structure, obligations, citations and figures.
 - `site/src/rules/` has the rules and their claims, and `plain_bid.tests` there has the model. Neither folder has vars or views. `proofs/` keeps the proofs that took a long search.
 - `site/src/desk.stet` has the state, and `site/src/screens/` the views, each beside its styles and its tests.
 
