@@ -80,6 +80,8 @@ test "numbering the same headings in any other way reopens nothing" (from: Schem
   expect statuses(bid) == List.filled(8, "Met")
 }
 
+const long_title = "Services for the Second and Later Years of the Contract, at Our Option"
+
 fn headings_of_last(source: Str) -> List<Text> {
   read("{source}\nWe row.").clauses.last()?.place.headings() else []
 }
@@ -87,7 +89,11 @@ fn headings_of_last(source: Str) -> List<Text> {
 test "a section is inside just the sections that are still open" {
   (source, headings) = each(
     ("3. Work\nOPTIONS", "Work, OPTIONS"),
-    ("3. What You Must Send\n3.1 Forms", "What You Must Send, Forms"),
+    ("3. What you must send\n3.1 Forms", "What you must send, Forms"),
+    ("3. Optional Services.\n3.1 Forms", "Optional Services, Forms"),
+    ("3. Optional services.\n3.1 Forms", "Optional services, Forms"),
+    ("3. {long_title}\n3.1 Forms", "{long_title}, Forms"),
+    ("3. Work\n3.1 Parking costs more.", "Work"),
     ("2. Work\nA. Roads\nWe pave.\nB. Parks\nWe mow.\n3.1 Fees", "Fees"),
     ("1. Aims\nWe sail.\n2. Work\n2.1 Roads\nVOLUME TWO\n1. Terms\n1.1 Fees", "Terms, Fees"),
     ("Section 2 Work\nWe mow.\n3. Terms\n3.1 Fees", "Terms, Fees"),

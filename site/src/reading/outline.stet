@@ -233,8 +233,9 @@ fn Outline.add_section(edit self, block: Block, kind: Kind) {
     @add_to_last_list(block, @sections.place())
   }
 
-  // "3. What You Must Send" is queued as a sentence, but it heads what comes after it too.
-  if not is_heading and titles.may_be_title(body) { @sections.describe(titles.bare_title(body)) }
+  // "3. What You Must Send" is read as a sentence, but it heads what comes after it too.
+  may_head = titles.may_be_title(body) or (section.path.size == 1 and titles.is_run_in_title(body))
+  if may_head and not is_heading { @sections.describe(titles.bare_title(body)) }
 }
 
 fn Outline.add_subheading(edit self, block: Block) {

@@ -21,11 +21,11 @@ pub fn is_title(text: Str) -> Bool {
   not starts_with_command(words) or words.size <= 2
 }
 
-// Whether a line is as short and as bare as a title, whatever its words.
+// Whether a line is written as a title is, whatever its words.
 pub fn may_be_title(text: Str) -> Bool {
-  words_of(text).size <= longest_title
-    and not (starts_in_lower_case(text) or ends_in_join(text) or ends_in_stop(text))
-    and text.bytes.last() is not some(',' | ':')
+  if starts_in_lower_case(text) or ends_in_join(text) or text.ends_with(",") { return false }
+  is_bare = words_of(text).size <= longest_title and not (ends_in_stop(text) or text.ends_with(":"))
+  is_bare or (is_capitalized(text) and later_sentences(text).is_empty())
 }
 
 // Whether a text has a main verb, as "Bids must be signed" has and "Bids that are signed" hasn't.
