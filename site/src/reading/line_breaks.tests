@@ -71,3 +71,7 @@ test "so does the sample, with its lines wrapped and its pages broken" {
 
   expect_same_reading(lines.join("\n"), each(0..5), [])
 }
+
+test "a title loses the punctuation at its end, whichever break is in that" {
+  expect_same_reading("\nB. (a) .\n    : \n Bids shall be signed.", each(0..5), [])
+}

@@ -99,11 +99,11 @@ pub fn has_dots(text: Str) -> Bool {
 
 // A title without the punctuation that sets it off from its number and its text.
 pub fn bare_title(text: Str) -> Text {
-  on_one_line(unicode.trim_where(text, char => char is ' ' | '\n' | '-' | '–' | '—' | ':' | '.'))
+  unicode.trim_where(on_one_line(text), char => char is ' ' | '-' | '–' | '—' | ':' | '.')
 }
 
 expect is_title("Page limits") and is_title("Mandatory Requirements") and is_title("Phase 1")
 expect not is_title("Bids must be signed") and not is_title("Describe your approach")
 expect not is_title("Maximum 5 pages") and not is_title("a staffing plan")
 expect is_contents_line("Scope ...... 4") and not is_contents_line("Phase 1")
-expect bare_title("– Price form.") == "Price form"
+expect bare_title("– Price form.") == "Price form" and bare_title("Fees .\r\n:") == "Fees"
