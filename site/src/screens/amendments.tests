@@ -226,7 +226,11 @@ test "a card shows how an outer heading changed, over its clause or over what th
   expect tab.texts(css(".effect"))
     == ["Reworded", "Its heading changed", "Its heading changed", "Cites a changed clause"]
   tab.click("Apply it")
-  for label in ["The headings around it", "The headings around it", "The headings of what it cites"] {
+  for label in [
+    "The headings around it",
+    "The headings around it",
+    "The headings of what it cites",
+  ] {
     expect tab.texts(css(".difference h4")) == [label]
     expect tab.has_text(css(".reopened del"), "Optional")
       and tab.has_text(css(".reopened ins"), "Required")
