@@ -16,7 +16,7 @@ Paste a request, or press **Try it on a sample**.
 2. **Conflicts.** Page limits or dates that disagree come up in pairs. Work to one, ask the client, or dismiss the pair, or all of one thing's pairs at once.
 3. **Sweep.** Read what wasn't flagged, and queue anything that was missed. Headings are there too, since one may be an obligation, and are ticked off with the text beside them. The sample hides three obligations there.
 4. **Checklist** and **Questions.** Filter, tick, print or download the one, and copy or download the other.
-5. **Amendments.** Paste the reissued request, or edit one section. You see what it will reopen before you apply it. Until then your draft is saved in this browser, though not in a saved copy.
+5. **Amendments.** Paste a notice of changes or the reissued request, or edit one section. You see what it will reopen before you apply it. Until then your draft is saved in this browser, though not in a saved copy.
 
 ## The rules that it keeps
 
@@ -36,6 +36,33 @@ Dividing a request into sentences, lists and sections is guesswork. The proofs h
 A change to one clause's owner, question or ticks is proved to change nothing else. A draft of one section is proved to be matched only to a section that reads as it did when you picked it. That the draft is kept is only tested. Two things are proved of every screen: only an amendment can put a bid's marks on another document, and a bid is deleted only after you've confirmed it. A saved bid is checked as it's loaded, for clauses that divide its text, a mark for each, and an original for each repeat.
 
 The proofs are about calls that return, and don't rule out a panic. None covers what the page draws or saves, or that it passes the rules the right bid. Page tests read back the screens, the downloads and the checklist's printout.
+
+## Notices
+
+On Amendments, choose **They sent a notice of changes**, and paste it or open its file. It's named "Addendum 1", then 2, and so on. You can change that before applying it, but not to a blank or used name. The notice is one amendment, and one Undo.
+
+**An instruction begins a line, after any number or bullet, and may wrap.** Its capitals, curly quotation marks, "hereby" and "in its entirety" make no difference. It names one section, item or attachment, and covers all that's under it.
+
+| To | It says |
+|-|-|
+| Delete | Section 2.3 is deleted. / Delete Section 2.3. |
+| Replace | Section 2.3 is deleted and replaced with the following: / Section 2.3 is amended to read: |
+| Add | Add the following to the end of Section 2.3: |
+| Change words | In Section 2.3, replace "old words" with "new words". |
+
+- New text that opens with a quotation mark runs to the closing one, and loses both. Any other runs to the next blank line, instruction, question or number of the notice's own.
+- What's replaced keeps its number and heading, unless the new text begins with that number. Deleting renumbers nothing, and a list goes on past the gap.
+- Old words match as whole words, across line and page breaks. A notice's page breaks change nothing.
+
+**Instructions apply in order, each to the text that the earlier ones left, and none is guessed at.** One isn't applied if its place is missing or could be two places, if its new text is missing, or if its old words aren't there exactly once. The preview shows each with its old and new text, or why it can't be applied, and you can untick any. An instruction changes no text outside its place, and reopens what the same edit by hand would.
+
+**The rest of the notice is kept, after the request, in sections that begin with its name.** That includes the instructions that weren't applied. It's queued, swept and paired as any new text is, and its citations mean the request's clauses.
+
+- A question with an answer is that answer's lead-in, and has no card. An answer runs to the next blank line, instruction or question. It's one card, but a list in it is queued item by item.
+- Verdicts on whatever kept text cites are reopened, once, as are those on clauses that cite the same. From then on the cited clause's card shows that text.
+- A later reissue or edit replaces only the request. Kept text stays, with your work on it, and no instruction is applied twice.
+
+**The record has the notice whole, and marks what was applied.** An applied instruction's own words aren't queued, swept or paired. If one reworded or added a clause, that clause's notes on the checklist say "Changed by" and the notice's name.
 
 ## Lists
 
@@ -137,7 +164,6 @@ A bid that was saved by an earlier version opens with its clauses, sections and 
 - Reopening a clause clears its "Met" tick. A ruling on a conflict, with the question that it raised, lapses for good at any change that would reopen either clause, and the pair is to settle again.
 - An amendment's record leaves out a header or a footer, unless you've queued it, or given it a verdict, an owner or a question.
 - Clauses with the same words, headings and lead-ins are told apart only by their neighbors. If one is added or removed beside its twin, either may be taken for the one that stayed.
-- An amendment is given as the new text. A notice such as "delete 4.2 and insert…" isn't interpreted, so make its changes in the section.
 - A line ends at a line feed, a vertical tab, U+0085, U+2028, U+2029 or a carriage return by itself, whether the text is pasted or comes from a file. A quote keeps those that are inside it. A form feed alone ends no line.
 - It reads English plain text. Copy the text out of a PDF or a Word file. A table's cells are read as lines.
 - In the spreadsheet, a quote that begins with `-`, `+`, `=` or `@` gets a `'` before it, so that Excel won't run it.
