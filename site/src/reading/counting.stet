@@ -34,6 +34,9 @@ pub fn series_of(label: Str) -> Series? {
   try fitting.min_by(series => series.position(label) else 0)
 }
 
+// How far a label counts in its likeliest series.
+pub fn position_of(label: Str) -> Int? { try (try series_of(label)).position(label) }
+
 pub fn starts_series(label: Str) -> Bool { Series.all.any(it => it.position(label) == 1) }
 
 // Whether two labels count as far, as "III" and "3" do.

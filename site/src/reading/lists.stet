@@ -2,7 +2,7 @@
 // that lost their bullets when they were copied. Each of their items becomes a block with a marker.
 import unicode
 import ./blocks { Block, ends_in_join, ends_in_stop, expects_brackets }
-import ./counting { follows, starts_series }
+import ./counting { follows, position_of, starts_series, steps_between }
 import ./markers { Counter, Marker, counter_of, is_bullet }
 import ./rows { is_timetable, rows_of }
 import ./sentences { ends_in_abbreviation, later_sentences }
@@ -92,17 +92,33 @@ fn lettered_cuts(block: Block, edit last_label: Text, next_counter: Counter?) ->
   var cuts = List<Cut>(), open: List<Text> = [last_label]
   for index, (cut, label) in labels {
     before = block.text[..cut.at].trim_end()
-    has_second = labels[index + 1..].any(later => follows(later.1, label))
-      or (next_counter is some(next) and follows(next.label, label))
+    has_second = labels[index + 1..].any(
+      ((later, it)) => comes_after(it, label, block.text[..later.at])
+    ) or (next_counter is some(next) and follows(next.label, label))
     carries_on = open.any(earlier => follows(label, earlier))
       and (not cuts.is_empty() or ends_in_separator(before))
-    if not (carries_on or (starts_series(label) and has_second)) { continue }
+    skips = not cuts.is_empty() and comes_after(label, last_label, before)
+
+    // The first item or two may have been deleted.
+    is_set_off = before.ends_with(":")
+      or (has_second and block.text[cut.at..(labels.get(index + 1)?.0.at else cut.at)].has(';'))
+    begins_late = is_set_off and position_of(label) is some(1..=3)
+    if not (carries_on or skips or begins_late or (starts_series(label) and has_second)) {
+      continue
+    }
+
     cuts.push(cut)
     open.push(label)
     last_label = label
   }
 
   cuts
+}
+
+// Whether a label is the next after `previous`, or skips a few and has an item's end `before` it.
+fn comes_after(label: Str, previous: Str, before: Str) -> Bool {
+  follows(label, previous)
+    or (steps_between(previous, label) is some(2..=3) and ends_in_separator(before.trim_end()))
 }
 
 fn ends_in_separator(text: Str) -> Bool {

@@ -2,7 +2,7 @@
 // is read as ordinary text, and is put under the item once its list goes on or closes.
 import ../rules/document { Clause, Place }
 import ./blocks { Block }
-import ./counting { follows, series_of, starts_series }
+import ./counting { follows, series_of, starts_series, steps_between }
 import ./inner_items { comes_next, extends }
 import ./markers { Counter, Kind }
 
@@ -98,6 +98,21 @@ pub fn list_before(lists: [OpenList], counter: Counter, block: Block) -> Size? {
   })
 
   likeliest else try lists.find_last_where(list => list.expects(counter))
+}
+
+// The list that a letter or a number would carry on if some of its items had been deleted, and how
+// many those are.
+pub fn list_before_gap(lists: [OpenList], counter: Counter) -> (Size, Int)? {
+  for depth, list in reverse lists {
+    :counter(last) = list.kind else continue
+    if last.form != counter.form or list.is_over or list.is_past_heading { continue }
+    steps = steps_between(last.label, counter.label) else continue
+
+    // "(ii)" is far on from "(a)", if it's read as letters.
+    if steps <= 3 or series_of(last.label) == series_of(counter.label) { return (depth, steps - 1) }
+  }
+
+  none
 }
 
 fn OpenList.item_end(self) -> Size { @item[@item.size - 1] + 1 }

@@ -2,11 +2,11 @@
 import ../rules/document { Clause, Place, Role }
 import ./blocks { Block, ends_in_stop }
 import ./contents { Row, comes_again, other_rows }
-import ./counting { follows, series_of, starts_series }
+import ./counting { follows, position_of, series_of, starts_series }
 import ./cues { cue_of, has_pointing_words, points_ahead }
 import ./inner_items { comes_next, extends, first_step_back, outlasts }
 import ./markers { Counter, Kind, is_part }
-import ./open_lists { OpenList, list_before, most_lead_ins }
+import ./open_lists { OpenList, list_before, list_before_gap, most_lead_ins }
 import ./sections { Sections }
 import ./sentences { later_sentences }
 import ./titles
@@ -72,7 +72,7 @@ fn Outline.add(edit self, block: Block, later: [Block]) {
     some(marker) if is_section => @add_section(block, marker)
     some(:counter(Counter { form: :bare, .. }) | :part(_)) =>
       @add_prose(Block { ..block, marker: none }, later)
-    some(marker) => @add_item(block, marker, @list_for(block, marker))
+    some(marker) => @add_item(block, marker, @list_for(block, marker, later))
     none => @add_prose(block, later)
   }
 
@@ -102,7 +102,7 @@ fn Outline.begins_section(self, counter: Counter, block: Block, later: [Block]) 
   if counter.form == :bare {
     return is_titled
       and not has_digit(block.body())
-      and (is_expected or (label == "1" and @sections.is_empty()))
+      and (is_expected or (label == "1" and @sections.is_empty()) or @skips_bare(label, later))
   }
 
   if next?.marker?.kind is some(:section([first, "1"])) and first == label {
@@ -112,12 +112,70 @@ fn Outline.begins_section(self, counter: Counter, block: Block, later: [Block]) 
   if starts_series(label) and (@previous.ends_in_colon() or @points_to(label)) { return false }
   is_in_run =
     next?.counter() is some(after) and after.form == :point and follows(after.label, label)
-  if list_before(@lists, counter, block) is none {
-    return is_expected or (is_titled and not is_in_run and not @is_between_items(later))
+  stands_apart = block.follows_blank or titles.is_in_capitals(block.body()) or not @follows_item()
+  depth = list_before(@lists, counter, block)
+    else return (is_expected or (is_titled and not is_in_run and not @is_between_items(later)))
+      and not @is_item_past_gap(counter, block, later)
+
+  // The section before it may have been deleted.
+  may_be_next = is_expected
+    or (@sections.steps_to(label) == 2
+      and @lists[depth].item.last() == @last
+      and not titles.is_title(@previous.body())
+      and not @previous.follows_blank)
+  may_be_next and is_titled and stands_apart and not is_in_run and not @is_too_soon(label, later)
+}
+
+// Whether a line such as "3 Scoring" is a section, though the one before it has been deleted.
+fn Outline.skips_bare(self, label: Str, later: [Block]) -> Bool {
+  next: read Block? = later.first_where(it => it.may_begin_section())
+  if next?.sub_number()?.first() == label {
+    return @sections.is_empty() or @sections.is_before(label)
   }
 
-  stands_apart = block.follows_blank or titles.is_in_capitals(block.body()) or not @follows_item()
-  is_expected and is_titled and stands_apart and not is_in_run and not @is_too_soon(label, later)
+  if @sections.is_empty() {
+    return label == "2" and next?.counter() == Counter { label: "3", form: :bare }
+  }
+
+  @sections.steps_to(label) == 2
+    and @clauses.any(it => it.role == :heading and it.place.path == [it.marker])
+    and ends_in_stop(@previous.text)
+    and first_step_back([label], later, @sections) is none
+}
+
+// How many items a list would lack, if a line such as "3." were its next or its first.
+fn Outline.items_skipped(self, counter: Counter) -> Int? {
+  if list_before_gap(@lists, counter) is some((depth, skipped)) {
+    return if @lists[depth].is_paragraphs { none } else { skipped }
+  }
+
+  if starts_series(counter.label) or not @follows_lead_in() { return none }
+  try position_of(counter.label) - 1
+}
+
+// Whether a line that could begin a section is an item, with those just before it deleted.
+fn Outline.is_item_past_gap(self, counter: Counter, block: Block, later: [Block]) -> Bool {
+  skipped = @items_skipped(counter) else return false
+  (label, body) = (counter.label, block.body())
+  if not @sections.is_empty() and not @sections.is_before(label) { return true }
+  if @is_too_soon(label, later) or first_step_back([label], later, @sections) is not none {
+    return true
+  }
+
+  // The request's numbering doesn't say, so this goes by how the line is written.
+  if skipped > 2 or (block.follows_blank and not @previous.follows_blank) { return false }
+  if titles.looks_titled(body) or titles.may_be_title(body) {
+    next = later.first() else return @follows_item() and titles.is_title(@previous.body())
+    return next.counter() is some(it) and follows(it.label, label)
+  }
+
+  @previous.ends_in_colon() or (@sections.has_titles() and not goes_on_after(label, later))
+}
+
+// Whether the next line that's numbered like a section is the one after this, and has a title.
+fn goes_on_after(label: Str, later: [Block]) -> Bool {
+  next = later.first_where(it => it.may_begin_section()) else return false
+  next.counter() is some(it) and follows(it.label, label) and titles.looks_titled(next.body())
 }
 
 // Whether a "3." that has 3.1 on the next line is an item all the same.
@@ -129,7 +187,13 @@ fn Outline.has_inner_items(self, counter: Counter, block: Block, later: [Block])
       or @points_to(label)
       or (@are_flagged(@introduction) and not is_titled))
   } else {
-    @lists[list_before(@lists, counter, block) else return false].is_paragraphs
+    if list_before(@lists, counter, block) is some(depth) {
+      @lists[depth].is_paragraphs
+    } else if @items_skipped(counter) is none {
+      return false
+    } else {
+      false
+    }
   }
 
   list = OpenList {
@@ -328,7 +392,8 @@ fn Outline.open_list(edit self, block: Block, kind: Kind) {
   }
 
   place = if @last is some(last) { copy @clauses[last].place } else { Place {} }
-  lead_ins = @introduce(is_series: kind is :counter(first) and starts_series(first.label))
+  lead_ins =
+    @introduce(is_series: kind is :counter(first) and position_of(first.label) is some(1..=3))
   is_paragraphs = kind is :counter(Counter { label, form: :point })
     and series_of(label) == :arabic
     and not (@follows_lead_in() or (label == "1" and @are_flagged(lead_ins)))
@@ -398,7 +463,7 @@ fn Outline.introduce(edit self, is_series: Bool) -> List<Size> {
 }
 
 // The open list that an item belongs to, or none if it begins a new one.
-fn Outline.list_for(self, block: Block, kind: Kind) -> Size? {
+fn Outline.list_for(self, block: Block, kind: Kind, later: [Block]) -> Size? {
   is_introduced = @previous.ends_in_colon()
   if kind is :counter(counter) {
     if starts_series(counter.label) and is_introduced { return none }
@@ -407,8 +472,13 @@ fn Outline.list_for(self, block: Block, kind: Kind) -> Size? {
       return if may_lead_in and @outweighs(@lists[depth]) { none } else { depth }
     }
 
-    // A letter may have been skipped.
-    if starts_series(counter.label) { return none }
+    // A letter may have been skipped, so "(i)" may come after "(g)", or a list may begin at "(b)".
+    has_second = later.first()?.counter()?.label is some("ii" | "II")
+    if list_before_gap(@lists, counter) is some((depth, _)) and not has_second {
+      if not @follows_lead_in() or @follows_item() { return depth }
+    }
+
+    if starts_series(counter.label) or @follows_lead_in() { return none }
     return try @lists.find_last_where(list => {
       list.kind is :counter(other)
         and series_of(other.label) == series_of(counter.label)

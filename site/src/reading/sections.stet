@@ -104,12 +104,22 @@ pub fn Sections.is_before(self, label: Str) -> Bool {
   @levels.any(level => level.is_counted and steps_between(level.label, label) is not none)
 }
 
+// How far on from the outermost section that it could follow a lone number is.
+pub fn Sections.steps_to(self, label: Str) -> Int? {
+  try @levels
+    .filter(level => level.is_counted)
+    .filter_map(it => steps_between(it.label, label))
+    .first()
+}
+
+pub fn Sections.has_titles(self) -> Bool { @levels.any(level => not level.title.is_empty()) }
+
 pub fn Sections.is_empty(self) -> Bool { @levels.is_empty() }
 
 // Whether the section that was just entered is the first of those inside the one before it.
+// Its number needn't say so, since those before it may have been deleted.
 pub fn Sections.is_first_inside(self, before: Sections) -> Bool {
-  [.., _, last] = @levels else return false
-  if not starts_series(last.label) { return false }
+  if @levels.size < 2 { return false }
   if before.levels.is_empty() { return not before.parts.is_empty() }
   if before.levels.size != @levels.size - 1 { return false }
   for depth, level in before.levels {
