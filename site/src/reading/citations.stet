@@ -8,7 +8,7 @@ import ./markers {
 import ./parts { parts_in }
 import ./words { Word, gap_at, word_at, words_of }
 
-const paragraph_words: List<Text> = [
+pub const paragraph_words: List<Text> = [
   "paragraph", "subparagraph", "subsection", "subclause", "para", "item",
 ]
 
@@ -18,7 +18,7 @@ const pointing_words: List<Text> = [
 ]
 
 // A number as it was written, and the bytes that it takes.
-data Reference { path: List<Text>, from: Size, to: Size }
+pub data Reference { path: List<Text>, from: Size, to: Size }
 
 // Some references, and the attachment or the parts that they're said to be in. `end` is the byte
 // after them and those parts.
@@ -178,7 +178,7 @@ fn mention_after_part(text: Str, words: [Word], at: Size, index: Index) -> Menti
 // Where sections don't name their parts, a number such as 2.1 says enough by itself.
 fn is_dotted(reference: Reference) -> Bool { reference.path.get(1)?.starts_with("(") == false }
 
-fn keyword_before(words: [Word], at: Size) -> Text? {
+pub fn keyword_before(words: [Word], at: Size) -> Text? {
   gap = gap_at(words, at).trim()
   if gap.contains("§") { return "section" }
   word = word_at(words, at - 1)
@@ -277,7 +277,7 @@ fn begins_with_digit(reference: Reference, text: Str) -> Bool {
   text[reference.from].is_digit() or reference.path[0][0].is_digit()
 }
 
-fn reference_at(text: Str, from: Size, keyword: Str) -> Reference? {
+pub fn reference_at(text: Str, from: Size, keyword: Str) -> Reference? {
   var path = List<Text>(), to = from
   if part_words.has(keyword) and label_of(text[from..]) is some((label, rest)) {
     (path, to) = ([part_name(keyword, label)], text.size - rest.size)
@@ -316,7 +316,7 @@ fn name_at(text: Str, from: Size, join: Str, keywords: [Text]) -> Reference? {
   if keyword == "part" { Reference { ..number, path: [part_name(keyword, label)] } } else { number }
 }
 
-const request_names: List<Text> = ["rfp", "rfq", "itt", "request", "solicitation", "invitation"]
+pub const request_names: List<Text> = ["rfp", "rfq", "itt", "request", "solicitation", "invitation"]
 
 // Whether the text goes on as "Section 1 of the RFP" does.
 fn names_the_request(rest: Str) -> Bool {

@@ -1,0 +1,200 @@
+// Reads an instruction in a notice, such as "Section 2.3 is deleted.", as far as its new text.
+import unicode
+import ../rules/document { Span, on_one_line }
+import ./markers { is_space, marker_of }
+import ./names { Name, begins_name, name_of }
+import ./quotation { opens_quotation, quotation_at }
+import ./sentences { ends_in_abbreviation }
+import ./words { starts_in_lower_case, word_at, words_of }
+
+pub type Action = delete | replace | append | swap
+
+// In a pattern, @ is the place's name and " is a quotation. A word that ends in ? may be left out,
+// and | parts the words that may stand for each other.
+data Form { action: Action, pattern: Text }
+
+const following = "the? following? text|wording|words|sentence|paragraph|item|section?"
+
+const forms: List<Form> = [
+  Form { action: :replace, pattern: "@ is|are deleted and is? replaced with|by {following}" },
+  Form { action: :replace, pattern: "@ is|are replaced with|by {following}" },
+  Form { action: :replace, pattern: "@ is|are amended|revised|changed to read as? follows?" },
+  Form { action: :replace, pattern: "delete @ and replace it? with {following}" },
+  Form { action: :replace, pattern: "replace @ with {following}" },
+  Form { action: :replace, pattern: "amend|revise @ to read as? follows?" },
+  Form { action: :append, pattern: "add|insert {following} to|at the end of @" },
+  Form { action: :swap, pattern: `in @ replace|change " with|to|by "?` },
+  Form { action: :swap, pattern: `in @ " is replaced with|by "?` },
+  Form { action: :swap, pattern: `replace|change " with|to " in @` },
+  Form { action: :delete, pattern: "@ is|are deleted|removed" },
+  Form { action: :delete, pattern: "delete|remove @" },
+]
+
+// A name with its title is no longer than this many words.
+const longest_name = 20
+
+// `written` is the name as the notice has it, and `end` is the byte after the instruction's words.
+// Only a swap has `quoted`: its old words, and then its new ones if it gives any.
+pub data Head { action: Action, name: Name, written: Text, quoted: List<Text> = [], end: Size }
+
+// What a pattern has matched so far.
+data Found { at: Size, name: Span? = none, old_words: Span? = none, new_words: Span? = none }
+
+pub fn head_at(text: Str, from: Size) -> Head? {
+  for form in forms {
+    found = matched(text, form.pattern, Found { at: from }, form.action) else continue
+    span = found.name else panic("each form has a name")
+    written = on_one_line(text[span.from..span.to])
+    quoted = [found.old_words, found.new_words].filter_map(it => it)
+    return Head {
+      action: form.action,
+      name: name_of(written) else panic("a name was matched"),
+      written,
+      quoted: quoted.map(it => on_one_line(text[it.from..it.to])),
+      end: found.at,
+    }
+  }
+
+  none
+}
+
+// Whether some words begin as an instruction does, though perhaps not in a form that's known.
+pub fn sounds_like_instruction(text: Str, from: Size) -> Bool {
+  [
+    "@ is|are amended|revised|deleted|replaced",
+    "delete @",
+    "in @ replace|change|delete|insert|add",
+  ].any(pattern => matched(text, pattern, Found { at: from }, none) is not none)
+}
+
+// With no action, anything may come after the pattern.
+fn matched(text: Str, pattern: Str, found: Found, action: Action?) -> Found? {
+  at = past_fillers(text, found.at)
+  if pattern.is_empty() {
+    return Found { ..found, at: try end_at(text, at, action else return found) }
+  }
+
+  (step, later) = pattern.cut(' ')
+  (wanted, rest) = (step.trim_suffix("?"), later else "")
+  if wanted == "@" {
+    from = try next_at(text, at)
+    for to in name_ends(text, from) {
+      if name_of(text[from..to]) is none { continue }
+      named = Found { ..found, at: to, name: Span { from, to } }
+      if matched(text, rest, named, action) is some(all) { return all }
+    }
+  } else if wanted == `"` {
+    if next_at(text, if text.get(at) == ':' { at + 1 } else { at }) is some(from)
+        and quotation_at(text, from) is some(it) {
+      var quoted = Found { ..found, at: it.end }
+      if found.old_words is none {
+        quoted.old_words = it.inside
+      } else {
+        quoted.new_words = it.inside
+      }
+
+      return matched(text, rest, quoted, action)
+    }
+  } else if word_after(text, at) is some((word, end)) and wanted.split_text("|").has(word) {
+    return matched(text, rest, Found { ..found, at: end }, action)
+  }
+
+  if step.ends_with("?") { matched(text, rest, found, action) } else { none }
+}
+
+// Where the next word or mark begins, past any comma, unless a blank line or the end comes first.
+fn next_at(text: Str, at: Size) -> Size? {
+  (spaces, rest) = unicode.split_prefix_where(text[at..].trim_prefix(","), is_space)
+  if rest.is_empty() or spaces.count("\n") > 1 { none } else { text.size - rest.size }
+}
+
+fn word_after(text: Str, at: Size) -> (Text, Size)? {
+  from = try next_at(text, at)
+  word = unicode.split_prefix_where(text[from..], unicode.is_word_char).0
+  (word.lower_ascii(), from + word.size)
+}
+
+fn past_fillers(text: Str, from: Size) -> Size {
+  var at = from
+  while ["hereby", "in its entirety", "in their entirety"]
+        .filter_map(it => past_phrase(text, at, it))
+        .first()
+      is some(end) {
+    at = end
+  }
+
+  at
+}
+
+fn past_phrase(text: Str, from: Size, phrase: Str) -> Size? {
+  var at = from
+  for wanted in phrase.split(' ') {
+    (word, end) = try word_after(text, at)
+    if word != wanted { return none }
+    at = end
+  }
+
+  at
+}
+
+// Each place where a name that begins here could end, nearest first.
+fn name_ends(text: Str, from: Size) -> List<Size> {
+  if not begins_name(text[from..]) { return [] }
+  var ends = List<Size>(), at = from
+  while ends.size < longest_name {
+    run = unicode.split_prefix_where(text[at..], it => not is_space(it) and it is not ':' | ',').0
+    word = run.trim_suffix(".").trim_suffix(";")
+    ends.push(at + word.size)
+    if run.is_empty() or (word != run and not ends_in_abbreviation(run)) { break }
+    next = next_at(text, at + run.size) else break
+
+    // A heading such as "Section 2.3 Price" is no part of a name on the line below.
+    is_open = text.get(at + run.size) == ',' or name_of(text[from..at + run.size]) is none
+    if text[at..next].has('\n') and not is_open and not goes_on(text[next..]) { break }
+    at = next
+  }
+
+  ends
+}
+
+const joining_words: List<Text> = [
+  "and", "but", "except", "from", "if", "of", "only", "or", "unless", "with",
+]
+
+// Whether the first line of some text carries on the sentence above it.
+fn goes_on(text: Str) -> Bool {
+  line = text.cut('\n').0.trim_end()
+  marker = marker_of(line)
+    else return starts_in_lower_case(line)
+      or line.starts_with("(")
+      or joining_words.has(word_at(words_of(line), 0))
+
+  body = line[marker.size..].trim_start()
+  line.starts_with("(") and (body.is_empty() or body.lower_ascii().starts_with("in its "))
+}
+
+// Where an instruction ends, if its sentence ends here. "Section 2.3 is deleted from the scoring."
+// says something else.
+fn end_at(text: Str, at: Size, action: Action) -> Size? {
+  (line, has_text) = (text[at..].cut('\n').0, action is :replace | :append)
+  mark = line.trim_start().first_chars(1)
+  if mark is "." | ";" or (mark == ":" and action != :delete) {
+    after = line.trim_start()[1..]
+    if not has_text and after.trim().lower_ascii() == "and" { return at + line.size }
+    return if after.get(0)?.is_digit() == true { none } else { at + line.size - after.size }
+  }
+
+  next = next_at(text, at) else return if line.is_blank() { at } else { none }
+  if has_text and opens_quotation(text[next..]) { return at }
+
+  // The full stop may be inside the last quotation.
+  if action == :swap
+      and [`."`, ".”", ".’", ".'"].any(it => text[..at].ends_with(it))
+      and not starts_in_lower_case(text[next..]) {
+    return at
+  }
+
+  // After "replaced with", the next line may only name what replaces it.
+  awaits_more = action == :replace and text[..at].last_bytes(5).lower_ascii().trim() is "with"
+  if line.is_blank() and not goes_on(text[next..]) and not awaits_more { at } else { none }
+}

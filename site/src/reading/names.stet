@@ -1,0 +1,97 @@
+// Reads the name by which an instruction says where it applies, such as "Section 1.1 of Part 2".
+// A citation may pass over words that it doesn't know, but "Section 2.1 (last sentence)" mustn't
+// delete all of 2.1, so this accounts for every word.
+import unicode
+import ../rules/document { on_one_line }
+import ./citations { Reference, keyword_before, paragraph_words, reference_at, request_names }
+import ./markers { part_name, part_words, section_words }
+import ./words { Word, starts_in_lower_case, word_at, words_of }
+
+// It `is_item` if it says "item" or "paragraph". It names one place only if its `other_words` are
+// that place's title.
+pub data Name { path: List<Text>, is_item: Bool, other_words: List<Text> }
+
+// In the order that they have in a path.
+type Rank = attachment | part | number | item
+
+const small_words: List<Text> = ["of", "in", "the", "this", "for", "proposals"]
+const joins: List<Text> = ["and", "or", "to", "through"]
+
+// Returns none unless the text begins with a reference, and has only what might be a name.
+pub fn name_of(written: Str) -> Name? {
+  text = on_one_line(written)
+  words = words_of(text)
+  var steps = Map<Rank, List<Text>>(), other_words = List<Text>(), done: Size = 0, is_item = false
+  for at, word in words {
+    if word.from < done { continue }
+    if step_at(text, words, at) is some((keyword, found)) {
+      (rank, path) = ranked(keyword, found.path, has_section: words.any(it => it.text.has('.')))
+      if steps.has(rank) or joins.has(word_at(words, at - if keyword == "" { 1 } else { 2 })) {
+        other_words.push(Text(text[word.from..found.to]))
+      } else {
+        steps[rank] = path
+      }
+
+      is_item = is_item or keyword is "item" | "paragraph"
+      done = found.to
+    } else if not is_keyword(text, words, at) {
+      is_in_brackets = text[..word.from].count("(") > text[..word.from].count(")")
+      if steps.is_empty() { return none }
+      if small_words.has(word.text) or request_names.has(word.text) { continue }
+      is_prose = starts_in_lower_case(text[word.from..]) and not joins.has(word.text)
+      if is_prose and not is_in_brackets { return none }
+      other_words.push(word.text)
+    }
+  }
+
+  if steps.is_empty() or is_cut_short(text, words) { return none }
+  Name { path: Rank.all.flat_map(rank => steps.get(rank) else []), is_item, other_words }
+}
+
+pub fn begins_name(written: Str) -> Bool {
+  text = on_one_line(written.first_chars(40))
+  words = words_of(text)
+  not words.is_empty() and (step_at(text, words, 0) is not none or is_keyword(text, words, 0))
+}
+
+// Whether it ends as "Section 1.1 of" or "Section 1.1 of Part" does, where its line wraps.
+fn is_cut_short(text: Str, words: [Word]) -> Bool {
+  last = word_at(words, words.size - 1)
+  text.count("(") > text.count(")")
+    or last is "of" | "in" | "the" | "this"
+    or joins.has(last)
+    or section_words.has(last)
+    or paragraph_words.has(last)
+    or (part_words.has(last) and word_at(words, words.size - 2) is "of" | "in")
+}
+
+fn is_keyword(text: Str, words: [Word], at: Size) -> Bool {
+  at + 1 < words.size and step_at(text, words, at + 1) is some((keyword, _)) and keyword != ""
+    and not words[at + 1].gap.contains("§")
+}
+
+// The reference that begins at a word, and the keyword before it. "2.3" and "(c)" need none.
+fn step_at(text: Str, words: [Word], at: Size) -> (Text, Reference)? {
+  word = words[at]
+  keyword = keyword_before(words, at) else ""
+  from = if word.gap.ends_with("(") and text[word.to..].starts_with(")") {
+    word.from - 1
+  } else {
+    word.from
+  }
+
+  if keyword == "" and from == word.from and not word.text.has('.') { return none }
+  found = reference_at(text, from, keyword)
+    else try reference_at(text.upper_ascii(), from, keyword)
+  (keyword, found)
+}
+
+fn ranked(keyword: Str, path: [Text], has_section: Bool) -> (Rank, List<Text>) {
+  if part_words.has(keyword) { return (:attachment, path) }
+  if path[0].starts_with("(") { return (:item, path) }
+  [label] = path else return (:number, path)
+  if keyword == "part" { return (:part, [part_name(keyword, label)]) }
+
+  // As in "item 3 of Section 2.2".
+  if has_section and paragraph_words.has(keyword) { (:item, ["({label})"]) } else { (:number, path) }
+}
