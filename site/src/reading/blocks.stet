@@ -11,7 +11,7 @@ import ./titles { heads_a_list, is_capitalized, is_in_capitals, is_title }
 import ./words { spelled_number, starts_in_lower_case, starts_in_upper_case, words_of }
 
 // A line that's at least this long may have been broken only because it reached the margin.
-const full_line = 55
+pub const full_line = 55
 
 // `text` is the part of the source that begins at `start`, with its marker.
 pub data Block {

@@ -1,7 +1,6 @@
 // Reads the name by which an instruction says where it applies, such as "Section 1.1 of Part 2".
 // A citation may pass over words that it doesn't know, but "Section 2.1 (last sentence)" mustn't
 // delete all of 2.1, so this accounts for every word.
-import unicode
 import ../rules/document { on_one_line }
 import ./citations { Reference, keyword_before, paragraph_words, reference_at, request_names }
 import ./markers { part_name, part_words, section_words }
@@ -66,7 +65,9 @@ fn is_cut_short(text: Str, words: [Word]) -> Bool {
 }
 
 fn is_keyword(text: Str, words: [Word], at: Size) -> Bool {
-  at + 1 < words.size and step_at(text, words, at + 1) is some((keyword, _)) and keyword != ""
+  at + 1 < words.size
+    and step_at(text, words, at + 1) is some((keyword, _))
+    and keyword != ""
     and not words[at + 1].gap.contains("§")
 }
 
@@ -81,8 +82,7 @@ fn step_at(text: Str, words: [Word], at: Size) -> (Text, Reference)? {
   }
 
   if keyword == "" and from == word.from and not word.text.has('.') { return none }
-  found = reference_at(text, from, keyword)
-    else try reference_at(text.upper_ascii(), from, keyword)
+  found = reference_at(text, from, keyword) else try reference_at(text.upper_ascii(), from, keyword)
   (keyword, found)
 }
 
@@ -93,5 +93,9 @@ fn ranked(keyword: Str, path: [Text], has_section: Bool) -> (Rank, List<Text>) {
   if keyword == "part" { return (:part, [part_name(keyword, label)]) }
 
   // As in "item 3 of Section 2.2".
-  if has_section and paragraph_words.has(keyword) { (:item, ["({label})"]) } else { (:number, path) }
+  if has_section and paragraph_words.has(keyword) {
+    (:item, ["({label})"])
+  } else {
+    (:number, path)
+  }
 }

@@ -22,9 +22,15 @@ pub type Pages {
 }
 
 pub fn pages_of(pasted: Str) -> Pages {
+  pages_with(pasted, has_top_edge: false, is_own: _ => false)
+}
+
+// If it `has_top_edge`, its first lines count as standing below a page number. A line that `is_own`
+// is never a header or a footer.
+pub fn pages_with(pasted: Str, has_top_edge: Bool, is_own: fn(Block) -> Bool) -> Pages {
   source = with_line_feeds(pasted)
   lines = lines_of(source)
-  is_in_break = lines_in_breaks(lines)
+  is_in_break = lines_in_breaks(lines, has_top_edge, is_own)
   var pages = Pages { source }, seen = Set<Text>(), first: Size = 0
   for at, line in lines {
     if not is_in_break[at] {
@@ -67,17 +73,19 @@ data Edge { page: Size, at: Int, step: Int }
 
 // Grows each break outward from its page number, for as long as it meets lines that another has
 // met.
-fn lines_in_breaks(lines: [Block]) -> List<Bool> {
+fn lines_in_breaks(lines: [Block], has_top_edge: Bool, is_own: fn(Block) -> Bool) -> List<Bool> {
   var is_in_break = lines.map(line => is_page_number(line.text)), edges = List<Edge>()
   for page, is_number in is_in_break {
     if not is_number { continue }
     for step in [-1, 1] { edges.push(Edge { page, at: page + step, step }) }
   }
 
+  if has_top_edge { edges.push(Edge { page: lines.size, at: 0, step: 1 }) }
   var first_met = Map<Text, Edge>(), running = Set<Text>()
   loop {
     // A PDF often gives each bullet a line of its own, so many pages can begin with one.
     edges.retain(edge => is_in_break.get(edge.at) == false and not lines[edge.at].is_lone_marker())
+    edges.retain(edge => not is_own(lines[edge.at]))
     texts = edges.map(edge => on_one_line(lines[edge.at].text))
     for index, edge in edges {
       first = first_met.get_or_insert(texts[index], edge)

@@ -42,7 +42,9 @@ pub fn quotation_at(text: Str, from: Size) -> Quotation? {
 
 fn opens_inner(before: Char, rest: Str) -> Bool {
   for after in rest.chars {
-    return (is_space(before) or before is '(' | '[') and not is_space(after) and after is not '.' | ',' | ';'
+    return (is_space(before) or before is '(' | '[')
+      and not is_space(after)
+      and after is not '.' | ',' | ';'
   }
 
   false
