@@ -70,7 +70,7 @@ fn index_of(clauses: [Clause]) -> Index {
 }
 
 // Exhibit A-1 is a part of Exhibit A.
-fn whole_attachment(path: [Text]) -> List<Text>? {
+pub fn whole_attachment(path: [Text]) -> List<Text>? {
   (whole, number) = (try path.first()).cut('-')
   if number is none { none } else { [whole] }
 }

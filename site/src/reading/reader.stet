@@ -14,10 +14,18 @@ import ./parts { parts_share_a_number, with_parts_apart }
 pub fn read_request(source: Str) -> Document? {
   claim if result is some(read) { read.source == source }
 
+  with_citations_found(try outline_of(source))
+}
+
+// The request with no citations. If it `names_parts`, it does so whether or not they share a
+// number.
+pub fn outline_of(source: Str, names_parts: Bool = false) -> Document? {
+  claim if result is some(read) { read.source == source }
+
   pages = pages_of(source)
   (text, margins) = pages.unbroken()
   blocks = without_contents_page(with_hidden_lists(blocks_of(text, margins: margins)))
-  var clauses = clauses_in_parts(without_listed_attachments(with_named_items(blocks)))
+  var clauses = clauses_in_parts(without_listed_attachments(with_named_items(blocks)), names_parts)
   pages.move_to_source(edit clauses)
 
   // There may be nothing but page breaks.
@@ -31,9 +39,9 @@ pub fn read_request(source: Str) -> Document? {
 }
 
 // Sections name their parts only if two parts use the same number.
-fn clauses_in_parts(blocks: [Block]) -> List<Clause> {
+fn clauses_in_parts(blocks: [Block], names_parts: Bool) -> List<Clause> {
   named = clauses_of(with_parts_apart(blocks) else return clauses_of(blocks))
-  if parts_share_a_number(named) { named } else { clauses_of(blocks) }
+  if names_parts or parts_share_a_number(named) { named } else { clauses_of(blocks) }
 }
 
 pub spec fn is_read_as_today(document: Document) -> Bool {
@@ -77,7 +85,7 @@ pub fn read_afresh(document: Document) -> Document? {
     }
   }
 
-  document_of(source, clauses, pages)
+  with_citations_found(document_of(source, clauses, pages))
 }
 
 pub spec fn has_same_text(a: Clause, b: Clause) -> Bool {
@@ -100,6 +108,13 @@ fn document_of(source: Str, take clauses: List<Clause>, pages: Pages) -> Documen
     if not pages.covers(span) { clauses[index].page_breaks = pages.breaks_in(span) }
   }
 
-  divided = Document.of(source, clauses) else panic("the clauses don't divide the source")
-  Document.of(source, with_citations(divided)) else panic("a citation is outside the document")
+  Document.of(source, clauses) else panic("the clauses don't divide the source")
+}
+
+fn with_citations_found(divided: Document) -> Document {
+  claim result.source == divided.source and result.size() == divided.size()
+  claim every index, clause in divided.clauses { has_same_text(clause, result.clauses[index]) }
+
+  Document.of(divided.source, with_citations(divided))
+    else panic("a citation is outside the document")
 }
