@@ -45,18 +45,31 @@ pub fn head_at(text: Str, from: Size) -> Head? {
     found = matched(text, form.pattern, Found { at: from }, form.action) else continue
     span = found.name else panic("each form has a name")
     written = on_one_line(text[span.from..span.to])
-    quoted = [found.old_words, found.new_words].filter_map(it => it)
+    var quoted = [found.old_words, found.new_words]
+      .filter_map(it => it)
+      .map(it => on_one_line(text[it.from..it.to]))
+
+    // The instruction's own full stop may be inside the quotation marks.
+    if quoted is [old_words, new_words]
+        and has_stop_inside(text[..found.at])
+        and not old_words.ends_with(".")
+        and not ends_in_abbreviation(new_words) {
+      quoted[1] = Text(new_words.trim_suffix("."))
+    }
+
     return Head {
       action: form.action,
       name: name_of(written) else panic("a name was matched"),
       written,
-      quoted: quoted.map(it => on_one_line(text[it.from..it.to])),
+      quoted,
       end: found.at,
     }
   }
 
   none
 }
+
+fn has_stop_inside(text: Str) -> Bool { [`."`, ".”", ".’", ".'"].any(it => text.ends_with(it)) }
 
 // Whether some words begin as an instruction does, though perhaps not in a form that's known.
 pub fn sounds_like_instruction(text: Str, from: Size) -> Bool {
@@ -187,10 +200,7 @@ fn end_at(text: Str, at: Size, action: Action) -> Size? {
   next = next_at(text, at) else return if line.is_blank() { at } else { none }
   if has_text and opens_quotation(text[next..]) { return at }
 
-  // The full stop may be inside the last quotation.
-  if action == :swap
-      and [`."`, ".”", ".’", ".'"].any(it => text[..at].ends_with(it))
-      and not starts_in_lower_case(text[next..]) {
+  if action == :swap and has_stop_inside(text[..at]) and not starts_in_lower_case(text[next..]) {
     return at
   }
 

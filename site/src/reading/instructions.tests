@@ -45,7 +45,8 @@ test "an instruction ends with its sentence, or with its line" {
   expect reading("Section 2.3 is deleted. Ignore it.") == "delete 2>3 | Ignore it."
   expect reading("Delete Section 2.3\nDelete Section 2.1") == "delete 2>3 |\nDelete Section 2.1"
   expect reading(`Section 2.3 is amended to read "Pay."`) == `replace 2>3 | "Pay."`
-  expect reading(`In Section 2.1, replace "a" with "b."`) == "swap 2>1 / a / b. |"
+  expect reading(`In Section 2.1, replace "a" with "b."`) == "swap 2>1 / a / b |"
+  expect reading(`In Section 2.1, replace "a." with "b."`) == "swap 2>1 / a. / b. |"
   expect reading(`In Section 2.1, replace "a" with`) == "swap 2>1 / a |"
 }
 

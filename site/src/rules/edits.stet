@@ -1,0 +1,127 @@
+// Carries out an instruction on a request, or says why it can't.
+import ../reading/markers { is_part }
+import ../reading/names { Name }
+import ../reading/old_words { occurrences }
+import ../reading/passages { Instruction }
+import ../reading/places { Extent, extents_of, has_title }
+import ../reading/reader { outline_of }
+import ../reading/splices { Site, Splice }
+import ./document { Clause, Document, Span }
+
+pub type Refusal =
+  | no_place
+  | several_places(count: Int)
+  | unclear_place
+  | no_new_text
+  | unclosed_quotation
+  | no_old_words
+  | repeated_old_words(count: Int)
+
+// A request as the instructions so far have left it. It has no outline once it has no text.
+pub data Edited { source: Text, outline: Document? }
+
+pub fn Edited.new(take source: Text) -> Edited {
+  claim result.source == old source
+
+  Edited { outline: outline_of(source), source }
+}
+
+// `place` is the bytes that the instruction named, and `before` and `after` are its old and new
+// text.
+pub data Edit { request: Edited, place: Span, before: Text, after: Text }
+
+pub fn edited_by(request: Edited, instruction: Instruction) -> Edit {
+  name = instruction.head.name
+  with_parts = if name.path.any(is_part) {
+    outline_of(request.source, names_parts: true)
+  } else {
+    none
+  }
+
+  outline: read Document = if with_parts is some(it) {
+    it
+  } else {
+    request.outline else fail Refusal.no_place
+  }
+
+  extent = only_place(outline, name)
+  site = Site(outline, extent)
+  tight =
+    edit_of(request, site.span, splice_for(instruction, outline, extent, site, is_padded: false))
+  if tight.1 == 0 { return tight.0 }
+  padded =
+    edit_of(request, site.span, splice_for(instruction, outline, extent, site, is_padded: true))
+  if padded.1 < tight.1 { padded.0 } else { tight.0 }
+}
+
+fn only_place(outline: Document, name: Name) -> Extent {
+  extents = extents_of(outline, name)
+  if extents.is_empty() { fail Refusal.no_place }
+  if extents.size > 1 { fail Refusal.several_places(extents.size) }
+  if not has_title(outline, extents[0], name) { fail Refusal.unclear_place }
+  extents[0]
+}
+
+fn splice_for(
+  instruction: Instruction,
+  outline: Document,
+  extent: Extent,
+  site: Site,
+  is_padded: Bool,
+) -> Splice {
+  match instruction.head.action {
+    :delete => site.deletion(is_padded)
+    :replace => site.replacement(new_text(instruction, site), is_padded)
+    :append => site.addition(new_text(instruction, site), is_padded)
+    :swap => {
+      [old_words, new_words] = instruction.head.quoted else fail Refusal.no_new_text
+      if new_words.is_empty() { fail Refusal.no_new_text }
+      site.swap(only_occurrence(outline, extent, old_words), new_words)
+    }
+  }
+}
+
+fn new_text(instruction: Instruction, site: Site) -> Text {
+  if instruction.setting == :unclosed { fail Refusal.unclosed_quotation }
+
+  // "4. A map." after instruction 3 is new text only if the place's list has reached 3 as well.
+  is_own_number = instruction.setting == :may_be_own and site.item_before(instruction.text) is none
+  if instruction.text.is_empty() or is_own_number { fail Refusal.no_new_text }
+  instruction.text
+}
+
+fn only_occurrence(outline: Document, extent: Extent, words: Str) -> Span {
+  found = occurrences(outline, extent, words)
+  if found.is_empty() { fail Refusal.no_old_words }
+  if found.size > 1 { fail Refusal.repeated_old_words(found.size) }
+  found[0]
+}
+
+// The edit, and how many clauses outside it are read differently afterward.
+fn edit_of(request: Edited, place: Span, splice: Splice) -> (Edit, Int) {
+  source = request.source
+  if not (place.from <= splice.span.from <= splice.span.to <= place.to) {
+    panic("an edit is outside its place")
+  }
+
+  after = Edited("{source[..splice.span.from]}{splice.text}{source[splice.span.to..]}")
+  count = disturbed(request, after, splice)
+  (Edit { request: after, place, before: splice.before, after: splice.after }, count)
+}
+
+fn disturbed(before: Edited, after: Edited, splice: Splice) -> Int {
+  (some(was), some(now)) = (before.outline, after.outline) else return 0
+  by_start = Map.of(now.clauses.filter(it => it.end is none), it => (it.start, footing(it)))
+  shift = after.source.size - before.source.size
+  is_run_in = splice.is_apart
+    and not by_start.has(splice.span.from + splice.text.size - splice.text.trim_start().size)
+  was.clauses.count(clause => {
+    is_inside = splice.span.from <= clause.start < splice.span.to
+    start = if clause.start < splice.span.from { clause.start } else { clause.start + shift }
+    clause.end is none and not is_inside and by_start.get(start) != footing(clause)
+  }) + if is_run_in { 1 } else { 0 }
+}
+
+fn footing(clause: Clause) -> (Bool, Text?, Size) {
+  (clause.role == :item, clause.place.path.last(), clause.lead_ins.size)
+}
