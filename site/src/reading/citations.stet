@@ -3,9 +3,11 @@ import unicode
 import ../rules/document { Citation, Clause, Document, Place }
 import ./counting { series_of, steps_between }
 import ./markers {
-  counter_of, is_part, is_quantity, label_of, part_name, part_words, path_of, plain, section_words,
+  counter_of, is_part, is_quantity, label_of, marker_of, part_name, part_words, path_of, plain,
+  section_words,
 }
 import ./parts { parts_in }
+import ./titles { is_in_capitals }
 import ./words { Word, gap_at, word_at, words_of }
 
 pub const paragraph_words: List<Text> = [
@@ -38,8 +40,14 @@ pub fn with_citations(document: Document) -> List<Clause> {
   index = index_of(document.clauses)
   var clauses = document.clauses
   for at, edit clause in clauses {
-    if clause.is_page_furniture() { continue }
-    for citation in citations_in(document.wording(at), clause.place.path, index) {
+    if clause.is_page_furniture() or clause.role == :applied { continue }
+    found = if clause.is_in_notice() {
+      kept_citations(document, at, index)
+    } else {
+      citations_in(document.wording(at), clause.place.path, index)
+    }
+
+    for citation in found {
       // A clause may cite the section that it's in, but there's no need to show it itself.
       targets = citation.targets.filter(
         target => target != at and not document.clauses[target].is_page_furniture()
@@ -51,10 +59,35 @@ pub fn with_citations(document: Document) -> List<Clause> {
   clauses
 }
 
+// A notice's citations mean the request's clauses, and so may a "Section 2.3" that begins its line.
+fn kept_citations(document: Document, at: Size, index: Index) -> List<Citation> {
+  (clause, wording) = (document.clauses[at], document.wording(at))
+  var found = citations_in(wording, [], index)
+
+  // In capitals, "2.2(A)" may be 2.2(a).
+  if is_in_capitals(wording) {
+    lowered = citations_in(wording.lower_ascii(), [], index)
+    if count_found(lowered) > count_found(found) { found = lowered }
+  }
+
+  if marker_of(clause.marker)?.kind is not some(:section(_) | :part(_)) { return found }
+  opening = citations_in(clause.marker, [], index)
+  if clause.role != :heading or clause.marker.trim_suffix(".").has('.') { return opening + found }
+
+  // A heading such as "Section 1 – Changes" is the notice's own, unless the request's is like it.
+  title = words_of(wording).map(it => it.text).filter(it => it.size > 3)
+  found + opening.filter(citation => {
+    citation.targets.first() is some(first)
+      and words_of(document.clauses[first].place.heading).any(it => title.has(it.text))
+  })
+}
+
+fn count_found(citations: [Citation]) -> Int { citations.count(it => not it.targets.is_empty()) }
+
 fn index_of(clauses: [Clause]) -> Index {
   var under = Map<List<Text>, List<Size>>(), inner = Map<Text, List<Size>>()
   for at, clause in clauses {
-    if clause.role == :page_mark { continue }
+    if clause.role == :page_mark or clause.is_in_notice() { continue }
     var path = plain(clause.place.path), shared = 0
     for label in path.filter(it => it.has('.')) { inner.get_or_insert(label, []).push(at) }
     if whole_attachment(path) is some(whole) { under.get_or_insert(whole, []).push(at) }

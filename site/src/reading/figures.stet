@@ -28,7 +28,8 @@ pub fn figures_in(document: Document) -> List<Figure> {
   var figures = List<Figure>()
   for index, clause in document.clauses {
     is_running = clause.role == :running_line
-    if clause.role == :page_mark or (is_running and opening.has(document.wording(index))) {
+    if clause.role is :page_mark | :applied
+        or (is_running and opening.has(document.wording(index))) {
       continue
     }
 
@@ -68,11 +69,11 @@ fn headers_on_first_page(document: Document) -> List<Text> {
   found
 }
 
-// Whether most of the dates that can be read only one way are written as "5 March" is.
+// Whether most of the request's dates that can be read only one way are written as "5 March" is.
 fn writes_day_first(document: Document) -> Bool {
   var orders = List<Bool?>()
   for index, clause in document.clauses {
-    if clause.role == :running_line { continue }
+    if clause.role == :running_line or clause.is_in_notice() { continue }
     quote = document.unbroken_quote(index)
     words = words_of(quote)
     for at in 0..words.size { orders.push(is_day_first_at(quote, words, at)) }

@@ -283,7 +283,7 @@ fn Outline.add_section(edit self, block: Block, kind: Kind) {
   if @lists.last()?.lead_ins == lead_ins {
     @go_on(@lists.size - 1)
   } else if not lead_ins.is_empty() {
-    place = Place { path: section.path[..section.path.size - 1] }
+    place = Place { path: section.path[..section.path.size - 1], notice: "" }
     @lists.push(OpenList { kind: :section(section.path), indent: block.indent, lead_ins, place })
   }
 

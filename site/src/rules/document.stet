@@ -1,7 +1,8 @@
 // A client's request, divided into clauses. A clause holds no text of its own, only where it starts
 // in the source, and it runs to the start of the next. So a quote can't drift from the source, and
 // a poor guess at the divisions can't lose a word. After those clauses comes one for each running
-// header or footer, which may stand in the middle of a sentence, and so says where it ends.
+// header or footer, which may stand in the middle of a sentence, and so says where it ends. The
+// source is the request as amended, and then each of the client's notices, whole.
 import json { Json }
 import unicode
 import ../reading/line_breaks { is_in_line_break, with_line_feeds }
@@ -13,6 +14,7 @@ pub type Role =
   | lead_in       // A few words that do nothing but introduce a list, such as "Bids must include:".
   | page_mark     // A line from the table of contents, or a page number that's in no other clause.
   | running_line  // A header or a footer.
+  | applied       // An instruction in a notice, which has been carried out.
 
 // Bytes of a text, from `from` up to, but not including, `to`.
 pub data Span { from: Size, to: Size }
@@ -22,7 +24,13 @@ pub type Cue = mandatory | scored | expected
 
 // Where a clause stands. Item (b) of section 4.2 has the path ["4", "2", "(b)"]. `heading` is the
 // nearest, and `outer_headings` has the other titles of the sections, parts and attachments around.
-pub data Place { path: List<Text> = [], heading: Text = "", outer_headings: List<Text> = [] }
+// `notice` is the name of the notice that it's in, or "" in the request.
+pub data Place {
+  path: List<Text> = [],
+  heading: Text = "",
+  outer_headings: List<Text> = [],
+  notice: Text = "",
+}
 
 pub fn Place.headings(self) -> List<Text> { @outer_headings + [@heading] }
 
@@ -49,8 +57,20 @@ pub data Clause {
 
 pub fn Clause.is_page_furniture(self) -> Bool { @role is :page_mark | :running_line }
 
-pub type Document { pub readonly source: Text, pub readonly clauses: List<Clause> }
+// Whether it's text that's kept from a notice, or an instruction there.
+pub fn Clause.is_in_notice(self) -> Bool { not @place.notice.is_empty() }
+
+// It begins at byte `from` of the source. `applied` has the bytes of its own text that are
+// instructions which were carried out.
+pub data Notice { name: Text, text: Text, from: Size = 0, applied: List<Span> = [] }
+
+pub type Document {
+  pub readonly source: Text,
+  pub readonly clauses: List<Clause>,
+  pub readonly notices: List<Notice> = [],
+}
   claim is_division(@source, @clauses)
+  claim keeps_notices_apart(@source, @clauses, @notices)
 
 pub Document is Json
 
@@ -74,6 +94,37 @@ fn is_division(source: Str, clauses: [Clause]) -> Bool {
   true
 }
 
+// No clause runs from the request into a notice, or from one notice into the next.
+fn keeps_notices_apart(source: Str, clauses: [Clause], notices: [Notice]) -> Bool {
+  if not notices.all(notice => notice.stands_in(source)) { return false }
+  request_size = notices.first()?.from else source.size
+  for index, clause in clauses {
+    span = span_of(source, clauses, index)
+    if clause.is_in_notice() {
+      if span.from < request_size or not notices.any(it => it.holds(clause, span)) { return false }
+    } else if span.to > request_size or clause.role == :applied {
+      return false
+    }
+  }
+
+  true
+}
+
+fn Notice.stands_in(self, source: Str) -> Bool {
+  source.slice(@from, @from + @text.size) == @text
+    and @applied.all(it => is_part(it, Span { from: 0, to: @text.size }, @text))
+}
+
+// Nothing in a notice is set aside, except for an instruction that was carried out.
+fn Notice.holds(self, clause: Clause, span: Span) -> Bool {
+  @name == clause.place.notice
+    and @from <= span.from
+    and span.to <= @from + @text.size
+    and clause.role != :page_mark
+    and (clause.role != :applied
+      or @applied.any(it => @from + it.from == span.from and @from + it.to == span.to))
+}
+
 fn is_part(part: Span, whole: Span, source: Str) -> Bool {
   whole.from <= part.from <= part.to <= whole.to
     and source.is_boundary(part.from)
@@ -87,12 +138,24 @@ pub fn span_of(source: Str, clauses: [Clause], index: Size) -> Span {
 }
 
 // Returns none unless the clauses divide the whole source, in order, and refer only to each other.
-pub fn Document.of(take source: Text, take clauses: List<Clause>) -> Document? {
-  claim if result is some(made) { made.source == source and made.clauses == clauses }
+pub fn Document.of(
+  take source: Text,
+  take clauses: List<Clause>,
+  take notices: List<Notice> = [],
+) -> Document? {
+  claim if result is some(made) {
+    made.source == source and made.clauses == clauses and made.notices == notices
+  }
 
-  if not is_division(source, clauses) { return none }
-  Document { source, clauses }
+  if not is_division(source, clauses) or not keeps_notices_apart(source, clauses, notices) {
+    return none
+  }
+
+  Document { source, clauses, notices }
 }
+
+// The request as amended, without the notices.
+pub fn Document.request(self) -> Str { @source[..@notices.first()?.from else @source.size] }
 
 pub fn Document.size(self) -> Size { @clauses.size }
 
@@ -213,9 +276,14 @@ pub fn Place.number(self) -> Text {
 
 // The shortest name by which someone could find the place.
 pub fn Place.label(self) -> Text {
-  claim not result.is_empty() and result.ends_with(@number())
+  claim not result.is_empty() and result.starts_with(@notice) and result.ends_with(@number())
 
   number = @number()
+  if not @notice.is_empty() {
+    join = if number.is_empty() { "" } else if number.starts_with("(") { " " } else { ", " }
+    return "{@notice}{join}{number}"
+  }
+
   if not number.is_empty() and not number.starts_with("(") { return number }
   heading = if @heading.is_empty() { "Opening text" } else { @heading }
   if number.is_empty() { heading } else { "{heading} {number}" }
@@ -224,12 +292,12 @@ pub fn Place.label(self) -> Text {
 // The place as a sentence would name it, such as "Section 4.2" or "Attachment B".
 pub fn Place.name(self) -> Text {
   is_numbered = @path.first() is some(first) and not first.has(' ') and not first.starts_with("(")
-  if is_numbered { "Section {@label()}" } else { @label() }
+  if is_numbered and @notice.is_empty() { "Section {@label()}" } else { @label() }
 }
 
 // The number and the heading together, such as "4.2(b) Page limits".
 pub fn Place.title(self) -> Text {
-  claim not result.is_empty()
+  claim not result.is_empty() and result.starts_with(@notice)
   claim result.contains(@number()) and result.contains(@heading)
 
   label = @label()

@@ -8,7 +8,7 @@ pub data Scope { key from: Size, to: Size, title: Text }
 pub fn scopes(document: Document) -> List<Scope> {
   var found = List<Scope>()
   for first, clause in document.clauses {
-    if not begins_section(document, first) { continue }
+    if clause.is_in_notice() or not begins_section(document, first) { continue }
     var last = first
     while last + 1 < document.size() and is_inside(document, last + 1, first) { last += 1 }
     text = with_line_feeds(document.source[clause.start..document.end(last)]).trim_end()
@@ -33,7 +33,7 @@ fn begins_section(document: Document, index: Size) -> Bool {
 
 fn is_inside(document: Document, index: Size, first: Size) -> Bool {
   (clause, opening) = (document.clauses[index], document.clauses[first])
-  if clause.role == :running_line { return false }
+  if clause.role == :running_line or clause.is_in_notice() { return false }
 
   // A heading with no number reaches only as far as the next heading.
   if opening.marker.is_empty() or opening.place.path.is_empty() { return clause.role != :heading }
@@ -42,7 +42,7 @@ fn is_inside(document: Document, index: Size, first: Size) -> Bool {
 
 pub fn Scope.text(self, document: Document) -> Str { document.source[@from..@to] }
 
-// The whole source, with new text in place of this section's.
+// The whole request, with new text in place of this section's.
 pub fn Scope.replaced(self, document: Document, text: Str) -> Text {
-  "{document.source[..@from]}{text.trim()}{document.source[@to..]}"
+  "{document.source[..@from]}{text.trim()}{document.request()[@to..]}"
 }

@@ -19,7 +19,7 @@ fn is_for_sweep(review: Review, index: Size) -> Bool {
     // A heading may really be an obligation, such as "4.3 No Late Bids".
     :sentence | :item | :heading | :running_line => true
     :lead_in => clause.cue is none or not has_queued_item(review, index)
-    :page_mark => false
+    :page_mark | :applied => false
   }
 }
 
@@ -36,16 +36,17 @@ spec fn is_shown_in_queue(review: Review, index: Size) -> Bool {
 }
 
 pub fn stretches(review: Review) -> List<Stretch> {
-  // Apart from page numbers and the contents page, everything is in the queue or in the sweep.
+  // Apart from page numbers, the contents page and the instructions that were carried out,
+  // everything is in the queue or in the sweep.
   claim every index, clause in review.document.clauses {
-    clause.role == :page_mark
+    clause.role is :page_mark | :applied
       or is_shown_in_queue(review, index)
       or result.any(stretch => stretch.clauses.has(index))
   }
 
   // Only a bare lead-in is left to be read above its items.
   claim every index, clause in review.document.clauses {
-    if clause.role is not :lead_in | :page_mark and not review.is_queued(index) {
+    if clause.role is not :lead_in | :page_mark | :applied and not review.is_queued(index) {
       result.any(stretch => stretch.clauses.has(index))
     }
   }
@@ -56,13 +57,13 @@ pub fn stretches(review: Review) -> List<Stretch> {
 
   // A heading needs no tick of its own. It goes with the next text, or else with the last.
   last_text = last_text_for_sweep(review)
-  var found = List<Stretch>(), heading = "", text_count = 0
+  var found = List<Stretch>(), heading = "", notice = "", text_count = 0
   for index, clause in review.document.clauses {
     if not is_for_sweep(review, index) { continue }
     joins_last = (clause.place.heading == heading and text_count < longest_stretch)
       or (text_count == 0 and clause.role != :running_line)
       or (clause.role == :heading and index > last_text)
-    if joins_last and edit found.last() is some(stretch) {
+    if joins_last and clause.place.notice == notice and edit found.last() is some(stretch) {
       stretch.clauses.push(index)
       if text_count == 0 and clause.role != :heading { stretch.title = clause.place.title() }
     } else {
@@ -70,7 +71,7 @@ pub fn stretches(review: Review) -> List<Stretch> {
       text_count = 0
     }
 
-    heading = clause.place.heading
+    (heading, notice) = (clause.place.heading, clause.place.notice)
     if clause.role != :heading { text_count += 1 }
   }
 
@@ -88,7 +89,7 @@ fn last_text_for_sweep(review: Review) -> Int {
 pub fn unswept_count(review: Review) -> Int {
   // The page doesn't say that all has been read while anything is unread.
   claim every index, clause in review.document.clauses {
-    if result == 0 and clause.role is not :lead_in | :page_mark {
+    if result == 0 and clause.role is not :lead_in | :page_mark | :applied {
       review.is_queued(index) or review.marks[index].is_swept
     }
   }
