@@ -2,6 +2,7 @@
 import ./basis { Basis, basis_of }
 import ./document { Document }
 import ./marks { Cause, Mark, without_orphans }
+import ./remarks { is_remarked_on, remarked_on }
 import ./review { Review }
 
 // `origins` says which old clause each new one came from. The claims hold however badly it guesses.
@@ -16,6 +17,11 @@ pub fn amend(before: Review, after: Document, origins: [Size?], number: Int) -> 
         and basis_of(before.document, origin) == basis_of(after, index)
         and before.marks[origin].verdict?.kind() == verdict.kind()
     }
+  }
+
+  // Nor does one outlive the arrival of kept text that cites its clause, or what that cites.
+  claim every index, mark in result.marks {
+    if is_remarked_on(after, origins, index) { mark.verdict is none }
   }
 
   // A sentence or an item is queued if it's new, is reworded, or cites something that has changed.
@@ -49,6 +55,7 @@ pub fn amend(before: Review, after: Document, origins: [Size?], number: Int) -> 
     if origins[index] is some(origin) {
       earlier = before.marks[origin]
       is_untouched = basis_of(before.document, origin) == basis_of(after, index)
+        and not is_remarked_on(after, origins, index)
       mark.owner == earlier.owner
         and mark.question == earlier.question
         and mark.latest_kind() == earlier.latest_kind()
@@ -75,7 +82,16 @@ pub fn amend(before: Review, after: Document, origins: [Size?], number: Int) -> 
     }
   }
 
-  marks = List.filled_by(after.size(), index => carry(before, after, origins, index, number))
+  is_remarked = remarked_on(after, origins)
+  marks = List.filled_by(after.size(), index => {
+    mark = carry(before, after, origins, index, number)
+    if is_remarked[index] and mark.verdict is not none {
+      mark.reopened(:remarked_on(number))
+    } else {
+      mark
+    }
+  })
+
   Review.with_marks(after, without_orphans(marks))
 }
 

@@ -7,15 +7,17 @@ import ./conflicts { Ruling }
 import ./document { Document }
 import ./earlier_bids { up_to_date }
 import ./matching { origins_of }
+import ./remarks { Trace, carried_traces, targets_of }
 import ./review { Review }
 import ./rulings { carried_rulings }
 
-// `rulings` are kept by the id of their conflict.
+// `rulings` are kept by the id of their conflict, and `traces` by the position of their clause.
 pub data Bid {
   name: Text,
   review: Review,
   rulings: Map<Text, Ruling> = Map(),
   amendments: List<Amendment> = [],
+  traces: List<Trace> = [],
 }
 
 pub Bid is Json
@@ -80,14 +82,28 @@ pub fn Bid.amended(take self, document: Document) -> Bid {
   claim record.changes == changes_between(before, result.review, matched)
   claim result.rulings
     == carried_rulings(up_to_date(old self).rulings, before.document, document, matched)
+  claim result.traces == carried_traces(old @traces, before.document, document, matched)
 
   self = up_to_date(self)
   number = @amendments.size + 1
   origins = origins_of(@review.document, document)
   review = amend(@review, document, origins, number)
-  amendment = Amendment { number, changes: changes_between(@review, review, origins) }
+  notice = document.notices.get(@review.document.notices.size)?.name else ""
+  amendment = Amendment { number, changes: changes_between(@review, review, origins), notice }
+  @traces = carried_traces(@traces, @review.document, document, origins)
   @rulings = carried_rulings(@rulings, @review.document, document, origins)
   @review = review
   @amendments.push(amendment)
   self
+}
+
+// The kept text that cites a clause, or that cites what the clause cites.
+pub fn Bid.remarks_for(self, index: Size) -> List<Size> {
+  document = @review.document
+  clauses = [index] + targets_of(document, index)
+  found = Set.of(clauses.flat_map(it => @traces.get(it)?.remarks else []))
+  own = document.clauses[index].place.notice
+  found.into_list()
+    .filter(it => document.clauses.get(it) is some(kept) and kept.place.notice != own)
+    .sorted()
 }

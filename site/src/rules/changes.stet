@@ -11,6 +11,7 @@ pub table Effect   | label: Str {
   cited_changed    | "Cites a changed clause"
   heading_changed  | "Its heading changed"
   original_changed | "Repeats a changed clause"
+  remarked_on      | "The notice refers to it, or to what it cites"
 }
 
 // `before` is empty for a new clause, and `after` for one that was removed. `was` is the verdict
@@ -25,7 +26,12 @@ pub data Change {
   question: Text = "",
 }
 
-pub data Amendment { number: Int, changes: List<Change> }
+// `notice` is the name of the notice that it came in, or "".
+pub data Amendment { number: Int, changes: List<Change>, notice: Text = "" }
+
+pub fn Amendment.title(self) -> Text {
+  if @notice.is_empty() { "Amendment {@number}" } else { @notice }
+}
 
 // Whether a change tells her that a clause has gone, and what of hers went with it.
 pub spec fn reports_removal(change: Change, before: Review, from: Size) -> Bool {
@@ -83,7 +89,7 @@ fn change_to(before: Review, after: Review, origin: Size?, index: Size) -> Chang
 
   clause = after.document.clauses[index]
   has_work = origin is some(earlier) and before.marks[earlier].has_work()
-  if clause.is_page_furniture() and not has_work { return none }
+  if (clause.is_page_furniture() or clause.role == :applied) and not has_work { return none }
   (section, now) = (clause.place.title(), basis_of(after.document, index))
   from = origin else return Change { effect: :added, section, after: now.wording }
   (mark, was) = (before.marks[from], basis_of(before.document, from))
@@ -98,6 +104,8 @@ fn change_to(before: Review, after: Review, origin: Size?, index: Size) -> Chang
     return none
   } else if was.heading != now.heading or was.outer_headings != now.outer_headings {
     :heading_changed
+  } else if after.marks[index].reopening?.cause is some(:remarked_on(_)) {
+    :remarked_on
   } else {
     :original_changed
   }

@@ -10,7 +10,9 @@ import ./review { Review }
 pub fn up_to_date(take bid: Bid) -> Bid {
   claim result.review.marks == bid.review.marks
   claim result.review.document.source == bid.review.document.source
-  claim result.name == bid.name and result.amendments == bid.amendments
+  claim result.name == bid.name
+    and result.amendments == bid.amendments
+    and result.traces == bid.traces
 
   // It can't hide a change from a bid that today's reader made, since it leaves that alone.
   claim if is_read_as_today(bid.review.document) { identical(result, bid) }

@@ -2,7 +2,7 @@
 // reopen a clause needlessly, but can't keep a stale verdict, since amendment.stet checks each.
 import diff
 import ./basis { wordings }
-import ./document { Document }
+import ./document { Document, Notice }
 import ./likeness { Terms }
 
 // How far a reworded clause is looked for from where its neighbors put it.
@@ -46,6 +46,10 @@ pub fn origins_of(before: Document, after: Document) -> List<Size?> {
     is_taken: List.filled(before.size(), false),
   }
 
+  // Kept text is never changed, and is never taken for the request's.
+  (old_kept, new_kept) = (kept_from(before, before.notices), kept_from(after, before.notices))
+  for at in 0..min(old_kept.size, new_kept.size) { pairing.pair(old_kept[at], new_kept[at]) }
+
   // The same words can stand in several places, so their surroundings are tried first.
   (old_context, new_context) = (in_context(before), in_context(after))
   (old_keys, new_keys) = (under_headings(before, old_context), under_headings(after, new_context))
@@ -60,14 +64,27 @@ pub fn origins_of(before: Document, after: Document) -> List<Size?> {
   pairing.origins
 }
 
+fn kept_from(document: Document, notices: [Notice]) -> List<Size> {
+  var found = List<Size>()
+  for index, clause in document.clauses {
+    if notices.any(it => it.name == clause.place.notice) { found.push(index) }
+  }
+
+  found
+}
+
 fn by_wording(document: Document) -> List<Text> {
-  List.filled_by(document.size(), index => document.wording(index))
+  List.filled_by(
+    document.size(),
+    index => "{document.clauses[index].place.notice}\n{document.wording(index)}",
+  )
 }
 
 fn in_context(document: Document) -> List<Text> {
   List.filled_by(document.size(), index => {
     clause = document.clauses[index]
-    "{clause.place.heading}\n{wordings(document, clause.lead_ins + [index]).join("\n")}"
+    words = wordings(document, clause.lead_ins + [index]).join("\n")
+    "{clause.place.notice}\n{clause.place.heading}\n{words}"
   })
 }
 
@@ -98,7 +115,7 @@ fn Pairing.pair_alike(edit self, before: Document, after: Document) {
   var candidates = List<(Int, Size, Size)>(), expected = 0
   for to, clause in after.clauses {
     expected = (@origins[to] else expected) + 1
-    if @origins[to] is not none { continue }
+    if @origins[to] is not none or clause.is_in_notice() { continue }
     terms = Terms(after.wording(to))
     for from in max(expected - reach, 0)..min(expected + reach, before.size()) {
       old_clause = before.clauses[from]

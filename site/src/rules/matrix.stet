@@ -51,7 +51,7 @@ pub fn rows(bid: Bid, conflicts: [Conflict]) -> List<Row> {
 
 fn notes_on(entry: Entry, bid: Bid, conflicts: [Conflict]) -> List<Text> {
   document = bid.review.document
-  var notes = List<Text>()
+  var notes = (bid.traces.get(entry.clause)?.changed_by else []).map(name => "Changed by {name}.")
   for conflict in conflicts {
     ruling = bid.rulings.get(conflict.id)
     if not conflict.involves(entry.clause) or ruling == :no_conflict { continue }

@@ -4,6 +4,7 @@ import ../reading/figures { Figure, figures_in }
 import ./basis { Basis, basis_of }
 import ./conflicts { Conflict, Ruling, conflicts_among }
 import ./document { Document, on_one_line }
+import ./remarks { is_remarked_on, remarked_on }
 
 // One figure of a pair. `clause` is its place in the old document, if it has one. `rest` runs from
 // the figure to the end of its clause, which tells it from any other figure there.
@@ -29,7 +30,7 @@ fn conflicts_in(document: Document) -> List<Conflict> {
 }
 
 // Whether a figure's clause came from another figure's, and all that a verdict on it would rest on
-// reads as it did.
+// reads as it did, with no new remark on it.
 spec fn is_unchanged(
   before: Document,
   was: Figure,
@@ -39,6 +40,7 @@ spec fn is_unchanged(
 ) -> Bool {
   origins.get(now.clause) == some(some(was.clause))
     and basis_of(before, was.clause) == basis_of(after, now.clause)
+    and not is_remarked_on(after, origins, now.clause)
 }
 
 pub fn carried_rulings(
@@ -74,6 +76,7 @@ pub fn carried_rulings(
     made[pair_of(before, was, (was.first.clause, was.second.clause))] = ruling
   }
 
+  is_remarked = remarked_on(after, origins)
   for now in new_conflicts {
     invariant every id, ruling in carried {
       any it in new_conflicts {
@@ -85,6 +88,7 @@ pub fn carried_rulings(
       }
     }
 
+    if is_remarked[now.first.clause] or is_remarked[now.second.clause] { continue }
     pair = pair_of(after, now, (origins[now.first.clause], origins[now.second.clause]))
     carried[now.id] = made.get(pair) else continue
   }

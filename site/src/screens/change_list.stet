@@ -3,8 +3,8 @@ import icons { Icon }
 import extra/diff_view
 import extra/prose_diff
 import ../rules/basis { Basis, basis_of }
+import ../rules/bid { Bid }
 import ../rules/changes { Amendment, Change }
-import ../rules/review { Review }
 
 view Redline(before: Str, after: Str) {
   <diff_view.Prose class="quote redline" before={paragraphs(before)} after={paragraphs(after)}/>
@@ -52,7 +52,8 @@ view ChangeRow(change: Change) {
 }
 
 // Tells someone who's looking at a clause why it's back in the queue.
-pub view Reopened(review: Review, index: Size) {
+pub view Reopened(bid: Bid, index: Size) {
+  review = bid.review
   reopening = review.marks[index].reopening else return
   was = if reopening.was is some(kind) { " You had marked it {kind.name}." } else { "" }
 
@@ -60,8 +61,9 @@ pub view Reopened(review: Review, index: Size) {
     <h3>
       <Icon name={icons.history}/>
       match reopening.cause {
-        :added(number) => "New in amendment {number}."
-        :amended(number, _) => "Reopened by amendment {number}.{was}"
+        :added(number) => "New in {name_of(bid, number)}."
+        :amended(number, _) => "Reopened by {name_of(bid, number)}.{was}"
+        :remarked_on(number) => "Reopened by {name_of(bid, number)}, which refers to it or to what it cites.{was}"
         :original_changed => "Reopened, because the clause that it repeated has changed or left the checklist."
       }
     </h3>
@@ -70,6 +72,11 @@ pub view Reopened(review: Review, index: Size) {
       <Differences before={before.completed_from(after)} after={after}/>
     }
   </section>
+}
+
+fn name_of(bid: Bid, number: Int) -> Text {
+  notice = bid.amendments.first_where(it => it.number == number)?.notice else ""
+  if notice.is_empty() { "amendment {number}" } else { notice }
 }
 
 view Differences(before: Basis, after: Basis) {

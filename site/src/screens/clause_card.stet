@@ -28,7 +28,7 @@ pub view ClauseCard(bid: Bid, index: Size) {
     if review.marks[index].reopening is none {
       <p class="why muted">{why_queued(review, index)}</p>
     } else {
-      <Reopened review={review} index={index}/>
+      <Reopened bid={bid} index={index}/>
     }
     <ConflictNotes bid={bid} index={index}/>
     <RepeatHint review={review} index={index}/>
