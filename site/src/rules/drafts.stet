@@ -6,8 +6,14 @@ import ./scopes { Scope }
 // The section that a draft replaces, as it stood when she picked it.
 pub data Replaced { from: Size, wording: Text }
 
-// `section` is none if the text is the whole request.
-pub data Draft { text: Text = "", section: Replaced? = none }
+// `section` is none if the text is the whole request, or `is_notice`. A notice has no `name` until
+// she changes the one that's offered.
+pub data Draft {
+  text: Text = "",
+  section: Replaced? = none,
+  is_notice: Bool = false,
+  name: Text? = none,
+}
 
 pub Draft is Json
 

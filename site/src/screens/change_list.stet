@@ -63,7 +63,9 @@ pub view Reopened(bid: Bid, index: Size) {
       match reopening.cause {
         :added(number) => "New in {name_of(bid, number)}."
         :amended(number, _) => "Reopened by {name_of(bid, number)}.{was}"
-        :remarked_on(number) => "Reopened by {name_of(bid, number)}, which refers to it or to what it cites.{was}"
+        :remarked_on(
+          number
+        ) => "Reopened by {name_of(bid, number)}, which refers to it or to what it cites.{was}"
         :original_changed => "Reopened, because the clause that it repeated has changed or left the checklist."
       }
     </h3>

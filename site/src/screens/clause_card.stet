@@ -30,6 +30,7 @@ pub view ClauseCard(bid: Bid, index: Size) {
     } else {
       <Reopened bid={bid} index={index}/>
     }
+    <Remarks document={document} clauses={bid.remarks_for(index)}/>
     <ConflictNotes bid={bid} index={index}/>
     <RepeatHint review={review} index={index}/>
     for citing in document.clauses[index].lead_ins + [index] {
@@ -46,6 +47,10 @@ fn why_queued(review: Review, index: Size) -> Text {
   clause = review.document.clauses[index]
   if not review.is_queued(index) {
     return "This isn't in the queue. Give it a verdict if it belongs there."
+  }
+
+  if clause.is_in_notice() and clause.role is :sentence | :item {
+    return "It's from a notice, so it gets a verdict of its own."
   }
 
   if clause.lead_ins.any(lead_in => review.binds_its_items(lead_in)) {
@@ -72,4 +77,18 @@ view Cited(document: Document, citation: Citation) {
       <Passage document={document} clauses={citation.targets}/>
     </div>
   </section>
+}
+
+// What the notices have said of a clause, or of what it cites.
+view Remarks(document: Document, clauses: [Size]) {
+  for notice in document.notices key notice.name {
+    own = clauses.filter(it => document.clauses[it].place.notice == notice.name)
+    if own.is_empty() { continue }
+    <section class="cited remark">
+      <h3><Icon name={icons.mail}/>"{notice.name} says"</h3>
+      <div class="scroller" tabindex="0" role="group" aria-label={notice.name}>
+        <Passage document={document} clauses={own}/>
+      </div>
+    </section>
+  }
 }

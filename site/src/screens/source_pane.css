@@ -13,6 +13,14 @@ p[data-role="heading"] { padding-top: 0.9rem; }
 p[data-role="page_mark"], small { color: var(--muted-foreground); font-size: 0.8rem; }
 small { display: block; padding-top: 0.4rem; }
 .heading { font-weight: 700; }
+.notice-name {
+  display: block;
+  margin-block: 1.25rem 0.6rem;
+  padding-top: 0.75rem;
+  border-top: 1px solid var(--input);
+  color: var(--primary-text);
+  font: 600 0.9rem var(--font-sans);
+}
 
 span {
   padding: 0.1em 0.15em;

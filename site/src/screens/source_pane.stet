@@ -1,21 +1,25 @@
-// The whole request, highlighted by verdict. A click on any sentence takes it in hand.
+// The whole request and what's kept of its notices, highlighted by verdict. A click on any sentence
+// takes it in hand.
 import ../desk
 import ../reading/line_breaks { with_line_feeds }
 import ../rules/document { Document, on_one_line }
 import ../rules/review { Review }
 import ./quote { Quote, state_of }
 
-// The clauses from `first` up to, but not including, `end`.
-data Paragraph { key first: Size, end: Size }
+// The clauses from `first` up to, but not including, `end`. The first of a notice has its `name`.
+data Paragraph { key first: Size, end: Size, name: Text }
 
 fn paragraphs_of(document: Document) -> List<Paragraph> {
-  var paragraphs = List<Paragraph>()
+  var paragraphs = List<Paragraph>(), notice = ""
   for index, clause in document.clauses {
     if clause.role == :running_line { break }
+    if clause.role == :applied { continue }
     if not clause.is_first and edit paragraphs.last() is some(last) {
       last.end = index + 1
     } else {
-      paragraphs.push(Paragraph { first: index, end: index + 1 })
+      name = if clause.place.notice == notice { "" } else { clause.place.notice }
+      paragraphs.push(Paragraph { first: index, end: index + 1, name })
+      notice = clause.place.notice
     }
   }
 
@@ -52,6 +56,7 @@ pub view SourcePane(review: Review, on.choose) {
     for paragraph in @paragraphs row_height 56 {
       opening = review.document.clauses[paragraph.first]
       <p data-role={opening.role.name} style.margin-left="{opening.lead_ins.size * 18}px">
+        if not paragraph.name.is_empty() { <b class="notice-name">{paragraph.name}</b> }
         for index in paragraph.first..paragraph.end {
           document = review.document
           quoted = document.quoted(index)
