@@ -7,12 +7,14 @@ import ./scopes { Scope }
 pub data Replaced { from: Size, wording: Text }
 
 // `section` is none if the text is the whole request, or `is_notice`. A notice has no `name` until
-// she changes the one that's offered.
+// she changes the one that's offered, and `unticked` has the byte at which each instruction begins
+// that she doesn't want applied.
 pub data Draft {
   text: Text = "",
   section: Replaced? = none,
   is_notice: Bool = false,
   name: Text? = none,
+  unticked: List<Size> = [],
 }
 
 pub Draft is Json

@@ -24,9 +24,12 @@ var shows_notice = false
 
 live current_source = desk.bid?.review.document.source else ""
 
+// Ticking an instruction is part of the preview, and doesn't end it.
+live previewed_draft = Draft { ..desk.draft, unticked: [] }
+
 // A preview is of one draft, for one version of one document.
 task drop_preview {
-  restart on desk.bid_id, @current_source, desk.draft
+  restart on desk.bid_id, @current_source, @previewed_draft
 
   (@problem, @proposed, @shows_notice) = (none, none, false)
 }
@@ -60,6 +63,8 @@ pub view Amendments(bid: Bid) {
         bid={bid}
         name={notice_name(bid.review.document)}
         text={desk.draft.text}
+        unticked={desk.draft.unticked}
+        on.untick={desk.set_draft(Draft { ..desk.draft, unticked: value })}
         on.back={@shows_notice = false}
         on.apply={if @shows_notice { apply(value) }}
       />
@@ -189,7 +194,7 @@ view DraftForm(document: Document) {
         }
       }
       text={desk.draft.text}
-      on.write={desk.set_draft(Draft { ..desk.draft, text: value })}
+      on.write={desk.set_draft(Draft { ..desk.draft, text: value, unticked: [] })}
     >
       <button class="primary">"See what changes"</button>
     </DocumentField>

@@ -1,5 +1,6 @@
 h2 { margin-block: 0; outline: none; }
 p { margin: 0; }
+.summary { margin-bottom: 0.75rem; }
 .lines { white-space: pre-wrap; }
 
 .steps { margin: 0; padding: 0.25rem 1.5rem; list-style: none; }

@@ -6,15 +6,21 @@ import ../rules/edits { Refusal }
 import ../rules/notices { Step, plan_for, with_notice }
 import ./change_list { ChangeList }
 
-pub view NoticePreview(bid: Bid, name: Str, text: Str, on.back, on.apply: Document) {
-  var unticked = List<Size>()
-
-  live plan = plan_for(bid.review.document.request(), text, @unticked)
+pub view NoticePreview(
+  bid: Bid,
+  name: Str,
+  text: Str,
+  unticked: [Size],
+  on.untick: List<Size>,
+  on.back,
+  on.apply: Document,
+) {
+  live plan = plan_for(bid.review.document.request(), text, unticked)
   live proposed = with_notice(bid.review.document, name, @plan)
   live amendment = @proposed.map(it => bid.amended(it).amendments[bid.amendments.size])
 
   fn tick(from: Size, is_ticked: Bool) {
-    if is_ticked { @unticked.retain(it => it != from) } else { @unticked.push(from) }
+    on.untick(if is_ticked { unticked.filter(it => it != from) } else { unticked + [from] })
   }
 
   <div class="row">
@@ -22,7 +28,7 @@ pub view NoticePreview(bid: Bid, name: Str, text: Str, on.back, on.apply: Docume
     <button class="end" on.click={on.back()}>"Back to the text"</button>
     <button class="primary" on.click={on.apply(@proposed else return)}>"Apply it"</button>
   </div>
-  <p class="muted" role="status">{summary(@plan.steps)}</p>
+  <p class="summary muted" role="status">{summary(@plan.steps)}</p>
   if not @plan.steps.is_empty() {
     <ol class="steps paper">
       for step in @plan.steps { <StepRow step={step} on.tick={tick(step.from, value)}/> }

@@ -98,6 +98,13 @@ test "unticking an instruction keeps it, and the record marks only what was appl
   tab = finished()
   preview(tab, two_pages)
   tab.click(two_pages.lines()[0])
+  expect not tab.is_checked(two_pages.lines()[0])
+
+  // It stays unticked while she looks elsewhere.
+  tab.click("Queue")
+  tab.click("Amendments")
+  tab.click("Back to the text")
+  tab.click("See what changes")
   expect tab.count(css(".refusal")) == 1 and tab.is_disabled(two_pages.lines()[1])
   expect tab.has_text(css("main"), "1 of 3 instructions will be applied.")
   tab.click("Apply it")
