@@ -104,5 +104,17 @@ test "a section that comes after a short list is still a section" {
   expect shape("3. Work\nSend:\n1. A plan.\n2. A map.\n4. Bids must be signed.\n5. Fees").last()
     == "4 | Bids must be signed."
   expect shape("3. Work\nSend:\n1. A plan.\n4. Fees").last() == "3(1) Work | Send: > A plan."
+  work = "3. Work\nSend:\n1. A plan.\n2. A map."
+  expect shape("{work}\n4. Reserved\n5. Law\nIt is ours.").size == 4
+  expect shape("{work}\n4. What You Must Pay\n4.1 Pay us.").last() == "4.1 | Pay us."
   expect shape("1. Work\nIt is as follows:\n2. Fees\nNone apply.").last() == "2 Fees | None apply."
+}
+
+test "a lone figure in brackets after a colon begins no list" {
+  expect shape("Copies: (3) in all.") == ["Opening text | Copies: (3) in all."]
+}
+
+test "an item past a gap keeps its inner items" {
+  source = "4.1 Content\nSend:\n1. A map.\n3. A plan.\n3.1 For May.\n4.2 Fees\nPay us."
+  expect shape(source)[3] == "4.1(3)(3.1) Content | Send: > A plan. > For May."
 }

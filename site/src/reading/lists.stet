@@ -100,7 +100,7 @@ fn lettered_cuts(block: Block, edit last_label: Text, next_counter: Counter?) ->
     skips = not cuts.is_empty() and comes_after(label, last_label, before)
 
     // The first item or two may have been deleted.
-    is_set_off = before.ends_with(":")
+    is_set_off = (before.ends_with(":") and (has_second or not label[0].is_digit()))
       or (has_second and block.text[cut.at..(labels.get(index + 1)?.0.at else cut.at)].has(';'))
     begins_late = is_set_off and position_of(label) is some(1..=3)
     if not (carries_on or skips or begins_late or (starts_series(label) and has_second)) {

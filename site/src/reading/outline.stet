@@ -157,19 +157,24 @@ fn Outline.items_skipped(self, counter: Counter) -> Int? {
 fn Outline.is_item_past_gap(self, counter: Counter, block: Block, later: [Block]) -> Bool {
   skipped = @items_skipped(counter) else return false
   (label, body) = (counter.label, block.body())
-  if not @sections.is_empty() and not @sections.is_before(label) { return true }
-  if @is_too_soon(label, later) or first_step_back([label], later, @sections) is not none {
-    return true
-  }
+  if @is_out_of_turn(label, later) or @is_too_soon(label, later) { return true }
 
   // The request's numbering doesn't say, so this goes by how the line is written.
   if skipped > 2 or (block.follows_blank and not @previous.follows_blank) { return false }
   if titles.looks_titled(body) or titles.may_be_title(body) {
-    next = later.first() else return @follows_item() and titles.is_title(@previous.body())
-    return next.counter() is some(it) and follows(it.label, label)
+    is_like_last = @follows_item() and titles.is_title(@previous.body())
+    next = later.first() else return is_like_last
+    is_in_run = next.counter() is some(it) and follows(it.label, label)
+    return is_in_run and (is_like_last or @follows_lead_in())
   }
 
   @previous.ends_in_colon() or (@sections.has_titles() and not goes_on_after(label, later))
+}
+
+// Whether the sections have passed this number, or go on from before it afterward.
+fn Outline.is_out_of_turn(self, label: Str, later: [Block]) -> Bool {
+  not (@sections.is_empty() or @sections.is_before(label))
+    or first_step_back([label], later, @sections) is not none
 }
 
 // Whether the next line that's numbered like a section is the one after this, and has a title.
@@ -187,13 +192,10 @@ fn Outline.has_inner_items(self, counter: Counter, block: Block, later: [Block])
       or @points_to(label)
       or (@are_flagged(@introduction) and not is_titled))
   } else {
-    if list_before(@lists, counter, block) is some(depth) {
-      @lists[depth].is_paragraphs
-    } else if @items_skipped(counter) is none {
-      return false
-    } else {
-      false
-    }
+    depth = list_before(@lists, counter, block)
+      else return @items_skipped(counter) is not none and @is_out_of_turn(label, later)
+
+    @lists[depth].is_paragraphs
   }
 
   list = OpenList {
