@@ -7,6 +7,7 @@ import ./markers { is_space }
 import ./page_breaks { Pages, pages_with }
 import ./questions_and_answers { Label, answer_label, question_label }
 import ./rows { breaks_off }
+import ./titles { is_in_capitals }
 import ./words { starts_in_lower_case, word_at, words_of }
 
 // A line's number or bullet. "Item 3:" has the shape "Item #:" and the label "3".
@@ -23,7 +24,7 @@ pub data Line { block: Block, number: Number?, opening: Opening }
 
 // A notice is short, so the copy of a header at its top counts. Many of its own lines read alike.
 pub fn pages_of_notice(notice: Str) -> Pages {
-  pages_with(notice, has_top_edge: true, is_own: line => {
+  pages_with(notice, is_notice: true, is_own: line => {
     line.ends_in_colon()
       or (starts_in_lower_case(line.text) and ends_in_stop(line.text))
       or opening_of(line.text, Block { ..line, start: 0 }, number_of(line)) is not :nothing
@@ -33,11 +34,10 @@ pub fn pages_of_notice(notice: Str) -> Pages {
 // `text` and `margins` are the notice without its page breaks.
 pub fn lines_of_notice(text: Str, margins: Map<Size, Margins>) -> List<Line> {
   var blocks = lines_of(text), lines = List<Line>()
-  is_spaced = blocks.last_items(max(blocks.size - 1, 0)).any(it => it.follows_blank)
   for edit block in blocks {
     above: read Block? = lines.last()?.block
     if above is some(it) and margins.get(block.start - block.indent) is some(sides) {
-      block.follows_blank = has_blank_line(sides, it, block, is_spaced)
+      block.follows_blank = has_blank_line(sides, it, block)
     }
 
     number = number_of(block)
@@ -54,14 +54,14 @@ pub fn lines_of_notice(text: Str, margins: Map<Size, Margins>) -> List<Line> {
 }
 
 // Whether the blank lines beside a page break end a paragraph, or are only the edge of the page.
-fn has_blank_line(sides: Margins, above: Block, line: Block, is_spaced: Bool) -> Bool {
+fn has_blank_line(sides: Margins, above: Block, line: Block) -> Bool {
   is_cut_short = not ends_in_stop(above.text)
     and (starts_in_lower_case(line.body())
       or breaks_off(above.text)
       or ends_in_join(above.text)
       or (above.text.size >= full_line and line.marker is none))
   if sides == :neither or above.ends_in_colon() or is_cut_short { return false }
-  sides == :one or (is_spaced and not line.is_marked_item())
+  sides == :one or (ends_in_stop(above.text) and is_in_capitals(line.text) and line.marker is none)
 }
 
 const unfinished_words: List<Text> = [

@@ -21,16 +21,14 @@ pub type Pages {
   pub readonly running_lines: List<Clause> = [],
 }
 
-pub fn pages_of(pasted: Str) -> Pages {
-  pages_with(pasted, has_top_edge: false, is_own: _ => false)
-}
+pub fn pages_of(pasted: Str) -> Pages { pages_with(pasted, is_notice: false, is_own: _ => false) }
 
-// If it `has_top_edge`, its first lines count as standing below a page number. A line that `is_own`
-// is never a header or a footer.
-pub fn pages_with(pasted: Str, has_top_edge: Bool, is_own: fn(Block) -> Bool) -> Pages {
+// A notice's first lines count as standing below a page number, and a break there has margins on
+// both sides only if they're even. A line that `is_own` is never a header or a footer.
+pub fn pages_with(pasted: Str, is_notice: Bool, is_own: fn(Block) -> Bool) -> Pages {
   source = with_line_feeds(pasted)
   lines = lines_of(source)
-  is_in_break = lines_in_breaks(lines, has_top_edge, is_own)
+  is_in_break = lines_in_breaks(lines, is_notice, is_own)
   var pages = Pages { source }, seen = Set<Text>(), first: Size = 0
   for at, line in lines {
     if not is_in_break[at] {
@@ -45,7 +43,12 @@ pub fn pages_with(pasted: Str, has_top_edge: Bool, is_own: fn(Block) -> Bool) ->
       pages.running_lines.push(Clause { start, end, role: :running_line, place: running_place })
     }
 
-    if is_in_break.get(at + 1) != true { pages.breaks.push(page_break(source, lines, first, at)) }
+    if is_in_break.get(at + 1) == true { continue }
+    var found = page_break(source, lines, first, at)
+    above = source[found.span.from..lines[first].start].count("\n")
+    below = source[line.start..found.span.to].count("\n") - 1
+    if is_notice and found.margins == :both and above != below { found.margins = :one }
+    pages.breaks.push(found)
   }
 
   pages
@@ -73,14 +76,14 @@ data Edge { page: Size, at: Int, step: Int }
 
 // Grows each break outward from its page number, for as long as it meets lines that another has
 // met.
-fn lines_in_breaks(lines: [Block], has_top_edge: Bool, is_own: fn(Block) -> Bool) -> List<Bool> {
+fn lines_in_breaks(lines: [Block], is_notice: Bool, is_own: fn(Block) -> Bool) -> List<Bool> {
   var is_in_break = lines.map(line => is_page_number(line.text)), edges = List<Edge>()
   for page, is_number in is_in_break {
     if not is_number { continue }
     for step in [-1, 1] { edges.push(Edge { page, at: page + step, step }) }
   }
 
-  if has_top_edge { edges.push(Edge { page: lines.size, at: 0, step: 1 }) }
+  if is_notice { edges.push(Edge { page: lines.size, at: 0, step: 1 }) }
   var first_met = Map<Text, Edge>(), running = Set<Text>()
   loop {
     // A PDF often gives each bullet a line of its own, so many pages can begin with one.

@@ -103,6 +103,9 @@ const long_notice = """
   so?
   Answer: Yes.
   It is.
+
+  We thank you.
+
   Q2. Really?
   Answer: Yes.
   """
@@ -112,7 +115,7 @@ test "page breaks change nothing, wherever two of them fall" {
   lines = long_notice.lines()
   (first, second) = (each(1..lines.size), each(1..=lines.size))
   page_break = each("Page #", "\nPage # of 3\n", "Page # of 3\n\u{c}Draft")
-  if second <= first + 1 { return }
+  if lines[first..max(first, second)].count(it => it != "") < 2 { return }
   parts = [
     lines[..first],
     [page_break.replace("#", "1")],
