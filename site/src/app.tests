@@ -98,13 +98,30 @@ test "no run of clicks and keys breaks the page" {
   tab.run_random_steps(80)
 }
 
-test "a request of a hundred pages can be worked on" {
-  set_time_limit(3m)
+fn hundred_pages() -> Text {
   sections = List.filled_by(2000, n => {
     "{n / 20 + 1}.{n % 20 + 1} Crew {n} shall wash the deck before it sails. The harbor is busy in the mornings, and quiet for the rest of the day."
   })
 
-  tab = begin(sections.join("\n"))
+  sections.join("\n")
+}
+
+test "a request of a hundred pages can be worked on" {
+  set_time_limit(3m)
+  tab = begin(hundred_pages())
   tab.press("m")
   expect counts(tab) == ["1999", "", "2000", "1", "", ""]
+}
+
+test "it can take a long notice too" {
+  set_time_limit(4m)
+  orders = List.filled_by(20, n => "{n + 1}. Delete Section {n + 1}.3.")
+  answers = List.filled_by(100, n => "Q{n + 1}. Is Section {n + 1}.5 right?\nA{n + 1}. Yes. It is.")
+  tab = begin(hundred_pages())
+  tab.click("Amendments")
+  tab.click("Paste a notice")
+  tab.paste("The notice", (orders + answers).join("\n"))
+  tab.click("See what changes")
+  tab.click("Apply it")
+  expect counts(tab) == ["2080", "", "1980", "", "", "1"]
 }
