@@ -7,7 +7,7 @@ import ./conflicts { Ruling }
 import ./document { Document }
 import ./earlier_bids { up_to_date }
 import ./matching { origins_of }
-import ./remarks { Trace, carried_traces, targets_of }
+import ./remarks { Trace, carried_traces, is_remarked_on, targets_of }
 import ./review { Review }
 import ./rulings { carried_rulings }
 
@@ -56,6 +56,11 @@ pub fn Bid.amended(take self, document: Document) -> Bid {
   // No verdict stands on words that it wasn't given for.
   claim every index, mark in result.review.marks {
     if mark.verdict is not none { was_given(before, result.review, index) }
+  }
+
+  // None stands on a clause that newly kept text cites, or that cites the same.
+  claim every index, mark in result.review.marks {
+    if is_remarked_on(document, matched, index) { mark.verdict is none }
   }
 
   // No new or changed sentence or item goes unqueued.

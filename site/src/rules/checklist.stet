@@ -35,6 +35,12 @@ pub fn checklist(review: Review) -> List<Entry> {
       and not entry.section.is_empty()
   }
 
+  // It quotes the request or one notice, and a notice's section begins with its name.
+  claim every entry in result {
+    review.document.has_written(entry.clause, entry.quote)
+      and entry.section.starts_with(review.document.clauses[entry.clause].place.notice)
+  }
+
   // It has each of its lead-ins, whole and in order.
   claim every entry in result {
     lead_ins = review.document.clauses[entry.clause].lead_ins

@@ -218,11 +218,12 @@ pub fn Document.quoted(self, index: Size) -> Span {
 // The clause just as the client wrote it, with any page break that interrupts it.
 pub fn Document.quote(self, index: Size) -> Str {
   claim result == @source[@quoted(index).from..@quoted(index).to]
-  claim @source.contains(result)
+  claim @source.contains(result) and @has_written(index, result)
 
   span = @quoted(index)
   quote = @source[span.from..span.to]
   prove appears_at(@source, quote, span.from)
+  proof is_own_text(self, index, quote, span.from)
   quote
 }
 
@@ -245,6 +246,46 @@ pub proof fn nothing_is_left_out(document: Document, at: Size) {
   }
 
   is_reached_from(document, 0, at)
+}
+
+// Every byte after the request is in a clause that's kept, or in an instruction that was carried
+// out.
+pub proof fn no_notice_is_left_out(document: Document, at: Size) {
+  require document.request().size <= at < document.source.size
+  claim any index, clause in document.clauses {
+    clause.start <= at < document.end(index)
+      and clause.is_in_notice()
+      and clause.role != :page_mark
+      and (clause.role != :applied or any notice in document.notices {
+        any span in notice.applied { notice.from + span.from <= at < notice.from + span.to }
+      })
+  }
+
+  nothing_is_left_out(document, at)
+}
+
+// Whether some text is an unbroken piece of the request, or of the notice that a clause is in.
+pub spec fn Document.has_written(self, index: Size, text: Str) -> Bool {
+  name = @clauses[index].place.notice
+  if name.is_empty() { return @request().contains(text) }
+  any notice in @notices { notice.name == name and notice.text.contains(text) }
+}
+
+proof fn is_own_text(document: Document, index: Size, text: Str, from: Size) {
+  require index < document.size() and appears_at(document.source, text, from)
+  require document.clauses[index].start <= from and from + text.size <= document.end(index)
+  claim document.has_written(index, text)
+
+  if document.clauses[index].is_in_notice() {
+    span = span_of(document.source, document.clauses, index)
+    prove every notice in document.notices {
+      if notice.holds(document.clauses[index], span) {
+        appears_at(notice.text, text, from - notice.from)
+      }
+    }
+  } else {
+    prove appears_at(document.request(), text, from)
+  }
 }
 
 // Goes on from clause to clause, and never needs a running line.

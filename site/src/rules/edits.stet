@@ -31,27 +31,54 @@ pub fn Edited.new(take source: Text) -> Edited {
 pub data Edit { request: Edited, place: Span, before: Text, after: Text }
 
 pub fn edited_by(request: Edited, instruction: Instruction) -> Edit {
-  name = instruction.head.name
-  with_parts = if name.path.any(is_part) {
+  spec head = instruction.head
+
+  // An instruction changes no text outside its place.
+  claim if succeeds {
+    is_changed_within(request.source, result.request.source, result.place)
+  }
+
+  // It's carried out only where its name has one place, with its new text, and its old words once.
+  claim if succeeds {
+    outline_for(request, head.name) is some(outline)
+      and extents_of(outline, head.name) is [extent]
+      and result.place == Site(outline, extent).span
+      and match head.action {
+        :delete => true
+        :replace | :append => not instruction.text.is_empty()
+        :swap => head.quoted is [old_words, new_words]
+          and not new_words.is_empty()
+          and occurrences(outline, extent, old_words).size == 1
+      }
+  }
+
+  outline = outline_for(request, instruction.head.name) else fail Refusal.no_place
+  extent = only_place(outline, instruction.head.name)
+  site = Site(outline, extent)
+  (tight, count) =
+    edit_of(request, site.span, splice_for(instruction, outline, extent, site, is_padded: false))
+  if count == 0 { return tight }
+
+  // Blank lines may keep the text around the edit from running together.
+  (padded, padded_count) =
+    edit_of(request, site.span, splice_for(instruction, outline, extent, site, is_padded: true))
+  if padded_count < count { padded } else { tight }
+}
+
+spec fn is_changed_within(before: Str, after: Str, place: Span) -> Bool {
+  place.from <= place.to <= before.size
+    and after.size >= before.size - (place.to - place.from)
+    and after.bytes.starts_with(before.bytes[..place.from])
+    and after.bytes.ends_with(before.bytes[place.to..])
+}
+
+// "Section 1.1 of Part 2" is never Part 1's, even where sections don't name their parts.
+fn outline_for(request: Edited, name: Name) -> Document? {
+  if name.path.any(is_part) {
     outline_of(request.source, names_parts: true)
   } else {
-    none
+    request.outline
   }
-
-  outline: read Document = if with_parts is some(it) {
-    it
-  } else {
-    request.outline else fail Refusal.no_place
-  }
-
-  extent = only_place(outline, name)
-  site = Site(outline, extent)
-  tight =
-    edit_of(request, site.span, splice_for(instruction, outline, extent, site, is_padded: false))
-  if tight.1 == 0 { return tight.0 }
-  padded =
-    edit_of(request, site.span, splice_for(instruction, outline, extent, site, is_padded: true))
-  if padded.1 < tight.1 { padded.0 } else { tight.0 }
 }
 
 fn only_place(outline: Document, name: Name) -> Extent {
@@ -99,8 +126,11 @@ fn only_occurrence(outline: Document, extent: Extent, words: Str) -> Span {
 
 // The edit, and how many clauses outside it are read differently afterward.
 fn edit_of(request: Edited, place: Span, splice: Splice) -> (Edit, Int) {
+  claim result.0.place == place
+    and is_changed_within(request.source, result.0.request.source, place)
+
   source = request.source
-  if not (place.from <= splice.span.from <= splice.span.to <= place.to) {
+  if not (place.from <= splice.span.from <= splice.span.to <= place.to <= source.size) {
     panic("an edit is outside its place")
   }
 

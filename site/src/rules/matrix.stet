@@ -36,6 +36,13 @@ pub fn rows(bid: Bid, conflicts: [Conflict]) -> List<Row> {
       and row.status is "Reopened" | "Met" | "To do"
   }
 
+  // Each names the notices that changed its clause.
+  claim every row in result {
+    every name in bid.traces.get(row.clause)?.changed_by else [] {
+      row.notes.has("Changed by {name}.")
+    }
+  }
+
   checklist(bid.review).map(entry => Row {
     clause: entry.clause,
     order: entry.clause.zero_pad(7),
@@ -50,6 +57,10 @@ pub fn rows(bid: Bid, conflicts: [Conflict]) -> List<Row> {
 }
 
 fn notes_on(entry: Entry, bid: Bid, conflicts: [Conflict]) -> List<Text> {
+  claim every name in bid.traces.get(entry.clause)?.changed_by else [] {
+    result.has("Changed by {name}.")
+  }
+
   document = bid.review.document
   var notes = (bid.traces.get(entry.clause)?.changed_by else []).map(name => "Changed by {name}.")
   for conflict in conflicts {

@@ -33,16 +33,31 @@ pub fn remarked_on(document: Document, origins: [Size?]) -> List<Bool> {
   claim result.size == document.size()
   claim every index, is_so in result { is_so == is_remarked_on(document, origins, index) }
 
-  var cited = Set<Size>()
-  for kept, origin in origins {
-    if origin is not none or not document.clauses[kept].is_in_notice() { continue }
-    for target in targets_of(document, kept) { cited.add(target) }
-  }
-
+  cited = Set.of(newly_cited(document, origins))
   if cited.is_empty() { return List.filled(document.size(), false) }
   List.filled_by(document.size(), index => {
     cited.has(index) or targets_of(document, index).any(target => cited.has(target))
   })
+}
+
+fn newly_cited(document: Document, origins: [Size?]) -> List<Size> {
+  require origins.size == document.size()
+  claim every target: Size {
+    result.has(target) == is_newly_cited(document, origins, target)
+  }
+
+  var cited = List<Size>()
+  for kept, origin in origins {
+    invariant every target: Size {
+      cited.has(target) == is_newly_cited(document, origins[..kept], target)
+    }
+
+    if origin is none and document.clauses[kept].is_in_notice() {
+      cited.append(targets_of(document, kept))
+    }
+  }
+
+  cited
 }
 
 // What the notices have done to one clause. `changed_by` has the names of those that gave it its
@@ -57,28 +72,76 @@ pub fn carried_traces(
   origins: [Size?],
 ) -> List<Trace> {
   require origins.size == after.size()
+  claim result.size == if after.notices.is_empty() { 0 } else { after.size() }
 
-  if after.notices.is_empty() { return [] }
-  var citing = List.filled(after.size(), List<Size>()), moved = Map<Size, Size>()
-  for index, origin in origins {
-    if not after.clauses[index].is_in_notice() { continue }
-    if origin is some(from) { moved[from] = index }
-    for target in targets_of(after, index) { citing[target].push(index) }
+  // A clause has each remark that's newly made on it, and keeps those that it had.
+  claim every index, trace in result {
+    every kept, origin in origins {
+      is_remark = match origin {
+        none => points_at(after, kept, index)
+        some(from) =>
+          origins[index] is some(was) and traces.get(was) is some(it) and it.remarks.has(from)
+      }
+
+      if is_remark and after.clauses[kept].is_in_notice() { trace.remarks.has(kept) }
+    }
   }
 
-  List.filled_by(after.size(), index => {
-    earlier = traces.get(origins[index] else traces.size) else Trace {}
+  // A clause of the request that a notice has added or reworded has the notice's name.
+  claim every index, trace in result {
+    if after.notices.get(before.notices.size) is some(notice)
+        and not after.clauses[index].is_in_notice() {
+      trace.changed_by.has(notice.name)
+        or (origins[index] is some(from) and before.wording(from) == after.wording(index))
+    }
+  }
 
-    // A clause that has only come by a cited number isn't the one that the notice meant.
-    is_as_it_was = not citing[index].is_empty()
-      and origins[index] is some(from)
-      and basis_of(before, from) == basis_of(after, index)
-    fresh = citing[index].filter(kept => origins[kept] is none or not is_as_it_was)
+  if after.notices.is_empty() { return [] }
+  kept_text = kept_text_of(after)
+  List.filled_by(after.size(), index => {
+    earlier = trace_of(traces, origins[index])
+    remarks = kept_text.filter(kept => {
+      is_cited = kept.targets.has(index)
+      from = origins[kept.clause] else return is_cited
+
+      // A clause that has only come by a cited number isn't the one that the notice meant.
+      earlier.remarks.has(from)
+        or (is_cited
+          and not (origins[index] is some(was) and basis_of(before, was) == basis_of(after, index)))
+    })
+
     Trace {
       changed_by: changed_by(earlier.changed_by, before, after, origins[index], index),
-      remarks: Set.of(earlier.remarks.filter_map(it => moved.get(it)) + fresh).into_list().sorted(),
+      remarks: remarks.map(kept => kept.clause),
     }
   })
+}
+
+fn trace_of(traces: [Trace], origin: Size?) -> Trace {
+  traces.get(origin else return Trace {}) else Trace {}
+}
+
+data Kept { clause: Size, targets: Set<Size> }
+
+fn kept_text_of(document: Document) -> List<Kept> {
+  claim every index, clause in document.clauses {
+    if clause.is_in_notice() { result.any(it => it.clause == index) }
+  }
+
+  claim every it in result {
+    every target: Size {
+      it.targets.has(target) == points_at(document, it.clause, target)
+    }
+  }
+
+  var found = List<Kept>()
+  for index, clause in document.clauses {
+    if clause.is_in_notice() {
+      found.push(Kept { clause: index, targets: Set.of(targets_of(document, index)) })
+    }
+  }
+
+  found
 }
 
 fn changed_by(

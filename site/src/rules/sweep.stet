@@ -44,6 +44,13 @@ pub fn stretches(review: Review) -> List<Stretch> {
       or result.any(stretch => stretch.clauses.has(index))
   }
 
+  // No line of a notice is taken for a contents page.
+  claim every index, clause in review.document.clauses {
+    if clause.is_in_notice() and clause.role != :applied {
+      is_shown_in_queue(review, index) or result.any(stretch => stretch.clauses.has(index))
+    }
+  }
+
   // Only a bare lead-in is left to be read above its items.
   claim every index, clause in review.document.clauses {
     if clause.role is not :lead_in | :page_mark | :applied and not review.is_queued(index) {
