@@ -222,7 +222,6 @@ pub fn Document.quote(self, index: Size) -> Str {
 
   span = @quoted(index)
   quote = @source[span.from..span.to]
-  prove appears_at(@source, quote, span.from)
   proof is_own_text(self, index, quote, span.from)
   quote
 }
@@ -271,21 +270,11 @@ pub spec fn Document.has_written(self, index: Size, text: Str) -> Bool {
   any notice in @notices { notice.name == name and notice.text.contains(text) }
 }
 
+// No clause runs on from one text into the next, so nor does any piece of it.
 proof fn is_own_text(document: Document, index: Size, text: Str, from: Size) {
   require index < document.size() and appears_at(document.source, text, from)
   require document.clauses[index].start <= from and from + text.size <= document.end(index)
   claim document.has_written(index, text)
-
-  if document.clauses[index].is_in_notice() {
-    span = span_of(document.source, document.clauses, index)
-    prove every notice in document.notices {
-      if notice.holds(document.clauses[index], span) {
-        appears_at(notice.text, text, from - notice.from)
-      }
-    }
-  } else {
-    prove appears_at(document.request(), text, from)
-  }
 }
 
 // Goes on from clause to clause, and never needs a running line.

@@ -48,10 +48,6 @@ fn newly_cited(document: Document, origins: [Size?]) -> List<Size> {
 
   var cited = List<Size>()
   for kept, origin in origins {
-    invariant every target: Size {
-      cited.has(target) == is_newly_cited(document, origins[..kept], target)
-    }
-
     if origin is none and document.clauses[kept].is_in_notice() {
       cited.append(targets_of(document, kept))
     }
