@@ -118,3 +118,9 @@ test "an item past a gap keeps its inner items" {
   source = "4.1 Content\nSend:\n1. A map.\n3. A plan.\n3.1 For May.\n4.2 Fees\nPay us."
   expect shape(source)[3] == "4.1(3)(3.1) Content | Send: > A plan. > For May."
 }
+
+test "(i) under (g) is still a numeral, if (ii) or (h) comes next" {
+  letters = "abcdefg".char_list().map(it => "({it}) Form {it}{it}{it}.\n").join("")
+  found = shape("1. Work\nSend:\n{letters}(i) May.\nIt is soon.\n{each("(ii)", "(h)")} June.")
+  expect found[8].starts_with("1(g)(i) Work")
+}

@@ -30,6 +30,8 @@ const forms: List<Form> = [
   Form { action: :delete, pattern: "delete|remove @" },
 ]
 
+const fillers: List<Text> = ["hereby", "in its entirety", "in their entirety"]
+
 // A name with its title is no longer than this many words.
 const longest_name = 20
 
@@ -109,7 +111,7 @@ fn matched(text: Str, pattern: Str, found: Found, action: Action?) -> Found? {
       return matched(text, rest, quoted, action)
     }
   } else if word_after(text, at) is some((word, end)) and wanted.split_text("|").has(word) {
-    return matched(text, rest, Found { ..found, at: end }, action)
+    if matched(text, rest, Found { ..found, at: end }, action) is some(all) { return all }
   }
 
   if step.ends_with("?") { matched(text, rest, found, action) } else { none }
@@ -129,13 +131,7 @@ fn word_after(text: Str, at: Size) -> (Text, Size)? {
 
 fn past_fillers(text: Str, from: Size) -> Size {
   var at = from
-  while ["hereby", "in its entirety", "in their entirety"]
-        .filter_map(it => past_phrase(text, at, it))
-        .first()
-      is some(end) {
-    at = end
-  }
-
+  while fillers.filter_map(it => past_phrase(text, at, it)).first() is some(end) { at = end }
   at
 }
 
@@ -182,8 +178,8 @@ fn goes_on(text: Str) -> Bool {
       or line.starts_with("(")
       or joining_words.has(word_at(words_of(line), 0))
 
-  body = line[marker.size..].trim_start()
-  line.starts_with("(") and (body.is_empty() or body.lower_ascii().starts_with("in its "))
+  body = line[marker.size..].trim_start().lower_ascii()
+  line.starts_with("(") and (body.is_empty() or ["in its ", "is "].any(it => body.starts_with(it)))
 }
 
 // Where an instruction ends, if its sentence ends here. "Section 2.3 is deleted from the scoring."
@@ -205,6 +201,7 @@ fn end_at(text: Str, at: Size, action: Action) -> Size? {
   }
 
   // After "replaced with", the next line may only name what replaces it.
-  awaits_more = action == :replace and text[..at].last_bytes(5).lower_ascii().trim() is "with"
+  last_word = unicode.split_suffix_where(text[..at], unicode.is_letter).1.lower_ascii()
+  awaits_more = action == :replace and last_word is "with" | "by" | "the" | "as"
   if line.is_blank() and not goes_on(text[next..]) and not awaits_more { at } else { none }
 }

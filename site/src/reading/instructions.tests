@@ -27,6 +27,7 @@ const known: List<(Text, Text)> = [
   ("Delete item (c) of Section 2.2.", "delete 2>2>(c)"),
   ("Item 3 of Section 2.2 is deleted.", "delete 2>2>(3)"),
   ("§2.2(c) of the RFP is deleted.", "delete 2>2>(c)"),
+  ("Section 2.2 (a) is deleted.", "delete 2>2>(a)"),
   ("Delete Section 2.3 (Price).", "delete 2>3 / price"),
   ("Section 3 (Scope of Work) is deleted.", "delete 3 / scope / work"),
 ]
@@ -47,6 +48,8 @@ test "an instruction ends with its sentence, or with its line" {
   expect reading(`Section 2.3 is amended to read "Pay."`) == `replace 2>3 | "Pay."`
   expect reading(`In Section 2.1, replace "a" with "b."`) == "swap 2>1 / a / b |"
   expect reading(`In Section 2.1, replace "a." with "b."`) == "swap 2>1 / a. / b. |"
+  expect reading("Section 2.3 is replaced with the following\nSection 2.3 Fees")
+    == "replace 2>3 |\nSection 2.3 Fees"
   expect reading(`In Section 2.1, replace "a" with`) == "swap 2>1 / a |"
 }
 
@@ -63,6 +66,8 @@ test "a sentence that says more or less than an instruction isn't one" {
       "Section 2.3 Price\nSection 2.3 is deleted.",
       `In Section 2.1, replace "a" with "b" and "c" with "d".`,
       `In Section 2.1, replace "a" with "b" wherever it appears.`,
+      "Section 2.3 is replaced with the\nPrice Form.",
+      "2.4 Old Files are deleted.",
       "Delete it.",
       "",
     )

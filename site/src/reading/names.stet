@@ -44,6 +44,10 @@ pub fn name_of(written: Str) -> Name? {
   }
 
   if steps.is_empty() or is_cut_short(text, words) { return none }
+
+  // "2.4 Old Files" is a numbered line of text.
+  has_keyword = text.starts_with("§") or is_keyword(text, words, 0)
+  if not has_keyword and not other_words.is_empty() { return none }
   Name { path: Rank.all.flat_map(rank => steps.get(rank) else []), is_item, other_words }
 }
 

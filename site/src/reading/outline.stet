@@ -475,9 +475,10 @@ fn Outline.list_for(self, block: Block, kind: Kind, later: [Block]) -> Size? {
     }
 
     // A letter may have been skipped, so "(i)" may come after "(g)", or a list may begin at "(b)".
-    has_second = later.first()?.counter()?.label is some("ii" | "II")
-    if list_before_gap(@lists, counter) is some((depth, _)) and not has_second {
-      if not @follows_lead_in() or @follows_item() { return depth }
+    if list_before_gap(@lists, counter) is some((depth, _))
+        and (@follows_item() or not @follows_lead_in())
+        and not begins_inner_list(counter, @lists[depth], later) {
+      return depth
     }
 
     if starts_series(counter.label) or @follows_lead_in() { return none }
@@ -492,6 +493,13 @@ fn Outline.list_for(self, block: Block, kind: Kind, later: [Block]) -> Size? {
   if is_introduced and (has_cue or kind == :bullet("")) { return none }
   depth = try @lists.find_last_where(list => list.kind == kind and list.is_level_with(block))
   if @lists[depth].is_over or @has_new_lead_in(@lists[depth]) { none } else { depth }
+}
+
+// Whether "(i)" is the first numeral under a list's latest item, going by the next like it.
+fn begins_inner_list(counter: Counter, list: OpenList, later: [Block]) -> Bool {
+  if not starts_series(counter.label) { return false }
+  next = later.first_where(it => it.counter()?.form == counter.form)?.counter() else return false
+  next.label is "ii" | "II" or (list.kind is :counter(last) and follows(next.label, last.label))
 }
 
 // Makes a clause of each sentence, so that no obligation can hide behind another.

@@ -3,6 +3,7 @@ import ../reading/figures { figures_in }
 import ../reading/reader { read }
 import ./conflicts { conflicts_among }
 import ./matrix { rows }
+import ./notices { noticed }
 import ./questions { questions }
 import ./review { open_wordings }
 
@@ -81,4 +82,15 @@ test "an earlier bid's outer headings reopen nothing until the client changes on
     == ["The Consultant shall hold three workshops.", "The name of the firm.", "A work plan."]
   expect rows(bid.amended(read(source.replace("Optional", "Required"))), []).map(it => it.status)
     == ["Reopened", "Reopened", "Met", "Met", "Reopened", "Met"]
+}
+
+test "an earlier bid takes a notice, which reopens just what it changes" {
+  bid = noticed(
+    json.decode<Bid>(bid_with_parts),
+    "In Section 2.1 of Part 2, replace “six” with “eight”.",
+  )
+  expect rows(bid, [])
+      .filter(it => it.status != "Met")
+      .map(it => "{it.section} {it.notes.join("")}")
+    == ["Part 2, 2.1 Services Changed by Addendum 1.", "Part 2, 2.2 Services "]
 }
