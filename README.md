@@ -24,45 +24,62 @@ Dividing a request into sentences, lists and sections is guesswork. The proofs h
 
 | Rule | What's proved | What's only tested |
 |-|-|-|
-| Every checklist entry quotes the source exactly and gives its section. | An entry's quote is an unbroken piece of the pasted text, and is its whole clause, less any white space, line breaks and page breaks at the ends. It has each of its lead-ins, quoted likewise, and the number and heading of the section that it was read to be in. Every clause that's marked mandatory or scored has one entry, even while it's reopened, and background text has none. Its row has its quote, section, lead-ins, verdict and owner, and says "Met" just when it's ticked and isn't reopened. The pieces that a quote is drawn in make up the quote. | That the section was read rightly, and that parts don't share one. Tests draw parts, attachments, contents pages, the places where lines wrap and the characters that end them. A row's notes, the table and the download. |
+| Every checklist entry quotes the source exactly and gives its section. | An entry's quote is an unbroken piece of the request as amended, or of the notice that its section names, and is its whole clause, less any white space, line breaks and page breaks at the ends. It has each of its lead-ins, quoted likewise, and the number and heading of the section that it was read to be in. Every clause that's marked mandatory or scored has one entry, even while it's reopened, and background text has none. Its row has its quote, section, lead-ins, verdict and owner, and says "Met" just when it's ticked and isn't reopened. Its notes name each notice that its clause is recorded as changed by. The pieces that a quote is drawn in make up the quote. | That the section was read rightly, and that parts don't share one. Tests draw parts, attachments, contents pages, the places where lines wrap and the characters that end them. A row's other notes, the table and the download. |
 | Each item under a mandatory lead-in is queued separately. | A clause is in the queue, once, if any of its lead-ins was read as mandatory or has been marked so, even while that's reopened. The count of what's waiting is zero just when all the queue has verdicts. | Finding the items, the text under them, their lead-ins and the mandatory words. Tests draw lists, their markers, their sub-numbers, what stands between their items and the lists that come after them. |
-| An amendment reopens changed clauses and those that cite them. | A verdict stands only if the clause's wording, lead-ins, heading, outer headings and cited text are all as they were. Cited text is whatever the clause or its lead-ins cite, with the lead-ins and all the headings of that. A sentence or an item that's new, reworded, or cites changed text is queued. A reopened clause loses its tick. No old clause is matched to two new ones. A matched clause keeps its owner and question, and if nothing about it changed, its verdict, unless it's a repeat. The record has each verdict that's taken away, and each removed clause that had a question or a verdict, even a reopened one. A bid that today's reader made is compared just as it is. | Finding citations and the parts that they mean, and the headings around a clause. Tests retitle requests that are numbered in twelve ways. Matching old clauses to new, and so that nothing is reopened needlessly. That a wording leaves out numbering, line breaks and page breaks, and nothing else. Tests draw work and amendments, and compare with a plain model. For an earlier bid the proofs start once it's been read afresh, and say of that reading only that each mark stays on its text. |
+| An amendment reopens changed clauses and those that cite them. | A verdict stands only if the clause's wording, lead-ins, heading, outer headings and cited text are all as they were. Cited text is whatever the clause or its lead-ins cite, with the lead-ins and all the headings of that. A sentence or an item that's new, reworded, or cites changed text is queued. A reopened clause loses its tick. No old clause is matched to two new ones. A matched clause keeps its owner and question, and if nothing about it changed, its verdict, unless it's a repeat, or a new notice's kept text cites it or what it cites. The record has each verdict that's taken away, and each removed clause that had a question or a verdict, even a reopened one. A bid that today's reader made is compared just as it is. | Finding citations and the parts that they mean, and the headings around a clause. Tests retitle requests that are numbered in twelve ways. Matching old clauses to new, and so that nothing is reopened needlessly. That a wording leaves out numbering, line breaks and page breaks, and nothing else. Tests draw work and amendments, and compare with a plain model. For an earlier bid the proofs start once it's been read afresh, and say of that reading only that each mark stays on its text. |
 | Page breaks change nothing about how the other clauses are queued, paired or reopened. | Each header or footer that was found is in the queue or in the sweep. | Finding page breaks, that a request reads the same without them, and that a header's figures count once. Tests draw requests and break them at random. That one inside a quote is drawn faint. |
-| Unflagged text stays available for a final sweep. | Every byte of the source is in a clause or its page breaks, given a check that's made each time that a request is read or loaded. Every sentence, item, heading, header and footer is in the queue or in the sweep. A bare lead-in is in the sweep, or above an item that's queued. The count of what's unread isn't zero while any of these is unread and isn't shown in the queue, and is zero once all the sweep is ticked. Whatever an amendment adds or rewords is unread. | Telling page numbers and the contents page from the rest. They alone are left out, and are always in the request beside the queue. That a heading needs no tick of its own. |
-| Conflicting page limits or dates come up as pairs. | Two figures are paired just when they're in different clauses, can't both hold, and were read as one of these: for the same thing; a proposal deadline and something unnamed that's due near it; a limit on the proposal and either one on the technical proposal or a greater one on any part; or an unnamed limit of ten pages or more and either another such or one on the proposal. A ruling settles only one pair. It outlasts an amendment only if both its clauses do, with the same wording, lead-ins, headings and cited text. The press for many pairs is offered just where more than three with one title are to settle, and counts them rightly. It settles those, changes no ruling, and adds no other. | Finding the figures, guessing what each is for and whether it's due, and counting the 14 days. The Conflicts screen lists them all, to check by eye. That a ruling does outlast an amendment that leaves its clauses alone. The title that a pair is given, and that one Undo takes the press back. |
+| Unflagged text stays available for a final sweep. | Every byte of the source is in a clause or its page breaks, given a check that's made each time that a request is read or loaded. Every sentence, item, heading, header and footer is in the queue or in the sweep, unless it's an instruction that was applied. A bare lead-in is in the sweep, or above an item that's queued. The count of what's unread isn't zero while any of these is unread and isn't shown in the queue, and is zero once all the sweep is ticked. Whatever an amendment adds or rewords is unread. | Telling page numbers and the contents page from the rest. They alone are left out of the request's text, and are always in the request beside the queue. That a heading needs no tick of its own. |
+| Conflicting page limits or dates come up as pairs. | Two figures are paired just when they're in different clauses, can't both hold, and were read as one of these: for the same thing; a proposal deadline and something unnamed that's due near it; a limit on the proposal and either one on the technical proposal or a greater one on any part; or an unnamed limit of ten pages or more and either another such or one on the proposal. A ruling settles only one pair. It outlasts an amendment only if both its clauses do, with the same wording, lead-ins, headings and cited text, and no new kept text cites them or what they cite. The press for many pairs is offered just where more than three with one title are to settle, and counts them rightly. It settles those, changes no ruling, and adds no other. | Finding the figures, guessing what each is for and whether it's due, and counting the 14 days. The Conflicts screen lists them all, to check by eye. That a ruling does outlast an amendment that leaves its clauses alone. The title that a pair is given, and that one Undo takes the press back. |
+| Nothing in a notice is lost. | A notice is stored whole, and the earlier ones stay, through a later notice, reissue or edit. Given a check that's made each time that a bid is read or loaded, every byte after the request is in a clause or its page breaks, and that clause is an instruction that's recorded as applied, or is in the queue, above an item there, or in the sweep. An unticked instruction isn't applied, and if none is, the request is as it was. A name that the page objects to is never taken. | Finding instructions, questions, answers and page breaks, and where each ends. That all of an applied instruction's new text reaches the request, and that its own words aren't queued, swept or paired. That kept text keeps its marks at a reissue. Telling a blank or used name. Tests draw notices, and look for each of their words. |
+| An instruction changes no text outside the place that it names. | All that's before and after its place stays byte for byte, given a check that's made on every edit. It's applied only if just one place was found, its new text isn't empty, and its old words were found once. | Reading the name, finding the places and their ends, finding the old words, and what's written inside the place. That an instruction which can be applied is, and in order. Tests draw notices and compare with a plain model, and delete items from lists of many kinds. |
+| Kept text reopens what it cites, once. | When its notice arrives, no verdict stands on a clause that it was found to cite, or on one that cites the same. That clause has the text as a remark, and keeps it for as long as both are matched at each amendment. A clause that a notice adds or rewords is recorded as changed by it. | Finding the citations, and matching the clauses, and so that nothing is reopened twice. That no other clause says "Changed by". What the card shows. |
 | No question for the client is dropped. | The list has each question that you've written and each pair that you chose to ask about, once, and nothing else. The letter has the text of each. | How a pair's question is worded, the quotes in the letter, and offering a question for a missing reference. |
 | A repeat can't hide an obligation. | A repeat always names a clause that's mandatory or scored, whose entry lists it. After an amendment it names the same clause, or is reopened. A reopened repeat is on the checklist. | |
 
-A change to one clause's owner, question or ticks is proved to change nothing else. A draft of one section is proved to be matched only to a section that reads as it did when you picked it. That the draft is kept is only tested. Two things are proved of every screen: only an amendment can put a bid's marks on another document, and a bid is deleted only after you've confirmed it. A saved bid is checked as it's loaded, for clauses that divide its text, a mark for each, and an original for each repeat.
+A change to one clause's owner, question or ticks is proved to change nothing else. A draft of one section is proved to be matched only to a section that reads as it did when you picked it. That the draft is kept is only tested. Two things are proved of every screen: only an amendment can put a bid's marks on another document, and a bid is deleted only after you've confirmed it. A saved bid is checked as it's loaded, for clauses that divide its text and keep its notices apart, a mark for each, and an original for each repeat.
 
 The proofs are about calls that return, and don't rule out a panic. None covers what the page draws or saves, or that it passes the rules the right bid. Page tests read back the screens, the downloads and the checklist's printout.
 
 ## Notices
 
-On Amendments, choose **They sent a notice of changes**, and paste it or open its file. It's named "Addendum 1", then 2, and so on. You can change that before applying it, but not to a blank or used name. The notice is one amendment, and one Undo.
+On Amendments, press **Paste a notice**, and paste it or open its file. It's named "Addendum 1", then 2, and so on, counting every notice so far. You can change that before applying it, but not to a blank name, or to a used one in any capitals. The notice is one amendment, and one Undo.
 
-**An instruction begins a line, after any number or bullet, and may wrap.** Its capitals, curly quotation marks, "hereby" and "in its entirety" make no difference. It names one section, item or attachment, and covers all that's under it.
+### Instructions
 
-| To | It says |
-|-|-|
-| Delete | Section 2.3 is deleted. / Delete Section 2.3. |
-| Replace | Section 2.3 is deleted and replaced with the following: / Section 2.3 is amended to read: |
-| Add | Add the following to the end of Section 2.3: |
-| Change words | In Section 2.3, replace "old words" with "new words". |
+**An instruction begins a line, after any number or bullet, and may wrap.** Its capitals, curly quotation marks, "hereby" and "in its entirety" make no difference.
 
-- New text that opens with a quotation mark runs to the closing one, and loses both. Any other runs to the next blank line, instruction, question or number of the notice's own.
-- What's replaced keeps its number and heading, unless the new text begins with that number. Deleting renumbers nothing, and a list goes on past the gap.
-- Old words match as whole words, across line and page breaks. A notice's page breaks change nothing.
+| To | It says | Or else |
+|-|-|-|
+| Delete | Section 2.3 is deleted. / Delete Section 2.3. | "removed", "Remove" |
+| Replace | Section 2.3 is deleted and replaced with the following: / Section 2.3 is amended to read: | "is replaced with", "is revised to read as follows", "Delete … and replace it with", "Replace … with", "Amend … to read" |
+| Add | Add the following to the end of Section 2.3: | "Insert", "at the end of" |
+| Change words | In Section 2.3, replace "old words" with "new words". | "change … to", "… is replaced with …", "Replace … with … in Section 2.3" |
 
-**Instructions apply in order, each to the text that the earlier ones left, and none is guessed at.** One isn't applied if its place is missing or could be two places, if its new text is missing, or if its old words aren't there exactly once. The preview shows each with its old and new text, or why it can't be applied, and you can untick any. An instruction changes no text outside its place, and reopens what the same edit by hand would.
+Its sentence has to end there. Any other form is only kept text, such as "Section 2.3 is deleted from the scoring", "The last sentence of Section 2.3 is deleted" or two changes of words in one sentence. So is a line below an unfinished one, or inside a question.
 
-**The rest of the notice is kept, after the request, in sections that begin with its name.** That includes the instructions that weren't applied. It's queued, swept and paired as any new text is, and its citations mean the request's clauses.
+**It names one section, item or attachment, and covers all that's under it.** The name may be "Section 2.2(c)", "item (c) of Section 2.2", "Section 1.1 of Part 2", "Attachment B, Section 1" and the like. It may add that place's title, but no other words. A named part is the only one looked in, and "Item 3" or "(c)" may be in any list.
 
-- A question with an answer is that answer's lead-in, and has no card. An answer runs to the next blank line, instruction or question. It's one card, but a list in it is queued item by item.
-- Verdicts on whatever kept text cites are reopened, once, as are those on clauses that cite the same. From then on the cited clause's card shows that text.
-- A later reissue or edit replaces only the request. Kept text stays, with your work on it, and no instruction is applied twice.
+**New text that opens with a quotation mark runs to the closing one, and loses both. Any other runs to the next blank line, instruction, question or number of the notice's own.**
 
-**The record has the notice whole, and marks what was applied.** An applied instruction's own words aren't queued, swept or paired. If one reworded or added a clause, that clause's notes on the checklist say "Changed by" and the notice's name.
+- It may begin after a blank line. If it only opens with a quoted term, as in `"Fees" means…`, that term is all the new text, so untick it.
+- A number is the notice's own if it comes next after the notice's last, unless it comes again later or carries on a list in the new text. "4." straight below instruction 3 is new text only if it adds item 4 to a list, or is the title of the section 4 that's replaced. The instruction's own bullet counts as such a number, and so does a line that's worded like an instruction in an unknown form.
+- What's replaced keeps its number and heading, unless the new text begins with that number. An item has a heading only if that's in capitals, as in "(a) Cover Letter", with text after it.
+- A sentence that's added to an item joins its paragraph. Deleting renumbers nothing, and a list goes on past the gap (see Lists). An edit leaves the request's page breaks in, and may leave a blank line.
+- Old words match as whole words, across line and page breaks, and in any capitals. So "pages" is twice in "20 pages. Pages must…", and "five" isn't in "twenty-five". A full stop inside the last quotation mark is taken for the instruction's, unless the old words have one too.
+- A notice's page breaks change nothing, and its header is known even on two pages. Blank lines around a break end a paragraph only if there are more on one side, or a heading in capitals comes next, and never in the middle of a sentence.
+
+**Instructions apply in order, each to the text that the earlier ones left, and none is guessed at.** One isn't applied if its place is missing or could be two places, if its new text is missing or has no closing quotation mark, or if its old words aren't there exactly once. The preview shows each with its old and new text, or why it can't be applied, and you can untick any. Those applied reopen what the same edits by hand would. The request is read again after each, so a preview of dozens on a hundred pages takes some seconds.
+
+### Kept text
+
+**The rest of the notice is kept, after the request, in sections that begin with its name.** That includes the instructions that weren't applied, each of which leads in to its new text. It's queued, swept and paired as any new text is, and its citations mean the request's clauses. A heading such as "Section 1 – Changes" cites section 1 only if their titles share a word.
+
+- A question ("Q1.", "Question 1:", "Q:") with an answer ("A1.", "Answer:", "Response:") is that answer's lead-in, and has no card. An answer runs to the next blank line, instruction or question. It's one card, but a list in it is queued item by item. The answer has to come before the next question and, if both are numbered, have the same number. Otherwise both are ordinary text.
+- Verdicts on whatever kept text cites are reopened, once, as are those on clauses that cite the same, and rulings on their pairs lapse. A citation of something that's missing reopens nothing.
+- From then on the cited clause's card shows that text, and so does the card of any clause that cites it. The text stays with its clause if a reissue renumbers that, and is itself reopened, since its number has come to mean something else.
+- A later reissue or edit replaces only the request. Kept text stays, with your work on it, and no instruction is applied twice. So a reissue that leaves out a notice's changes takes them back.
+
+**The record has the notice whole, and marks what was applied.** An applied instruction's own words aren't queued, swept or paired. If one reworded or added a clause, that clause's notes on the checklist and in the download say "Changed by" and the notice's name, until a reissue or an edit rewords it again.
 
 ## Lists
 
@@ -75,13 +92,18 @@ On Amendments, choose **They sent a notice of changes**, and paste it or open it
 - In section 2, a "3. Final plan" that stands apart may be the next item or the next section. It's an item if "3." or a 2.4 comes later, or if "4." is the next line. Otherwise it's the section.
 - Paragraphs that are numbered straight through a request, with no lead-in, keep to their own headings.
 
+**A list goes on past a deleted item, and may begin at its second or third.** So "3." after item 1 is an item, if the request's numbering has passed 3 or goes on from before it afterward. Where the numbering doesn't say, it's an item if no more than two are missing and it's written like the item before it, and otherwise it's section 3.
+
+- A list that runs on in its sentence may skip two letters. If one item is left, it needs a colon before its letter, and otherwise it's part of the sentence.
+- Sections go on past a deleted one too. But after such a gap, a section that has only a number such as "3." and no title is read as an item of the one before.
+
 **In a numbered list, a line that extends its item's number is an inner item,** as 1.1 is under item 1, and the list goes on after it. It has its item as a lead-in, and a section such as 4.2(1)(1.1). **Where that number could also be the request's next section, it's that section unless the list goes on after it.** So in section 3, a 3.1 under a list's last item, item 3, is a section, and is swept unless its own words are flagged.
 
 - The list goes on if its next item doesn't look like a heading, or has another on the line below. It also counts as going on if the request's numbering comes back, as when 4.3 comes after 5.1. With no lead-in, only that counts.
 - An item that looks like a heading, has 5.1 on the line below, and has a number that the request has yet to reach, is section 5 by the same rule.
 - "Item 1.1" cites the inner item of that number, in every list that has one. "Section 1.1" does only if there's no such section.
 
-**A sentence that sounds mandatory and says "the following", "as follows" or "below" is a lead-in,** as if it ended in a colon, when the next line is the first of a lettered or numbered series inside the same section. That may be "A.", "1." or "(a)", or 4.2.1 in section 4.2.
+**A sentence that sounds mandatory and says "the following", "as follows" or "below" is a lead-in,** as if it ended in a colon, when the next line is the first of a lettered or numbered series inside the same section. That may be "A.", "1." or "(a)", or 4.2.1 in section 4.2, or what's left first once those are deleted.
 
 - "Should" doesn't sound mandatory, so after it lines that look like headings are still sections, and are swept.
 - Before the request's first heading, "1." and "I." begin its sections.
@@ -160,7 +182,7 @@ A bid that was saved by an earlier version opens with its clauses, sections and 
 - A short lead-in such as "Bids shall include:" is shown with each of its items, and isn't queued by itself.
 - In a list that has lost its bullets, a line that begins with a capital begins a new item, unless the line above breaks off on a comma or on a word such as "the", "of" or "and". A line that ends in "; and" hasn't broken off. So an item that wraps in the middle of a name comes up as two cards, and items that end in commas come up as one. Below a long line, one that begins with a digit begins no item, so "3 references" shares that line's card. The list ends at a line that looks like a new lead-in, paragraph or section. A timetable is such a list, and needs no lead-in if two of its rows have dates.
 - Where a clause or its lead-in says that something is due, submitted or received, and the page can't tell what its date is for, that date is paired with each proposal deadline that differs from it by 14 days or less, including by the time of day alone. Days are counted on the calendar, and a date with no year is put in the nearest. As with every pair, the two have to be in different clauses.
-- A date in digits is read in the order of most of the request's dates that can be read only one way, and otherwise month first. Midnight is the end of its day.
+- A date in digits is read in the order of most of the request's dates that can be read only one way, even in a notice, and otherwise month first. Midnight is the end of its day.
 - Reopening a clause clears its "Met" tick. A ruling on a conflict, with the question that it raised, lapses for good at any change that would reopen either clause, and the pair is to settle again.
 - An amendment's record leaves out a header or a footer, unless you've queued it, or given it a verdict, an owner or a question.
 - Clauses with the same words, headings and lead-ins are told apart only by their neighbors. If one is added or removed beside its twin, either may be taken for the one that stayed.
@@ -171,8 +193,8 @@ A bid that was saved by an earlier version opens with its clauses, sections and 
 
 ## The code
 
-- `site/src/reading/` guesses at a request's line breaks, page breaks, structure, obligations, citations and figures.
-- `site/src/rules/` has the rules and their claims, and `plain_bid.tests` there has the model. Neither folder has vars or views. `proofs/` keeps the proofs that took a long search.
+- `site/src/reading/` guesses at a request's line breaks, page breaks, structure, obligations, citations and figures, and at a notice's instructions, questions and answers.
+- `site/src/rules/` has the rules and their claims, and `plain_bid.tests` and `plain_notice.tests` there have the models. Neither folder has vars or views. `proofs/` keeps the proofs that took a long search.
 - `site/src/desk.stet` has the state, and `site/src/screens/` the views, each beside its styles and its tests.
 
-It uses Stet's look, data_table, panes, diff_view, undo, uploads, icons, avatar, dialog, toasts, menus, tooltips, shortcuts and combobox. It leaves out tabs, since the screens are links that Back should follow; tree_view, since the request has to read as running text; and MultiSelect, since a clause has one owner, who takes one press to pick.
+It uses Stet's look, data_table, panes, diff_view, undo, uploads, icons, avatar, dialog, toasts, menus, tooltips, shortcuts and combobox. An instruction's old and new text stand side by side without diff_view, since the list of changes below them has the redline. It leaves out tabs, since the screens are links that Back should follow; tree_view, since the request has to read as running text; and MultiSelect, since a clause has one owner, who takes one press to pick.
