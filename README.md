@@ -95,7 +95,7 @@ Its sentence has to end there. Any other form is only kept text, such as "Sectio
 **A list goes on past a deleted item, and may begin at its second or third.** So "3." after item 1 is an item, if the request's numbering has passed 3 or goes on from before it afterward. Where the numbering doesn't say, it's an item if no more than two are missing and it's written like the item before it, and otherwise it's section 3.
 
 - A list that runs on in its sentence may skip two letters. If one item is left, it needs a colon before its letter, and otherwise it's part of the sentence.
-- Sections go on past a deleted one too. But after such a gap, a section that has only a number such as "3." and no title is read as an item of the one before.
+- Sections go on past a deleted one too. But one that has only a number such as "3." and no title may be read as an item, if it's left first, or after a numbered list or a longer gap. The preview then shows it reopened.
 
 **In a numbered list, a line that extends its item's number is an inner item,** as 1.1 is under item 1, and the list goes on after it. It has its item as a lead-in, and a section such as 4.2(1)(1.1). **Where that number could also be the request's next section, it's that section unless the list goes on after it.** So in section 3, a 3.1 under a list's last item, item 3, is a section, and is swept unless its own words are flagged.
 

@@ -99,6 +99,11 @@ test "sections go on past one that's deleted" {
     == shape(whole).filter(it => not it.starts_with("{gone + 1}"))
 }
 
+test "so does a section that has no title" {
+  expect shape("1. Dates\nBids close soon.\n3. Bids must be signed.\n4. Send two copies.")
+    == ["1 Dates | Bids close soon.", "3 | Bids must be signed.", "4 | Send two copies."]
+}
+
 test "a section that comes after a short list is still a section" {
   expect shape("2. Work\nSend:\n1. A plan.\n3. Fees\nNone apply.").last() == "3 Fees | None apply."
   expect shape("3. Work\nSend:\n1. A plan.\n2. A map.\n4. Bids must be signed.\n5. Fees").last()

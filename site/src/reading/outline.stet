@@ -113,9 +113,12 @@ fn Outline.begins_section(self, counter: Counter, block: Block, later: [Block]) 
   is_in_run =
     next?.counter() is some(after) and after.form == :point and follows(after.label, label)
   stands_apart = block.follows_blank or titles.is_in_capitals(block.body()) or not @follows_item()
-  depth = list_before(@lists, counter, block)
-    else return (is_expected or (is_titled and not is_in_run and not @is_between_items(later)))
-      and not @is_item_past_gap(counter, block, later)
+  depth = list_before(@lists, counter, block) else {
+    may_be_section = is_expected
+      or ((is_titled and not is_in_run) or @skips_untitled(counter))
+        and not @is_between_items(later)
+    return may_be_section and not @is_item_past_gap(counter, block, later)
+  }
 
   // The section before it may have been deleted.
   may_be_next = is_expected
@@ -124,6 +127,14 @@ fn Outline.begins_section(self, counter: Counter, block: Block, later: [Block]) 
       and not titles.is_title(@previous.body())
       and not @previous.follows_blank)
   may_be_next and is_titled and stands_apart and not is_in_run and not @is_too_soon(label, later)
+}
+
+// Whether "3. Bids must be signed." is the next section after "1.", with no list to be an item of.
+fn Outline.skips_untitled(self, counter: Counter) -> Bool {
+  @sections.steps_to(counter.label) == 2
+    and @items_skipped(counter) is none
+    and list_before_gap(@lists, counter) is none
+    and @clauses.any(it => it.place.path is [label] and it.marker == "{label}.")
 }
 
 // Whether a line such as "3 Scoring" is a section, though the one before it has been deleted.
