@@ -1,4 +1,6 @@
 import unicode/wrapping
+import ../reading/reader { shape }
+import ../rules/notices { plan_for }
 import ../reading/reader { read }
 import ../rules/review { open_wordings }
 
@@ -43,4 +45,18 @@ test "a copy from a PDF, with other line breaks, reopens nothing" {
   })
 
   expect open_wordings(finished().amended(read(rows.join("\r\n"))).review) == []
+}
+
+test "deleting any one of its sections or items leaves every other clause where it was" {
+  set_time_limit(2m)
+  before = sample_bid().review.document
+  for number in Set.of(before.clauses.map(it => it.place.number())) {
+    if number.is_empty() { continue }
+    name = if number.has(' ') { number.replace(", ", ", Section ") } else { "Section {number}" }
+    plan = plan_for(request, "Delete {name}.", [])
+    expect plan.steps.map(it => it.is_applied()) == [true]
+    expect shape(plan.request) == shape(request).filter(line => {
+      not [" ", "(", ".", ","].any(it => line.starts_with("{number}{it}"))
+    })
+  }
 }
