@@ -15,7 +15,7 @@ Paste a request, or press **Try it on a sample**.
 1. **Queue.** Each likely obligation comes up with its lead-in and any clause that it cites. Pick an owner, and mark it mandatory, scored, background or a repeat (M, S, B or R, and `?` lists the keys). Click any sentence in the request beside it to judge that one.
 2. **Conflicts.** Page limits or dates that disagree come up in pairs. Work to one, ask the client, or dismiss the pair, or all of one thing's pairs at once.
 3. **Sweep.** Read what wasn't flagged, and queue anything that was missed. Headings are there too, since one may be an obligation, and are ticked off with the text beside them. The sample hides three obligations there.
-4. **Checklist** and **Questions.** Filter, tick, print or download the one, and copy or download the other.
+4. **Checklist** and **Questions.** Say where the proposal answers each requirement, or just tick it. Filter, print or download the checklist, and copy or download the questions.
 5. **Amendments.** Paste a notice of changes or the reissued request, or edit one section. You see what it will reopen before you apply it. Until then your draft is saved in this browser, though not in a saved copy.
 
 ## The rules that it keeps
@@ -40,6 +40,15 @@ A change to one clause's owner, question or ticks is proved to change nothing el
 
 The proofs are about calls that return, and don't rule out a panic. None covers what the page draws or saves, or that it passes the rules the right bid. Page tests read back the screens, the downloads and the checklist's printout.
 
+## Answered in
+
+**Give a checklist entry a location, such as "Tab 3, p. 12", and it's met.** It's one line, without the spaces at its ends, and only spaces is no location. It's taken when you press Enter or leave the field, and Escape drops what you've typed. Giving, changing or clearing one is one Undo, and changes no other entry.
+
+- Clearing the location, or unticking the entry, leaves it To do with no location. An entry that has none can still be ticked, and typing only spaces there leaves its tick alone.
+- A location stays with its clause as its owner does: through a new verdict, an amendment, a reload and a saved copy. If an amendment removes the clause, its record has the location. Earlier bids open with none.
+- **A reopened clause keeps its location, but is no longer met,** since what answered the old wording may not answer the new. Once it has a verdict again it's To do, until you tick it or type its location again. A location that you give while it's reopened counts as soon as it has a verdict.
+- Search finds a location, the printout shows it whole, and the download has it in its last column. The screen, the printout and the download agree on each entry's location and status.
+
 ## Notices
 
 On Amendments, press **Paste a notice**, and paste it or open its file. It's named "Addendum 1", then 2, and so on, counting every notice so far. You can change that before applying it, but not to a blank name, or to a used one in any capitals. The notice is one amendment, and one Undo.
@@ -61,14 +70,15 @@ Its sentence has to end there. Any other form is only kept text, such as "Sectio
 
 **New text that opens with a quotation mark runs to the closing one, and loses both. Any other runs to the next blank line, instruction, question or number of the notice's own.**
 
-- It may begin after a blank line. If it only opens with a quoted term, as in `"Fees" means…`, that term is all the new text, so untick it.
+- It may begin after a blank line.
+- If a word or a number follows the closing mark on the same line, as in `"Fees" means…`, the instruction isn't applied. Even "; and" counts, but punctuation alone is fine. A change of words may still have another sentence after it.
 - A number is the notice's own if it comes next after the notice's last, unless it comes again later or carries on a list in the new text. "4." straight below instruction 3 is new text only if it adds item 4 to a list, or is the title of the section 4 that's replaced. The instruction's own bullet counts as such a number, and so does a line that's worded like an instruction in an unknown form.
 - What's replaced keeps its number and heading, unless the new text begins with that number. An item has a heading only if that's in capitals, as in "(a) Cover Letter", with text after it.
 - A sentence that's added to an item joins its paragraph. Deleting renumbers nothing, and a list goes on past the gap (see Lists). An edit leaves the request's page breaks in, and may leave a blank line.
 - Old words match as whole words, across line and page breaks, and in any capitals. So "pages" is twice in "20 pages. Pages must…", and "five" isn't in "twenty-five". A full stop inside the last quotation mark is taken for the instruction's, unless the old words have one too.
 - A notice's page breaks change nothing, and its header is known even on two pages. Blank lines around a break end a paragraph only if there are more on one side, or a heading in capitals comes next, and never in the middle of a sentence.
 
-**Instructions apply in order, each to the text that the earlier ones left, and none is guessed at.** One isn't applied if its place is missing or could be two places, if its new text is missing or has no closing quotation mark, or if its old words aren't there exactly once. The preview shows each with its old and new text, or why it can't be applied, and you can untick any. Those applied reopen what the same edits by hand would. The request is read again after each, so a preview of dozens on a hundred pages takes some seconds.
+**Instructions apply in order, each to the text that the earlier ones left, and none is guessed at.** One isn't applied if its place is missing or could be two places, if its new text is missing, has no closing quotation mark or has words after that mark, or if its old words aren't there exactly once. The preview shows each with its old and new text, or why it can't be applied, and you can untick any. Those applied reopen what the same edits by hand would. The request is read again after each, so a preview of dozens on a hundred pages takes some seconds.
 
 ### Kept text
 
