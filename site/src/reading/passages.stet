@@ -12,7 +12,8 @@ import ./quotation { opens_quotation, quotation_at }
 import ./titles { is_title }
 
 // An unquoted text that begins with the notice's next number `may_be_own`, and not new text at all.
-pub type Setting = quoted | unclosed | plain | may_be_own
+// A quotation `runs_on` if words follow its closing mark on the same line.
+pub type Setting = quoted | unclosed | runs_on | plain | may_be_own
 
 // `text` is the new text, and is blank if there's none.
 pub data Instruction { head: Head, text: Text = "", setting: Setting = :plain }
@@ -69,6 +70,15 @@ fn Divider.past_spaces(self, at: Size) -> Size {
   @text.size - unicode.split_prefix_where(@text[at..], is_space).1.size
 }
 
+// Whether the rest of a byte's line has a word or a number.
+fn Divider.has_words_after(self, at: Size) -> Bool {
+  for char in @text[at..@start_of(@line_from(at))].chars {
+    if unicode.is_word_char(char) { return true }
+  }
+
+  false
+}
+
 fn Divider.begins_passage(self, line: Size) -> Bool {
   @lines[line].opening is :instruction(_) | :question(_)
 }
@@ -78,12 +88,17 @@ fn Divider.add_instruction(edit self, at: Size, head: Head) -> Size {
   var instruction = Instruction { head }, end = head.end
   if head.action is :replace | :append {
     from = @past_spaces(head.end)
-    if quotation_at(@text, from) is some(it) {
+    quotation = quotation_at(@text, from)
+    if quotation is some(it) and not @has_words_after(it.end) {
       (instruction.text, instruction.setting) = (@new_text(it.inside), :quoted)
       end = if @text.get(it.end) is some('.' | ';') { it.end + 1 } else { it.end }
     } else {
-      (end, instruction.setting) = @plain_end(at, head, from)
+      // What follows a quotation is kept in one piece with it.
+      (end, instruction.setting) = @plain_end(at, head, quotation?.end else from)
       instruction.text = @new_text(Span { from, to: end })
+      if quotation_at(@text[..end], from, may_be_term: true) is not none {
+        instruction.setting = :runs_on
+      }
     }
   }
 

@@ -53,8 +53,14 @@ test "a list in new text isn't taken for the notice's numbers" {
 test "quoted new text runs to its closing mark, past anything" {
   text = "Pay the \"Owner\".\n\nDelete Section 3.\nQ1. Why?"
   (open, close) = each(("\"", "\""), ("“", "”"))
-  expect division("Section 2.3 is amended to read:{each(" ", "\n")}{open}{text}{close}. Thanks.")
+  expect division("Section 2.3 is amended to read:{each(" ", "\n")}{open}{text}{close}.\nThanks.")
     == ["replace: {text}", "prose: Thanks."]
+}
+
+test "words after the closing mark stay with the quotation, and nothing inside it is an instruction" {
+  text = "“Pay us.\n\nDelete Section 3.\nQ1. Why?”. Thanks\nfor asking."
+  expect division("Section 2.3 is amended to read:{each(" ", "\n")}{text}\nDelete Section 4.")
+    == ["replace: {text}", "delete: "]
 }
 
 test "new text keeps its own indents, and loses the notice's" {

@@ -16,8 +16,9 @@ pub fn opens_quotation(text: Str) -> Bool {
 // `inside` is what's between the marks, and `end` is the byte after the closing one.
 pub data Quotation { inside: Span, end: Size }
 
-// Returns none unless a quotation opens at this byte, and closes.
-pub fn quotation_at(text: Str, from: Size) -> Quotation? {
+// Returns none unless a quotation opens at this byte, and closes. One that `may_be_term` is closed
+// even by a mark that could be inches or an apostrophe, as in `"Phase 2" means`.
+pub fn quotation_at(text: Str, from: Size, may_be_term: Bool = false) -> Quotation? {
   var rest = text[from..]
   if not opens_quotation(rest) { return none }
   first = try rest.next_char()
@@ -31,7 +32,8 @@ pub fn quotation_at(text: Str, from: Size) -> Quotation? {
         depth += 1
       } else if depth > 0 and not is_in_word(before, rest) {
         depth -= 1
-      } else if not ((is_single(char) or before.is_digit()) and has_more_words(rest)) {
+      } else if (may_be_term and not is_in_word(before, rest))
+          or not ((is_single(char) or before.is_digit()) and has_more_words(rest)) {
         return Quotation { inside: Span { from: start, to: at }, end: text.size - rest.size }
       }
     }

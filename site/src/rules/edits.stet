@@ -14,6 +14,7 @@ pub type Refusal =
   | unclear_place
   | no_new_text
   | unclosed_quotation
+  | words_after_quotation
   | no_old_words
   | repeated_old_words(count: Int)
 
@@ -45,7 +46,8 @@ pub fn edited_by(request: Edited, instruction: Instruction) -> Edit {
       and result.place == Site(outline, extent).span
       and match head.action {
         :delete => true
-        :replace | :append => not instruction.text.is_empty()
+        :replace | :append =>
+          not instruction.text.is_empty() and instruction.setting is not :unclosed | :runs_on
         :swap => head.quoted is [old_words, new_words]
           and not new_words.is_empty()
           and occurrences(outline, extent, old_words).size == 1
@@ -110,6 +112,7 @@ fn splice_for(
 
 fn new_text(instruction: Instruction, site: Site) -> Text {
   if instruction.setting == :unclosed { fail Refusal.unclosed_quotation }
+  if instruction.setting == :runs_on { fail Refusal.words_after_quotation }
 
   // "4. A map." after instruction 3 is new text only if the place's list has reached 3 as well.
   is_own_number = instruction.setting == :may_be_own and site.item_before(instruction.text) is none

@@ -122,3 +122,46 @@ test "nothing is guessed" {
     `In Section 2.1, replace "Pages" with "Sides".`,
   ) fails Refusal.repeated_old_words(2)
 }
+
+test "new text is refused if words follow its closing quotation mark on the same line" {
+  head = each("Section 2.3 is amended to read:", "Add the following to the end of Section 2.3:")
+  text = each(
+    `"Fees" means all charges.`,
+    `"Fees" means all "charges"`,
+    "“Fees”, in this request, are charges.",
+    "‘Fees’ means all charges.",
+    `"Phase 2" means the survey.`,
+    `"Pay us." Thanks.`,
+    `"Pay us"; and`,
+    `"Fees": 500`,
+    `"Frais" à`,
+    "\"Pay us.\nPay soon.\" (Thanks.)",
+  )
+  expect after(request, "{head}{each(" ", "\n")}{text}") fails Refusal.words_after_quotation
+}
+
+test "punctuation may follow the closing mark, and so may words on the next line" {
+  mark = each("", ".", ";", ",", " .", ").", "…", " —\u{a0}")
+  next = each("", "\nThanks.", "\r\nThanks.", "\rThanks.", "\u{2028}Thanks.", "\nPage 1\nThanks.")
+  expect after(request, "Section 2.3 is amended to read:\n\"Pay us\"{mark}{next}")
+    == request.replace("Fees must be fixed.", "Pay us")
+}
+
+test "inches, an apostrophe and an inner quotation aren't the closing mark" {
+  (open, text, close) = each(
+    ("\"", `Leave 1" margins.`, "\""),
+    ("‘", "Pay the bidders’ fees.", "’"),
+    ("“", "The “Fees” are fixed.", "”"),
+  )
+  expect after(request, "Section 2.3 is amended to read: {open}{text}{close}")
+    == request.replace("Fees must be fixed.", text)
+  expect after(
+    request,
+    "Section 2.3 is amended to read: ‘Pay the firm’s fee.",
+  ) fails Refusal.unclosed_quotation
+}
+
+test "a change of words may have another sentence after it" {
+  expect after(request, `In Section 2.3, replace "fixed" with "capped". Thanks.`)
+    == request.replace("fixed", "capped")
+}

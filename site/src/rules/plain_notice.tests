@@ -17,7 +17,10 @@ type Pick = Int where 0 <= it < 3
 type Path = List<Pick> where it.size <= 3
 
 type Action = delete | replace | append | swap | ask
-data Order { first: Pick, rest: Path, action: Action, is_quoted: Bool }
+
+// How much of the new text is in quotation marks.
+type Quoted = nothing | whole | first_word
+data Order { first: Pick, rest: Path, action: Action, quoted: Quoted }
 type Orders = List<Order> where it.size <= 5
 
 // A heading or a lead-in isn't text. No two lines of text read alike.
@@ -83,7 +86,12 @@ fn text_of(lines: [Line]) -> Text {
 }
 
 fn instruction_for(order: Order, name: Str, text: Str) -> Text {
-  written = if order.is_quoted { "“{text}”" } else { Text(text) }
+  written = match order.quoted {
+    :nothing => Text(text)
+    :whole => "“{text}”"
+    :first_word => text.replace("The ", "“The” ")
+  }
+
   match order.action {
     :delete => "Section {name} is deleted."
     :replace => "Section {name} is amended\nto read:\n{written}"
@@ -131,7 +139,8 @@ test "a notice does to a request what a plain model does, and reopens what that 
     text = "The mate{at} must sign it in ink."
     number = if is_numbered { "{at + 1}. " } else { "" }
     written.push("{number}{instruction_for(order, number_of(path, style), text)}")
-    is_applied = carry_out(edit lines, order.action, path, text)
+    runs_on = order.action is :replace | :append and order.quoted == :first_word
+    is_applied = not runs_on and carry_out(edit lines, order.action, path, text)
     if order.action != :ask { applied.push(is_applied) }
     if not is_applied { cited.push(path) }
   }

@@ -87,6 +87,7 @@ fn reason(refusal: Refusal, place: Str) -> Text {
     :unclear_place => "“{place}” doesn't name just one whole section, item or attachment."
     :no_new_text => "Its new text is missing."
     :unclosed_quotation => "Its new text has no closing quotation mark."
+    :words_after_quotation => "Words follow the closing quotation mark of its new text."
     :no_old_words => "The old words aren't there in {place}."
     :repeated_old_words(2) => "The old words are there twice in {place}."
     :repeated_old_words(count) => "The old words are there {count} times in {place}."

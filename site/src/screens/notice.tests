@@ -173,3 +173,27 @@ test "a notice can be opened from a file and named, and its draft outlasts a rel
   tab.click("Sweep")
   expect tab.texts(css("article h2")).last() == "Clarification A CHANGES TO THE REQUEST"
 }
+
+test "new text that only opens with a quoted term isn't applied, and the preview says why" {
+  set_time_limit(3m)
+  tab = finished()
+  preview(tab, "Section 2.3 is amended to read:\n\"Fees\" means all charges.")
+  expect tab.texts(css(".refusal"))
+    == ["It can't be applied. Words follow the closing quotation mark of its new text."]
+  tab.click("Apply it")
+  expect worked_through(tab) == [
+    "Fees must be fixed.",
+    "The fee in Section 2.3 must be in dollars.",
+    "Section 2.3 is amended to read:",
+    `"Fees" means all charges.`,
+  ]
+}
+
+test "a full stop after the closing quotation mark doesn't stop an instruction" {
+  set_time_limit(3m)
+  tab = finished()
+  preview(tab, "Section 2.3 is amended to read:\n\"Fees must be capped\".")
+  expect tab.count(css(".refusal")) == 0
+  tab.click("Apply it")
+  expect clause(tab) == "Fees must be capped"
+}
