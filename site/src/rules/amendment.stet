@@ -58,6 +58,7 @@ pub fn amend(before: Review, after: Document, origins: [Size?], number: Int) -> 
         and not is_remarked_on(after, origins, index)
       mark.owner == earlier.owner
         and mark.question == earlier.question
+        and mark.location == earlier.location
         and mark.latest_kind() == earlier.latest_kind()
         and (earlier.verdict is none or result.is_queued(index))
         and (if is_untouched and earlier.verdict is not some(:repeat(_)) { mark == earlier })
@@ -82,11 +83,23 @@ pub fn amend(before: Review, after: Document, origins: [Size?], number: Int) -> 
     }
   }
 
+  // Nor is one that's changed or remarked on while it's already reopened.
+  claim every index, mark in result.marks {
+    if mark.is_done and mark.latest_kind() is not none {
+      origins[index] is some(origin)
+        and basis_of(before.document, origin) == basis_of(after, index)
+        and not is_remarked_on(after, origins, index)
+    }
+  }
+
   is_remarked = remarked_on(after, origins)
   marks = List.filled_by(after.size(), index => {
     mark = carry(before, after, origins, index, number)
     if is_remarked[index] and mark.verdict is not none {
       mark.reopened(:remarked_on(number))
+    } else if is_remarked[index] {
+      // She may have given it a location since it was reopened.
+      Mark { ..mark, is_done: false }
     } else {
       mark
     }

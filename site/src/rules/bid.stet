@@ -70,14 +70,16 @@ pub fn Bid.amended(take self, document: Document) -> Bid {
     }
   }
 
-  // Each verdict or question is still on its own clause, or the record says that the clause went.
+  // Each verdict, question or location is still on its own clause, or the record says that the
+  // clause went.
   claim every from, mark in before.marks {
     if matched.find(from) is some(index) {
       now = result.review.marks[index]
       now.latest_kind() == mark.latest_kind()
         and now.owner == mark.owner
         and now.question == mark.question
-    } else if mark.latest_kind() is not none or not mark.question.is_blank() {
+        and now.location == mark.location
+    } else if mark.latest_kind() is not none or not mark.question.is_blank() or not mark.location.is_empty() {
       record.changes.any(it => reports_removal(it, before, from))
     }
   }

@@ -15,7 +15,7 @@ pub table Effect   | label: Str {
 }
 
 // `before` is empty for a new clause, and `after` for one that was removed. `was` is the verdict
-// that the amendment took away, and `question` is one that went with a removed clause.
+// that the amendment took away, and `question` and `location` went with a removed clause.
 pub data Change {
   effect: Effect,
   section: Text,
@@ -24,6 +24,7 @@ pub data Change {
   was: Kind? = none,
   owner: Text = "",
   question: Text = "",
+  location: Text = "",
 }
 
 // `notice` is the name of the notice that it came in, or "".
@@ -41,6 +42,7 @@ pub spec fn reports_removal(change: Change, before: Review, from: Size) -> Bool 
     and change.was == mark.latest_kind()
     and change.owner == mark.owner
     and change.question == mark.question
+    and change.location == mark.location
 }
 
 spec fn is_lost(before: Review, after: Review, from: Size, index: Size) -> Bool {
@@ -53,9 +55,12 @@ spec fn reports_reopening(change: Change, after: Review, index: Size, was: Kind?
 }
 
 pub fn changes_between(before: Review, after: Review, origins: [Size?]) -> List<Change> {
-  // No verdict or question vanishes without a word, even if its clause was already reopened.
+  // No verdict, question or location vanishes without a word, even from a reopened clause.
   claim every from, mark in before.marks {
-    if not origins.has(from) and (mark.latest_kind() is not none or not mark.question.is_blank()) {
+    if not origins.has(from)
+        and (mark.latest_kind() is not none
+          or not mark.question.is_blank()
+          or not mark.location.is_empty()) {
       result.any(it => reports_removal(it, before, from))
     }
   }
@@ -146,6 +151,7 @@ fn removal(before: Review, from: Size) -> Change {
     was: mark.latest_kind(),
     owner: mark.owner,
     question: mark.question,
+    location: mark.location,
   }
 }
 

@@ -12,6 +12,7 @@ pub data Entry {
   is_reopened: Bool,
   owner: Text,
   is_done: Bool,
+  location: Text,
   // The sections that repeat it.
   repeats: List<Text>,
 }
@@ -64,6 +65,7 @@ pub fn checklist(review: Review) -> List<Entry> {
       and (entry.is_reopened or mark.is_obligation())
       and entry.kind != :background
       and entry.is_done == mark.is_done
+      and entry.location == mark.location
   }
 
   // Each is there once, in the document's order.
@@ -92,6 +94,7 @@ pub fn checklist(review: Review) -> List<Entry> {
       is_reopened: mark.verdict is none,
       owner: mark.owner,
       is_done: mark.is_done,
+      location: mark.location,
       repeats: repeats.get(index) else [],
     })
   }

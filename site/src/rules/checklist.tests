@@ -1,5 +1,6 @@
 import ../reading/reader { read }
 import ./bid { Bid }
+import ./notices { all_mandatory, noticed, reissued }
 import ./review { decide, find, review_of }
 
 const request = """
@@ -38,3 +39,45 @@ test "a reopened entry stays on the checklist, in its new words" {
 }
 
 expect checklist(review_of(request)) == []
+
+fn located(take bid: Bid, start: Str, typed: Str) -> Bid {
+  bid.review.locate(find(bid.review, start), typed)
+  bid
+}
+
+// The plan's location, and whether it's ticked.
+fn plan_in(bid: Bid) -> (Text, Bool) {
+  entry = checklist(bid.review)[0]
+  (entry.location, entry.is_done)
+}
+
+fn plan_at(typed: Str) -> Bid {
+  located(Bid { name: "Ferries", review: decided() }, "a plan", typed)
+}
+
+test "a location loses the spaces at its ends, of any kind, and no others" {
+  space = each(" ", "\t", "\u{a0}", "\u{3000}")
+  expect plan_in(plan_at("{space}Tab  3{space}")) == ("Tab  3", true)
+  expect plan_in(plan_at(space)) == ("", false)
+  expect plan_in(located(plan_at("Tab 3"), "a plan", space)) == ("", false)
+}
+
+test "only spaces leave alone a tick that has no location" {
+  var bid = plan_at("")
+  bid.review.set_done(find(bid.review, "a plan"), true)
+  expect located(bid, "a plan", "  ") == bid
+  expect plan_in(located(located(bid, "a plan", "Tab 3"), "a plan", "")) == ("", false)
+}
+
+test "a reopened entry keeps its location, and a new verdict doesn't make it met" {
+  bid = all_mandatory(reissued(plan_at("Tab 3"), "wrapped", "bound"))
+  expect plan_in(bid) == ("Tab 3", false)
+  expect plan_in(located(bid, "a plan", "Tab 3")) == ("Tab 3", true)
+}
+
+test "a location that's given while it's reopened counts, unless the client comes back to it" {
+  bid = located(reissued(plan_at("Tab 3"), "wrapped", "bound"), "a plan", "Tab 4")
+  expect plan_in(all_mandatory(noticed(bid, "See Section 4.2."))) == ("Tab 4", true)
+  expect plan_in(all_mandatory(noticed(bid, "See Section 4.1(a)."))) == ("Tab 4", false)
+  expect plan_in(all_mandatory(reissued(bid, "bound", "loose"))) == ("Tab 4", false)
+}

@@ -94,3 +94,12 @@ test "an earlier bid takes a notice, which reopens just what it changes" {
       .map(it => "{it.section} {it.notes.join("")}")
     == ["Part 2, 2.1 Services Changed by Addendum 1.", "Part 2, 2.2 Services "]
 }
+
+// The page saved this before an entry could have a location. Only 2.2(a) is ticked.
+pub const bid_with_tick: Str = embed "bid_with_tick.json"
+
+test "an earlier bid has its tick, and no locations" {
+  bid = json.decode<Bid>(bid_with_tick)
+  expect rows(bid, []).filter(it => it.status == "Met").map(it => it.section) == ["2.2(a) Content"]
+  expect bid.review.marks.all(it => it.location == "")
+}

@@ -35,6 +35,8 @@ pub data Mark {
   question: Text = "",
   // Whether the proposal has met it.
   is_done: Bool = false,
+  // Where the proposal answers it, or "".
+  location: Text = "",
   // Whether the coordinator put it in the queue herself.
   is_raised: Bool = false,
   is_swept: Bool = false,
@@ -50,10 +52,11 @@ pub fn Mark.latest_kind(self) -> Kind? {
 
 // Whether she has done more with the clause than read it.
 pub fn Mark.has_work(self) -> Bool {
-  @latest_kind() is not none or @is_raised or not @owner.is_empty() or not @question.is_blank()
+  @latest_kind() is not none or @is_raised or not @owner.is_empty() or not @question.is_blank() or not @location.is_empty()
 }
 
-// The owner and the question stay, but work that met the old wording may not meet the new.
+// The owner, the question and the location stay, but work that met the old wording may not meet the
+// new.
 pub fn Mark.reopened(self, take cause: Cause) -> Mark {
   reopening = Reopening { cause, was: @latest_kind() }
   Mark { ..self, verdict: none, is_done: false, is_swept: false, reopening }

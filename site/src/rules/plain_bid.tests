@@ -19,6 +19,7 @@ data Line {
   owner: Text = "",
   question: Text = "",
   is_done: Bool = false,
+  location: Text = "",
 }
 
 // The lines after the first are its items. It may cite a number, whatever has come to stand there.
@@ -28,7 +29,14 @@ type Pick = Int where 0 <= it < 6
 type Items = Int where 0 <= it <= 2
 data Shape { items: Items, is_flagged: Bool, cites: Pick? }
 
-type Work = judge(Kind, original: Pick) | assign | ask | tick
+type Work =
+  | judge(Kind, original: Pick)
+  | assign
+  | ask
+  | tick
+  | untick
+  | locate(page: Pick)
+  | clear_location
 
 type Edit =
   | reword
@@ -127,6 +135,10 @@ fn Model.lines(self) -> List<Line> { @paragraphs.flat_map(it => it.lines) }
 
 fn Line.is_obligation(self) -> Bool { not @is_reopened and @kind is some(:mandatory | :scored) }
 
+fn Line.is_listed(self) -> Bool {
+  @kind is some(:mandatory | :scored) or (@kind == :repeat and @is_reopened)
+}
+
 fn Model.reopen(edit self, should_reopen: fn(Line) -> Bool) {
   for edit paragraph in @paragraphs {
     for edit line in paragraph.lines {
@@ -178,6 +190,18 @@ fn work(edit model: Model, edit review: Review, number: Int, at: Int, task: Work
       line.is_done = true
       review.set_done(index, true)
     }
+    :untick => if line.is_obligation() and line.is_done {
+      (line.is_done, line.location) = (false, "")
+      review.set_done(index, false)
+    }
+    :locate(page) => if line.is_listed() {
+      (line.is_done, line.location) = (true, "Tab {line.id},  p. {page}")
+      review.locate(index, " {line.location}  ")
+    }
+    :clear_location => if line.is_listed() {
+      if line.location != "" { (line.is_done, line.location) = (false, "") }
+      review.locate(index, "   ")
+    }
   }
 
   model.paragraphs[number].lines[at] = line
@@ -218,7 +242,7 @@ fn expect_agreement(model: Model, bid: Bid) {
     for at, line in paragraph.lines {
       is_flagged = if at == 0 { paragraph.is_flagged } else { binds }
       if line.is_reopened or (is_flagged and line.kind is none) { open.push(paragraph.wording(at)) }
-      if line.kind is some(:mandatory | :scored) or (line.kind == :repeat and line.is_reopened) {
+      if line.is_listed() {
         letter = if at == 0 { "" } else { "({Char(u8('a' + at - 1))})" }
         section = "Annex A, 1.{number + 1}{letter} {model.headings()[1]}"
         listed.push(
@@ -234,6 +258,8 @@ fn expect_agreement(model: Model, bid: Bid) {
     (it.section, document.wording(it.clause), some(it.kind), it.is_reopened, it.owner, it.is_done)
   })
 
+  expect checklist(review).map(it => it.location)
+    == model.lines().filter(it => it.is_listed()).map(it => it.location)
   expect questions(bid, []).map(it => (it.clauses[0], it.text))
     == model.lines()
       .filter(it => it.question != "")
@@ -274,8 +300,8 @@ test "a bid agrees with a plain model through any work and any amendments" (
         changes = bid.amendments[bid.amendments.size - 1].changes
         expect changes
             .filter(it => it.effect == :removed)
-            .map(it => (it.was, it.owner, it.question))
-          == gone.map(it => (it.kind, it.owner, it.question))
+            .map(it => (it.was, it.owner, it.question, it.location))
+          == gone.map(it => (it.kind, it.owner, it.question, it.location))
       }
     }
 

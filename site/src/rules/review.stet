@@ -1,5 +1,6 @@
 // A document with the coordinator's marks on it, and the queue and the sweep that follow from them.
 import json { Json }
+import unicode
 import ./document { Document }
 import ./marks { Mark, Verdict, has_original, without_orphans }
 
@@ -124,7 +125,7 @@ pub fn Review.decide(edit self, index: Size, verdict: Verdict) -> Bool {
         and (old @marks)[original].is_obligation()))
   claim if result { @marks[index].verdict == verdict } else { identical(self, old self) }
 
-  // The clause keeps its owner, its question and its ticks.
+  // The clause keeps its owner, its question, its location and its ticks.
   claim @document == old @document
   claim if result {
     @marks[index] == Mark { ..(old @marks)[index], verdict, reopening: none }
@@ -167,10 +168,37 @@ pub fn Review.ask(edit self, index: Size, question: Str) {
   @marks[index].question = question
 }
 
+// Unticking a clause takes its location away too.
 pub fn Review.set_done(edit self, index: Size, is_done: Bool) {
-  claim is_remarked(old self, self, index, Mark { ..(old @marks)[index], is_done })
+  spec was = (old @marks)[index]
+  claim if is_done {
+    is_remarked(old self, self, index, Mark { ..was, is_done })
+  } else {
+    is_remarked(old self, self, index, Mark { ..was, is_done, location: "" })
+  }
 
   @marks[index].is_done = is_done
+  if not is_done { @marks[index].location = "" }
+}
+
+// Giving a location ticks the clause, and clearing one unticks it.
+pub fn Review.locate(edit self, index: Size, typed: Str) {
+  spec was = (old @marks)[index]
+  spec given = unicode.trim(typed)
+  claim @marks[index].location == given
+  claim if not given.is_empty() { @marks[index].is_done }
+  claim if given.is_empty() and not was.location.is_empty() { not @marks[index].is_done }
+
+  // Stray spaces neither tick a clause nor take away a tick that she gave by hand.
+  claim if given.is_empty() and was.location.is_empty() { @marks[index].is_done == was.is_done }
+
+  // Nothing else changes, in this clause or in any other.
+  claim is_remarked(old self, self, index, Mark { ..was, location: @marks[index].location, is_done: @marks[index].is_done })
+
+  location = unicode.trim(typed)
+  edit mark = @marks[index]
+  mark.is_done = not location.is_empty() or (mark.is_done and mark.location.is_empty())
+  mark.location = location
 }
 
 pub fn Review.set_swept(edit self, index: Size, is_swept: Bool) {
