@@ -16,6 +16,7 @@ pub data Row {
   owner: Text,
   status: Text,
   notes: List<Text>,
+  location: Text,
 }
 
 pub Row is fields.Fields
@@ -31,6 +32,7 @@ pub fn rows(bid: Bid, conflicts: [Conflict]) -> List<Row> {
     row.lead_in == entry.lead_ins.join(" … ")
       and row.kind == entry.kind.label
       and row.owner == (if entry.owner.is_empty() { no_owner } else { entry.owner })
+      and row.location == entry.location
       and (row.status == "Reopened") == entry.is_reopened
       and (row.status == "Met") == (entry.is_done and not entry.is_reopened)
       and row.status is "Reopened" | "Met" | "To do"
@@ -53,6 +55,7 @@ pub fn rows(bid: Bid, conflicts: [Conflict]) -> List<Row> {
     owner: if entry.owner.is_empty() { no_owner } else { entry.owner },
     status: if entry.is_reopened { "Reopened" } else if entry.is_done { "Met" } else { "To do" },
     notes: notes_on(entry, bid, conflicts),
+    location: entry.location,
   })
 }
 
@@ -82,11 +85,25 @@ fn notes_on(entry: Entry, bid: Bid, conflicts: [Conflict]) -> List<Text> {
 }
 
 pub fn as_csv(listed: [Row]) -> Text {
-  var writer = csv.Writer.for_people(',', [:words])
-  writer.write_row(["Section", "Lead-in", "Requirement", "Verdict", "Owner", "Status", "Notes"])
+  // As :words, a section or a location such as 4.10 isn't turned into the number 4.1.
+  var writer = csv.Writer.for_people(',', [
+    :words, :general, :general, :general, :general, :general, :general, :words,
+  ])
+  writer.write_row([
+    "Section", "Lead-in", "Requirement", "Verdict", "Owner", "Status", "Notes", "Answered in",
+  ])
   for row in listed {
     notes = row.notes.join(" ")
-    writer.write_row([row.section, row.lead_in, row.quote, row.kind, row.owner, row.status, notes])
+    writer.write_row([
+      row.section,
+      row.lead_in,
+      row.quote,
+      row.kind,
+      row.owner,
+      row.status,
+      notes,
+      row.location,
+    ])
   }
 
   // Without this mark, Excel misreads accents.

@@ -55,10 +55,18 @@ test "the download quotes the source to the byte, with the owners and ticks from
   lines = csv.rows(tab.downloads()[0].text(), ',')
   lead_in = "4.1 Bids shall include:"
   expect lines.size == 5
-  expect lines[1]
-    == ["4.1(a) Format", lead_in, "(a) a \"firm\"  price,\nin écus;", "Mandatory", "Ana", "Met", ""]
+  expect lines[1] == [
+    "4.1(a) Format",
+    lead_in,
+    "(a) a \"firm\"  price,\nin écus;",
+    "Mandatory",
+    "Ana",
+    "Met",
+    "",
+    "",
+  ]
   expect lines[2]
-    == ["4.1(b) Format", lead_in, "(b) a map.", "Scored", "Ana", "To do", "Repeated in 4.11."]
+    == ["4.1(b) Format", lead_in, "(b) a map.", "Scored", "Ana", "To do", "Repeated in 4.11.", ""]
 }
 
 test "the checklist says what's still to do, until nothing is" {
