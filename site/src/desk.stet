@@ -1,5 +1,6 @@
 // The page's state: the saved bids, the one that's open, and the clause that's in hand. Every
 // change to a bid goes through `change`, which saves it and lets it be undone.
+import json { Json }
 import page
 import router
 import storage
@@ -155,6 +156,48 @@ pub fn set_swept(clauses: [Size], is_swept: Bool) {
 }
 
 pub fn set_done(index: Size, is_done: Bool) { change(bid => bid.review.set_done(index, is_done)) }
+
+// A location doesn't go into the bid at each key, since a filter, a search or a sort would then
+// move its row while she types. It waits in a slot, as a reload or Back leaves its field with no
+// blur.
+pub data TypedLocation { bid_id: Text, amendment_count: Size, clause: Size, text: Text }
+
+pub TypedLocation is Json
+
+live waiting = storage.slot<TypedLocation?>("typed-location", none)
+
+// After an amendment, its position may be another clause's.
+pub live typed_location: TypedLocation? = if @waiting.value is some(typed)
+    and typed.bid_id == @bid_id
+    and typed.amendment_count == @bid?.amendments.size {
+  typed
+} else {
+  none
+}
+
+pub fn type_location(clause: Size, text: Str) {
+  if @typed_location?.clause != clause { keep_location() }
+  amendment_count = (@bid else return).amendments.size
+  @waiting.set(TypedLocation { bid_id: @bid_id, amendment_count, clause, text })
+}
+
+pub fn drop_location() { @waiting.set(none) }
+
+pub fn keep_location() {
+  typed = copy (@typed_location else return)
+  change(bid => bid.review.locate(typed.clause, typed.text))
+  drop_location()
+}
+
+task keep_waiting_location {
+  run while @bid is not none
+  restart on @bid_id, @screen
+
+  loop {
+    keep_location()
+    await Window.wait_for(["beforeprint"])
+  }
+}
 
 pub fn ask(index: Size, question: Str) { change(bid => bid.review.ask(index, question)) }
 

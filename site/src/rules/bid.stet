@@ -79,7 +79,9 @@ pub fn Bid.amended(take self, document: Document) -> Bid {
         and now.owner == mark.owner
         and now.question == mark.question
         and now.location == mark.location
-    } else if mark.latest_kind() is not none or not mark.question.is_blank() or not mark.location.is_empty() {
+    } else if mark.latest_kind() is not none
+        or not mark.question.is_blank()
+        or not mark.location.is_empty() {
       record.changes.any(it => reports_removal(it, before, from))
     }
   }

@@ -52,7 +52,11 @@ pub fn Mark.latest_kind(self) -> Kind? {
 
 // Whether she has done more with the clause than read it.
 pub fn Mark.has_work(self) -> Bool {
-  @latest_kind() is not none or @is_raised or not @owner.is_empty() or not @question.is_blank() or not @location.is_empty()
+  @latest_kind() is not none
+    or @is_raised
+    or not @owner.is_empty()
+    or not @question.is_blank()
+    or not @location.is_empty()
 }
 
 // The owner, the question and the location stay, but work that met the old wording may not meet the

@@ -193,7 +193,11 @@ pub fn Review.locate(edit self, index: Size, typed: Str) {
   claim if given.is_empty() and was.location.is_empty() { @marks[index].is_done == was.is_done }
 
   // Nothing else changes, in this clause or in any other.
-  claim is_remarked(old self, self, index, Mark { ..was, location: @marks[index].location, is_done: @marks[index].is_done })
+  claim is_remarked(old self, self, index, Mark {
+    ..was,
+    location: @marks[index].location,
+    is_done: @marks[index].is_done,
+  })
 
   location = unicode.trim(typed)
   edit mark = @marks[index]

@@ -48,6 +48,7 @@ view ChangeRow(change: Change) {
       <Redline before={change.before} after={change.after}/>
     }
     if not change.question.is_blank() { <small>"Your question was: {change.question}"</small> }
+    if not change.location.is_empty() { <small>"It was answered in: {change.location}"</small> }
   </li>
 }
 

@@ -12,11 +12,12 @@ import ./loose_ends { LooseEnds }
 import ./quote { Chain, Quote }
 
 const columns = [
-  data_table.column("order", "Section", width: 190, searchable: false),
+  data_table.column("order", "Section", width: 160, searchable: false),
   data_table.column("quote", "Requirement", sortable: false, also_shows: ["lead_in", "section"]),
-  data_table.column("kind", "Verdict", filter: true, width: 130),
+  data_table.column("kind", "Verdict", filter: true, width: 110),
   data_table.column("owner", "Owner", filter: true, width: 160),
-  data_table.column("status", "Status", filter: true, width: 130),
+  data_table.column("status", "Status", filter: true, width: 110),
+  data_table.column("location", "Answered in", width: 200),
 ]
 
 pub view Checklist(bid: Bid) {
@@ -83,18 +84,55 @@ view Cell(review: Review, row: Row, field: Str) {
       <option value="">{no_owner}</option>
       for name in desk.team { <option value={name}>{name}</option> }
     </select>
+    "location" => <Location row={row} label={label}/>
     else => if mark.verdict is none {
       <span class="badge" data-state="open">{row.status}</span>
     } else {
-      <label>
-        <input
-          type="checkbox"
-          aria-label="Met {label}"
-          checked={mark.is_done}
-          on.change={desk.set_done(row.clause, checked)}
-        />
-        {row.status}
-      </label>
+      <Tick row={row} label={label} is_done={mark.is_done}/>
     }
   }
+}
+
+view Tick(row: Row, label: Str, is_done: Bool) {
+  // A press here first takes the location that she was typing, which ticks the box. The click has
+  // to do what she meant when she pressed, or it would untick the box and clear that location.
+  var meant: Bool? = none
+
+  <label on.pointerdown={@meant = not is_done} on.keydown={@meant = none}>
+    <input
+      type="checkbox"
+      aria-label="Met {label}"
+      checked={is_done}
+      on.change={desk.set_done(row.clause, @meant.take() else checked)}
+    />
+    {row.status}
+  </label>
+}
+
+view Location(row: Row, label: Str) {
+  live text = if desk.typed_location is some(typed) and typed.clause == row.clause {
+    typed.text
+  } else {
+    row.location
+  }
+
+  <div class="location" id="location-{row.clause}" tabindex="-1">
+    // Enter leaves the field, so that the keys for Undo are the page's again.
+    <input
+      aria-label="Answered in, for {label}"
+      placeholder="Section and page"
+      autocomplete="off"
+      enterkeyhint="done"
+      value={@text}
+      on.input={desk.type_location(row.clause, value)}
+      on.blur={desk.keep_location()}
+      on.keydown.enter={Window.focus("location-{row.clause}")}
+      on.keydown.escape={desk.drop_location()}
+    />
+    // On paper, a field would cut off a long location.
+    <span class="printed">{row.location}</span>
+    if row.status == "To do" and not row.location.is_empty() {
+      <small>"Given before it was reopened. Tick it if it still holds."</small>
+    }
+  </div>
 }

@@ -8,7 +8,7 @@ import ./queue { clause }
 
 with test_tabs
 
-fn opened(saved: Str, browser: Str) -> BrowserTab {
+pub fn opened(saved: Str, browser: Str) -> BrowserTab {
   tab = open_tab("/", browser: browser)
   tab.add_file("Ferries.json", "application/json", saved.bytes)
   tab.type(css(".saved-copy input"), "Ferries.json")
