@@ -190,8 +190,7 @@ pub fn keep_location() {
 }
 
 task keep_waiting_location {
-  run while @bid is not none
-  restart on @bid_id, @screen
+  restart on @is_loading, @bid_id, @screen
 
   loop {
     keep_location()
