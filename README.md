@@ -24,25 +24,26 @@ Dividing a request into sentences, lists and sections is guesswork. The proofs h
 
 | Rule | What's proved | What's only tested |
 |-|-|-|
-| Every checklist entry quotes the source exactly and gives its section. | An entry's quote is an unbroken piece of the request as amended, or of the notice that its section names, and is its whole clause, less any white space, line breaks and page breaks at the ends. It has each of its lead-ins, quoted likewise, and the number and heading of the section that it was read to be in. Every clause that's marked mandatory or scored has one entry, even while it's reopened, and background text has none. Its row has its quote, section, lead-ins, verdict and owner, and says "Met" just when it's ticked and isn't reopened. Its notes name each notice that its clause is recorded as changed by. The pieces that a quote is drawn in make up the quote. | That the section was read rightly, and that parts don't share one. Tests draw parts, attachments, contents pages, the places where lines wrap and the characters that end them. A row's other notes, the table and the download. |
+| Every checklist entry quotes the source exactly and gives its section. | An entry's quote is an unbroken piece of the request as amended, or of the notice that its section names, and is its whole clause, less any white space, line breaks and page breaks at the ends. It has each of its lead-ins, quoted likewise, and the number and heading of the section that it was read to be in. Every clause that's marked mandatory or scored has one entry, even while it's reopened, and background text has none. Its row has its quote, section, lead-ins, verdict, owner and location, and says "Met" just when it's ticked and isn't reopened. Its notes name each notice that its clause is recorded as changed by. The pieces that a quote is drawn in make up the quote. | That the section was read rightly, and that parts don't share one. Tests draw parts, attachments, contents pages, the places where lines wrap and the characters that end them. A row's other notes, the table and the download. |
 | Each item under a mandatory lead-in is queued separately. | A clause is in the queue, once, if any of its lead-ins was read as mandatory or has been marked so, even while that's reopened. The count of what's waiting is zero just when all the queue has verdicts. | Finding the items, the text under them, their lead-ins and the mandatory words. Tests draw lists, their markers, their sub-numbers, what stands between their items and the lists that come after them. |
-| An amendment reopens changed clauses and those that cite them. | A verdict stands only if the clause's wording, lead-ins, heading, outer headings and cited text are all as they were. Cited text is whatever the clause or its lead-ins cite, with the lead-ins and all the headings of that. A sentence or an item that's new, reworded, or cites changed text is queued. A reopened clause loses its tick. No old clause is matched to two new ones. A matched clause keeps its owner and question, and if nothing about it changed, its verdict, unless it's a repeat, or a new notice's kept text cites it or what it cites. The record has each verdict that's taken away, and each removed clause that had a question or a verdict, even a reopened one. A bid that today's reader made is compared just as it is. | Finding citations and the parts that they mean, and the headings around a clause. Tests retitle requests that are numbered in twelve ways. Matching old clauses to new, and so that nothing is reopened needlessly. That a wording leaves out numbering, line breaks and page breaks, and nothing else. Tests draw work and amendments, and compare with a plain model. For an earlier bid the proofs start once it's been read afresh, and say of that reading only that each mark stays on its text. |
+| An amendment reopens changed clauses and those that cite them. | A verdict stands only if the clause's wording, lead-ins, heading, outer headings and cited text are all as they were. Cited text is whatever the clause or its lead-ins cite, with the lead-ins and all the headings of that. A sentence or an item that's new, reworded, or cites changed text is queued. A reopened clause loses its tick. No old clause is matched to two new ones. A matched clause keeps its owner, question and location, and if nothing about it changed, its verdict, unless it's a repeat, or a new notice's kept text cites it or what it cites. The record has each verdict that's taken away, and each removed clause that had a question or a verdict, even a reopened one. A bid that today's reader made is compared just as it is. | Finding citations and the parts that they mean, and the headings around a clause. Tests retitle requests that are numbered in twelve ways. Matching old clauses to new, and so that nothing is reopened needlessly. That a wording leaves out numbering, line breaks and page breaks, and nothing else. Tests draw work and amendments, and compare with a plain model. For an earlier bid the proofs start once it's been read afresh, and say of that reading only that each mark stays on its text. |
 | Page breaks change nothing about how the other clauses are queued, paired or reopened. | Each header or footer that was found is in the queue or in the sweep. | Finding page breaks, that a request reads the same without them, and that a header's figures count once. Tests draw requests and break them at random. That one inside a quote is drawn faint. |
 | Unflagged text stays available for a final sweep. | Every byte of the source is in a clause or its page breaks, given a check that's made each time that a request is read or loaded. Every sentence, item, heading, header and footer is in the queue or in the sweep, unless it's an instruction that was applied. A bare lead-in is in the sweep, or above an item that's queued. The count of what's unread isn't zero while any of these is unread and isn't shown in the queue, and is zero once all the sweep is ticked. Whatever an amendment adds or rewords is unread. | Telling page numbers and the contents page from the rest. They alone are left out of the request's text, and are always in the request beside the queue. That a heading needs no tick of its own. |
 | Conflicting page limits or dates come up as pairs. | Two figures are paired just when they're in different clauses, can't both hold, and were read as one of these: for the same thing; a proposal deadline and something unnamed that's due near it; a limit on the proposal and either one on the technical proposal or a greater one on any part; or an unnamed limit of ten pages or more and either another such or one on the proposal. A ruling settles only one pair. It outlasts an amendment only if both its clauses do, with the same wording, lead-ins, headings and cited text, and no new kept text cites them or what they cite. The press for many pairs is offered just where more than three with one title are to settle, and counts them rightly. It settles those, changes no ruling, and adds no other. | Finding the figures, guessing what each is for and whether it's due, and counting the 14 days. The Conflicts screen lists them all, to check by eye. That a ruling does outlast an amendment that leaves its clauses alone. The title that a pair is given, and that one Undo takes the press back. |
 | Nothing in a notice is lost. | A notice is stored whole, and the earlier ones stay, through a later notice, reissue or edit. Given a check that's made each time that a bid is read or loaded, every byte after the request is in a clause or its page breaks, and that clause is an instruction that's recorded as applied, or is in the queue, above an item there, or in the sweep. An unticked instruction isn't applied, and if none is, the request is as it was. A name that the page objects to is never taken. | Finding instructions, questions, answers and page breaks, and where each ends. That all of an applied instruction's new text reaches the request, and that its own words aren't queued, swept or paired. That kept text keeps its marks at a reissue. Telling a blank or used name. Tests draw notices, and look for each of their words. |
-| An instruction changes no text outside the place that it names. | All that's before and after its place stays byte for byte, given a check that's made on every edit. It's applied only if just one place was found, its new text isn't empty, and its old words were found once. | Reading the name, finding the places and their ends, finding the old words, and what's written inside the place. That an instruction which can be applied is, and in order. Tests draw notices and compare with a plain model, and delete items from lists of many kinds. |
+| An instruction changes no text outside the place that it names. | All that's before and after its place stays byte for byte, given a check that's made on every edit. It's applied only if just one place was found, its new text isn't empty, wasn't read as an unclosed quotation or one with words after it, and its old words were found once. | Reading the name and the quotation marks, finding the places and their ends, finding the old words, and what's written inside the place. That an instruction which can be applied is, and in order. Tests draw notices and compare with a plain model, and delete items from lists of many kinds. |
 | Kept text reopens what it cites, once. | When its notice arrives, no verdict stands on a clause that it was found to cite, or on one that cites the same. That clause has the text as a remark, and keeps it for as long as both are matched at each amendment. A clause that a notice adds or rewords is recorded as changed by it. | Finding the citations, and matching the clauses, and so that nothing is reopened twice. That no other clause says "Changed by". What the card shows. |
+| A location makes its entry met, and changes no other. | A clause's location is what you typed, less the spaces at its ends. Giving one ticks the clause, clearing one unticks it, and unticking clears it. Nothing else about that clause or any other changes. A verdict keeps it. So does an amendment, if the clause is matched, and otherwise the record has it. No entry stays ticked through a change to what it rests on, or new kept text that cites it, even if it's already reopened. | That the screen, the total, the printout and the download agree with the rows. The field, the search, the filter, Undo, saving, and fitting a phone. The plain model gives and clears locations too. |
 | No question for the client is dropped. | The list has each question that you've written and each pair that you chose to ask about, once, and nothing else. The letter has the text of each. | How a pair's question is worded, the quotes in the letter, and offering a question for a missing reference. |
 | A repeat can't hide an obligation. | A repeat always names a clause that's mandatory or scored, whose entry lists it. After an amendment it names the same clause, or is reopened. A reopened repeat is on the checklist. | |
 
-A change to one clause's owner, question or ticks is proved to change nothing else. A draft of one section is proved to be matched only to a section that reads as it did when you picked it. That the draft is kept is only tested. Two things are proved of every screen: only an amendment can put a bid's marks on another document, and a bid is deleted only after you've confirmed it. A saved bid is checked as it's loaded, for clauses that divide its text and keep its notices apart, a mark for each, and an original for each repeat.
+A change to one clause's owner, question or ticks is proved to change nothing else, except that unticking clears its location. A draft of one section is proved to be matched only to a section that reads as it did when you picked it. That the draft is kept is only tested. Two things are proved of every screen: only an amendment can put a bid's marks on another document, and a bid is deleted only after you've confirmed it. A saved bid is checked as it's loaded, for clauses that divide its text and keep its notices apart, a mark for each, and an original for each repeat.
 
 The proofs are about calls that return, and don't rule out a panic. None covers what the page draws or saves, or that it passes the rules the right bid. Page tests read back the screens, the downloads and the checklist's printout.
 
 ## Answered in
 
-**Give a checklist entry a location, such as "Tab 3, p. 12", and it's met.** It's one line, without the spaces at its ends, and only spaces is no location. It's taken when you press Enter or leave the field, and Escape drops what you've typed. Giving, changing or clearing one is one Undo, and changes no other entry.
+**Give a checklist entry a location, such as "Tab 3, p. 12", and it's met.** It's one line, without the spaces at its ends, and only spaces is no location. It's taken when you press Enter, leave the field, print or reload, and Escape drops what you've typed. Giving, changing or clearing one is one Undo, and changes no other entry.
 
 - Clearing the location, or unticking the entry, leaves it To do with no location. An entry that has none can still be ticked, and typing only spaces there leaves its tick alone.
 - A location stays with its clause as its owner does: through a new verdict, an amendment, a reload and a saved copy. If an amendment removes the clause, its record has the location. Earlier bids open with none.
@@ -71,7 +72,7 @@ Its sentence has to end there. Any other form is only kept text, such as "Sectio
 **New text that opens with a quotation mark runs to the closing one, and loses both. Any other runs to the next blank line, instruction, question or number of the notice's own.**
 
 - It may begin after a blank line.
-- If a word or a number follows the closing mark on the same line, as in `"Fees" means…`, the instruction isn't applied. Even "; and" counts, but punctuation alone is fine. A change of words may still have another sentence after it.
+- If a word or a number follows the closing mark on the same line, as in `"Fees" means…`, the instruction isn't applied. Even "; and" counts, but punctuation alone is fine. If the line ends at the mark, what's quoted is all the new text. A change of words may still have another sentence after it.
 - A number is the notice's own if it comes next after the notice's last, unless it comes again later or carries on a list in the new text. "4." straight below instruction 3 is new text only if it adds item 4 to a list, or is the title of the section 4 that's replaced. The instruction's own bullet counts as such a number, and so does a line that's worded like an instruction in an unknown form.
 - What's replaced keeps its number and heading, unless the new text begins with that number. An item has a heading only if that's in capitals, as in "(a) Cover Letter", with text after it.
 - A sentence that's added to an item joins its paragraph. Deleting renumbers nothing, and a list goes on past the gap (see Lists). An edit leaves the request's page breaks in, and may leave a blank line.
@@ -193,12 +194,12 @@ A bid that was saved by an earlier version opens with its clauses, sections and 
 - In a list that has lost its bullets, a line that begins with a capital begins a new item, unless the line above breaks off on a comma or on a word such as "the", "of" or "and". A line that ends in "; and" hasn't broken off. So an item that wraps in the middle of a name comes up as two cards, and items that end in commas come up as one. Below a long line, one that begins with a digit begins no item, so "3 references" shares that line's card. The list ends at a line that looks like a new lead-in, paragraph or section. A timetable is such a list, and needs no lead-in if two of its rows have dates.
 - Where a clause or its lead-in says that something is due, submitted or received, and the page can't tell what its date is for, that date is paired with each proposal deadline that differs from it by 14 days or less, including by the time of day alone. Days are counted on the calendar, and a date with no year is put in the nearest. As with every pair, the two have to be in different clauses.
 - A date in digits is read in the order of most of the request's dates that can be read only one way, even in a notice, and otherwise month first. Midnight is the end of its day.
-- Reopening a clause clears its "Met" tick. A ruling on a conflict, with the question that it raised, lapses for good at any change that would reopen either clause, and the pair is to settle again.
+- Reopening a clause clears its "Met" tick, though not its location. A ruling on a conflict, with the question that it raised, lapses for good at any change that would reopen either clause, and the pair is to settle again.
 - An amendment's record leaves out a header or a footer, unless you've queued it, or given it a verdict, an owner or a question.
 - Clauses with the same words, headings and lead-ins are told apart only by their neighbors. If one is added or removed beside its twin, either may be taken for the one that stayed.
 - A line ends at a line feed, a vertical tab, U+0085, U+2028, U+2029 or a carriage return by itself, whether the text is pasted or comes from a file. A quote keeps those that are inside it. A form feed alone ends no line.
 - It reads English plain text. Copy the text out of a PDF or a Word file. A table's cells are read as lines.
-- In the spreadsheet, a quote that begins with `-`, `+`, `=` or `@` gets a `'` before it, so that Excel won't run it.
+- In the spreadsheet, a quote or a location that begins with `-`, `+`, `=` or `@` gets a `'` before it, so that Excel won't run it. So does a section or a location that Excel would turn into a number or a date, such as 4.10 or 3-4.
 - Undo reaches back 100 steps, until the page is reloaded, another bid is opened or another tab saves. If two tabs change one bid at the same moment, the later save wins.
 
 ## The code
@@ -207,4 +208,4 @@ A bid that was saved by an earlier version opens with its clauses, sections and 
 - `site/src/rules/` has the rules and their claims, and `plain_bid.tests` and `plain_notice.tests` there have the models. Neither folder has vars or views. `proofs/` keeps the proofs that took a long search.
 - `site/src/desk.stet` has the state, and `site/src/screens/` the views, each beside its styles and its tests.
 
-It uses Stet's look, data_table, panes, diff_view, undo, uploads, icons, avatar, dialog, toasts, menus, tooltips, shortcuts and combobox. An instruction's old and new text stand side by side without diff_view, since the list of changes below them has the redline. It leaves out tabs, since the screens are links that Back should follow; tree_view, since the request has to read as running text; and MultiSelect, since a clause has one owner, who takes one press to pick.
+It uses Stet's look, data_table, panes, diff_view, undo, uploads, icons, avatar, dialog, toasts, menus, tooltips, shortcuts and combobox. An instruction's old and new text stand side by side without diff_view, since the list of changes below them has the redline. It leaves out data_table's grid, since a location should take one tap to edit, as the owner and the tick beside it do; tabs, since the screens are links that Back should follow; tree_view, since the request has to read as running text; and MultiSelect, since a clause has one owner, who takes one press to pick.
