@@ -20,26 +20,38 @@ Paste a request, or press **Try it on a sample**.
 
 ## The rules that it keeps
 
-Dividing a request into sentences, lists and sections is guesswork. The proofs hold for whatever division is made, and don't say that it's the right one.
+Each rule is partly proved, for every input, and partly only tested. The proofs share three gaps, and REVIEWS.md has cases where the first two go wrong.
 
-| Rule | What's proved | What's only tested |
+- **Reading is guesswork.** The page guesses at a request's sentences, lists, sections, page breaks, citations and figures, and at a notice's instructions, questions and answers. The proofs hold for whatever it read. That it reads rightly is only tested.
+- **Matching is guesswork too.** At an amendment, the page guesses which old clause each new one is. It's proved that no old clause is used twice, but picking the right one is only tested. So a verdict, a tick or a location can pass to another clause with the same words, and nothing is reopened. Below, a clause is "new" or "removed" if it was given no match.
+- **No proof covers what the page draws or saves,** or that it hands the rules the right bid, and none rules out a crash. Tests read back the screens, the downloads and the printout.
+
+| Rule | What's proved | What else is only tested |
 |-|-|-|
-| Every checklist entry quotes the source exactly and gives its section. | An entry's quote is an unbroken piece of the request as amended, or of the notice that its section names, and is its whole clause, less any white space, line breaks and page breaks at the ends. It has each of its lead-ins, quoted likewise, and the number and heading of the section that it was read to be in. Every clause that's marked mandatory or scored has one entry, even while it's reopened, and background text has none. Its row has its quote, section, lead-ins, verdict, owner and location, and says "Met" just when it's ticked and isn't reopened. Its notes name each notice that its clause is recorded as changed by. The pieces that a quote is drawn in make up the quote. | That the section was read rightly, and that parts don't share one. Tests draw parts, attachments, contents pages, the places where lines wrap and the characters that end them. A row's other notes, the table and the download. |
-| Each item under a mandatory lead-in is queued separately. | A clause is in the queue, once, if any of its lead-ins was read as mandatory or has been marked so, even while that's reopened. The count of what's waiting is zero just when all the queue has verdicts. | Finding the items, the text under them, their lead-ins and the mandatory words. Tests draw lists, their markers, their sub-numbers, what stands between their items and the lists that come after them. |
-| An amendment reopens changed clauses and those that cite them. | A verdict stands only if the clause's wording, lead-ins, heading, outer headings and cited text are all as they were. Cited text is whatever the clause or its lead-ins cite, with the lead-ins and all the headings of that. A sentence or an item that's new, reworded, or cites changed text is queued. A reopened clause loses its tick. No old clause is matched to two new ones. A matched clause keeps its owner, question and location, and if nothing about it changed, its verdict, unless it's a repeat, or a new notice's kept text cites it or what it cites. The record has each verdict that's taken away, and each removed clause that had a question or a verdict, even a reopened one. A bid that today's reader made is compared just as it is. | Finding citations and the parts that they mean, and the headings around a clause. Tests retitle requests that are numbered in twelve ways. Matching old clauses to new, and so that nothing is reopened needlessly. That a wording leaves out numbering, line breaks and page breaks, and nothing else. Tests draw work and amendments, and compare with a plain model. For an earlier bid the proofs start once it's been read afresh, and say of that reading only that each mark stays on its text. |
-| Page breaks change nothing about how the other clauses are queued, paired or reopened. | Each header or footer that was found is in the queue or in the sweep. | Finding page breaks, that a request reads the same without them, and that a header's figures count once. Tests draw requests and break them at random. That one inside a quote is drawn faint. |
-| Unflagged text stays available for a final sweep. | Every byte of the source is in a clause or its page breaks, given a check that's made each time that a request is read or loaded. Every sentence, item, heading, header and footer is in the queue or in the sweep, unless it's an instruction that was applied. A bare lead-in is in the sweep, or above an item that's queued. The count of what's unread isn't zero while any of these is unread and isn't shown in the queue, and is zero once all the sweep is ticked. Whatever an amendment adds or rewords is unread. | Telling page numbers and the contents page from the rest. They alone are left out of the request's text, and are always in the request beside the queue. That a heading needs no tick of its own. |
-| Conflicting page limits or dates come up as pairs. | Two figures are paired just when they're in different clauses, can't both hold, and were read as one of these: for the same thing; a proposal deadline and something unnamed that's due near it; a limit on the proposal and either one on the technical proposal or a greater one on any part; or an unnamed limit of ten pages or more and either another such or one on the proposal. A ruling settles only one pair. It outlasts an amendment only if both its clauses do, with the same wording, lead-ins, headings and cited text, and no new kept text cites them or what they cite. The press for many pairs is offered just where more than three with one title are to settle, and counts them rightly. It settles those, changes no ruling, and adds no other. | Finding the figures, guessing what each is for and whether it's due, and counting the 14 days. The Conflicts screen lists them all, to check by eye. That a ruling does outlast an amendment that leaves its clauses alone. The title that a pair is given, and that one Undo takes the press back. |
-| Nothing in a notice is lost. | A notice is stored whole, and the earlier ones stay, through a later notice, reissue or edit. Given a check that's made each time that a bid is read or loaded, every byte after the request is in a clause or its page breaks, and that clause is an instruction that's recorded as applied, or is in the queue, above an item there, or in the sweep. An unticked instruction isn't applied, and if none is, the request is as it was. A name that the page objects to is never taken. | Finding instructions, questions, answers and page breaks, and where each ends. That all of an applied instruction's new text reaches the request, and that its own words aren't queued, swept or paired. That kept text keeps its marks at a reissue. Telling a blank or used name. Tests draw notices, and look for each of their words. |
-| An instruction changes no text outside the place that it names. | All that's before and after its place stays byte for byte, given a check that's made on every edit. It's applied only if just one place was found, its new text isn't empty, wasn't read as an unclosed quotation or one with words after it, and its old words were found once. | Reading the name and the quotation marks, finding the places and their ends, finding the old words, and what's written inside the place. That an instruction which can be applied is, and in order. Tests draw notices and compare with a plain model, and delete items from lists of many kinds. |
-| Kept text reopens what it cites, once. | When its notice arrives, no verdict stands on a clause that it was found to cite, or on one that cites the same. That clause has the text as a remark, and keeps it for as long as both are matched at each amendment. A clause that a notice adds or rewords is recorded as changed by it. | Finding the citations, and matching the clauses, and so that nothing is reopened twice. That no other clause says "Changed by". What the card shows. |
-| A location makes its entry met, and changes no other. | A clause's location is what you typed, less the spaces at its ends. Giving one ticks the clause, clearing one unticks it, and unticking clears it. Nothing else about that clause or any other changes. A verdict keeps it. So does an amendment, if the clause is matched, and otherwise the record has it. No entry stays ticked through a change to what it rests on, or new kept text that cites it, even if it's already reopened. | That the screen, the total, the printout and the download agree with the rows. The field, the search, the filter, Undo, saving, and fitting a phone. The plain model gives and clears locations too. |
-| No question for the client is dropped. | The list has each question that you've written and each pair that you chose to ask about, once, and nothing else. The letter has the text of each. | How a pair's question is worded, the quotes in the letter, and offering a question for a missing reference. |
-| A repeat can't hide an obligation. | A repeat always names a clause that's mandatory or scored, whose entry lists it. After an amendment it names the same clause, or is reopened. A reopened repeat is on the checklist. | |
+| Every checklist entry quotes the source exactly and gives its section. | Each clause that's marked mandatory or scored has one entry, even while it's reopened, and background text has none. The entry quotes its whole clause and each lead-in, exactly as the amended request or the notice has them, less any white space and page breaks at the ends. It gives the section's number and heading, and the verdict, owner and location. It says "Met" just when it's ticked and isn't reopened. | Its notes on conflicts and repeats. |
+| Each item under a mandatory lead-in is queued separately. | An item is in the queue, once, if any of its lead-ins was read as mandatory or you marked it so, even while that lead-in is reopened. The queue's count is zero just when everything in it has a verdict. | |
+| An amendment reopens changed clauses and those that cite them. | A verdict or an entry's tick stands only if the clause's wording, lead-ins and headings are unchanged, and so are those of whatever it or its lead-ins cite. A sentence or an item that's new, is reworded or cites changed text is queued. | That a clause's wording leaves out only its numbering, line breaks and page breaks. A figure that begins a line can be taken for numbering, and then changing it reopens nothing. |
+| An amendment loses none of your work without saying so. | A matched clause keeps its owner, question and location. It keeps its verdict too, unless it has changed, is a repeat, or is reopened by a notice's kept text. The record lists each verdict that's taken away, and each removed clause that had a verdict, a question or a location. | That nothing is reopened needlessly. A ruling on a pair can lapse with no record, and so can its question. |
+| Unflagged text stays available for a final sweep. | All the text is in the queue, above an item there, or in the sweep, even headings, headers and footers. Only page numbers, the contents page and applied instructions are left out. The sweep's count isn't zero while anything that the queue doesn't show is unread, and is zero once the whole sweep is ticked. Whatever an amendment adds or rewords is unread. | That a heading is ticked off with the text beside it. |
+| Page breaks change nothing about how the other clauses are queued, paired or reopened. | Only that each header or footer is in the queue or the sweep. | The rule itself, and that a header's figures count once. |
+| Conflicting page limits or dates come up as pairs. | Two figures in different clauses are paired just when they differ and were read as being for the same thing, or as one of these: a proposal deadline and something unnamed that's due near it; a limit on the proposal and either one on the technical proposal or a greater one on any part; or an unnamed limit of ten pages or more and either another such or one on the proposal. | Counting the 14 days that are "near". Time zones aren't read at all. The Conflicts screen lists each figure that was found, to check by eye. |
+| A ruling settles only the pair that you saw. | Each pair has its own ruling, which lapses if either clause is changed or is reopened by kept text. The button that dismisses many pairs is offered just where more than three with one title are to settle. It counts them rightly, settles just those, and changes no other ruling. | That a ruling outlasts an amendment that leaves its clauses alone. The title that a pair is given. |
+| Nothing in a notice is lost. | A notice is stored whole, and stays through later notices, reissues and edits. Apart from its page breaks and the instructions that were applied, all of it is in the queue, above an item there, or in the sweep. | That all of an applied instruction's new text reaches the request, and that its own words aren't queued, swept or paired. That your work on kept text outlasts a reissue. Refusing a blank or used name. |
+| An instruction changes no text outside the place that it names. | Each edit is checked, as it's made, to change nothing outside the place that was found. An instruction is applied only if it's ticked, just one place was found, any new text isn't empty, and any old words were found once. One whose quotation was read as unclosed, or as having words after it, is refused. If none is applied, the request is as it was. | That the place is the one that the client meant, and what's written there. That the instructions which can be applied are, and in order. |
+| Kept text reopens what it cites, once. | When its notice arrives, each clause that it cites, or that cites the same, loses its verdict and is no longer met. The cited clause keeps that text through later amendments. An entry that a notice adds or rewords says "Changed by" and the notice's name. | That nothing is reopened twice, and that no other entry says "Changed by". |
+| A location makes its entry met, and changes no other. | A location is what you typed, less the spaces at its ends. Giving one ticks the clause, clearing one unticks it, and unticking clears it. Nothing else changes, in that clause or any other. A new verdict keeps it. | That the screen, the total, the printout and the download agree. Search, the filter and Undo. |
+| No question for the client is dropped. | The list has each question that you've written and each pair whose ruling is "Ask the client", once, and nothing else. The letter has the text of each. | How a pair's question is worded, the quotes in the letter, and offering a question for a missing reference. |
+| A repeat can't hide an obligation. | A repeat always names a clause that's mandatory or scored. After an amendment it names that clause's match, or is reopened. A reopened repeat is on the checklist. | |
 
-A change to one clause's owner, question or ticks is proved to change nothing else, except that unticking clears its location. A draft of one section is proved to be matched only to a section that reads as it did when you picked it. That the draft is kept is only tested. Two things are proved of every screen: only an amendment can put a bid's marks on another document, and a bid is deleted only after you've confirmed it. A saved bid is checked as it's loaded, for clauses that divide its text and keep its notices apart, a mark for each, and an original for each repeat.
+These are proved too:
 
-The proofs are about calls that return, and don't rule out a panic. None covers what the page draws or saves, or that it passes the rules the right bid. Page tests read back the screens, the downloads and the checklist's printout.
+- Changing one clause's owner, question or ticks changes nothing else, except that unticking clears its location.
+- A draft of one section can replace only a section that reads as it did when you picked it.
+- Only an amendment can carry your work over to another text, and a bid is deleted only after you've confirmed it.
+
+Whenever a text is read or a bid is loaded, the page checks that its clauses cover all the text, that none runs from the request into a notice, and that each repeat has an original. The proofs rest on that check.
+
+A bid from an earlier version is read afresh at its next amendment (see Earlier bids). Of that step, it's proved only that your work on each clause stays on the same text.
 
 ## Answered in
 
