@@ -105,3 +105,121 @@ README.md names the first three, and is silent on the rest.
 - **Should time zones count?** Deadlines of "2:00 p.m. Eastern" and "2:00 p.m. Pacific" on one day aren't paired, and the list of figures shows them alike.
 - **Should closing the tab keep a location that's still being typed?** A reload keeps it, but closing the tab loses it.
 - **Should a row leave a filter in the middle of a click?** Filter by To do, type a location, and click the tick of an entry further down. The rows move up, and that tick isn't taken.
+
+## 2027-01-09, second review, at f9f8e16
+
+The first review looked mostly at notices and locations, so I looked at tables, tick boxes, figures, citations, section edits, files and storage. I drove the built page in Chromium with about 140 inputs, and with 275 random requests, each then given a notice and a reissue. None crashed it. These held up: storage that's full (it warns, and a saved copy still rescues the work); keys pressed while a dialog is open; double clicks; undoing a notice; and a price table of 1,200 rows. With 12,090 pairs, or 150 items that all cite an attachment of 1,000 sentences, no step took over 6 seconds, though one amendment grew the second bid from 0.6 MB to 26 MB. I didn't try Excel, a phone or another browser.
+
+The program hasn't changed, so bugs 1 to 8 are still open, and these are numbered on from them. Each was seen on the page.
+
+### Bugs, worst first
+
+**9. An amendment that ticks a box reopens nothing.** Mark both items background, since neither is asked for, and finish the sweep. Then reissue it with ☒ for each ☐.
+
+    1. Bonds
+    The bidder must supply each item that is checked below:
+    ☐ Bid bond
+    ☐ Performance bond
+
+- Right: both are reopened, since SPEC.md says that an amendment reopens changed clauses.
+- Seen: the preview lists no change, and says "Every verdict stands". Afterward the page says "Every sentence has been decided or read", and **neither bond is on the checklist**.
+- The same happens when "☐ Attendance is mandatory." and "☒ Attendance is optional.", on two lines, swap their boxes.
+
+**10. A table's figure can move to another row with nothing reopened.** This is a table with a cell on each line, which is how README.md says that one is read. Mark everything mandatory and met, and reissue it with the two limits swapped.
+
+    4. Format
+    The following page limits shall apply:
+    Work plan
+    10 pages
+    Staffing plan
+    5 pages
+
+- Right: the limits are reopened, since the work plan's has been halved.
+- Seen: the preview lists no change, and says "Every verdict stands". **All four entries are still Met**, and nothing is left to sweep.
+- The same happens when scores of "60 points" and "40 points" are swapped, or when (a) and (c) change places in a list of criteria "in descending order of importance".
+- Put both dates in bug 12's timetable back a week. The questions' new date, March 12, isn't reopened, and is Met, as the proposals' old date was.
+
+**11. A table of scores is never queued or swept if its rows name later sections, and changes to it are hidden.** There's a tab before 60 and 40.
+
+    1. Evaluation
+    Proposals will be scored as follows:
+    2.1 Technical approach	60
+    2.2 Price	40
+    2. Proposals
+    2.1 Technical approach
+    Describe your method.
+    2.2 Price
+    Fees must be fixed.
+
+- Right: the two rows are queued, or at least swept, as SPEC.md says of all unflagged text. README.md's test for a contents page does fit them, but they aren't one.
+- Seen: **neither row is in the queue or the sweep**. Reissue it with 30 and 70, and the preview lists no change and says "Every verdict stands". There's still nothing to read.
+
+**12. A timetable under a lead-in loses what its dates are for, and hides a conflict.**
+
+    1. Timetable
+    The schedule is as follows:
+    Questions due
+    March 5, 2027
+    Proposals due
+    March 12, 2027
+    2. Terms
+    Proposals must be received by March 19, 2027.
+
+- Right: March 12 and March 19 are a pair, as they are if the line "The schedule is as follows:" is left out.
+- Seen: **there's no pair**. Both of the table's dates are listed as just "Date". Their cards and checklist entries have the lead-in and the date, and don't say what's due.
+
+**13. Common ways of writing a limit or a deadline hide a conflict.** Put each row's clauses in two sections. Each should be a pair, and **none is**.
+
+| One clause | The other | What the list of figures has for the first |
+|-|-|-|
+| Proposals, excluding the cover letter, resumes and appendices, must not exceed 20 pages. | Proposals are limited to 25 pages. | A limit for the appendix |
+| Proposals must be on letter-size paper and must not exceed 20 pages. | The same | A limit for the letter |
+| Proposals must not exceed 20 typewritten pages. | The same | Nothing |
+| Proposals must not exceed twenty (20) 8 1/2" x 11" pages. | Proposals are limited to thirty (30) 8 1/2" x 11" pages. | `1/2" x 11" pages`, as for the other |
+| Proposals are due by 4:00 p.m. on March 12, 2027, and questions by March 1, 2027. | Proposals must be received by 2:00 p.m. on March 12, 2027. | The day, with no time |
+| Only valid proposals received by March 5, 2027 will be read. | Proposals must be received by March 12, 2027. | "Validity of the offer" |
+
+The fourth row's first clause is also paired with "Proposals are limited to 20 pages.", which agrees with it. The question for the client then begins `Section 1 gives “1/2" x 11" pages”`.
+
+**14. A citation is taken for another section, or is missed, so its clause isn't reopened.** Mark everything mandatory and met, and reissue it with "hourly" for "fixed".
+
+    1. Forms
+    Fees must follow Section 2 of the Draft Contract.
+    2. Format
+    Pages must be numbered.
+
+    Attachment B - Draft Contract
+    1. Name
+    State your name.
+    2. Price
+    Fees must be fixed.
+
+- Right: section 1's card shows the contract's Price, and is reopened. At the least, it doesn't show another clause.
+- Seen: the card says "Refers to Section 2", and shows **"Pages must be numbered."** After the reissue, the entry is still Met.
+- "Attachment B, Section 2" and "Section 2 in Attachment B" show that wrong clause too, beside the whole attachment. If the request has no section 2 of its own, the page says that the first one's is missing, and offers to ask the client for it.
+- In the ticket's request, put U+200E before the number in section 3's "Section 2.3". It's an invisible mark that Word can put in a cross-reference. The card shows no citation, and when 2.3 is reworded, **section 3 is still Met**. Nor is it reopened if it says "Section No. 2.3" or "Sect. 2.3".
+
+**15. Under a mandatory lead-in, only the first group of items is queued.**
+
+    1. Contents
+    Each proposal must include the following:
+    Technical Volume
+    (a) A cover letter.
+    (b) A work plan.
+    Cost Volume
+    (a) A rate card.
+    (b) A budget.
+
+- Right: all four items are queued, as SPEC.md says of each item under a mandatory lead-in.
+- Seen: "Technical Volume" and its two items are queued. "Cost Volume", the rate card and the budget are only in the sweep. It's the same with bullets.
+
+### For the owner to decide
+
+README.md names the first two, and is silent on the rest.
+
+- **Should an obligation that ends two pages be queued?** If "A resume must be attached." ends 2.1 and 2.2, each just above a page number, it's taken for a footer. Neither is queued, and it's swept once, with no section.
+- **Should the preview list a footer's new deadline?** When a footer's "Proposals are due March 5, 2027" becomes March 1, the preview lists no change, and only says that any changed footer is in the sweep.
+- **Should a notice reopen an earlier notice's answer?** After "The answer to Question 1 in Addendum 1 is withdrawn.", that answer is still on the checklist, Met. The new sentence is queued.
+- **Should "or" changing to "and" reopen the whole list?** When "(a) a bid bond; or" becomes "; and", (a) is reopened, but "(b) a letter of credit." keeps its verdict, though it's no longer a choice.
+- **Should editing "SECTION III" take in its 3.1 and 3.2?** The box has only the heading's line. Paste the whole new section there, and the old 3.1 and 3.2 stay too, still Met.
+- **Should a text file in Windows-1252 or UTF-16 open?** Word and Notepad can save both. The page says "That isn't a plain text file", and asks you to paste it.
