@@ -1,4 +1,5 @@
 import ../reading/reader { Scrap, read, text_from }
+import ../reading/page_breaks { met }
 import ./bid { Bid }
 import ./matrix { rows }
 import ./notices { all_mandatory, noticed }
@@ -74,4 +75,133 @@ test "work follows its paragraph to a new number" {
   bid = with_manager_cv().amended(read("\n{key_staff}".replace("\n2.", "\n3.")))
   expect open_wordings(bid.review) == []
   expect resumes(bid) == ["3.1 | Met | Manager CV", "3.2 | To do | "]
+}
+
+// The ways to lay out a post and its resume, with @ for its number, # for its letter, ~ for the
+// sentence that names it and ^ for the one that every post has.
+table Layout   | opening: Str          | pattern: Str {
+  numbered     | ""                    | "$.@ ~ ^"
+  resume_first | ""                    | "$.@ ^ ~"
+  subsection   | ""                    | "$.@ ~\n$.@.1 ^"
+  with_list    | ""                    | "$.@ ~ Send these:\n(a) ^"
+  lettered     | "Bids must comply:\n" | "(#) ~ ^"
+  bulleted     | "Bids must comply:\n" | "• ~\n^"
+  unnumbered   | ""                    | "~ ^"
+}
+
+type Fate = kept | dropped | renamed | resume_reworded | kept_below_new
+type Fates = List<Fate> where 2 <= it.size <= 6
+
+// `number` counts from 0.
+data Post { id: Int, number: Int, grade: Text = "lead", resume: Text = "resume" }
+
+fn staffing(layout: Layout, chapter: Int, posts: [Post]) -> Text {
+  paragraphs = posts.map(post => {
+    layout.pattern
+      .replace("$", "{chapter}")
+      .replace("@", "{post.number + 1}")
+      .replace("#", "{Char(u8('a' + post.number))}")
+      .replace("~", "The bidder must name a {post.grade}{post.id} officer{post.id}.")
+      .replace("^", "A {post.resume} must be attached.")
+  })
+
+  "{chapter}. Key staff\n{layout.opening}{paragraphs.join("\n")}"
+}
+
+fn resumes_in(bid: Bid) -> List<Size> {
+  bid.review.queue().filter(it => bid.review.document.wording(it).contains("resume"))
+}
+
+// Everything is met, and each resume is at "CV" and its position.
+fn with_cvs(source: Str) -> Bid {
+  var bid = met(source)
+  for at, index in resumes_in(bid) { bid.review.locate(index, "CV {at}") }
+  bid
+}
+
+fn work_on_resumes(bid: Bid) -> List<(Text, Bool)> {
+  resumes_in(bid).map(it => (bid.review.marks[it].location, bid.review.marks[it].is_done))
+}
+
+test "whatever one reissue does to paragraphs that share a sentence, each keeps just its own work" (
+  layout: Layout,
+  fates: Fates,
+  adds_last: Bool,
+  is_renumbered: Bool,
+  moves_chapter: Bool,
+) {
+  set_time_limit(2m)
+  var posts = List<Post>(), expected = List<(Text, Bool)>(), lost = List<Text>()
+  for id, fate in fates + [:kept] {
+    // A post that's added where one was dropped reads as that one, rewritten.
+    is_last = id == fates.size
+    is_new = if is_last { adds_last } else { fate == :kept_below_new and is_renumbered }
+    if is_new and fates.get(id - 1) != :dropped {
+      posts.push(Post { id: id + 10, number: id })
+      expected.push(("", false))
+    }
+
+    if is_last { break }
+    match fate {
+      :dropped => lost.push("CV {id}")
+      :renamed => posts.push(Post { id, number: id, grade: "chief" })
+      :resume_reworded => posts.push(Post { id, number: id, resume: "signed resume" })
+      else => posts.push(Post { id, number: id })
+    }
+
+    if fate != :dropped { expected.push(("CV {id}", fate != :resume_reworded)) }
+  }
+
+  if is_renumbered {
+    for number, edit post in posts { post.number = number }
+  }
+
+  before = with_cvs(staffing(layout, 2, List.filled_by(fates.size, id => Post { id, number: id })))
+  bid = before.amended(read(staffing(layout, if moves_chapter { 3 } else { 2 }, posts)))
+  found = work_on_resumes(bid)
+  expect found.map(it => it.0) == expected.map(it => it.0)
+  expect bid.amendments[0].changes.map(it => it.location).filter(it => it != "") == lost
+  for at, (_, is_met) in expected {
+    // Here a resume has the sentence that names its post as a lead-in.
+    is_changed = layout is :bulleted | :with_list and posts[at].grade == "chief"
+    if not is_changed { expect found[at].1 == is_met }
+    expect bid.review.is_open(resumes_in(bid)[at]) != found[at].1
+  }
+}
+
+type Twins = Int where 2 <= it <= 5
+
+fn twins(pattern: Str, numbers: [Int]) -> Text {
+  lines = numbers.map(it => "{pattern.replace("@", "{it + 1}")}A resume must be attached.")
+  "2. Key staff\nBids must comply.\n{lines.join("\n")}\n3. Fees\nFees must be fixed."
+}
+
+fn count_to(end: Int) -> List<Int> { List.filled_by(end, at => Int(at)) }
+
+test "where nothing shows which of several like clauses came or went, none stays met" (
+  before: Twins,
+  after: Twins,
+) {
+  pattern = each("2.@ ", "(@) ", "• ", "")
+  bid = with_cvs(twins(pattern, count_to(before))).amended(read(twins(pattern, count_to(after))))
+  expect resumes_in(bid).map(it => bid.review.is_open(it)) == List.filled(after, before != after)
+  expect rows(bid, []).last()?.status == "Met"
+
+  // No location is lost.
+  recorded = bid.amendments[0].changes.map(it => it.location)
+  expect (work_on_resumes(bid).map(it => it.0) + recorded).filter(it => it != "").sorted()
+    == count_to(before).map(it => "CV {it}")
+}
+
+test "a notice, or a gap in the numbers, does show which went" (count: Twins, pick: Twins) {
+  (pattern, name) = each(("2.@ ", "2.@"), ("(@) ", "2(@)"))
+  gone = pick % count
+  (before, left) =
+    (with_cvs(twins(pattern, count_to(count))), count_to(count).filter(it => it != gone))
+  expected = left.map(it => ("CV {it}", true))
+  expect work_on_resumes(noticed(before, "Delete Section {name.replace("@", "{gone + 1}")}."))
+    == expected
+  if gone < count - 1 {
+    expect work_on_resumes(before.amended(read(twins(pattern, left)))) == expected
+  }
 }
