@@ -23,7 +23,7 @@ Paste a request, or press **Try it on a sample**.
 Each rule is partly proved, for every input, and partly only tested. The proofs share three gaps, and REVIEWS.md has cases where the first two go wrong.
 
 - **Reading is guesswork.** The page guesses at a request's sentences, lists, sections, page breaks, citations and figures, and at a notice's instructions, questions and answers. The proofs hold for whatever it read. That it reads rightly is only tested.
-- **Matching is guesswork too.** At an amendment, the page guesses which old clause each new one is. It's proved that no old clause is used twice, but picking the right one is only tested. So a verdict, a tick or a location can pass to another clause with the same words, and nothing is reopened. Below, a clause is "new" or "removed" if it was given no match.
+- **Matching is guesswork too.** At an amendment, the page guesses which old clause each new one is (see Clauses with the same words). It's proved that no old clause is used twice, and that no verdict, tick or ruling stands on a match that it doubts. Picking the right one, and knowing when to doubt it, is only tested. Below, a clause is "new" or "removed" if it was given no match.
 - **No proof covers what the page draws or saves,** or that it hands the rules the right bid, and none rules out a crash. Tests read back the screens, the downloads and the printout.
 
 | Rule | What's proved | What else is only tested |
@@ -31,7 +31,7 @@ Each rule is partly proved, for every input, and partly only tested. The proofs 
 | Every checklist entry quotes the source exactly and gives its section. | Each clause that's marked mandatory or scored has one entry, even while it's reopened, and background text has none. The entry quotes its whole clause and each lead-in, exactly as the amended request or the notice has them, less any white space and page breaks at the ends. It gives the section's number and heading, and the verdict, owner and location. It says "Met" just when it's ticked and isn't reopened. | Its notes on conflicts and repeats. |
 | Each item under a mandatory lead-in is queued separately. | An item is in the queue, once, if any of its lead-ins was read as mandatory or you marked it so, even while that lead-in is reopened. The queue's count is zero just when everything in it has a verdict. | |
 | An amendment reopens changed clauses and those that cite them. | A verdict or an entry's tick stands only if the clause's wording, lead-ins and headings are unchanged, and so are those of whatever it or its lead-ins cite. A sentence or an item that's new, is reworded or cites changed text is queued. | That a clause's wording leaves out only its numbering, line breaks and page breaks. A figure that begins a line can be taken for numbering, and then changing it reopens nothing. |
-| An amendment loses none of your work without saying so. | A matched clause keeps its owner, question and location. It keeps its verdict too, unless it has changed, is a repeat, or is reopened by a notice's kept text. The record lists each verdict that's taken away, and each removed clause that had a verdict, a question or a location. | That nothing is reopened needlessly. A ruling on a pair can lapse with no record, and so can its question. |
+| An amendment loses none of your work without saying so. | A matched clause keeps its owner, question and location. It keeps its verdict too, unless it has changed, is a repeat, is a doubtful match, or is reopened by a notice's kept text. The record lists each verdict that's taken away, and each removed clause that had a verdict, a question or a location. | That nothing is reopened needlessly. A ruling on a pair can lapse with no record, and so can its question. |
 | Unflagged text stays available for a final sweep. | All the text is in the queue, above an item there, or in the sweep, even headings, headers and footers. Only page numbers, the contents page and applied instructions are left out. The sweep's count isn't zero while anything that the queue doesn't show is unread, and is zero once the whole sweep is ticked. Whatever an amendment adds or rewords is unread. | That a heading is ticked off with the text beside it. |
 | Page breaks change nothing about how the other clauses are queued, paired or reopened. | Only that each header or footer is in the queue or the sweep. | The rule itself, and that a header's figures count once. |
 | Conflicting page limits or dates come up as pairs. | Two figures in different clauses are paired just when they differ and were read as being for the same thing, or as one of these: a proposal deadline and something unnamed that's due near it; a limit on the proposal and either one on the technical proposal or a greater one on any part; or an unnamed limit of ten pages or more and either another such or one on the proposal. | Counting the 14 days that are "near". Time zones aren't read at all. The Conflicts screen lists each figure that was found, to check by eye. |
@@ -61,6 +61,15 @@ A bid from an earlier version is read afresh at its next amendment (see Earlier 
 - A location stays with its clause as its owner does: through a new verdict, an amendment, a reload and a saved copy. If an amendment removes the clause, its record has the location. Earlier bids open with none.
 - **A reopened clause keeps its location, but is no longer met,** since what answered the old wording may not answer the new. Once it has a verdict again it's To do, until you tick it or type its location again. A location that you give while it's reopened counts as soon as it has a verdict.
 - Search finds a location, the printout shows it whole, and the download has it in its last column. The screen, the printout and the download agree on each entry's location and status.
+
+## Clauses with the same words
+
+**Your work stays with the numbered paragraph or the item where you did it, even if that's renumbered. Where the page can't tell two clauses apart, it reopens them.** If the paragraph is removed, the record has your work.
+
+- A paragraph is known first by the sentences that only it has. Next it's known by its number, if the client left a gap in the numbers or sent a notice whose replacements have no numbered text. Otherwise it's the one in its old place that shares the most words with it.
+- So a paragraph that's rewritten where it stands is still that paragraph, and its unchanged sentences keep their verdicts. If one has both moved past others and had its opening reworded, its unchanged sentences come up as reopened or new.
+- Paragraphs that read alike, and like sentences inside one, are told apart by what stands above them. If one is added or removed beside its twins, all that are left are reopened, and keep the old locations in order.
+- A sentence that moves to another paragraph is reopened, unless it still follows the same sentence, as when a paragraph is split.
 
 ## Notices
 
@@ -208,7 +217,6 @@ A bid that was saved by an earlier version opens with its clauses, sections and 
 - A date in digits is read in the order of most of the request's dates that can be read only one way, even in a notice, and otherwise month first. Midnight is the end of its day.
 - Reopening a clause clears its "Met" tick, though not its location. A ruling on a conflict, with the question that it raised, lapses for good at any change that would reopen either clause, and the pair is to settle again.
 - An amendment's record leaves out a header or a footer, unless you've queued it, or given it a verdict, an owner or a question.
-- Clauses with the same words, headings and lead-ins are told apart only by their neighbors. If one is added or removed beside its twin, either may be taken for the one that stayed.
 - A line ends at a line feed, a vertical tab, U+0085, U+2028, U+2029 or a carriage return by itself, whether the text is pasted or comes from a file. A quote keeps those that are inside it. A form feed alone ends no line.
 - It reads English plain text. Copy the text out of a PDF or a Word file. A table's cells are read as lines.
 - In the spreadsheet, a quote or a location that begins with `-`, `+`, `=` or `@` gets a `'` before it, so that Excel won't run it. So does a section or a location that Excel would turn into a number or a date, such as 4.10 or 3-4.

@@ -34,6 +34,14 @@ pub fn instructions_in(notice: Str) -> List<Written> {
   found
 }
 
+// Deleting and adding renumber nothing, but a section's new text may bring numbers of its own.
+pub fn may_renumber(notice: Str) -> Bool {
+  instructions_in(notice).any(written => {
+    written.instruction.head.action == :replace
+      and with_hidden_lists(blocks_of(written.instruction.text)).any(it => it.marker is not none)
+  })
+}
+
 fn spans_of(passages: [Passage], pages: Pages, notice: Str) -> List<Span> {
   clauses = in_source(passages.map(it => Clause { start: it.start }), pages)
   List.filled_by(clauses.size, at => span_of(notice, clauses, at))

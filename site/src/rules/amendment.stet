@@ -6,7 +6,14 @@ import ./remarks { is_remarked_on, remarked_on }
 import ./review { Review }
 
 // `origins` says which old clause each new one came from. The claims hold however badly it guesses.
-pub fn amend(before: Review, after: Document, origins: [Size?], number: Int) -> Review {
+// Those `in_doubt` may have come from another with the same words.
+pub fn amend(
+  before: Review,
+  after: Document,
+  origins: [Size?],
+  in_doubt: Set<Size>,
+  number: Int,
+) -> Review {
   require origins.size == after.clauses.size
   claim result.document.value == after
 
@@ -22,6 +29,13 @@ pub fn amend(before: Review, after: Document, origins: [Size?], number: Int) -> 
   // Nor does one outlive the arrival of kept text that cites its clause, or what that cites.
   claim every index, mark in result.marks {
     if is_remarked_on(after, origins, index) { mark.verdict is none }
+  }
+
+  // Neither a verdict nor a tick stands on a clause that may not be the one that it was given to.
+  claim every index, mark in result.marks {
+    if in_doubt.has(index) {
+      mark.verdict is none and not mark.is_done and not mark.is_swept
+    }
   }
 
   // A sentence or an item is queued if it's new, is reworded, or cites something that has changed.
@@ -56,6 +70,7 @@ pub fn amend(before: Review, after: Document, origins: [Size?], number: Int) -> 
       earlier = before.marks[origin]
       is_untouched = basis_of(before.document, origin) == basis_of(after, index)
         and not is_remarked_on(after, origins, index)
+        and not in_doubt.has(index)
       mark.owner == earlier.owner
         and mark.question == earlier.question
         and mark.location == earlier.location
@@ -97,6 +112,10 @@ pub fn amend(before: Review, after: Document, origins: [Size?], number: Int) -> 
     mark = carry(before, after, origins, index, number)
     if is_remarked[index] and mark.verdict is not none {
       mark.reopened(:remarked_on(number))
+    } else if in_doubt.has(index) and mark.verdict is not none {
+      mark.reopened(:in_doubt(number))
+    } else if in_doubt.has(index) {
+      Mark { ..mark, is_done: false, is_swept: false }
     } else if is_remarked[index] {
       // She may have given it a location since it was reopened.
       Mark { ..mark, is_done: false }

@@ -1,6 +1,6 @@
 import ../reading/page_breaks { met, statuses }
 import ../reading/reader { read }
-import ./matching { origins_of }
+import ./matching { matching_of }
 import ./review { decide, find, open_wordings, review_of }
 
 const request = """
@@ -27,7 +27,8 @@ fn finished() -> Review {
 
 fn amended(review: Review, from: Str, to: Str) -> Review {
   after = read(review.document.source.replace(from, to))
-  amend(review, after, origins_of(review.document, after), 1)
+  found = matching_of(review.document, after)
+  amend(review, after, found.origins, found.in_doubt, 1)
 }
 
 fn reopened_by(from: Str, to: Str) -> List<Text> { open_wordings(amended(finished(), from, to)) }

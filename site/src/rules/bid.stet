@@ -6,7 +6,7 @@ import ./changes { Amendment, changes_between, reports_removal }
 import ./conflicts { Ruling }
 import ./document { Document }
 import ./earlier_bids { up_to_date }
-import ./matching { origins_of }
+import ./matching { matching_of }
 import ./remarks { Trace, carried_traces, is_remarked_on, targets_of }
 import ./review { Review }
 import ./rulings { carried_rulings }
@@ -47,7 +47,8 @@ spec fn was_there(before: Review, after: Review, index: Size) -> Bool {
 // The bid as it would be with the amended document in place of the current one.
 pub fn Bid.amended(take self, document: Document) -> Bid {
   spec before = up_to_date(old self).review
-  spec matched = origins_of(before.document, document)
+  spec matching = matching_of(before.document, document)
+  spec matched = matching.origins
   spec record = result.amendments[old @amendments.size]
   claim result.review.document.value == document and result.name == old @name
   claim result.amendments.size == old @amendments.size + 1
@@ -87,20 +88,25 @@ pub fn Bid.amended(take self, document: Document) -> Bid {
   }
 
   // All that these functions claim is true of what the page shows and saves.
-  claim result.review == amend(before, document, matched, record.number)
+  claim result.review == amend(before, document, matched, matching.in_doubt, record.number)
   claim record.changes == changes_between(before, result.review, matched)
-  claim result.rulings
-    == carried_rulings(up_to_date(old self).rulings, before.document, document, matched)
+  claim result.rulings == carried_rulings(
+    up_to_date(old self).rulings,
+    before.document,
+    document,
+    matching.sure_origins(),
+  )
   claim result.traces == carried_traces(old @traces, before.document, document, matched)
 
   self = up_to_date(self)
   number = @amendments.size + 1
-  origins = origins_of(@review.document, document)
-  review = amend(@review, document, origins, number)
+  found = matching_of(@review.document, document)
+  origins = found.origins
+  review = amend(@review, document, origins, found.in_doubt, number)
   notice = document.notices.get(@review.document.notices.size)?.name else ""
   amendment = Amendment { number, changes: changes_between(@review, review, origins), notice }
   @traces = carried_traces(@traces, @review.document, document, origins)
-  @rulings = carried_rulings(@rulings, @review.document, document, origins)
+  @rulings = carried_rulings(@rulings, @review.document, document, found.sure_origins())
   @review = review
   @amendments.push(amendment)
   self

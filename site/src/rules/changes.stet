@@ -12,6 +12,7 @@ pub table Effect   | label: Str {
   heading_changed  | "Its heading changed"
   original_changed | "Repeats a changed clause"
   remarked_on      | "The notice refers to it, or to what it cites"
+  in_doubt         | "It may be another clause with the same words"
 }
 
 // `before` is empty for a new clause, and `after` for one that was removed. `was` is the verdict
@@ -111,6 +112,8 @@ fn change_to(before: Review, after: Review, origin: Size?, index: Size) -> Chang
     :heading_changed
   } else if after.marks[index].reopening?.cause is some(:remarked_on(_)) {
     :remarked_on
+  } else if after.marks[index].reopening?.cause is some(:in_doubt(_)) {
+    :in_doubt
   } else {
     :original_changed
   }

@@ -6,6 +6,14 @@ const filler: List<Text> = [
   "or", "shall", "should", "that", "the", "this", "to", "will", "with",
 ]
 
+// How far a reworded clause is looked for from where its neighbors put it.
+pub const reach = 40
+
+pub const least_likeness = 45
+
+// Standing at the same number counts for this much likeness.
+pub const same_place_bonus = 30
+
 pub type Terms { words: Set<Text> }
 
 pub fn Terms.new(text: Str) -> Terms {
@@ -13,14 +21,18 @@ pub fn Terms.new(text: Str) -> Terms {
   Terms { words: Set.of(meaningful.map(word => Text(word.text.trim_suffix("s")))) }
 }
 
-// From 0, if they share no words, to 100, if they share all.
-pub fn Terms.likeness(self, other: Terms) -> Int {
+pub fn Terms.shared_with(self, other: Terms) -> Int {
   var shared = 0
   for word in @words {
     if other.words.has(word) { shared += 1 }
   }
 
-  200 * shared / max(@words.size + other.words.size, 1)
+  shared
+}
+
+// From 0, if they share no words, to 100, if they share all.
+pub fn Terms.likeness(self, other: Terms) -> Int {
+  200 * @shared_with(other) / max(@words.size + other.words.size, 1)
 }
 
 expect Terms("Bids must be signed.").likeness(Terms("Each bid shall be signed")) == 100

@@ -24,6 +24,7 @@ pub type Cause =
   | added(amendment: Int)
   | amended(amendment: Int, before: Basis)
   | remarked_on(amendment: Int)  // A notice's kept text cites it, or cites what it cites.
+  | in_doubt(amendment: Int)  // It may be another clause with the same words.
   | original_changed  // It was a repeat of a clause that has changed, or has left the checklist.
 
 // Why a clause is back in the queue, and the verdict that it had, if any.

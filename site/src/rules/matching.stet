@@ -1,17 +1,24 @@
-// Guesses which clause of the old document each clause of the new one came from. A wrong guess may
-// reopen a clause needlessly, but can't keep a stale verdict, since amendment.stet checks each.
-import diff
-import ./basis { wordings }
+// Guesses which clause of the old document each clause of the new one came from. The same words can
+// stand in several paragraphs, so each paragraph is followed first, and then the clauses inside it.
+// amendment.stet checks that no verdict is kept for other words, but not that the guess is right.
+import ../reading/kept_text { may_renumber }
 import ./document { Document, Notice }
-import ./likeness { Terms }
+import ./likeness { Terms, least_likeness, reach, same_place_bonus }
+import ./lineup { Link, line_up }
+import ./paragraphs { Unit, key_of, sections_of }
 
-// How far a reworded clause is looked for from where its neighbors put it.
-const reach = 40
+// `origins` has the old clause that each new one came from. A new one is `in_doubt` if it may well
+// be another clause with the same words.
+pub data Matching { origins: List<Size?>, in_doubt: Set<Size> }
 
-const least_likeness = 45
+pub fn Matching.sure_origins(self) -> List<Size?> {
+  claim result.size == @origins.size
+  claim every index, origin in result {
+    origin == if @in_doubt.has(index) { none } else { @origins[index] }
+  }
 
-// Standing at the same number counts for this much likeness.
-const same_place_bonus = 30
+  List.filled_by(@origins.size, index => if @in_doubt.has(index) { none } else { @origins[index] })
+}
 
 type Pairing { origins: List<Size?>, is_taken: List<Bool> }
   claim every origin in @origins {
@@ -31,15 +38,14 @@ fn Pairing.pair(edit self, before: Size, after: Size) {
   @is_taken[before] = true
 }
 
-// For each new clause, the old one that it came from.
-pub fn origins_of(before: Document, after: Document) -> List<Size?> {
-  claim result.size == after.size()
-  claim every origin in result {
+pub fn matching_of(before: Document, after: Document) -> Matching {
+  claim result.origins.size == after.size()
+  claim every origin in result.origins {
     if origin is some(from) { from < before.size() }
   }
 
   // No old clause is given twice, so one verdict can't pass for two.
-  claim are_distinct(result)
+  claim are_distinct(result.origins)
 
   var pairing = Pairing {
     origins: List.filled(after.size(), none),
@@ -50,18 +56,79 @@ pub fn origins_of(before: Document, after: Document) -> List<Size?> {
   (old_kept, new_kept) = (kept_from(before, before.notices), kept_from(after, before.notices))
   for at in 0..min(old_kept.size, new_kept.size) { pairing.pair(old_kept[at], new_kept[at]) }
 
-  // The same words can stand in several places, so their surroundings are tried first.
-  (old_context, new_context) = (in_context(before), in_context(after))
-  (old_keys, new_keys) = (under_headings(before, old_context), under_headings(after, new_context))
-  for change in diff.items(old_keys, new_keys) {
-    if change is :same(from, to) { pairing.pair(from, to) }
+  (single, twins) = singles_and_twins(before, after)
+  keeps_numbers = after.notices.get(before.notices.size) is some(it) and not may_renumber(it.text)
+  var in_doubt = Set<Size>()
+  for link in links_within(sections_of(before), sections_of(after), keeps_numbers, single) {
+    pairing.pair(link.from, link.to)
+    if not link.is_sure { in_doubt.add(link.to) }
   }
 
-  pairing.pair_equal(old_keys, new_keys)
-  pairing.pair_equal(old_context, new_context)
-  pairing.pair_equal(by_wording(before), by_wording(after))
-  pairing.pair_alike(before, after)
-  pairing.origins
+  followed = copy pairing.origins
+  pairing.pair_only_copies(keys_of(before), keys_of(after))
+  pairing.pair_only_copies(by_wording(before), by_wording(after))
+  pairing.pair_next_sentences(before, after, twins)
+  in_doubt = with_moved(in_doubt, followed, pairing.origins, after)
+  pairing.pair_alike(before, after, twins)
+  Matching { origins: pairing.origins, in_doubt }
+}
+
+// The wordings that each request has just once, and those that either has more than once.
+fn singles_and_twins(before: Document, after: Document) -> (Set<Text>, Set<Text>) {
+  var counts = Map<Text, [Int; 2]>()
+  for side, document in [before, after] {
+    for index, clause in document.clauses {
+      if clause.is_in_notice() or clause.is_page_furniture() { continue }
+      counts.get_or_insert(document.wording(index), [0, 0])[side] += 1
+    }
+  }
+
+  (
+    Set.of(counts.keys().filter(it => counts[it] == [1, 1])),
+    Set.of(counts.keys().filter(it => counts[it].any(count => count > 1))),
+  )
+}
+
+// Links the clauses of each pair of units. They're no surer than the units are.
+fn links_within(
+  before: [Unit],
+  after: [Unit],
+  keeps_numbers: Bool,
+  single: Set<Text>,
+) -> List<Link> {
+  line_up(before, after, keeps_numbers, single).flat_map(link => {
+    (was, now) = (before[link.from], after[link.to])
+    if was.members is [old] and now.members is [new] and old.wording == new.wording
+        or (was.level == :clause and now.level == :clause) {
+      return [Link { ..link, from: was.members[0].index, to: now.members[0].index }]
+    }
+
+    links_within(was.parts(), now.parts(), keeps_numbers, single)
+      .map(it => Link { ..it, is_sure: it.is_sure and link.is_sure })
+  })
+}
+
+// A clause that has left its paragraph is in doubt, unless it still follows the same clause, as
+// when a paragraph is split or two are joined.
+fn with_moved(
+  take in_doubt: Set<Size>,
+  followed: [Size?],
+  origins: [Size?],
+  after: Document,
+) -> Set<Size> {
+  for to, origin in origins {
+    from = origin else continue
+    if followed[to] is not none or after.clauses[to].is_page_furniture() { continue }
+    is_in_turn = if to == 0 {
+      from == 0
+    } else {
+      origins[to - 1] is some(it) and it + 1 == from and not in_doubt.has(to - 1)
+    }
+
+    if not is_in_turn { in_doubt.add(to) }
+  }
+
+  in_doubt
 }
 
 fn kept_from(document: Document, notices: [Notice]) -> List<Size> {
@@ -80,34 +147,53 @@ fn by_wording(document: Document) -> List<Text> {
   )
 }
 
-fn in_context(document: Document) -> List<Text> {
-  List.filled_by(document.size(), index => {
-    clause = document.clauses[index]
-    words = wordings(document, clause.lead_ins + [index]).join("\n")
-    "{clause.place.notice}\n{clause.place.heading}\n{words}"
-  })
+fn keys_of(document: Document) -> List<Text> {
+  List.filled_by(document.size(), index => key_of(document, index))
 }
 
-fn under_headings(document: Document, keys: [Text]) -> List<Text> {
-  List.filled_by(keys.size, index => {
-    "{document.clauses[index].place.outer_headings.join("\n")}\n{keys[index]}"
-  })
+// Pairs the clauses whose key is in each document just once.
+fn Pairing.pair_only_copies(edit self, old_keys: [Text], new_keys: [Text]) {
+  (was, now) = (only_positions(old_keys), only_positions(new_keys))
+  for key, position in now {
+    if position is some(to) and was.get(key) is some(some(from)) { @pair(from, to) }
+  }
 }
 
-fn Pairing.pair_equal(edit self, old_keys: [Text], new_keys: [Text]) {
-  var spare = Map<Text, List<Size>>()
-  for from, key in reverse old_keys {
-    if not @is_taken[from] { spare.get_or_insert(key, []).push(from) }
+// A twin that has no number of its own stays with the clause that it follows, even if that's now
+// read as being in another list or paragraph.
+fn Pairing.pair_next_sentences(edit self, before: Document, after: Document, twins: Set<Text>) {
+  for to in 1..after.size() {
+    from = (@origins[to - 1] else continue) + 1
+    if @origins[to] is not none or from == before.size() { continue }
+    (was, now) = (before.clauses[from], after.clauses[to])
+    if was.marker != "" or now.marker != "" or was.place.notice != now.place.notice { continue }
+    (old, new) = (before.wording(from), after.wording(to))
+    is_alike = old == new or Terms(old).likeness(Terms(new)) >= least_likeness
+    if is_alike and (twins.has(old) or twins.has(new)) { @pair(from, to) }
+  }
+}
+
+fn only_positions(keys: [Text]) -> Map<Text, Size?> {
+  var positions = Map<Text, Size?>()
+  for at, key in keys {
+    positions[key] = if positions.has(key) { none } else { at }
   }
 
-  for to, key in new_keys {
-    if @origins[to] is none and edit spare.get(key) is some(same) and same.pop() is some(from) {
-      @pair(from, to)
+  positions
+}
+
+// A clause that has both moved and been reworded. `twins` have no say here, and where one has gone,
+// what stood around it is taken to have gone too.
+fn Pairing.pair_alike(edit self, before: Document, after: Document, twins: Set<Text>) {
+  var emptied = Set<List<Text>>()
+  for from, clause in before.clauses {
+    if @is_taken[from] or clause.is_page_furniture() or not twins.has(before.wording(from)) {
+      continue
     }
-  }
-}
 
-fn Pairing.pair_alike(edit self, before: Document, after: Document) {
+    for size in 0..=clause.place.path.size { emptied.add(clause.place.path[..size]) }
+  }
+
   old_terms = List.filled_by(before.size(), from => {
     Terms(if @is_taken[from] { "" } else { before.wording(from) })
   })
@@ -116,11 +202,13 @@ fn Pairing.pair_alike(edit self, before: Document, after: Document) {
   for to, clause in after.clauses {
     expected = (@origins[to] else expected) + 1
     if @origins[to] is not none or clause.is_in_notice() { continue }
+    if twins.has(after.wording(to)) { continue }
     terms = Terms(after.wording(to))
     for from in max(expected - reach, 0)..min(expected + reach, before.size()) {
       old_clause = before.clauses[from]
       if @is_taken[from] or (old_clause.role == :heading) != (clause.role == :heading) { continue }
       if old_clause.is_page_furniture() != clause.is_page_furniture() { continue }
+      if emptied.has(old_clause.place.path) { continue }
       bonus = if old_clause.place.path == clause.place.path { same_place_bonus } else { 0 }
       score = terms.likeness(old_terms[from]) + bonus
       if score >= least_likeness { candidates.push((score, from, to)) }

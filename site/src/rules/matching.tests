@@ -1,11 +1,15 @@
 import ../reading/reader { Scrap, read, text_from }
+import ../reading/figures { figures_in }
 import ../reading/page_breaks { met }
 import ./bid { Bid }
+import ./conflicts { conflicts_among }
 import ./matrix { rows }
 import ./notices { all_mandatory, noticed }
 import ./review { open_wordings, review_of }
 
-fn origins(before: Str, after: Str) -> List<Size?> { origins_of(read(before), read(after)) }
+fn origins(before: Str, after: Str) -> List<Size?> {
+  matching_of(read(before), read(after)).origins
+}
 
 test "clauses are followed through a move, a rewording, an addition and a removal" {
   before = "Bids close in May.\nSend ten paper copies.\nWe like boats.\nSign it."
@@ -162,9 +166,9 @@ test "whatever one reissue does to paragraphs that share a sentence, each keeps 
   expect found.map(it => it.0) == expected.map(it => it.0)
   expect bid.amendments[0].changes.map(it => it.location).filter(it => it != "") == lost
   for at, (_, is_met) in expected {
-    // Here a resume has the sentence that names its post as a lead-in.
-    is_changed = layout is :bulleted | :with_list and posts[at].grade == "chief"
-    if not is_changed { expect found[at].1 == is_met }
+    // Under a bullet, a resume has its post as a lead-in, unless that's the list's only item.
+    has_new_lead_in = layout == :bulleted and (posts[at].grade == "chief" or posts.size == 1)
+    expect found[at].1 == (is_met and not has_new_lead_in)
     expect bid.review.is_open(resumes_in(bid)[at]) != found[at].1
   }
 }
@@ -204,4 +208,44 @@ test "a notice, or a gap in the numbers, does show which went" (count: Twins, pi
   if gone < count - 1 {
     expect work_on_resumes(before.amended(read(twins(pattern, left)))) == expected
   }
+}
+
+test "a section's new text may renumber its paragraphs, and work follows them" {
+  text = "2.1 The bidder must name a chief engineer. A resume must be attached."
+  bid = noticed(with_manager_cv(), "Section 2 is amended to read:\n{text}")
+  expect resumes(bid) == ["2.1 | To do | "]
+  expect lost_locations(bid) == ["2.1 Key staff: Manager CV"]
+}
+
+test "a paragraph that's as like one old one as another is reopened" {
+  bid = with_manager_cv()
+    .amended(read("2. Key staff\n2.1 The bidder must name a surveyor. A resume must be attached."))
+  expect resumes(bid) == ["2.1 | Reopened | Manager CV"]
+  expect bid.amendments[0].changes.first_items(2).map(it => it.effect) == [:reworded, :in_doubt]
+}
+
+test "a clause that moves to another paragraph is reopened, though it has no twin" {
+  resume = each(" A resume must be attached.", "\n#.1 A resume must be attached.")
+  (manager, engineer) = ("2.1 Name a manager, please.", "2.2 Name an engineer, please.")
+  before = with_cvs("2. Staff\n{manager}{resume.replace("#", "2.1")}\n{engineer}")
+  bid = before.amended(read("2. Staff\n{manager}\n{engineer}{resume.replace("#", "2.2")}"))
+  expect open_wordings(bid.review) == ["A resume must be attached."]
+  expect work_on_resumes(bid) == [("CV 0", false)]
+}
+
+test "splitting a paragraph, or joining two, reopens nothing" {
+  whole = "2. Staff\n2.1 You must name a manager. A resume must be attached. Sign it.\n3. Fees"
+  split = whole.replace(" A resume", "\n2.2 A resume")
+  (before, after) = each((whole, split), (split, whole))
+  expect with_cvs(before).amended(read(after)).amendments[0].changes == []
+}
+
+test "a ruling lapses if one of its clauses may be another with the same words" {
+  limit = "Bids must fit 9 pages.\n"
+  source = "1. Format\n{limit}{limit}2. Terms\nBids must fit 8 pages."
+  var bid = met(source)
+  document = read(source)
+  for it in conflicts_among(document, figures_in(document)) { bid.rulings[it.id] = :no_conflict }
+  expect bid.amended(read("{source}\nWe pay.")).rulings.size == 2
+  expect bid.amended(read(source.replace("{limit}{limit}", limit))).rulings.is_empty()
 }

@@ -67,6 +67,9 @@ pub view Reopened(bid: Bid, index: Size) {
         :remarked_on(
           number
         ) => "Reopened by {name_of(bid, number)}, which refers to it or to what it cites.{was}"
+        :in_doubt(
+          number
+        ) => "Reopened by {name_of(bid, number)}, since it may be another clause with the same words.{was}"
         :original_changed => "Reopened, because the clause that it repeated has changed or left the checklist."
       }
     </h3>

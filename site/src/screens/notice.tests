@@ -3,6 +3,7 @@ import json
 import test_tabs { BrowserTab, css, open_tab }
 import ../reading/counting { request }
 import ../reading/page_breaks { met }
+import ../rules/matching { with_manager_cv }
 import ../rules/notices { new_date, three_changes, three_refusals, two_answers, two_pages }
 import ./queue { clause }
 
@@ -196,4 +197,18 @@ test "a full stop after the closing quotation mark doesn't stop an instruction" 
   expect tab.count(css(".refusal")) == 0
   tab.click("Apply it")
   expect clause(tab) == "Fees must be capped"
+}
+
+test "the preview and the card say when a clause may be another with the same words" {
+  set_time_limit(3m)
+  tab = opened(json.encode(with_manager_cv()), "hers")
+  surveyor = "2.1 The bidder must name a surveyor. A resume must be attached."
+  preview(tab, "Section 2 is amended to read:\n{surveyor}")
+  expect tab.texts(css(".effect"))
+    == ["Reworded", "It may be another clause with the same words", "Removed", "Removed"]
+  tab.click("Apply it")
+  tab.press("m")
+  expect tab.texts(css(".reopened h3")) == [
+    "Reopened by Addendum 1, since it may be another clause with the same words. You had marked it mandatory.",
+  ]
 }
