@@ -1,5 +1,5 @@
 import ../rules/checklist { checklist }
-import ../rules/review { open_wordings, queue_lines, review_of }
+import ../rules/review { queue_lines, review_of }
 import ./page_breaks { met, statuses }
 import ./reader { read }
 
@@ -36,4 +36,65 @@ test "a list of nothing but dates keeps its items, whatever comes after it" {
   dates: List<Text> = ["March 5, 2027", "April 5, 2027", "May 5, 2027"]
   after = each("", "\nThe City reads them.", "\n\nPayment", "\nPayment", "\n2. Fees", "\nWe hold:")
   expect quotes("Reports must be sent on:\n{dates.join("\n")}{after}").first_items(3) == dates
+}
+
+const row_names: List<Text> = [
+  "Work plan",
+  "Site Visit",
+  "Year 1",
+  "Questions due",
+  "A cover letter signed by an officer who can bind the firm",
+]
+
+const figures: List<Text> = [
+  "10 pages",
+  "5 Pages",
+  "Ten (10) pages",
+  "March 5, 2027",
+  "5 March 2027",
+  "3/5/2027",
+  "5 March",
+  "Friday, March 12, 2027 at 2:00 p.m. EST",
+  "10:00 a.m.",
+  "14:30",
+  "Noon",
+  "$5,000",
+  "£1.5 million",
+  "60 points",
+  "40%",
+  "60",
+  "2.5 days",
+  "March 1, 2027\n9:00 a.m.",
+]
+
+type FigurePick = Int where 0 <= it < 18
+
+// Each row's figure, before and after a reissue.
+type Column = List<(FigurePick, FigurePick)> where 2 <= it.size <= 5
+
+fn table_rows(picks: [FigurePick], is_figure_first: Bool, gap: Str) -> List<Text> {
+  List.filled_by(picks.size, at => {
+    (name, figure) = (row_names[at], figures[picks[at]].replace("\n", gap))
+    if is_figure_first { "{figure}{gap}{name}" } else { "{name}{gap}{figure}" }
+  })
+}
+
+test "any table with a cell on each line reads as it would with tabs, and a new figure reopens its row" (
+  column: Column,
+  is_figure_first: Bool,
+) {
+  set_time_limit(2m)
+  line_end = each("\n", "\r\n", "\n\n")
+  source = ["4. Format", "These limits shall apply:", "#", "5. Fees", "We pay."].join(line_end)
+  (was, now) = (column.map(it => it.0), column.map(it => it.1))
+  rows = table_rows(was, is_figure_first, line_end)
+  pasted = source.replace("#", rows.join(line_end))
+  with_tabs = source.replace("#", table_rows(was, is_figure_first, "\t").join(line_end))
+  expect quotes(pasted) == rows
+  expect queue_lines(review_of(pasted)) == queue_lines(review_of(with_tabs))
+  expect queue_lines(review_of(pasted)).all(it => it.starts_with("4 Format | These limits"))
+
+  reissued = table_rows(now, is_figure_first, line_end)
+  bid = met(pasted).amended(read(source.replace("#", reissued.join(line_end))))
+  expect bid.review.queue().map(it => bid.review.is_open(it)) == column.map(it => it.0 != it.1)
 }
