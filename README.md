@@ -151,6 +151,15 @@ Its sentence has to end there. Any other form is only kept text, such as "Sectio
 - Until the next heading, any other lead-in and its list are under the last item. Such a chain stops growing at about 20 lead-ins, and no lists or sections nest deeper than that.
 - The sentences of an item's own paragraph are all the item, and have just the list's lead-in. A line that's indented straight below the item's full stop is under it, even at the end of a list, unless the line above is long enough to have wrapped.
 
+## Tables
+
+**In a list with no bullets, a line that's only a date, a time or an amount is one row with the line above,** as if a tab stood between them. If the list begins with such a line, each goes with the line below. A list of nothing but such lines keeps its separate items. The quote is still what you pasted.
+
+- An amount is a number, alone or with a currency, "%" or a common unit such as pages, points, copies or days. So "3 references", "Maximum 5 pages" and "TBD" are items of their own, and a bare page number in such a list joins a row.
+- Only the list's first line says which way the rows go. So a table that has its dates first, under column titles, joins each date to the wrong line.
+- Several such lines that begin a list, with no more after them, stay separate. So does a line that ends in a semicolon or a comma.
+- A table with no lead-in has rows only if it's a timetable, with dates or page limits in two of them. If it both begins and ends with a line of words, its first may be a heading, and nothing is joined.
+
 ## Numbers that begin a line
 
 A PDF may wrap a sentence just before "1.5", "(25)", "Section 6.2" or "Attachment B". **Below an unfinished line, such a number stays in the sentence, unless it carries on the request's numbering or its line looks like a heading.** The numbering may skip two numbers. So a sentence in 4.1 that wraps just before "4.2" is still cut there, unless the line above is a full one that ends in a word such as "Section" or "in". A sentence that begins "Attachment B (Price Form) must…" doesn't begin that attachment.
@@ -205,7 +214,7 @@ A page break is a page number, with any lines that stand beside the page number,
 
 ## Earlier bids
 
-A bid that was saved by an earlier version opens with its clauses, sections and queue as they were. Only its next amendment reads it afresh, and queues the items that had been left out, so paste a request again if its sections look wrong. A clause isn't reopened just because its section, lead-ins or citations are now read differently, or because outer headings now count, but one that had been cut in two or run into another is. So is one whose bullet, number or label had been taken for its words, with any clause that cites it. Figures are found afresh whenever a bid is opened, so it may have new pairs, and a pair is to settle again if one of its figures is now read differently.
+A bid that was saved by an earlier version opens with its clauses, sections and queue as they were. Only its next amendment reads it afresh, and queues the items that had been left out, so paste a request again if its sections look wrong. A clause isn't reopened just because its section, lead-ins or citations are now read differently, or because outer headings now count, but one that had been cut in two or run into another is, such as a table's row. So is one whose bullet, number or label had been taken for its words, with any clause that cites it. Figures are found afresh whenever a bid is opened, so it may have new pairs, and a pair is to settle again if one of its figures is now read differently.
 
 ## Choices where the brief was silent
 
@@ -218,7 +227,7 @@ A bid that was saved by an earlier version opens with its clauses, sections and 
 - Reopening a clause clears its "Met" tick, though not its location. A ruling on a conflict, with the question that it raised, lapses for good at any change that would reopen either clause, and the pair is to settle again.
 - An amendment's record leaves out a header or a footer, unless you've queued it, or given it a verdict, an owner or a question.
 - A line ends at a line feed, a vertical tab, U+0085, U+2028, U+2029 or a carriage return by itself, whether the text is pasted or comes from a file. A quote keeps those that are inside it. A form feed alone ends no line.
-- It reads English plain text. Copy the text out of a PDF or a Word file. A table's cells are read as lines.
+- It reads English plain text. Copy the text out of a PDF or a Word file. A table's cells are read as lines (see Tables).
 - In the spreadsheet, a quote or a location that begins with `-`, `+`, `=` or `@` gets a `'` before it, so that Excel won't run it. So does a section or a location that Excel would turn into a number or a date, such as 4.10 or 3-4.
 - Undo reaches back 100 steps, until the page is reloaded, another bid is opened or another tab saves. If two tabs change one bid at the same moment, the later save wins.
 

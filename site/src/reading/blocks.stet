@@ -3,6 +3,7 @@
 import unicode
 import ./counting { follows }
 import ./dates { months }
+import ./lone_figures { is_lone_figure }
 import ./markers { Counter, Marker, is_space, marker_of, part_words, section_words }
 import ./numbering { mark_out_of_sequence }
 import ./rows { breaks_off }
@@ -92,6 +93,11 @@ pub fn blocks_of(source: Str, margins: Map<Size, Margins> = Map()) -> List<Block
   for edit line in lines {
     may_be_item = blocks.last() is some(last) and (last.ends_in_colon() or ends_in_join(last.text))
     if begins_with_figure(line) and not may_be_item { line.marker = none }
+    follows_row = blocks.last() is some(last) and last.marker is none and last.text.has('\t')
+    if is_row_of_figure(line, is_listed: may_be_item or follows_row or listing != :no) {
+      line.marker = none
+    }
+
     if margins.get(line.start - line.indent) is some(sides) and blocks.last() is some(last) {
       line.follows_blank = parts_blocks(sides, last, line, listing)
     }
@@ -114,6 +120,15 @@ fn begins_with_figure(line: Block) -> Bool {
   line.is_out_of_sequence
     and (path.size == 2 or starts_in_lower_case(path[path.size - 1]))
     and starts_in_lower_case(line.body())
+}
+
+// Nor does a row whose first cell is "5 March", or in a list, a "60" that counts on from nothing.
+fn is_row_of_figure(line: Block, is_listed: Bool) -> Bool {
+  if not line.may_begin_section() or line.counter()?.form == :point { return false }
+  (cell, some(_)) = line.text.cut('\t') else return false
+  if not is_lone_figure(cell.trim()) { return false }
+  cell.trim().size > line.marker_size()
+    or (is_listed and line.is_out_of_sequence and line.counter() is not none)
 }
 
 fn listing_at(line: Block, before: Block, listing: Listing) -> Listing {
@@ -178,6 +193,8 @@ fn continues(block: Block, line: Block, listing: Listing) -> Bool {
   has_capital = starts_in_upper_case(line.text) and not line.is_marked_item()
   if listing != :no and has_capital and breaks_off(last_line) { return true }
   if line.marker is some(marker) {
+    // A row that ends in "5 March" calls for no more.
+    if last_line.cut_last('\t').1 is some(cell) and is_lone_figure(cell) { return false }
     return is_wrapped_marker(block, last_line, marker) or is_stray_marker(block, last_line, line)
   }
 

@@ -2,9 +2,9 @@
 // an answer are each kept in one piece.
 import unicode
 import ../rules/document { Clause, Notice, Place, Span, span_of }
-import ./blocks { Margins, blocks_of }
+import ./blocks { Margins }
+import ./cells { listed_blocks }
 import ./cues { cue_of }
-import ./lists { with_hidden_lists }
 import ./markers { is_space }
 import ./named_items { with_named_items }
 import ./notice_lines { pages_of_notice }
@@ -38,7 +38,7 @@ pub fn instructions_in(notice: Str) -> List<Written> {
 pub fn may_renumber(notice: Str) -> Bool {
   instructions_in(notice).any(written => {
     written.instruction.head.action == :replace
-      and with_hidden_lists(blocks_of(written.instruction.text)).any(it => it.marker is not none)
+      and listed_blocks(written.instruction.text, Map()).any(it => it.marker is not none)
   })
 }
 
@@ -103,7 +103,7 @@ fn Keeper.read(self, span: Span, has_margins: Bool = false) -> List<Clause> {
     if has_margins and at > from { margins[at - from] = sides }
   }
 
-  blocks = with_hidden_lists(blocks_of(@text[from..span.to], margins: margins))
+  blocks = listed_blocks(@text[from..span.to], margins)
   var clauses = clauses_of(with_named_items(blocks))
   for edit clause in clauses {
     clause.start += from

@@ -9,7 +9,7 @@ import ./sentences { ends_in_abbreviation, later_sentences }
 import ./titles { heads_a_list, is_in_capitals, is_sentence, is_unnumbered_title }
 import ./words { starts_in_lower_case, word_at, words_of }
 
-const no_bullet = Marker { kind: :bullet(""), size: 0 }
+pub const no_bullet = Marker { kind: :bullet(""), size: 0 }
 
 // A sentence that's longer than this, and stands apart, is taken for a paragraph and not an item.
 const longest_bare_item = 160
@@ -81,7 +81,7 @@ fn is_after_list(rows: [Block], previous: Block) -> Bool {
   has_no_stops and ends_sentence(last) and is_sentence(last.text)
 }
 
-fn ends_sentence(block: Block) -> Bool {
+pub fn ends_sentence(block: Block) -> Bool {
   block.ends_in_colon() or (ends_in_stop(block.text) and not ends_in_abbreviation(block.text))
 }
 
@@ -209,7 +209,7 @@ fn piece(block: Block, at: Size, size: Size, take marker: Marker?) -> Block {
 
 // Whether a block with no bullet is an item all the same. A list of attachments is one too, though
 // its lines look like their headings.
-fn is_bare_item(block: Block, previous: Block) -> Bool {
+pub fn is_bare_item(block: Block, previous: Block) -> Bool {
   if block.is_inline { return false }
   if block.marker is some(marker) and marker.kind is not :part(_) { return false }
   if previous.ends_in_colon() { return true }
@@ -238,7 +238,7 @@ const subjects: List<Text> = [
 ]
 
 // Whether a text looks like the name of a thing, and not like a sentence or a heading.
-fn is_phrase(text: Str) -> Bool {
+pub fn is_phrase(text: Str) -> Bool {
   later_sentences(text).is_empty()
     and not (is_sentence(text) or subjects.has(word_at(words_of(text), 0)))
     and not is_unnumbered_title(text, false)

@@ -1,10 +1,10 @@
 // Reads a pasted request. Everything in this folder is guesswork, and rules/document.stet checks
 // what it proposes.
 import ../rules/document { Clause, Document, Notice, Span, span_of }
-import ./blocks { Block, blocks_of }
+import ./blocks { Block }
+import ./cells { listed_blocks }
 import ./citations { with_citations }
 import ./contents { without_contents_page, without_listed_attachments }
-import ./lists { with_hidden_lists }
 import ./named_items { with_named_items }
 import ./outline { clauses_of }
 import ./page_breaks { Pages, pages_of, running_place }
@@ -24,7 +24,7 @@ pub fn outline_of(source: Str, names_parts: Bool = false) -> Document? {
 
   pages = pages_of(source)
   (text, margins) = pages.unbroken()
-  blocks = without_contents_page(with_hidden_lists(blocks_of(text, margins: margins)))
+  blocks = without_contents_page(listed_blocks(text, margins))
   var clauses = clauses_in_parts(without_listed_attachments(with_named_items(blocks)), names_parts)
   pages.move_to_source(edit clauses)
 

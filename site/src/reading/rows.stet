@@ -54,7 +54,7 @@ pub fn is_timetable(rows: [Block], previous: read Block?) -> Bool {
   rows.count(row => is_dated_row(row.text)) >= if follows_row { 1 } else { 2 }
 }
 
-fn is_dated_row(text: Str) -> Bool {
+pub fn is_dated_row(text: Str) -> Bool {
   if ends_in_stop(text) and not ends_in_abbreviation(text) { return false }
 
   // The first line of a wrapped sentence may have a date too, but seldom ends on it.

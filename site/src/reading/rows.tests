@@ -1,5 +1,7 @@
 import ../rules/checklist { checklist }
+import ../rules/conflicts { conflicts_among, figure_text }
 import ../rules/review { queue_lines, review_of }
+import ./figures { figures_in }
 import ./page_breaks { met, statuses }
 import ./reader { read }
 
@@ -46,7 +48,7 @@ const row_names: List<Text> = [
   "A cover letter signed by an officer who can bind the firm",
 ]
 
-const figures: List<Text> = [
+const row_figures: List<Text> = [
   "10 pages",
   "5 Pages",
   "Ten (10) pages",
@@ -74,7 +76,7 @@ type Column = List<(FigurePick, FigurePick)> where 2 <= it.size <= 5
 
 fn table_rows(picks: [FigurePick], is_figure_first: Bool, gap: Str) -> List<Text> {
   List.filled_by(picks.size, at => {
-    (name, figure) = (row_names[at], figures[picks[at]].replace("\n", gap))
+    (name, figure) = (row_names[at], row_figures[picks[at]].replace("\n", gap))
     if is_figure_first { "{figure}{gap}{name}" } else { "{name}{gap}{figure}" }
   })
 }
@@ -97,4 +99,51 @@ test "any table with a cell on each line reads as it would with tabs, and a new 
   reissued = table_rows(now, is_figure_first, line_end)
   bid = met(pasted).amended(read(source.replace("#", reissued.join(line_end))))
   expect bid.review.queue().map(it => bid.review.is_open(it)) == column.map(it => it.0 != it.1)
+}
+
+test "a table needs no colon above it, under a heading that sounds binding or as a timetable" {
+  (heading, rows): (Str, List<Text>) = each(
+    ("5. Evaluation criteria", ["Technical approach\n60 points", "Price\n40 points", "Interview"]),
+    ("1. Timetable", ["Site visit\nMarch 1, 2027", "Proposals due\nMarch 12, 2027"]),
+    ("1. Timetable", ["1 March 2027\nSite visit", "12 March 2027\nProposals due"]),
+  )
+  expect quotes("{heading}\n{rows.join("\n")}\n6. Law") == rows
+}
+
+test "a row's name may end in a colon or a full stop" {
+  rows: List<Text> = each(
+    ["Work plan:\n10 pages", "Staffing plan:\n5 pages"],
+    ["Questions are due.\nMarch 5, 2027", "Proposals are due.\nMarch 12, 2027"],
+    ["March 5, 2027\nQuestions are due.", "March 12, 2027\nProposals are due."],
+  )
+  expect quotes("These must be met:\n{rows.join("\n")}") == rows
+}
+
+test "a row is one card across a page break" {
+  source = limits(10, 5).replace("Work plan\n", "Work plan\n\nPage 1 of 2\n\n")
+  expect queue_lines(review_of(source)) == queue_lines(review_of(limits(10, 5)))
+}
+
+test "a figure joins nothing outside such a list, and an item that only has a number in it is no figure" {
+  (source, cards): (Str, List<Text>) = each(
+    ("Send:\nA map\n3 references\nA key", ["A map", "3 references", "A key"]),
+    ("Send:\nA map\n\nMarch 5, 2027", ["A map", "March 5, 2027"]),
+    ("Send:\nA map\nWe read it.\nMarch 5, 2027", ["A map", "March 5, 2027"]),
+    ("3 Content\nSend:\nA map\n4 Copies\nWe keep them.", ["A map"]),
+    ("Bids are due on:\nMarch 5, 2027\nWe will read them.", ["March 5, 2027"]),
+    ("Our Town\nMarch 5, 2027", ["March 5, 2027"]),
+  )
+  expect quotes(source) == cards
+}
+
+test "a timetable's row is paired with a deadline that differs" {
+  terms = "2. Terms\nProposals must be received by March 19, 2027."
+  document = read("{timetable("March 5, 2027", "March 12, 2027")}\n{terms}")
+  expect conflicts_among(document, figures_in(document)).map(it => figure_text(document, it.first))
+    == ["March 12, 2027"]
+}
+
+test "a long row that ends in a month doesn't take in the next section" {
+  row = "{row_names[4]}\n5 March"
+  expect quotes("4. Dates\nSend:\n{row}\n5. Fees\nWe pay.") == [row]
 }

@@ -1,5 +1,6 @@
 // Finds where the sentences of a paragraph begin.
 import unicode
+import ./lone_figures { is_lone_figure }
 import ./markers { is_space }
 
 const abbreviations: List<Text> = [
@@ -30,10 +31,17 @@ pub fn later_sentences(text: Str) -> List<Size> {
     if spaces.is_empty() or not can_begin_sentence(rest) { continue }
     first_word = unicode.split_prefix_where(rest, unicode.is_letter).0
     if ends_in_abbreviation(text[..=at]) and not openers.has(first_word) { continue }
+    if spaces.has('\t') and is_beside_figure(text[..=at], rest) { continue }
     starts.push(text.size - rest.size)
   }
 
   starts
+}
+
+// A figure stays in its row, though it or the cell before it ends in a point.
+fn is_beside_figure(before: Str, after: Str) -> Bool {
+  is_lone_figure(unicode.split_suffix_where(before, it => it is not '\t' | '\n').1)
+    or is_lone_figure(unicode.split_prefix_where(after, it => it is not '\t' | '\n').0)
 }
 
 fn can_begin_sentence(text: Str) -> Bool {

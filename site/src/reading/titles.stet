@@ -3,6 +3,7 @@ import unicode
 import ../rules/document { on_one_line }
 import ./blocks { ends_in_join, ends_in_stop }
 import ./cues { cue_of, starts_with_command }
+import ./lone_figures { name_in }
 import ./sentences { later_sentences }
 import ./words { has_digit, has_phrase, starts_in_lower_case, words_of }
 
@@ -40,11 +41,12 @@ pub fn is_sentence(text: Str) -> Bool {
 
 // Under "Required forms", a line such as "Tax certificate" is an item, and not another heading.
 pub fn heads_a_list(heading: Str, line: Str) -> Bool {
+  name = if line.has('\t') { name_in(line) } else { Text(line) }
   is_title(heading)
     and not has_digit(heading)
     and cue_of(heading) is not none
-    and is_title(line)
-    and not is_in_capitals(line)
+    and is_title(name)
+    and not is_in_capitals(name)
 }
 
 pub fn is_in_capitals(text: Str) -> Bool {

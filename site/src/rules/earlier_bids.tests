@@ -103,3 +103,18 @@ test "an earlier bid has its tick, and no locations" {
   expect rows(bid, []).filter(it => it.status == "Met").map(it => it.section) == ["2.2(a) Content"]
   expect bid.review.marks.all(it => it.location == "")
 }
+
+// The page saved this when each cell of a table was an item, and a ticked box was any bullet. All
+// are marked as met, "10 pages" has a location, and she's asking about each of three pairs.
+pub const bid_with_table: Str = embed "bid_with_table.json"
+
+test "an earlier bid keeps its work on a table's cells, until an amendment joins them" {
+  bid = json.decode<Bid>(bid_with_table)
+  expect entries(bid) == List.filled(8, "Met, No owner") and asked(bid).size == 3
+  expect rows(bid, [])[1].location == "Tab 2"
+  amended = bid.amended(read("{bid.review.document.source}\n5. Law"))
+  expect open_wordings(amended.review) == ["Work plan 10 pages", "Staffing plan 5 pages"]
+  locations =
+    rows(amended, []).map(it => it.location) + amended.amendments[0].changes.map(it => it.location)
+  expect locations.filter(it => it != "") == ["Tab 2"]
+}
