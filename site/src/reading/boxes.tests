@@ -41,3 +41,39 @@ test "another bullet reopens nothing" {
   bid = amended(without_bonds(source: bonds.replace("☐", "•")), "•", "-")
   expect bid.review.open_count() == 0 and bid.amendments[0].changes == []
 }
+
+// The last two are Word's, in Wingdings.
+table Style | empty: Str | ticked: Str {
+  crossed   | "☐"        | "☒"
+  checked   | "☐"        | "☑"
+  square    | "□"        | "☑"
+  typed     | "[ ]"      | "[X]"
+  small     | "[ ]"      | "[x]"
+  word_tick | "\u{f0a8}" | "\u{f0fe}"
+  word_x    | "\u{f06f}" | "\u{f0fd}"
+}
+
+// Whether each box is ticked, before and after a reissue.
+type Ticks = List<(Bool, Bool)> where 2 <= it.size <= 5
+
+fn form(style: Style, ticks: [Bool], between: Str, after_box: Str) -> Text {
+  items = List.filled_by(ticks.size, at => {
+    "{if ticks[at] { style.ticked } else { style.empty }}{after_box}Bond {at + 1}"
+  })
+
+  "1. Bonds\nBids must include:{between}{items.join(between)}\n2. Law"
+}
+
+test "any boxes make one list, and a reissue reopens just those that it ticks or empties" (
+  style: Style,
+  ticks: Ticks,
+) {
+  set_time_limit(2m)
+  (between, after_box) = each(("\n", " "), ("\n", "\t"), ("\n\n", " "), ("\n", "\n"), (" ", " "))
+  before = form(style, ticks.map(it => it.0), between, after_box)
+  bid = amended(met(before), before, form(style, ticks.map(it => it.1), between, after_box))
+  (review, queue) = (bid.review, bid.review.queue())
+  expect queue.map(it => review.is_open(it)) == ticks.map(it => it.0 != it.1)
+  expect queue.all(it => review.document.clauses[it].lead_ins == [1])
+  expect queue.all(it => review.marks[it].latest_kind() == :mandatory)
+}
