@@ -118,6 +118,7 @@ Its sentence has to end there. Any other form is only kept text, such as "Sectio
 **Until the next numbered section, a list goes on at its next letter or number, whatever stands between.** A list of bullets goes on at its next bullet of the same kind, unless a heading or a new lead-in stands between.
 
 - Any arrow, shape or dingbat is a bullet, and so is each of Word's. A letter may be written "(a)", "a)", "a.", "a.)", "4.1.a" or "4.1(a)", and the last two are shown as 4.1.a. A list that runs on in its sentence needs brackets, or else a colon and then bullets or semicolons.
+- **Ticking or emptying a box changes its item's wording, and ticked and empty boxes make one list.** A box is one such as ☐, □, ☒, ☑, "[ ]", "[X]" or Word's. Changing any other bullet reopens nothing, and a ✓ or a ■ with no box around it is such a bullet.
 - A short line with no full stop looks like a heading if it has capitals or follows a blank line, and so it ends a list of bullets.
 - The lead-in of an inner list doesn't end them, if that list is indented, runs on in its sentence, or has other bullets inside a list that's queued.
 - Where going on would leave an item out of the queue, flagged words just above it are its lead-in instead. Above a bullet, any such sentence will do. Above a letter or a number, it has to be a lead-in or a heading.

@@ -2,8 +2,9 @@
 // that lost their bullets when they were copied. Each of their items becomes a block with a marker.
 import unicode
 import ./blocks { Block, ends_in_join, ends_in_stop, expects_brackets }
+import ./boxes { box_at }
 import ./counting { follows, position_of, starts_series, steps_between }
-import ./markers { Counter, Marker, counter_of, is_bullet }
+import ./markers { Counter, Marker, bullet_marker, counter_of, is_bullet }
 import ./rows { is_timetable, rows_of }
 import ./sentences { ends_in_abbreviation, later_sentences }
 import ./titles { heads_a_list, is_in_capitals, is_sentence, is_unnumbered_title }
@@ -152,6 +153,7 @@ const reference_tails: List<Text> = ["and (", "or (", "to (", "through (", "abov
 fn bullet_cuts(block: Block) -> List<Cut> {
   colon = block.text.bytes.find_bytes(": ") else return []
   rest = block.text[colon + 1..].trim_start()
+  if box_at(rest) is not none { return box_cuts(block.text, colon) }
   bullet = unicode.split_prefix_where(rest, is_bullet).0
   if bullet.is_empty() { return [] }
   marker = Marker { kind: :bullet(bullet), size: bullet.size }
@@ -159,6 +161,17 @@ fn bullet_cuts(block: Block) -> List<Cut> {
   while block.text[from..].bytes.find_bytes(bullet) is some(offset) {
     cuts.push(Cut { at: from + offset, marker })
     from += offset + bullet.size
+  }
+
+  cuts
+}
+
+fn box_cuts(text: Str, colon: Size) -> List<Cut> {
+  var cuts = List<Cut>()
+  for (at, _) in unicode.char_indices(text) {
+    if at > colon and box_at(text[at..]) is some(box) {
+      cuts.push(Cut { at, marker: bullet_marker(box) })
+    }
   }
 
   cuts

@@ -182,7 +182,9 @@ fn expect_cards(marking: Str, picks: [Content], lead_in: Str, gap: Str) {
   document = review.document
   cards = review.queue().filter(index => not document.clauses[index].lead_ins.is_empty())
   expect cards.map(index => Text(document.quote(index))) == items
-  expect cards.map(index => document.wording(index)) == picks.map(pick => contents[pick])
+  is_ticked = ["☑", "☒", "✅", "❎", "\u{f078}", "\u{f0fd}", "\u{f0fe}"].has(marking.trim())
+  tick = if is_ticked { "☒ " } else { "" }
+  expect cards.map(index => document.wording(index)) == picks.map(pick => "{tick}{contents[pick]}")
 }
 
 test "a list has one card for each item, however its items are marked" (

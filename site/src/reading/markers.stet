@@ -1,5 +1,6 @@
 // Reads the number, letter or bullet at the start of a line.
 import unicode
+import ./boxes { box_at, empty_box }
 import ./counting { series_of }
 import ./sentences { later_sentences }
 import ./titles { is_capitalized, is_sentence }
@@ -38,7 +39,7 @@ pub fn marker_of(line: Str) -> Marker? {
   (first, rest) = first_word(line)
   if first.is_empty() { return none }
   if first.bytes.all(byte => byte == '#') { return markdown_heading(line, first.size) }
-  if bullet_of(line) is some(bullet) { return Marker { kind: :bullet(bullet), size: bullet.size } }
+  if bullet_of(line) is some(bullet) { return bullet_marker(bullet) }
   if named_marker(line) is some(marker) { return marker }
   if counter_of(first) is some(counter) {
     if counter.form == :bare and not starts_with_capital(rest) { return none }
@@ -53,10 +54,18 @@ pub fn marker_of(line: Str) -> Marker? {
   Marker { kind: :section(path), size: first.size }
 }
 
+// Ticked and empty boxes are one kind of bullet, so that they make one list.
+pub fn bullet_marker(bullet: Str) -> Marker {
+  Marker {
+    kind: :bullet(if box_at(bullet) is none { bullet } else { empty_box }),
+    size: bullet.size,
+  }
+}
+
 fn bullet_of(line: Str) -> Str? {
   first = first_word(line).0
   if first.char_count() == 1 and spaced_bullets.contains(first) { return first }
-  if line.starts_with("[ ]") { return "[ ]" }
+  if line.starts_with("[") { return line[..(try box_at(line)).size] }
   for dash in ["-", "–"] {
     if first.strip_prefix(dash) is some(rest) and starts_with_capital(rest) { return dash }
   }

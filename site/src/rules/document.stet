@@ -5,6 +5,7 @@
 // source is the request as amended, and then each of the client's notices, whole.
 import json { Json }
 import unicode
+import ../reading/boxes { tick_in }
 import ../reading/line_breaks { is_in_line_break, with_line_feeds }
 
 pub type Role =
@@ -229,9 +230,13 @@ pub fn Document.quote(self, index: Size) -> Str {
 // The quote with its page breaks blanked out. What's found in it is at the same bytes of the quote.
 pub fn Document.unbroken_quote(self, index: Size) -> Text { @blanked(index).trim() }
 
-// The clause without its marker, its line breaks or its page breaks, none of which changes what it
-// asks for.
+// All that the clause asks for: its words, and the tick if it has a box that's ticked.
 pub fn Document.wording(self, index: Size) -> Text {
+  "{tick_in(@clauses[index].marker)}{@words(index)}"
+}
+
+// The clause without its marker, its line breaks or its page breaks.
+pub fn Document.words(self, index: Size) -> Text {
   on_one_line(unicode.trim(@blanked(index)).trim_prefix(@clauses[index].marker))
 }
 

@@ -118,3 +118,13 @@ test "an earlier bid keeps its work on a table's cells, until an amendment joins
     rows(amended, []).map(it => it.location) + amended.amendments[0].changes.map(it => it.location)
   expect locations.filter(it => it != "") == ["Tab 2"]
 }
+
+test "an earlier bid's ticked boxes keep their verdicts and rulings, until the client empties one" {
+  bid = json.decode<Bid>(bid_with_table)
+  source = bid.review.document.source
+  amended = bid.amended(read("{source}\n5. Law"))
+  expect entries(amended).last_items(4) == List.filled(4, "Met, No owner")
+  expect asked(amended) == asked(bid).filter(it => not it.contains("10 pages"))
+  expect open_wordings(bid.amended(read(source.replace("☒ Bid", "☐ Bid"))).review).last()
+    == "Bid bond"
+}

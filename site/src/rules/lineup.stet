@@ -33,7 +33,7 @@ pub fn line_up(
 ) -> List<Link> {
   var lineup = Lineup { before: slots_of(before), after: slots_of(after) }
   lineup.pair_by_own_words(member => member.key)
-  lineup.pair_by_own_words(member => member.wording)
+  lineup.pair_by_own_words(member => member.words)
   lineup.pair_only_copies()
   lineup.pair_by_number(keeps_numbers)
   for side in Side.all { lineup.pair_reworded(side, elsewhere) }

@@ -66,7 +66,7 @@ pub fn matching_of(before: Document, after: Document) -> Matching {
 
   followed = copy pairing.origins
   pairing.pair_only_copies(keys_of(before), keys_of(after))
-  pairing.pair_only_copies(by_wording(before), by_wording(after))
+  pairing.pair_only_copies(by_words(before), by_words(after))
   pairing.pair_next_sentences(before, after, twins)
   in_doubt = with_moved(in_doubt, followed, pairing.origins, after)
   pairing.pair_alike(before, after, twins)
@@ -79,7 +79,7 @@ fn singles_and_twins(before: Document, after: Document) -> (Set<Text>, Set<Text>
   for side, document in [before, after] {
     for index, clause in document.clauses {
       if clause.is_in_notice() or clause.is_page_furniture() { continue }
-      counts.get_or_insert(document.wording(index), [0, 0])[side] += 1
+      counts.get_or_insert(document.words(index), [0, 0])[side] += 1
     }
   }
 
@@ -98,7 +98,7 @@ fn links_within(
 ) -> List<Link> {
   line_up(before, after, keeps_numbers, single).flat_map(link => {
     (was, now) = (before[link.from], after[link.to])
-    if was.members is [old] and now.members is [new] and old.wording == new.wording
+    if was.members is [old] and now.members is [new] and old.words == new.words
         or (was.level == :clause and now.level == :clause) {
       return [Link { ..link, from: was.members[0].index, to: now.members[0].index }]
     }
@@ -140,10 +140,10 @@ fn kept_from(document: Document, notices: [Notice]) -> List<Size> {
   found
 }
 
-fn by_wording(document: Document) -> List<Text> {
+fn by_words(document: Document) -> List<Text> {
   List.filled_by(
     document.size(),
-    index => "{document.clauses[index].place.notice}\n{document.wording(index)}",
+    index => "{document.clauses[index].place.notice}\n{document.words(index)}",
   )
 }
 
@@ -167,7 +167,7 @@ fn Pairing.pair_next_sentences(edit self, before: Document, after: Document, twi
     if @origins[to] is not none or from == before.size() { continue }
     (was, now) = (before.clauses[from], after.clauses[to])
     if was.marker != "" or now.marker != "" or was.place.notice != now.place.notice { continue }
-    (old, new) = (before.wording(from), after.wording(to))
+    (old, new) = (before.words(from), after.words(to))
     is_alike = old == new or Terms(old).likeness(Terms(new)) >= least_likeness
     if is_alike and (twins.has(old) or twins.has(new)) { @pair(from, to) }
   }
@@ -187,7 +187,7 @@ fn only_positions(keys: [Text]) -> Map<Text, Size?> {
 fn Pairing.pair_alike(edit self, before: Document, after: Document, twins: Set<Text>) {
   var emptied = Set<List<Text>>()
   for from, clause in before.clauses {
-    if @is_taken[from] or clause.is_page_furniture() or not twins.has(before.wording(from)) {
+    if @is_taken[from] or clause.is_page_furniture() or not twins.has(before.words(from)) {
       continue
     }
 
@@ -195,15 +195,15 @@ fn Pairing.pair_alike(edit self, before: Document, after: Document, twins: Set<T
   }
 
   old_terms = List.filled_by(before.size(), from => {
-    Terms(if @is_taken[from] { "" } else { before.wording(from) })
+    Terms(if @is_taken[from] { "" } else { before.words(from) })
   })
 
   var candidates = List<(Int, Size, Size)>(), expected = 0
   for to, clause in after.clauses {
     expected = (@origins[to] else expected) + 1
     if @origins[to] is not none or clause.is_in_notice() { continue }
-    if twins.has(after.wording(to)) { continue }
-    terms = Terms(after.wording(to))
+    if twins.has(after.words(to)) { continue }
+    terms = Terms(after.words(to))
     for from in max(expected - reach, 0)..min(expected + reach, before.size()) {
       old_clause = before.clauses[from]
       if @is_taken[from] or (old_clause.role == :heading) != (clause.role == :heading) { continue }

@@ -1,23 +1,23 @@
 // A request as it's compared at an amendment: sections that hold items and sentences, and items
 // that hold more of those.
-import ./basis { wordings }
 import ./document { Clause, Document }
 
-// `key` is its wording with its headings and lead-ins.
-pub data Member { index: Size, clause: Clause, wording: Text, key: Text }
+// `key` is its words with its headings and lead-ins. Ticking a box doesn't make another clause of
+// it.
+pub data Member { index: Size, clause: Clause, words: Text, key: Text }
 
 pub type Level = section | item | clause
 
 // A section's `number` is its path, and an item's is its label. A bullet or a clause has none.
 pub data Unit { level: Level, number: List<Text> = [], members: List<Member> }
 
-pub fn Unit.text(self) -> Text { @members.map(it => it.wording).join("\n") }
+pub fn Unit.text(self) -> Text { @members.map(it => it.words).join("\n") }
 
 pub fn Unit.is_headed(self) -> Bool { @members[0].clause.role == :heading }
 
 pub fn key_of(document: Document, index: Size) -> Text {
   clause = document.clauses[index]
-  words = wordings(document, clause.lead_ins + [index])
+  words = (clause.lead_ins + [index]).map(it => document.words(it))
   ([clause.place.notice] + clause.place.headings() + words).join("\n")
 }
 
@@ -28,12 +28,7 @@ pub fn sections_of(document: Document) -> List<Unit> {
     if clause.is_in_notice() or clause.is_page_furniture() { continue }
     path = clause.place.path
     number = path[..path.find_where(it => it.starts_with("(")) else path.size]
-    member = Member {
-      index,
-      clause,
-      wording: document.wording(index),
-      key: key_of(document, index),
-    }
+    member = Member { index, clause, words: document.words(index), key: key_of(document, index) }
 
     if edit sections.last() is some(last) and last.number == number {
       last.members.push(member)

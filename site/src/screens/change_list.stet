@@ -2,12 +2,24 @@
 import icons { Icon }
 import extra/diff_view
 import extra/prose_diff
+import ../reading/boxes { empty_box, ticked_box }
 import ../rules/basis { Basis, basis_of }
 import ../rules/bid { Bid }
 import ../rules/changes { Amendment, Change }
 
 view Redline(before: Str, after: Str) {
-  <diff_view.Prose class="quote redline" before={paragraphs(before)} after={paragraphs(after)}/>
+  <diff_view.Prose
+    class="quote redline"
+    before={paragraphs(with_box(before, after))}
+    after={paragraphs(with_box(after, before))}
+  />
+}
+
+// An empty box is no part of a wording, but it's shown beside the ticked one.
+fn with_box(text: Str, other: Str) -> Text {
+  is_empty_box =
+    other.starts_with(ticked_box) and not (text.is_empty() or text.starts_with(ticked_box))
+  if is_empty_box { "{empty_box} {text}" } else { text }
 }
 
 fn paragraphs(text: Str) -> List<prose_diff.Paragraph> {

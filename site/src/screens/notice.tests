@@ -1,6 +1,7 @@
 import csv
 import json
 import test_tabs { BrowserTab, css, open_tab }
+import ../reading/boxes { bonds, without_bonds }
 import ../reading/counting { request }
 import ../reading/page_breaks { met }
 import ../rules/matching { with_manager_cv }
@@ -211,4 +212,17 @@ test "the preview and the card say when a clause may be another with the same wo
   expect tab.texts(css(".reopened h3")) == [
     "Reopened by Addendum 1, since it may be another clause with the same words. You had marked it mandatory.",
   ]
+}
+
+test "the preview of a reissue shows each box that's ticked" {
+  set_time_limit(3m)
+  tab = opened(json.encode(without_bonds()), "hers")
+  tab.click("Amendments")
+  tab.paste("The amended text", bonds.replace("☐", "☒"))
+  tab.click("See what changes")
+  expect tab.texts(css(".effect")) == ["Reworded", "Reworded"]
+  expect tab.count(css(".redline del", text: "☐")) == 2
+  expect tab.count(css(".redline ins", text: "☒")) == 2
+  tab.click("Apply it")
+  expect worked_through(tab) == ["☒ Bid bond", "☒ Performance bond"]
 }
