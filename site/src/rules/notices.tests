@@ -267,3 +267,41 @@ test "a ruling lapses when kept text cites one of its clauses, and otherwise sta
   expect reissued(bid, "fixed", "firm").rulings.size == 1
   expect noticed(bid, "See Section 1.").rulings.is_empty()
 }
+
+pub const with_contract = """
+  1. Timetable
+  Proposals are due by March 5, 2027.
+  2. Proposals
+  Proposals must not exceed 20 pages.
+
+  Attachment B - Draft Contract
+  1. Term
+  The contractor shall serve for two years.
+  2. Insurance
+  The contractor shall carry insurance.
+  """
+
+test "an instruction below an attachment's name is kept, if it could mean either section" {
+  above = each("Attachment B is amended as follows:", "In Attachment B,", "CHANGES TO ATTACHMENT B")
+  bid = noticed(met(with_contract), "{above}\nSection 2 is deleted.")
+  expect bid.review.document.request() == with_contract
+  expect open_wordings(bid.review).last() == "Section 2 is deleted."
+}
+
+test "one that says which is applied, and so is one with no such line above it" {
+  (notice, gone, kept) = each(
+    (
+      "Attachment B is amended as follows:\nSection 2 of Attachment B is deleted.",
+      "insurance",
+      "20 pages",
+    ),
+    (
+      "Attachment B is amended as follows:\nSection 2 of the RFP is deleted.",
+      "20 pages",
+      "insurance",
+    ),
+    ("Section 2 is deleted.", "20 pages", "insurance"),
+  )
+  after = plan_for(with_contract, notice, []).request
+  expect not after.contains(gone) and after.contains(kept)
+}
