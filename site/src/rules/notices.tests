@@ -305,3 +305,58 @@ test "one that says which is applied, and so is one with no such line above it" 
   after = plan_for(with_contract, notice, []).request
   expect not after.contains(gone) and after.contains(kept)
 }
+
+// What a notice may say above an instruction, with # for an attachment, and whether that leaves the
+// instruction open to meaning the attachment.
+table Preface    | text: Str                                     | is_open: Bool {
+  lead_in        | "# is amended as follows:"                    | true
+  wrapped        | "The City makes these changes, which concern only the\n# of it:" | true
+  pointing       | "The following changes apply to #."           | true
+  unfinished     | "In #,"                                       | true
+  heading        | "Changes to #"                                | true
+  stopped        | "Changes to #."                               | true
+  numbered       | "II. #"                                       | true
+  long_heading   | "Changes That the City Has Made to the Terms and Forms of #\nWe thank you." | true
+  after_answer   | "Q1. Is it final?\nA1. No.\n# is changed in these ways:" | true
+  after_new_text | "Section 3 is amended to read:\nWe pay.\nChanges to #" | true
+  no_new_text    | "# is revised to read as follows:"            | true
+  sentence       | "The City thanks all those who have already read and signed\n# and have returned it." | false
+  answered       | "Q1. Must we sign #?\nA1. Yes."               | false
+  new_text       | "Section 3 is amended to read:\nSend:\n(a) #" | false
+  quoted         | "Section 3 is amended to read: “Sign # as follows:”" | false
+}
+
+// How the notice names an attachment, and whether that has a section 2.
+table Named | text: Str             | has_section: Bool {
+  plain     | "Attachment B"        | true
+  capitals  | "ATTACHMENT B"        | true
+  several   | "Attachments C and B" | true
+  by_title  | "Draft Contract"      | true
+  other     | "Attachment C"        | false
+  missing   | "Attachment D"        | false
+}
+
+const section_orders: List<Text> = [
+  "Section 2@ is deleted.",
+  "Section 2@ is amended to read: “We row.”",
+  "Add the following to the end of Section 2@: “We row.”",
+]
+
+test "an instruction changes nothing just when the lines above it let it mean two places" (
+  preface: Preface,
+  named: Named,
+  is_spaced: Bool,
+  has_another_between: Bool,
+) {
+  set_time_limit(2m)
+  source = with_contract.replace("\n\n", "\n3. Fees\nWe pay late.\n\n")
+    + "\n\nAttachment C - Maps\n1. North"
+  (order, which) = (section_orders[each(0..3)], each("", " of the RFP", " of Attachment B"))
+  between = if has_another_between { ["Delete Section 9."] } else { [] }
+  above = [preface.text.replace("#", named.text)] + between.map(it => Text(it))
+  gap = if is_spaced { "\n\n" } else { "\n" }
+  plan = plan_for(source, (above + [order.replace("@", which)]).join(gap), [])
+  is_unclear = preface.is_open and named.has_section and which == ""
+  expect plan.steps.last()?.is_applied() == not is_unclear
+  expect (plan.request == plan_for(source, above.join(gap), []).request) == is_unclear
+}
