@@ -37,7 +37,7 @@ Each rule is partly proved, for every input, and partly only tested. The proofs 
 | Conflicting page limits or dates come up as pairs. | Two figures in different clauses are paired just when they differ and were read as being for the same thing, or as one of these: a proposal deadline and something unnamed that's due near it; a limit on the proposal and either one on the technical proposal or a greater one on any part; or an unnamed limit of ten pages or more and either another such or one on the proposal. | Counting the 14 days that are "near". Time zones aren't read at all. The Conflicts screen lists each figure that was found, to check by eye. |
 | A ruling settles only the pair that you saw. | Each pair has its own ruling, which lapses if either clause is changed or is reopened by kept text. The button that dismisses many pairs is offered just where more than three with one title are to settle. It counts them rightly, settles just those, and changes no other ruling. | That a ruling outlasts an amendment that leaves its clauses alone. The title that a pair is given. |
 | Nothing in a notice is lost. | A notice is stored whole, and stays through later notices, reissues and edits. Apart from its page breaks and the instructions that were applied, all of it is in the queue, above an item there, or in the sweep. | That all of an applied instruction's new text reaches the request, and that its own words aren't queued, swept or paired. That your work on kept text outlasts a reissue. Refusing a blank or used name. |
-| An instruction changes no text outside the place that it names. | Each edit is checked, as it's made, to change nothing outside the place that was found. An instruction is applied only if it's ticked, just one place was found, any new text isn't empty, and any old words were found once. One whose quotation was read as unclosed, or as having words after it, is refused. If none is applied, the request is as it was. | That the place is the one that the client meant, and what's written there. That the instructions which can be applied are, and in order. |
+| An instruction changes no text outside the place that it names. | Each edit is checked, as it's made, to change nothing outside the place that was found. An instruction is applied only if it's ticked, just one place was found, no attachment that was read as named above it has another, any new text isn't empty, and any old words were found once. One whose quotation was read as unclosed, or as having words after it, is refused. If none is applied, the request is as it was. | That the place is the one that the client meant, and what's written there. That the instructions which can be applied are, and in order. |
 | Kept text reopens what it cites, once. | When its notice arrives, each clause that it cites, or that cites the same, loses its verdict and is no longer met. The cited clause keeps that text through later amendments. An entry that a notice adds or rewords says "Changed by" and the notice's name. | That nothing is reopened twice, and that no other entry says "Changed by". |
 | A location makes its entry met, and changes no other. | A location is what you typed, less the spaces at its ends. Giving one ticks the clause, clearing one unticks it, and unticking clears it. Nothing else changes, in that clause or any other. A new verdict keeps it. | That the screen, the total, the printout and the download agree. Search, the filter and Undo. |
 | No question for the client is dropped. | The list has each question that you've written and each pair whose ruling is "Ask the client", once, and nothing else. The letter has the text of each. | How a pair's question is worded, the quotes in the letter, and offering a question for a missing reference. |
@@ -89,6 +89,8 @@ On Amendments, press **Paste a notice**, and paste it or open its file. It's nam
 Its sentence has to end there. Any other form is only kept text, such as "Section 2.3 is deleted from the scoring", "The last sentence of Section 2.3 is deleted" or two changes of words in one sentence. So is a line below an unfinished one, or inside a question.
 
 **It names one section, item or attachment, and covers all that's under it.** The name may be "Section 2.2(c)", "item (c) of Section 2.2", "Section 1.1 of Part 2", "Attachment B, Section 1" and the like. It may add that place's title, but no other words. A named part is the only one looked in, and "Item 3" or "(c)" may be in any list.
+
+**Below a heading, a lead-in or an unfinished line that names an attachment, an instruction that doesn't say which could mean two places.** If both the request and that attachment have its section, it isn't applied, unless it says "of Attachment B" or "of the RFP", or gives a title that only the request's has. The attachment may be named by its label or its title. This holds to the end of the notice, whatever headings come later. An ordinary sentence, question or answer that names one doesn't count.
 
 **New text that opens with a quotation mark runs to the closing one, and loses both. Any other runs to the next blank line, instruction, question or number of the notice's own.**
 

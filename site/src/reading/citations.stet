@@ -170,6 +170,19 @@ fn citations_in(text: Str, citing: [Text], index: Index) -> List<Citation> {
   citations
 }
 
+// The attachments that a text names, whether or not there are any such.
+pub fn attachments_in(text: Str) -> List<Text> {
+  words = words_of(text)
+  var names = List<Text>()
+  for at, word in words {
+    if keyword_before(words, at) is some(keyword) and part_words.has(keyword) {
+      names.append(references_at(text, word.from, keyword).map(it => it.path[0]))
+    }
+  }
+
+  names
+}
+
 // Reads from the number of "Section 2", "Section 2 of Attachment B" or "Section 2 of Part 1".
 fn mention_at(text: Str, from: Size, keyword: Str, index: Index) -> Mention? {
   var references = references_at(text, from, keyword)

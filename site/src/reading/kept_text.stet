@@ -11,6 +11,7 @@ import ./notice_lines { pages_of_notice }
 import ./outline { clauses_of }
 import ./page_breaks { Pages }
 import ./passages { Instruction, Passage, passages_of }
+import ./prefaces { prefaces_in }
 import ./questions_and_answers { Label }
 
 // An instruction, and the bytes of the notice that it takes. `words` are those before its new text.
@@ -21,14 +22,18 @@ pub fn instructions_in(notice: Str) -> List<Written> {
   (text, margins) = pages.unbroken()
   passages = passages_of(text, margins)
   spans = spans_of(passages, pages, notice)
-  var found = List<Written>()
+  var found = List<Written>(), prefaces = List<Text>()
   for at, passage in passages {
-    :instruction(instruction) = passage.kind else continue
-    found.push(Written {
-      instruction,
-      span: spans[at],
-      words: text[passage.start..instruction.head.end],
-    })
+    if passage.kind is :instruction(instruction) {
+      found.push(Written {
+        instruction: Instruction { ..instruction, prefaces },
+        span: spans[at],
+        words: text[passage.start..instruction.head.end],
+      })
+    }
+
+    end = passages.get(at + 1)?.start else text.size
+    prefaces.append(prefaces_in(text[passage.start..end], passage.kind))
   }
 
   found

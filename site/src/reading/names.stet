@@ -7,8 +7,8 @@ import ./markers { part_name, part_words, section_words }
 import ./words { Word, starts_in_lower_case, word_at, words_of }
 
 // It `is_item` if it says "item" or "paragraph". It names one place only if its `other_words` are
-// that place's title.
-pub data Name { path: List<Text>, is_item: Bool, other_words: List<Text> }
+// that place's title. It `says_request` if it's like "Section 2 of the RFP".
+pub data Name { path: List<Text>, is_item: Bool, other_words: List<Text>, says_request: Bool }
 
 // In the order that they have in a path.
 type Rank = attachment | part | number | item
@@ -48,7 +48,12 @@ pub fn name_of(written: Str) -> Name? {
   // "2.4 Old Files" is a numbered line of text.
   has_keyword = text.starts_with("§") or is_keyword(text, words, 0)
   if not has_keyword and not other_words.is_empty() { return none }
-  Name { path: Rank.all.flat_map(rank => steps.get(rank) else []), is_item, other_words }
+  Name {
+    path: Rank.all.flat_map(rank => steps.get(rank) else []),
+    is_item,
+    other_words,
+    says_request: words.any(it => request_names.has(it.text)),
+  }
 }
 
 pub fn begins_name(written: Str) -> Bool {

@@ -15,8 +15,14 @@ import ./titles { is_title }
 // A quotation `runs_on` if words follow its closing mark on the same line.
 pub type Setting = quoted | unclosed | runs_on | plain | may_be_own
 
-// `text` is the new text, and is blank if there's none.
-pub data Instruction { head: Head, text: Text = "", setting: Setting = :plain }
+// `text` is the new text, and is blank if there's none. `prefaces` are the notice's headings,
+// lead-ins and unfinished lines above it.
+pub data Instruction {
+  head: Head,
+  text: Text = "",
+  setting: Setting = :plain,
+  prefaces: List<Text> = [],
+}
 
 pub type Kind = prose | instruction(Instruction) | question(Label) | answer(Label)
 

@@ -4,6 +4,7 @@ import ../reading/names { Name }
 import ../reading/old_words { occurrences }
 import ../reading/passages { Instruction }
 import ../reading/places { Extent, extents_of, has_title }
+import ../reading/prefaces { rival_attachment }
 import ../reading/reader { outline_of }
 import ../reading/splices { Site, Splice }
 import ./document { Clause, Document, Span }
@@ -11,6 +12,7 @@ import ./document { Clause, Document, Span }
 pub type Refusal =
   | no_place
   | several_places(count: Int)
+  | may_be_in(attachment: Text)
   | unclear_place
   | no_new_text
   | unclosed_quotation
@@ -43,6 +45,7 @@ pub fn edited_by(request: Edited, instruction: Instruction) -> Edit {
   claim if succeeds {
     outline_for(request, head.name) is some(outline)
       and extents_of(outline, head.name) is [extent]
+      and rival_attachment(outline, head.name, instruction.prefaces) is none
       and result.place == Site(outline, extent).span
       and match head.action {
         :delete => true
@@ -56,6 +59,10 @@ pub fn edited_by(request: Edited, instruction: Instruction) -> Edit {
 
   outline = outline_for(request, instruction.head.name) else fail Refusal.no_place
   extent = only_place(outline, instruction.head.name)
+  if rival_attachment(outline, instruction.head.name, instruction.prefaces) is some(attachment) {
+    fail Refusal.may_be_in(attachment)
+  }
+
   site = Site(outline, extent)
   (tight, count) =
     edit_of(request, site.span, splice_for(instruction, outline, extent, site, is_padded: false))

@@ -323,7 +323,7 @@ table Preface    | text: Str                                     | is_open: Bool
   sentence       | "The City thanks all those who have already read and signed\n# and have returned it." | false
   answered       | "Q1. Must we sign #?\nA1. Yes."               | false
   new_text       | "Section 3 is amended to read:\nSend:\n(a) #" | false
-  quoted         | "Section 3 is amended to read: “Sign # as follows:”" | false
+  quoted         | "Section 3 is amended to read: “Sign the following: #”" | false
 }
 
 // How the notice names an attachment, and whether that has a section 2.
@@ -356,6 +356,13 @@ test "an instruction changes nothing just when the lines above it let it mean tw
   above = [preface.text.replace("#", named.text)] + between.map(it => Text(it))
   gap = if is_spaced { "\n\n" } else { "\n" }
   plan = plan_for(source, (above + [order.replace("@", which)]).join(gap), [])
+
+  // Straight below a longer unfinished line, it's no instruction at all.
+  if preface == :unfinished and named == :several and not (is_spaced or has_another_between) {
+    expect plan.steps.is_empty() and plan.request == source
+    return
+  }
+
   is_unclear = preface.is_open and named.has_section and which == ""
   expect plan.steps.last()?.is_applied() == not is_unclear
   expect (plan.request == plan_for(source, above.join(gap), []).request) == is_unclear

@@ -84,6 +84,7 @@ fn reason(refusal: Refusal, place: Str) -> Text {
   match refusal {
     :no_place => "There's no such section, item or attachment as {place}."
     :several_places(count) => "{place} could be {in_words(count)} places."
+    :may_be_in(attachment) => "{place} could be two places: the request's own, or the one in {attachment}, which the notice names above it."
     :unclear_place => "“{place}” doesn't name just one whole section, item or attachment."
     :no_new_text => "Its new text is missing."
     :unclosed_quotation => "Its new text has no closing quotation mark."

@@ -5,7 +5,9 @@ import ../reading/boxes { bonds, without_bonds }
 import ../reading/counting { request }
 import ../reading/page_breaks { met }
 import ../rules/matching { with_manager_cv }
-import ../rules/notices { new_date, three_changes, three_refusals, two_answers, two_pages }
+import ../rules/notices {
+  new_date, three_changes, three_refusals, two_answers, two_pages, with_contract,
+}
 import ./queue { clause }
 
 with test_tabs
@@ -225,4 +227,15 @@ test "the preview of a reissue shows each box that's ticked" {
   expect tab.count(css(".redline ins", text: "☒")) == 2
   tab.click("Apply it")
   expect worked_through(tab) == ["☒ Bid bond", "☒ Performance bond"]
+}
+
+test "the preview says why an instruction below an attachment's name isn't applied" {
+  set_time_limit(3m)
+  tab = opened(json.encode(met(with_contract)), "hers")
+  preview(tab, "Attachment B is amended as follows:\nSection 2 is deleted.")
+  expect tab.texts(css(".refusal")) == [
+    "It can't be applied. Section 2 could be two places: the request's own, or the one in Attachment B, which the notice names above it.",
+  ]
+  tab.click("Apply it")
+  expect clause(tab) == "Proposals must not exceed 20 pages."
 }
