@@ -394,3 +394,33 @@ test "a lead-in doesn't make items of the request's own parts or sections" {
   expect document.clauses.all(it => it.lead_ins.is_empty())
     and document.clauses.last()?.place.heading == "Fees"
 }
+
+const volumes = """
+  1. Contents
+  Each proposal must include the following:
+  Technical Volume
+  (a) A cover letter.
+  (b) A work plan.
+  Cost Volume
+  (a) A rate card.
+  (b) A budget.
+  2. Background
+  The City already holds:
+  (a) Maps.
+  (b) Surveys.
+  """
+
+test "each titled group of a lead-in's items is queued, with its own title" {
+  (first, second) = each(("(a)", "(b)"), ("•", "•"))
+  review = review_of(volumes.replace("(a)", first).replace("(b)", second))
+  expect queue_lines(review).map(it => Text(it.cut('>').1?.trim() else it)) == [
+    "Technical Volume",
+    "Technical Volume > A cover letter.",
+    "Technical Volume > A work plan.",
+    "Cost Volume",
+    "Cost Volume > A rate card.",
+    "Cost Volume > A budget.",
+  ]
+  expect queue_lines(review).all(it => it.contains("Contents | Each proposal must include"))
+  expect swept_quotes(review).last_items(2) == ["{first} Maps.", "{second} Surveys."]
+}
