@@ -424,3 +424,47 @@ test "each titled group of a lead-in's items is queued, with its own title" {
   expect queue_lines(review).all(it => it.contains("Contents | Each proposal must include"))
   expect swept_quotes(review).last_items(2) == ["{first} Maps.", "{second} Surveys."]
 }
+
+table Titles  | titles: List<Text> {
+  capitalized | ["Technical Volume", "Cost Volume", "Other Forms"]
+  capitals    | ["TECHNICAL VOLUME", "COST VOLUME", "OTHER FORMS"]
+  plain       | ["Technical volume", "Cost volume", "Other forms"]
+  counted     | ["Volume 1 – Technical", "Volume 2 – Cost", "Volume 3 – Forms"]
+  with_colons | ["Technical Volume:", "Cost Volume:", "Other Forms:"]
+}
+
+// What ends the groups. Nothing in it is to be queued.
+table Ending   | text: Str {
+  nothing      | ""
+  section      | "9.2 Background\nOur Files\n# Maps."
+  below_title  | "OUR TOWN\n9.2 Background\n# Maps."
+  lead_in      | "The City already holds:\n# Maps.\nOur Files\n# Surveys."
+  titled_lists | "The City already holds:\nOur Maps\n# Maps.\nOur Files\n# Surveys."
+  heading      | "Our Town\nIt is small.\n# Maps."
+}
+
+type GroupSize = Int where 1 <= it <= 3
+type Groups = List<(Marking, GroupSize)> where 1 <= it.size <= 3
+
+test "any titled groups are queued alike, as far as a numbered section or a new lead-in" (
+  style: Titles,
+  groups: Groups,
+  ending: Ending,
+  is_spaced: Bool,
+) {
+  set_time_limit(2m)
+  var lines: List<Text> = ["9.1 Scope", "Bids must include:"], expected = List<Text>()
+  for group, (marking, size) in groups {
+    title = style.titles[group]
+    lines.push(title)
+    expected.push("9.1 Scope | Bids must include: > {title}")
+    for at in 0..size {
+      item = "A plan of lot {group}{at}."
+      lines.push("{marking.marker(at)} {item}")
+      expected.push("9.1{marking.suffix(at)} Scope | Bids must include: > {title} > {item}")
+    }
+  }
+
+  lines.append(ending.text.replace("#", "(a)").lines().map(it => Text(it)))
+  expect queue_lines(review_of(lines.join(if is_spaced { "\n\n" } else { "\n" }))) == expected
+}
