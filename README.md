@@ -146,6 +146,11 @@ Its sentence has to end there. Any other form is only kept text, such as "Sectio
 
 **Under a lead-in, two or more lines such as "Section 1 – Cover Letter", "Part A" or "Attachment B" are items,** and read as if they had bullets. They have to stand one straight after another, or else be sections or parts that count up from the first with no numbered line between. The request's own next section ends them, and none comes before its first heading.
 
+**If a lead-in's items begin under a title, each later title with items straight below it is another group,** and is queued as the first is. A numbered section or a new lead-in ends the groups. So in a request with no numbered sections, a later heading with a list straight below it is a group too.
+
+- A group's items need letters, numbers or bullets. A title that ends in a colon is a new lead-in, unless the first ended in one too.
+- Below a long item with no full stop, a title is taken for the end of that item. The items below it are still queued.
+
 **What's written under an item is part of it.** Text between two items is under the first. Text after the last item is under it only if the item before had some too, and then as far as the next heading, numbered section or item of an outer list. Each sentence under an item is in that item's section, and has the list's lead-in and the item as its lead-ins. So it's queued when the item is under a mandatory lead-in, and is reopened when either is reworded. The item keeps its own card.
 
 - A line that's only digits isn't such text, and stays in the sweep. Nor is an inner list with bullets or letters, if the item itself leads in to it.

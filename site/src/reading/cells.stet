@@ -55,9 +55,15 @@ data Cell { line: Block, is_figure: Bool, is_spaced: Bool }
 fn cells_of(text: Str, margins: Map<Size, Margins>) -> List<Cell> {
   var lines = lines_of(text), cells = List<Cell>(), section = ""
   mark_out_of_sequence(edit lines)
-  for line in lines {
+  for at, line in lines {
+    // Above a bullet or a letter, a bare number is likelier to be a page's.
+    is_page = line.is_lone_number()
+      and lines.get(at + 1) is some(next)
+      and next.is_marked_item()
+      and not next.may_begin_section()
+
     // "5 March" and "2.5 days" begin with what looks like a section's number, and "4 Copies" may.
-    is_figure = name_in(line.text).is_empty() and match line.marker?.kind {
+    is_figure = not is_page and name_in(line.text).is_empty() and match line.marker?.kind {
       none => true
       some(:counter(it)) => it.form == :bare and not follows(it.label, section)
       some(:section(_)) => starts_in_lower_case(line.body()) or line.is_out_of_sequence

@@ -4,10 +4,11 @@ import unicode
 import ./blocks { Block, ends_in_join, ends_in_stop, expects_brackets }
 import ./boxes { box_at }
 import ./counting { follows, position_of, starts_series, steps_between }
+import ./cues { points_ahead }
 import ./markers { Counter, Marker, bullet_marker, counter_of, is_bullet }
 import ./rows { is_timetable, rows_of }
 import ./sentences { ends_in_abbreviation, later_sentences }
-import ./titles { heads_a_list, is_in_capitals, is_sentence, is_unnumbered_title }
+import ./titles { heads_a_list, is_in_capitals, is_sentence, is_title, is_unnumbered_title }
 import ./words { starts_in_lower_case, word_at, words_of }
 
 pub const no_bullet = Marker { kind: :bullet(""), size: 0 }
@@ -39,7 +40,9 @@ fn with_bare_items(blocks: [Block]) -> List<Block> {
     if block.is_lone_number() and blocks.get(index + 1)?.is_marked_item() == true {
       is_in_list = false
     } else if not block.is_inline {
-      is_in_list = found.last() is some(previous) and has_bare_items(block, rows, previous)
+      is_in_list = found.last() is some(previous)
+        and (has_bare_items(block, rows, previous)
+          or begins_groups(block, previous, blocks.get(index + 1)))
     }
 
     if is_in_list {
@@ -57,6 +60,16 @@ fn with_bare_items(blocks: [Block]) -> List<Block> {
   }
 
   found
+}
+
+// Whether a title stands between "Bids must include the following." and its first item.
+fn begins_groups(block: Block, previous: Block, next: read Block?) -> Bool {
+  next is some(item)
+    and item.is_marked_item()
+    and not (item.may_begin_section() or item.is_inline or block.marker is not none)
+    and previous.marker is none
+    and is_title(block.text)
+    and points_ahead(previous.text)
 }
 
 fn has_bare_items(block: Block, rows: [Block], previous: Block) -> Bool {

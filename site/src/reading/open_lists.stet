@@ -5,6 +5,7 @@ import ./blocks { Block }
 import ./counting { follows, series_of, starts_series, steps_between }
 import ./inner_items { comes_next, extends }
 import ./markers { Counter, Kind }
+import ./titles { is_capitalized, is_run_in_title, is_title }
 
 // With no headings, each indented list may be under the last item of the one before. Hundreds would
 // freeze the page, so a last item doesn't reach text that has this many lead-ins already.
@@ -23,6 +24,8 @@ pub data OpenList {
   subheading: Text? = none,
   // Whether it's only paragraphs that are numbered straight through the request.
   is_paragraphs: Bool = false,
+  // Its first item, if that's a title with items straight below it. Later such titles join it.
+  first_group: Block? = none,
   // The latest item's own clauses, and whether the item before it had text under it.
   item: List<Size> = [],
   had_text: Bool = false,
@@ -89,6 +92,19 @@ pub fn OpenList.next_item_in(self, later: [Block]) -> Size? {
   }
 
   none
+}
+
+// The list whose groups a title would carry on, unless a new lead-in has begun another since.
+pub fn list_of_groups(lists: [OpenList], title: Block) -> Size? {
+  depth = try lists.find_last_where(it => it.first_group is not none)
+  list = lists[depth]
+
+  // "Cost Volume:" is a title only after "Technical Volume:", and "We hold:" never is.
+  is_alike = not title.ends_in_colon()
+    or (list.first_group?.ends_in_colon() == true
+      and (is_capitalized(title.text) or is_run_in_title(title.text)))
+  is_unbroken = lists[depth + 1..].all(inner => inner.lead_ins.any(it => list.item.has(it)))
+  if is_title(title.text) and is_alike and is_unbroken { depth } else { none }
 }
 
 // The list in which a block's letter or number comes next. An inner list may have reached it too.

@@ -6,7 +6,7 @@ import ./counting { follows, position_of, series_of, starts_series }
 import ./cues { cue_of, has_pointing_words, points_ahead }
 import ./inner_items { comes_next, extends, first_step_back, outlasts }
 import ./markers { Counter, Kind, is_part }
-import ./open_lists { OpenList, list_before, list_before_gap, most_lead_ins }
+import ./open_lists { OpenList, list_before, list_before_gap, list_of_groups, most_lead_ins }
 import ./sections { Sections }
 import ./sentences { later_sentences }
 import ./titles
@@ -72,7 +72,11 @@ fn Outline.add(edit self, block: Block, later: [Block]) {
     some(marker) if is_section => @add_section(block, marker)
     some(:counter(Counter { form: :bare, .. }) | :part(_)) =>
       @add_prose(Block { ..block, marker: none }, later)
-    some(marker) => @add_item(block, marker, @list_for(block, marker, later))
+    some(:bullet("")) => @add_bare_item(block, later)
+    some(marker) => {
+      if not block.is_inline { @begin_group() }
+      @add_item(block, marker, @list_for(block, marker, later))
+    }
     none => @add_prose(block, later)
   }
 
@@ -337,6 +341,30 @@ fn Outline.add_prose(edit self, block: Block, later: [Block]) {
   }
 
   @add_sentences(block, :sentence, @sections.place(), [])
+}
+
+fn Outline.add_bare_item(edit self, block: Block, later: [Block]) {
+  joined = @list_for(block, :bullet(""), later)
+  @add_item(block, :bullet(""), joined)
+  next = later.first_where(it => not it.is_lone_number()) else return
+  has_items = next.is_marked_item() and next.marker_size() > 0 and not next.is_inline
+  if joined is none and has_items and not block.is_inline and titles.is_title(block.text) {
+    @lists[@lists.size - 1].first_group = block
+  }
+}
+
+// Only the item below it shows that a title is a group's, so the title is read again, as an item.
+fn Outline.begin_group(edit self) {
+  title = copy @previous
+  last = @last else return
+  if title.marker is not none or title.is_inline or @clauses[last].start != title.start { return }
+  depth = list_of_groups(@lists, title) else return
+  numbers = copy @clauses[last + 1..]
+  @clauses.truncate(last)
+  @close_lists(depth + 1)
+  @sections.set_subheading(@lists[depth].subheading)
+  @add_to_last_list(title, copy @lists[depth].place)
+  @clauses.extend(numbers)
 }
 
 fn Outline.add_inner_item(edit self, block: Block, number: [Text]) {

@@ -468,3 +468,19 @@ test "any titled groups are queued alike, as far as a numbered section or a new 
   lines.append(ending.text.replace("#", "(a)").lines().map(it => Text(it)))
   expect queue_lines(review_of(lines.join(if is_spaced { "\n\n" } else { "\n" }))) == expected
 }
+
+test "groups may follow a full stop, count on from each other, or have a number or a sentence between" {
+  (from, to) = each(
+    ("following:", "following."),
+    ("(a) A rate card.\n(b)", "(c) A rate card.\n(d)"),
+    ("Volume\n", "Volume\n7\n"),
+    ("Cost Volume", "We read those first.\nCost Volume"),
+  )
+  expect queued_items(volumes.replace(from, to)).map(it => Text(it.cut('>').1 else it))
+    == queued_items(volumes).map(it => Text(it.cut('>').1 else it))
+}
+
+test "a title above the request's next section is no group" {
+  source = volumes.replace("2. Background", "PART TWO\n2. Background")
+  expect queue_lines(review_of(source)) == queue_lines(review_of(volumes))
+}
