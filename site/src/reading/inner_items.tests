@@ -195,3 +195,48 @@ test "no run of lists and headings stops the reader, or gives a clause a lead-in
   document = review_of("{picks.map(it => list_lines[it]).join("\n")}\nThe end.").document
   expect document.clauses.all(it => Set.of(it.lead_ins).size == it.lead_ins.size)
 }
+
+test "a list goes on past an item that wraps before a citation, below a part's heading" {
+  source = """
+    1.1 Insurance
+    The Consultant must be insured.
+    1.2 Content
+    Each proposal must include:
+    (1) A cover letter.
+    (2) A work plan.
+    (3) The insurance certificate under Part 1,
+    Section 1.1.
+    (4) A budget.
+    (5) Three references.
+    1.3 Price
+    Fees must be fixed.
+    """
+  queue = queue_lines(review_of("PART 1 – INSTRUCTIONS\n{source}"))
+  expect queue.map(it => Text(it.cut(' ').0))
+    == ["1.1", "1.2(1)", "1.2(2)", "1.2(3)", "1.2(4)", "1.2(5)", "1.3"]
+  expect queue == queue_lines(review_of(source))
+}
+
+test "a list with an inner item goes on, though another list comes before the next section" {
+  lead_in = "Content | Each proposal must include:"
+  expect queue_lines(review_of("""
+    1.1 Content
+    Each proposal must include:
+    1. Cover letter
+    2. Work plan
+    2.1 Tasks
+    3. Staffing
+    The City already holds:
+    1. Maps
+    2. Surveys
+    1.2 Price
+    Fees must be fixed.
+    """))
+    == [
+      "1.1(1) {lead_in} > Cover letter",
+      "1.1(2) {lead_in} > Work plan",
+      "1.1(2)(2.1) {lead_in} > Work plan > Tasks",
+      "1.1(3) {lead_in} > Staffing",
+      "1.2 Price | Fees must be fixed.",
+    ]
+}
