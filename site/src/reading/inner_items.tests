@@ -240,3 +240,52 @@ test "a list with an inner item goes on, though another list comes before the ne
       "1.2 Price | Fees must be fixed.",
     ]
 }
+
+const outer_headings: List<Text> = [
+  "PART # – TERMS", "Chapter # – Terms", "ARTICLE #", "Section # – Terms", "#. Terms",
+]
+
+// How an item may wrap just before a citation.
+const wrapped_items: List<Text> = [
+  "The certificate under Part #,\n@.",
+  "The certificate under\n@. It is signed.",
+  "A certificate of insurance, signed by the broker, that meets\n@.",
+]
+
+const citations: List<Text> = ["Section #.1", "Section #.3", "Section ^.1", "Clause ^", "Part ^"]
+
+test "an item that wraps before any citation reads as it does on one line, under any heading" (
+  chapter: Chapter,
+) {
+  set_time_limit(2m)
+  (heading, citation) = (outer_headings[each(0..5)], citations[each(0..5)])
+  item = wrapped_items[each(0..3)].replace("@", citation)
+  source = "{heading}\n#.1 Insurance\nWe are insured.\n#.2 Content\nBids must include:\n(1) A plan.\n(2) ~\n(3) A budget.\n#.3 Price\nWe pay."
+  [wrapped, whole] = [item, item.replace("\n", " ")].map(it => {
+    shape(source.replace("~", it).replace("#", "{chapter}").replace("^", "{chapter + 1}"))
+  }) else panic("there are two")
+
+  expect wrapped == whole
+}
+
+type LaterLists = List<Items> where it.size <= 2
+
+fn list_of(items: [Inner], wording: Wording) -> List<Text> {
+  numbers_of(items).map(it => "{dotted(it)}{if it.size == 1 { "." } else { "" }} {wording.text}")
+}
+
+test "the lists that come after a numbered list in its section change nothing in how it's read" (
+  items: Items,
+  later: LaterLists,
+  chapter: Chapter,
+  wording: Wording,
+) {
+  set_time_limit(2m)
+  first = ["{chapter}.1 Content", "Bids must include:"] + list_of(items, wording)
+  others = later.flat_map(it => ["We hold:"] + list_of(it.map(_ => []), :title))
+  last: List<Text> = ["{chapter}.2 Fees", "We pay."]
+  alone = shape((first + last).join("\n"))
+  items_size = numbers_of(items).size
+  expect shape((first + others + last).join("\n")).first_items(items_size)
+    == alone.first_items(items_size)
+}
