@@ -134,7 +134,7 @@ Its sentence has to end there. Any other form is only kept text, such as "Sectio
 
 **In a numbered list, a line that extends its item's number is an inner item,** as 1.1 is under item 1, and the list goes on after it. It has its item as a lead-in, and a section such as 4.2(1)(1.1). **Where that number could also be the request's next section, it's that section unless the list goes on after it.** So in section 3, a 3.1 under a list's last item, item 3, is a section, and is swept unless its own words are flagged.
 
-- The list goes on if its next item doesn't look like a heading, or has another on the line below. It also counts as going on if the request's numbering comes back, as when 4.3 comes after 5.1. With no lead-in, only that counts.
+- The list goes on if its next item doesn't look like a heading, or has another on the line below. It also counts as going on if the request's numbering comes back, as when 4.3 comes after 5.1, even past other numbered lists that have their own lead-ins. With no lead-in, only that counts.
 - An item that looks like a heading, has 5.1 on the line below, and has a number that the request has yet to reach, is section 5 by the same rule.
 - "Item 1.1" cites the inner item of that number, in every list that has one. "Section 1.1" does only if there's no such section.
 
@@ -170,7 +170,7 @@ Its sentence has to end there. Any other form is only kept text, such as "Sectio
 
 ## Numbers that begin a line
 
-A PDF may wrap a sentence just before "1.5", "(25)", "Section 6.2" or "Attachment B". **Below an unfinished line, such a number stays in the sentence, unless it carries on the request's numbering or its line looks like a heading.** The numbering may skip two numbers. So a sentence in 4.1 that wraps just before "4.2" is still cut there, unless the line above is a full one that ends in a word such as "Section" or "in". A sentence that begins "Attachment B (Price Form) must…" doesn't begin that attachment.
+A PDF may wrap a sentence just before "1.5", "(25)", "Section 6.2" or "Attachment B". **Below an unfinished line, such a number stays in the sentence, unless it carries on the request's numbering or its line looks like a heading.** The numbering may skip two numbers. So a sentence in 4.1 that wraps just before "4.2" is still cut there, unless the line above is a full one that ends in a word such as "Section" or "in". "Part 1" and "Section 1" are counted apart, and among subsections numbered 1.1 and 1.2, "Section 1.3" carries on nothing. Below a comma or a word such as "under", even the next part's or section's name stays in the sentence. A sentence that begins "Attachment B (Price Form) must…" doesn't begin that attachment.
 
 ## Parts
 

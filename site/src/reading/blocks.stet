@@ -234,7 +234,13 @@ fn is_wrapped_marker(block: Block, last_line: Str, marker: Marker) -> Bool {
 
 // Whether a marker that's out of sequence is in a sentence which the line above left unfinished.
 fn is_stray_marker(block: Block, last_line: Str, line: Block) -> Bool {
-  if not line.is_out_of_sequence or line.text[line.marker_size()..].starts_with("\t") {
+  // Below a line that breaks off, "Part 2." is a citation even if that part is the next.
+  is_cited = line.keyword() is some(it)
+    and block.keyword() != it
+    and breaks_off(last_line)
+    and not looks_like_heading(line)
+  if not (line.is_out_of_sequence or is_cited)
+      or line.text[line.marker_size()..].starts_with("\t") {
     return false
   }
 

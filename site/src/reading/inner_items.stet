@@ -2,6 +2,7 @@
 // request's next section could have that number, this goes by the lines that come after it.
 import ./blocks { Block }
 import ./counting { follows, series_of, starts_series }
+import ./cues { has_pointing_words }
 import ./open_lists { OpenList }
 import ./sections { Sections }
 import ./titles { looks_titled }
@@ -38,8 +39,9 @@ fn is_plainly_item(blocks: [Block]) -> Bool {
 }
 
 // Where the numbers after this one stop counting up, if they go back to the request's next section.
+// A list that counts afresh under its own lead-in shows nothing.
 pub fn first_step_back(number: [Text], later: [Block], sections: Sections) -> Size? {
-  var highest = try values_of(number)
+  var highest = try values_of(number), other_lists = List<List<Text>>()
   for at, block in later {
     path: List<Text> = match block.marker?.kind {
       some(:part(_)) => return none
@@ -48,6 +50,22 @@ pub fn first_step_back(number: [Text], later: [Block], sections: Sections) -> Si
       else => continue
     }
 
+    if block.keyword() is none {
+      is_led = later.get(at - 1) is some(it) and (it.ends_in_colon() or has_pointing_words(it.text))
+      depth = if path == ["1"] and is_led {
+        other_lists.size
+      } else {
+        other_lists.find_last_where(it => comes_next(path, it))
+      }
+
+      if depth is some(it) {
+        other_lists.truncate(it)
+        other_lists.push(path)
+        continue
+      }
+    }
+
+    other_lists.clear()
     values = try values_of(path)
     if values <= highest or values[0] > highest[0] + 1 {
       is_next = if path is [label] { sections.expects_at_top(label) } else { sections.allows(path) }

@@ -249,7 +249,7 @@ const outer_headings: List<Text> = [
 const wrapped_items: List<Text> = [
   "The certificate under Part #,\n@.",
   "The certificate under\n@. It is signed.",
-  "A certificate of insurance, signed by the broker, that meets\n@.",
+  "A certificate of insurance, signed by the broker of the firm, that meets\n@.",
 ]
 
 const citations: List<Text> = ["Section #.1", "Section #.3", "Section ^.1", "Clause ^", "Part ^"]
@@ -260,6 +260,9 @@ test "an item that wraps before any citation reads as it does on one line, under
   set_time_limit(2m)
   (heading, citation) = (outer_headings[each(0..5)], citations[each(0..5)])
   item = wrapped_items[each(0..3)].replace("@", citation)
+
+  // Below a line that may be whole, the next part's number begins that part.
+  if heading.starts_with("PART") and item.ends_with("meets\nPart ^.") { return }
   source = "{heading}\n#.1 Insurance\nWe are insured.\n#.2 Content\nBids must include:\n(1) A plan.\n(2) ~\n(3) A budget.\n#.3 Price\nWe pay."
   [wrapped, whole] = [item, item.replace("\n", " ")].map(it => {
     shape(source.replace("~", it).replace("#", "{chapter}").replace("^", "{chapter + 1}"))
@@ -282,10 +285,13 @@ test "the lists that come after a numbered list in its section change nothing in
 ) {
   set_time_limit(2m)
   first = ["{chapter}.1 Content", "Bids must include:"] + list_of(items, wording)
-  others = later.flat_map(it => ["We hold:"] + list_of(it.map(_ => []), :title))
+  others = later.flat_map(it => ["\nWe hold:"] + list_of(it.map(_ => []), :title))
   last: List<Text> = ["{chapter}.2 Fees", "We pay."]
-  alone = shape((first + last).join("\n"))
-  items_size = numbers_of(items).size
-  expect shape((first + others + last).join("\n")).first_items(items_size)
-    == alone.first_items(items_size)
+  expect queue_lines(review_of((first + others + last).join("\n")))
+    == queue_lines(review_of((first + last).join("\n")))
+}
+
+test "items that are called sections are still items, though each ends in a comma" {
+  items = "Section 1 – Cover Letter,\nSection 2 – Approach,\nSection 3 – Price."
+  expect review_of("4. Content\nEach proposal must include:\n{items}").queue().size == 3
 }

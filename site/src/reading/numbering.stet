@@ -9,10 +9,13 @@ import ./markers { Counter, Kind }
 const longest_step = 3
 
 // "Section 4" and "4.2" are counted apart, since a request that's numbered one way cites the other.
+// So are "Part 4" and "Section 4".
 type Numbering {
   counters: List<Counter> = [],
   plain: List<List<Text>> = [],
-  named: List<List<Text>> = [],
+  named: Map<Text, List<List<Text>>> = Map(),
+  // Whether the request, or the attachment that this has reached, has a number such as "4.2".
+  has_plain: Bool = false,
   // The number of the latest item or inner item of a list, and the section that the list began in.
   item: List<Text> = [],
   around_list: List<Text> = [],
@@ -22,15 +25,18 @@ pub fn mark_out_of_sequence(edit lines: [Block]) {
   var numbering = Numbering {}
   for edit line in lines {
     kind = copy (line.marker?.kind else continue)
-    line.is_out_of_sequence = not numbering.add(kind, is_named: line.keyword() is not none)
+    line.is_out_of_sequence = not numbering.add(kind, line.keyword())
   }
 }
 
 // Returns whether the marker carries on from one before it.
-fn Numbering.add(edit self, kind: Kind, is_named: Bool) -> Bool {
+fn Numbering.add(edit self, kind: Kind, keyword: Text?) -> Bool {
   match kind {
     :bullet(_) | :hashes => true
-    :part(_) => false
+    :part(_) => {
+      @has_plain = false
+      false
+    }
     :counter(counter) => {
       is_expected = @expects(counter)
       @counters.push(counter)
@@ -42,7 +48,12 @@ fn Numbering.add(edit self, kind: Kind, is_named: Bool) -> Bool {
       is_expected
     }
     :section(path) => {
-      edit earlier = if is_named { @named } else { @plain }
+      is_named = keyword is not none
+
+      // Among subsections that are numbered 1.1 and 1.2, "Section 1.1" is a citation.
+      if is_named and path.size > 1 and @has_plain { return false }
+      if not is_named { @has_plain = true }
+      edit earlier = if keyword is some(word) { @named.get_or_insert(word, []) } else { @plain }
 
       // The latest may itself have been out of sequence.
       is_expected = earlier.last_items(2).any(it => is_next_section(path, it))
