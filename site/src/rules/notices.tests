@@ -367,3 +367,19 @@ test "an instruction changes nothing just when the lines above it let it mean tw
   expect plan.steps.last()?.is_applied() == not is_unclear
   expect (plan.request == plan_for(source, above.join(gap), []).request) == is_unclear
 }
+
+test "a sentence stays whole when an instruction shortens its wrapped line" {
+  source = """
+    1. Reports
+    The Consultant shall send the quarterly financial and operational report to the City
+    Manager within ten days of the end of each quarter.
+    2. Price
+    Fees must be fixed.
+    """
+  notice = `In Section 1, replace "quarterly financial and operational report" with "report".`
+  expect rows(noticed(met(source), notice), []).map(it => "{it.status}: {on_one_line(it.quote)}")
+    == [
+      "Reopened: The Consultant shall send the report to the City Manager within ten days of the end of each quarter.",
+      "Met: Fees must be fixed.",
+    ]
+}
