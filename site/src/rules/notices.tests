@@ -1,9 +1,10 @@
 import json
+import unicode/wrapping
 import ../reading/counting { numbered_request, request }
 import ../reading/figures { figures_in }
 import ../reading/page_breaks { met, statuses }
 import ../reading/places { parts }
-import ../reading/reader { read }
+import ../reading/reader { read, shape }
 import ./basis { with_lead_ins }
 import ./bid { Bid }
 import ./conflicts { conflicts_among, figure_text }
@@ -382,4 +383,51 @@ test "a sentence stays whole when an instruction shortens its wrapped line" {
       "Reopened: The Consultant shall send the report to the City Manager within ten days of the end of each quarter.",
       "Met: Fees must be fixed.",
     ]
+}
+
+// Paragraphs that are full of capitals, so that many a line begins with one. # is the words that an
+// instruction changes, and `place` names them.
+table Wordy | place: Str | text: Str {
+  sentence  | "1"        | "The Consultant shall send # to the Deputy City Manager, Harbor District Office, Tern Bay Ferry Authority, Main Street Annex Building."
+  two       | "1"        | "Send #. The Deputy City Manager, Harbor District Office, Tern Bay Ferry Authority must sign for it. We keep it."
+  late      | "1"        | "The Deputy City Manager of the Harbor District Office must get # Tuesday Morning At Main Street Annex Building."
+  item      | "1(a)"     | "Send:\n(a) A copy of # for the Deputy City Manager, Harbor District Office, Tern Bay Ferry Authority\n(b) A map"
+  run_on    | "1(a)"     | "Bids must have (a) #; (b) a letter to the Deputy City Manager, Harbor District Office, Tern Bay; and (c) a map."
+}
+
+type Width = Int where 70 <= it <= 110
+
+fn wrapped(text: Str, width: Width) -> Text {
+  text.lines()
+    .flat_map(
+      line => wrapping
+        .at_spaces(line, F64(width), word => F64(word.char_count()))
+        .map(it => Text(it))
+    )
+    .join("\n")
+}
+
+test "an instruction does to wrapped text just what it does to the same text on one line" (
+  wordy: Wordy,
+  width: Width,
+  has_page_break: Bool,
+) {
+  set_time_limit(2m)
+  old = "the quarterly financial and operational report"
+  whole = "1. Reports\n{wordy.text.replace("#", old)}\n2. Price\nFees must be fixed."
+  notice = each(
+    `In Section @, replace "#" with "it".`,
+    `In Section @, replace "#" with "Form Q".`,
+    `In Section @, replace "#" with "# and all of the papers that go with it".`,
+    "Section @ is amended to read: Send it to the Deputy City Manager, Harbor District Office, Tern Bay Ferry Authority, Main Street Annex Building.",
+    "Add the following to the end of Section @: Send it to the Deputy City Manager, Harbor District Office, Tern Bay Ferry Authority.",
+  )
+    .replace("@", wordy.place)
+    .replace("#", old)
+  var lines = wrapped(whole, width).lines().map(it => Text(it))
+  if has_page_break { lines.insert(lines.size - 3, "Page 1 of 2") }
+  plan = plan_for(lines.join("\n"), wrapped(notice, width), [])
+  expect plan.steps.map(it => it.is_applied()) == [true]
+  expect shape(plan.request) == shape(plan_for(whole, notice, []).request)
+  expect plan.request.contains("\nPage 1 of 2\n") == has_page_break
 }
