@@ -99,6 +99,7 @@ Its sentence has to end there. Any other form is only kept text, such as "Sectio
 - A number is the notice's own if it comes next after the notice's last, unless it comes again later or carries on a list in the new text. "4." straight below instruction 3 is new text only if it adds item 4 to a list, or is the title of the section 4 that's replaced. The instruction's own bullet counts as such a number, and so does a line that's worded like an instruction in an unknown form.
 - What's replaced keeps its number and heading, unless the new text begins with that number. An item has a heading only if that's in capitals, as in "(a) Cover Letter", with text after it.
 - A sentence that's added to an item joins its paragraph. Deleting renumbers nothing, and a list goes on past the gap (see Lists). An edit leaves the request's page breaks in, and may leave a blank line.
+- A sentence stays whole when an instruction shortens its wrapped line, and may be put on one line for that. Deleting an item that begins a line of a run-on list can still cut the next item in two, and so can shortening a line by hand.
 - Old words match as whole words, across line and page breaks, and in any capitals. So "pages" is twice in "20 pages. Pages must…", and "five" isn't in "twenty-five". A full stop inside the last quotation mark is taken for the instruction's, unless the old words have one too.
 - A notice's page breaks change nothing, and its header is known even on two pages. Blank lines around a break end a paragraph only if there are more on one side, or a heading in capitals comes next, and never in the middle of a sentence.
 

@@ -2,10 +2,10 @@
 // Every position here is a byte of the notice without its page breaks.
 import unicode
 import ../rules/document { Span }
-import ./blocks { Margins }
+import ./blocks { Block, Margins, blocks_of }
 import ./counting { starts_series }
 import ./instructions { Head, sounds_like_instruction }
-import ./markers { is_space }
+import ./markers { is_space, marker_of }
 import ./notice_lines { Line, Number, lines_of_notice }
 import ./questions_and_answers { Label, answer_label }
 import ./quotation { opens_quotation, quotation_at }
@@ -125,13 +125,25 @@ fn Divider.new_text(self, span: Span) -> Text {
   begins_line = span.from - first.start <= "“".size
   margin = if begins_line { first.indent } else { later.map(it => it.indent).min() else 0 }
   var text = Text(@text[span.from..min(span.to, first.start + first.text.size)])
-  for line in later {
+  for at, line in later {
+    if at == 0 and is_cut_by_instruction(first.text, text, line) {
+      text.add(" {line.text.first_bytes(span.to - line.start)}")
+      continue
+    }
+
     text.add(if line.follows_blank { "\n\n" } else { "\n" })
     text.add(" ".repeat(max(line.indent - margin, 0)))
     text.add(line.text.first_bytes(span.to - line.start))
   }
 
   unicode.trim(text)
+}
+
+// Whether new text wraps to a line, though its `opening` is too short to show that without the
+// instruction's words before it. A title is taken to end there.
+fn is_cut_by_instruction(whole_line: Str, opening: Str, next: Block) -> Bool {
+  not (next.follows_blank or is_title(opening[(marker_of(opening)?.size else 0)..].trim()))
+    and blocks_of("{whole_line}\n{next.text}").size < blocks_of("{opening}\n{next.text}").size
 }
 
 // Where new text with no quotation marks ends, if it begins at byte `from`.

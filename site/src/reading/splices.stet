@@ -216,25 +216,56 @@ fn Site.heading_end(self) -> Size? {
   @words.from + opening.marker.size + title.size
 }
 
-pub fn Site.swap(self, old_words: Span, text: Str) -> Splice {
-  // A page break inside the old words moves to the end of their line.
-  line_end = old_words.to + @lines[old_words.to..].cut('\n').0.trim_end().size
-  to = if @breaks_in(old_words).is_empty() { old_words.to } else { min(line_end, @words.to) }
-  span = Span { from: old_words.from, to }
-
+// A line that the change leaves short may no longer look wrapped. With `is_unwrapped`, the
+// sentences on it are put on one line.
+pub fn Site.swap(self, old_words: Span, text: Str, is_unwrapped: Bool) -> Splice {
   // She's shown the whole of each clause that has any of the words.
-  var around = old_words
-  for index in @extent.first..=@extent.last {
-    quoted = @outline.quoted(index)
-    if quoted.from <= old_words.from < quoted.to { around.from = quoted.from }
-    if quoted.from < old_words.to <= quoted.to { around.to = quoted.to }
+  (around, line_end) = (@whole_clauses(old_words), @end_of_line(old_words.to))
+  before = on_one_line(@unbroken(around))
+  after = @swapped(around, old_words, text)
+  if is_unwrapped {
+    last = @whole_clauses(Span { from: old_words.from, to: line_end })
+    span = Span { from: around.from, to: @end_of_line(last.to) }
+    return Splice { span, text: @with_breaks(@swapped(span, old_words, text), span), before, after }
   }
 
-  head = @unbroken(Span { from: around.from, to: old_words.from })
+  // A page break inside the old words moves to the end of their line.
+  to = if @breaks_in(old_words).is_empty() { old_words.to } else { line_end }
+  span = Span { from: old_words.from, to }
+  Splice { span, text: @with_breaks("{text}{@lines[old_words.to..to]}", span), before, after }
+}
+
+// It goes no further than the place does.
+fn Site.end_of_line(self, at: Size) -> Size {
+  min(at + @lines[at..].cut('\n').0.trim_end().size, @words.to)
+}
+
+fn Site.whole_clauses(self, part: Span) -> Span {
+  var whole = part
+  for index in @extent.first..=@extent.last {
+    quoted = @outline.quoted(index)
+    if quoted.from <= part.from < quoted.to { whole.from = quoted.from }
+    if quoted.from < part.to <= quoted.to { whole.to = quoted.to }
+  }
+
+  whole
+}
+
+// Some of the place on one line, with new text for the old words.
+fn Site.swapped(self, span: Span, old_words: Span, text: Str) -> Text {
+  head = @unbroken(Span { from: span.from, to: old_words.from })
+  on_one_line("{head}{text}{@unbroken(Span { from: old_words.to, to: span.to })}")
+}
+
+// Where other text shares the place's last line, spaces between the two keep that line as long as
+// it was. The other text can't be rewrapped, since it's outside the place.
+pub fn Site.filled(self, splice: Splice) -> Splice {
+  if @ends_line() { return splice }
+  to = max(splice.span.to, @words.to)
+  spaces = " ".repeat(@words.to - start_of_line(@lines, @words.to))
   Splice {
-    span,
-    text: @with_breaks("{text}{@lines[old_words.to..to]}", span),
-    before: on_one_line(@unbroken(around)),
-    after: on_one_line("{head}{text}{@unbroken(Span { from: old_words.to, to: around.to })}"),
+    ..splice,
+    span: Span { from: splice.span.from, to },
+    text: "{splice.text}{@outline.source[splice.span.to..to]}{spaces}",
   }
 }

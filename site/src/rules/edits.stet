@@ -64,14 +64,27 @@ pub fn edited_by(request: Edited, instruction: Instruction) -> Edit {
   }
 
   site = Site(outline, extent)
-  (tight, count) =
-    edit_of(request, site.span, splice_for(instruction, outline, extent, site, is_padded: false))
-  if count == 0 { return tight }
+  tight = splice_for(instruction, outline, extent, site, is_loose: false)
+  var (best, least) = edit_of(request, site.span, tight)
+  if least == 0 { return best }
 
-  // Blank lines may keep the text around the edit from running together.
-  (padded, padded_count) =
-    edit_of(request, site.span, splice_for(instruction, outline, extent, site, is_padded: true))
-  if padded_count < count { padded } else { tight }
+  // Another layout may keep the text around the edit from running together, or from being cut.
+  loose = splice_for(instruction, outline, extent, site, is_loose: true)
+  var layouts = List<Splice>()
+  for splice in [site.filled(tight), loose, site.filled(loose)] {
+    if splice != tight { layouts.push_unique(splice) }
+  }
+
+  for splice in layouts {
+    invariant best.place == site.span
+      and is_changed_within(request.source, best.request.source, site.span)
+
+    (other, count) = edit_of(request, site.span, splice)
+    if count < least { (best, least) = (other, count) }
+    if least == 0 { break }
+  }
+
+  best
 }
 
 spec fn is_changed_within(before: Str, after: Str, place: Span) -> Bool {
@@ -103,16 +116,16 @@ fn splice_for(
   outline: Document,
   extent: Extent,
   site: Site,
-  is_padded: Bool,
+  is_loose: Bool,
 ) -> Splice {
   match instruction.head.action {
-    :delete => site.deletion(is_padded)
-    :replace => site.replacement(new_text(instruction, site), is_padded)
-    :append => site.addition(new_text(instruction, site), is_padded)
+    :delete => site.deletion(is_loose)
+    :replace => site.replacement(new_text(instruction, site), is_loose)
+    :append => site.addition(new_text(instruction, site), is_loose)
     :swap => {
       [old_words, new_words] = instruction.head.quoted else fail Refusal.no_new_text
       if new_words.is_empty() { fail Refusal.no_new_text }
-      site.swap(only_occurrence(outline, extent, old_words), new_words)
+      site.swap(only_occurrence(outline, extent, old_words), new_words, is_loose)
     }
   }
 }
@@ -155,11 +168,22 @@ fn disturbed(before: Edited, after: Edited, splice: Splice) -> Int {
   shift = after.source.size - before.source.size
   is_run_in = splice.is_apart
     and not by_start.has(splice.span.from + splice.text.size - splice.text.trim_start().size)
+
+  // A paragraph that begins where no clause did has cut one in two.
+  (old_starts, end) = (Set.of(was.clauses.map(it => it.start)), splice.span.from + splice.text.size)
+  cuts = now.clauses.count(it => {
+    it.is_first
+      and not (splice.span.from < it.start < end)
+      and not old_starts.has(if it.start < end { it.start } else { it.start - shift })
+  })
+
   was.clauses.count(clause => {
     is_inside = splice.span.from <= clause.start < splice.span.to
     start = if clause.start < splice.span.from { clause.start } else { clause.start + shift }
     clause.end is none and not is_inside and by_start.get(start) != footing(clause)
-  }) + if is_run_in { 1 } else { 0 }
+  })
+    + cuts
+    + if is_run_in { 1 } else { 0 }
 }
 
 fn footing(clause: Clause) -> (Bool, Text?, Size) {
