@@ -394,3 +394,37 @@ test "on a checklist of 2,000 entries, a location isn't lost when its row is scr
   expect lines.filter(it => it[7] != "").map(it => "{it[0]}: {it[7]}")
     == ["'1.1: Tab 1", "'100.20: Tab 9"]
 }
+
+const three_clauses = """
+  1. Timetable
+  Proposals are due by March 5, 2027.
+  2. Format
+  Proposals must not exceed 20 pages. Pages must be numbered.
+  """
+
+fn filtered_to_do(source: Str) -> BrowserTab {
+  tab = unmet(source: source)
+  tab.click("Filter by Status")
+  tab.click(css("[popover] label", showing: "To do"))
+  tab.press("escape")
+  tab
+}
+
+// The pointer stays where it was pressed, whatever moves under it.
+fn press_slowly(tab: BrowserTab, target: Str) {
+  box = tab.bounding_box(target)
+  tab.point_at(target, box.width / 2.0, box.height / 2.0)
+  tab.pointer_down()
+  wait(200ms)
+  tab.pointer_up()
+}
+
+test "a tick is taken straight after typing a location, though that entry leaves the filter" {
+  set_time_limit(3m)
+  tab = filtered_to_do(three_clauses)
+  tab.type(field("1"), "Tab 1")
+  press_slowly(tab, in_row("Pages must be numbered.", "Met 2"))
+  expect tab.texts(css(".exact")) == ["Proposals must not exceed 20 pages."]
+  tab.click("Reset")
+  expect progress(tab) == ["1 Timetable | Met | Tab 1", "2 Format | Met | "]
+}
