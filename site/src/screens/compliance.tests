@@ -428,3 +428,34 @@ test "a tick is taken straight after typing a location, though that entry leaves
   tab.click("Reset")
   expect progress(tab) == ["1 Timetable | Met | Tab 1", "2 Format | Met | "]
 }
+
+type Control = tick | tick_label | link | location | owner
+
+test "a press on any control of another row reaches it, though taking a location moves the rows" {
+  set_time_limit(5m)
+  control = Control.all[each(0..Control.all.size)]
+  tab = filtered_to_do("1.1 Sign it.\n1.2 Send it.\n1.3 Use ink.\n1.4 Use glue.")
+  tab.type(field("1.1"), "Tab 1")
+  press_slowly(tab, match control {
+    :tick => "Met 1.3"
+    :tick_label => in_row("1.3 Use ink.", css("label"))
+    :link => css("tbody a", text: "1.3")
+    :location => field("1.3")
+    :owner => "Owner of 1.3"
+  })
+
+  match control {
+    :tick | :tick_label => expect tab.texts(css("tbody a")) == ["1.2", "1.4"]
+    :link => {
+      expect tab.texts(css("blockquote")) == ["1.3 Use ink."]
+      tab.click("Checklist")
+    }
+    :location => expect tab.is_focused(field("1.3"))
+    :owner => expect tab.is_focused("Owner of 1.3")
+  }
+
+  expect tab.has_text(
+    css("hgroup"),
+    if control is :tick | :tick_label { ", 2 met," } else { ", 1 met," },
+  )
+}
