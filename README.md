@@ -55,7 +55,7 @@ A bid from an earlier version is read afresh at its next amendment (see Earlier 
 
 ## Answered in
 
-**Give a checklist entry a location, such as "Tab 3, p. 12", and it's met.** It's one line, without the spaces at its ends, and only spaces is no location. It's taken when you press Enter, leave the field, print or reload, and Escape drops what you've typed. Giving, changing or clearing one is one Undo, and changes no other entry.
+**Give a checklist entry a location, such as "Tab 3, p. 12", and it's met.** It's one line, without the spaces at its ends, and only spaces is no location. It's taken when you press Enter, leave the field, tick any entry, print or reload, and Escape drops what you've typed. Giving, changing or clearing one is one Undo, and changes no other entry.
 
 - Clearing the location, or unticking the entry, leaves it To do with no location. An entry that has none can still be ticked, and typing only spaces there leaves its tick alone.
 - A location stays with its clause as its owner does: through a new verdict, an amendment, a reload and a saved copy. If an amendment removes the clause, its record has the location. Earlier bids open with none.

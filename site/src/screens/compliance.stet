@@ -60,12 +60,18 @@ fn summary(listed: [Row]) -> Text {
   "{listed.size.with_noun("requirement", "requirements")}, {met} met, {unowned} with no owner"
 }
 
+// Leaving a location's field takes it, and then a filter or a sort may move the rows from under the
+// pointer. So a press on a row's link or tick doesn't leave the field until it has become a click.
+fn is_typing() -> Bool { desk.typed_location is not none }
+
 view Cell(review: Review, row: Row, field: Str) {
   mark = review.marks.get(row.clause) else return
   label = review.document.clauses[row.clause].place.label()
 
   match field {
-    "order" => <ClauseLink document={review.document} index={row.clause}/>
+    "order" => <span on.mousedown={if is_typing() { event.prevent_default() }}>
+      <ClauseLink document={review.document} index={row.clause}/>
+    </span>
     "quote" => <div class="requirement">
       lead_ins = review.document.clauses[row.clause].lead_ins
       if not lead_ins.is_empty() {
@@ -94,16 +100,30 @@ view Cell(review: Review, row: Row, field: Str) {
 }
 
 view Tick(row: Row, label: Str, is_done: Bool) {
-  // A press here first takes the location that she was typing, which ticks the box. The click has
-  // to do what she meant when she pressed, or it would untick the box and clear that location.
+  // A click here first takes the location that she was typing, which may tick the box. It has to do
+  // what she meant when she pressed, or it would untick the box and clear that location.
   var meant: Bool? = none
 
-  <label on.pointerdown={@meant = not is_done} on.keydown={@meant = none}>
+  fn set_done(is_checked: Bool) {
+    if is_typing() {
+      desk.keep_location()
+      Window.focus("met-{row.clause}")
+    }
+
+    desk.set_done(row.clause, @meant.take() else is_checked)
+  }
+
+  <label
+    on.pointerdown={@meant = not is_done}
+    on.mousedown={if is_typing() { event.prevent_default() }}
+    on.keydown={@meant = none}
+  >
     <input
+      id="met-{row.clause}"
       type="checkbox"
       aria-label="Met {label}"
       checked={is_done}
-      on.change={desk.set_done(row.clause, @meant.take() else checked)}
+      on.change={set_done(checked)}
     />
     {row.status}
   </label>
