@@ -20,7 +20,7 @@ Paste a request, or press **Try it on a sample**.
 
 ## The rules that it keeps
 
-Each rule is partly proved, for every input, and partly only tested. The proofs share three gaps, and REVIEWS.md has cases where the first two go wrong.
+Each rule is partly proved, for every input, and partly only tested. The proofs share three gaps, and Known limits has cases where the first goes wrong.
 
 - **Reading is guesswork.** The page guesses at a request's sentences, lists, sections, page breaks, citations and figures, and at a notice's instructions, questions and answers. The proofs hold for whatever it read. That it reads rightly is only tested.
 - **Matching is guesswork too.** At an amendment, the page guesses which old clause each new one is (see Clauses with the same words). It's proved that no old clause is used twice, and that no verdict, tick or ruling stands on a match that it doubts. Picking the right one, and knowing when to doubt it, is only tested. Below, a clause is "new" or "removed" if it was given no match.
@@ -240,10 +240,36 @@ A bid that was saved by an earlier version opens with its clauses, sections and 
 - In the spreadsheet, a quote or a location that begins with `-`, `+`, `=` or `@` gets a `'` before it, so that Excel won't run it. So does a section or a location that Excel would turn into a number or a date, such as 4.10 or 3-4.
 - Undo reaches back 100 steps, until the page is reloaded, another bid is opened or another tab saves. If two tabs change one bid at the same moment, the later save wins.
 
+## Known limits
+
+The reviews found these, and they're left as they are. REVIEWS.md has their inputs, under the numbers given here.
+
+**A change can go unnoticed.**
+
+- A figure that begins a line, as in "1.5 Line spacing" or "(5) references", can be taken for numbering. Then changing it reopens nothing, and its item may not be queued (2).
+- Reordering a list reopens nothing, even one "in descending order of importance" (10). Changing an item's "or" to "and" reopens only that item.
+- A table of scores whose rows name later sections is taken for a contents page, so it isn't queued, swept or compared (11).
+- "Section 2 of the Draft Contract" cites the request's own section 2. "Section No. 2.3", "Sect. 2.3" and a number after an invisible mark aren't followed (14).
+- An obligation that ends two pages is taken for a footer. A footer's new deadline is swept, but isn't in the preview.
+- A notice doesn't reopen an earlier notice's answer that it withdraws. A pair's question can lapse without a word.
+
+**A notice can be misread, so check its preview.**
+
+- Numbered or lettered changes inside a bidder's question are applied, even if the answer is no (4). So is an instruction that goes on "; however, …" (6).
+- New text with words after its closing mark can run on to a later mark, and swallow the next instruction (5). New text that opens with two quotation marks is refused (8).
+- A definition that wraps straight after its quoted term becomes just that term. Unquoted new text stops at a blank line, even after a colon.
+
+**A conflict can be missed.**
+
+- A time straight after a month, as in "5 March 12:00", is taken for the day (7), and time zones aren't read.
+- Some wordings hide a limit or a deadline, such as "Proposals, excluding the appendices, must not exceed 20 pages" and "20 typewritten pages" (13).
+
+Closing the tab loses a location that's still being typed. Editing "SECTION III" doesn't take in its 3.1 and 3.2. A text file has to be in UTF-8, so paste any other.
+
 ## The code
 
 - `site/src/reading/` guesses at a request's line breaks, page breaks, structure, obligations, citations and figures, and at a notice's instructions, questions and answers.
-- `site/src/rules/` has the rules and their claims, and `plain_bid.tests` and `plain_notice.tests` there have the models. Neither folder has vars or views. `proofs/` keeps the proofs that took a long search.
+- `site/src/rules/` has the rules and their claims, the matching of old clauses to new, and `plain_bid.tests` and `plain_notice.tests` there have the models. Neither folder has vars or views. `proofs/` keeps the proofs that took a long search.
 - `site/src/desk.stet` has the state, and `site/src/screens/` the views, each beside its styles and its tests.
 
 It uses Stet's look, data_table, panes, diff_view, undo, uploads, icons, avatar, dialog, toasts, menus, tooltips, shortcuts and combobox. An instruction's old and new text stand side by side without diff_view, since the list of changes below them has the redline. It leaves out data_table's grid, since a location should take one tap to edit, as the owner and the tick beside it do; tabs, since the screens are links that Back should follow; tree_view, since the request has to read as running text; and MultiSelect, since a clause has one owner, who takes one press to pick.
