@@ -1,6 +1,6 @@
 // Tells a table's cell that's only a date, a time or an amount from one that names something.
 import ./dates { months }
-import ./words { spelled_number, words_of }
+import ./words { spelled_number, word_at, words_of }
 
 const longest_figure = 80
 
@@ -29,7 +29,10 @@ pub fn is_lone_figure(text: Str) -> Bool {
   // "March 5;" is written as an item.
   if text.size > longest_figure or text.bytes.last() is some(';' | ',' | ':') { return false }
   var has_number = false
-  for word in words_of(text) {
+  words = words_of(text)
+  for at, word in words {
+    if has_number and word_at(words, at - 1) == "per" { continue }
+
     // A unit may be joined to its number, as in "2pm".
     letters = word.text.trim_start_chars(ascii_set("0123456789."))
     if letters.size < word.text.size { has_number = true }
@@ -58,6 +61,6 @@ pub fn name_in(row: Str) -> Text {
   row.split('\t').list().filter(it => not is_lone_figure(it.trim())).join(" ").trim()
 }
 
-expect is_lone_figure("Thursday, 4th of March") and is_lone_figure("$75 per hour")
+expect is_lone_figure("Thursday, 4th of March") and is_lone_figure("$1,000,000 per occurrence")
 expect not is_lone_figure("3 references") and not is_lone_figure("Maximum 5 pages")
 expect not is_lone_figure("Week 3") and not is_lone_figure("March") and not is_lone_figure("")
