@@ -8,7 +8,7 @@ import ./cues { points_ahead }
 import ./markers { Counter, Marker, bullet_marker, counter_of, is_bullet }
 import ./rows { is_timetable, rows_of }
 import ./sentences { ends_in_abbreviation, later_sentences }
-import ./titles { heads_a_list, is_in_capitals, is_sentence, is_title, is_unnumbered_title }
+import ./titles { heads_a_list, is_in_capitals, is_sentence, is_group_title, is_unnumbered_title }
 import ./words { starts_in_lower_case, word_at, words_of }
 
 pub const no_bullet = Marker { kind: :bullet(""), size: 0 }
@@ -68,7 +68,7 @@ fn begins_groups(block: Block, previous: Block, next: read Block?) -> Bool {
     and item.is_marked_item()
     and not (item.may_begin_section() or item.is_inline or block.marker is not none)
     and previous.marker is none
-    and is_title(block.text)
+    and is_group_title(block.text)
     and points_ahead(previous.text)
 }
 

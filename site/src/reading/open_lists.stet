@@ -5,7 +5,7 @@ import ./blocks { Block }
 import ./counting { follows, series_of, starts_series, steps_between }
 import ./inner_items { comes_next, extends }
 import ./markers { Counter, Kind }
-import ./titles { is_capitalized, is_run_in_title, is_title }
+import ./titles { is_capitalized, is_group_title, is_run_in_title }
 
 // With no headings, each indented list may be under the last item of the one before. Hundreds would
 // freeze the page, so a last item doesn't reach text that has this many lead-ins already.
@@ -104,7 +104,7 @@ pub fn list_of_groups(lists: [OpenList], title: Block) -> Size? {
     or (list.first_group?.ends_in_colon() == true
       and (is_capitalized(title.text) or is_run_in_title(title.text)))
   is_unbroken = lists[depth + 1..].all(inner => inner.lead_ins.any(it => list.item.has(it)))
-  if is_title(title.text) and is_alike and is_unbroken { depth } else { none }
+  if is_group_title(title.text) and is_alike and is_unbroken { depth } else { none }
 }
 
 // The list in which a block's letter or number comes next. An inner list may have reached it too.

@@ -348,7 +348,7 @@ fn Outline.add_bare_item(edit self, block: Block, later: [Block]) {
   @add_item(block, :bullet(""), joined)
   next = later.first_where(it => not it.is_lone_number()) else return
   has_items = next.is_marked_item() and next.marker_size() > 0 and not next.is_inline
-  if joined is none and has_items and not block.is_inline and titles.is_title(block.text) {
+  if joined is none and has_items and not block.is_inline and titles.is_group_title(block.text) {
     @lists[@lists.size - 1].first_group = block
   }
 }

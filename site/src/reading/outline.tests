@@ -430,6 +430,7 @@ table Titles  | titles: List<Text> {
   capitals    | ["TECHNICAL VOLUME", "COST VOLUME", "OTHER FORMS"]
   plain       | ["Technical volume", "Cost volume", "Other forms"]
   counted     | ["Volume 1 – Technical", "Volume 2 – Cost", "Volume 3 – Forms"]
+  with_limits | ["Technical Volume (20 pages)", "Cost Volume (5 pages)", "Other Forms"]
   with_colons | ["Technical Volume:", "Cost Volume:", "Other Forms:"]
 }
 

@@ -49,6 +49,12 @@ pub fn heads_a_list(heading: Str, line: Str) -> Bool {
     and not is_in_capitals(name)
 }
 
+// The title of a group of items may give its limit, as "Cost Volume (5 pages)" does.
+pub fn is_group_title(text: Str) -> Bool {
+  is_title(text)
+    or (text.ends_with(")") and text.cut('(').0 is not "" and is_title(text.cut('(').0.trim()))
+}
+
 pub fn is_in_capitals(text: Str) -> Bool {
   text == text.upper_ascii() and text != text.lower_ascii()
 }
