@@ -39,7 +39,7 @@ fn is_plainly_item(blocks: [Block]) -> Bool {
 }
 
 // Where the numbers after this one stop counting up, if they go back to the request's next section.
-// A list that counts afresh under its own lead-in shows nothing.
+// A list that counts afresh under its own lead-in shows nothing, so the number after it decides.
 pub fn first_step_back(number: [Text], later: [Block], sections: Sections) -> Size? {
   var highest = try values_of(number), other_lists = List<List<Text>>()
   for at, block in later {
@@ -65,13 +65,13 @@ pub fn first_step_back(number: [Text], later: [Block], sections: Sections) -> Si
       }
     }
 
-    other_lists.clear()
     values = try values_of(path)
     if values <= highest or values[0] > highest[0] + 1 {
       is_next = if path is [label] { sections.expects_at_top(label) } else { sections.allows(path) }
       return if is_next { at } else { none }
     }
 
+    if not other_lists.is_empty() { return none }
     highest = values
   }
 
