@@ -67,7 +67,8 @@ A bid from an earlier version is read afresh at its next amendment (see Earlier 
 **Your work stays with the numbered paragraph or the item where you did it, even if that's renumbered. Where the page can't tell two clauses apart, it reopens them.** If the paragraph is removed, the record has your work.
 
 - A paragraph is known first by the sentences that only it has. Next it's known by its number, if the client left a gap in the numbers or sent a notice whose replacements have no numbered text. Otherwise it's the one in its old place that shares the most words with it.
-- So a paragraph that's rewritten where it stands is still that paragraph, and its unchanged sentences keep their verdicts. If one has both moved past others and had its opening reworded, its unchanged sentences come up as reopened or new.
+- A paragraph that's reworded where it stands is still that paragraph. But if over a third of its own words change, and none of its own sentences is left, those that it shares with other paragraphs are reopened. So "lead engineer" can become "chief engineer", but also "lead surveyor", with the resume still met.
+- If a paragraph has both moved past others and had its opening reworded, its unchanged sentences come up as reopened or new.
 - Paragraphs that read alike, and like sentences inside one, are told apart by what stands above them. If one is added or removed beside its twins, all that are left are reopened, and keep the old locations in order.
 - A sentence that moves to another paragraph is reopened, unless it still follows the same sentence, as when a paragraph is split.
 

@@ -5,6 +5,12 @@ import ../reading/counting { steps_between }
 import ./likeness { Terms, least_likeness, reach, same_place_bonus }
 import ./paragraphs { Member, Unit }
 
+// A paragraph whose own words are less alike than this may be about something else.
+const least_sure_likeness = 66
+
+// The wordings that each request has just once, and those that either has more than once.
+pub data Tally { singles: Set<Text>, twins: Set<Text> }
+
 // It isn't sure if another unit could as well have been picked.
 pub data Link { from: Size, to: Size, is_sure: Bool }
 
@@ -24,25 +30,20 @@ type Lineup {
 }
 
 // With `keeps_numbers`, nothing is taken to be renumbered unless its words show that it was.
-// `elsewhere` has the wordings that are known to stand unchanged somewhere.
-pub fn line_up(
-  before: [Unit],
-  after: [Unit],
-  keeps_numbers: Bool,
-  elsewhere: Set<Text>,
-) -> List<Link> {
+pub fn line_up(before: [Unit], after: [Unit], keeps_numbers: Bool, tally: Tally) -> List<Link> {
   var lineup = Lineup { before: slots_of(before), after: slots_of(after) }
   lineup.pair_by_own_words(member => member.key)
   lineup.pair_by_own_words(member => member.words)
   lineup.pair_only_copies()
   lineup.pair_by_number(keeps_numbers)
-  for side in Side.all { lineup.pair_reworded(side, elsewhere) }
+  for side in Side.all { lineup.pair_reworded(side, tally.singles) }
+  lineup.doubt_rewritten(tally)
   twins = lineup.twins()
   lineup.pair_twins_by_what_they_follow(twins)
   lineup.pair_reworded_twins(twins)
   for side in Side.all { lineup.pair_twins(side, must_tally: true) }
   for side in Side.all { lineup.pair_twins(side, must_tally: false) }
-  lineup.doubt_strays()
+  lineup.doubt_strays(tally)
   lineup.links()
 }
 
@@ -240,14 +241,14 @@ fn nearest(ids: [Size?], side: Side) -> List<Int> {
 }
 
 // A unit may be reworded where it stands. One that has moved as well can't be told from a new one.
-fn Lineup.pair_reworded(edit self, side: Side, elsewhere: Set<Text>) {
+fn Lineup.pair_reworded(edit self, side: Side, singles: Set<Text>) {
   ((old_gaps, new_gaps), numbers) = (@neighbors(side), @new_numbers())
   for _, gap in @groups(old_gaps.map(it => some(it)), new_gaps.map(it => some(it))) {
     if gap.before.is_empty() or gap.after.is_empty() { continue }
     old_counts = counts_of(gap.before.map(it => @before[it].text))
     new_counts = counts_of(gap.after.map(it => @after[it].text))
-    was = gap.before.map(it => changed_terms(@before[it], old_counts, new_counts, elsewhere))
-    now = gap.after.map(it => changed_terms(@after[it], new_counts, old_counts, elsewhere))
+    was = gap.before.map(it => changed_terms(@before[it], old_counts, new_counts, singles))
+    now = gap.after.map(it => changed_terms(@after[it], new_counts, old_counts, singles))
     for link in @likeliest_in(gap, was, now, numbers) {
       @pair(gap.before[link.from], gap.after[link.to], is_sure: link.is_sure)
     }
@@ -259,10 +260,10 @@ fn changed_terms(
   slot: Slot,
   own: Map<Text, Int>,
   other: Map<Text, Int>,
-  elsewhere: Set<Text>,
+  singles: Set<Text>,
 ) -> Terms? {
   is_unchanged = own[slot.text] <= (other.get(slot.text) else 0)
-    or (slot.unit.level == :clause and elsewhere.has(slot.text))
+    or (slot.unit.level == :clause and singles.has(slot.text))
   if is_unchanged { none } else { Terms(slot.text) }
 }
 
@@ -325,6 +326,22 @@ fn bonus(was: Unit, now: Unit, new_number: [Text]) -> Int? {
 
   is_numbered = was.level == :section or not new_number.is_empty()
   if is_numbered and was.number == new_number { least_likeness } else { 0 }
+}
+
+fn own_words(unit: Unit, tally: Tally) -> List<Text> {
+  unit.members.map(it => it.words).filter(it => not tally.twins.has(it))
+}
+
+// A paragraph about a surveyor isn't the one about a manager, just because both ask for a resume.
+fn Lineup.doubt_rewritten(edit self, tally: Tally) {
+  for link in @links() {
+    was = own_words(@before[link.from].unit, tally)
+    now = own_words(@after[link.to].unit, tally)
+    if was.is_empty() or now.is_empty() or was.any(it => tally.singles.has(it)) { continue }
+    if Terms(was.join(" ")).likeness(Terms(now.join(" "))) < least_sure_likeness {
+      @in_doubt.add(link.from)
+    }
+  }
 }
 
 // The texts that both sides have, and that either has more than once.
@@ -390,11 +407,12 @@ fn Lineup.pair_groups(edit self, groups: Map<(Int, Text), Group>, must_tally: Bo
 
 // A subsection that's now inside another paragraph may be that one's own. Under another heading,
 // it has changed anyway.
-fn Lineup.doubt_strays(edit self) {
+fn Lineup.doubt_strays(edit self, tally: Tally) {
   (old_parents, new_parents) = (parents_of(@before), parents_of(@after))
   for link in @links() {
     (some(was), some(now)) = (old_parents[link.from], new_parents[link.to]) else continue
     if @before[was].unit.is_headed() or @after[now].unit.is_headed() { continue }
-    if @after[now].partner != was or @in_doubt.has(was) { @in_doubt.add(link.from) }
+    is_twin = own_words(@before[link.from].unit, tally).is_empty()
+    if @after[now].partner != was or (is_twin and @in_doubt.has(was)) { @in_doubt.add(link.from) }
   }
 }

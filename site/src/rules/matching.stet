@@ -4,7 +4,7 @@
 import ../reading/kept_text { may_renumber }
 import ./document { Document, Notice }
 import ./likeness { Terms, least_likeness, reach, same_place_bonus }
-import ./lineup { Link, line_up }
+import ./lineup { Link, Tally, line_up }
 import ./paragraphs { Unit, key_of, sections_of }
 
 // `origins` has the old clause that each new one came from. A new one is `in_doubt` if it may well
@@ -56,10 +56,10 @@ pub fn matching_of(before: Document, after: Document) -> Matching {
   (old_kept, new_kept) = (kept_from(before, before.notices), kept_from(after, before.notices))
   for at in 0..min(old_kept.size, new_kept.size) { pairing.pair(old_kept[at], new_kept[at]) }
 
-  (single, twins) = singles_and_twins(before, after)
+  tally = tally_of(before, after)
   keeps_numbers = after.notices.get(before.notices.size) is some(it) and not may_renumber(it.text)
   var in_doubt = Set<Size>()
-  for link in links_within(sections_of(before), sections_of(after), keeps_numbers, single) {
+  for link in links_within(sections_of(before), sections_of(after), keeps_numbers, tally) {
     pairing.pair(link.from, link.to)
     if not link.is_sure { in_doubt.add(link.to) }
   }
@@ -67,14 +67,13 @@ pub fn matching_of(before: Document, after: Document) -> Matching {
   followed = copy pairing.origins
   pairing.pair_only_copies(keys_of(before), keys_of(after))
   pairing.pair_only_copies(by_words(before), by_words(after))
-  pairing.pair_next_sentences(before, after, twins)
+  pairing.pair_next_sentences(before, after, tally.twins)
   in_doubt = with_moved(in_doubt, followed, pairing.origins, after)
-  pairing.pair_alike(before, after, twins)
+  pairing.pair_alike(before, after, tally.twins)
   Matching { origins: pairing.origins, in_doubt }
 }
 
-// The wordings that each request has just once, and those that either has more than once.
-fn singles_and_twins(before: Document, after: Document) -> (Set<Text>, Set<Text>) {
+fn tally_of(before: Document, after: Document) -> Tally {
   var counts = Map<Text, [Int; 2]>()
   for side, document in [before, after] {
     for index, clause in document.clauses {
@@ -83,27 +82,22 @@ fn singles_and_twins(before: Document, after: Document) -> (Set<Text>, Set<Text>
     }
   }
 
-  (
-    Set.of(counts.keys().filter(it => counts[it] == [1, 1])),
-    Set.of(counts.keys().filter(it => counts[it].any(count => count > 1))),
-  )
+  Tally {
+    singles: Set.of(counts.keys().filter(it => counts[it] == [1, 1])),
+    twins: Set.of(counts.keys().filter(it => counts[it].any(count => count > 1))),
+  }
 }
 
 // Links the clauses of each pair of units. They're no surer than the units are.
-fn links_within(
-  before: [Unit],
-  after: [Unit],
-  keeps_numbers: Bool,
-  single: Set<Text>,
-) -> List<Link> {
-  line_up(before, after, keeps_numbers, single).flat_map(link => {
+fn links_within(before: [Unit], after: [Unit], keeps_numbers: Bool, tally: Tally) -> List<Link> {
+  line_up(before, after, keeps_numbers, tally).flat_map(link => {
     (was, now) = (before[link.from], after[link.to])
     if was.members is [old] and now.members is [new] and old.words == new.words
         or (was.level == :clause and now.level == :clause) {
       return [Link { ..link, from: was.members[0].index, to: now.members[0].index }]
     }
 
-    links_within(was.parts(), now.parts(), keeps_numbers, single)
+    links_within(was.parts(), now.parts(), keeps_numbers, tally)
       .map(it => Link { ..it, is_sure: it.is_sure and link.is_sure })
   })
 }
@@ -159,6 +153,15 @@ fn Pairing.pair_only_copies(edit self, old_keys: [Text], new_keys: [Text]) {
   }
 }
 
+fn only_positions(keys: [Text]) -> Map<Text, Size?> {
+  var positions = Map<Text, Size?>()
+  for at, key in keys {
+    positions[key] = if positions.has(key) { none } else { at }
+  }
+
+  positions
+}
+
 // A twin that has no number of its own stays with the clause that it follows, even if that's now
 // read as being in another list or paragraph.
 fn Pairing.pair_next_sentences(edit self, before: Document, after: Document, twins: Set<Text>) {
@@ -171,15 +174,6 @@ fn Pairing.pair_next_sentences(edit self, before: Document, after: Document, twi
     is_alike = old == new or Terms(old).likeness(Terms(new)) >= least_likeness
     if is_alike and (twins.has(old) or twins.has(new)) { @pair(from, to) }
   }
-}
-
-fn only_positions(keys: [Text]) -> Map<Text, Size?> {
-  var positions = Map<Text, Size?>()
-  for at, key in keys {
-    positions[key] = if positions.has(key) { none } else { at }
-  }
-
-  positions
 }
 
 // A clause that has both moved and been reworded. `twins` have no say here, and where one has gone,

@@ -249,3 +249,17 @@ test "a ruling lapses if one of its clauses may be another with the same words" 
   expect bid.amended(read("{source}\nWe pay.")).rulings.size == 2
   expect bid.amended(read(source.replace("{limit}{limit}", limit))).rulings.is_empty()
 }
+
+test "a paragraph that's rewritten where it stands keeps its location, but is no longer met" (
+  layout: Layout,
+) {
+  source = staffing(layout, 2, count_to(2).map(id => Post { id, number: id }))
+  bid = with_cvs(source).amended(read(source.replace("lead0 officer0", "surveyor")))
+  expect work_on_resumes(bid) == [("CV 0", false), ("CV 1", true)]
+}
+
+test "so does one that a notice rewrites" {
+  notice = `In Section 2.1, replace "project manager" with "surveyor".`
+  expect resumes(noticed(with_manager_cv(), notice))
+    == ["2.1 | Reopened | Manager CV", "2.2 | To do | "]
+}
