@@ -1,5 +1,4 @@
-import ../rules/review { queue_lines, review_of }
-import ./page_breaks { amended, met, reading_of, statuses }
+import ../testing/bids { met, queue_lines, reading_of, reissued, review_of, statuses }
 
 fn texts(source: Str) -> List<Text> { blocks_of(source).map(block => block.text) }
 
@@ -44,7 +43,7 @@ test "a figure that a PDF wrapped stays in its sentence, and an amendment to it 
   bid = met("4.1 Format\n{sentence}\nMargins must be one inch.")
   expect queue_lines(bid.review)
     == ["4.1 Format | {sentence.replace("\n", " ")}", "4.1 Format | Margins must be one inch."]
-  expect statuses(amended(bid, "1.5", "2.5")) == ["Reopened", "Met"]
+  expect statuses(reissued(bid, "1.5", "2.5")) == ["Reopened", "Met"]
 }
 
 test "a sentence that names an attachment at the start of a line doesn't begin it" {

@@ -1,6 +1,5 @@
 import ../rules/bid { Bid }
-import ../rules/review { open_wordings, queue_lines, review_of }
-import ./page_breaks { amended, met }
+import ../testing/bids { bid_of, met, open_wordings, queue_lines, reissued, review_of }
 
 pub const bonds = """
   1. Bonds
@@ -14,18 +13,18 @@ pub fn without_bonds(source: Str = bonds) -> Bid {
   var review = review_of(source)
   for index in review.queue() { expect review.decide(index, :background) }
   for index in review.unflagged() { review.set_swept(index, true) }
-  Bid { name: "Ferries", review }
+  bid_of(review)
 }
 
 test "ticking both boxes reopens both items" {
-  bid = amended(without_bonds(), "☐", "☒")
+  bid = reissued(without_bonds(), "☐", "☒")
   expect bid.amendments[0].changes.map(it => "{it.effect.name}: {it.after}")
     == ["reworded: ☒ Bid bond", "reworded: ☒ Performance bond"]
   expect bid.review.open_count() == 2
 }
 
 test "ticking one box reopens just its item, and leaves the list whole" {
-  bid = amended(without_bonds(), "☐ Bid", "{each("☒", "☑")} Bid")
+  bid = reissued(without_bonds(), "☐ Bid", "{each("☒", "☑")} Bid")
   expect open_wordings(bid.review) == ["☒ Bid bond"]
   expect queue_lines(bid.review)
     == ["☒ Bid bond", "Performance bond"].map(it => "1 Bonds | {bonds.lines()[1]} > {it}")
@@ -33,12 +32,12 @@ test "ticking one box reopens just its item, and leaves the list whole" {
 
 test "two lines that swap their boxes are both open" {
   before = "☐ Attendance is mandatory.\n☒ Attendance is optional."
-  bid = amended(met(before), before, "☒ Attendance is mandatory.\n☐ Attendance is optional.")
+  bid = reissued(met(before), before, "☒ Attendance is mandatory.\n☐ Attendance is optional.")
   expect open_wordings(bid.review) == ["☒ Attendance is mandatory.", "Attendance is optional."]
 }
 
 test "another bullet reopens nothing" {
-  bid = amended(without_bonds(source: bonds.replace("☐", "•")), "•", "-")
+  bid = reissued(without_bonds(source: bonds.replace("☐", "•")), "•", "-")
   expect bid.review.open_count() == 0 and bid.amendments[0].changes == []
 }
 
@@ -71,7 +70,7 @@ test "any boxes make one list, and a reissue reopens just those that it ticks or
   set_time_limit(2m)
   (between, after_box) = each(("\n", " "), ("\n", "\t"), ("\n\n", " "), ("\n", "\n"), (" ", " "))
   before = form(style, ticks.map(it => it.0), between, after_box)
-  bid = amended(met(before), before, form(style, ticks.map(it => it.1), between, after_box))
+  bid = reissued(met(before), before, form(style, ticks.map(it => it.1), between, after_box))
   (review, queue) = (bid.review, bid.review.queue())
   expect queue.map(it => review.is_open(it)) == ticks.map(it => it.0 != it.1)
   expect queue.all(it => review.document.clauses[it].lead_ins == [1])

@@ -1,6 +1,5 @@
 import ../rules/basis { cited_by, wordings }
-import ../rules/review { find, review_of }
-import ./page_breaks { amended, met, statuses }
+import ../testing/bids { met, reissued, review_of, statuses }
 import ./reader { read_request }
 
 const request = """
@@ -75,13 +74,13 @@ expect cited("Sign Annexes C and D.") == ["Annex C: ", "Annex D: "]
 
 test "an amendment to the second of two cited items reopens the clause that cites them" {
   bid = met("Price Section 1.2(a) and (b), please.\n\n{request}")
-  expect statuses(amended(bid, "water", "water daily")) == ["Reopened"]
+  expect statuses(reissued(bid, "water", "water daily")) == ["Reopened"]
 }
 
 test "an amendment reopens a heading that cites it, if she has put that on the checklist" {
   var bid = met("3.3 Insurance\nWe like $1M.\n4.1 Certificate for Section 3.3")
   expect bid.review.decide(2, :mandatory)
-  expect statuses(amended(bid, "$1M", "$2M")) == ["Reopened"]
+  expect statuses(reissued(bid, "$1M", "$2M")) == ["Reopened"]
 }
 
 // Three sections, each with three subsections of three items. An item's words say where it is.

@@ -1,7 +1,5 @@
 // Deleting a section or an item renumbers nothing, so the counting has to go on past a gap.
-import ../rules/review { open_wordings }
-import ./page_breaks { amended, met, statuses }
-import ./reader { shape }
+import ../testing/bids { met, open_wordings, reissued, shape, statuses }
 
 pub const request = """
   1. Timetable
@@ -24,7 +22,7 @@ pub const numbered_request: Text =
   request.replace("(a)", "1.").replace("(b)", "2.").replace("(c)", "3.")
 
 test "deleting item 2 by hand leaves item 3 an item, and reopens nothing" {
-  bid = amended(met(numbered_request), "2. A work plan.\n", "")
+  bid = reissued(met(numbered_request), "2. A work plan.\n", "")
   expect open_wordings(bid.review) == [] and statuses(bid) == List.filled(7, "Met")
   expect shape(bid.review.document.source)
     .has("2.2(3) Content | Each proposal must include: > Three references.")

@@ -1,4 +1,5 @@
-import ./reader { Scrap, read, text_from }
+import ../testing/bids { read }
+import ./reader { Scrap, text_from }
 
 // Each figure as "topic: its words".
 fn found(source: Str) -> List<Text> {

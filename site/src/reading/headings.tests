@@ -1,5 +1,4 @@
-import ./page_breaks { amended, met, statuses }
-import ./reader { read }
+import ../testing/bids { met, read, reissued, statuses }
 
 // The ways to number three levels of headings. `#` counts each level's headings in the one above,
 // `+` counts them through the request, and `^` is the count of the level above.
@@ -70,7 +69,7 @@ test "retitling any heading reopens just the clauses inside it, however they're 
   set_time_limit(2m)
   scheme = Scheme.all[each(0..Scheme.all.size)]
   title = positions[pick].titles()[depth]
-  expect statuses(amended(met(request_in(scheme)), "{title}\n", "{title} Extras\n"))
+  expect statuses(reissued(met(request_in(scheme)), "{title}\n", "{title} Extras\n"))
     == positions.map(at => Text(if at.titles().has(title) { "Reopened" } else { "Met" }))
 }
 

@@ -1,7 +1,4 @@
-import ../rules/review { queue_lines, review_of }
-import ../rules/sweep { swept_quotes }
-import ./page_breaks { amended, met, statuses }
-import ./reader { shape }
+import ../testing/bids { met, queue_lines, reissued, review_of, shape, statuses, swept_quotes }
 
 pub const sub_numbered = """
   4.2 Content
@@ -144,9 +141,9 @@ test "an inner item is under its item, whatever stands between them and whicheve
 test "an amendment to an inner item reopens what cites it, and not what cites a section" {
   citing = "\n4.4 Sign item 1.1.\n4.5 Sign Section 1.1.\n4.6 Sign Section 1.2."
   bid = met("1.1 We sail.\n{sub_numbered}{citing}")
-  expect statuses(amended(bid, "The name", "The full name")).last_items(3)
+  expect statuses(reissued(bid, "The name", "The full name")).last_items(3)
     == ["Reopened", "Met", "Met"]
-  expect statuses(amended(bid, "an officer", "a director")).last_items(3)
+  expect statuses(reissued(bid, "an officer", "a director")).last_items(3)
     == ["Met", "Met", "Reopened"]
 }
 

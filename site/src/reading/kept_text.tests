@@ -1,7 +1,8 @@
 import ../rules/document { Document }
 import ../rules/notices { plan_for, with_notice }
+import ../testing/bids { line_for, read }
 import ./counting { request }
-import ./reader { read, with_request }
+import ./reader { with_request }
 
 fn taken(notice: Str) -> Document {
   with_notice(read(request), "Addendum 1", plan_for(request, notice, []))
@@ -13,9 +14,7 @@ fn kept(notice: Str) -> List<Text> {
   document = taken(notice)
   var lines = List<Text>()
   for index, clause in document.clauses {
-    if not clause.is_in_notice() { continue }
-    chain = (clause.lead_ins + [index]).map(it => document.wording(it))
-    lines.push("{clause.role.name} {clause.place.title()} | {chain.join(" > ")}")
+    if clause.is_in_notice() { lines.push("{clause.role.name} {line_for(document, index)}") }
   }
 
   lines

@@ -1,8 +1,8 @@
 import ../rules/checklist { checklist }
 import ../rules/scopes { scopes }
 import ../sample/sample
-import ./page_breaks { met, reading_of, statuses }
-import ./reader { Scrap, read, text_from }
+import ../testing/bids { met, read, reading_of, statuses }
+import ./reader { Scrap, text_from }
 
 pub const line_breaks: List<Text> = ["\u{b}", "\u{85}", "\u{2028}", "\u{2029}", "\r"]
 

@@ -1,5 +1,5 @@
 import ../rules/document { on_one_line }
-import ../rules/review { open_wordings, queue_lines, review_of }
+import ../testing/bids { open_wordings, queue_lines, review_of }
 import ./blocks { blocks_of }
 
 // Each block's text, with a star before those that have a marker.

@@ -1,9 +1,8 @@
 import ../rules/checklist { checklist }
-import ../rules/review { open_wordings, queue_lines, review_of }
-import ../rules/sweep { swept_quotes }
+import ../testing/bids {
+  met, open_wordings, queue_lines, reissued, review_of, shape, statuses, swept_quotes,
+}
 import ./outline { Marking, cut_item, sections_below, services }
-import ./page_breaks { amended, met, statuses }
-import ./reader { shape }
 
 test "the sentence under each bullet is queued with the lead-in and the bullet" {
   review = review_of(services)
@@ -57,8 +56,8 @@ test "what's under an item is on the checklist, and is reopened with it or by it
     == ["4.2(A) Content", "4.2(A) Content", "4.2(B) Content", "4.2(B) Content", "4.3 Price"]
   expect entries[3].quote == "Three public clients, with telephone numbers."
   expect entries[3].lead_ins == ["Each proposal must include:", "B. References"]
-  expect statuses(amended(bid, "Three", "Five")) == ["Met", "Met", "Met", "Reopened", "Met"]
-  expect statuses(amended(bid, "B. References", "B. Local References"))
+  expect statuses(reissued(bid, "Three", "Five")) == ["Met", "Met", "Met", "Reopened", "Met"]
+  expect statuses(reissued(bid, "B. References", "B. Local References"))
     == ["Met", "Met", "Reopened", "Reopened", "Met"]
 }
 
@@ -105,7 +104,7 @@ test "in any list, just the text that's under an item has it as a lead-in, and i
   for (words, reworded) in [
     ("Work Plan", "Work Plan Outline"), ("must include", "must all include"),
   ] {
-    expect statuses(amended(bid, words, reworded))
+    expect statuses(reissued(bid, words, reworded))
       == queue.map(it => Text(if it.contains(words) { "Reopened" } else { "Met" }))
   }
 }
@@ -142,9 +141,9 @@ test "text under an item is reopened by any of the item's sentences, and reopens
   bid = met(
     "1. Work\nSend:\n(a) A plan. We read it.\nTwo copies.\n(b) A map.\n2. Fees\nPrice item 1(a), please."
   )
-  expect statuses(amended(bid, "We read", "We all read"))
+  expect statuses(reissued(bid, "We read", "We all read"))
     == ["Met", "Reopened", "Reopened", "Met", "Reopened"]
-  expect statuses(amended(bid, "Two", "Ten")) == ["Met", "Met", "Reopened", "Met", "Reopened"]
+  expect statuses(reissued(bid, "Two", "Ten")) == ["Met", "Met", "Reopened", "Met", "Reopened"]
 }
 
 test "an indented lead-in after the last item is under it, but hundreds of them don't pile up" {

@@ -1,6 +1,4 @@
-import ../rules/review { queue_lines, review_of }
-import ../rules/sweep { swept_quotes }
-import ./reader { shape }
+import ../testing/bids { queue_lines, review_of, shape, swept_quotes }
 
 // The queue's lines for the clauses that begin with a number, a letter or a bullet.
 fn queued_items(source: Str) -> List<Text> {

@@ -1,30 +1,11 @@
 import unicode/wrapping
-import ../rules/basis { basis_of }
-import ../rules/bid { Bid }
 import ../rules/conflicts { conflicts_among, figure_text }
 import ../rules/matrix { rows }
-import ../rules/review { open_wordings, queue_lines, review_of }
-import ../rules/sweep { swept_quotes }
 import ../sample/sample
+import ../testing/bids {
+  met, open_wordings, queue_lines, read, reading_of, reissued, review_of, statuses, swept_quotes,
+}
 import ./figures { figures_in }
-import ./reader { read }
-
-// A bid in which all that's queued is mandatory, and has been met.
-pub fn met(source: Str) -> Bid {
-  var review = review_of(source)
-  for index in review.queue() {
-    expect review.decide(index, :mandatory)
-    review.set_done(index, true)
-  }
-
-  Bid { name: "Ferries", review }
-}
-
-pub fn amended(bid: Bid, from: Str, to: Str) -> Bid {
-  bid.amended(read(bid.review.document.source.replace(from, to)))
-}
-
-pub fn statuses(bid: Bid) -> List<Text> { rows(bid, []).map(row => row.status) }
 
 test "a list carries on past a running header, which is swept" {
   page_break = each("Page # of 12\nCity of Alder Creek", "City of Alder Creek\nPage # of 12")
@@ -61,7 +42,7 @@ test "a sentence that goes on with a capital on the next page is quoted and reop
     """
   bid = met("4.1 Reports\n{sentence}")
   expect rows(bid, []).map(row => row.quote) == [sentence]
-  expect rows(amended(bid, "30 days", "10 days"), []).map(row => "{row.status}: {row.quote}")
+  expect rows(reissued(bid, "30 days", "10 days"), []).map(row => "{row.status}: {row.quote}")
     == ["Reopened: {sentence.replace("30 days", "10 days")}"]
 }
 
@@ -75,8 +56,8 @@ const copies = """
   """
 
 test "renumbering or removing a page number reopens nothing" {
-  renumbered = amended(met(copies), "of 12", "of 13")
-  for bid in [renumbered, amended(renumbered, "Page 4 of 13\n", "")] {
+  renumbered = reissued(met(copies), "of 12", "of 13")
+  for bid in [renumbered, reissued(renumbered, "Page 4 of 13\n", "")] {
     expect statuses(bid) == ["Met", "Met"] and open_wordings(bid.review) == []
   }
 }
@@ -129,8 +110,7 @@ test "blank lines around a page break end no sentence or list, and still set off
     ("Bids must be sealed.\n\n", "Late bids\nThey must go back."),
     ("Bids shall include:\nA plan\n\n", "FEES\nThey must be paid."),
   )
-  expect findings("{above.trim()}\n\nPage 3\n\n{below}", :number)
-    == findings(above + below, :number)
+  expect reading_of("{above.trim()}\n\nPage 3\n\n{below}") == reading_of(above + below)
 }
 
 test "a blank line on one side of a page break counts, unless it's in the middle of a sentence" {
@@ -141,7 +121,7 @@ test "a blank line on one side of a page break counts, unless it's in the middle
     ("The Consultant shall deliver the final report to the Harbor", "\n", "Authority."),
     ("• A copy for the", "\n", "City Clerk."),
   )
-  expect findings("{above}{page_break}{below}", :number) == findings("{above}{gap}{below}", :number)
+  expect reading_of("{above}{page_break}{below}") == reading_of("{above}{gap}{below}")
 }
 
 test "a footer keeps its verdict when it moves, and is unread again when it's reworded" {
@@ -149,11 +129,11 @@ test "a footer keeps its verdict when it moves, and is unread again when it's re
   var bid = met("1. Work\nMow it.\n{footer}2. Fees\nNone.\n{footer}")
   index = bid.review.size() - 1
   bid.review.set_swept(index, true)
-  expect not amended(bid, "faxes", "emails").review.marks[index].is_swept
+  expect not reissued(bid, "faxes", "emails").review.marks[index].is_swept
   expect bid.review.decide(index, :mandatory)
   expect statuses(bid.amended(read("1. Work\nMow it.\n2. Fees\n{footer}None.\n{footer}")))
     == ["To do"]
-  expect statuses(amended(bid, "faxes", "faxes or emails")) == ["Reopened"]
+  expect statuses(reissued(bid, "faxes", "faxes or emails")) == ["Reopened"]
 }
 
 // The lines of a page break, with # for the page's number, and those of them that need reading.
@@ -180,29 +160,8 @@ fn paginated(lines: [Text], chosen: [Int], style: Style, margin: Str = "") -> Te
   text
 }
 
-// All that the page makes of a request, apart from its headers and footers: its clauses, its queue,
-// its figures and its conflicts.
-fn findings(source: Str, style: Style) -> List<Text> {
-  review = review_of(source)
-  document = review.document
-  var found = queue_lines(review)
-  for index, clause in document.clauses {
-    basis = basis_of(document, index)
-    if clause.role == :page_mark or style.running.has(basis.wording) { continue }
-    found.push("{clause.place.title()} | {clause.role.name} | {basis.wording}")
-    found.append(basis.lead_ins + clause.citations.map(it => it.label) + basis.cited)
-  }
-
-  figures = figures_in(document).filter(it => document.clauses[it.clause].role != :running_line)
-  found
-    + figures.map(it => "{it.topic else "?"}: {figure_text(document, it)}")
-    + conflicts_among(document, figures).map(it => it.id)
-}
-
-pub fn reading_of(source: Str) -> List<Text> { findings(source, :number) }
-
 fn expect_no_difference(plain: Str, broken: Str, style: Style) {
-  expect findings(broken, style) == findings(plain, style)
+  expect reading_of(broken, running: style.running) == reading_of(plain, running: style.running)
   swept = swept_quotes(review_of(broken))
   expect style.running.all(line => swept.has(line))
   for (before, after) in [(plain, broken), (broken, plain)] {

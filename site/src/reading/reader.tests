@@ -1,19 +1,5 @@
+import ../testing/bids { read, shape }
 import ./words
-
-pub fn read(source: Str) -> Document { read_request(source) else panic("there's no text") }
-
-// Each clause but the headings, as "section | lead-in > wording".
-pub fn shape(source: Str) -> List<Text> {
-  document = read(source)
-  var lines = List<Text>()
-  for index, clause in document.clauses {
-    if clause.role is :heading | :page_mark { continue }
-    chain = (clause.lead_ins + [index]).map(it => document.wording(it))
-    lines.push("{clause.place.title()} | {chain.join(" > ")}")
-  }
-
-  lines
-}
 
 test "each sentence is a clause, in the section that it stands in" {
   expect shape("Hello.\n\n4. Format\n4.1 Limits. Be brief. Be clear.\n4.2 Bids must be signed.")

@@ -1,9 +1,6 @@
 import ../rules/checklist { checklist }
-import ../rules/conflicts { conflicts_among, figure_text }
-import ../rules/review { queue_lines, review_of }
-import ./figures { figures_in }
-import ./page_breaks { met, statuses }
-import ./reader { read }
+import ../rules/conflicts { conflicts_in, figure_text }
+import ../testing/bids { met, queue_lines, read, review_of, statuses }
 
 fn limits(work: Int, staffing: Int) -> Text {
   """
@@ -139,8 +136,7 @@ test "a figure joins nothing outside such a list, and an item that only has a nu
 test "a timetable's row is paired with a deadline that differs" {
   terms = "2. Terms\nProposals must be received by March 19, 2027."
   document = read("{timetable("March 5, 2027", "March 12, 2027")}\n{terms}")
-  expect conflicts_among(document, figures_in(document)).map(it => figure_text(document, it.first))
-    == ["March 12, 2027"]
+  expect conflicts_in(document).map(it => figure_text(document, it.first)) == ["March 12, 2027"]
 }
 
 test "a long row that ends in a month doesn't take in the next section" {

@@ -1,7 +1,6 @@
 import ../rules/basis { cited_by, wordings }
 import ../rules/checklist { checklist }
-import ../rules/review { find, open_wordings, review_of }
-import ./page_breaks { amended, met }
+import ../testing/bids { find, met, open_wordings, reissued, review_of }
 
 fn sections_of(source: Str) -> List<Text> { checklist(met(source).review).map(it => it.section) }
 
@@ -45,11 +44,11 @@ test "a citation means the clause in the part that it names, or else in its own"
 
 test "an amendment to one part reopens nothing in another that doesn't cite it" {
   bid = met(two_parts)
-  expect open_wordings(amended(bid, "six", "eight").review) == [
+  expect open_wordings(reissued(bid, "six", "eight").review) == [
     "The Supplier shall deliver eight workshops.",
     "The Supplier shall report on the workshops in paragraph 2.1.",
   ]
-  expect open_wordings(amended(bid, "must be signed", "must be signed in ink").review)
+  expect open_wordings(reissued(bid, "must be signed", "must be signed in ink").review)
     == ["Tenders must be signed in ink.", "Reports shall be signed as in paragraph 2.1 of Part 1."]
 }
 
@@ -253,7 +252,7 @@ test "an attachment begins, though it's below an empty one or is headed again on
 test "Exhibit A-1 is a section, and an amendment to it reopens what cites it" {
   bid = met("1.1 You must sign Exhibit A-1.\n\nEXHIBIT A-1 – PRICES\nState a price.")
   expect checklist(bid.review).map(it => it.section) == ["1.1", "Exhibit A-1 PRICES"]
-  expect open_wordings(amended(bid, "a price", "a fee").review)
+  expect open_wordings(reissued(bid, "a price", "a fee").review)
     == ["You must sign Exhibit A-1.", "State a fee."]
 }
 

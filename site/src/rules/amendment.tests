@@ -1,7 +1,7 @@
-import ../reading/page_breaks { met, statuses }
-import ../reading/reader { read }
-import ./matching { matching_of }
-import ./review { decide, find, open_wordings, review_of }
+import ../testing/bids {
+  bid_of, decide, find, met, open_wordings, read, reissued, review_of, statuses,
+}
+import ./bid { Bid }
 
 const request = """
   1. Format
@@ -18,20 +18,16 @@ const request = """
   """
 
 // Every clause in the queue is mandatory, but for the repeat in 2.3.
-fn finished() -> Review {
+fn finished() -> Bid {
   var review = review_of(request)
   for index in review.queue() { expect review.decide(index, :mandatory) }
   decide(edit review, "Sign your", :repeat(find(review, "Bids must be signed")))
-  review
+  bid_of(review)
 }
 
-fn amended(review: Review, from: Str, to: Str) -> Review {
-  after = read(review.document.source.replace(from, to))
-  found = matching_of(review.document, after)
-  amend(review, after, found.origins, found.in_doubt, 1)
+fn reopened_by(from: Str, to: Str) -> List<Text> {
+  open_wordings(reissued(finished(), from, to).review)
 }
-
-fn reopened_by(from: Str, to: Str) -> List<Text> { open_wordings(amended(finished(), from, to)) }
 
 test "a changed clause is reopened, with the one that cites it and no others" {
   expect reopened_by("30 pages", "25 pages")
@@ -61,7 +57,7 @@ test "a repeat is reopened if its original changes or goes, and otherwise follow
   expect reopened_by("be signed", "be signed in ink")
     == ["Bids must be signed in ink.", "Sign your bid."]
   expect reopened_by("1.2 Bids must be signed.\n", "") == ["Sign your bid."]
-  moved = amended(finished(), "1. Format", "Welcome.\n\n1. Format")
+  moved = reissued(finished(), "1. Format", "Welcome.\n\n1. Format").review
   expect moved.marks[find(moved, "Sign your")].verdict == :repeat(find(moved, "Bids must be sig"))
 }
 
@@ -75,11 +71,12 @@ test "unflagged text is queued once it's reworded, but not for a new heading" {
 }
 
 test "two amendments in a row show the wording that the verdict was given for" {
-  var review = finished()
+  var review = finished().review
   index = find(review, "Bids must fit")
   review.assign(index, "Ana")
   review.set_done(index, true)
-  mark = amended(amended(review, "30 pages", "25 pages"), "25 pages", "20 pages").marks[index]
+  bid = reissued(reissued(bid_of(review), "30 pages", "25 pages"), "25 pages", "20 pages")
+  mark = bid.review.marks[index]
   expect mark.owner == "Ana" and not mark.is_done and mark.latest_kind() == :mandatory
   expect mark.reopening?.cause is some(:amended(_, before))
     and before.wording == "Bids must fit in 30 pages."
@@ -88,13 +85,14 @@ test "two amendments in a row show the wording that the verdict was given for" {
 test "a list that she made binding stays queued while its lead-in is reopened" {
   var review = review_of("1. Maps\nWe read:\n(a) charts.")
   decide(edit review, "We read", :mandatory)
-  expect open_wordings(amended(review, "1. Maps", "1. Plans")) == ["We read:", "charts."]
+  expect open_wordings(reissued(bid_of(review), "1. Maps", "1. Plans").review)
+    == ["We read:", "charts."]
 }
 
 test "an item is reopened if what its lead-in cites has changed" {
   var review = review_of("1.1 We use ink.\n1.2 As Section 1.1 says, sign:\n(a) the form.")
   decide(edit review, "the form", :mandatory)
-  expect open_wordings(amended(review, "ink", "pencil")).has("the form.")
+  expect open_wordings(reissued(bid_of(review), "ink", "pencil").review).has("the form.")
 }
 
 test "a reference to a letter that two lists use is reopened by either list's lead-in" {
@@ -109,7 +107,8 @@ test "a reference to a letter that two lists use is reopened by either list's le
     2.1 Prices for Section 1(a) must be firm.
     """)
   decide(edit review, "Prices", :mandatory)
-  changed = amended(review, each("shall include", "may include"), "must not include")
+  changed =
+    reissued(bid_of(review), each("shall include", "may include"), "must not include").review
   expect changed.is_open(find(changed, "Prices"))
 }
 
@@ -117,8 +116,9 @@ test "a reference is reopened if the two clauses that it cites change places" {
   var review =
     review_of("1.1 We use ink.\n1.2 We use chalk.\n1.3 Put Section 1.1 over Section 1.2.")
   decide(edit review, "Put", :mandatory)
-  expect open_wordings(amended(review, "ink.\n1.2 We use chalk", "chalk.\n1.2 We use ink"))
-    == ["Put Section 1.1 over Section 1.2."]
+  expect open_wordings(
+    reissued(bid_of(review), "ink.\n1.2 We use chalk", "chalk.\n1.2 We use ink").review
+  ) == ["Put Section 1.1 over Section 1.2."]
 }
 
 pub const optional_services = """
@@ -135,13 +135,13 @@ pub const optional_services = """
   """
 
 test "a new outer heading reopens what's under it and what cites that, and new numbers don't" {
-  bid = met(optional_services).amended(read(optional_services.replace("Optional", "Required")))
+  bid = reissued(met(optional_services), "Optional", "Required")
   expect statuses(bid) == ["Reopened", "Reopened", "Met", "Reopened"]
   expect bid.amendments[0].changes
       .filter(it => it.was is not none)
       .map(it => { "{it.section} {it.effect.name}" })
     == ["3.1 Surveys heading_changed", "3.2 Workshops heading_changed", "4.2 Price cited_changed"]
-  renumbered = met(optional_services).amended(read(optional_services.replace("\n4.", "\n5.")))
+  renumbered = reissued(met(optional_services), "\n4.", "\n5.")
   expect statuses(renumbered) == ["Met", "Met", "Met", "Met"]
 }
 

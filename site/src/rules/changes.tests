@@ -1,6 +1,5 @@
-import ../reading/reader { read }
+import ../testing/bids { bid_of, decide, find, read, review_of }
 import ./bid { Bid }
-import ./review { decide, find, review_of }
 
 const with_footer = """
   1.1 Send 9 copies.
@@ -24,7 +23,7 @@ fn latest_record(bid: Bid) -> List<Text> {
 test "a mandatory footer is in the record if it's reworded or removed while it's reopened" {
   var review = review_of(with_footer)
   decide(edit review, "No faxes", :mandatory)
-  reopened = footer_to(Bid { name: "Ferries", review }, "No late faxes")
+  reopened = footer_to(bid_of(review), "No late faxes")
   expect latest_record(reopened) == ["reworded | No faxes | mandatory | "]
   expect latest_record(footer_to(reopened, "")) == ["removed | No late faxes | mandatory | "]
   expect latest_record(footer_to(reopened, "No long faxes")) == ["reworded | No late faxes | - | "]
@@ -33,7 +32,7 @@ test "a mandatory footer is in the record if it's reworded or removed while it's
 test "a question about a footer is in the record if the footer is removed" {
   var review = review_of(with_footer)
   review.ask(find(review, "No faxes"), "Will e-mail do?")
-  expect latest_record(footer_to(Bid { name: "Ferries", review }, ""))
+  expect latest_record(footer_to(bid_of(review), ""))
     == ["removed | No faxes | - | Will e-mail do?"]
 }
 
@@ -43,7 +42,7 @@ test "a footer is in the record once she has queued it or given it an owner, and
   review.set_raised(find(review, "No faxes"), is_raised)
   review.assign(find(review, "No faxes"), owner)
   review.set_swept(find(review, "No faxes"), true)
-  record = latest_record(footer_to(Bid { name: "Ferries", review }, each("", "No late faxes")))
+  record = latest_record(footer_to(bid_of(review), each("", "No late faxes")))
   expect record.size == if is_raised or owner == "Ana" { 1 } else { 0 }
 }
 
@@ -52,7 +51,7 @@ test "the record says why each verdict was taken away" {
   var review = review_of(request)
   decide(edit review, "a map", :mandatory)
   decide(edit review, "Send", :repeat(find(review, "a map")))
-  bid = Bid { name: "Ferries", review }
+  bid = bid_of(review)
   expect latest_record(bid.amended(read(request.replace("Work", "Tasks"))))
       .filter(it => not it.ends_with("- | "))
     == ["heading_changed | a map. | mandatory | ", "original_changed | Send a map. | repeat | "]

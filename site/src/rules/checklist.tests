@@ -1,7 +1,5 @@
-import ../reading/reader { read }
+import ../testing/bids { all_mandatory, bid_of, decide, find, noticed, read, reissued, review_of }
 import ./bid { Bid }
-import ./notices { all_mandatory, noticed, reissued }
-import ./review { decide, find, review_of }
 
 const request = """
   4. Format
@@ -32,7 +30,7 @@ test "the checklist has each obligation once, with its lead-in, its section and 
 }
 
 test "a reopened entry stays on the checklist, in its new words" {
-  bid = Bid { name: "Ferries", review: decided() }
+  bid = bid_of(decided())
   entries = checklist(bid.amended(read(request.replace("(b) a price", "(b) a fixed price"))).review)
   expect entries.filter(it => it.is_reopened).map(it => it.quote)
     == ["(b) a fixed price.", "4.3 Send a price."]
@@ -51,9 +49,7 @@ fn plan_in(bid: Bid) -> (Text, Bool) {
   (entry.location, entry.is_done)
 }
 
-fn plan_at(typed: Str) -> Bid {
-  located(Bid { name: "Ferries", review: decided() }, "a plan", typed)
-}
+fn plan_at(typed: Str) -> Bid { located(bid_of(decided()), "a plan", typed) }
 
 test "a location loses the spaces at its ends, of any kind, and no others" {
   space = each(" ", "\t", "\u{a0}", "\u{3000}")

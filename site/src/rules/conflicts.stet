@@ -1,6 +1,6 @@
 // Pairs the page limits and the dates that disagree.
 import ../reading/dates { are_within }
-import ../reading/figures { Figure, Value }
+import ../reading/figures { Figure, Value, figures_in }
 import ../reading/topics { proposal_deadline, technical_proposal, whole_proposal }
 import ./document { Document, on_one_line }
 
@@ -216,6 +216,10 @@ pub fn conflicts_among(document: Document, figures: [Figure]) -> List<Conflict> 
   }
 
   conflicts
+}
+
+pub fn conflicts_in(document: Document) -> List<Conflict> {
+  conflicts_among(document, figures_in(document))
 }
 
 fn id_of(wording: Str, count: Int) -> Text {

@@ -1,12 +1,8 @@
 import time
 import ../reading/dates { months }
-import ../reading/figures { figures_in }
-import ../reading/reader { read }
+import ../testing/bids { read }
 
-fn conflicts(source: Str) -> List<Conflict> {
-  document = read(source)
-  conflicts_among(document, figures_in(document))
-}
+fn conflicts(source: Str) -> List<Conflict> { conflicts_in(read(source)) }
 
 fn pairs(source: Str) -> List<Text> {
   document = read(source)

@@ -1,10 +1,10 @@
 // A bid that an earlier version saved has that version's guesses at its page breaks, sections and
 // lead-ins. It opens as it was saved, and is brought up to date before it's compared with an
 // amendment, so that only the client's changes reopen anything.
-import ../reading/figures { Value, figures_in }
+import ../reading/figures { Value }
 import ../reading/reader { has_same_text, is_read_as_today, read_afresh }
 import ./bid { Bid }
-import ./conflicts { Conflict, conflicts_among }
+import ./conflicts { Conflict, conflicts_in }
 import ./review { Review }
 
 pub fn up_to_date(take bid: Bid) -> Bid {
@@ -26,9 +26,9 @@ pub fn up_to_date(take bid: Bid) -> Bid {
   after = read_afresh(before) else return bid
 
   // A ruling is kept by its pair's topic and wording, either of which may be read differently now.
-  ids = Map.of(conflicts_among(after, figures_in(after)), it => (sides(it), it.id))
+  ids = Map.of(conflicts_in(after), it => (sides(it), it.id))
   var rulings = copy bid.rulings
-  for conflict in conflicts_among(before, figures_in(before)) {
+  for conflict in conflicts_in(before) {
     ruling = bid.rulings.get(conflict.id) else continue
     rulings[ids.get(sides(conflict)) else continue] = ruling
   }

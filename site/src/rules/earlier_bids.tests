@@ -1,11 +1,8 @@
 import json
-import ../reading/figures { figures_in }
-import ../reading/reader { read }
-import ./conflicts { conflicts_among }
+import ../testing/bids { noticed, open_wordings, read }
+import ./conflicts { conflicts_in }
 import ./matrix { rows }
-import ./notices { noticed }
 import ./questions { questions }
-import ./review { open_wordings }
 
 // The page saved this before it knew of page breaks. It has a page number inside a sentence, a
 // header that was taken for a heading, and a sentence that was cut in two. All are marked as met.
@@ -14,8 +11,7 @@ pub const earlier_bid: Str = embed "earlier_bid.json"
 fn entries(bid: Bid) -> List<Text> { rows(bid, []).map(it => "{it.status}, {it.owner}") }
 
 fn asked(bid: Bid) -> List<Text> {
-  document = bid.review.document
-  questions(bid, conflicts_among(document, figures_in(document))).map(it => it.text)
+  questions(bid, conflicts_in(bid.review.document)).map(it => it.text)
 }
 
 test "a new page count reopens only the sentence that an earlier bid had cut in two" {

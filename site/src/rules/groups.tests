@@ -1,12 +1,11 @@
-import ../reading/figures { figures_in }
-import ../reading/reader { read }
-import ./conflicts { conflicts_among }
+import ../testing/bids { read }
+import ./conflicts { conflicts_in }
 
 test "a thing's dates and its page limits are dismissed apart, and three pairs aren't a group" {
   dates = List.filled_by(4, at => "The final report is due May {at + 1}.")
   limits = List.filled_by(4, at => "The final report must fit {at + 1} pages.")
   document = read((dates + limits).join("\n"))
-  conflicts = conflicts_among(document, figures_in(document))
+  conflicts = conflicts_in(document)
   var rulings = Map<Text, Ruling>()
   rulings[conflicts[0].id] = :first_governs
   expect large_groups(conflicts, rulings).map(it => (it.subject, it.count))

@@ -1,11 +1,8 @@
-import ../reading/reader { Scrap, read, text_from }
-import ../reading/figures { figures_in }
-import ../reading/page_breaks { met }
+import ../reading/reader { Scrap, text_from }
+import ../testing/bids { all_mandatory, bid_of, met, noticed, open_wordings, read, review_of }
 import ./bid { Bid }
-import ./conflicts { conflicts_among }
+import ./conflicts { conflicts_in }
 import ./matrix { rows }
-import ./notices { all_mandatory, noticed }
-import ./review { open_wordings, review_of }
 
 fn origins(before: Str, after: Str) -> List<Size?> {
   matching_of(read(before), read(after)).origins
@@ -35,7 +32,7 @@ pub const key_staff = """
 
 // All four clauses are mandatory, and only the manager's resume is met.
 pub fn with_manager_cv() -> Bid {
-  var bid = all_mandatory(Bid { name: "Ferries", review: review_of(key_staff) })
+  var bid = all_mandatory(bid_of(review_of(key_staff)))
   bid.review.locate(2, "Manager CV")
   bid
 }
@@ -245,7 +242,7 @@ test "a ruling lapses if one of its clauses may be another with the same words" 
   source = "1. Format\n{limit}{limit}2. Terms\nBids must fit 8 pages."
   var bid = met(source)
   document = read(source)
-  for it in conflicts_among(document, figures_in(document)) { bid.rulings[it.id] = :no_conflict }
+  for it in conflicts_in(document) { bid.rulings[it.id] = :no_conflict }
   expect bid.amended(read("{source}\nWe pay.")).rulings.size == 2
   expect bid.amended(read(source.replace("{limit}{limit}", limit))).rulings.is_empty()
 }

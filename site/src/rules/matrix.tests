@@ -1,4 +1,4 @@
-import ../reading/page_breaks { met }
+import ../testing/bids { met }
 
 const scraps: List<Text> = [
   "plan", " ", ",", ";", "\"", "'", "\n", "\r\n", "\t", "-", "+", "=", "@", "4.10", "é", "“",

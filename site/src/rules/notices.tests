@@ -1,58 +1,32 @@
 import json
 import unicode/wrapping
 import ../reading/counting { numbered_request, request }
-import ../reading/figures { figures_in }
-import ../reading/page_breaks { met, statuses }
 import ../reading/places { parts }
-import ../reading/reader { read, shape }
+import ../testing/bids {
+  all_mandatory, find, line_for, met, noticed, open_wordings, reissued, shape, statuses,
+  swept_quotes,
+}
 import ./basis { with_lead_ins }
 import ./bid { Bid }
-import ./conflicts { conflicts_among, figure_text }
+import ./conflicts { conflicts_in, figure_text }
 import ./matrix { as_csv, rows }
-import ./review { find, open_wordings, queue_lines }
-import ./sweep { swept_quotes }
 
-pub fn noticed(bid: Bid, notice: Str, name: Text? = none, unticked: [Size] = []) -> Bid {
-  document = bid.review.document
-  plan = plan_for(document.request(), notice, unticked)
-  bid.amended(
-    with_notice(document, name else offered_name(document), plan) else panic("it was refused")
-  )
-}
-
-pub fn reissued(bid: Bid, from: Str, to: Str) -> Bid {
-  document = bid.review.document
-  bid.amended(
-    with_request(document, document.request().replace(from, to)) else panic("there's no text")
-  )
-}
-
-// Each open clause, as "section | lead-in > wording".
 fn open_lines(bid: Bid) -> List<Text> {
-  (queue, lines) = (bid.review.queue(), queue_lines(bid.review))
-  var open = List<Text>()
-  for at, index in queue {
-    if bid.review.is_open(index) { open.push(lines[at]) }
-  }
-
-  open
-}
-
-pub fn all_mandatory(take bid: Bid) -> Bid {
-  for index in bid.review.queue() { expect bid.review.decide(index, :mandatory) }
-  bid
+  bid.review.queue()
+    .filter(it => bid.review.is_open(it))
+    .map(it => line_for(bid.review.document, it))
 }
 
 fn met_count(bid: Bid) -> Int { statuses(bid).count(it => it == "Met") }
 
 fn pairs(bid: Bid) -> List<Text> {
   document = bid.review.document
-  conflicts_among(document, figures_in(document))
+  conflicts_in(document)
     .map(it => "{figure_text(document, it.first)} / {figure_text(document, it.second)}")
 }
 
 // The kept text that a clause's card shows.
-pub fn shown_with(bid: Bid, start: Str) -> List<Text> {
+fn shown_with(bid: Bid, start: Str) -> List<Text> {
   document = bid.review.document
   with_lead_ins(document, bid.remarks_for(find(bid.review, start)))
     .map(it => Text(document.quote(it)))
@@ -263,7 +237,7 @@ test "a clause says who changed it until a reissue rewords it" {
 test "a ruling lapses when kept text cites one of its clauses, and otherwise stands" {
   var bid = noticed(met(request), new_date)
   document = copy bid.review.document
-  bid.rulings[conflicts_among(document, figures_in(document))[0].id] = :second_governs
+  bid.rulings[conflicts_in(document)[0].id] = :second_governs
   expect noticed(bid, "See Section 2.3.").rulings.size == 1
   expect reissued(bid, "fixed", "firm").rulings.size == 1
   expect noticed(bid, "See Section 1.").rulings.is_empty()

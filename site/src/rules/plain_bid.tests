@@ -2,7 +2,7 @@
 // model knows which clause is which, so this tests the reading and the matching, which no claim
 // does.
 import json
-import ../reading/reader { read }
+import ../testing/bids { bid_of, read, review_of }
 import ./bid { Bid }
 import ./checklist { checklist }
 import ./marks { Kind }
@@ -274,7 +274,7 @@ test "a bid agrees with a plain model through any work and any amendments" (
   set_time_limit(2m)
   var model = Model {}
   for shape in [shapes.0, shapes.1, shapes.2] { model.insert(0, shape) }
-  var bid = Bid { name: "Ferries", review: Review(read(model.source())) }
+  var bid = bid_of(review_of(model.source()))
   for at, kind in first_verdicts.first_items(9) {
     work(
       edit model,

@@ -2,13 +2,12 @@
 // knows which line is in which place, so this tests the reading, which no claim does.
 import json
 import ../reading/counting { request }
-import ../reading/page_breaks { met }
-import ../reading/reader { Scrap, read, shape, text_from }
+import ../reading/reader { Scrap, text_from }
 import ../reading/words { words_of }
+import ../testing/bids { all_mandatory, met, noticed, reissued }
 import ./bid { Bid }
 import ./checklist { checklist }
-import ./notices { all_mandatory, noticed, plan_for, reissued }
-import ./review { open_wordings }
+import ./notices { plan_for }
 import ./sweep { stretches }
 
 type Pick = Int where 0 <= it < 3

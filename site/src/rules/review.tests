@@ -1,34 +1,4 @@
-import ../reading/reader { read_request }
-
-pub fn review_of(source: Str) -> Review {
-  Review(read_request(source) else panic("it has no text"))
-}
-
-// The position of the clause that begins with these words.
-pub fn find(review: Review, start: Str) -> Size {
-  for index in 0..review.size() {
-    if review.document.wording(index).starts_with(start) { return index }
-  }
-
-  panic("no clause begins with those words")
-}
-
-pub fn decide(edit review: Review, start: Str, verdict: Verdict) {
-  expect review.decide(find(review, start), verdict)
-}
-
-pub fn open_wordings(review: Review) -> List<Text> {
-  review.queue().filter(index => review.is_open(index)).map(index => review.document.wording(index))
-}
-
-// Each queued clause, as "section | lead-in > wording".
-pub fn queue_lines(review: Review) -> List<Text> {
-  review.queue().map(index => {
-    clause = review.document.clauses[index]
-    chain = (clause.lead_ins + [index]).map(it => review.document.wording(it))
-    "{clause.place.title()} | {chain.join(" > ")}"
-  })
-}
+import ../testing/bids { decide, find, open_wordings, review_of }
 
 const request = """
   1. Format

@@ -1,8 +1,8 @@
 // Carries the rulings on conflicts over to an amended document. Pairs with the same words have ids
 // that differ only by a count, so a ruling has to follow its clauses, and not its id.
-import ../reading/figures { Figure, figures_in }
+import ../reading/figures { Figure }
 import ./basis { Basis, basis_of }
-import ./conflicts { Conflict, Ruling, conflicts_among }
+import ./conflicts { Conflict, Ruling, conflicts_in }
 import ./document { Document, on_one_line }
 import ./remarks { is_remarked_on, remarked_on }
 
@@ -23,10 +23,6 @@ fn pair_of(document: Document, conflict: Conflict, clauses: (Size?, Size?)) -> P
     first: side_of(document, conflict.first, clauses.0),
     second: side_of(document, conflict.second, clauses.1),
   }
-}
-
-fn conflicts_in(document: Document) -> List<Conflict> {
-  conflicts_among(document, figures_in(document))
 }
 
 // Whether a figure's clause came from another figure's, and all that a verdict on it would rest on

@@ -1,6 +1,5 @@
-import ../reading/reader { read }
+import ../testing/bids { bid_of, reissued, review_of }
 import ./bid { Bid }
-import ./review { Review }
 
 // Both pairs have the same words.
 const request = """
@@ -11,16 +10,12 @@ const request = """
   """
 
 fn ruled(source: Str, rulings: [Ruling?]) -> Bid {
-  var bid = Bid { name: "Ferries", review: Review(read(source)) }
+  var bid = bid_of(review_of(source))
   for at, conflict in conflicts_in(bid.review.document) {
     bid.rulings[conflict.id] = rulings[at] else continue
   }
 
   bid
-}
-
-fn amended(bid: Bid, from: Str, to: Str) -> Bid {
-  bid.amended(read(bid.review.document.source.replace(from, to)))
 }
 
 fn outcomes(bid: Bid) -> List<Text> {
@@ -33,25 +28,26 @@ fn outcomes(bid: Bid) -> List<Text> {
 
 test "a ruling stays with its own pair when another with the same words comes or goes" {
   bid = ruled(request, [:no_conflict, :ask])
-  expect outcomes(amended(bid, "1.2 Bids must fit 8", "1.2 Bids must fit 9"))
+  expect outcomes(reissued(bid, "1.2 Bids must fit 8", "1.2 Bids must fit 9"))
     == ["1.1 and 1.4: ask", "1.2 and 1.4: unsettled"]
-  expect outcomes(amended(bid, "Seal it.", "Bids must fit 8 pages. Seal it."))
+  expect outcomes(reissued(bid, "Seal it.", "Bids must fit 8 pages. Seal it."))
     == ["1.1 and 1.2: no_conflict", "1.1 and 1.3: unsettled", "1.1 and 1.4: ask"]
-  expect outcomes(amended(ruled(request, [:no_conflict, none]), "1.2 Bids must fit 8 pages.\n", ""))
-    == ["1.1 and 1.4: unsettled"]
+  expect outcomes(
+    reissued(ruled(request, [:no_conflict, none]), "1.2 Bids must fit 8 pages.\n", "")
+  ) == ["1.1 and 1.4: unsettled"]
 }
 
 test "a ruling outlasts new numbers and line breaks, even if its clause has the figure twice" {
   source = "1.1 Bids must fit 9 pages.\n1.2 Bids must fit 8 pages, and bids of 8 pages are best."
-  bid = amended(ruled(source, [:ask, :first_governs]), "1.2 Bids must", "1.12 Bids\nmust")
+  bid = reissued(ruled(source, [:ask, :first_governs]), "1.2 Bids must", "1.12 Bids\nmust")
   expect outcomes(bid) == ["1.1 and 1.12: ask", "1.1 and 1.12: first_governs"]
 }
 
 test "a ruling lapses for good once either clause is reworded" {
   (from, to) = each(("1.1 Bids", "1.1 All bids"), ("1.2 Bids", "1.2 All bids"))
-  reworded = amended(ruled(request, [:no_conflict, none]), from, to)
+  reworded = reissued(ruled(request, [:no_conflict, none]), from, to)
   expect outcomes(reworded)[0] == "1.1 and 1.2: unsettled"
-  expect outcomes(amended(reworded, to, from))[0] == "1.1 and 1.2: unsettled"
+  expect outcomes(reissued(reworded, to, from))[0] == "1.1 and 1.2: unsettled"
 }
 
 test "a pair that she dismissed is unsettled again if a lead-in or a heading changes what it's for" {
@@ -60,6 +56,6 @@ test "a pair that she dismissed is unsettled again if a lead-in or a heading cha
     "1.1 Lot 1\nBids must fit 20 pages.\n1.2 Lot 2\nBids must fit 30 pages.",
     "1. Lot 1\n1.1 Size\nBids must fit 20 pages.\n2. Lot 2\n2.1 Size\nBids must fit 30 pages.",
   )
-  expect outcomes(amended(ruled(source, [:no_conflict]), "Lot 2", "Lots 1 and 2"))[0]
+  expect outcomes(reissued(ruled(source, [:no_conflict]), "Lot 2", "Lots 1 and 2"))[0]
     .ends_with("unsettled")
 }

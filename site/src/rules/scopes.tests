@@ -1,4 +1,5 @@
-import ../reading/reader { Scrap, read, text_from }
+import ../reading/reader { Scrap, text_from }
+import ../testing/bids { read }
 import ./document { on_one_line }
 
 test "a section takes in its subsections and its lists, and nothing after them" {

@@ -1,9 +1,5 @@
+import ../testing/bids { open_wordings, review_of, swept_quotes }
 import ./basis { wordings }
-import ./review { open_wordings, review_of }
-
-pub fn swept_quotes(review: Review) -> List<Text> {
-  stretches(review).flat_map(it => it.clauses).map(index => Text(review.document.quote(index)))
-}
 
 test "a lead-in with no list under it is swept" {
   expect swept_quotes(review_of("Bids must follow:\nSection 1 Terms\nWe pay."))

@@ -1,8 +1,6 @@
 import unicode/wrapping
-import ../reading/reader { shape }
 import ../rules/notices { plan_for }
-import ../reading/reader { read }
-import ../rules/review { open_wordings }
+import ../testing/bids { open_wordings, read, shape }
 
 // The sample with a verdict on every sentence and item.
 fn finished() -> Bid {

@@ -3,10 +3,8 @@ import json
 import test_tabs { BrowserTab, css, in_row, open_tab, wait }
 import ../app { begin }
 import ../reading/counting
-import ../rules/bid { Bid }
 import ../rules/earlier_bids { bid_with_tick }
-import ../rules/notices { all_mandatory }
-import ../rules/review { review_of }
+import ../testing/bids { all_mandatory, bid_of, review_of }
 import ./notice { opened }
 
 with test_tabs
@@ -144,7 +142,7 @@ fn checklist_of(saved: Str, browser: Str = "hers") -> BrowserTab {
 
 // Each clause is mandatory, and none is met.
 fn unmet(source: Str = counting.request) -> BrowserTab {
-  checklist_of(json.encode(all_mandatory(Bid { name: "Ferries", review: review_of(source) })))
+  checklist_of(json.encode(all_mandatory(bid_of(review_of(source)))))
 }
 
 fn field(label: Str) -> Text { "Answered in, for {label}" }

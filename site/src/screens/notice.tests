@@ -3,11 +3,11 @@ import json
 import test_tabs { BrowserTab, css, open_tab }
 import ../reading/boxes { bonds, without_bonds }
 import ../reading/counting { request }
-import ../reading/page_breaks { met }
 import ../rules/matching { with_manager_cv }
 import ../rules/notices {
   new_date, three_changes, three_refusals, two_answers, two_pages, with_contract,
 }
+import ../testing/bids { met }
 import ./queue { clause }
 
 with test_tabs
