@@ -1,17 +1,9 @@
 import test_tabs { BrowserTab, css, open_tab, role }
 import ./desk { Screen }
 import ./reading/line_breaks { line_breaks, short_list }
+import ./testing/tabs { begin, count_on }
 
 with test_tabs
-
-// Opens the page and pastes a request into it.
-pub fn begin(request: Str) -> BrowserTab {
-  tab = open_tab("/")
-  tab.paste("The client's request", request)
-  tab.type("Name of the bid", "Ferries")
-  tab.click("Find the obligations")
-  tab
-}
 
 test "a pasted request is saved, and can be opened again or deleted" {
   tab = begin("Bids must be signed. We like boats. Send two copies.")
@@ -60,9 +52,7 @@ test "a link to a bid that isn't here says so" {
   expect open_tab("/?bid=gone").has_text(css(".alert"), "isn't in this browser")
 }
 
-fn counts(tab: BrowserTab) -> List<Text> {
-  Screen.all.map(screen => tab.texts(css(".count[data-screen={screen.name}]")).join(""))
-}
+fn counts(tab: BrowserTab) -> List<Text> { Screen.all.map(screen => count_on(tab, screen)) }
 
 test "the sample has two conflicts, and its amendment mends one and reopens the deadline" {
   tab = open_tab("/")

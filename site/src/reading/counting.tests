@@ -1,25 +1,6 @@
 // Deleting a section or an item renumbers nothing, so the counting has to go on past a gap.
 import ../testing/bids { met, open_wordings, reissued, shape, statuses }
-
-pub const request = """
-  1. Timetable
-  Proposals are due by March 5, 2027.
-  2. Proposals
-  2.1 Format
-  Proposals must not exceed 20 pages. Pages must be numbered.
-  2.2 Content
-  Each proposal must include:
-  (a) A cover letter.
-  (b) A work plan.
-  (c) Three references.
-  2.3 Price
-  Fees must be fixed.
-  3. Scoring
-  The fee in Section 2.3 must be in dollars.
-  """
-
-pub const numbered_request: Text =
-  request.replace("(a)", "1.").replace("(b)", "2.").replace("(c)", "3.")
+import ../testing/requests { numbered_request }
 
 test "deleting item 2 by hand leaves item 3 an item, and reopens nothing" {
   bid = reissued(met(numbered_request), "2. A work plan.\n", "")

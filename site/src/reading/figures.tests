@@ -1,5 +1,5 @@
 import ../testing/bids { read }
-import ./reader { Scrap, text_from }
+import ../testing/requests { Scrap, text_from }
 
 // Each figure as "topic: its words".
 fn found(source: Str) -> List<Text> {

@@ -1,6 +1,6 @@
 import ../testing/bids { met, queue_lines, reissued, review_of, shape, statuses, swept_quotes }
 
-pub const sub_numbered = """
+const sub_numbered = """
   4.2 Content
   Each proposal must include:
   1. A cover letter.

@@ -1,7 +1,7 @@
 import ../rules/document { Document }
 import ../rules/notices { plan_for, with_notice }
 import ../testing/bids { line_for, read }
-import ./counting { request }
+import ../testing/requests { request }
 import ./reader { with_request }
 
 fn taken(notice: Str) -> Document {

@@ -2,7 +2,7 @@ import ../rules/checklist { checklist }
 import ../rules/scopes { scopes }
 import ../sample/sample
 import ../testing/bids { met, read, reading_of, statuses }
-import ./reader { Scrap, text_from }
+import ../testing/requests { Scrap, text_from }
 
 pub const line_breaks: List<Text> = ["\u{b}", "\u{85}", "\u{2028}", "\u{2029}", "\r"]
 

@@ -1,4 +1,4 @@
-import ./counting { request }
+import ../testing/requests { request }
 import ./names { name_of }
 import ./reader { outline_of }
 

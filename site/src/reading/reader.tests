@@ -1,4 +1,5 @@
 import ../testing/bids { read, shape }
+import ../testing/requests { Scrap, text_from }
 import ./words
 
 test "each sentence is a clause, in the section that it stands in" {
@@ -91,21 +92,6 @@ test "page numbers neither swallow a sentence nor part a list from its lead-in" 
 expect read("Bids shall Page 1 of 2").clauses[0].cue == :mandatory
 
 expect read_request("") is none and read_request(" \n\u{a0}\r\n") is none
-
-const scraps: List<Text> = [
-  "\n", "\n", "\n\n", "\r\n", " ", " ", "\t", "\u{a0}", "(a) ", "(b) ", "(i) ", "(ii) ", "1. ",
-  "2. ", "1.1 ", "1.1.1 ", "1 ", "A. ", "• ", "- ", "## ", "Section 1 ", "Attachment A",
-  "Bids shall ", "send", "Scope", "résumé", ": ", ":", "; ", ". ", ".", " and ", "“", "”",
-  "Page 1 of 2", " ..... 3", "see 1.1(a)", "—", "\nPART 1\n", "\nPART 2\n", "Part 1", " of Part 2",
-  ", ", " (", "paragraph ", "§", " to ", "below.\n", "\n7\n", "\nB. ", ".\n    ", "\n1.1.2 ",
-  "➤", "(a)", "1.1(a) ", "a) ", "Exhibit A-1", "No. ", "\"", "\nIndex\n", "\nSection 2 ", "Sec. ",
-  "-", " of the RFP", "page limit ", "for ", "is 1,000 ", "x 11 pages", "3.5.2027 ", "2 o'clock ",
-  "1400 hrs",
-]
-
-pub type Scrap = Int where 0 <= it < 72
-
-pub fn text_from(picks: [Scrap]) -> Text { picks.map(pick => scraps[pick]).join("") }
 
 fn plain_words(text: Str) -> Text { words.words_of(text).map(word => word.text).join(" ") }
 

@@ -10,7 +10,7 @@ fn cited(source: Str, start: Str) -> List<Text> {
   wordings(review.document, cited_by(review.document, find(review, start)))
 }
 
-pub const two_parts = """
+const two_parts = """
   PART 1 – INSTRUCTIONS
   1. Timetable
   1.1 Tenders must arrive by noon.

@@ -1,5 +1,5 @@
-import ../reading/reader { Scrap, text_from }
 import ../testing/bids { bid_of, decide, find, read, review_of }
+import ../testing/requests { Scrap, text_from }
 import ./conflicts { conflicts_in }
 import ./matrix { rows }
 import ./scopes { scopes }

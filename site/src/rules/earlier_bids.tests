@@ -102,7 +102,7 @@ test "an earlier bid has its tick, and no locations" {
 
 // The page saved this when each cell of a table was an item, and a ticked box was any bullet. All
 // are marked as met, "10 pages" has a location, and she's asking about each of three pairs.
-pub const bid_with_table: Str = embed "bid_with_table.json"
+const bid_with_table: Str = embed "bid_with_table.json"
 
 test "an earlier bid keeps its work on a table's cells, until an amendment joins them" {
   bid = json.decode<Bid>(bid_with_table)

@@ -1,7 +1,7 @@
-import ../reading/counting { numbered_request, request }
 import ../reading/notice_lines { pages_of_notice }
 import ../reading/passages { passages_of }
 import ../testing/bids { shape }
+import ../testing/requests { numbered_request, request }
 
 // The request once a notice's first instruction is carried out.
 fn after(source: Str, notice: Str) -> Text {

@@ -1,5 +1,5 @@
-import ../reading/reader { Scrap, text_from }
 import ../testing/bids { all_mandatory, bid_of, met, noticed, open_wordings, read, review_of }
+import ../testing/requests { Scrap, text_from }
 import ./bid { Bid }
 import ./conflicts { conflicts_in }
 import ./matrix { rows }
@@ -24,7 +24,7 @@ test "no old clause is given twice" (first: List<Scrap>, second: List<Scrap>) {
   expect Set.of(found).size == found.size
 }
 
-pub const key_staff = """
+const key_staff = """
   2. Key staff
   2.1 The bidder must name a project manager. A resume must be attached.
   2.2 The bidder must name a lead engineer. A resume must be attached.

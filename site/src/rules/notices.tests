@@ -1,11 +1,11 @@
 import json
 import unicode/wrapping
-import ../reading/counting { numbered_request, request }
 import ../reading/places { parts }
 import ../testing/bids {
   all_mandatory, find, line_for, met, noticed, open_wordings, reissued, shape, statuses,
   swept_quotes,
 }
+import ../testing/requests { numbered_request, request }
 import ./basis { with_lead_ins }
 import ./bid { Bid }
 import ./conflicts { conflicts_in, figure_text }

@@ -1,6 +1,6 @@
 import ../reading/cues { signals_in }
-import ../reading/reader { Scrap, text_from }
 import ../testing/bids { read }
+import ../testing/requests { Scrap, text_from }
 import ./document { on_one_line }
 
 test "the pieces of any quote are the whole of it, and without its page breaks are its words" (

@@ -1,10 +1,9 @@
 // Runs drawn notices on a request, and on a plain model that's written from the ticket. The model
 // knows which line is in which place, so this tests the reading, which no claim does.
 import json
-import ../reading/counting { request }
-import ../reading/reader { Scrap, text_from }
 import ../reading/words { words_of }
 import ../testing/bids { all_mandatory, met, noticed, reissued }
+import ../testing/requests { Scrap, request, text_from }
 import ./bid { Bid }
 import ./checklist { checklist }
 import ./notices { plan_for }

@@ -1,5 +1,5 @@
-import ../reading/reader { Scrap, text_from }
 import ../testing/bids { read }
+import ../testing/requests { Scrap, text_from }
 import ./document { on_one_line }
 
 test "a section takes in its subsections and its lists, and nothing after them" {

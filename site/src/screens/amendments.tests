@@ -1,7 +1,6 @@
-import test_tabs { BrowserTab, css, role }
-import ../app { begin }
+import test_tabs { BrowserTab, css }
 import ../rules/amendment { optional_services }
-import ./queue { clause }
+import ../testing/tabs { begin, clause }
 
 with test_tabs
 

@@ -1,11 +1,10 @@
 import csv
 import json
 import test_tabs { BrowserTab, css, in_row, open_tab, wait }
-import ../app { begin }
-import ../reading/counting
 import ../rules/earlier_bids { bid_with_tick }
 import ../testing/bids { all_mandatory, bid_of, review_of }
-import ./notice { opened }
+import ../testing/requests
+import ../testing/tabs { begin, opened }
 
 with test_tabs
 
@@ -135,13 +134,13 @@ test "a printout has every row, though the screen draws only those in view" {
 }
 
 fn checklist_of(saved: Str, browser: Str = "hers") -> BrowserTab {
-  tab = opened(saved, browser)
+  tab = opened(saved, browser: browser)
   tab.click("Checklist")
   tab
 }
 
 // Each clause is mandatory, and none is met.
-fn unmet(source: Str = counting.request) -> BrowserTab {
+fn unmet(source: Str = requests.request) -> BrowserTab {
   checklist_of(json.encode(all_mandatory(bid_of(review_of(source)))))
 }
 
@@ -172,7 +171,7 @@ fn progress(tab: BrowserTab) -> List<Text> {
 
 fn reissue(tab: BrowserTab, from: Str, to: Str) {
   tab.click("Amendments")
-  tab.paste("The amended text", counting.request.replace(from, to))
+  tab.paste("The amended text", requests.request.replace(from, to))
   tab.click("See what changes")
   tab.click("Apply it")
 }

@@ -1,8 +1,6 @@
 import test_tabs { BrowserTab, css }
-import ../app { begin }
-import ../desk { Screen }
 import ../reading/dates { months }
-import ./queue { clause }
+import ../testing/tabs { begin, clause, count_on }
 
 with test_tabs
 
@@ -97,10 +95,6 @@ fn amend(tab: BrowserTab, text: Str) {
   tab.type("The amended text", text)
   tab.click("See what changes")
   tab.click("Apply it")
-}
-
-fn count_on(tab: BrowserTab, screen: Screen) -> Text {
-  tab.texts(css(".count[data-screen={screen.name}]")).join("")
 }
 
 test "a deadline in a footer is listed and paired once, and its ruling outlasts a new page" {

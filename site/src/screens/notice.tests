@@ -1,26 +1,19 @@
 import csv
 import json
-import test_tabs { BrowserTab, css, open_tab }
+import test_tabs { BrowserTab, css }
 import ../reading/boxes { bonds, without_bonds }
-import ../reading/counting { request }
 import ../rules/matching { with_manager_cv }
 import ../rules/notices {
   new_date, three_changes, three_refusals, two_answers, two_pages, with_contract,
 }
 import ../testing/bids { met }
-import ./queue { clause }
+import ../testing/requests { request }
+import ../testing/tabs { clause, opened }
 
 with test_tabs
 
-pub fn opened(saved: Str, browser: Str) -> BrowserTab {
-  tab = open_tab("/", browser: browser)
-  tab.add_file("Ferries.json", "application/json", saved.bytes)
-  tab.type(css(".saved-copy input"), "Ferries.json")
-  tab
-}
-
 // All eight clauses are mandatory and met.
-fn finished() -> BrowserTab { opened(json.encode(met(request)), "hers") }
+fn finished() -> BrowserTab { opened(json.encode(met(request))) }
 
 fn preview(tab: BrowserTab, notice: Str) {
   tab.click("Amendments")
@@ -140,7 +133,7 @@ fn copy_after_reissue() -> Text {
 
 test "answers outlast a reissue, a reload and a saved copy, and their notice's name stays used" {
   set_time_limit(3m)
-  tab = opened(copy_after_reissue(), "colleague")
+  tab = opened(copy_after_reissue(), browser: "colleague")
   expect tab.is_visible("9 of 10 decided") and clause(tab) == "Proposals must not exceed 25 pages."
   for _ in 0..4 { tab.press("j") }
   expect clause(tab) == "(c) Three references." and tab.is_visible("Addendum 1 says")
@@ -204,7 +197,7 @@ test "a full stop after the closing quotation mark doesn't stop an instruction" 
 
 test "the preview and the card say when a clause may be another with the same words" {
   set_time_limit(3m)
-  tab = opened(json.encode(with_manager_cv()), "hers")
+  tab = opened(json.encode(with_manager_cv()))
   surveyor = "2.1 The bidder must name a surveyor. A resume must be attached."
   preview(tab, "Section 2 is amended to read:\n{surveyor}")
   expect tab.texts(css(".effect"))
@@ -218,7 +211,7 @@ test "the preview and the card say when a clause may be another with the same wo
 
 test "the preview of a reissue shows each box that's ticked" {
   set_time_limit(3m)
-  tab = opened(json.encode(without_bonds()), "hers")
+  tab = opened(json.encode(without_bonds()))
   tab.click("Amendments")
   tab.paste("The amended text", bonds.replace("☐", "☒"))
   tab.click("See what changes")
@@ -231,7 +224,7 @@ test "the preview of a reissue shows each box that's ticked" {
 
 test "the preview says why an instruction below an attachment's name isn't applied" {
   set_time_limit(3m)
-  tab = opened(json.encode(met(with_contract)), "hers")
+  tab = opened(json.encode(met(with_contract)))
   preview(tab, "Attachment B is amended as follows:\nSection 2 is deleted.")
   expect tab.texts(css(".refusal")) == [
     "It can't be applied. Section 2 could be two places: the request's own, or the one in Attachment B, which the notice names above it.",

@@ -1,6 +1,6 @@
-import test_tabs { BrowserTab, css, open_tab, role }
-import ../app { begin }
+import test_tabs { css, open_tab }
 import ../reading/open_lists { content }
+import ../testing/tabs { begin, clause }
 
 with test_tabs
 
@@ -13,8 +13,6 @@ const request = """
   4.2 Prices
   Prices are scored. We like boats.
   """
-
-pub fn clause(tab: BrowserTab) -> Text { tab.texts(css("article blockquote")).join("") }
 
 test "each item comes up by itself, under its lead-ins" {
   tab = begin(request)

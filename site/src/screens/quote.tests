@@ -1,5 +1,5 @@
 import test_tabs { BrowserTab, css }
-import ../app { begin }
+import ../testing/tabs { begin }
 
 with test_tabs
 

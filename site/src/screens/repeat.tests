@@ -1,6 +1,5 @@
 import test_tabs { css, role }
-import ../app { begin }
-import ./queue { clause }
+import ../testing/tabs { begin, clause }
 
 with test_tabs
 

@@ -1,6 +1,6 @@
-import test_tabs { css, open_tab, role }
-import ../app { begin }
+import test_tabs { css, role }
 import ../rules/earlier_bids { bid_with_headings, bid_with_parts, earlier_bid }
+import ../testing/tabs { begin, opened }
 
 with test_tabs
 
@@ -15,16 +15,12 @@ fn saved_copy() -> Text {
 
 test "a saved copy opens in another browser, with its verdicts and owners" {
   text = saved_copy()
-  other = open_tab("/", browser: "colleague")
-  other.add_file("Ferries.json", "application/json", text.bytes)
-  other.type(css(".saved-copy input"), "Ferries.json")
+  other = opened(text, browser: "colleague")
   expect other.is_visible("1 of 3 decided") and other.count(role(:button, "Ana")) == 1
 }
 
 test "a bid that an earlier version saved opens with its verdicts, owners and questions" {
-  tab = open_tab("/")
-  tab.add_file("Alder Creek.json", "application/json", earlier_bid.bytes)
-  tab.type(css(".saved-copy input"), "Alder Creek.json")
+  tab = opened(earlier_bid)
   tab.reload()
   expect tab.is_visible("5 of 5 decided")
   expect tab.texts(css(".count[data-screen=questions]")) == ["2"]
@@ -33,9 +29,7 @@ test "a bid that an earlier version saved opens with its verdicts, owners and qu
 }
 
 test "so does one that was saved before parts were named" {
-  tab = open_tab("/")
-  tab.add_file("Workshops.json", "application/json", bid_with_parts.bytes)
-  tab.type(css(".saved-copy input"), "Workshops.json")
+  tab = opened(bid_with_parts)
   tab.reload()
   expect tab.is_visible("8 of 8 decided")
   expect tab.texts(css(".count[data-screen=questions]")) == ["2"]
@@ -45,9 +39,7 @@ test "so does one that was saved before parts were named" {
 
 test "so does one that was saved before outer headings counted, and its card shows no new ones" {
   set_time_limit(2m)
-  tab = open_tab("/")
-  tab.add_file("Surveys.json", "application/json", bid_with_headings.bytes)
-  tab.type(css(".saved-copy input"), "Surveys.json")
+  tab = opened(bid_with_headings)
   tab.reload()
   expect tab.is_visible("5 of 6 decided") and tab.texts(css(".difference h4")) == ["Its wording"]
   expect tab.texts(css(".count[data-screen=questions]")) == ["2"]
@@ -69,9 +61,7 @@ test "a copy that breaks the rules is refused" {
   text = saved_copy()
   broken = text.replace(`"verdict":"mandatory"`, `"verdict":{"repeat":1}`)
   expect broken != text
-  other = open_tab("/", browser: "colleague")
-  other.add_file("Ferries.json", "application/json", broken.bytes)
-  other.type(css(".saved-copy input"), "Ferries.json")
+  other = opened(broken, browser: "colleague")
   expect other.has_text(css(".toast"), "isn't a bid that this page saved")
 }
 
