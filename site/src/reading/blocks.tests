@@ -66,9 +66,9 @@ const objects: List<Text> = [
 
 const endings: List<Text> = [".", ". Margins must be one inch.", " in all of its pages."]
 
-type Verb = Int where 0 <= it < 4
-type Object = Int where 0 <= it < 13
-type Ending = Int where 0 <= it < 3
+type Verb = Int where 0 <= it < verbs.size
+type Object = Int where 0 <= it < objects.size
+type Ending = Int where 0 <= it < endings.size
 
 fn request_with(paragraph: Str) -> Text {
   """

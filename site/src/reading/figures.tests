@@ -104,7 +104,7 @@ const page_kinds: List<Text> = [
   "8½ x 11 inch", "consecutively numbered", "A4",
 ]
 
-type PageKind = Int where 0 <= it < 10
+type PageKind = Int where 0 <= it < page_kinds.size
 type PageKinds = List<PageKind> where it.size <= 3
 
 test "any limit on the proposal is read as its number, whatever's said of its pages" (

@@ -59,7 +59,7 @@ fn request_in(scheme: Scheme) -> Text {
   source
 }
 
-type Pick = Int where 0 <= it < 8
+type Pick = Int where 0 <= it < positions.size
 type Depth = Int where 0 <= it < 3
 
 test "retitling any heading reopens just the clauses inside it, however they're numbered" (

@@ -183,7 +183,7 @@ const list_lines: List<Text> = [
   "",
 ]
 
-type ListLine = Int where 0 <= it < 27
+type ListLine = Int where 0 <= it < list_lines.size
 
 test "no run of lists and headings stops the reader, or gives a clause a lead-in twice" (
   picks: List<ListLine>,

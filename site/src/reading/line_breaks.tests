@@ -26,7 +26,7 @@ test "each kind of line break ends a line, and changing the kind reopens nothing
   expect statuses(amended) == ["Met", "Met", "Met"] and amended.amendments[0].changes == []
 }
 
-type Break = Int where 0 <= it < 5
+type Break = Int where 0 <= it < line_breaks.size
 
 // Gives each line of a text the next of these breaks.
 fn rebroken(text: Str, first: Break, others: [Break]) -> Text {

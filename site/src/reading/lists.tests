@@ -121,8 +121,8 @@ const wraps: List<Text> = [
   ", which has to be bound in one volume and printed double\nsided",
 ]
 
-type Beginning = Int where 0 <= it < 5
-type Wrap = Int where 0 <= it < 6
+type Beginning = Int where 0 <= it < beginnings.size
+type Wrap = Int where 0 <= it < wraps.size
 
 test "any list with no bullets has one card for each item, however long" (
   picks: List<(Beginning, List<Wrap>)>,
@@ -169,7 +169,7 @@ const markings: List<Text> = [
 // Any arrow, shape, dingbat or character of a symbol font.
 type Symbol = Int where 0x2190 <= it < 0x2200 or 0x25a0 <= it < 0x27c0 or 0xf020 <= it < 0xf100
 
-type Content = Int where 0 <= it < 3
+type Content = Int where 0 <= it < contents.size
 type Contents = List<Content> where 2 <= it.size <= 6
 
 fn expect_cards(marking: Str, picks: [Content], lead_in: Str, gap: Str) {

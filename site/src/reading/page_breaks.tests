@@ -199,7 +199,7 @@ const stock_lines: List<Text> = [
   "Résumés",
 ]
 
-type StockLine = Int where 0 <= it < 25
+type StockLine = Int where 0 <= it < stock_lines.size
 
 test "any request reads the same wherever its pages break" (
   picks: List<(StockLine, Bool)>,
@@ -239,7 +239,7 @@ const figure_lines: List<Text> = [
   "Issued January 4, 2027",
 ]
 
-type FigureLine = Int where 0 <= it < 8
+type FigureLine = Int where 0 <= it < figure_lines.size
 type PageCount = Int where 2 <= it <= 5
 
 fn figures_and_pairs(source: Str) -> (List<Text>, List<Text>) {

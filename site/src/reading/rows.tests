@@ -66,7 +66,7 @@ const row_figures: List<Text> = [
   "March 1, 2027\n9:00 a.m.",
 ]
 
-type FigurePick = Int where 0 <= it < 18
+type FigurePick = Int where 0 <= it < row_figures.size
 
 // Each row's figure, before and after a reissue.
 type Column = List<(FigurePick, FigurePick)> where 2 <= it.size <= 5

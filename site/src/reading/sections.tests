@@ -214,12 +214,15 @@ table Scheme | headings: List<Text> {
   unpointed  | ["1 Aims", "1.1 Riders", "2 Scope", "2.1 Boats"]
 }
 
-type Attached = Int where 0 <= it <= 3
+const attachment_headings: List<Text> = [
+  "Attachment A – Prices",
+  "Attachment B – Terms",
+  "Attachment C – Maps",
+]
 
-fn attachments(count: Attached) -> List<Text> {
-  ["Attachment A – Prices", "Attachment B – Terms", "Attachment C – Maps"].first_items(count)
-    .map(it => Text(it))
-}
+type Attached = Int where 0 <= it <= attachment_headings.size
+
+fn attachments(count: Attached) -> List<Text> { attachment_headings[..count] }
 
 fn with_text(headings: [Text]) -> Text { headings.map(it => "{it}\nYou must row.\n").join("") }
 
@@ -269,7 +272,7 @@ table Label | text: Str | shown: Str {
 
 const partings: List<Text> = [" – ", " ", ": ", ". ", "—", "–", "-", ":", "\t"]
 
-type Parting = Int where 0 <= it < 9
+type Parting = Int where 0 <= it < partings.size
 
 fn filled(label: Str, at: Int) -> Text {
   label.replace("#", ["A", "B"][at]).replace("@", "{at + 1}").replace("%", "#")

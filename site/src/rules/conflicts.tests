@@ -127,8 +127,8 @@ const openings: List<Text> = [
 
 const closings: List<Text> = ["", " and remain valid for 90 days", " to be considered for award"]
 
-type Opening = Int where 0 <= it < 5
-type Closing = Int where 0 <= it < 3
+type Opening = Int where 0 <= it < openings.size
+type Closing = Int where 0 <= it < closings.size
 
 // The ways to write a time, with its minute of the day.
 const times: List<(Text, Int)> = [
@@ -136,7 +136,7 @@ const times: List<(Text, Int)> = [
   ("midnight", 1440), ("12:00 midnight", 1440), ("0930 hrs", 570),
 ]
 
-type Time = Int where 0 <= it < 8
+type Time = Int where 0 <= it < times.size
 
 test "two proposal deadlines are paired just when they differ, however each is worded" (
   start: DayOfCycle,

@@ -50,8 +50,8 @@ const words: List<Text> = [
 
 const gaps: List<Text> = [" ", "  ", "\n", "\r\n", "\t", "\u{a0}", "\u{c}"]
 
-type WordPick = Int where 0 <= it < 15
-type GapPick = Int where 0 <= it < 7
+type WordPick = Int where 0 <= it < words.size
+type GapPick = Int where 0 <= it < gaps.size
 
 test "a wording has each word and sign as it was written, and loses only the marker and the layout" (
   picks: List<(GapPick, WordPick, Bool)>,

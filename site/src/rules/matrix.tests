@@ -4,7 +4,7 @@ const scraps: List<Text> = [
   "plan", " ", ",", ";", "\"", "'", "\n", "\r\n", "\t", "-", "+", "=", "@", "4.10", "é", "“",
 ]
 
-type Scrap = Int where 0 <= it < 16
+type Scrap = Int where 0 <= it < scraps.size
 type Cell = List<Scrap> where it.size <= 6
 
 fn text_of(cell: Cell) -> Text { cell.map(pick => scraps[pick]).join("") }

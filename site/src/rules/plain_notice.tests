@@ -220,7 +220,7 @@ const notice_scraps: List<Text> = [
   "\nIn Section 1, replace “shall send” with “may”.\n",
 ]
 
-type NoticeScrap = Int where 0 <= it < 50
+type NoticeScrap = Int where 0 <= it < notice_scraps.size
 
 // The words that she comes across in the queue and the sweep, or that were carried out.
 fn words_seen(bid: Bid) -> List<Text> {

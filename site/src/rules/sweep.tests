@@ -36,7 +36,7 @@ test "a table of scores with dots is queued under its lead-in, and is swept if i
 
 const leaders: List<Text> = [" ........ ", "…… ", " . . . . ", "\t", "      "]
 
-type Leader = Int where 0 <= it < 5
+type Leader = Int where 0 <= it < leaders.size
 
 // The claims leave out page marks, so this says which lines may be one.
 test "a row that ends in a number is left out only if it lists a heading that comes later" (

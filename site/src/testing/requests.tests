@@ -32,6 +32,6 @@ const scraps: List<Text> = [
   "1400 hrs",
 ]
 
-pub type Scrap = Int where 0 <= it < 72
+pub type Scrap = Int where 0 <= it < scraps.size
 
 pub fn text_from(picks: [Scrap]) -> Text { picks.map(pick => scraps[pick]).join("") }
