@@ -1,8 +1,9 @@
 // Helpers for any test that reads a request, works on a bid or amends one.
 import ../reading/figures { figures_in }
 import ../reading/reader { read_request, with_request }
-import ../rules/basis { basis_of }
+import ../rules/basis { basis_of, cited_by, wordings }
 import ../rules/bid { Bid }
+import ../rules/checklist { checklist }
 import ../rules/conflicts { conflicts_among, figure_text }
 import ../rules/document { Document }
 import ../rules/marks { Verdict }
@@ -111,4 +112,13 @@ pub fn reading_of(source: Str, running: [Text] = []) -> List<Text> {
   found
     + figures.map(it => "{it.topic else "?"}: {figure_text(document, it)}")
     + conflicts_among(document, figures).map(it => it.id)
+}
+
+// The section of each entry, if all that's queued is mandatory.
+pub fn entry_sections(source: Str) -> List<Text> { checklist(met(source).review).map(it => it.section) }
+
+// The wording of all that's cited by the clause which begins with these words.
+pub fn cited_wordings(source: Str, start: Str) -> List<Text> {
+  review = review_of(source)
+  wordings(review.document, cited_by(review.document, find(review, start)))
 }
