@@ -15,6 +15,21 @@ test "a pasted request is saved, and can be opened again or deleted" {
   expect not tab.is_visible("Your bids") and tab.is_visible("Start on a request")
 }
 
+test "a bid with no name is called by its first words, cut short if they're many" {
+  tab = open_tab("/")
+  for opening in [
+    "1. Harbor Study",
+    "Request for proposals for a study of the fares and the timetables of the Tern Bay ferries\n",
+  ] {
+    tab.paste("The client's request", "{opening}\nBids must be signed.")
+    tab.click("Find the obligations")
+    tab.visit("/")
+  }
+
+  expect tab.is_visible("Harbor Study")
+  expect tab.is_visible("Request for proposals for a study of the fares and the time…")
+}
+
 test "an empty request is refused" {
   tab = begin(" \n ")
   expect tab.texts(role(:alert)).has("Paste the request's text first.")

@@ -1,5 +1,8 @@
 import ../rules/bid { Bid }
-import ../testing/bids { bid_of, met, open_wordings, queue_lines, reissued, review_of }
+import ../rules/matrix { rows }
+import ../testing/bids {
+  bid_of, find, met, open_wordings, queue_lines, reissued, review_of, statuses,
+}
 
 pub const bonds = """
   1. Bonds
@@ -21,6 +24,16 @@ test "ticking both boxes reopens both items" {
   expect bid.amendments[0].changes.map(it => "{it.effect.name}: {it.after}")
     == ["reworded: ☒ Bid bond", "reworded: ☒ Performance bond"]
   expect bid.review.open_count() == 2
+}
+
+test "another kind of tick reopens nothing, and an emptied box keeps its location" {
+  var bid = met(bonds.replace("☐", "☒"))
+  bid.review.locate(find(bid.review, "☒ Bid bond"), "Tab 4")
+  checked = reissued(bid, "☒", "☑")
+  expect statuses(checked) == ["Met", "Met"]
+  emptied = reissued(checked, "☑ Bid bond\n☑", "☐ Bid bond\n☒")
+  expect rows(emptied, []).map(it => "{it.status} | {it.location}")
+    == ["Reopened | Tab 4", "Met | "]
 }
 
 test "ticking one box reopens just its item, and leaves the list whole" {

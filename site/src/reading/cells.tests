@@ -1,6 +1,7 @@
 import ../rules/checklist { checklist }
 import ../rules/conflicts { conflicts_in, figure_text }
-import ../testing/bids { met, queue_lines, read, review_of, statuses }
+import ../rules/matrix { rows }
+import ../testing/bids { met, noticed, queue_lines, read, review_of, statuses }
 
 fn limits(work: Int, staffing: Int) -> Text {
   """
@@ -18,6 +19,12 @@ fn quotes(source: Str) -> List<Text> { checklist(met(source).review).map(it => i
 test "a limit is one card with its plan, and both rows are reopened when the limits swap" {
   expect quotes(limits(10, 5)) == ["Work plan\n10 pages", "Staffing plan\n5 pages"]
   expect statuses(met(limits(10, 5)).amended(read(limits(5, 10)))) == ["Reopened", "Reopened"]
+}
+
+test "a notice that changes one row's figure reopens just that row" {
+  bid = noticed(met(limits(10, 5)), `In Section 4, replace "10 pages" with "8 pages".`)
+  expect rows(bid, []).map(it => "{it.quote} | {it.status} | {it.notes.join(" ")}")
+    == ["Work plan\n8 pages | Reopened | Changed by Addendum 1.", "Staffing plan\n5 pages | Met | "]
 }
 
 fn timetable(questions: Str, proposals: Str) -> Text {

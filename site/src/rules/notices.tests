@@ -281,6 +281,32 @@ test "one that says which is applied, and so is one with no such line above it" 
   expect not after.contains(gone) and after.contains(kept)
 }
 
+test "below an attachment's name, only the title of the request's own section settles which is meant" {
+  source = """
+    1. Timetable
+    Bids are due by March 5, 2027.
+
+    Attachment B - Draft Contract
+    1. Term
+    The contractor shall serve for two years.
+    """
+  found = ["Section 1 (Timetable)", "Section 1 (Term)", "Section 1"].flat_map(place => {
+    plan_for(source, "Changes to the Draft Contract\n{place} is deleted.", []).steps
+  })
+
+  expect found.map(it => it.outcome) == [
+    :edit("1. Timetable\nBids are due by March 5, 2027.", "", true),
+    :refused(:unclear_place),
+    :refused(:may_be_in("Attachment B")),
+  ]
+}
+
+// README.md gives this as a limit.
+test "a title that's just Proposals settles nothing" {
+  notice = "Changes to the Draft Contract\nSection 2 (Proposals) is deleted."
+  expect outcomes(notice, source: with_contract) == [:may_be_in("Attachment B")]
+}
+
 // What a notice may say above an instruction, with # for an attachment, and whether that leaves the
 // instruction open to meaning the attachment.
 table Preface    | text: Str                                     | is_open: Bool {

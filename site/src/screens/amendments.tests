@@ -1,6 +1,8 @@
 import test_tabs { BrowserTab, css }
+import json
 import ../rules/amendment { optional_services }
-import ../testing/tabs { begin, clause }
+import ../testing/bids { met }
+import ../testing/tabs { begin, clause, opened }
 
 with test_tabs
 
@@ -237,4 +239,20 @@ test "a card shows how an outer heading changed, over its clause or over what th
   }
 
   expect tab.is_visible("4 of 4 decided")
+}
+
+test "a clause that's changed and then changed back is still reopened, and its card says why" {
+  set_time_limit(2m)
+  source = "1. Format\nProposals must not exceed 20 pages."
+  tab = opened(json.encode(met(source)))
+  for text in [source.replace("20", "25"), source] {
+    tab.click("Amendments")
+    propose(tab, text)
+    tab.click("Apply it")
+  }
+
+  expect tab.is_visible("Reopened by amendment 2. You had marked it mandatory.")
+  expect tab.is_visible("It was changed and then changed back.")
+  tab.click("Checklist")
+  expect tab.texts(css("tbody [data-state=open]")) == ["Reopened"]
 }

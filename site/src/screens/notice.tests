@@ -3,12 +3,10 @@ import json
 import test_tabs { BrowserTab, css }
 import ../reading/boxes { bonds, without_bonds }
 import ../rules/matching { with_manager_cv }
-import ../rules/notices {
-  new_date, three_changes, three_refusals, two_answers, two_pages, with_contract,
-}
+import ../rules/notices { new_date, three_changes, three_refusals, two_answers, two_pages, with_contract }
 import ../testing/bids { met }
 import ../testing/requests { request }
-import ../testing/tabs { clause, opened }
+import ../testing/tabs { begin, clause, opened }
 
 with test_tabs
 
@@ -231,4 +229,31 @@ test "the preview says why an instruction below an attachment's name isn't appli
   ]
   tab.click("Apply it")
   expect clause(tab) == "Proposals must not exceed 20 pages."
+}
+
+test "the preview refuses a letter that several groups have, and changes words that only one has" {
+  set_time_limit(3m)
+  tab = begin("""
+    1. Contents
+    Each proposal must include the following:
+    Technical Volume
+    (a) A cover letter.
+    (b) A work plan.
+    Cost Volume
+    (a) A rate card.
+    (b) A budget.
+    Other Forms
+    (a) A tax form.
+    """)
+  preview(tab, """
+    Section 1(a) is deleted.
+    Section 1(b) is deleted.
+    In Section 1, replace "budget" with "yearly budget".
+    """)
+  expect tab.texts(css(".refusal")) == [
+    "It can't be applied. Section 1(a) could be 3 places.",
+    "It can't be applied. Section 1(b) could be two places.",
+  ]
+  expect tab.texts(css(".texts p")) == ["(b) A budget.", "(b) A yearly budget."]
+  expect tab.screen().contains("1 of 3 instructions will be applied.")
 }

@@ -64,6 +64,16 @@ test "undo goes back to the clause, and redo goes on" {
   expect clause(tab) == "(i) summer;" and tab.is_visible("1 of 4 decided")
 }
 
+test "undo reaches back just 100 steps" {
+  set_time_limit(5m)
+  tab = begin(List.filled_by(102, n => "1.{n + 1} Crew {n} shall wash the deck.").join("\n"))
+  for _ in 0..102 { tab.press("m") }
+  expect tab.is_visible("102 of 102 decided")
+  for _ in 0..100 { tab.click("Undo") }
+  expect tab.is_disabled("Undo") and tab.is_visible("2 of 102 decided")
+  expect clause(tab) == "1.3 Crew 2 shall wash the deck."
+}
+
 test "a double click or a held key gives only one verdict" {
   tab = begin(request)
   tab.double_click("Mandatory")
