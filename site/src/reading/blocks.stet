@@ -3,13 +3,18 @@
 import unicode
 import ./counting { follows }
 import ./dates { months }
+import ./keywords { attachment_words, section_words }
 import ./lone_figures { is_lone_figure }
-import ./markers { Counter, Marker, is_space, marker_of, part_words, section_words }
+import ./markers { Counter, Marker, marker_of }
 import ./numbering { mark_out_of_sequence }
+import ./plain_text {
+  ends_in_join, ends_in_stop, is_in_capitals, is_space, last_word, starts_in_lower_case,
+  starts_in_upper_case,
+}
 import ./rows { breaks_off }
 import ./sentences { ends_in_abbreviation, later_sentences }
-import ./titles { heads_a_list, is_capitalized, is_in_capitals, is_title }
-import ./words { spelled_number, starts_in_lower_case, starts_in_upper_case, words_of }
+import ./titles { heads_a_list, is_capitalized, is_title }
+import ./words { spelled_number, words_of }
 
 // A line that's at least this long may have been broken only because it reached the margin.
 pub const full_line = 55
@@ -44,7 +49,7 @@ pub fn Block.body(self) -> Str { unicode.trim(@text[@marker_size()..]) }
 // The word in its marker, such as "section" or "attachment", if that has one.
 pub fn Block.keyword(self) -> Text? {
   word = (try words_of(@text[..@marker_size()]).first()).text
-  if section_words.has(word) or part_words.has(word) { word } else { none }
+  if section_words.has(word) or attachment_words.has(word) { word } else { none }
 }
 
 // The "##" of a heading in Markdown, or else "".
@@ -210,16 +215,6 @@ fn continues(block: Block, line: Block, listing: Listing) -> Bool {
   last_line.size >= full_line and not last_line.has('\t') and last_line != last_line.upper_ascii()
 }
 
-pub fn ends_in_stop(text: Str) -> Bool {
-  unquoted = unicode.split_suffix_where(text, char => char is ')' | '"' | '”' | '’').0
-  unquoted.bytes.last() is some('.' | '?' | '!')
-}
-
-// Whether a text ends as the items of a list do, when more are to come.
-pub fn ends_in_join(text: Str) -> Bool {
-  [";", "; and", "; or", ", and", ", or", "and/or"].any(ending => text.ends_with(ending))
-}
-
 // Whether what looks like a marker is part of a sentence, and only begins a line by chance.
 fn is_wrapped_marker(block: Block, last_line: Str, marker: Marker) -> Bool {
   match marker.kind {
@@ -257,10 +252,6 @@ fn looks_like_heading(line: Block) -> Bool {
   is_capitalized(body) or (is_title(body) and line.text.size < full_line)
 }
 
-fn last_word(text: Str) -> Text {
-  unicode.split_suffix_where(text.trim_end(), unicode.is_letter).1.lower_ascii()
-}
-
 // Whether a label in brackets belongs to the text before it, as in "three (3)" or "paragraph (b)".
 pub fn expects_brackets(text: Str, label: Str) -> Bool {
   word = last_word(text)
@@ -278,5 +269,5 @@ fn leads_on(line: Str) -> Bool {
   if months.has(word) { return true }
   (leading_words.has(word) and line.ends_with(word))
     or section_words.has(word.trim_suffix("s"))
-    or (part_words.has(word) and word != "schedule")
+    or (attachment_words.has(word) and word != "schedule")
 }

@@ -6,9 +6,9 @@ import ./counting { follows }
 import ./lists { ends_sentence, is_bare_item, is_phrase, no_bullet, with_hidden_lists }
 import ./lone_figures { name_in }
 import ./numbering { mark_out_of_sequence }
+import ./plain_text { starts_in_lower_case }
 import ./rows { is_dated_row }
 import ./titles { heads_a_list, is_sentence }
-import ./words { starts_in_lower_case }
 
 // The blocks of a text, with every list's items found. A tab takes the place of a line break, byte
 // for byte, so each block is where it is in the text.

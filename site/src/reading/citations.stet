@@ -2,17 +2,13 @@
 import unicode
 import ../rules/document { Citation, Clause, Document, Place }
 import ./counting { series_of, steps_between }
+import ./keywords { attachment_words, paragraph_words, section_words }
 import ./markers {
-  counter_of, is_part, is_quantity, label_of, marker_of, part_name, part_words, path_of, plain,
-  section_words,
+  counter_of, is_part, is_quantity, label_of, marker_of, part_name, path_of, plain,
 }
 import ./parts { parts_in }
-import ./titles { is_in_capitals }
+import ./plain_text { is_in_capitals }
 import ./words { Word, gap_at, word_at, words_of }
-
-pub const paragraph_words: List<Text> = [
-  "paragraph", "subparagraph", "subsection", "subclause", "para", "item",
-]
 
 // These may introduce a number such as 4.2 with no word for "section".
 const pointing_words: List<Text> = [
@@ -175,7 +171,7 @@ pub fn attachments_in(text: Str) -> List<Text> {
   words = words_of(text)
   var names = List<Text>()
   for at, word in words {
-    if keyword_before(words, at) is some(keyword) and part_words.has(keyword) {
+    if keyword_before(words, at) is some(keyword) and attachment_words.has(keyword) {
       names.append(references_at(text, word.from, keyword).map(it => it.path[0]))
     }
   }
@@ -191,12 +187,12 @@ fn mention_at(text: Str, from: Size, keyword: Str, index: Index) -> Mention? {
     for edit it in references {
       if not is_dotted(it) { it.path[0] = part_name(keyword, it.path[0]) }
     }
-  } else if not part_words.has(keyword) and part_after(text, end) is some(part) {
+  } else if not attachment_words.has(keyword) and part_after(text, end) is some(part) {
     if index.names_parts { within = part.path }
     if index.names_parts or is_dotted(references[0]) { end = part.to }
   }
 
-  if name_at(text, end, " of ", part_words) is some(attachment) {
+  if name_at(text, end, " of ", attachment_words) is some(attachment) {
     if within.any(it => is_part(it)) or is_part(references[0].path[0]) { end = attachment.to }
     within = attachment.path + within
   }
@@ -213,10 +209,10 @@ fn mention_after_part(text: Str, words: [Word], at: Size, index: Index) -> Menti
   number = if is_next { at + 1 } else { at + 2 }
   is_bare = is_next and not is_quantity(word_at(words, number + 1))
   keyword = keyword_before(words, number) else if is_bare { "" } else { return none }
-  if keyword == "part" or part_words.has(keyword) { return none }
+  if keyword == "part" or attachment_words.has(keyword) { return none }
   references = references_at(text, (try words.get(number)).from, keyword)
   end = (try references.last()).to
-  if name_at(text, end, " of ", part_words + ["part"]) is not none { return none }
+  if name_at(text, end, " of ", attachment_words + ["part"]) is not none { return none }
   if not index.names_parts and not is_dotted(references[0]) { return none }
   Mention { keyword, references, within: if index.names_parts { part.path } else { [] }, end }
 }
@@ -238,8 +234,8 @@ pub fn keyword_before(words: [Word], at: Size) -> Text? {
 
   if gap == "." and abbreviated(singular) is some(keyword) { return keyword }
   is_keyword =
-    part_words.has(singular) or section_words.has(singular) or paragraph_words.has(singular)
-  is_quoted = part_words.has(singular) and gap is "\"" | "“" | "#"
+    attachment_words.has(singular) or section_words.has(singular) or paragraph_words.has(singular)
+  is_quoted = attachment_words.has(singular) and gap is "\"" | "“" | "#"
   if is_keyword and (is_quoted or gap is "" | "(") { singular } else { none }
 }
 
@@ -325,7 +321,7 @@ fn begins_with_digit(reference: Reference, text: Str) -> Bool {
 
 pub fn reference_at(text: Str, from: Size, keyword: Str) -> Reference? {
   var path = List<Text>(), to = from
-  if part_words.has(keyword) and label_of(text[from..]) is some((label, rest)) {
+  if attachment_words.has(keyword) and label_of(text[from..]) is some((label, rest)) {
     (path, to) = ([part_name(keyword, label)], text.size - rest.size)
   } else {
     (run, _) = unicode.split_prefix_where(text[from..], it => it == '.' or unicode.is_word_char(it))
@@ -402,7 +398,7 @@ fn resolve(text: Str, mention: Mention, citing: [Text], index: Index) -> List<Ci
 
       is_plain =
         reference.path[0].has(' ') or (parts == parts_in(citing) and mention.within.is_empty())
-      name = if part_words.has(keyword) {
+      name = if attachment_words.has(keyword) {
         reference.path.join("")
       } else {
         part_name(if keyword.is_empty() { "section" } else { keyword }, number)

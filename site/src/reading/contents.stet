@@ -1,8 +1,9 @@
 // A contents page and a list of the attachments look like the headings that they list, but begin
 // nothing. A table of scores may look like a contents page, but has to be read.
-import ./blocks { Block, ends_in_stop }
+import ./blocks { Block }
 import ./counting { starts_series }
 import ./markers { Marker }
+import ./plain_text { ends_in_stop }
 import ./titles { has_dots, is_contents_line, is_title }
 import ./words { word_at, words_of }
 

@@ -1,11 +1,12 @@
 // Reads an instruction in a notice, such as "Section 2.3 is deleted.", as far as its new text.
 import unicode
 import ../rules/document { Span, on_one_line }
-import ./markers { is_space, marker_of }
+import ./markers { marker_of }
 import ./names { Name, begins_name, name_of }
+import ./plain_text { is_space, starts_in_lower_case }
 import ./quotation { opens_quotation, quotation_at }
 import ./sentences { ends_in_abbreviation }
-import ./words { starts_in_lower_case, word_at, words_of }
+import ./words { word_at, words_of }
 
 pub type Action = delete | replace | append | swap
 

@@ -5,12 +5,12 @@ import ../rules/document { Clause, Notice, Place, Span, span_of }
 import ./blocks { Margins }
 import ./cells { listed_blocks }
 import ./cues { cue_of }
-import ./markers { is_space }
 import ./named_items { with_named_items }
 import ./notice_lines { pages_of_notice }
 import ./outline { clauses_of }
 import ./page_breaks { Pages }
 import ./passages { Instruction, Passage, passages_of }
+import ./plain_text { is_space }
 import ./prefaces { prefaces_in }
 import ./questions_and_answers { Label }
 

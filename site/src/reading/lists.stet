@@ -1,15 +1,16 @@
 // Finds the lists that aren't laid out as lists: those that run on inside a paragraph, and those
 // that lost their bullets when they were copied. Each of their items becomes a block with a marker.
 import unicode
-import ./blocks { Block, ends_in_join, ends_in_stop, expects_brackets }
+import ./blocks { Block, expects_brackets }
 import ./boxes { box_at }
 import ./counting { follows, position_of, starts_series, steps_between }
 import ./cues { points_ahead }
 import ./markers { Counter, Marker, bullet_marker, counter_of, is_bullet }
+import ./plain_text { ends_in_join, ends_in_stop, is_in_capitals, is_space, starts_in_lower_case }
 import ./rows { is_timetable, rows_of }
 import ./sentences { ends_in_abbreviation, later_sentences }
-import ./titles { heads_a_list, is_in_capitals, is_sentence, is_group_title, is_unnumbered_title }
-import ./words { starts_in_lower_case, word_at, words_of }
+import ./titles { heads_a_list, is_group_title, is_sentence, is_unnumbered_title }
+import ./words { word_at, words_of }
 
 pub const no_bullet = Marker { kind: :bullet(""), size: 0 }
 
@@ -146,7 +147,7 @@ fn bracketed_labels(block: Block) -> List<(Cut, Text)> {
   for at in block.marker_size() + 1..block.text.size {
     if block.text[at - 1] is '(' | ')' { is_in_brackets = block.text[at - 1] == '(' }
     if not block.text[at - 1].is_space() { continue }
-    (word, rest) = unicode.split_prefix_where(block.text[at..], char => not markers.is_space(char))
+    (word, rest) = unicode.split_prefix_where(block.text[at..], char => not is_space(char))
     if not word.ends_with(")") { continue }
     counter = counter_of(word) else continue
     if counter.form == :bracket and is_in_brackets { continue }

@@ -2,9 +2,10 @@
 import unicode
 import ./boxes { box_at, empty_box }
 import ./counting { series_of }
+import ./keywords { attachment_words, section_words }
+import ./plain_text { has_digit, is_space, starts_in_lower_case }
 import ./sentences { later_sentences }
 import ./titles { is_capitalized, is_sentence }
-import ./words { has_digit, starts_in_lower_case }
 
 // "(a)", "a)", "a.", or a number with nothing after it.
 pub type Form = brackets | bracket | point | bare
@@ -20,9 +21,6 @@ pub type Kind =
 
 // `size` counts the bytes that the marker takes.
 pub data Marker { kind: Kind, size: Size }
-
-pub const part_words: List<Text> = ["attachment", "appendix", "annex", "exhibit", "schedule"]
-pub const section_words: List<Text> = ["section", "article", "part", "chapter", "clause"]
 
 // These are bullets only if a space follows. The letters are what some of Word's become.
 const spaced_bullets = "·-–—*oØü"
@@ -99,10 +97,6 @@ fn first_word(line: Str) -> (Str, Str) {
   (word, unicode.split_prefix_where(rest, is_space).1)
 }
 
-pub fn is_space(char: Char) -> Bool {
-  char.is_space() or char is '\u{a0}' | '\u{2000}'..='\u{200a}' | '\u{202f}' | '\u{feff}'
-}
-
 fn starts_with_capital(text: Str) -> Bool { text.get(0) is some('A'..='Z') }
 
 fn markdown_heading(line: Str, hash_count: Size) -> Marker {
@@ -122,7 +116,10 @@ fn named_marker(line: Str) -> Marker? {
   (word, after_word) = first_word(line)
   keyword = word.lower_ascii()
   is_section = section_words.has(keyword)
-  if not starts_with_capital(word) or not (is_section or part_words.has(keyword)) { return none }
+  if not starts_with_capital(word) or not (is_section or attachment_words.has(keyword)) {
+    return none
+  }
+
   (label, after_label) = try label_of(after_word)
   tail = after_label.strip_prefix(".") else after_label.trim_prefix(":")
   (joined, rest) = first_word(tail)

@@ -3,7 +3,8 @@
 import ./blocks { Block }
 import ./counting { follows, starts_series }
 import ./cues { points_ahead }
-import ./markers { Marker, section_words }
+import ./keywords { section_words }
+import ./markers { Marker }
 import ./titles { is_contents_line, is_title }
 
 pub fn with_named_items(take blocks: List<Block>) -> List<Block> {

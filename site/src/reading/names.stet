@@ -2,9 +2,11 @@
 // A citation may pass over words that it doesn't know, but "Section 2.1 (last sentence)" mustn't
 // delete all of 2.1, so this accounts for every word.
 import ../rules/document { on_one_line }
-import ./citations { Reference, keyword_before, paragraph_words, reference_at, request_names }
-import ./markers { part_name, part_words, section_words }
-import ./words { Word, starts_in_lower_case, word_at, words_of }
+import ./citations { Reference, keyword_before, reference_at, request_names }
+import ./keywords { attachment_words, paragraph_words, section_words }
+import ./markers { part_name }
+import ./plain_text { starts_in_lower_case }
+import ./words { Word, word_at, words_of }
 
 // It `is_item` if it says "item" or "paragraph". It names one place only if its `other_words` are
 // that place's title. It `says_request` if it's like "Section 2 of the RFP".
@@ -70,7 +72,7 @@ fn is_cut_short(text: Str, words: [Word]) -> Bool {
     or joins.has(last)
     or section_words.has(last)
     or paragraph_words.has(last)
-    or (part_words.has(last) and word_at(words, words.size - 2) is "of" | "in")
+    or (attachment_words.has(last) and word_at(words, words.size - 2) is "of" | "in")
 }
 
 fn is_keyword(text: Str, words: [Word], at: Size) -> Bool {
@@ -96,7 +98,7 @@ fn step_at(text: Str, words: [Word], at: Size) -> (Text, Reference)? {
 }
 
 fn ranked(keyword: Str, path: [Text], has_section: Bool) -> (Rank, List<Text>) {
-  if part_words.has(keyword) { return (:attachment, path) }
+  if attachment_words.has(keyword) { return (:attachment, path) }
   if path[0].starts_with("(") { return (:item, path) }
   [label] = path else return (:number, path)
   if keyword == "part" { return (:part, [part_name(keyword, label)]) }

@@ -1,14 +1,13 @@
 // The lines of a notice, as they'd be without its page breaks, and what each of them begins.
 import unicode
-import ./blocks { Block, Margins, ends_in_join, ends_in_stop, full_line, lines_of }
+import ./blocks { Block, Margins, full_line, lines_of }
 import ./counting { follows }
 import ./instructions { Head, head_at }
-import ./markers { is_space }
 import ./page_breaks { Pages, pages_with }
+import ./plain_text { ends_in_join, ends_in_stop, is_in_capitals, is_space, starts_in_lower_case }
 import ./questions_and_answers { Label, answer_label, question_label }
 import ./rows { breaks_off }
-import ./titles { is_in_capitals }
-import ./words { starts_in_lower_case, word_at, words_of }
+import ./words { word_at, words_of }
 
 // A line's number or bullet. "Item 3:" has the shape "Item #:" and the label "3".
 pub data Number { shape: Text, label: Text, size: Size }

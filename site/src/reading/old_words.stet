@@ -2,8 +2,8 @@
 // breaks and page breaks.
 import unicode
 import ../rules/document { Document, Span }
-import ./markers { is_space }
 import ./places { Extent }
+import ./plain_text { is_space }
 
 // A character as it's compared, and the bytes that it stands for.
 data Letter { char: Char, span: Span }

@@ -1,16 +1,17 @@
 // Turns blocks into clauses, giving each its section, and joining each list item to its lead-ins.
 import ../rules/document { Clause, Place, Role }
-import ./blocks { Block, ends_in_stop }
+import ./blocks { Block }
 import ./contents { Row, comes_again, other_rows }
 import ./counting { follows, position_of, series_of, starts_series }
 import ./cues { cue_of, has_pointing_words, points_ahead }
 import ./inner_items { comes_next, extends, first_step_back, outlasts }
 import ./markers { Counter, Kind, is_part }
 import ./open_lists { OpenList, list_before, list_before_gap, list_of_groups, most_lead_ins }
+import ./plain_text { ends_in_stop, has_digit, is_in_capitals, starts_in_lower_case }
 import ./sections { Sections }
 import ./sentences { later_sentences }
 import ./titles
-import ./words { has_digit, starts_in_lower_case, words_of }
+import ./words { words_of }
 
 // A lead-in with more words than this may hold an obligation of its own.
 const longest_bare_lead_in = 10
@@ -116,7 +117,7 @@ fn Outline.begins_section(self, counter: Counter, block: Block, later: [Block]) 
   if starts_series(label) and (@previous.ends_in_colon() or @points_to(label)) { return false }
   is_in_run =
     next?.counter() is some(after) and after.form == :point and follows(after.label, label)
-  stands_apart = block.follows_blank or titles.is_in_capitals(block.body()) or not @follows_item()
+  stands_apart = block.follows_blank or is_in_capitals(block.body()) or not @follows_item()
   depth = list_before(@lists, counter, block) else {
     may_be_section = is_expected
       or ((is_titled and not is_in_run) or @skips_untitled(counter))

@@ -1,6 +1,7 @@
 // Reads a number of pages as people write it in a sentence.
-import ./markers { part_words, section_words }
-import ./words { Match, Word, gap_at, has_digit, phrase_end, spelled_number, word_at }
+import ./keywords { attachment_words, section_words }
+import ./plain_text { has_digit }
+import ./words { Match, Word, gap_at, phrase_end, spelled_number, word_at }
 
 const page_adjectives: List<Text> = [
   "single", "double", "sided", "spaced", "numbered", "printed", "typed", "total", "a4", "of",
@@ -34,7 +35,7 @@ fn count_before(words: [Word], at: Size) -> (Int, Match)? {
   while description_ending_at(words, last) is some(size) { last -= size }
   (count, first) = try number_ending_at(words, last)
   keyword = word_at(words, first - 1)
-  is_reference = (section_words + part_words + ["volume"]).has(keyword)
+  is_reference = (section_words + attachment_words + ["volume"]).has(keyword)
   if is_reference and gap_at(words, at) == " " and word_at(words, at + 1).starts_with("limit") {
     return none
   }

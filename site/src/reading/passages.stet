@@ -5,8 +5,9 @@ import ../rules/document { Span }
 import ./blocks { Block, Margins, blocks_of }
 import ./counting { starts_series }
 import ./instructions { Head, sounds_like_instruction }
-import ./markers { is_space, marker_of }
+import ./markers { marker_of }
 import ./notice_lines { Line, Number, lines_of_notice }
+import ./plain_text { is_space }
 import ./questions_and_answers { Label, answer_label }
 import ./quotation { opens_quotation, quotation_at }
 import ./titles { is_title }

@@ -3,9 +3,10 @@
 import ../rules/document { Clause, Document }
 import ./citations { whole_attachment }
 import ./counting { count_alike, series_of }
-import ./markers { is_part, plain, part_words, section_words }
+import ./keywords { attachment_words, section_words }
+import ./markers { is_part, plain }
 import ./names { Name }
-import ./titles { is_in_capitals }
+import ./plain_text { is_in_capitals }
 import ./words { word_at, words_of }
 
 // The clauses from `first` to `last`. It `is_numbered` if the first has the place's own number.
@@ -74,8 +75,8 @@ fn depth_of(wanted: [Text], own: [Text], anywhere: Bool) -> Size? {
 
 // The labels in a marker, such as ["4", "1", "a"] for "Section 4.1(a)".
 pub fn labels_in(marker: Str) -> List<Text> {
-  words =
-    words_of(marker).filter(it => not section_words.has(it.text) and not part_words.has(it.text))
+  words = words_of(marker)
+    .filter(it => not section_words.has(it.text) and not attachment_words.has(it.text))
   words.flat_map(it => it.text.trim_suffix(".0").split('.').list().map(label => Text(label)))
 }
 

@@ -1,15 +1,16 @@
 // A heading, a lead-in or an unfinished line of a notice may name an attachment, and then the
 // instructions below it may be for that.
 import ../rules/document { Document, on_one_line }
-import ./blocks { Block, blocks_of, ends_in_stop }
+import ./blocks { Block, blocks_of }
 import ./citations { attachments_in, whole_attachment }
 import ./cues { has_pointing_words }
 import ./markers { is_part }
 import ./names { Name }
 import ./passages { Kind }
 import ./places { extents_of, has_title }
+import ./plain_text { ends_in_stop, is_in_capitals }
 import ./sentences { later_sentences }
-import ./titles { bare_title, is_capitalized, is_in_capitals, is_title }
+import ./titles { bare_title, is_capitalized, is_title }
 import ./words { has_phrase, word_at, words_of }
 
 // The headings, lead-ins and unfinished lines in one passage of a notice.

@@ -1,7 +1,6 @@
 // Reads the labels of a notice's questions and answers, such as "Q1." and "Response:".
 import unicode
-import ./markers { is_space }
-import ./words { starts_in_upper_case }
+import ./plain_text { is_space, starts_in_upper_case }
 
 // `size` counts the bytes that it takes. Its number is "" if it has none.
 pub data Label { number: Text, size: Size }

@@ -2,7 +2,7 @@
 // closes goes by what's beside it.
 import unicode
 import ../rules/document { Span }
-import ./markers { is_space }
+import ./plain_text { is_space }
 
 fn is_double(char: Char) -> Bool { char is '"' | '“' | '”' }
 

@@ -1,11 +1,11 @@
 // Where one item ends and the next begins, in a list that has no bullets or in a timetable. A line
 // that begins with a capital begins a new one, unless the line above breaks off.
 import unicode
-import ./blocks { Block, ends_in_stop, lines_of }
+import ./blocks { Block, lines_of }
 import ./cues { has_figure }
+import ./plain_text { ends_in_stop, has_digit, starts_in_upper_case }
 import ./sentences { ends_in_abbreviation, later_sentences }
 import ./titles { is_sentence }
-import ./words { has_digit, starts_in_upper_case }
 
 const unfinished_words: List<Text> = [
   "a", "about", "against", "among", "an", "and", "any", "as", "at", "between", "by", "each",

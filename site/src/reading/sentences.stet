@@ -1,7 +1,7 @@
 // Finds where the sentences of a paragraph begin.
 import unicode
 import ./lone_figures { is_lone_figure }
-import ./markers { is_space }
+import ./plain_text { is_space }
 
 const abbreviations: List<Text> = [
   "approx", "art", "cf", "co", "dept", "dr", "e.g", "fig", "i.e", "incl", "max", "min", "mr", "mrs",

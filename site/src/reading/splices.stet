@@ -1,14 +1,13 @@
 // Works out what an instruction takes out of its place and puts in, as someone editing it would.
 import unicode
 import ../rules/document { Clause, Document, Span, on_one_line }
-import ./blocks { ends_in_stop }
 import ./counting { follows }
 import ./line_breaks { with_line_feeds }
-import ./markers { Marker, is_space, marker_of, plain }
+import ./markers { Marker, marker_of, plain }
 import ./places { Extent, labels_in }
+import ./plain_text { ends_in_stop, is_space, starts_in_lower_case }
 import ./sentences { later_sentences }
 import ./titles { bare_title, is_capitalized, is_run_in_title, is_title }
-import ./words { starts_in_lower_case }
 
 // `text` goes in place of `span`. `before` and `after` are the old and the new words, to show her.
 // It `is_apart` if its text is meant to begin a clause.

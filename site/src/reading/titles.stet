@@ -1,11 +1,11 @@
 // Tells a title from a sentence. A heading isn't queued, so any doubt goes to the sentence.
 import unicode
 import ../rules/document { on_one_line }
-import ./blocks { ends_in_join, ends_in_stop }
 import ./cues { cue_of, starts_with_command }
 import ./lone_figures { name_in }
+import ./plain_text { ends_in_join, ends_in_stop, has_digit, is_in_capitals, starts_in_lower_case }
 import ./sentences { later_sentences }
-import ./words { has_digit, has_phrase, starts_in_lower_case, words_of }
+import ./words { has_phrase, words_of }
 
 const longest_title = 10
 
@@ -53,10 +53,6 @@ pub fn heads_a_list(heading: Str, line: Str) -> Bool {
 pub fn is_group_title(text: Str) -> Bool {
   is_title(text)
     or (text.ends_with(")") and text.cut('(').0 is not "" and is_title(text.cut('(').0.trim()))
-}
-
-pub fn is_in_capitals(text: Str) -> Bool {
-  text == text.upper_ascii() and text != text.lower_ascii()
 }
 
 // Whether a line with no number stands out enough to be a heading.

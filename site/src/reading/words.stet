@@ -87,18 +87,6 @@ pub fn spelled_number(word: Str) -> Int? {
   (try tens.find_where(it => it == word) + 2) * 10
 }
 
-pub fn has_digit(text: Str) -> Bool { text.bytes.any(byte => byte.is_digit()) }
-
-pub fn starts_in_lower_case(text: Str) -> Bool {
-  for char in text.chars { return unicode.is_lower(char) }
-  false
-}
-
-pub fn starts_in_upper_case(text: Str) -> Bool {
-  for char in text.chars { return unicode.is_upper(char) }
-  false
-}
-
 expect words_of("See §L.4.2(b), Résumés.").map(word => word.text)
   == ["see", "l.4.2", "b", "résumés"]
 
