@@ -4,6 +4,7 @@ import unicode
 import ./counting { follows }
 import ./dates { months }
 import ./keywords { attachment_words, section_words }
+import ./line_ends { breaks_off, calls_for_more }
 import ./lone_figures { is_lone_figure }
 import ./markers { Counter, Marker, marker_of }
 import ./numbering { mark_out_of_sequence }
@@ -11,7 +12,6 @@ import ./plain_text {
   ends_in_join, ends_in_stop, is_in_capitals, is_space, last_word, starts_in_lower_case,
   starts_in_upper_case,
 }
-import ./rows { breaks_off }
 import ./sentences { ends_in_abbreviation, later_sentences }
 import ./titles { heads_a_list, is_capitalized, is_title }
 import ./words { spelled_number, words_of }
@@ -177,7 +177,8 @@ fn parts_blocks(sides: Margins, block: Block, line: Block, listing: Listing) -> 
     return sides == :one or not is_in_close_list(block, line, listing)
   }
 
-  is_cut_short = starts_in_lower_case(line.text) or leads_on(block.text) or breaks_off(block.text)
+  is_cut_short =
+    starts_in_lower_case(line.text) or calls_for_more(block.text) or breaks_off(block.text)
   may_lack_stop = listing != :no or block.is_marked_item() or is_title(block.body())
   sides == :one and may_lack_stop and not is_cut_short
 }
@@ -211,7 +212,7 @@ fn continues(block: Block, line: Block, listing: Listing) -> Bool {
     return false
   }
 
-  if starts_in_lower_case(line.text) or leads_on(last_line) { return true }
+  if starts_in_lower_case(line.text) or calls_for_more(last_line) { return true }
   last_line.size >= full_line and not last_line.has('\t') and last_line != last_line.upper_ascii()
 }
 
@@ -223,7 +224,7 @@ fn is_wrapped_marker(block: Block, last_line: Str, marker: Marker) -> Bool {
     :counter(counter) if block.counter() is some(own) and follows(counter.label, own.label) => false
     :section(_) | :part(_) if months.has(last_word(last_line)) => false
     :counter(Counter { form: :bare, .. }) if breaks_off(last_line) => last_line.size >= full_line
-    else => last_line.size >= full_line and leads_on(last_line)
+    else => last_line.size >= full_line and calls_for_more(last_line)
   }
 }
 
@@ -242,7 +243,7 @@ fn is_stray_marker(block: Block, last_line: Str, line: Block) -> Bool {
   if ends_in_join(last_line) or last_line.has('\t') or is_in_capitals(last_line) { return false }
   if breaks_off(last_line) { return true }
   is_unfinished = not last_word(last_line).is_empty()
-    and (leads_on(last_line) or (last_line.size >= full_line and not is_title(block.body())))
+    and (calls_for_more(last_line) or (last_line.size >= full_line and not is_title(block.body())))
   is_unfinished and not looks_like_heading(line)
 }
 
@@ -257,17 +258,4 @@ pub fn expects_brackets(text: Str, label: Str) -> Bool {
   word = last_word(text)
   if spelled_number(word) is some(number) { return label.to_int() == number }
   word.trim_suffix("s") is "paragraph" | "subparagraph" | "item" | "subsection" | "clause"
-}
-
-const leading_words: List<Text> = [
-  "a", "at", "by", "for", "in", "of", "on", "per", "see", "than", "the", "to", "under", "with",
-]
-
-// Whether a line ends in a word that calls for more, as "by", "Section" and "March" do.
-fn leads_on(line: Str) -> Bool {
-  word = last_word(line)
-  if months.has(word) { return true }
-  (leading_words.has(word) and line.ends_with(word))
-    or section_words.has(word.trim_suffix("s"))
-    or (attachment_words.has(word) and word != "schedule")
 }

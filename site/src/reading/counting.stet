@@ -54,9 +54,27 @@ pub fn steps_between(previous: Str, label: Str) -> Int? {
   try steps.filter(it => it > 0).min()
 }
 
+// Whether a number such as 1.2 is inside an item's.
+pub fn extends(number: [Text], item: [Text]) -> Bool {
+  number.size > item.size and number.starts_with(item)
+}
+
+// Whether an inner item could have this number straight after `latest`, as 1.1.1 or 1.2 after 1.1.
+pub fn comes_next(number: [Text], latest: [Text]) -> Bool {
+  (last, outer) = (number[number.size - 1], number[..number.size - 1])
+  latest.starts_with(outer)
+    and if latest.get(outer.size) is some(before) {
+      follows(last, before)
+    } else {
+      starts_series(last)
+    }
+}
+
 expect steps_between("2", "5") == 3 and steps_between("5", "2") is none
 expect follows("10", "9") and follows("b", "a") and follows("X", "IX") and follows("xi", "x")
 expect follows("i", "h") and follows("ii", "i") and follows("j", "i")
 expect not follows("c", "a") and not follows("B", "a")
 expect series_of("i") == :lower_roman and series_of("C") == :upper_letter
 expect series_of("2027") is none and series_of("of") is none and series_of("") is none
+expect comes_next(["1", "1"], ["1"]) and comes_next(["1", "2"], ["1", "1", "4"])
+expect not comes_next(["4", "3"], ["4"]) and not comes_next(["2", "1"], ["1"])

@@ -1,26 +1,11 @@
 // In a numbered list, 1.1 under item 1 is an inner item. It looks just like a section, so where the
 // request's next section could have that number, this goes by the lines that come after it.
 import ./blocks { Block }
-import ./counting { follows, series_of, starts_series }
+import ./counting { comes_next, follows, series_of }
 import ./cues { has_pointing_words }
 import ./open_lists { OpenList }
 import ./sections { Sections }
 import ./titles { looks_titled }
-
-pub fn extends(number: [Text], item: [Text]) -> Bool {
-  number.size > item.size and number.starts_with(item)
-}
-
-// Whether an inner item could have this number straight after `latest`, as 1.1.1 or 1.2 after 1.1.
-pub fn comes_next(number: [Text], latest: [Text]) -> Bool {
-  (last, outer) = (number[number.size - 1], number[..number.size - 1])
-  latest.starts_with(outer)
-    and if latest.get(outer.size) is some(before) {
-      follows(last, before)
-    } else {
-      starts_series(last)
-    }
-}
 
 // Whether the lines after a number show that it's in a list, and doesn't begin a section.
 pub fn outlasts(list: OpenList, number: [Text], later: [Block], sections: Sections) -> Bool {
@@ -83,6 +68,3 @@ fn values_of(path: [Text]) -> List<Int>? {
   _ = try path[0].parse_digits(10)
   path.map(label => label.parse_digits(10) else 0)
 }
-
-expect comes_next(["1", "1"], ["1"]) and comes_next(["1", "2"], ["1", "1", "4"])
-expect not comes_next(["4", "3"], ["4"]) and not comes_next(["2", "1"], ["1"])

@@ -1,12 +1,11 @@
 // Reads an instruction in a notice, such as "Section 2.3 is deleted.", as far as its new text.
 import unicode
 import ../rules/document { Span, on_one_line }
-import ./markers { marker_of }
+import ./line_ends { carries_on_sentence }
 import ./names { Name, begins_name, name_of }
 import ./plain_text { is_space, starts_in_lower_case }
 import ./quotation { opens_quotation, quotation_at }
 import ./sentences { ends_in_abbreviation }
-import ./words { word_at, words_of }
 
 pub type Action = delete | replace | append | swap
 
@@ -160,27 +159,11 @@ fn name_ends(text: Str, from: Size) -> List<Size> {
 
     // A heading such as "Section 2.3 Price" is no part of a name on the line below.
     is_open = text.get(at + run.size) == ',' or name_of(text[from..at + run.size]) is none
-    if text[at..next].has('\n') and not is_open and not goes_on(text[next..]) { break }
+    if text[at..next].has('\n') and not is_open and not carries_on_sentence(text[next..]) { break }
     at = next
   }
 
   ends
-}
-
-const joining_words: List<Text> = [
-  "and", "but", "except", "from", "if", "of", "only", "or", "unless", "with",
-]
-
-// Whether the first line of some text carries on the sentence above it.
-fn goes_on(text: Str) -> Bool {
-  line = text.cut('\n').0.trim_end()
-  marker = marker_of(line)
-    else return starts_in_lower_case(line)
-      or line.starts_with("(")
-      or joining_words.has(word_at(words_of(line), 0))
-
-  body = line[marker.size..].trim_start().lower_ascii()
-  line.starts_with("(") and (body.is_empty() or ["in its ", "is "].any(it => body.starts_with(it)))
 }
 
 // Where an instruction ends, if its sentence ends here. "Section 2.3 is deleted from the scoring."
@@ -204,5 +187,9 @@ fn end_at(text: Str, at: Size, action: Action) -> Size? {
   // After "replaced with", the next line may only name what replaces it.
   last_word = unicode.split_suffix_where(text[..at], unicode.is_letter).1.lower_ascii()
   awaits_more = action == :replace and last_word is "with" | "by" | "the" | "as"
-  if line.is_blank() and not goes_on(text[next..]) and not awaits_more { at } else { none }
+  if line.is_blank() and not carries_on_sentence(text[next..]) and not awaits_more {
+    at
+  } else {
+    none
+  }
 }

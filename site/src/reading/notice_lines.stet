@@ -3,10 +3,10 @@ import unicode
 import ./blocks { Block, Margins, full_line, lines_of }
 import ./counting { follows }
 import ./instructions { Head, head_at }
+import ./line_ends { breaks_off, leaves_sentence_open }
 import ./page_breaks { Pages, pages_with }
 import ./plain_text { ends_in_join, ends_in_stop, is_in_capitals, is_space, starts_in_lower_case }
 import ./questions_and_answers { Label, answer_label, question_label }
-import ./rows { breaks_off }
 import ./words { word_at, words_of }
 
 // A line's number or bullet. "Item 3:" has the shape "Item #:" and the label "3".
@@ -40,8 +40,10 @@ pub fn lines_of_notice(text: Str, margins: Map<Size, Margins>) -> List<Line> {
     }
 
     number = number_of(block)
-    is_wrapped =
-      number is none and not block.follows_blank and above is some(it) and runs_on(it.text)
+    is_wrapped = number is none
+      and not block.follows_blank
+      and above is some(it)
+      and leaves_sentence_open(it.text)
     lines.push(Line {
       block,
       number,
@@ -61,21 +63,6 @@ fn has_blank_line(sides: Margins, above: Block, line: Block) -> Bool {
       or (above.text.size >= full_line and line.marker is none))
   if sides == :neither or above.ends_in_colon() or is_cut_short { return false }
   sides == :one or (ends_in_stop(above.text) and is_in_capitals(line.text) and line.marker is none)
-}
-
-const unfinished_words: List<Text> = [
-  "and", "because", "from", "if", "in", "of", "or", "that", "to", "under", "unless", "when",
-  "whether",
-]
-
-// Whether a line leaves its sentence open, as "The last sentence of" does above "Section 2 is
-// deleted."
-fn runs_on(line: Str) -> Bool {
-  words = words_of(line)
-  if line.ends_with(",") { return words.size > 3 }
-  words.last()?.to == line.size
-    and unfinished_words.has(word_at(words, words.size - 1))
-    and not ends_in_join(line)
 }
 
 fn opening_of(text: Str, line: Block, number: Number?) -> Opening {

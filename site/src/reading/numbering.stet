@@ -1,8 +1,7 @@
 // A line may begin with "1.5" or "(25)" only because a sentence wrapped there. A number that's a
 // marker carries on from an earlier one, so this finds those that don't.
 import ./blocks { Block }
-import ./counting { follows, series_of, starts_series, steps_between }
-import ./inner_items { comes_next }
+import ./counting { comes_next, follows, series_of, starts_series, steps_between }
 import ./markers { Counter, Kind }
 
 // A request may skip a number or two, as when an amendment has deleted a section.

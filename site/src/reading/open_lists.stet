@@ -2,8 +2,7 @@
 // is read as ordinary text, and is put under the item once its list goes on or closes.
 import ../rules/document { Clause, Place }
 import ./blocks { Block }
-import ./counting { follows, series_of, starts_series, steps_between }
-import ./inner_items { comes_next, extends }
+import ./counting { comes_next, extends, follows, series_of, starts_series, steps_between }
 import ./markers { Counter, Kind }
 import ./titles { is_capitalized, is_group_title, is_run_in_title }
 

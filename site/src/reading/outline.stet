@@ -2,9 +2,9 @@
 import ../rules/document { Clause, Place, Role }
 import ./blocks { Block }
 import ./contents { Row, comes_again, other_rows }
-import ./counting { follows, position_of, series_of, starts_series }
+import ./counting { comes_next, extends, follows, position_of, series_of, starts_series }
 import ./cues { cue_of, has_pointing_words, points_ahead }
-import ./inner_items { comes_next, extends, first_step_back, outlasts }
+import ./inner_items { first_step_back, outlasts }
 import ./markers { Counter, Kind, is_part }
 import ./open_lists { OpenList, list_before, list_before_gap, list_of_groups, most_lead_ins }
 import ./plain_text { ends_in_stop, has_digit, is_in_capitals, starts_in_lower_case }

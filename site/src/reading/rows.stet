@@ -1,26 +1,11 @@
 // Where one item ends and the next begins, in a list that has no bullets or in a timetable. A line
 // that begins with a capital begins a new one, unless the line above breaks off.
-import unicode
 import ./blocks { Block, lines_of }
 import ./cues { has_figure }
+import ./line_ends { breaks_off }
 import ./plain_text { ends_in_stop, has_digit, starts_in_upper_case }
 import ./sentences { ends_in_abbreviation, later_sentences }
 import ./titles { is_sentence }
-
-const unfinished_words: List<Text> = [
-  "a", "about", "against", "among", "an", "and", "any", "as", "at", "between", "by", "each",
-  "every", "for", "from", "in", "including", "into", "its", "nor", "of", "on", "or", "our", "per",
-  "see", "than", "that", "the", "their", "to", "under", "upon", "via", "which", "whose", "with",
-  "within", "without", "your",
-]
-
-// Whether a line ends on a comma, or on a word that can't end an item. "; and" does end one.
-pub fn breaks_off(line: Str) -> Bool {
-  (before, word) =
-    unicode.split_suffix_where(line, char => unicode.is_letter(char) or char is '-' | '/')
-  if before.trim_end().ends_with(";") { return false }
-  line.ends_with(",") or line.ends_with(" &") or unfinished_words.has(word.trim_prefix("and/"))
-}
 
 // Cuts a block into the rows that it would have if it were a list.
 pub fn rows_of(block: Block) -> List<Block> {
@@ -63,6 +48,3 @@ pub fn is_dated_row(text: Str) -> Bool {
     and (ends_in_figure or not is_sentence(text))
     and has_figure(text)
 }
-
-expect breaks_off("A map of") and breaks_off("A map,") and breaks_off("A map and/or")
-expect not breaks_off("A map; and") and not breaks_off("Plan A") and not breaks_off("A sign-in")
