@@ -14,26 +14,47 @@ import ./plain_text { is_space }
 import ./prefaces { prefaces_in }
 import ./questions_and_answers { Label }
 
+// A notice in its passages. `text` and `margins` are the notice without its page breaks, and
+// `spans` has the bytes that each passage takes in the notice as it was pasted.
+data Divided {
+  pages: Pages,
+  text: Text,
+  margins: Map<Size, Margins>,
+  passages: List<Passage>,
+  spans: List<Span>,
+}
+
+fn Divided.new(notice: Str) -> Divided {
+  pages = pages_of_notice(notice)
+  (text, margins) = pages.unbroken()
+  passages = passages_of(text, margins)
+  clauses = in_source(passages.map(it => Clause { start: it.start }), pages)
+  spans = List.filled_by(clauses.size, at => span_of(notice, clauses, at))
+  Divided { pages, text, margins, passages, spans }
+}
+
+// The bytes that a passage takes in `text`.
+fn Divided.unbroken_span(self, at: Size) -> Span {
+  Span { from: @passages[at].start, to: @passages.get(at + 1)?.start else @text.size }
+}
+
 // An instruction, and the bytes of the notice that it takes. `words` are those before its new text.
 pub data Written { instruction: Instruction, span: Span, words: Text }
 
 pub fn instructions_in(notice: Str) -> List<Written> {
-  pages = pages_of_notice(notice)
-  (text, margins) = pages.unbroken()
-  passages = passages_of(text, margins)
-  spans = spans_of(passages, pages, notice)
+  divided = Divided(notice)
   var found = List<Written>(), prefaces = List<Text>()
-  for at, passage in passages {
+  for at, passage in divided.passages {
+    span = divided.unbroken_span(at)
     if passage.kind is :instruction(instruction) {
       found.push(Written {
         instruction: Instruction { ..instruction, prefaces },
-        span: spans[at],
-        words: text[passage.start..instruction.head.end],
+        span: divided.spans[at],
+        words: divided.text[span.from..instruction.head.end],
       })
     }
 
-    end = passages.get(at + 1)?.start else text.size
-    prefaces.append(prefaces_in(text[passage.start..end], passage.kind))
+    prefaces.append(prefaces_in(divided.text[span.from..span.to], passage.kind))
   }
 
   found
@@ -45,11 +66,6 @@ pub fn may_renumber(notice: Str) -> Bool {
     written.instruction.head.action == :replace
       and listed_blocks(written.instruction.text, Map()).any(it => it.marker is not none)
   })
-}
-
-fn spans_of(passages: [Passage], pages: Pages, notice: Str) -> List<Span> {
-  clauses = in_source(passages.map(it => Clause { start: it.start }), pages)
-  List.filled_by(clauses.size, at => span_of(notice, clauses, at))
 }
 
 // Any blank lines at the top belong to the first clause.
@@ -69,15 +85,13 @@ type Keeper {
 }
 
 pub fn clauses_of_notice(notice: Notice) -> List<Clause> {
-  pages = pages_of_notice(notice.text)
-  (text, margins) = pages.unbroken()
-  passages = passages_of(text, margins)
-  spans = spans_of(passages, pages, notice.text)
-  var keeper = Keeper { text, margins }
+  divided = Divided(notice.text)
+  (pages, passages) = (divided.pages, divided.passages)
+  var keeper = Keeper { text: divided.text, margins: divided.margins }
   for at, passage in passages {
-    span = Span { from: passage.start, to: passages.get(at + 1)?.start else text.size }
+    span = divided.unbroken_span(at)
     match passage.kind {
-      :instruction(_) if notice.applied.has(spans[at]) =>
+      :instruction(_) if notice.applied.has(divided.spans[at]) =>
         keeper.clauses.push(Clause { start: span.from, role: :applied, is_first: true })
       :instruction(instruction) => keeper.add_instruction(passage, instruction, span)
       :question(label) =>
