@@ -19,6 +19,10 @@ pub data Splice {
   is_apart: Bool = false,
 }
 
+// A tight edit changes as little as it can. A loose one guards against being misread: it sets its
+// text off with blank lines, or for a change of words, puts the sentences around them on one line.
+pub type Layout = tight | loose
+
 // A place in a request. Its `span` takes in the indent and the line's end around its `words`.
 pub type Site {
   outline: read Document,
@@ -85,18 +89,22 @@ fn Site.with_breaks(self, text: Str, span: Span) -> Text {
   "{text}\n{if is_at_end { breaks.trim_suffix("\n") } else { breaks }}"
 }
 
-// With `is_padded`, blank lines keep what's around the edit from running together.
-pub fn Site.deletion(self, is_padded: Bool) -> Splice {
+// In a loose layout, blank lines keep what's around the edit from running together.
+pub fn Site.deletion(self, layout: Layout) -> Splice {
   (before, breaks) = (@unbroken(@words), @breaks_text(@words))
   if @begins_line() and @ends_line() {
-    return Splice { span: @span, text: if is_padded { "{breaks}\n" } else { breaks }, before }
+    return Splice {
+      span: @span,
+      text: if layout == :loose { "{breaks}\n" } else { breaks },
+      before,
+    }
   }
 
   span = Span { from: @words.from, to: if @ends_line() { @words.to } else { @span.to } }
-  Splice { span, text: @with_breaks(if is_padded { "\n\n" } else { "" }, @words), before }
+  Splice { span, text: @with_breaks(padding(layout), @words), before }
 }
 
-pub fn Site.addition(self, text: Str, is_padded: Bool) -> Splice {
+pub fn Site.addition(self, text: Str, layout: Layout) -> Splice {
   (span, marker) = (Span { from: @words.to, to: @words.to }, first_marker(text))
 
   // On a line of its own, a sentence wouldn't be part of a list's last item.
@@ -104,21 +112,21 @@ pub fn Site.addition(self, text: Str, is_padded: Bool) -> Splice {
   if marker is none
       and is_item
       and (ends_in_stop(@lines[..@words.to]) or starts_in_lower_case(text)) {
-    return Splice { span, text: " {text}{padding(is_padded)}", after: text }
+    return Splice { span, text: " {text}{padding(layout)}", after: text }
   }
 
   indent = if @item_before(text) is some(index) { @indent_of(index) } else { "" }
-  opening = if is_padded { "\n\n" } else { "\n" }
+  opening = if layout == :loose { "\n\n" } else { "\n" }
   Splice {
     span,
-    text: "{opening}{indent}{indented(text, indent)}{padding(is_padded)}",
+    text: "{opening}{indent}{indented(text, indent)}{padding(layout)}",
     after: text,
     is_apart: true,
   }
 }
 
-fn padding(is_padded: Bool) -> Str {
-  if is_padded { "\n\n" } else { "" }
+fn padding(layout: Layout) -> Str {
+  if layout == :loose { "\n\n" } else { "" }
 }
 
 fn indented(text: Str, indent: Str) -> Text { text.replace("\n", "\n{indent}") }
@@ -144,7 +152,7 @@ pub fn Site.item_before(self, text: Str) -> Size? {
   none
 }
 
-pub fn Site.replacement(self, text: Str, is_padded: Bool) -> Splice {
+pub fn Site.replacement(self, text: Str, layout: Layout) -> Splice {
   own = if @extent.is_numbered { @outline.clauses[@extent.first].marker } else { "" }
   var from = @words.from + own.size, body = Text(text), gap = " "
   if not @extent.is_numbered {
@@ -166,7 +174,7 @@ pub fn Site.replacement(self, text: Str, is_padded: Bool) -> Splice {
   replaced = "{gap}{indented(body, @indent_of(@extent.first))}"
   Splice {
     span,
-    text: "{@with_breaks(replaced, span)}{padding(is_padded)}",
+    text: "{@with_breaks(replaced, span)}{padding(layout)}",
     before: unicode.trim(@unbroken(shown)),
     after: text,
   }
@@ -215,14 +223,14 @@ fn Site.heading_end(self) -> Size? {
   @words.from + opening.marker.size + title.size
 }
 
-// A line that the change leaves short may no longer look wrapped. With `is_unwrapped`, the
+// A line that the change leaves short may no longer look wrapped. In a loose layout, the
 // sentences on it are put on one line.
-pub fn Site.swap(self, old_words: Span, text: Str, is_unwrapped: Bool) -> Splice {
+pub fn Site.swap(self, old_words: Span, text: Str, layout: Layout) -> Splice {
   // She's shown the whole of each clause that has any of the words.
   (around, line_end) = (@whole_clauses(old_words), @end_of_line(old_words.to))
   before = on_one_line(@unbroken(around))
   after = @swapped(around, old_words, text)
-  if is_unwrapped {
+  if layout == :loose {
     last = @whole_clauses(Span { from: old_words.from, to: line_end })
     span = Span { from: around.from, to: @end_of_line(last.to) }
     return Splice { span, text: @with_breaks(@swapped(span, old_words, text), span), before, after }

@@ -240,7 +240,7 @@ spec fn is_counted(id: Str, seen: Map<Text, Int>) -> Bool {
 
 // Saved rulings are kept by this, so it leaves out a box's tick as it always has.
 fn describe(document: Document, figure: Figure) -> Text {
-  "{figure_text(document, figure)}: {document.words(figure.clause)}"
+  "{figure_text(document, figure)}: {document.body(figure.clause)}"
 }
 
 // The figure in the client's own words, such as "thirty (30) pages".

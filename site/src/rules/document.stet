@@ -87,7 +87,7 @@ fn is_division(source: Str, clauses: [Clause]) -> Bool {
     }
 
     span = span_of(source, clauses, index)
-    if clause.page_breaks.any(it => not is_part(it, span, source)) { return false }
+    if clause.page_breaks.any(it => not lies_within(it, span, source)) { return false }
     if clause.lead_ins.any(lead_in => lead_in >= index) { return false }
     if clause.citations.any(it => it.targets.any(target => target >= clauses.size)) { return false }
   }
@@ -113,7 +113,7 @@ fn keeps_notices_apart(source: Str, clauses: [Clause], notices: [Notice]) -> Boo
 
 fn Notice.stands_in(self, source: Str) -> Bool {
   source.slice(@from, @from + @text.size) == @text
-    and @applied.all(it => is_part(it, Span { from: 0, to: @text.size }, @text))
+    and @applied.all(it => lies_within(it, Span { from: 0, to: @text.size }, @text))
 }
 
 // Nothing in a notice is set aside, except for an instruction that was carried out.
@@ -126,7 +126,8 @@ fn Notice.holds(self, clause: Clause, span: Span) -> Bool {
       or @applied.any(it => @from + it.from == span.from and @from + it.to == span.to))
 }
 
-fn is_part(part: Span, whole: Span, source: Str) -> Bool {
+// Whether a span is inside another, and splits no character.
+fn lies_within(part: Span, whole: Span, source: Str) -> Bool {
   whole.from <= part.from <= part.to <= whole.to
     and source.is_boundary(part.from)
     and source.is_boundary(part.to)
@@ -230,13 +231,13 @@ pub fn Document.quote(self, index: Size) -> Str {
 // The quote with its page breaks blanked out. What's found in it is at the same bytes of the quote.
 pub fn Document.unbroken_quote(self, index: Size) -> Text { @blanked(index).trim() }
 
-// All that the clause asks for: its words, and the tick if it has a box that's ticked.
+// All that the clause asks for: its body, and the tick if it has a box that's ticked.
 pub fn Document.wording(self, index: Size) -> Text {
-  "{tick_in(@clauses[index].marker)}{@words(index)}"
+  "{tick_in(@clauses[index].marker)}{@body(index)}"
 }
 
 // The clause without its marker, its line breaks or its page breaks.
-pub fn Document.words(self, index: Size) -> Text {
+pub fn Document.body(self, index: Size) -> Text {
   on_one_line(unicode.trim(@blanked(index)).trim_prefix(@clauses[index].marker))
 }
 

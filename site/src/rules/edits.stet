@@ -6,7 +6,7 @@ import ../reading/passages { Instruction }
 import ../reading/places { Extent, extents_of, has_title }
 import ../reading/prefaces { rival_attachment }
 import ../reading/reader { outline_of }
-import ../reading/splices { Site, Splice }
+import ../reading/splices { Layout, Site, Splice }
 import ./document { Clause, Document, Span }
 
 pub type Refusal =
@@ -64,18 +64,18 @@ pub fn edited_by(request: Edited, instruction: Instruction) -> Edit {
   }
 
   site = Site(outline, extent)
-  tight = splice_for(instruction, outline, extent, site, is_loose: false)
+  tight = splice_for(instruction, outline, extent, site, :tight)
   var (best, least) = edit_of(request, site.span, tight)
   if least == 0 { return best }
 
   // Another layout may keep the text around the edit from running together, or from being cut.
-  loose = splice_for(instruction, outline, extent, site, is_loose: true)
-  var layouts = List<Splice>()
+  loose = splice_for(instruction, outline, extent, site, :loose)
+  var others = List<Splice>()
   for splice in [site.filled(tight), loose, site.filled(loose)] {
-    if splice != tight { layouts.push_unique(splice) }
+    if splice != tight { others.push_unique(splice) }
   }
 
-  for splice in layouts {
+  for splice in others {
     invariant best.place == site.span
       and is_changed_within(request.source, best.request.source, site.span)
 
@@ -116,16 +116,16 @@ fn splice_for(
   outline: Document,
   extent: Extent,
   site: Site,
-  is_loose: Bool,
+  layout: Layout,
 ) -> Splice {
   match instruction.head.action {
-    :delete => site.deletion(is_loose)
-    :replace => site.replacement(new_text(instruction, site), is_loose)
-    :append => site.addition(new_text(instruction, site), is_loose)
+    :delete => site.deletion(layout)
+    :replace => site.replacement(new_text(instruction, site), layout)
+    :append => site.addition(new_text(instruction, site), layout)
     :swap => {
       [old_words, new_words] = instruction.head.quoted else fail Refusal.no_new_text
       if new_words.is_empty() { fail Refusal.no_new_text }
-      site.swap(only_occurrence(outline, extent, old_words), new_words, is_loose)
+      site.swap(only_occurrence(outline, extent, old_words), new_words, layout)
     }
   }
 }
@@ -147,7 +147,7 @@ fn only_occurrence(outline: Document, extent: Extent, words: Str) -> Span {
   found[0]
 }
 
-// The edit, and how many clauses outside it are read differently afterward.
+// The edit, and how many misreadings it causes.
 fn edit_of(request: Edited, place: Span, splice: Splice) -> (Edit, Int) {
   claim result.0.place == place
     and is_changed_within(request.source, result.0.request.source, place)
@@ -158,11 +158,13 @@ fn edit_of(request: Edited, place: Span, splice: Splice) -> (Edit, Int) {
   }
 
   after = Edited("{source[..splice.span.from]}{splice.text}{source[splice.span.to..]}")
-  count = disturbed(request, after, splice)
+  count = misreadings(request, after, splice)
   (Edit { request: after, place, before: splice.before, after: splice.after }, count)
 }
 
-fn disturbed(before: Edited, after: Edited, splice: Splice) -> Int {
+// Counts each clause outside the splice that's now read differently, each that's been cut in two,
+// and the new text, if that was to begin a clause but has run into the one above.
+fn misreadings(before: Edited, after: Edited, splice: Splice) -> Int {
   (some(was), some(now)) = (before.outline, after.outline) else return 0
   by_start = Map.of(now.clauses.filter(it => it.end is none), it => (it.start, footing(it)))
   shift = after.source.size - before.source.size

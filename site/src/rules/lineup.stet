@@ -33,7 +33,7 @@ type Lineup {
 pub fn line_up(before: [Unit], after: [Unit], keeps_numbers: Bool, tally: Tally) -> List<Link> {
   var lineup = Lineup { before: slots_of(before), after: slots_of(after) }
   lineup.pair_by_own_words(member => member.key)
-  lineup.pair_by_own_words(member => member.words)
+  lineup.pair_by_own_words(member => member.body)
   lineup.pair_only_copies()
   lineup.pair_by_number(keeps_numbers)
   for side in Side.all { lineup.pair_reworded(side, tally.singles) }
@@ -329,7 +329,7 @@ fn bonus(was: Unit, now: Unit, new_number: [Text]) -> Int? {
 }
 
 fn own_words(unit: Unit, tally: Tally) -> List<Text> {
-  unit.members.map(it => it.words).filter(it => not tally.twins.has(it))
+  unit.members.map(it => it.body).filter(it => not tally.twins.has(it))
 }
 
 // A paragraph about a surveyor isn't the one about a manager, just because both ask for a resume.

@@ -78,7 +78,7 @@ fn tally_of(before: Document, after: Document) -> Tally {
   for side, document in [before, after] {
     for index, clause in document.clauses {
       if clause.is_in_notice() or clause.is_page_furniture() { continue }
-      counts.get_or_insert(document.words(index), [0, 0])[side] += 1
+      counts.get_or_insert(document.body(index), [0, 0])[side] += 1
     }
   }
 
@@ -92,7 +92,7 @@ fn tally_of(before: Document, after: Document) -> Tally {
 fn links_within(before: [Unit], after: [Unit], keeps_numbers: Bool, tally: Tally) -> List<Link> {
   line_up(before, after, keeps_numbers, tally).flat_map(link => {
     (was, now) = (before[link.from], after[link.to])
-    if was.members is [old] and now.members is [new] and old.words == new.words
+    if was.members is [old] and now.members is [new] and old.body == new.body
         or (was.level == :clause and now.level == :clause) {
       return [Link { ..link, from: was.members[0].index, to: now.members[0].index }]
     }
@@ -137,7 +137,7 @@ fn kept_from(document: Document, notices: [Notice]) -> List<Size> {
 fn by_words(document: Document) -> List<Text> {
   List.filled_by(
     document.size(),
-    index => "{document.clauses[index].place.notice}\n{document.words(index)}",
+    index => "{document.clauses[index].place.notice}\n{document.body(index)}",
   )
 }
 
@@ -170,7 +170,7 @@ fn Pairing.pair_next_sentences(edit self, before: Document, after: Document, twi
     if @origins[to] is not none or from == before.size() { continue }
     (was, now) = (before.clauses[from], after.clauses[to])
     if was.marker != "" or now.marker != "" or was.place.notice != now.place.notice { continue }
-    (old, new) = (before.words(from), after.words(to))
+    (old, new) = (before.body(from), after.body(to))
     is_alike = old == new or Terms(old).likeness(Terms(new)) >= least_likeness
     if is_alike and (twins.has(old) or twins.has(new)) { @pair(from, to) }
   }
@@ -181,7 +181,7 @@ fn Pairing.pair_next_sentences(edit self, before: Document, after: Document, twi
 fn Pairing.pair_alike(edit self, before: Document, after: Document, twins: Set<Text>) {
   var emptied = Set<List<Text>>()
   for from, clause in before.clauses {
-    if @is_taken[from] or clause.is_page_furniture() or not twins.has(before.words(from)) {
+    if @is_taken[from] or clause.is_page_furniture() or not twins.has(before.body(from)) {
       continue
     }
 
@@ -189,15 +189,15 @@ fn Pairing.pair_alike(edit self, before: Document, after: Document, twins: Set<T
   }
 
   old_terms = List.filled_by(before.size(), from => {
-    Terms(if @is_taken[from] { "" } else { before.words(from) })
+    Terms(if @is_taken[from] { "" } else { before.body(from) })
   })
 
   var candidates = List<(Int, Size, Size)>(), expected = 0
   for to, clause in after.clauses {
     expected = (@origins[to] else expected) + 1
     if @origins[to] is not none or clause.is_in_notice() { continue }
-    if twins.has(after.words(to)) { continue }
-    terms = Terms(after.words(to))
+    if twins.has(after.body(to)) { continue }
+    terms = Terms(after.body(to))
     for from in max(expected - reach, 0)..min(expected + reach, before.size()) {
       old_clause = before.clauses[from]
       if @is_taken[from] or (old_clause.role == :heading) != (clause.role == :heading) { continue }

@@ -2,23 +2,23 @@
 // that hold more of those.
 import ./document { Clause, Document }
 
-// `key` is its words with its headings and lead-ins. Ticking a box doesn't make another clause of
+// `key` is its body with its headings and lead-ins. Ticking a box doesn't make another clause of
 // it.
-pub data Member { index: Size, clause: Clause, words: Text, key: Text }
+pub data Member { index: Size, clause: Clause, body: Text, key: Text }
 
 pub type Level = section | item | clause
 
 // A section's `number` is its path, and an item's is its label. A bullet or a clause has none.
 pub data Unit { level: Level, number: List<Text> = [], members: List<Member> }
 
-pub fn Unit.text(self) -> Text { @members.map(it => it.words).join("\n") }
+pub fn Unit.text(self) -> Text { @members.map(it => it.body).join("\n") }
 
 pub fn Unit.is_headed(self) -> Bool { @members[0].clause.role == :heading }
 
 pub fn key_of(document: Document, index: Size) -> Text {
   clause = document.clauses[index]
-  words = (clause.lead_ins + [index]).map(it => document.words(it))
-  ([clause.place.notice] + clause.place.headings() + words).join("\n")
+  bodies = (clause.lead_ins + [index]).map(it => document.body(it))
+  ([clause.place.notice] + clause.place.headings() + bodies).join("\n")
 }
 
 // A subsection isn't inside its section here, so that it can be followed to any other.
@@ -28,7 +28,7 @@ pub fn sections_of(document: Document) -> List<Unit> {
     if clause.is_in_notice() or clause.is_page_furniture() { continue }
     path = clause.place.path
     number = path[..path.find_where(it => it.starts_with("(")) else path.size]
-    member = Member { index, clause, words: document.words(index), key: key_of(document, index) }
+    member = Member { index, clause, body: document.body(index), key: key_of(document, index) }
 
     if edit sections.last() is some(last) and last.number == number {
       last.members.push(member)

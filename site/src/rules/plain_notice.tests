@@ -1,4 +1,4 @@
-// Runs drawn notices on a request, and on a plain model that's written from the ticket. The model
+// Runs drawn notices on a request, and on a plain model that's written from README.md. The model
 // knows which line is in which place, so this tests the reading, which no claim does.
 import json
 import ../reading/words { words_of }

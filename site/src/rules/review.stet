@@ -152,18 +152,18 @@ pub fn Review.decide(edit self, index: Size, verdict: Verdict) -> Bool {
 }
 
 // Whether one clause has been given a new mark, and nothing else has changed.
-spec fn is_remarked(before: Review, after: Review, index: Size, mark: Mark) -> Bool {
+spec fn is_only_change(before: Review, after: Review, index: Size, mark: Mark) -> Bool {
   after.document == before.document and after.marks == before.marks.with_item_at(index, mark)
 }
 
 pub fn Review.assign(edit self, index: Size, owner: Str) {
-  claim is_remarked(old self, self, index, Mark { ..(old @marks)[index], owner })
+  claim is_only_change(old self, self, index, Mark { ..(old @marks)[index], owner })
 
   @marks[index].owner = owner
 }
 
 pub fn Review.ask(edit self, index: Size, question: Str) {
-  claim is_remarked(old self, self, index, Mark { ..(old @marks)[index], question })
+  claim is_only_change(old self, self, index, Mark { ..(old @marks)[index], question })
 
   @marks[index].question = question
 }
@@ -172,9 +172,9 @@ pub fn Review.ask(edit self, index: Size, question: Str) {
 pub fn Review.set_done(edit self, index: Size, is_done: Bool) {
   spec was = (old @marks)[index]
   claim if is_done {
-    is_remarked(old self, self, index, Mark { ..was, is_done })
+    is_only_change(old self, self, index, Mark { ..was, is_done })
   } else {
-    is_remarked(old self, self, index, Mark { ..was, is_done, location: "" })
+    is_only_change(old self, self, index, Mark { ..was, is_done, location: "" })
   }
 
   @marks[index].is_done = is_done
@@ -193,7 +193,7 @@ pub fn Review.locate(edit self, index: Size, typed: Str) {
   claim if given.is_empty() and was.location.is_empty() { @marks[index].is_done == was.is_done }
 
   // Nothing else changes, in this clause or in any other.
-  claim is_remarked(old self, self, index, Mark {
+  claim is_only_change(old self, self, index, Mark {
     ..was,
     location: @marks[index].location,
     is_done: @marks[index].is_done,
@@ -206,13 +206,13 @@ pub fn Review.locate(edit self, index: Size, typed: Str) {
 }
 
 pub fn Review.set_swept(edit self, index: Size, is_swept: Bool) {
-  claim is_remarked(old self, self, index, Mark { ..(old @marks)[index], is_swept })
+  claim is_only_change(old self, self, index, Mark { ..(old @marks)[index], is_swept })
 
   @marks[index].is_swept = is_swept
 }
 
 pub fn Review.set_raised(edit self, index: Size, is_raised: Bool) {
-  claim is_remarked(old self, self, index, Mark { ..(old @marks)[index], is_raised })
+  claim is_only_change(old self, self, index, Mark { ..(old @marks)[index], is_raised })
   claim if is_raised { @is_queued(index) }
 
   @marks[index].is_raised = is_raised
