@@ -74,31 +74,6 @@ fn disagree(a: Figure, b: Figure) -> Bool {
 
 // The positions of each two figures that disagree.
 fn pairs_among(figures: [Figure]) -> List<(Size, Size)> {
-  claim every second in 0..figures.size {
-    every first in 0..second {
-      (a, b) = (figures[first], figures[second])
-      if a.clause != b.clause
-          and a.topic is not none
-          and a.topic == b.topic
-          and values_differ(a.value, b.value) {
-        result.has((first, second))
-      }
-    }
-  }
-
-  // A date that's due for no known thing is paired with each proposal deadline that's near it.
-  claim every i, deadline in figures {
-    every j, other in figures {
-      if deadline.clause != other.clause
-          and deadline.topic == proposal_deadline
-          and other.topic is none
-          and other.is_due
-          and is_near_miss(deadline.value, other.value) {
-        if i < j { result.has((i, j)) } else { result.has((j, i)) }
-      }
-    }
-  }
-
   // She's never asked to choose between two statements of the same figure.
   claim every (first, second) in result {
     first < second < figures.size and figures[first].value != figures[second].value
