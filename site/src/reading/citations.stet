@@ -1,12 +1,13 @@
 // Finds references such as "Section 4.2(b)", and the clauses that they refer to.
 import unicode
 import ../rules/document { Citation, Clause, Document, Place }
+import ../rules/paths {
+  is_attachment, is_item, is_named, is_part, parts_in, step_label, step_labels, whole_attachment,
+  with_keyword,
+}
 import ./counting { series_of, steps_between }
 import ./keywords { attachment_words, paragraph_words, section_words }
-import ./markers {
-  counter_of, is_part, is_quantity, label_of, marker_of, part_name, path_of, plain,
-}
-import ./parts { parts_in }
+import ./markers { counter_of, is_quantity, label_of, marker_of, path_of }
 import ./plain_text { is_in_capitals }
 import ./words { Word, gap_at, word_at, words_of }
 
@@ -84,12 +85,12 @@ fn index_of(clauses: [Clause]) -> Index {
   var under = Map<List<Text>, List<Size>>(), inner = Map<Text, List<Size>>()
   for at, clause in clauses {
     if clause.role == :page_mark or clause.is_in_notice() { continue }
-    var path = plain(clause.place.path), shared = 0
+    var path = step_labels(clause.place.path), shared = 0
     for label in path.filter(it => it.has('.')) { inner.get_or_insert(label, []).push(at) }
     if whole_attachment(path) is some(whole) { under.get_or_insert(whole, []).push(at) }
     loop {
       for size in shared + 1..=path.size { under.get_or_insert(path[..size], []).push(at) }
-      shared = path.find_where(it => is_part(it)) else break
+      shared = path.find_where(is_part) else break
       path.remove(shared)
     }
   }
@@ -98,18 +99,12 @@ fn index_of(clauses: [Clause]) -> Index {
   Index { under, inner, parts, names_parts: parts.any(it => not it.is_empty()) }
 }
 
-// Exhibit A-1 is a part of Exhibit A.
-pub fn whole_attachment(path: [Text]) -> List<Text>? {
-  (whole, number) = (try path.first()).cut('-')
-  if number is none { none } else { [whole] }
-}
-
 // A letter, as in "paragraph (b)", is looked for near the clause that cites it. A number is looked
 // for in the same part, then in the same attachment, and then in the document as a whole.
 fn Index.targets(self, path: [Text], citing: [Text]) -> List<Size> {
-  deepest = if path[0].starts_with("(") { citing.size } else { citing.count(it => it.has(' ')) }
+  deepest = if is_item(path[0]) { citing.size } else { citing.count(is_named) }
   for size in reverse 0..=deepest {
-    if @under.get(plain(citing[..size] + path)) is some(targets) { return targets }
+    if @under.get(step_labels(citing[..size] + path)) is some(targets) { return targets }
   }
 
   // The whole stands for a part that has no heading, unless other parts of it have.
@@ -130,7 +125,7 @@ fn Index.targets_by_part(self, path: [Text], citing: [Text], keyword: Str) -> Li
     targets = items
   }
 
-  if targets.is_empty() or path[path.size - 1].has(' ') { return [targets] }
+  if targets.is_empty() or is_named(path[path.size - 1]) { return [targets] }
   var by_part = Map<List<Text>, List<Size>>()
   for target in targets { by_part.get_or_insert(@parts[target], []).push(target) }
   by_part.values()
@@ -151,8 +146,7 @@ fn citations_in(text: Str, citing: [Text], index: Index) -> List<Citation> {
     is_outside = not is_own and names_another_document(text[done..])
 
     // From an attachment, "Section 1 of the RFP" isn't the attachment's own section 1.
-    leaves_attachment =
-      is_own and citing.first() is some(first) and first.has(' ') and not is_part(first)
+    leaves_attachment = is_own and citing.first() is some(first) and is_attachment(first)
     near = if leaves_attachment { citing[..0] } else { citing }
 
     // "At 7.5" and "schedule 3 meetings" are references only if there's such a section.
@@ -185,7 +179,7 @@ fn mention_at(text: Str, from: Size, keyword: Str, index: Index) -> Mention? {
   var end = (try references.last()).to, within = List<Text>()
   if keyword == "part" and index.names_parts {
     for edit it in references {
-      if not is_dotted(it) { it.path[0] = part_name(keyword, it.path[0]) }
+      if not is_dotted(it) { it.path[0] = with_keyword(keyword, it.path[0]) }
     }
   } else if not attachment_words.has(keyword) and part_after(text, end) is some(part) {
     if index.names_parts { within = part.path }
@@ -193,7 +187,7 @@ fn mention_at(text: Str, from: Size, keyword: Str, index: Index) -> Mention? {
   }
 
   if name_at(text, end, " of ", attachment_words) is some(attachment) {
-    if within.any(it => is_part(it)) or is_part(references[0].path[0]) { end = attachment.to }
+    if within.any(is_part) or is_part(references[0].path[0]) { end = attachment.to }
     within = attachment.path + within
   }
 
@@ -218,7 +212,9 @@ fn mention_after_part(text: Str, words: [Word], at: Size, index: Index) -> Menti
 }
 
 // Where sections don't name their parts, a number such as 2.1 says enough by itself.
-fn is_dotted(reference: Reference) -> Bool { reference.path.get(1)?.starts_with("(") == false }
+fn is_dotted(reference: Reference) -> Bool {
+  reference.path.get(1) is some(step) and not is_item(step)
+}
 
 pub fn keyword_before(words: [Word], at: Size) -> Text? {
   gap = gap_at(words, at).trim()
@@ -297,11 +293,11 @@ fn after_title(text: Str, from: Size) -> Size {
 
 // After 4.3(a), "(b)" is 4.3(b).
 fn sibling_of(last: Reference, next: Reference) -> Reference? {
-  if not next.path[0].starts_with("(") { return none }
-  label = plain(next.path)[0]
+  if not is_item(next.path[0]) { return none }
+  label = step_label(next.path[0])
   depth = try last.path.find_last_where(it => {
-    other = plain([it])[0]
-    it.starts_with("(")
+    other = step_label(it)
+    is_item(it)
       and (series_of(other) == series_of(label) or steps_between(other, label) is not none)
   })
 
@@ -322,7 +318,7 @@ fn begins_with_digit(reference: Reference, text: Str) -> Bool {
 pub fn reference_at(text: Str, from: Size, keyword: Str) -> Reference? {
   var path = List<Text>(), to = from
   if attachment_words.has(keyword) and label_of(text[from..]) is some((label, rest)) {
-    (path, to) = ([part_name(keyword, label)], text.size - rest.size)
+    (path, to) = ([with_keyword(keyword, label)], text.size - rest.size)
   } else {
     (run, _) = unicode.split_prefix_where(text[from..], it => it == '.' or unicode.is_word_char(it))
     number = run.trim_suffix(".")
@@ -355,7 +351,11 @@ fn name_at(text: Str, from: Size, join: Str, keywords: [Text]) -> Reference? {
   if not keywords.has(keyword) { return none }
   number = try reference_at(text, text.size - (try rest).size, keyword)
   [label] = number.path else return none
-  if keyword == "part" { Reference { ..number, path: [part_name(keyword, label)] } } else { number }
+  if keyword == "part" {
+    Reference { ..number, path: [with_keyword(keyword, label)] }
+  } else {
+    number
+  }
 }
 
 pub const request_names: List<Text> = ["rfp", "rfq", "itt", "request", "solicitation", "invitation"]
@@ -397,11 +397,11 @@ fn resolve(text: Str, mention: Mention, citing: [Text], index: Index) -> List<Ci
       }
 
       is_plain =
-        reference.path[0].has(' ') or (parts == parts_in(citing) and mention.within.is_empty())
+        is_named(reference.path[0]) or (parts == parts_in(citing) and mention.within.is_empty())
       name = if attachment_words.has(keyword) {
         reference.path.join("")
       } else {
-        part_name(if keyword.is_empty() { "section" } else { keyword }, number)
+        with_keyword(if keyword.is_empty() { "section" } else { keyword }, number)
       }
 
       citations.push(Citation {

@@ -2,6 +2,7 @@
 // an answer are each kept in one piece.
 import unicode
 import ../rules/document { Clause, Notice, Place, Span, span_of }
+import ../rules/paths { is_item, item_step }
 import ./blocks { Margins }
 import ./cells { listed_blocks }
 import ./cues { cue_of }
@@ -145,7 +146,7 @@ fn Keeper.add_under(edit self, lead_ins: [Size], clauses: [Clause], place: read 
 }
 
 fn inside(outer: Place, own: Place) -> Place {
-  Place { path: outer.path + own.path.filter(it => it.starts_with("(")) }
+  Place { path: outer.path + own.path.filter(is_item) }
 }
 
 fn Keeper.whole(self, span: Span, marker_size: Size, path: [Text]) -> Clause {
@@ -165,7 +166,7 @@ fn Keeper.add_instruction(edit self, passage: Passage, instruction: Instruction,
   head = @whole(
     Span { from: span.from, to: end },
     passage.number?.size else 0,
-    if label.is_empty() { [] } else { ["({label})"] },
+    if label.is_empty() { [] } else { [item_step(label)] },
   )
   @clauses.push(head)
   text = @read(Span { from: end, to: span.to })

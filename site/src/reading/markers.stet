@@ -1,5 +1,6 @@
 // Reads the number, letter or bullet at the start of a line.
 import unicode
+import ../rules/paths { with_keyword }
 import ./boxes { box_at, empty_box }
 import ./counting { series_of }
 import ./keywords { attachment_words, section_words }
@@ -129,7 +130,7 @@ fn named_marker(line: Str) -> Marker? {
   size = line.size - tail.size
   if is_section { return Marker { kind: :section(try path_of(label)), size } }
   if is_sentence_about_it(title) { return none }
-  Marker { kind: :part(part_name(keyword, label)), size }
+  Marker { kind: :part(with_keyword(keyword, label)), size }
 }
 
 // Reads an attachment's label, written as B, “B”, No. 2, #2 or A-1, and returns what follows it.
@@ -166,18 +167,6 @@ fn is_sentence_about_it(rest: Str) -> Bool {
   may_wrap = opening.size > longest_sentence_title and not is_capitalized(opening)
   is_sentence(opening) and (opening.trim_end().ends_with(".") or may_wrap)
 }
-
-pub fn part_name(keyword: Str, number: Str) -> Text {
-  "{keyword[..1].upper_ascii()}{keyword[1..]} {number}"
-}
-
-// Item (a) may be cited as "4.2(a)" or as "4.2.a".
-pub fn plain(path: [Text]) -> List<Text> {
-  path.map(it => Text(it.trim_prefix("(").trim_suffix(")")))
-}
-
-// Whether a name is like "Part 2", and not like "Attachment B" or "4".
-pub fn is_part(name: Str) -> Bool { name.starts_with("Part ") }
 
 pub fn counter_of(word: Str) -> Counter? {
   counter = if word.strip_suffix(")") is some(open) {

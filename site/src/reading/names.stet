@@ -2,15 +2,15 @@
 // A citation may pass over words that it doesn't know, but "Section 2.1 (last sentence)" mustn't
 // delete all of 2.1, so this accounts for every word.
 import ../rules/document { on_one_line }
+import ../rules/paths { is_item, item_step, with_keyword }
 import ./citations { Reference, keyword_before, reference_at, request_names }
 import ./keywords { attachment_words, paragraph_words, section_words }
-import ./markers { part_name }
 import ./plain_text { starts_in_lower_case }
 import ./words { Word, word_at, words_of }
 
-// It `is_item` if it says "item" or "paragraph". It names one place only if its `other_words` are
+// It `says_item` if it has "item" or "paragraph". It names one place only if its `other_words` are
 // that place's title. It `says_request` if it's like "Section 2 of the RFP".
-pub data Name { path: List<Text>, is_item: Bool, other_words: List<Text>, says_request: Bool }
+pub data Name { path: List<Text>, says_item: Bool, other_words: List<Text>, says_request: Bool }
 
 // In the order that they have in a path.
 type Rank = attachment | part | number | item
@@ -22,7 +22,7 @@ const joins: List<Text> = ["and", "or", "to", "through"]
 pub fn name_of(written: Str) -> Name? {
   text = on_one_line(written)
   words = words_of(text)
-  var steps = Map<Rank, List<Text>>(), other_words = List<Text>(), done: Size = 0, is_item = false
+  var steps = Map<Rank, List<Text>>(), other_words = List<Text>(), done: Size = 0, says_item = false
   for at, word in words {
     if word.from < done { continue }
     if step_at(text, words, at) is some((keyword, found)) {
@@ -33,7 +33,7 @@ pub fn name_of(written: Str) -> Name? {
         steps[rank] = path
       }
 
-      is_item = is_item or keyword is "item" | "paragraph"
+      says_item = says_item or keyword is "item" | "paragraph"
       done = found.to
     } else if not is_keyword(text, words, at) {
       is_in_brackets = text[..word.from].count("(") > text[..word.from].count(")")
@@ -52,7 +52,7 @@ pub fn name_of(written: Str) -> Name? {
   if not has_keyword and not other_words.is_empty() { return none }
   Name {
     path: Rank.all.flat_map(rank => steps.get(rank) else []),
-    is_item,
+    says_item,
     other_words,
     says_request: words.any(it => request_names.has(it.text)),
   }
@@ -99,13 +99,13 @@ fn step_at(text: Str, words: [Word], at: Size) -> (Text, Reference)? {
 
 fn ranked(keyword: Str, path: [Text], has_section: Bool) -> (Rank, List<Text>) {
   if attachment_words.has(keyword) { return (:attachment, path) }
-  if path[0].starts_with("(") { return (:item, path) }
+  if is_item(path[0]) { return (:item, path) }
   [label] = path else return (:number, path)
-  if keyword == "part" { return (:part, [part_name(keyword, label)]) }
+  if keyword == "part" { return (:part, [with_keyword(keyword, label)]) }
 
   // As in "item 3 of Section 2.2".
   if has_section and paragraph_words.has(keyword) {
-    (:item, ["({label})"])
+    (:item, [item_step(label)])
   } else {
     (:number, path)
   }

@@ -1,6 +1,7 @@
 // The lists that have begun in a section, which later items may join. What's written under an item
 // is read as ordinary text, and is put under the item once its list goes on or closes.
 import ../rules/document { Clause, Place }
+import ../rules/paths { section_and_items }
 import ./blocks { Block }
 import ./counting { comes_next, extends, follows, series_of, starts_series, steps_between }
 import ./markers { Counter, Kind }
@@ -155,26 +156,21 @@ pub fn OpenList.close(self, edit clauses: [Clause]) {
 
 pub fn OpenList.put_under_item(self, edit clauses: [Clause], end: Size) {
   item = copy clauses[@item[0]]
-  (section, labels) = section_and_labels(item.place)
+  (section, items) = section_and_items(item.place.path)
   for edit clause in clauses[@item_end()..end] {
     // An inner list that the item itself leads in to is under it already.
     if clause.lead_ins.any(lead_in => @item.has(lead_in)) { continue }
 
     // A numbered paragraph may have subsections, which keep their own headings.
-    (own_section, own_labels) = section_and_labels(clause.place)
+    path = copy clause.place.path
+    (own_section, own_items) = section_and_items(path)
     if own_section == section {
-      clause.place = Place { ..item.place, path: clause.place.path }
+      clause.place = Place { ..item.place, path }
       if clause.role == :heading { clause.role = :sentence }
     }
 
     if clause.role == :page_mark { continue }
-    clause.place.path = own_section + labels + own_labels
+    clause.place.path = own_section + items + own_items
     clause.lead_ins = item.lead_ins + @item + clause.lead_ins
   }
-}
-
-// Parts 4.2(b)(i) into 4.2 and (b)(i).
-fn section_and_labels(place: Place) -> (List<Text>, List<Text>) {
-  size = place.path.find_where(it => it.starts_with("(")) else place.path.size
-  (place.path[..size], place.path[size..])
 }

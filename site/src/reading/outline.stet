@@ -1,11 +1,12 @@
 // Turns blocks into clauses, giving each its section, and joining each list item to its lead-ins.
 import ../rules/document { Clause, Place, Role }
+import ../rules/paths { is_part, item_step }
 import ./blocks { Block }
 import ./contents { Row, comes_again, other_rows }
 import ./counting { comes_next, extends, follows, position_of, series_of, starts_series }
 import ./cues { cue_of, has_pointing_words, points_ahead }
 import ./inner_items { first_step_back, outlasts }
-import ./markers { Counter, Kind, is_part }
+import ./markers { Counter, Kind }
 import ./open_lists { OpenList, list_before, list_before_gap, list_of_groups, most_lead_ins }
 import ./plain_text { ends_in_stop, has_digit, is_in_capitals, starts_in_lower_case }
 import ./sections { Sections }
@@ -401,7 +402,7 @@ fn Outline.add_item(edit self, block: Block, kind: Kind, joined: Size?) {
   list.kind = kind
   list.has_full_stop = block.is_inline and ends_in_stop(block.text)
   var place = copy list.place
-  if kind is :counter(counter) { place.path.push("({counter.label})") }
+  if kind is :counter(counter) { place.path.push(item_step(counter.label)) }
   @add_to_last_list(block, place)
 }
 

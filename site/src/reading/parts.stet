@@ -1,17 +1,18 @@
 // "Part 2" is usually just section 2. But if two parts use the same number, each has sections of
 // its own, as an attachment does.
 import ../rules/document { Clause }
+import ../rules/paths { is_item, is_named, is_part, parts_in, step_labels, with_keyword }
 import ./blocks { Block }
 import ./counting { follows }
-import ./markers { Marker, is_part, part_name, plain }
+import ./markers { Marker }
 import ./titles { is_contents_line }
 import ./words { word_at, words_of }
 
 // The "2" of a heading such as "PART 2 – SPECIFICATION".
 fn part_number(block: Block) -> Text? {
   some(:section([number])) = block.marker?.kind else return none
-  is_named = word_at(words_of(block.text[..block.marker_size()]), 0) == "part"
-  if is_named and not is_contents_line(block.body()) { number } else { none }
+  says_part = word_at(words_of(block.text[..block.marker_size()]), 0) == "part"
+  if says_part and not is_contents_line(block.body()) { number } else { none }
 }
 
 // The blocks with each part's heading marked as an attachment's is. Returns none if there's no
@@ -35,7 +36,7 @@ pub fn with_parts_apart(blocks: [Block]) -> List<Block>? {
         or blocks.get(at - 1)?.ends_in_colon() == true
         or (is_listed and follows_a_part(numbers, at)))
     marked[at].marker = Marker {
-      kind: if is_listed { :hashes } else { :part(part_name("part", number)) },
+      kind: if is_listed { :hashes } else { :part(with_keyword("part", number)) },
       size: block.marker_size(),
     }
   }
@@ -59,14 +60,12 @@ pub fn parts_share_a_number(clauses: [Clause]) -> Bool {
   var first_users = Map<List<Text>, List<Text>>()
   for clause in clauses {
     (parts, rest) = (parts_in(clause.place.path), clause.place.path.filter(it => not is_part(it)))
-    number = rest.filter(it => not it.has(' '))
+    number = rest.filter(it => not is_named(it))
     is_paragraph = number.size == 1 and clause.marker.ends_with(".")
-    is_numbered = number.last() is some(last) and (is_paragraph or not last.starts_with("("))
+    is_numbered = number.last() is some(last) and (is_paragraph or not is_item(last))
     if parts.is_empty() or not is_numbered { continue }
-    if first_users.get_or_insert(plain(rest), parts) != parts { return true }
+    if first_users.get_or_insert(step_labels(rest), parts) != parts { return true }
   }
 
   false
 }
-
-pub fn parts_in(path: [Text]) -> List<Text> { path.filter(it => is_part(it)) }

@@ -1,10 +1,9 @@
 // Finds the clauses that an instruction's name covers. Where a citation would take in every place
 // with that number, this tells them apart, since an instruction may change only one.
 import ../rules/document { Clause, Document }
-import ./citations { whole_attachment }
+import ../rules/paths { is_item, is_part, item_step, step_label, step_labels, whole_attachment }
 import ./counting { count_alike, series_of }
 import ./keywords { attachment_words, section_words }
-import ./markers { is_part, plain }
 import ./names { Name }
 import ./plain_text { is_in_capitals }
 import ./words { word_at, words_of }
@@ -20,10 +19,10 @@ pub fn extents_of(outline: Document, name: Name) -> List<Extent> {
   sections = closest(outline, name, anywhere: false)
 
   // "Item 3" and "(c)" may be in any list, and "Section 1.1" is an item if there's no such section.
-  label = name.path.join(".").trim_prefix("(").trim_suffix(")")
-  is_item = name.is_item or name.path[0].starts_with("(")
-  if not is_item and not (sections.is_empty() and label.has('.')) { return sections }
-  items = closest(outline, Name { ..name, path: ["({label})"] }, anywhere: true)
+  label = Text(step_label(name.path.join(".")))
+  may_be_item = name.says_item or is_item(name.path[0])
+  if not may_be_item and not (sections.is_empty() and label.has('.')) { return sections }
+  items = closest(outline, Name { ..name, path: [item_step(label)] }, anywhere: true)
   if label.has('.') and not items.is_empty() { return items }
   sections + items.filter(it => not sections.has(it))
 }
@@ -62,8 +61,8 @@ fn closest(outline: Document, name: Name, anywhere: Bool) -> List<Extent> {
 fn written(path: [Text], likeness: Likeness) -> List<Text> {
   match likeness {
     :exact => path
-    :without_brackets => plain(path)
-    :in_any_case => plain(path).map(it => it.lower_ascii())
+    :without_brackets => step_labels(path)
+    :in_any_case => step_labels(path).map(it => it.lower_ascii())
   }
 }
 

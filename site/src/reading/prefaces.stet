@@ -1,10 +1,10 @@
 // A heading, a lead-in or an unfinished line of a notice may name an attachment, and then the
 // instructions below it may be for that.
 import ../rules/document { Document, on_one_line }
+import ../rules/paths { is_attachment, whole_attachment }
 import ./blocks { Block, blocks_of }
-import ./citations { attachments_in, whole_attachment }
+import ./citations { attachments_in }
 import ./cues { has_pointing_words }
-import ./markers { is_part }
 import ./names { Name }
 import ./passages { Kind }
 import ./places { extents_of, has_title }
@@ -50,8 +50,6 @@ pub fn rival_attachment(outline: Document, name: Name, prefaces: [Text]) -> Text
     extents_of(outline, inside).any(it => not own.has(it) and has_title(outline, it, name))
   })
 }
-
-fn is_attachment(label: Str) -> Bool { label.has(' ') and not is_part(label) }
 
 // They may be named by their labels or by their titles.
 fn named_attachments(outline: Document, prefaces: [Text]) -> List<Text> {

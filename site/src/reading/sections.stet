@@ -1,8 +1,8 @@
 // Follows a document's numbering, to say which section each line is in.
 import ../rules/document { Place }
+import ../rules/paths { is_part, part_label }
 import ./counting { count_alike, follows, series_of, starts_series, steps_between }
 import ./headings { Headings }
-import ./markers { is_part }
 
 // `lead_ins` introduce the subsections, where those are the items of a list. A level `is_counted`
 // if a lone number such as "3." can carry it on, which the 2 of "4.2" can't.
@@ -32,14 +32,14 @@ pub fn Sections.place(self) -> Place {
 }
 
 pub fn Sections.enter_part(edit self, name: Str) {
-  depth = if is_part(name) { @depth_of_part(name.trim_prefix("Part ")) } else { 0 }
+  depth = if is_part(name) { @depth_of_part(part_label(name)) } else { 0 }
   @headings.enter_part(name, depth)
   self = Sections { parts: @parts[..depth] + [Level { label: name }], headings: @headings }
 }
 
 // A first part is inside the attachment, or the other kind of part, that it comes after.
 fn Sections.depth_of_part(self, number: Str) -> Size {
-  open = @parts.map(part => Text(part.label.trim_prefix("Part ")))
+  open = @parts.map(part => Text(part_label(part.label)))
   if open.find_last_where(it => it == number or follows(number, it)) is some(depth) { return depth }
   if not starts_series(number) { return 0 }
   open.find_where(it => series_of(it) == series_of(number)) else open.size

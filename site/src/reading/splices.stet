@@ -1,9 +1,10 @@
 // Works out what an instruction takes out of its place and puts in, as someone editing it would.
 import unicode
 import ../rules/document { Clause, Document, Span, on_one_line }
+import ../rules/paths { is_named, step_labels }
 import ./counting { follows }
 import ./line_breaks { with_line_feeds }
-import ./markers { Marker, marker_of, plain }
+import ./markers { Marker, marker_of }
 import ./places { Extent, labels_in }
 import ./plain_text { ends_in_stop, is_space, starts_in_lower_case }
 import ./sentences { later_sentences }
@@ -187,10 +188,10 @@ fn Site.number_in(self, text: Str) -> Size? {
   is_own = match marker.kind {
     :part(name) => path.last() == name
     :counter(counter) if counter.form == :brackets and opening.role != :item => false
-    :counter(_) if path.last()?.has(' ') == true => false
+    :counter(_) if path.last() is some(step) and is_named(step) => false
     else => not labels.is_empty()
       and (labels == labels_in(opening.marker)
-        or labels == plain(path.filter(it => not it.has(' '))).map(it => it.lower_ascii()))
+        or labels == step_labels(path.filter(it => not is_named(it))).map(it => it.lower_ascii()))
   }
 
   if is_own { marker.size } else { none }

@@ -7,6 +7,7 @@ import json { Json }
 import unicode
 import ../reading/boxes { tick_in }
 import ../reading/line_breaks { is_in_line_break, with_line_feeds }
+import ./paths { is_item, is_named }
 
 pub type Role =
   | heading
@@ -299,12 +300,12 @@ pub fn Place.number(self) -> Text {
   claim every part in @path { result.contains(part) }
 
   var number = ""
-  for index, part in @path {
-    if index > 0 and not part.starts_with("(") {
-      number.add(if @path[index - 1].has(' ') { ", " } else { "." })
+  for index, step in @path {
+    if index > 0 and not is_item(step) {
+      number.add(if is_named(@path[index - 1]) { ", " } else { "." })
     }
 
-    number.add(part)
+    number.add(step)
   }
 
   number
@@ -315,19 +316,20 @@ pub fn Place.label(self) -> Text {
   claim not result.is_empty() and result.starts_with(@notice) and result.ends_with(@number())
 
   number = @number()
+  is_only_items = @path.first() is some(first) and is_item(first)
   if not @notice.is_empty() {
-    join = if number.is_empty() { "" } else if number.starts_with("(") { " " } else { ", " }
+    join = if number.is_empty() { "" } else if is_only_items { " " } else { ", " }
     return "{@notice}{join}{number}"
   }
 
-  if not number.is_empty() and not number.starts_with("(") { return number }
+  if not number.is_empty() and not is_only_items { return number }
   heading = if @heading.is_empty() { "Opening text" } else { @heading }
   if number.is_empty() { heading } else { "{heading} {number}" }
 }
 
 // The place as a sentence would name it, such as "Section 4.2" or "Attachment B".
 pub fn Place.name(self) -> Text {
-  is_numbered = @path.first() is some(first) and not first.has(' ') and not first.starts_with("(")
+  is_numbered = @path.first() is some(first) and not is_named(first) and not is_item(first)
   if is_numbered and @notice.is_empty() { "Section {@label()}" } else { @label() }
 }
 

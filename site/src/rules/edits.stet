@@ -1,5 +1,4 @@
 // Carries out an instruction on a request, or says why it can't.
-import ../reading/markers { is_part }
 import ../reading/names { Name }
 import ../reading/old_words { occurrences }
 import ../reading/passages { Instruction }
@@ -8,6 +7,7 @@ import ../reading/prefaces { rival_attachment }
 import ../reading/reader { outline_of }
 import ../reading/splices { Layout, Site, Splice }
 import ./document { Clause, Document, Span }
+import ./paths { is_part }
 
 pub type Refusal =
   | no_place

@@ -4,6 +4,7 @@
 import ../reading/counting { steps_between }
 import ./likeness { Terms, least_likeness, reach, same_place_bonus }
 import ./paragraphs { Member, Unit }
+import ./paths { step_label }
 
 // A paragraph whose own words are less alike than this may be about something else.
 const least_sure_likeness = 66
@@ -192,19 +193,19 @@ fn Lineup.pair_by_number(edit self, keeps_numbers: Bool) {
 // What each run of numbers is inside, if it has lost one and has a later one.
 fn runs_with_gaps(was: [List<Text>], now: [List<Text>]) -> Set<List<Text>> {
   (kept, last) =
-    (Set.of(now), Map.of(now.filter(it => not it.is_empty()), it => (outer_of(it), label_of(it))))
+    (Set.of(now), Map.of(now.filter(it => not it.is_empty()), it => (outer_of(it), last_label(it))))
   Set.of(
     was
       .filter(number => {
         not (number.is_empty() or kept.has(number))
           and last.get(outer_of(number)) is some(label)
-          and steps_between(label_of(number), label) is not none
+          and steps_between(last_label(number), label) is not none
       })
       .map(outer_of)
   )
 }
 
-fn label_of(number: [Text]) -> Text { number[number.size - 1].trim_prefix("(").trim_suffix(")") }
+fn last_label(number: [Text]) -> Text { step_label(number[number.size - 1]) }
 
 fn firm_numbers(numbers: [List<Text>], firm: Set<List<Text>>) -> List<List<Text>?> {
   numbers.map(it => if not it.is_empty() and firm.has(outer_of(it)) { some(it) } else { none })

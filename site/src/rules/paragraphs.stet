@@ -1,6 +1,7 @@
 // A request as it's compared at an amendment: sections that hold items and sentences, and items
 // that hold more of those.
 import ./document { Clause, Document }
+import ./paths { is_item, section_and_items, step_label }
 
 // `key` is its body with its headings and lead-ins. Ticking a box doesn't make another clause of
 // it.
@@ -26,8 +27,7 @@ pub fn sections_of(document: Document) -> List<Unit> {
   var sections = List<Unit>()
   for index, clause in document.clauses {
     if clause.is_in_notice() or clause.is_page_furniture() { continue }
-    path = clause.place.path
-    number = path[..path.find_where(it => it.starts_with("(")) else path.size]
+    number = section_and_items(clause.place.path).0
     member = Member { index, clause, body: document.body(index), key: key_of(document, index) }
 
     if edit sections.last() is some(last) and last.number == number {
@@ -48,8 +48,8 @@ pub fn Unit.parts(self) -> List<Unit> {
     if edit parts.last() is some(last) and last.holds(clause) {
       last.members.push(member)
     } else if begins_item(clause) and (at > 0 or @level == :section) {
-      label = clause.place.path.last_items(1).filter(it => it.starts_with("("))
-      is_labeled = label is [it] and clause.marker.contains(it[1..it.size - 1])
+      label = clause.place.path.last_items(1).filter(is_item)
+      is_labeled = label is [it] and clause.marker.contains(step_label(it))
       parts.push(Unit {
         level: :item,
         number: if is_labeled { label } else { [] },

@@ -1,6 +1,7 @@
 // The parts of a document that an amendment can replace by themselves.
 import ../reading/line_breaks { with_line_feeds }
 import ./document { Document }
+import ./paths { is_item }
 
 // A section with all that's under it, as bytes of the source.
 pub data Scope { key from: Size, to: Size, title: Text }
@@ -27,7 +28,7 @@ fn begins_section(document: Document, index: Size) -> Bool {
   if clause.role == :heading { return true }
   number = clause.place.path.last() else return false
   not clause.marker.is_empty()
-    and not number.starts_with("(")
+    and not is_item(number)
     and (index == 0 or not document.clauses[index - 1].place.path.starts_with(clause.place.path))
 }
 

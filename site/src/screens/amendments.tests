@@ -1,5 +1,5 @@
-import test_tabs { BrowserTab, css }
 import json
+import test_tabs { BrowserTab, css }
 import ../rules/amendment { optional_services }
 import ../testing/bids { met }
 import ../testing/tabs { begin, clause, opened }

@@ -3,7 +3,9 @@ import json
 import test_tabs { BrowserTab, css }
 import ../reading/boxes { bonds, without_bonds }
 import ../rules/matching { with_manager_cv }
-import ../rules/notices { new_date, three_changes, three_refusals, two_answers, two_pages, with_contract }
+import ../rules/notices {
+  new_date, three_changes, three_refusals, two_answers, two_pages, with_contract,
+}
 import ../testing/bids { met }
 import ../testing/requests { request }
 import ../testing/tabs { begin, clause, opened }

@@ -115,7 +115,9 @@ pub fn reading_of(source: Str, running: [Text] = []) -> List<Text> {
 }
 
 // The section of each entry, if all that's queued is mandatory.
-pub fn entry_sections(source: Str) -> List<Text> { checklist(met(source).review).map(it => it.section) }
+pub fn entry_sections(source: Str) -> List<Text> {
+  checklist(met(source).review).map(it => it.section)
+}
 
 // The wording of all that's cited by the clause which begins with these words.
 pub fn cited_wordings(source: Str, start: Str) -> List<Text> {
