@@ -55,7 +55,9 @@ pub fn Block.keyword(self) -> Text? {
 // The "##" of a heading in Markdown, or else "".
 pub fn Block.hashes(self) -> Str { unicode.split_prefix_where(@text, char => char == '#').0 }
 
-pub fn Block.is_marked_item(self) -> Bool { @marker?.kind is some(:bullet(_) | :counter(_)) }
+pub fn Block.is_marked_item(self) -> Bool {
+  @marker?.kind is some(:bullet(_) | :no_bullet | :counter(_))
+}
 
 pub fn Block.may_begin_section(self) -> Bool {
   @marker?.kind is some(:section(_) | :part(_)) or @counter()?.form is some(:point | :bare)
@@ -219,7 +221,7 @@ fn continues(block: Block, line: Block, listing: Listing) -> Bool {
 // Whether what looks like a marker is part of a sentence, and only begins a line by chance.
 fn is_wrapped_marker(block: Block, last_line: Str, marker: Marker) -> Bool {
   match marker.kind {
-    :bullet(_) | :hashes => false
+    :bullet(_) | :no_bullet | :hashes => false
     :counter(counter) if counter.form == :brackets => expects_brackets(last_line, counter.label)
     :counter(counter) if block.counter() is some(own) and follows(counter.label, own.label) => false
     :section(_) | :part(_) if months.has(last_word(last_line)) => false

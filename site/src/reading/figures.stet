@@ -1,5 +1,5 @@
 // Finds the page limits and the dates in a document.
-import ../rules/document { Document }
+import ../rules/document { Document, first_running_line }
 import ./dates { Day, date_at, is_day_first_at, time_at }
 import ./page_counts { page_count_at }
 import ./topics {
@@ -56,11 +56,9 @@ pub fn figures_in(document: Document) -> List<Figure> {
 
 // A header's copy at the top of the first page is ordinary text, so its figures are found there.
 fn headers_on_first_page(document: Document) -> List<Text> {
-  first_running = document.clauses.partition_point(clause => clause.end is none)
-  running =
-    List.filled_by(document.size() - first_running, at => document.wording(first_running + at))
+  running = document.running_lines().map(index => document.wording(index))
   var found = List<Text>()
-  for index in 0..first_running {
+  for index in 0..first_running_line(document.clauses) {
     wording = document.wording(index)
     if document.clauses[index].role == :page_mark or not running.has(wording) { break }
     found.push(wording)

@@ -12,7 +12,7 @@ import ./sentences { ends_in_abbreviation, later_sentences }
 import ./titles { heads_a_list, is_group_title, is_sentence, is_unnumbered_title }
 import ./words { word_at, words_of }
 
-pub const no_bullet = Marker { kind: :bullet(""), size: 0 }
+pub const no_bullet = Marker { kind: :no_bullet, size: 0 }
 
 // A sentence that's longer than this, and stands apart, is taken for a paragraph and not an item.
 const longest_bare_item = 160

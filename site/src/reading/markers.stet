@@ -18,7 +18,8 @@ pub type Kind =
   | section(List<Text>)  // "4.2" or "Section 4".
   | counter(Counter)     // This may begin a section or a list item.
   | bullet(Text)
-  | hashes  // A heading that begins no numbered section, as one in Markdown does.
+  | no_bullet  // An item that's known only by where it stands in a list.
+  | hashes     // A heading that begins no numbered section, as one in Markdown does.
 
 // `size` counts the bytes that the marker takes.
 pub data Marker { kind: Kind, size: Size }

@@ -31,7 +31,7 @@ pub fn mark_out_of_sequence(edit lines: [Block]) {
 // Returns whether the marker carries on from one before it.
 fn Numbering.add(edit self, kind: Kind, keyword: Text?) -> Bool {
   match kind {
-    :bullet(_) | :hashes => true
+    :bullet(_) | :no_bullet | :hashes => true
     :part(_) => {
       @has_plain = false
       false

@@ -74,7 +74,7 @@ fn Outline.add(edit self, block: Block, later: [Block]) {
     some(marker) if is_section => @add_section(block, marker)
     some(:counter(Counter { form: :bare, .. }) | :part(_)) =>
       @add_prose(Block { ..block, marker: none }, later)
-    some(:bullet("")) => @add_bare_item(block, later)
+    some(:no_bullet) => @add_bare_item(block, later)
     some(marker) => {
       if not block.is_inline { @begin_group() }
       @add_item(block, marker, @list_for(block, marker, later))
@@ -325,7 +325,7 @@ fn Outline.add_subheading(edit self, block: Block) {
   is_heading = titles.is_title(block.body())
   for edit list in @lists {
     list.is_past_heading = true
-    if list.kind is :bullet(_) or list.is_paragraphs { list.is_over = true }
+    if list.kind is :bullet(_) | :no_bullet or list.is_paragraphs { list.is_over = true }
   }
 
   // A title may be on the line below "Attachment A", and then it outlasts the next heading.
@@ -346,8 +346,8 @@ fn Outline.add_prose(edit self, block: Block, later: [Block]) {
 }
 
 fn Outline.add_bare_item(edit self, block: Block, later: [Block]) {
-  joined = @list_for(block, :bullet(""), later)
-  @add_item(block, :bullet(""), joined)
+  joined = @list_for(block, :no_bullet, later)
+  @add_item(block, :no_bullet, joined)
   next = later.first_where(it => not it.is_lone_number()) else return
   has_items = next.is_marked_item() and next.marker_size() > 0 and not next.is_inline
   if joined is none and has_items and not block.is_inline and titles.is_group_title(block.text) {
@@ -469,13 +469,10 @@ fn Outline.end_last_items(edit self, kind: Kind, lead_in: Size) {
 
 // Whether a list of bullets is ended by the one that this item begins, and doesn't just hold it.
 fn Outline.ends_bullets(self, list: OpenList, block: Block, kind: Kind) -> Bool {
-  if list.kind is not :bullet(_) or block.is_inline or @follows_item() { return false }
-  if list.kind == :bullet("") { return true }
+  if block.is_inline or @follows_item() { return false }
+  if list.kind is not :bullet(_) { return list.kind == :no_bullet }
   is_inner = block.indent >= list.indent + 2
-    or (kind is :bullet(bullet)
-      and bullet != ""
-      and kind != list.kind
-      and @are_flagged(list.lead_ins))
+    or (kind is :bullet(_) and kind != list.kind and @are_flagged(list.lead_ins))
   not is_inner and @has_new_lead_in(list)
 }
 
@@ -531,7 +528,7 @@ fn Outline.list_for(self, block: Block, kind: Kind, later: [Block]) -> Size? {
   }
 
   has_cue = @clauses[try @last].cue is not none
-  if is_introduced and (has_cue or kind == :bullet("")) { return none }
+  if is_introduced and (has_cue or kind == :no_bullet) { return none }
   depth = try @lists.find_last_where(list => list.kind == kind and list.is_level_with(block))
   if @lists[depth].is_over or @has_new_lead_in(@lists[depth]) { none } else { depth }
 }

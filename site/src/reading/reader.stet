@@ -1,6 +1,6 @@
 // Reads a pasted request. Everything in this folder is guesswork, and rules/document.stet checks
 // what it proposes.
-import ../rules/document { Clause, Document, Notice, Span, span_of }
+import ../rules/document { Clause, Document, Notice, Span, first_running_line, span_of }
 import ./blocks { Block }
 import ./cells { listed_blocks }
 import ./citations { with_citations }
@@ -64,7 +64,7 @@ pub fn with_request(document: Document, request: Str) -> Document? {
 
   was_size = document.request().size
   shift = request.size - was_size
-  step = body_size(own) - (document.clauses.find_where(it => it.is_in_notice()) else 0)
+  step = first_running_line(own) - (document.clauses.find_where(it => it.is_in_notice()) else 0)
   kept = document.clauses.filter(it => it.is_in_notice()).map(it => moved(it, shift, step))
   notices = document.notices.map(it => Notice { ..it, from: it.from + shift })
   joined("{request}{document.source[was_size..]}", own, kept, notices)
@@ -81,7 +81,7 @@ pub spec fn are_same_notices(a: [Notice], b: [Notice]) -> Bool {
 pub fn with_kept_text(document: Document, notice: Notice, kept: [Clause]) -> Document {
   claim result.notices == document.notices + [Notice { ..notice, from: document.source.size }]
 
-  (from, step) = (document.source.size, body_size(document.clauses))
+  (from, step) = (document.source.size, first_running_line(document.clauses))
   joined(
     "{document.source}{notice.text}",
     document.clauses,
@@ -89,9 +89,6 @@ pub fn with_kept_text(document: Document, notice: Notice, kept: [Clause]) -> Doc
     document.notices + [Notice { ..notice, from }],
   )
 }
-
-// How many clauses come before the running lines.
-fn body_size(clauses: [Clause]) -> Size { clauses.partition_point(it => it.end is none) }
 
 fn moved(clause: Clause, bytes: Int, clauses: Int) -> Clause {
   Clause {
@@ -106,7 +103,7 @@ fn moved(clause: Clause, bytes: Int, clauses: Int) -> Clause {
 fn joined(source: Str, first: [Clause], second: [Clause], notices: [Notice]) -> Document {
   claim result.source == source and result.notices == notices
 
-  (one, other) = (body_size(first), body_size(second))
+  (one, other) = (first_running_line(first), first_running_line(second))
   var clauses = first[..one] + second[..other] + first[one..] + second[other..]
   for edit clause in clauses { clause.citations.clear() }
   with_citations_found(
@@ -166,7 +163,7 @@ pub spec fn has_same_text(a: Clause, b: Clause) -> Bool {
 
 // The clause that a byte of the source is in.
 fn clause_at(clauses: [Clause], at: Size) -> Size {
-  clauses.partition_point(it => it.end is none and it.start <= at) - 1
+  clauses.partition_point(it => it.role != :running_line and it.start <= at) - 1
 }
 
 fn document_of(

@@ -126,4 +126,14 @@ test "any text is read whole, with a clause for each 'shall'" (picks: List<Scrap
   }
 }
 
+test "the running lines are just the clauses with that role" (picks: List<Scrap>) {
+  footer = "\nNo faxes\nPage 1 of 2\n"
+  document = read("We row.{footer}{text_from(picks)}\nWe pay.{footer}")
+  running = document.running_lines()
+  expect running.any(index => document.wording(index) == "No faxes")
+  for index, clause in document.clauses {
+    expect running.has(index) == (clause.role == :running_line)
+  }
+}
+
 test "no text stops the reader" (source: Text) { _ = read_request(source) }

@@ -41,7 +41,7 @@ pub data Citation { label: Text, targets: List<Size> }
 
 pub data Clause {
   start: Size,
-  // Only a running line has one.
+  // Only a running line has one. Other files know such a line by its role.
   end: Size? = none,
   // The page breaks in it or at its ends, which are no part of its wording.
   page_breaks: List<Span> = [],
@@ -140,6 +140,11 @@ pub fn span_of(source: Str, clauses: [Clause], index: Size) -> Span {
   Span { from: clauses[index].start, to }
 }
 
+// The running lines come last, so this is also how many other clauses there are.
+pub fn first_running_line(clauses: [Clause]) -> Size {
+  clauses.partition_point(it => it.end is none)
+}
+
 // Returns none unless the clauses divide the whole source, in order, and refer only to each other.
 pub fn Document.of(
   take source: Text,
@@ -161,6 +166,11 @@ pub fn Document.of(
 pub fn Document.request(self) -> Str { @source[..@notices.first()?.from else @source.size] }
 
 pub fn Document.size(self) -> Size { @clauses.size }
+
+pub fn Document.running_lines(self) -> List<Size> {
+  first = first_running_line(@clauses)
+  List.filled_by(@size() - first, at => first + at)
+}
 
 pub fn Document.end(self, index: Size) -> Size { span_of(@source, @clauses, index).to }
 

@@ -166,7 +166,8 @@ fn edit_of(request: Edited, place: Span, splice: Splice) -> (Edit, Int) {
 // and the new text, if that was to begin a clause but has run into the one above.
 fn misreadings(before: Edited, after: Edited, splice: Splice) -> Int {
   (some(was), some(now)) = (before.outline, after.outline) else return 0
-  by_start = Map.of(now.clauses.filter(it => it.end is none), it => (it.start, footing(it)))
+  by_start =
+    Map.of(now.clauses.filter(it => it.role != :running_line), it => (it.start, footing(it)))
   shift = after.source.size - before.source.size
   is_run_in = splice.is_apart
     and not by_start.has(splice.span.from + splice.text.size - splice.text.trim_start().size)
@@ -182,7 +183,7 @@ fn misreadings(before: Edited, after: Edited, splice: Splice) -> Int {
   was.clauses.count(clause => {
     is_inside = splice.span.from <= clause.start < splice.span.to
     start = if clause.start < splice.span.from { clause.start } else { clause.start + shift }
-    clause.end is none and not is_inside and by_start.get(start) != footing(clause)
+    clause.role != :running_line and not is_inside and by_start.get(start) != footing(clause)
   })
     + cuts
     + if is_run_in { 1 } else { 0 }

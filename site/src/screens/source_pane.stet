@@ -110,9 +110,7 @@ view PageBreak(review: Review, text: Str, on.choose: Size) {
 
 // The line may go on with a page number, so this takes the longest that it begins with.
 fn running_line_for(document: Document, line: Str) -> Size? {
-  first = document.clauses.partition_point(clause => clause.end is none)
-  try List
-    .filled_by(document.size() - first, at => first + at)
+  try document.running_lines()
     .filter(index => on_one_line(line).starts_with(document.wording(index)))
     .max_by(index => document.wording(index).size)
 }
