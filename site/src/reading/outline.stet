@@ -1,33 +1,21 @@
 // Turns blocks into clauses, giving each its section, and joining each list item to its lead-ins.
-import ../rules/document { Clause, Place, Role }
+import ../rules/document { Clause, Place }
 import ../rules/paths { is_part, item_step }
 import ./blocks { Block }
 import ./contents { Row, comes_again, other_rows }
 import ./counting { comes_next, extends, follows, position_of, series_of, starts_series }
-import ./cues { cue_of, has_pointing_words, points_ahead }
+import ./cues { has_pointing_words }
 import ./inner_items { first_step_back, outlasts }
 import ./markers { Counter, Kind }
 import ./open_lists { OpenList, list_before, list_before_gap, list_of_groups, most_lead_ins }
 import ./plain_text { ends_in_stop, has_digit, is_in_capitals, starts_in_lower_case }
-import ./sections { Sections }
 import ./sentences { later_sentences }
+import ./so_far { SoFar }
 import ./titles
-import ./words { words_of }
-
-// A lead-in with more words than this may hold an obligation of its own.
-const longest_bare_lead_in = 10
 
 type Outline {
-  clauses: List<Clause> = [],
-  sections: Sections = Sections(),
+  so_far: SoFar = SoFar(),
   lists: List<OpenList> = [],
-  // The latest block that wasn't from a table of contents, and the last clause that it made.
-  previous: Block = Block { start: 0, text: "" },
-  last: Size? = none,
-  // The lead-ins that a list would have if it began now.
-  introduction: List<Size> = [],
-  // Whether one of those, in the latest block, is like "Bids must include the following."
-  points_ahead: Bool = false,
   // The clauses that may be from the table of contents or from some other table.
   rows: List<Row> = [],
   // The lines that are only a number. They pass for page marks until the lists have closed.
@@ -38,22 +26,22 @@ pub fn clauses_of(blocks: [Block]) -> List<Clause> {
   var outline = Outline {}
   for index, block in blocks { outline.add(block, blocks[index + 1..]) }
   outline.close_lists(0)
-  for index in outline.numbers { outline.clauses[index].role = :sentence }
+  for index in outline.numbers { outline.so_far.clauses[index].role = :sentence }
 
-  for index in other_rows(outline.rows, blocks) { outline.clauses[index].role = :sentence }
-  outline.clauses
+  for index in other_rows(outline.rows, blocks) { outline.so_far.clauses[index].role = :sentence }
+  outline.so_far.clauses
 }
 
 fn Outline.add(edit self, block: Block, later: [Block]) {
   // It may be a page's number, so what comes next is read as if it weren't there.
   if block.is_lone_number() {
-    @numbers.push(@clauses.size)
-    return @add_page_mark(block)
+    @numbers.push(@so_far.clauses.size)
+    return @so_far.add_page_mark(block)
   }
 
   if block.sub_number() is some(number) and @is_inner_item(number, later) {
     @add_inner_item(block, number)
-    @previous = block
+    @so_far.previous = block
     return
   }
 
@@ -66,8 +54,8 @@ fn Outline.add(edit self, block: Block, later: [Block]) {
   }
 
   if is_section and titles.is_contents_line(block.body()) and not @is_listed_row(block, later) {
-    @rows.push(Row { clause: @clauses.size, block })
-    return @add_page_mark(block)
+    @rows.push(Row { clause: @so_far.clauses.size, block })
+    return @so_far.add_page_mark(block)
   }
 
   match kind {
@@ -82,20 +70,15 @@ fn Outline.add(edit self, block: Block, later: [Block]) {
     none => @add_prose(block, later)
   }
 
-  @previous = block
+  @so_far.previous = block
 }
 
 // Whether a line such as "5.1 Price ..... 40" is an item under a flagged lead-in.
 fn Outline.is_listed_row(self, block: Block, later: [Block]) -> Bool {
-  follows_row = @follows_item() and titles.is_contents_line(@previous.body())
-  (@follows_lead_in() or follows_row)
-    and @are_flagged(@introduction)
+  follows_row = @so_far.ends_in_item() and titles.is_contents_line(@so_far.previous.body())
+  (@so_far.ends_in_lead_in() or follows_row)
+    and @so_far.are_flagged(@so_far.introduction)
     and not comes_again(block, later)
-}
-
-fn Outline.add_page_mark(edit self, block: Block) {
-  place = @sections.place()
-  @clauses.push(Clause { start: block.start, role: :page_mark, place, is_first: true })
 }
 
 // "3." may begin a section or an item, so this goes by what's around it.
@@ -103,22 +86,27 @@ fn Outline.begins_section(self, counter: Counter, block: Block, later: [Block]) 
   if counter.form is :brackets | :bracket or starts_in_lower_case(counter.label) { return false }
   label = counter.label
   next: read Block? = later.first()
-  is_expected = @sections.expects(label)
+  is_expected = @so_far.sections.expects(label)
   is_titled = titles.is_title(block.body()) or titles.is_contents_line(block.body())
   if counter.form == :bare {
     return is_titled
       and not has_digit(block.body())
-      and (is_expected or (label == "1" and @sections.is_empty()) or @skips_bare(label, later))
+      and (is_expected
+        or (label == "1" and @so_far.sections.is_empty())
+        or @skips_bare(label, later))
   }
 
   if next?.marker?.kind is some(:section([first, "1"])) and first == label {
     return not @has_inner_items(counter, block, later)
   }
 
-  if starts_series(label) and (@previous.ends_in_colon() or @points_to(label)) { return false }
+  if starts_series(label) and (@so_far.previous.ends_in_colon() or @points_to(label)) {
+    return false
+  }
+
   is_in_run =
     next?.counter() is some(after) and after.form == :point and follows(after.label, label)
-  stands_apart = block.follows_blank or is_in_capitals(block.body()) or not @follows_item()
+  stands_apart = block.follows_blank or is_in_capitals(block.body()) or not @so_far.ends_in_item()
   depth = list_before(@lists, counter, block) else {
     may_be_section = is_expected
       or ((is_titled and not is_in_run) or @skips_untitled(counter))
@@ -128,36 +116,36 @@ fn Outline.begins_section(self, counter: Counter, block: Block, later: [Block]) 
 
   // The section before it may have been deleted.
   may_be_next = is_expected
-    or (@sections.steps_to(label) == 2
-      and @lists[depth].item.last() == @last
-      and not titles.is_title(@previous.body())
-      and not @previous.follows_blank)
+    or (@so_far.sections.steps_to(label) == 2
+      and @lists[depth].item.last() == @so_far.last
+      and not titles.is_title(@so_far.previous.body())
+      and not @so_far.previous.follows_blank)
   may_be_next and is_titled and stands_apart and not is_in_run and not @is_too_soon(label, later)
 }
 
 // Whether "3. Bids must be signed." is the next section after "1.", with no list to be an item of.
 fn Outline.skips_untitled(self, counter: Counter) -> Bool {
-  @sections.steps_to(counter.label) == 2
+  @so_far.sections.steps_to(counter.label) == 2
     and @items_skipped(counter) is none
     and list_before_gap(@lists, counter) is none
-    and @clauses.any(it => it.place.path is [label] and it.marker == "{label}.")
+    and @so_far.clauses.any(it => it.place.path is [label] and it.marker == "{label}.")
 }
 
 // Whether a line such as "3 Scoring" is a section, though the one before it has been deleted.
 fn Outline.skips_bare(self, label: Str, later: [Block]) -> Bool {
   next: read Block? = later.first_where(it => it.may_begin_section())
   if next?.sub_number()?.first() == label {
-    return @sections.is_empty() or @sections.is_before(label)
+    return @so_far.sections.is_empty() or @so_far.sections.is_before(label)
   }
 
-  if @sections.is_empty() {
+  if @so_far.sections.is_empty() {
     return label == "2" and next?.counter() == Counter { label: "3", form: :bare }
   }
 
-  @sections.steps_to(label) == 2
-    and @clauses.any(it => it.role == :heading and it.place.path == [it.marker])
-    and ends_in_stop(@previous.text)
-    and first_step_back([label], later, @sections) is none
+  @so_far.sections.steps_to(label) == 2
+    and @so_far.clauses.any(it => it.role == :heading and it.place.path == [it.marker])
+    and ends_in_stop(@so_far.previous.text)
+    and first_step_back([label], later, @so_far.sections) is none
 }
 
 // How many items a list would lack, if a line such as "3." were its next or its first.
@@ -166,7 +154,7 @@ fn Outline.items_skipped(self, counter: Counter) -> Int? {
     return if @lists[depth].is_paragraphs { none } else { skipped }
   }
 
-  if starts_series(counter.label) or not @follows_lead_in() { return none }
+  if starts_series(counter.label) or not @so_far.ends_in_lead_in() { return none }
   try position_of(counter.label) - 1
 }
 
@@ -177,21 +165,22 @@ fn Outline.is_item_past_gap(self, counter: Counter, block: Block, later: [Block]
   if @is_out_of_turn(label, later) or @is_too_soon(label, later) { return true }
 
   // The request's numbering doesn't say, so this goes by how the line is written.
-  if skipped > 2 or (block.follows_blank and not @previous.follows_blank) { return false }
+  if skipped > 2 or (block.follows_blank and not @so_far.previous.follows_blank) { return false }
   if titles.looks_titled(body) or titles.may_be_title(body) {
-    is_like_last = @follows_item() and titles.is_title(@previous.body())
+    is_like_last = @so_far.ends_in_item() and titles.is_title(@so_far.previous.body())
     next = later.first() else return is_like_last
     is_in_run = next.counter() is some(it) and follows(it.label, label)
-    return is_in_run and (is_like_last or @follows_lead_in())
+    return is_in_run and (is_like_last or @so_far.ends_in_lead_in())
   }
 
-  @previous.ends_in_colon() or (@sections.has_titles() and not goes_on_after(label, later))
+  @so_far.previous.ends_in_colon()
+    or (@so_far.sections.has_titles() and not goes_on_after(label, later))
 }
 
 // Whether the sections have passed this number, or go on from before it afterward.
 fn Outline.is_out_of_turn(self, label: Str, later: [Block]) -> Bool {
-  not (@sections.is_empty() or @sections.is_before(label))
-    or first_step_back([label], later, @sections) is not none
+  not (@so_far.sections.is_empty() or @so_far.sections.is_before(label))
+    or first_step_back([label], later, @so_far.sections) is not none
 }
 
 // Whether the next line that's numbered like a section is the one after this, and has a title.
@@ -205,9 +194,9 @@ fn Outline.has_inner_items(self, counter: Counter, block: Block, later: [Block])
   (label, is_titled) = (counter.label, titles.looks_titled(block.body()))
   if later[0].sub_number() is none { return false }
   is_paragraphs = if label == "1" {
-    not (@previous.ends_in_colon()
+    not (@so_far.previous.ends_in_colon()
       or @points_to(label)
-      or (@are_flagged(@introduction) and not is_titled))
+      or (@so_far.are_flagged(@so_far.introduction) and not is_titled))
   } else {
     depth = list_before(@lists, counter, block)
       else return @items_skipped(counter) is not none and @is_out_of_turn(label, later)
@@ -223,16 +212,16 @@ fn Outline.has_inner_items(self, counter: Counter, block: Block, later: [Block])
     is_paragraphs,
   }
 
-  may_be_section = is_paragraphs or (is_titled and @sections.is_before(label))
-  not may_be_section or outlasts(list, [label], later, @sections)
+  may_be_section = is_paragraphs or (is_titled and @so_far.sections.is_before(label))
+  not may_be_section or outlasts(list, [label], later, @so_far.sections)
 }
 
 // Where the number could be the request's next section too, the list has to go on after it.
 fn Outline.is_inner_item(self, number: [Text], later: [Block]) -> Bool {
   list = @lists.last_where(it => it.number() == number[..1]) else return false
-  if not (list.is_paragraphs or @sections.allows(number)) { return true }
+  if not (list.is_paragraphs or @so_far.sections.allows(number)) { return true }
   @lists.any(it => it.number() is some(latest) and comes_next(number, latest))
-    and outlasts(list, number, later, @sections)
+    and outlasts(list, number, later, @so_far.sections)
 }
 
 // Whether a list has more items to come, so that "1. Name" or "Attachment A" is under its latest.
@@ -241,15 +230,15 @@ fn Outline.is_between_items(self, later: [Block]) -> Bool {
     at = list.next_item_in(later) else return false
     label = later[at].counter()?.label else return true
     not list.is_paragraphs
-      and (not @sections.expects(label) or @is_too_soon(label, later[at + 1..]))
+      and (not @so_far.sections.expects(label) or @is_too_soon(label, later[at + 1..]))
   })
 }
 
 // Whether the sentence above leads in to the series that this label begins. "I." may be the section
 // after H, and a "1." that comes before any heading is the request's first.
 fn Outline.points_to(self, label: Str) -> Bool {
-  is_first_section = @sections.place() == Place {} and label is "1" | "I"
-  @points_ahead and not is_first_section and not @sections.expects(label)
+  is_first_section = @so_far.sections.place() == Place {} and label is "1" | "I"
+  @so_far.points_ahead and not is_first_section and not @so_far.sections.expects(label)
 }
 
 // Whether the section with this number can't begin yet, because the number comes again or the
@@ -260,9 +249,9 @@ fn Outline.is_too_soon(self, label: Str, later: [Block]) -> Bool {
     match block.marker?.kind {
       some(:part(_)) => is_in_part = true
       some(:section(_)) if is_in_part => return false
-      some(:section([number])) => return number == label and @sections.expects_at_top(label)
-      some(:section(path)) =>
-        return follows(label, path[0]) or first_step_back([label], later, @sections) is not none
+      some(:section([number])) => return number == label and @so_far.sections.expects_at_top(label)
+      some(:section(path)) => return follows(label, path[0])
+        or first_step_back([label], later, @so_far.sections) is not none
       some(:counter(it)) if it.form == :point and series_of(it.label) == series_of(label) => {
         // If the count goes on past an attachment, that was only named under an item.
         if is_in_part and starts_series(it.label) { return false }
@@ -278,27 +267,25 @@ fn Outline.is_too_soon(self, label: Str, later: [Block]) -> Bool {
   false
 }
 
-fn Outline.follows_item(self) -> Bool { @last is some(last) and @clauses[last].role == :item }
-
 fn Outline.add_section(edit self, block: Block, kind: Kind) {
-  before = copy @sections
+  before = copy @so_far.sections
   match kind {
-    :part(name) => @sections.enter_part(name)
-    :section(path) => @sections.enter(path, keyword: block.keyword() else block.hashes())
-    :counter(counter) => @sections.count(counter.label)
+    :part(name) => @so_far.sections.enter_part(name)
+    :section(path) => @so_far.sections.enter(path, keyword: block.keyword() else block.hashes())
+    :counter(counter) => @so_far.sections.count(counter.label)
     else => return @add_subheading(block)
   }
 
-  section = @sections.place()
+  section = @so_far.sections.place()
   @close_lists(@lists.find_where(list => not list.holds(section)) else @lists.size)
   body = block.body()
-  has_colon = @previous.ends_in_colon()
+  has_colon = @so_far.previous.ends_in_colon()
   if (has_colon and section.path.last() == "1")
-      or ((has_colon or @points_ahead) and @sections.is_first_inside(before)) {
-    @sections.introduce(@introduce(is_series: true))
+      or ((has_colon or @so_far.points_ahead) and @so_far.sections.is_first_inside(before)) {
+    @so_far.sections.introduce(@so_far.introduce(is_series: true))
   }
 
-  lead_ins = @sections.lead_ins()
+  lead_ins = @so_far.sections.lead_ins()
   if @lists.last()?.lead_ins == lead_ins {
     @go_on(@lists.size - 1)
   } else if not lead_ins.is_empty() {
@@ -309,16 +296,16 @@ fn Outline.add_section(edit self, block: Block, kind: Kind) {
   first_sentence = body[..later_sentences(body).first() else body.size]
   is_heading = titles.is_title(body)
     or (first_sentence.size < body.size and titles.is_run_in_title(first_sentence))
-  if is_heading { @sections.name(titles.bare_title(first_sentence)) }
+  if is_heading { @so_far.sections.name(titles.bare_title(first_sentence)) }
   if lead_ins.is_empty() {
-    @add_sentences(block, :sentence, @sections.place(), [], has_title: is_heading)
+    @so_far.add_sentences(block, :sentence, @so_far.sections.place(), [], has_title: is_heading)
   } else {
-    @add_to_last_list(block, @sections.place())
+    @add_to_last_list(block, @so_far.sections.place())
   }
 
   // "3. What You Must Send" is read as a sentence, but it heads what comes after it too.
   may_head = titles.may_be_title(body) or (section.path.size == 1 and titles.is_run_in_title(body))
-  if may_head and not is_heading { @sections.describe(titles.bare_title(body)) }
+  if may_head and not is_heading { @so_far.sections.describe(titles.bare_title(body)) }
 }
 
 fn Outline.add_subheading(edit self, block: Block) {
@@ -330,9 +317,12 @@ fn Outline.add_subheading(edit self, block: Block) {
 
   // A title may be on the line below "Attachment A", and then it outlasts the next heading.
   title = titles.bare_title(block.body())
-  if @previous.may_begin_section() and @previous.body().is_empty() { @sections.describe(title) }
-  @sections.set_subheading(title)
-  @add_sentences(block, :sentence, @sections.place(), [], has_title: is_heading)
+  if @so_far.previous.may_begin_section() and @so_far.previous.body().is_empty() {
+    @so_far.sections.describe(title)
+  }
+
+  @so_far.sections.set_subheading(title)
+  @so_far.add_sentences(block, :sentence, @so_far.sections.place(), [], has_title: is_heading)
 }
 
 fn Outline.add_prose(edit self, block: Block, later: [Block]) {
@@ -342,7 +332,7 @@ fn Outline.add_prose(edit self, block: Block, later: [Block]) {
     return @add_subheading(block)
   }
 
-  @add_sentences(block, :sentence, @sections.place(), [])
+  @so_far.add_sentences(block, :sentence, @so_far.sections.place(), [])
 }
 
 fn Outline.add_bare_item(edit self, block: Block, later: [Block]) {
@@ -357,16 +347,19 @@ fn Outline.add_bare_item(edit self, block: Block, later: [Block]) {
 
 // Only the item below it shows that a title is a group's, so the title is read again, as an item.
 fn Outline.begin_group(edit self) {
-  title = copy @previous
-  last = @last else return
-  if title.marker is not none or title.is_inline or @clauses[last].start != title.start { return }
+  title = copy @so_far.previous
+  last = @so_far.last else return
+  if title.marker is not none or title.is_inline or @so_far.clauses[last].start != title.start {
+    return
+  }
+
   depth = list_of_groups(@lists, title) else return
-  numbers = copy @clauses[last + 1..]
-  @clauses.truncate(last)
+  numbers = copy @so_far.clauses[last + 1..]
+  @so_far.clauses.truncate(last)
   @close_lists(depth + 1)
-  @sections.set_subheading(@lists[depth].subheading)
+  @so_far.sections.set_subheading(@lists[depth].subheading)
   @add_to_last_list(title, copy @lists[depth].place)
-  @clauses.extend(numbers)
+  @so_far.clauses.extend(numbers)
 }
 
 fn Outline.add_inner_item(edit self, block: Block, number: [Text]) {
@@ -379,12 +372,15 @@ fn Outline.add_inner_item(edit self, block: Block, number: [Text]) {
 
   // Whatever stands between an item and its first inner item is under it, even if it's the last.
   @close_lists(outer + 1)
-  @lists[outer].put_under_item(edit @clauses, @clauses.size)
-  @sections.set_subheading(@lists[outer].subheading)
-  if not @follows_lead_in() or @follows_item() { @last = @lists[outer].item.last() }
-  last = @last else panic("a list has no item")
-  @introduction = @lists[outer].lead_ins + @lists[outer].item
-  @introduction.push_unique(last)
+  @lists[outer].put_under_item(edit @so_far.clauses, @so_far.clauses.size)
+  @so_far.sections.set_subheading(@lists[outer].subheading)
+  if not @so_far.ends_in_lead_in() or @so_far.ends_in_item() {
+    @so_far.last = @lists[outer].item.last()
+  }
+
+  last = @so_far.last else panic("a list has no item")
+  @so_far.introduction = @lists[outer].lead_ins + @lists[outer].item
+  @so_far.introduction.push_unique(last)
   @add_item(block, kind, none)
 }
 
@@ -392,7 +388,7 @@ fn Outline.add_inner_item(edit self, block: Block, number: [Text]) {
 fn Outline.add_item(edit self, block: Block, kind: Kind, joined: Size?) {
   if joined is some(depth) {
     @go_on(depth)
-  } else if @introduction.size > most_lead_ins and not @lists.is_empty() {
+  } else if @so_far.introduction.size > most_lead_ins and not @lists.is_empty() {
     @go_on(@lists.size - 1)
   } else {
     @open_list(block, kind)
@@ -407,26 +403,26 @@ fn Outline.add_item(edit self, block: Block, kind: Kind, joined: Size?) {
 }
 
 fn Outline.add_to_last_list(edit self, block: Block, place: Place) {
-  (depth, first) = (@lists.size - 1, @clauses.size)
+  (depth, first) = (@lists.size - 1, @so_far.clauses.size)
   (own, indented) = block.without_indented_text()
   lead_ins = copy @lists[depth].lead_ins
-  @add_sentences(own, :item, place, lead_ins)
-  item: List<Size> = List.filled_by(@clauses.size - first, offset => first + offset)
-  if indented is some(text) { @add_sentences(text, :item, place, lead_ins + item) }
-  (@lists[depth].item, @lists[depth].subheading) = (item, @sections.subheading)
+  @so_far.add_sentences(own, :item, place, lead_ins)
+  item: List<Size> = List.filled_by(@so_far.clauses.size - first, offset => first + offset)
+  if indented is some(text) { @so_far.add_sentences(text, :item, place, lead_ins + item) }
+  (@lists[depth].item, @lists[depth].subheading) = (item, @so_far.sections.subheading)
 }
 
 fn Outline.go_on(edit self, depth: Size) {
   @close_lists(depth + 1)
-  @lists[depth].go_on(edit @clauses)
+  @lists[depth].go_on(edit @so_far.clauses)
 
   // What looked like a heading was only text under the last item.
-  @sections.set_subheading(@lists[depth].subheading)
+  @so_far.sections.set_subheading(@lists[depth].subheading)
 }
 
 // Closes the lists from this depth on, innermost first.
 fn Outline.close_lists(edit self, depth: Size) {
-  while @lists.size > depth and @lists.pop() is some(list) { list.close(edit @clauses) }
+  while @lists.size > depth and @lists.pop() is some(list) { list.close(edit @so_far.clauses) }
 }
 
 fn Outline.open_list(edit self, block: Block, kind: Kind) {
@@ -434,12 +430,13 @@ fn Outline.open_list(edit self, block: Block, kind: Kind) {
     if @ends_bullets(@lists[depth], block, kind) { @lists[depth].is_over = true }
   }
 
-  place = if @last is some(last) { copy @clauses[last].place } else { Place {} }
-  lead_ins =
-    @introduce(is_series: kind is :counter(first) and position_of(first.label) is some(1..=3))
+  place = if @so_far.last is some(last) { copy @so_far.clauses[last].place } else { Place {} }
+  lead_ins = @so_far.introduce(
+    is_series: kind is :counter(first) and position_of(first.label) is some(1..=3)
+  )
   is_paragraphs = kind is :counter(Counter { label, form: :point })
     and series_of(label) == :arabic
-    and not (@follows_lead_in() or (label == "1" and @are_flagged(lead_ins)))
+    and not (@so_far.ends_in_lead_in() or (label == "1" and @so_far.are_flagged(lead_ins)))
   if @has_lead_in_apart(block) { @end_last_items(kind, lead_ins[0]) }
   @lists.push(OpenList {
     kind,
@@ -447,20 +444,20 @@ fn Outline.open_list(edit self, block: Block, kind: Kind) {
     lead_ins,
     place,
     first_kind: kind,
-    margin: min(block.indent, @previous.indent),
+    margin: min(block.indent, @so_far.previous.indent),
     is_paragraphs,
   })
 }
 
 // Whether a list that begins with this block has a lead-in that's no part of an item's paragraph.
 fn Outline.has_lead_in_apart(self, block: Block) -> Bool {
-  if @last is none or @follows_item() or @previous.is_inline { return false }
-  @previous.ends_in_colon() or block.is_inline or has_pointing_words(@previous.text)
+  if @so_far.last is none or @so_far.ends_in_item() or @so_far.previous.is_inline { return false }
+  @so_far.previous.ends_in_colon() or block.is_inline or has_pointing_words(@so_far.previous.text)
 }
 
 // A lead-in that isn't indented ends a list that's marked like its own, and any lists inside that.
 fn Outline.end_last_items(edit self, kind: Kind, lead_in: Size) {
-  indent = @previous.indent
+  indent = @so_far.previous.indent
   depth = @lists.find_where(
     it => it.next_lead_in is none and it.is_marked_like(kind) and indent <= it.margin
   ) else return
@@ -469,57 +466,42 @@ fn Outline.end_last_items(edit self, kind: Kind, lead_in: Size) {
 
 // Whether a list of bullets is ended by the one that this item begins, and doesn't just hold it.
 fn Outline.ends_bullets(self, list: OpenList, block: Block, kind: Kind) -> Bool {
-  if block.is_inline or @follows_item() { return false }
+  if block.is_inline or @so_far.ends_in_item() { return false }
   if list.kind is not :bullet(_) { return list.kind == :no_bullet }
   is_inner = block.indent >= list.indent + 2
-    or (kind is :bullet(_) and kind != list.kind and @are_flagged(list.lead_ins))
+    or (kind is :bullet(_) and kind != list.kind and @so_far.are_flagged(list.lead_ins))
   not is_inner and @has_new_lead_in(list)
-}
-
-fn Outline.are_flagged(self, clauses: [Size]) -> Bool {
-  clauses.any(index => @clauses[index].cue is not none)
 }
 
 // Whether the text just above would queue an item that this list's lead-in wouldn't.
 fn Outline.outweighs(self, list: OpenList) -> Bool {
-  not @follows_item() and @are_flagged(@introduction) and not @are_flagged(list.lead_ins)
+  not @so_far.ends_in_item()
+    and @so_far.are_flagged(@so_far.introduction)
+    and not @so_far.are_flagged(list.lead_ins)
 }
 
 fn Outline.has_new_lead_in(self, bullets: OpenList) -> Bool {
-  @outweighs(bullets) or (@follows_lead_in() and not @follows_item())
-}
-
-fn Outline.follows_lead_in(self) -> Bool { @previous.ends_in_colon() or @points_ahead }
-
-// Returns the lead-ins for a list that begins now, and notes if the last says nothing by itself.
-// The list `is_series` if it begins with the first of some letters or numbers.
-fn Outline.introduce(edit self, is_series: Bool) -> List<Size> {
-  edit clause = @clauses[@last else return []]
-  text = @previous.text[max(clause.start - @previous.start, @previous.marker_size())..]
-  is_bare = words_of(text).size <= longest_bare_lead_in and not has_digit(text)
-  is_open = not ends_in_stop(text) or (is_series and points_ahead(text))
-  if clause.role == :sentence and is_bare and is_open { clause.role = :lead_in }
-  @introduction
+  @outweighs(bullets) or (@so_far.ends_in_lead_in() and not @so_far.ends_in_item())
 }
 
 // The open list that an item belongs to, or none if it begins a new one.
 fn Outline.list_for(self, block: Block, kind: Kind, later: [Block]) -> Size? {
-  is_introduced = @previous.ends_in_colon()
+  is_introduced = @so_far.previous.ends_in_colon()
   if kind is :counter(counter) {
     if starts_series(counter.label) and is_introduced { return none }
     if list_before(@lists, counter, block) is some(depth) {
-      may_lead_in = @follows_lead_in() or @clauses[try @last].role == :heading
+      may_lead_in = @so_far.ends_in_lead_in() or @so_far.clauses[try @so_far.last].role == :heading
       return if may_lead_in and @outweighs(@lists[depth]) { none } else { depth }
     }
 
     // A letter may have been skipped, so "(i)" may come after "(g)", or a list may begin at "(b)".
     if list_before_gap(@lists, counter) is some((depth, _))
-        and (@follows_item() or not @follows_lead_in())
+        and (@so_far.ends_in_item() or not @so_far.ends_in_lead_in())
         and not begins_inner_list(counter, @lists[depth], later) {
       return depth
     }
 
-    if starts_series(counter.label) or @follows_lead_in() { return none }
+    if starts_series(counter.label) or @so_far.ends_in_lead_in() { return none }
     return try @lists.find_last_where(list => {
       list.kind is :counter(other)
         and series_of(other.label) == series_of(counter.label)
@@ -527,7 +509,7 @@ fn Outline.list_for(self, block: Block, kind: Kind, later: [Block]) -> Size? {
     })
   }
 
-  has_cue = @clauses[try @last].cue is not none
+  has_cue = @so_far.clauses[try @so_far.last].cue is not none
   if is_introduced and (has_cue or kind == :no_bullet) { return none }
   depth = try @lists.find_last_where(list => list.kind == kind and list.is_level_with(block))
   if @lists[depth].is_over or @has_new_lead_in(@lists[depth]) { none } else { depth }
@@ -538,50 +520,4 @@ fn begins_inner_list(counter: Counter, list: OpenList, later: [Block]) -> Bool {
   if not starts_series(counter.label) { return false }
   next = later.first_where(it => it.counter()?.form == counter.form)?.counter() else return false
   next.label is "ii" | "II" or (list.kind is :counter(last) and follows(next.label, last.label))
-}
-
-// Makes a clause of each sentence, so that no obligation can hide behind another.
-fn Outline.add_sentences(
-  edit self,
-  block: Block,
-  role: Role,
-  place: Place,
-  lead_ins: [Size],
-  has_title: Bool = false,
-) {
-  body_start = block.marker_size()
-  body = block.text[body_start..]
-  var bounds = [0] + later_sentences(body) + [body.size]
-
-  // An item's title, as in "(a) Cover letter. Sign it.", stays with its first sentence.
-  if role == :item and bounds.size > 2 and titles.is_run_in_title(body[..bounds[1]]) {
-    bounds.remove(1)
-  }
-
-  first = @clauses.size
-  var pointing: Size? = none
-  for index in 0..bounds.size - 1 {
-    (is_first, sentence) = (index == 0, body[bounds[index]..bounds[index + 1]])
-    cue = cue_of(sentence)
-    if cue is not none and not block.ends_in_colon() and points_ahead(sentence) {
-      pointing = @clauses.size
-    }
-
-    @clauses.push(Clause {
-      start: if is_first { block.start } else { block.start + body_start + bounds[index] },
-      role: if is_first and has_title { :heading } else { role },
-      place,
-      marker: if is_first { block.text[..body_start] } else { "" },
-      is_first: is_first and not block.is_inline,
-      cue,
-      lead_ins,
-    })
-  }
-
-  // In "You must send these forms. They are:", the first sentence is a lead-in too.
-  last = @clauses.size - 1
-  with_cue = first + (@clauses[first..].find_last_where(it => it.cue is not none) else last - first)
-  @introduction = lead_ins
-  for index in [pointing else with_cue, with_cue, last] { @introduction.push_unique(index) }
-  (@last, @points_ahead) = (last, pointing is not none)
 }

@@ -1,0 +1,95 @@
+// All that's been read of a request so far: its clauses, the section that it has reached, and what
+// the next line comes after. Blocks are cut into clauses here.
+import ../rules/document { Clause, Place, Role }
+import ./blocks { Block }
+import ./cues { cue_of, points_ahead }
+import ./plain_text { ends_in_stop, has_digit }
+import ./sections { Sections }
+import ./sentences { later_sentences }
+import ./titles { is_run_in_title }
+import ./words { words_of }
+
+// A lead-in with more words than this may hold an obligation of its own.
+const longest_bare_lead_in = 10
+
+pub type SoFar {
+  pub clauses: List<Clause> = [],
+  pub sections: Sections = Sections(),
+  // The latest block that wasn't from a table of contents, and the last clause that it made.
+  pub previous: Block = Block { start: 0, text: "" },
+  pub last: Size? = none,
+  // The lead-ins that a list would have if it began now.
+  pub introduction: List<Size> = [],
+  // Whether one of those, in the latest block, is like "Bids must include the following."
+  pub readonly points_ahead: Bool = false,
+}
+
+pub fn SoFar.new() -> SoFar { SoFar {} }
+
+pub fn SoFar.ends_in_item(self) -> Bool { @last is some(last) and @clauses[last].role == :item }
+
+pub fn SoFar.ends_in_lead_in(self) -> Bool { @previous.ends_in_colon() or @points_ahead }
+
+pub fn SoFar.are_flagged(self, clauses: [Size]) -> Bool {
+  clauses.any(index => @clauses[index].cue is not none)
+}
+
+// Returns the lead-ins for a list that begins now, and notes if the last says nothing by itself.
+// The list `is_series` if it begins with the first of some letters or numbers.
+pub fn SoFar.introduce(edit self, is_series: Bool) -> List<Size> {
+  edit clause = @clauses[@last else return []]
+  text = @previous.text[max(clause.start - @previous.start, @previous.marker_size())..]
+  is_bare = words_of(text).size <= longest_bare_lead_in and not has_digit(text)
+  is_open = not ends_in_stop(text) or (is_series and points_ahead(text))
+  if clause.role == :sentence and is_bare and is_open { clause.role = :lead_in }
+  @introduction
+}
+
+// Makes a clause of each sentence, so that no obligation can hide behind another.
+pub fn SoFar.add_sentences(
+  edit self,
+  block: Block,
+  role: Role,
+  place: Place,
+  lead_ins: [Size],
+  has_title: Bool = false,
+) {
+  body_start = block.marker_size()
+  body = block.text[body_start..]
+  var bounds = [0] + later_sentences(body) + [body.size]
+
+  // An item's title, as in "(a) Cover letter. Sign it.", stays with its first sentence.
+  if role == :item and bounds.size > 2 and is_run_in_title(body[..bounds[1]]) { bounds.remove(1) }
+
+  first = @clauses.size
+  var pointing: Size? = none
+  for index in 0..bounds.size - 1 {
+    (is_first, sentence) = (index == 0, body[bounds[index]..bounds[index + 1]])
+    cue = cue_of(sentence)
+    if cue is not none and not block.ends_in_colon() and points_ahead(sentence) {
+      pointing = @clauses.size
+    }
+
+    @clauses.push(Clause {
+      start: if is_first { block.start } else { block.start + body_start + bounds[index] },
+      role: if is_first and has_title { :heading } else { role },
+      place,
+      marker: if is_first { block.text[..body_start] } else { "" },
+      is_first: is_first and not block.is_inline,
+      cue,
+      lead_ins,
+    })
+  }
+
+  // In "You must send these forms. They are:", the first sentence is a lead-in too.
+  last = @clauses.size - 1
+  with_cue = first + (@clauses[first..].find_last_where(it => it.cue is not none) else last - first)
+  @introduction = lead_ins
+  for index in [pointing else with_cue, with_cue, last] { @introduction.push_unique(index) }
+  (@last, @points_ahead) = (last, pointing is not none)
+}
+
+pub fn SoFar.add_page_mark(edit self, block: Block) {
+  place = @sections.place()
+  @clauses.push(Clause { start: block.start, role: :page_mark, place, is_first: true })
+}
