@@ -1,14 +1,14 @@
 // Turns blocks into clauses, giving each its section, and joining each list item to its lead-ins.
 import ../rules/document { Clause, Place }
-import ../rules/paths { is_part, item_step }
+import ../rules/paths { item_step }
 import ./blocks { Block }
 import ./contents { Row, comes_again, other_rows }
-import ./counting { comes_next, extends, follows, position_of, series_of, starts_series }
+import ./counting { extends, follows, position_of, series_of, starts_series }
 import ./cues { has_pointing_words }
-import ./inner_items { first_step_back, outlasts }
 import ./markers { Counter, Kind }
 import ./open_lists { OpenList, list_before, list_before_gap, list_of_groups, most_lead_ins }
-import ./plain_text { ends_in_stop, has_digit, is_in_capitals, starts_in_lower_case }
+import ./plain_text { ends_in_stop }
+import ./section_starts { Line }
 import ./sentences { later_sentences }
 import ./so_far { SoFar }
 import ./titles
@@ -32,42 +32,45 @@ pub fn clauses_of(blocks: [Block]) -> List<Clause> {
   outline.so_far.clauses
 }
 
+// What a block is read as. A `row` is a numbered line that may be from the contents page.
+type Reading = lone_number | row | section(Kind) | inner_item(List<Text>) | item(Kind) | prose
+
+fn Outline.reading_of(self, block: Block, later: [Block]) -> Reading {
+  if block.is_lone_number() { return :lone_number }
+  kind = block.marker?.kind else return :prose
+  line = Line { block, later, so_far: @so_far, lists: @lists }
+  if block.sub_number() is some(number) and line.is_inner_item(number) {
+    return :inner_item(number)
+  }
+
+  if line.begins_section() {
+    is_row = titles.is_contents_line(block.body()) and not @is_listed_row(block, later)
+    return if is_row { :row } else { :section(kind) }
+  }
+
+  if kind is :counter(Counter { form: :bare, .. }) | :part(_) { :prose } else { :item(kind) }
+}
+
 fn Outline.add(edit self, block: Block, later: [Block]) {
-  // It may be a page's number, so what comes next is read as if it weren't there.
-  if block.is_lone_number() {
-    @numbers.push(@so_far.clauses.size)
-    return @so_far.add_page_mark(block)
-  }
-
-  if block.sub_number() is some(number) and @is_inner_item(number, later) {
-    @add_inner_item(block, number)
-    @so_far.previous = block
-    return
-  }
-
-  kind = copy block.marker?.kind
-  is_section = match kind {
-    some(:section(_) | :hashes) => true
-    some(:part(name)) => is_part(name) or not @is_between_items(later)
-    some(:counter(counter)) => @begins_section(counter, block, later)
-    else => false
-  }
-
-  if is_section and titles.is_contents_line(block.body()) and not @is_listed_row(block, later) {
-    @rows.push(Row { clause: @so_far.clauses.size, block })
-    return @so_far.add_page_mark(block)
-  }
-
-  match kind {
-    some(marker) if is_section => @add_section(block, marker)
-    some(:counter(Counter { form: :bare, .. }) | :part(_)) =>
-      @add_prose(Block { ..block, marker: none }, later)
-    some(:no_bullet) => @add_bare_item(block, later)
-    some(marker) => {
-      if not block.is_inline { @begin_group() }
-      @add_item(block, marker, @list_for(block, marker, later))
+  match @reading_of(block, later) {
+    // It may be a page's number, so what comes next is read as if it weren't there.
+    :lone_number => {
+      @numbers.push(@so_far.clauses.size)
+      return @so_far.add_page_mark(block)
     }
-    none => @add_prose(block, later)
+    :row => {
+      @rows.push(Row { clause: @so_far.clauses.size, block })
+      return @so_far.add_page_mark(block)
+    }
+    :section(kind) => @add_section(block, kind)
+    :inner_item(number) => @add_inner_item(block, number)
+    :item(:no_bullet) => @add_bare_item(block, later)
+    :item(kind) => {
+      if not block.is_inline { @begin_group() }
+      @add_item(block, kind, @list_for(block, kind, later))
+    }
+    :prose if block.marker is none => @add_prose(block, later)
+    :prose => @add_prose(Block { ..block, marker: none }, later)
   }
 
   @so_far.previous = block
@@ -79,192 +82,6 @@ fn Outline.is_listed_row(self, block: Block, later: [Block]) -> Bool {
   (@so_far.ends_in_lead_in() or follows_row)
     and @so_far.are_flagged(@so_far.introduction)
     and not comes_again(block, later)
-}
-
-// "3." may begin a section or an item, so this goes by what's around it.
-fn Outline.begins_section(self, counter: Counter, block: Block, later: [Block]) -> Bool {
-  if counter.form is :brackets | :bracket or starts_in_lower_case(counter.label) { return false }
-  label = counter.label
-  next: read Block? = later.first()
-  is_expected = @so_far.sections.expects(label)
-  is_titled = titles.is_title(block.body()) or titles.is_contents_line(block.body())
-  if counter.form == :bare {
-    return is_titled
-      and not has_digit(block.body())
-      and (is_expected
-        or (label == "1" and @so_far.sections.is_empty())
-        or @skips_bare(label, later))
-  }
-
-  if next?.marker?.kind is some(:section([first, "1"])) and first == label {
-    return not @has_inner_items(counter, block, later)
-  }
-
-  if starts_series(label) and (@so_far.previous.ends_in_colon() or @points_to(label)) {
-    return false
-  }
-
-  is_in_run =
-    next?.counter() is some(after) and after.form == :point and follows(after.label, label)
-  stands_apart = block.follows_blank or is_in_capitals(block.body()) or not @so_far.ends_in_item()
-  depth = list_before(@lists, counter, block) else {
-    may_be_section = is_expected
-      or ((is_titled and not is_in_run) or @skips_untitled(counter))
-        and not @is_between_items(later)
-    return may_be_section and not @is_item_past_gap(counter, block, later)
-  }
-
-  // The section before it may have been deleted.
-  may_be_next = is_expected
-    or (@so_far.sections.steps_to(label) == 2
-      and @lists[depth].item.last() == @so_far.last
-      and not titles.is_title(@so_far.previous.body())
-      and not @so_far.previous.follows_blank)
-  may_be_next and is_titled and stands_apart and not is_in_run and not @is_too_soon(label, later)
-}
-
-// Whether "3. Bids must be signed." is the next section after "1.", with no list to be an item of.
-fn Outline.skips_untitled(self, counter: Counter) -> Bool {
-  @so_far.sections.steps_to(counter.label) == 2
-    and @items_skipped(counter) is none
-    and list_before_gap(@lists, counter) is none
-    and @so_far.clauses.any(it => it.place.path is [label] and it.marker == "{label}.")
-}
-
-// Whether a line such as "3 Scoring" is a section, though the one before it has been deleted.
-fn Outline.skips_bare(self, label: Str, later: [Block]) -> Bool {
-  next: read Block? = later.first_where(it => it.may_begin_section())
-  if next?.sub_number()?.first() == label {
-    return @so_far.sections.is_empty() or @so_far.sections.is_before(label)
-  }
-
-  if @so_far.sections.is_empty() {
-    return label == "2" and next?.counter() == Counter { label: "3", form: :bare }
-  }
-
-  @so_far.sections.steps_to(label) == 2
-    and @so_far.clauses.any(it => it.role == :heading and it.place.path == [it.marker])
-    and ends_in_stop(@so_far.previous.text)
-    and first_step_back([label], later, @so_far.sections) is none
-}
-
-// How many items a list would lack, if a line such as "3." were its next or its first.
-fn Outline.items_skipped(self, counter: Counter) -> Int? {
-  if list_before_gap(@lists, counter) is some((depth, skipped)) {
-    return if @lists[depth].is_paragraphs { none } else { skipped }
-  }
-
-  if starts_series(counter.label) or not @so_far.ends_in_lead_in() { return none }
-  try position_of(counter.label) - 1
-}
-
-// Whether a line that could begin a section is an item, with those just before it deleted.
-fn Outline.is_item_past_gap(self, counter: Counter, block: Block, later: [Block]) -> Bool {
-  skipped = @items_skipped(counter) else return false
-  (label, body) = (counter.label, block.body())
-  if @is_out_of_turn(label, later) or @is_too_soon(label, later) { return true }
-
-  // The request's numbering doesn't say, so this goes by how the line is written.
-  if skipped > 2 or (block.follows_blank and not @so_far.previous.follows_blank) { return false }
-  if titles.looks_titled(body) or titles.may_be_title(body) {
-    is_like_last = @so_far.ends_in_item() and titles.is_title(@so_far.previous.body())
-    next = later.first() else return is_like_last
-    is_in_run = next.counter() is some(it) and follows(it.label, label)
-    return is_in_run and (is_like_last or @so_far.ends_in_lead_in())
-  }
-
-  @so_far.previous.ends_in_colon()
-    or (@so_far.sections.has_titles() and not goes_on_after(label, later))
-}
-
-// Whether the sections have passed this number, or go on from before it afterward.
-fn Outline.is_out_of_turn(self, label: Str, later: [Block]) -> Bool {
-  not (@so_far.sections.is_empty() or @so_far.sections.is_before(label))
-    or first_step_back([label], later, @so_far.sections) is not none
-}
-
-// Whether the next line that's numbered like a section is the one after this, and has a title.
-fn goes_on_after(label: Str, later: [Block]) -> Bool {
-  next = later.first_where(it => it.may_begin_section()) else return false
-  next.counter() is some(it) and follows(it.label, label) and titles.looks_titled(next.body())
-}
-
-// Whether a "3." that has 3.1 on the next line is an item all the same.
-fn Outline.has_inner_items(self, counter: Counter, block: Block, later: [Block]) -> Bool {
-  (label, is_titled) = (counter.label, titles.looks_titled(block.body()))
-  if later[0].sub_number() is none { return false }
-  is_paragraphs = if label == "1" {
-    not (@so_far.previous.ends_in_colon()
-      or @points_to(label)
-      or (@so_far.are_flagged(@so_far.introduction) and not is_titled))
-  } else {
-    depth = list_before(@lists, counter, block)
-      else return @items_skipped(counter) is not none and @is_out_of_turn(label, later)
-
-    @lists[depth].is_paragraphs
-  }
-
-  list = OpenList {
-    kind: :counter(counter),
-    indent: 0,
-    lead_ins: [],
-    place: Place {},
-    is_paragraphs,
-  }
-
-  may_be_section = is_paragraphs or (is_titled and @so_far.sections.is_before(label))
-  not may_be_section or outlasts(list, [label], later, @so_far.sections)
-}
-
-// Where the number could be the request's next section too, the list has to go on after it.
-fn Outline.is_inner_item(self, number: [Text], later: [Block]) -> Bool {
-  list = @lists.last_where(it => it.number() == number[..1]) else return false
-  if not (list.is_paragraphs or @so_far.sections.allows(number)) { return true }
-  @lists.any(it => it.number() is some(latest) and comes_next(number, latest))
-    and outlasts(list, number, later, @so_far.sections)
-}
-
-// Whether a list has more items to come, so that "1. Name" or "Attachment A" is under its latest.
-fn Outline.is_between_items(self, later: [Block]) -> Bool {
-  @lists.any(list => {
-    at = list.next_item_in(later) else return false
-    label = later[at].counter()?.label else return true
-    not list.is_paragraphs
-      and (not @so_far.sections.expects(label) or @is_too_soon(label, later[at + 1..]))
-  })
-}
-
-// Whether the sentence above leads in to the series that this label begins. "I." may be the section
-// after H, and a "1." that comes before any heading is the request's first.
-fn Outline.points_to(self, label: Str) -> Bool {
-  is_first_section = @so_far.sections.place() == Place {} and label is "1" | "I"
-  @so_far.points_ahead and not is_first_section and not @so_far.sections.expects(label)
-}
-
-// Whether the section with this number can't begin yet, because the number comes again or the
-// current section has more subsections. A list that counts afresh on the way shows nothing.
-fn Outline.is_too_soon(self, label: Str, later: [Block]) -> Bool {
-  var other_list = "", is_in_part = false
-  for block in later {
-    match block.marker?.kind {
-      some(:part(_)) => is_in_part = true
-      some(:section(_)) if is_in_part => return false
-      some(:section([number])) => return number == label and @so_far.sections.expects_at_top(label)
-      some(:section(path)) => return follows(label, path[0])
-        or first_step_back([label], later, @so_far.sections) is not none
-      some(:counter(it)) if it.form == :point and series_of(it.label) == series_of(label) => {
-        // If the count goes on past an attachment, that was only named under an item.
-        if is_in_part and starts_series(it.label) { return false }
-        is_in_part = false
-        is_other = starts_series(it.label) or follows(it.label, other_list)
-        if it.label == label and not is_other { return true }
-        other_list = if is_other { it.label } else { "" }
-      }
-      else => {}
-    }
-  }
-
-  false
 }
 
 fn Outline.add_section(edit self, block: Block, kind: Kind) {
