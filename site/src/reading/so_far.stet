@@ -17,9 +17,9 @@ pub type SoFar {
   pub sections: Sections = Sections(),
   // The latest block that wasn't from a table of contents, and the last clause that it made.
   pub previous: Block = Block { start: 0, text: "" },
-  pub last: Size? = none,
+  pub readonly last: Size? = none,
   // The lead-ins that a list would have if it began now.
-  pub introduction: List<Size> = [],
+  pub readonly introduction: List<Size> = [],
   // Whether one of those, in the latest block, is like "Bids must include the following."
   pub readonly points_ahead: Bool = false,
 }
@@ -45,8 +45,31 @@ pub fn SoFar.introduce(edit self, is_series: Bool) -> List<Size> {
   @introduction
 }
 
+// Lets an earlier item lead in to the next list, along with any lead-in that has come since.
+pub fn SoFar.lead_in_from(edit self, lead_ins: [Size], item: [Size]) {
+  if not @ends_in_lead_in() or @ends_in_item() { @last = item.last() }
+  last = @last else panic("a list has no item")
+  @introduction = lead_ins + item
+  @introduction.push_unique(last)
+}
+
+// Returns the item's own clauses. Any text that's indented below it has those as lead-ins.
+pub fn SoFar.add_item(edit self, block: Block, place: Place, lead_ins: [Size]) -> List<Size> {
+  first = @clauses.size
+  (own, indented) = block.without_indented_text()
+  @add_sentences(own, :item, place, lead_ins)
+  item: List<Size> = List.filled_by(@clauses.size - first, offset => first + offset)
+  if indented is some(text) { @add_sentences(text, :item, place, lead_ins + item) }
+  item
+}
+
+// Adds a block that's in no list, in the current section.
+pub fn SoFar.add_text(edit self, block: Block, has_title: Bool = false) {
+  @add_sentences(block, :sentence, @sections.place(), [], has_title: has_title)
+}
+
 // Makes a clause of each sentence, so that no obligation can hide behind another.
-pub fn SoFar.add_sentences(
+fn SoFar.add_sentences(
   edit self,
   block: Block,
   role: Role,
