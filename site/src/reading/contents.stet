@@ -97,26 +97,26 @@ pub fn comes_again(block: Block, later: [Block]) -> Bool {
   later.any(it => it.marker is not none and entry_of(it) == entry)
 }
 
-// The clauses of the rows that aren't from a contents page. A row is from one if its heading comes
+// The clauses of the rows that are from a contents page. A row is from one if its heading comes
 // later, or if it has dots and is among rows of which that's true.
-pub fn other_rows(rows: [Row], blocks: [Block]) -> List<Size> {
+pub fn contents_rows(rows: [Row], blocks: [Block]) -> List<Size> {
   if rows.is_empty() { return [] }
   headings = blocks.filter(it => it.marker is not none and not is_contents_line(it.body()))
   latest = Map.of(headings, it => (entry_of(it), it.start))
   is_headed =
     rows.map(row => latest.get(entry_of(row.block)) is some(start) and start > row.block.start)
-  var others = List<Size>(), first: Size = 0
+  var found = List<Size>(), first: Size = 0
   for last, row in rows {
     if rows.get(last + 1)?.clause == row.clause + 1 { continue }
     is_contents = is_headed[first..=last].has(true)
     for at in first..=last {
-      if not (is_headed[at] or (is_contents and has_dots(rows[at].block.body()))) {
-        others.push(rows[at].clause)
+      if is_headed[at] or (is_contents and has_dots(rows[at].block.body())) {
+        found.push(rows[at].clause)
       }
     }
 
     first = last + 1
   }
 
-  others
+  found
 }

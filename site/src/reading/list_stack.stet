@@ -60,7 +60,7 @@ pub fn ListStack.add_inner_item(edit self, edit so_far: SoFar, block: Block, num
   // Whatever stands between an item and its first inner item is under it, even if it's the last.
   @close(edit so_far, outer + 1)
   list = @open[outer]
-  list.put_under_item(edit so_far.clauses, so_far.clauses.size)
+  list.put_under_item(edit so_far, so_far.clauses.size)
   so_far.sections.set_subheading(list.subheading)
   so_far.lead_in_from(list.lead_ins, list.item)
   @add_to(edit so_far, none, block, kind)
@@ -93,7 +93,7 @@ pub fn ListStack.pass_heading(edit self) {
 
 // Closes the lists from this depth on, innermost first.
 pub fn ListStack.close(edit self, edit so_far: SoFar, depth: Size) {
-  while @open.size > depth and @open.pop() is some(list) { list.close(edit so_far.clauses) }
+  while @open.size > depth and @open.pop() is some(list) { list.close(edit so_far) }
 }
 
 // `joined` is the depth of the list that the item belongs to, if that has begun.
@@ -122,7 +122,7 @@ pub fn ListStack.add_to_innermost(edit self, edit so_far: SoFar, block: Block, p
 
 fn ListStack.go_on(edit self, edit so_far: SoFar, depth: Size) {
   @close(edit so_far, depth + 1)
-  @open[depth].go_on(edit so_far.clauses)
+  @open[depth].go_on(edit so_far)
 
   // What looked like a heading was only text under the last item.
   so_far.sections.set_subheading(@open[depth].subheading)

@@ -1,10 +1,11 @@
 // The lists that have begun in a section, which later items may join. What's written under an item
 // is read as ordinary text, and is put under the item once its list goes on or closes.
-import ../rules/document { Clause, Place }
+import ../rules/document { Place }
 import ../rules/paths { section_and_items }
 import ./blocks { Block }
 import ./counting { comes_next, extends, follows, series_of, starts_series, steps_between }
 import ./markers { Counter, Kind }
+import ./so_far { SoFar }
 import ./titles { is_capitalized, is_group_title, is_run_in_title }
 
 // With no headings, each indented list may be under the last item of the one before. Hundreds would
@@ -134,30 +135,41 @@ pub fn list_before_gap(lists: [OpenList], counter: Counter) -> (Size, Int)? {
 fn OpenList.item_end(self) -> Size { @item[@item.size - 1] + 1 }
 
 // Another item has come, so all that has been read since the latest is under that one.
-pub fn OpenList.go_on(edit self, edit clauses: [Clause]) {
-  @had_text = clauses[@item_end()..].any(clause => {
-    clause.is_first and clause.role != :page_mark and (clause.role != :item or clause.marker == "")
-  })
-
+pub fn OpenList.go_on(edit self, edit so_far: SoFar) {
+  @had_text = @has_text_under_item(so_far)
   (@is_past_heading, @next_lead_in) = (false, none)
-  @put_under_item(edit clauses, clauses.size)
+  @put_under_item(edit so_far, so_far.clauses.size)
+}
+
+// The items of an inner list don't count.
+fn OpenList.has_text_under_item(self, so_far: SoFar) -> Bool {
+  for index in @item_end()..so_far.clauses.size {
+    clause = so_far.clauses[index]
+    is_inner_item = clause.role == :item and clause.marker != ""
+    if clause.is_first and not is_inner_item and not so_far.is_aside(index) { return true }
+  }
+
+  false
 }
 
 // Text after the last item is under it only if the item before had some too.
-pub fn OpenList.close(self, edit clauses: [Clause]) {
+pub fn OpenList.close(self, edit so_far: SoFar) {
   if not @had_text { return }
-  after = clauses[@item_end()..@next_lead_in else clauses.size]
+  after = so_far.clauses[@item_end()..@next_lead_in else so_far.clauses.size]
   size = after.find_where(it => {
     it.role == :heading or it.marker.starts_with("#") or it.lead_ins.size >= most_lead_ins
   })
 
-  @put_under_item(edit clauses, @item_end() + (size else after.size))
+  @put_under_item(edit so_far, @item_end() + (size else after.size))
 }
 
-pub fn OpenList.put_under_item(self, edit clauses: [Clause], end: Size) {
-  item = copy clauses[@item[0]]
+pub fn OpenList.put_under_item(self, edit so_far: SoFar, end: Size) {
+  item = copy so_far.clauses[@item[0]]
   (section, items) = section_and_items(item.place.path)
-  for edit clause in clauses[@item_end()..end] {
+  for index in @item_end()..end {
+    is_aside = so_far.is_aside(index)
+    edit clause = so_far.clauses[index]
+
     // An inner list that the item itself leads in to is under it already.
     if clause.lead_ins.any(lead_in => @item.has(lead_in)) { continue }
 
@@ -169,7 +181,7 @@ pub fn OpenList.put_under_item(self, edit clauses: [Clause], end: Size) {
       if clause.role == :heading { clause.role = :sentence }
     }
 
-    if clause.role == :page_mark { continue }
+    if is_aside { continue }
     clause.place.path = own_section + items + own_items
     clause.lead_ins = item.lead_ins + @item + clause.lead_ins
   }

@@ -1,7 +1,7 @@
 // Turns blocks into clauses, giving each its section, and joining each list item to its lead-ins.
 import ../rules/document { Clause }
 import ./blocks { Block }
-import ./contents { Row, comes_again, other_rows }
+import ./contents { Row, comes_again, contents_rows }
 import ./list_stack { ListStack }
 import ./markers { Counter, Kind }
 import ./section_starts { Line }
@@ -14,21 +14,19 @@ type Outline {
   lists: ListStack = ListStack(),
   // The clauses that may be from the table of contents or from some other table.
   rows: List<Row> = [],
-  // The lines that are only a number. They pass for page marks until the lists have closed.
-  numbers: List<Size> = [],
 }
 
 pub fn clauses_of(blocks: [Block]) -> List<Clause> {
   var outline = Outline {}
   for index, block in blocks { outline.add(block, blocks[index + 1..]) }
   outline.lists.close(edit outline.so_far, 0)
-  for index in outline.numbers { outline.so_far.clauses[index].role = :sentence }
-
-  for index in other_rows(outline.rows, blocks) { outline.so_far.clauses[index].role = :sentence }
-  outline.so_far.clauses
+  var clauses = outline.so_far.clauses
+  for index in contents_rows(outline.rows, blocks) { clauses[index].role = :page_mark }
+  clauses
 }
 
-// What a block is read as. A `row` is a numbered line that may be from the contents page.
+// What a block is read as. A `lone_number` may be a page's, and a `row` is a numbered line that may
+// be from the contents page.
 type Reading = lone_number | row | section(Kind) | inner_item(List<Text>) | item(Kind) | prose
 
 fn Outline.reading_of(self, block: Block, later: [Block]) -> Reading {
@@ -49,14 +47,10 @@ fn Outline.reading_of(self, block: Block, later: [Block]) -> Reading {
 
 fn Outline.add(edit self, block: Block, later: [Block]) {
   match @reading_of(block, later) {
-    // It may be a page's number, so what comes next is read as if it weren't there.
-    :lone_number => {
-      @numbers.push(@so_far.clauses.size)
-      return @so_far.add_page_mark(block)
-    }
+    :lone_number => return @so_far.add_aside(block)
     :row => {
       @rows.push(Row { clause: @so_far.clauses.size, block })
-      return @so_far.add_page_mark(block)
+      return @so_far.add_aside(block)
     }
     :section(kind) => @add_section(block, kind)
     :inner_item(number) => @lists.add_inner_item(edit @so_far, block, number)

@@ -15,13 +15,14 @@ const longest_bare_lead_in = 10
 pub type SoFar {
   pub clauses: List<Clause> = [],
   pub sections: Sections = Sections(),
-  // The latest block that wasn't from a table of contents, and the last clause that it made.
+  // The latest block that wasn't an aside, and the last clause that it made.
   pub previous: Block = Block { start: 0, text: "" },
   pub readonly last: Size? = none,
   // The lead-ins that a list would have if it began now.
   pub readonly introduction: List<Size> = [],
   // Whether one of those, in the latest block, is like "Bids must include the following."
   pub readonly points_ahead: Bool = false,
+  asides: Set<Size> = Set(),
 }
 
 pub fn SoFar.new() -> SoFar { SoFar {} }
@@ -44,6 +45,15 @@ pub fn SoFar.introduce(edit self, is_series: Bool) -> List<Size> {
   if clause.role == :sentence and is_bare and is_open { clause.role = :lead_in }
   @introduction
 }
+
+// An aside is a line that may not be part of the text at all, such as a page's number. It has a
+// clause, but what comes next is read as if it weren't there, and it's never under an item.
+pub fn SoFar.add_aside(edit self, block: Block) {
+  @asides.add(@clauses.size)
+  @clauses.push(Clause { start: block.start, place: @sections.place(), is_first: true })
+}
+
+pub fn SoFar.is_aside(self, index: Size) -> Bool { @asides.has(index) }
 
 // Lets an earlier item lead in to the next list, along with any lead-in that has come since.
 pub fn SoFar.lead_in_from(edit self, lead_ins: [Size], item: [Size]) {
@@ -110,9 +120,4 @@ fn SoFar.add_sentences(
   @introduction = lead_ins
   for index in [pointing else with_cue, with_cue, last] { @introduction.push_unique(index) }
   (@last, @points_ahead) = (last, pointing is not none)
-}
-
-pub fn SoFar.add_page_mark(edit self, block: Block) {
-  place = @sections.place()
-  @clauses.push(Clause { start: block.start, role: :page_mark, place, is_first: true })
 }
