@@ -31,21 +31,16 @@ fn heads_a_group(block: Block, later: [Block]) -> Bool {
   has_items and not block.is_inline and is_group_title(block.text)
 }
 
-// Only the item below it shows that a title is a group's, so the title is read again, as an item.
+// Only the item below it shows that a title is a group's. So the title joins its list then, as text
+// is put under an item once the next one comes.
 fn ListStack.begin_group(edit self, edit so_far: SoFar) {
-  title = copy so_far.previous
-  last = so_far.last else return
-  if title.marker is not none or title.is_inline or so_far.clauses[last].start != title.start {
-    return
-  }
-
-  depth = list_of_groups(@open, title) else return
-  numbers = copy so_far.clauses[last + 1..]
-  so_far.clauses.truncate(last)
-  @close(edit so_far, depth + 1)
-  so_far.sections.set_subheading(@open[depth].subheading)
-  @add_to_innermost(edit so_far, title, copy @open[depth].place)
-  so_far.clauses.extend(numbers)
+  title = so_far.lone_sentence() else return
+  depth = list_of_groups(@open, so_far.previous) else return
+  @close_before(edit so_far, depth + 1, title)
+  edit list = @open[depth]
+  so_far.sections.set_subheading(list.subheading)
+  so_far.make_item_of(title, list.place, list.lead_ins)
+  list.item = [title]
 }
 
 // Adds a line such as "1.2 A map", whose number extends an item's.
@@ -93,7 +88,12 @@ pub fn ListStack.pass_heading(edit self) {
 
 // Closes the lists from this depth on, innermost first.
 pub fn ListStack.close(edit self, edit so_far: SoFar, depth: Size) {
-  while @open.size > depth and @open.pop() is some(list) { list.close(edit so_far) }
+  @close_before(edit so_far, depth, so_far.clauses.size)
+}
+
+// The same, but nothing from clause `end` on is put under their items.
+fn ListStack.close_before(edit self, edit so_far: SoFar, depth: Size, end: Size) {
+  while @open.size > depth and @open.pop() is some(list) { list.close(edit so_far, end) }
 }
 
 // `joined` is the depth of the list that the item belongs to, if that has begun.

@@ -153,9 +153,9 @@ fn OpenList.has_text_under_item(self, so_far: SoFar) -> Bool {
 }
 
 // Text after the last item is under it only if the item before had some too.
-pub fn OpenList.close(self, edit so_far: SoFar) {
+pub fn OpenList.close(self, edit so_far: SoFar, end: Size) {
   if not @had_text { return }
-  after = so_far.clauses[@item_end()..@next_lead_in else so_far.clauses.size]
+  after = so_far.clauses[@item_end()..@next_lead_in else end]
   size = after.find_where(it => {
     it.role == :heading or it.marker.starts_with("#") or it.lead_ins.size >= most_lead_ins
   })

@@ -55,6 +55,21 @@ pub fn SoFar.add_aside(edit self, block: Block) {
 
 pub fn SoFar.is_aside(self, index: Size) -> Bool { @asides.has(index) }
 
+// The latest block's clause, if that block has no marker, begins a line and is one sentence.
+pub fn SoFar.lone_sentence(self) -> Size? {
+  last = try @last
+  is_plain = @previous.marker is none and not @previous.is_inline
+  if is_plain and @clauses[last].start == @previous.start { last } else { none }
+}
+
+// Makes an item of such a clause, which then leads in to the next list.
+pub fn SoFar.make_item_of(edit self, index: Size, place: Place, lead_ins: [Size]) {
+  edit clause = @clauses[index]
+  (clause.role, clause.place, clause.lead_ins) = (:item, place, lead_ins)
+  @introduction = lead_ins
+  @introduction.push_unique(index)
+}
+
 // Lets an earlier item lead in to the next list, along with any lead-in that has come since.
 pub fn SoFar.lead_in_from(edit self, lead_ins: [Size], item: [Size]) {
   if not @ends_in_lead_in() or @ends_in_item() { @last = item.last() }
