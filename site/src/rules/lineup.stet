@@ -2,7 +2,8 @@
 // by its own words goes first, then what's told by its number, and last what's told only by what
 // stands beside it.
 import ../reading/counting { steps_between }
-import ./likeness { Terms, least_likeness, reach, same_place_bonus }
+import ./copies { counts_of, only_copies }
+import ./likeness { Comparison, Standing, Terms, are_alike, reach }
 import ./paragraphs { Member, Unit }
 import ./paths { step_label }
 
@@ -35,7 +36,7 @@ pub fn line_up(before: [Unit], after: [Unit], keeps_numbers: Bool, tally: Tally)
   var lineup = Lineup { before: slots_of(before), after: slots_of(after) }
   lineup.pair_by_own_words(member => member.key)
   lineup.pair_by_own_words(member => member.body)
-  lineup.pair_only_copies()
+  lineup.pair_by_whole_text()
   lineup.pair_by_number(keeps_numbers)
   for side in Side.all { lineup.pair_reworded(side, tally.singles) }
   lineup.doubt_rewritten(tally)
@@ -121,26 +122,11 @@ fn moves_of(
     .map(key => other.get(key)?.first())
 }
 
-fn counts_of(texts: [Text]) -> Map<Text, Int> {
-  var counts = Map<Text, Int>()
-  for text in texts { counts.get_or_insert(text, 0) += 1 }
-  counts
-}
-
-fn Lineup.counts(self) -> (Map<Text, Int>, Map<Text, Int>) {
-  (counts_of(@before.map(it => it.text)), counts_of(@after.map(it => it.text)))
-}
+fn texts_of(slots: [Slot]) -> List<Text> { slots.map(it => it.text) }
 
 // Each of a unit's clauses may have a twin, though the whole has none.
-fn Lineup.pair_only_copies(edit self) {
-  (old_counts, new_counts) = @counts()
-  for text, group in @groups(@before.map(it => some(it.text)), @after.map(it => some(it.text))) {
-    if group is Group { before: [from], after: [to] }
-        and old_counts[text] == 1
-        and new_counts[text] == 1 {
-      @pair(from, to)
-    }
-  }
+fn Lineup.pair_by_whole_text(edit self) {
+  for (from, to) in only_copies(texts_of(@before), texts_of(@after)) { @pair(from, to) }
 }
 
 fn outer_of(number: [Text]) -> List<Text> { number[..max(number.size - 1, 0)] }
@@ -270,7 +256,7 @@ fn changed_terms(
 
 // `from` and `to` count within a gap. It `is_in_place` if the gap's size and its position there
 // are as they were.
-data Candidate { from: Size, to: Size, shared: Int, is_in_place: Bool, score: Int }
+data Candidate { from: Size, to: Size, found: Comparison, is_in_place: Bool }
 
 // The links keep their order. One is sure if it's in place, or shares more words than any rival.
 fn Lineup.likeliest_in(
@@ -284,11 +270,14 @@ fn Lineup.likeliest_in(
   for to, new_terms in now {
     for from in max(to - reach, 0)..min(to + reach, was.size) {
       (some(old), some(new)) = (was[from], new_terms) else continue
-      score = old.likeness(new)
-        + (bonus(@before[gap.before[from]].unit, @after[gap.after[to]].unit, numbers[gap.after[to]])
-          else continue)
+      standing = standing_of(
+        @before[gap.before[from]].unit,
+        @after[gap.after[to]].unit,
+        numbers[gap.after[to]],
+      )
+      found = old.compared_with(new, standing else continue)
       is_in_place = was.size == now.size and from == to
-      candidates.push(Candidate { from, to, shared: old.shared_with(new), is_in_place, score })
+      candidates.push(Candidate { from, to, found, is_in_place })
     }
   }
 
@@ -300,12 +289,15 @@ fn Lineup.likeliest_in(
   }
 
   var links = List<Link>(), old_taken = Set<Size>(), new_taken = Set<Size>()
-  for it in candidates.sorted_by(it => (-it.shared, not it.is_in_place, -it.score)) {
-    if it.score < least_likeness or old_taken.has(it.from) or new_taken.has(it.to) { continue }
+  for it in candidates.sorted_by(it => (-it.found.shared, not it.is_in_place, -it.found.score)) {
+    if not it.found.may_be_rewording() or old_taken.has(it.from) or new_taken.has(it.to) {
+      continue
+    }
+
     if links.any(link => (link.from < it.from) != (link.to < it.to)) { continue }
     is_sure = it.is_in_place or not (of_old[it.from] + of_new[it.to]).any(rival => {
       rival != it
-        and rival.shared >= it.shared
+        and rival.found.shared >= it.found.shared
         and not (old_taken.has(rival.from) or new_taken.has(rival.to))
     })
 
@@ -317,16 +309,16 @@ fn Lineup.likeliest_in(
   links
 }
 
-// What two units have in common besides their words. A heading is never taken for a sentence, nor
-// a sentence for an item that has several.
-fn bonus(was: Unit, now: Unit, new_number: [Text]) -> Int? {
+// Where a new unit stands beside an old one in its gap, or none if it can't be that one. A heading
+// is never taken for a sentence, nor a sentence for an item that has several.
+fn standing_of(was: Unit, now: Unit, new_number: [Text]) -> Standing? {
   if was.level != now.level and was.members.size + now.members.size > 2 { return none }
   if was.level == :clause and now.level == :clause {
-    return if was.is_headed() == now.is_headed() { same_place_bonus } else { none }
+    return if was.is_headed() == now.is_headed() { :same_place } else { none }
   }
 
   is_numbered = was.level == :section or not new_number.is_empty()
-  if is_numbered and was.number == new_number { least_likeness } else { 0 }
+  if is_numbered and was.number == new_number { :same_number } else { :elsewhere }
 }
 
 fn own_words(unit: Unit, tally: Tally) -> List<Text> {
@@ -347,7 +339,7 @@ fn Lineup.doubt_rewritten(edit self, tally: Tally) {
 
 // The texts that both sides have, and that either has more than once.
 fn Lineup.twins(self) -> Set<Text> {
-  (old_counts, new_counts) = @counts()
+  (old_counts, new_counts) = (counts_of(texts_of(@before)), counts_of(texts_of(@after)))
   Set.of(old_counts.keys().filter(it => {
     new_counts.get(it) is some(count) and max(count, old_counts[it]) > 1
   }))
@@ -382,7 +374,7 @@ fn Lineup.pair_reworded_twins(edit self, twins: Set<Text>) {
       continue
     }
 
-    if Terms(text).likeness(Terms(now.text)) >= least_likeness { @pair(from, to) }
+    if are_alike(text, now.text) { @pair(from, to) }
   }
 }
 

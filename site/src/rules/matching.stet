@@ -2,8 +2,9 @@
 // stand in several paragraphs, so each paragraph is followed first, and then the clauses inside it.
 // amendment.stet checks that no verdict is kept for other words, but not that the guess is right.
 import ../reading/kept_text { may_renumber }
+import ./copies { only_copies }
 import ./document { Document, Notice }
-import ./likeness { Terms, least_likeness, reach, same_place_bonus }
+import ./likeness { Terms, are_alike, reach }
 import ./lineup { Link, Tally, line_up }
 import ./paragraphs { Unit, key_of, sections_of }
 
@@ -65,8 +66,8 @@ pub fn matching_of(before: Document, after: Document) -> Matching {
   }
 
   followed = copy pairing.origins
-  pairing.pair_only_copies(keys_of(before), keys_of(after))
-  pairing.pair_only_copies(by_words(before), by_words(after))
+  for (from, to) in only_copies(keys_of(before), keys_of(after)) { pairing.pair(from, to) }
+  for (from, to) in only_copies(by_words(before), by_words(after)) { pairing.pair(from, to) }
   pairing.pair_next_sentences(before, after, tally.twins)
   in_doubt = with_moved(in_doubt, followed, pairing.origins, after)
   pairing.pair_alike(before, after, tally.twins)
@@ -145,23 +146,6 @@ fn keys_of(document: Document) -> List<Text> {
   List.filled_by(document.size(), index => key_of(document, index))
 }
 
-// Pairs the clauses whose key is in each document just once.
-fn Pairing.pair_only_copies(edit self, old_keys: [Text], new_keys: [Text]) {
-  (was, now) = (only_positions(old_keys), only_positions(new_keys))
-  for key, position in now {
-    if position is some(to) and was.get(key) is some(some(from)) { @pair(from, to) }
-  }
-}
-
-fn only_positions(keys: [Text]) -> Map<Text, Size?> {
-  var positions = Map<Text, Size?>()
-  for at, key in keys {
-    positions[key] = if positions.has(key) { none } else { at }
-  }
-
-  positions
-}
-
 // A twin that has no number of its own stays with the clause that it follows, even if that's now
 // read as being in another list or paragraph.
 fn Pairing.pair_next_sentences(edit self, before: Document, after: Document, twins: Set<Text>) {
@@ -171,7 +155,7 @@ fn Pairing.pair_next_sentences(edit self, before: Document, after: Document, twi
     (was, now) = (before.clauses[from], after.clauses[to])
     if was.marker != "" or now.marker != "" or was.place.notice != now.place.notice { continue }
     (old, new) = (before.body(from), after.body(to))
-    is_alike = old == new or Terms(old).likeness(Terms(new)) >= least_likeness
+    is_alike = old == new or are_alike(old, new)
     if is_alike and (twins.has(old) or twins.has(new)) { @pair(from, to) }
   }
 }
@@ -203,9 +187,10 @@ fn Pairing.pair_alike(edit self, before: Document, after: Document, twins: Set<T
       if @is_taken[from] or (old_clause.role == :heading) != (clause.role == :heading) { continue }
       if old_clause.is_page_furniture() != clause.is_page_furniture() { continue }
       if emptied.has(old_clause.place.path) { continue }
-      bonus = if old_clause.place.path == clause.place.path { same_place_bonus } else { 0 }
-      score = terms.likeness(old_terms[from]) + bonus
-      if score >= least_likeness { candidates.push((score, from, to)) }
+      is_in_place = old_clause.place.path == clause.place.path
+      found =
+        terms.compared_with(old_terms[from], if is_in_place { :same_place } else { :elsewhere })
+      if found.may_be_rewording() { candidates.push((found.score, from, to)) }
     }
   }
 
