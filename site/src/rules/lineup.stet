@@ -1,17 +1,14 @@
-// Pairs the old and the new sections of a request, or the parts of one section or item. What's told
-// by its own words goes first, then what's told by its number, and last what's told only by what
-// stands beside it.
+// Pairs the old and the new sections of a request, and then the items and clauses inside each pair.
+// At each level, what's told by its own words goes first, then what's told by its number, and last
+// the twins: units at that level with the same text, which are told only by what's beside them.
 import ../reading/counting { steps_between }
 import ./copies { counts_of, only_copies }
 import ./likeness { Comparison, Standing, Terms, are_alike, reach }
-import ./paragraphs { Member, Unit }
+import ./paragraphs { Census, Member, Unit }
 import ./paths { step_label }
 
 // A paragraph whose own words are less alike than this may be about something else.
 const least_sure_likeness = 66
-
-// The wordings that each request has just once, and those that either has more than once.
-pub data Tally { singles: Set<Text>, twins: Set<Text> }
 
 // It isn't sure if another unit could as well have been picked.
 pub data Link { from: Size, to: Size, is_sure: Bool }
@@ -31,21 +28,41 @@ type Lineup {
   in_doubt: Set<Size> = Set(),
 }
 
-// With `keeps_numbers`, nothing is taken to be renumbered unless its words show that it was.
-pub fn line_up(before: [Unit], after: [Unit], keeps_numbers: Bool, tally: Tally) -> List<Link> {
+// Links the clauses of each pair of units, by their positions in the documents. They're no surer
+// than the units are. With `keeps_numbers`, nothing is taken to be renumbered unless its words show
+// that it was.
+pub fn clause_links(
+  before: [Unit],
+  after: [Unit],
+  keeps_numbers: Bool,
+  census: Census,
+) -> List<Link> {
+  line_up(before, after, keeps_numbers, census).flat_map(link => {
+    (was, now) = (before[link.from], after[link.to])
+    if was.members is [old] and now.members is [new] and old.body == new.body
+        or (was.level == :clause and now.level == :clause) {
+      return [Link { ..link, from: was.members[0].index, to: now.members[0].index }]
+    }
+
+    clause_links(was.parts(), now.parts(), keeps_numbers, census)
+      .map(it => Link { ..it, is_sure: it.is_sure and link.is_sure })
+  })
+}
+
+fn line_up(before: [Unit], after: [Unit], keeps_numbers: Bool, census: Census) -> List<Link> {
   var lineup = Lineup { before: slots_of(before), after: slots_of(after) }
   lineup.pair_by_own_words(member => member.key)
   lineup.pair_by_own_words(member => member.body)
   lineup.pair_by_whole_text()
   lineup.pair_by_number(keeps_numbers)
-  for side in Side.all { lineup.pair_reworded(side, tally.singles) }
-  lineup.doubt_rewritten(tally)
+  for side in Side.all { lineup.pair_reworded(side, census.singles) }
+  lineup.doubt_rewritten(census)
   twins = lineup.twins()
   lineup.pair_twins_by_what_they_follow(twins)
   lineup.pair_reworded_twins(twins)
-  for side in Side.all { lineup.pair_twins(side, must_tally: true) }
-  for side in Side.all { lineup.pair_twins(side, must_tally: false) }
-  lineup.doubt_strays(tally)
+  for side in Side.all { lineup.pair_twins(side, only_if_even: true) }
+  for side in Side.all { lineup.pair_twins(side, only_if_even: false) }
+  lineup.doubt_strays(census)
   lineup.links()
 }
 
@@ -110,7 +127,7 @@ fn Lineup.pair_by_own_words(edit self, key_of: fn(Member) -> Text) {
   }
 }
 
-// Where each of a unit's clauses is on the other side, leaving out those that have a twin.
+// Where each of a unit's clauses is on the other side, leaving out any key that comes twice.
 fn moves_of(
   unit: Unit,
   own: Map<Text, List<Size>>,
@@ -124,7 +141,7 @@ fn moves_of(
 
 fn texts_of(slots: [Slot]) -> List<Text> { slots.map(it => it.text) }
 
-// Each of a unit's clauses may have a twin, though the whole has none.
+// Each of a unit's clauses may be in another unit too, though no other has them all.
 fn Lineup.pair_by_whole_text(edit self) {
   for (from, to) in only_copies(texts_of(@before), texts_of(@after)) { @pair(from, to) }
 }
@@ -321,16 +338,16 @@ fn standing_of(was: Unit, now: Unit, new_number: [Text]) -> Standing? {
   if is_numbered and was.number == new_number { :same_number } else { :elsewhere }
 }
 
-fn own_words(unit: Unit, tally: Tally) -> List<Text> {
-  unit.members.map(it => it.body).filter(it => not tally.twins.has(it))
+fn own_words(unit: Unit, census: Census) -> List<Text> {
+  unit.members.map(it => it.body).filter(it => not census.stock.has(it))
 }
 
 // A paragraph about a surveyor isn't the one about a manager, just because both ask for a resume.
-fn Lineup.doubt_rewritten(edit self, tally: Tally) {
+fn Lineup.doubt_rewritten(edit self, census: Census) {
   for link in @links() {
-    was = own_words(@before[link.from].unit, tally)
-    now = own_words(@after[link.to].unit, tally)
-    if was.is_empty() or now.is_empty() or was.any(it => tally.singles.has(it)) { continue }
+    was = own_words(@before[link.from].unit, census)
+    now = own_words(@after[link.to].unit, census)
+    if was.is_empty() or now.is_empty() or was.any(it => census.singles.has(it)) { continue }
     if Terms(was.join(" ")).likeness(Terms(now.join(" "))) < least_sure_likeness {
       @in_doubt.add(link.from)
     }
@@ -350,7 +367,7 @@ fn Lineup.pair_twins_by_what_they_follow(edit self, twins: Set<Text>) {
   (old_ids, new_ids) = @neighbors(:above)
   @pair_groups(
     @groups(followers(@before, old_ids, twins), followers(@after, new_ids, twins)),
-    must_tally: true,
+    only_if_even: true,
   )
 }
 
@@ -379,19 +396,20 @@ fn Lineup.pair_reworded_twins(edit self, twins: Set<Text>) {
 }
 
 // The other twins go with their nearest paired neighbor.
-fn Lineup.pair_twins(edit self, side: Side, must_tally: Bool) {
+fn Lineup.pair_twins(edit self, side: Side, only_if_even: Bool) {
   (old_ids, new_ids) = @neighbors(side)
   old_keys = List.filled_by(old_ids.size, from => some((old_ids[from], @before[from].text)))
   new_keys = List.filled_by(new_ids.size, to => some((new_ids[to], @after[to].text)))
-  @pair_groups(@groups(old_keys, new_keys), must_tally)
+  @pair_groups(@groups(old_keys, new_keys), only_if_even)
 }
 
-// If a twin has come or gone, there's no telling which.
-fn Lineup.pair_groups(edit self, groups: Map<(Int, Text), Group>, must_tally: Bool) {
+// A group is even if it has as many twins as it had. If one has come or gone, there's no telling
+// which.
+fn Lineup.pair_groups(edit self, groups: Map<(Int, Text), Group>, only_if_even: Bool) {
   for (neighbor, _), group in groups {
-    tallies = group.before.size == group.after.size
-    if must_tally and not tallies { continue }
-    is_sure = tallies and not (Size.of(neighbor) is some(it) and @in_doubt.has(it))
+    is_even = group.before.size == group.after.size
+    if only_if_even and not is_even { continue }
+    is_sure = is_even and not (Size.of(neighbor) is some(it) and @in_doubt.has(it))
     for at in 0..min(group.before.size, group.after.size) {
       @pair(group.before[at], group.after[at], is_sure: is_sure)
     }
@@ -400,12 +418,14 @@ fn Lineup.pair_groups(edit self, groups: Map<(Int, Text), Group>, must_tally: Bo
 
 // A subsection that's now inside another paragraph may be that one's own. Under another heading,
 // it has changed anyway.
-fn Lineup.doubt_strays(edit self, tally: Tally) {
+fn Lineup.doubt_strays(edit self, census: Census) {
   (old_parents, new_parents) = (parents_of(@before), parents_of(@after))
   for link in @links() {
     (some(was), some(now)) = (old_parents[link.from], new_parents[link.to]) else continue
     if @before[was].unit.is_headed() or @after[now].unit.is_headed() { continue }
-    is_twin = own_words(@before[link.from].unit, tally).is_empty()
-    if @after[now].partner != was or (is_twin and @in_doubt.has(was)) { @in_doubt.add(link.from) }
+    is_all_stock = own_words(@before[link.from].unit, census).is_empty()
+    if @after[now].partner != was or (is_all_stock and @in_doubt.has(was)) {
+      @in_doubt.add(link.from)
+    }
   }
 }

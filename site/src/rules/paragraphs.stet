@@ -7,6 +7,31 @@ import ./paths { is_item, section_and_items, step_label }
 // it.
 pub data Member { index: Size, clause: Clause, body: Text, key: Text }
 
+fn Member.is_request_text(self) -> Bool {
+  not (@clause.is_in_notice() or @clause.is_page_furniture())
+}
+
+// The bodies that both requests have just once are `singles`. Those that either has more than once
+// are `stock`, as "A resume must be attached." may be, and don't show which clause is which.
+pub data Census { singles: Set<Text>, stock: Set<Text> }
+
+pub fn census_of(before: [Member], after: [Member]) -> Census {
+  (was, now) = (body_counts(before), body_counts(after))
+  Census {
+    singles: Set.of(was.keys().filter(it => was[it] == 1 and now.get(it) == 1)),
+    stock: Set.of(was.keys().filter(it => was[it] > 1) + now.keys().filter(it => now[it] > 1)),
+  }
+}
+
+fn body_counts(members: [Member]) -> Map<Text, Int> {
+  var counts = Map<Text, Int>()
+  for member in members {
+    if member.is_request_text() { counts.get_or_insert(member.body, 0) += 1 }
+  }
+
+  counts
+}
+
 pub type Level = section | item | clause
 
 // A section's `number` is its path, and an item's is its label. A bullet or a clause has none.
@@ -16,20 +41,23 @@ pub fn Unit.text(self) -> Text { @members.map(it => it.body).join("\n") }
 
 pub fn Unit.is_headed(self) -> Bool { @members[0].clause.role == :heading }
 
-pub fn key_of(document: Document, index: Size) -> Text {
-  clause = document.clauses[index]
-  bodies = (clause.lead_ins + [index]).map(it => document.body(it))
-  ([clause.place.notice] + clause.place.headings() + bodies).join("\n")
+// A member for each clause, in order.
+pub fn members_of(document: Document) -> List<Member> {
+  bodies = List.filled_by(document.size(), index => document.body(index))
+  List.filled_by(document.size(), index => {
+    clause = document.clauses[index]
+    chain = (clause.lead_ins + [index]).map(it => bodies[it])
+    key = ([clause.place.notice] + clause.place.headings() + chain).join("\n")
+    Member { index, clause, body: bodies[index], key }
+  })
 }
 
 // A subsection isn't inside its section here, so that it can be followed to any other.
-pub fn sections_of(document: Document) -> List<Unit> {
+pub fn sections_of(members: [Member]) -> List<Unit> {
   var sections = List<Unit>()
-  for index, clause in document.clauses {
-    if clause.is_in_notice() or clause.is_page_furniture() { continue }
-    number = section_and_items(clause.place.path).0
-    member = Member { index, clause, body: document.body(index), key: key_of(document, index) }
-
+  for member in members {
+    if not member.is_request_text() { continue }
+    number = section_and_items(member.clause.place.path).0
     if edit sections.last() is some(last) and last.number == number {
       last.members.push(member)
     } else {
