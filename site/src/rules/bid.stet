@@ -6,7 +6,7 @@ import ./changes { Amendment, changes_between, reports_removal }
 import ./conflicts { Ruling }
 import ./document { Document }
 import ./earlier_bids { up_to_date }
-import ./matching { matching_of }
+import ./matching { Matching, matching_of }
 import ./remarks { Trace, carried_traces, is_remarked_on, targets_of }
 import ./review { Review }
 import ./rulings { carried_rulings }
@@ -48,7 +48,6 @@ spec fn was_there(before: Review, after: Review, index: Size) -> Bool {
 pub fn Bid.amended(take self, document: Document) -> Bid {
   spec before = up_to_date(old self).review
   spec matching = matching_of(before.document, document)
-  spec matched = matching.origins
   spec record = result.amendments[old @amendments.size]
   claim result.review.document.value == document and result.name == old @name
   claim result.amendments.size == old @amendments.size + 1
@@ -61,7 +60,7 @@ pub fn Bid.amended(take self, document: Document) -> Bid {
 
   // None stands on a clause that newly kept text cites, or that cites the same.
   claim every index, mark in result.review.marks {
-    if is_remarked_on(document, matched, index) { mark.verdict is none }
+    if is_remarked_on(document, matching.origins, index) { mark.verdict is none }
   }
 
   // No new or changed sentence or item goes unqueued.
@@ -74,7 +73,7 @@ pub fn Bid.amended(take self, document: Document) -> Bid {
   // Each verdict, question or location is still on its own clause, or the record says that the
   // clause went.
   claim every from, mark in before.marks {
-    if matched.find(from) is some(index) {
+    if matching.origins.find(from) is some(index) {
       now = result.review.marks[index]
       now.latest_kind() == mark.latest_kind()
         and now.owner == mark.owner
@@ -88,28 +87,30 @@ pub fn Bid.amended(take self, document: Document) -> Bid {
   }
 
   // All that these functions claim is true of what the page shows and saves.
-  claim result.review == amend(before, document, matched, matching.in_doubt, record.number)
-  claim record.changes == changes_between(before, result.review, matched)
+  claim result.review == amend(before, document, matching.origins, matching.in_doubt, record.number)
+  claim record.changes == changes_between(before, result.review, matching.origins)
   claim result.rulings == carried_rulings(
     up_to_date(old self).rulings,
     before.document,
     document,
     matching.sure_origins(),
   )
-  claim result.traces == carried_traces(old @traces, before.document, document, matched)
+  claim result.traces == carried_traces(old @traces, before.document, document, matching.origins)
 
   self = up_to_date(self)
-  number = @amendments.size + 1
-  found = matching_of(@review.document, document)
-  origins = found.origins
-  review = amend(@review, document, origins, found.in_doubt, number)
-  notice = document.notices.get(@review.document.notices.size)?.name else ""
-  amendment = Amendment { number, changes: changes_between(@review, review, origins), notice }
-  @traces = carried_traces(@traces, @review.document, document, origins)
-  @rulings = carried_rulings(@rulings, @review.document, document, found.sure_origins())
-  @review = review
-  @amendments.push(amendment)
+  @carry_over(document, matching_of(@review.document, document))
   self
+}
+
+fn Bid.carry_over(edit self, document: Document, matching: Matching) {
+  number = @amendments.size + 1
+  review = amend(@review, document, matching.origins, matching.in_doubt, number)
+  changes = changes_between(@review, review, matching.origins)
+  notice = document.notices.get(@review.document.notices.size)?.name else ""
+  @traces = carried_traces(@traces, @review.document, document, matching.origins)
+  @rulings = carried_rulings(@rulings, @review.document, document, matching.sure_origins())
+  @review = review
+  @amendments.push(Amendment { number, changes, notice })
 }
 
 // The kept text that cites a clause, or that cites what the clause cites.
